@@ -1,0 +1,56 @@
+// The heading that a team's screens share.
+import editing { Draft }
+import icons { Icon }
+import widgets/dialog
+import ../../src/teams { TeamSummary }
+import ./layout { Field, Shell }
+
+pub view TeamLayout(team_id: Text, children: view()) at "/teams/{team_id}" in Shell {
+  live team = await Server.teams.one(team_id)
+  var is_renaming = false
+
+  <title>{@team.name}</title>
+  <header>
+    <hgroup>
+      <a class="back" href="/"><Icon name={icons.arrow_left}/>"Your teams"</a>
+      <h1>{@team.name}</h1>
+    </hgroup>
+    if @team.is_facilitator {
+      <button class="ghost" on.click={@is_renaming = true}>
+        <Icon name={icons.pencil}/>"Rename"
+      </button>
+    }
+  </header>
+  if @is_renaming {
+    <RenameDialog team={@team} on.close={@is_renaming = false}/>
+  }
+  children()
+}
+
+view TeamScreen(team_id: Text) at "/teams/{team_id}" in TeamLayout {
+  live team = await Server.teams.one(team_id)
+
+  <p>{@team.size.with_noun("person", "people")}</p>
+}
+
+view RenameDialog(team: TeamSummary, on.close) {
+  var draft = Draft.of(team.name)
+
+  <dialog.Dialog aria-label="Rename the team" on.close={on.close()}>
+    <form
+      edits={edit @draft}
+      key={team.id}
+      on.submit={
+        await Server.teams.rename(team.id, form)
+        on.close()
+      }
+    >
+      <h2>"Rename the team"</h2>
+      <Field label="Team name" value={edit @draft} required autofocus/>
+      <footer>
+        <button type="button" on.click={on.close()}>"Cancel"</button>
+        <button class="primary">"Save"</button>
+      </footer>
+    </form>
+  </dialog.Dialog>
+}

@@ -1,0 +1,18 @@
+// What's saved about a team and its people.
+import server/store
+
+pub type TeamName = Text
+  where not it.is_blank() and it.char_count() <= 60, "Enter a name of up to 60 characters."
+
+pub data Team { name: TeamName }
+
+pub type TeamRole = developer | facilitator
+
+// A team's id, and then a user's.
+pub type MemberKey = (Text, Text)
+
+pub data MemberIndexes { user: store.Index<Text> }
+
+pub MemberIndexes is store.Indexes<MemberKey, TeamRole> {
+  fn add_keys(edit self, key: MemberKey, _role: TeamRole) { @user.add(key.1) }
+}

@@ -1,0 +1,49 @@
+// Starting a team, and what its people see of it as a whole.
+import calls { Edit }
+import server/backend { Tx, User }
+import ./access { Seat }
+import ./state { State }
+import ./team_rows { Team }
+
+pub type TeamName = team_rows.TeamName
+
+pub data TeamSummary { key id: Text, name: TeamName, size: Int, is_facilitator: Bool }
+
+fn summary(db: State, viewer: Seat) -> TeamSummary {
+  TeamSummary {
+    id: viewer.team_id,
+    name: access.team(db, viewer).name,
+    size: db.team_members.count_under(viewer.team_id),
+    is_facilitator: viewer.is_facilitator(),
+  }
+}
+
+export query mine(user: User, db: State) -> List<TeamSummary> {
+  access.all_seats(db, user).map(viewer => summary(db, viewer))
+}
+
+export query one(user: User, db: State, team_id: Text) -> TeamSummary {
+  summary(db, access.seat(db, user, team_id))
+}
+
+// Returns the new team's id.
+export mutation start(user: User, edit db: State, edit tx: Tx, name: TeamName) -> Text {
+  team_id = tx.new_id()
+  db.teams.insert(team_id, Team { name })
+  db.team_members.insert((team_id, user.id), :facilitator)
+  team_id
+}
+
+export mutation rename(
+  user: User,
+  edit db: State,
+  team_id: Text,
+  name: Edit<TeamName>,
+) -> TeamName {
+  viewer = access.seat(db, user, team_id)
+  viewer.check_facilitator()
+  var team = access.team(db, viewer)
+  team.name = name.over(team.name)
+  db.teams.put(team_id, team)
+  team.name
+}
