@@ -18,6 +18,7 @@ main.flow { max-width: 68rem; overflow-wrap: anywhere }
 .account-link:hover, .back:hover { color: var(--foreground) }
 
 .short-form { max-width: 28rem }
+.centered { width: 100%; margin-inline: auto }
 .inline-form { display: flex; flex-wrap: wrap; align-items: start; gap: .75rem }
 .inline-form > div { flex: 0 1 22rem }
 .inline-form > button { margin-top: 1.7rem }

@@ -3,7 +3,7 @@
 import calls
 import server/backend { User }
 import ./state { State }
-import ./team_rows { Team, TeamRole }
+import ./team_rows { Team, TeamName, TeamRole }
 
 // A user's place in one team. Only this module can make one, so an export can't skip the check.
 pub check Seat {
@@ -40,4 +40,23 @@ pub fn Seat.check_facilitator(self) {
 
 pub fn team(db: State, viewer: Seat) -> Team {
   db.teams.get(viewer.team_id) else panic("a team is never removed")
+}
+
+// Only facilitators are shown the code.
+pub fn invite_code(db: State, viewer: Seat) -> Text? {
+  if viewer.is_facilitator() { team(db, viewer).invite_code } else { none }
+}
+
+// Returns the id and the name of the team that a link invites to, which is all that it reveals.
+pub fn invited_team(db: State, code: Str) -> (Text, TeamName) {
+  (team_id, invited) = db.teams.find(it => it.invite_code, code) else fail calls.not_found(
+    "That invitation link doesn't work. Ask your facilitator for a new one."
+  )
+
+  (team_id, invited.name)
+}
+
+// The team's people, by user id.
+pub fn people(db: State, viewer: Seat) -> List<(Text, TeamRole)> {
+  db.team_members.all().under(viewer.team_id).map(row => (row.key().1, row.value()))
 }

@@ -12,6 +12,9 @@ test "each route keeps users apart" with scenarios {
   access_test.run(play, set_up_users, [
     :shared("/_calls/account/join"),
     :shared("/_calls/reset/*"),
+    // An invitation link works for whoever has it, and shows them the team's name.
+    :shared_input("/_calls/roster/join", "code"),
+    :shared("/_calls/roster/invitation"),
   ])
 }
 

@@ -4,7 +4,7 @@ import server/members
 import server/saved_state
 import server/store
 import ./roles { Role }
-import ./team_rows { MemberIndexes, MemberKey, Team, TeamRole }
+import ./team_rows { MemberIndexes, MemberKey, Team, TeamIndexes, TeamRole }
 import ./team_rules
 
 // A form shows the message that follows each `where`.
@@ -14,7 +14,7 @@ pub type UserName = Text
 pub type State {
   // By user id. Show these to others, and not email addresses.
   pub names: store.Table<Text, UserName> = store.Table(),
-  pub teams: store.Table<Text, Team> = store.Table(),  // by id
+  pub teams: store.Table<Text, Team, store.InMemory, TeamIndexes> = store.Table(),  // by id
   pub team_members: store.Table<MemberKey, TeamRole, store.InMemory, MemberIndexes> = store.Table(),
 }
 
@@ -53,6 +53,12 @@ pub State is saved_state.Stored {
       team_rules.only_facilitators_edit(before, after, tx.user_id),
     )
     proved require kept_teams
+
+    kept_joining = tx.keeps_rule(
+      "people only add themselves, and as facilitator only to a new team",
+      team_rules.people_add_themselves(before, after, tx.user_id),
+    )
+    proved require kept_joining
   }
 }
 

@@ -4,7 +4,14 @@ import server/store
 pub type TeamName = Text
   where not it.is_blank() and it.char_count() <= 60, "Enter a name of up to 60 characters."
 
-pub data Team { name: TeamName }
+// Anyone who knows `invite_code` may join.
+pub data Team { name: TeamName, invite_code: Text }
+
+pub data TeamIndexes { invite_code: store.Index<Text> }
+
+pub TeamIndexes is store.Indexes<Text, Team> {
+  fn add_keys(edit self, _id: Text, team: Team) { @invite_code.add_unique(team.invite_code) }
+}
 
 pub type TeamRole = developer | facilitator
 

@@ -29,7 +29,7 @@ export query one(user: User, db: State, team_id: Text) -> TeamSummary {
 // Returns the new team's id.
 export mutation start(user: User, edit db: State, edit tx: Tx, name: TeamName) -> Text {
   team_id = tx.new_id()
-  db.teams.insert(team_id, Team { name })
+  db.teams.insert(team_id, Team { name, invite_code: tx.new_id() })
   db.team_members.insert((team_id, user.id), :facilitator)
   team_id
 }

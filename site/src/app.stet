@@ -5,8 +5,10 @@ import site
 import ./layout { Layout }
 import ./account_screen
 import ./home_screen
+import ./join_screen
 import ./people_screen
 import ./reset_screens
+import ./roster_screen
 import ./sign_in { SignInForm }
 import ./team_screen
 

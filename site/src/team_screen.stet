@@ -1,12 +1,14 @@
 // The heading that a team's screens share.
 import editing { Draft }
 import icons { Icon }
+import router
 import widgets/dialog
 import ../../src/teams { TeamSummary }
 import ./layout { Field, Shell }
 
 pub view TeamLayout(team_id: Text, children: view()) at "/teams/{team_id}" in Shell {
   live team = await Server.teams.one(team_id)
+  live section = router.segments().get(2) else ""
   var is_renaming = false
 
   <title>{@team.name}</title>
@@ -21,10 +23,20 @@ pub view TeamLayout(team_id: Text, children: view()) at "/teams/{team_id}" in Sh
       </button>
     }
   </header>
+  <nav class="team-nav" aria-label="This team">
+    <NavLink href="/teams/{team_id}" is_current={@section == ""}>"Rounds"</NavLink>
+    <NavLink href="/teams/{team_id}/people" is_current={@section == "people"}>"People"</NavLink>
+  </nav>
   if @is_renaming {
     <RenameDialog team={@team} on.close={@is_renaming = false}/>
   }
   children()
+}
+
+view NavLink(is_current: Bool, children: view(), ...a) {
+  <a aria-current={if is_current { "page" }} ...>
+    children()
+  </a>
 }
 
 view TeamScreen(team_id: Text) at "/teams/{team_id}" in TeamLayout {

@@ -1,0 +1,4 @@
+.team-nav { display: flex; gap: 1.5rem; border-bottom: 1px solid var(--border) }
+.team-nav a { margin-bottom: -1px; padding-block: .5rem; border-bottom: 2px solid transparent; color: var(--muted-foreground); font-weight: 500; text-decoration: none }
+.team-nav a:hover { color: var(--foreground) }
+.team-nav a[aria-current] { border-color: var(--primary-text); color: var(--foreground) }

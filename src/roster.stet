@@ -1,0 +1,52 @@
+// Who is in a team, and how people come and go.
+import server/backend { Tx, User }
+import ./access { Seat }
+import ./account
+import ./state { State }
+import ./team_rows { Team }
+
+pub type TeamRole = team_rows.TeamRole
+
+pub data Teammate { key id: Text, name: Text, role: TeamRole, is_me: Bool }
+
+// `invite_code` is none for anyone but a facilitator.
+pub data Roster { people: List<Teammate>, invite_code: Text?, may_manage: Bool }
+
+export query list(user: User, db: State, team_id: Text) -> Roster {
+  viewer = access.seat(db, user, team_id)
+  people = access.people(db, viewer).map(((id, role)) => {
+    Teammate { id, name: account.name_of(db, id), role, is_me: id == user.id }
+  })
+
+  Roster {
+    people: people.sorted_by(person => (person.role is :developer, person.name.lower_ascii())),
+    invite_code: access.invite_code(db, viewer),
+    may_manage: viewer.is_facilitator(),
+  }
+}
+
+// ## Invitations
+
+pub data Invitation { team_name: Text, is_in_team: Bool }
+
+export query invitation(user: User, db: State, code: Text) -> Invitation {
+  (team_id, team_name) = access.invited_team(db, code)
+  Invitation { team_name, is_in_team: db.role_in(team_id, user.id) is not none }
+}
+
+// Returns the team's id. Someone who is in it already keeps their role.
+export mutation join(user: User, edit db: State, code: Text) -> Text {
+  (team_id, _) = access.invited_team(db, code)
+  if db.role_in(team_id, user.id) is none { db.team_members.insert((team_id, user.id), :developer) }
+  team_id
+}
+
+export mutation replace_link(user: User, edit db: State, edit tx: Tx, team_id: Text) {
+  viewer = access.seat(db, user, team_id)
+  viewer.check_facilitator()
+  replace_code(edit db, edit tx, viewer)
+}
+
+fn replace_code(edit db: State, edit tx: Tx, viewer: Seat) {
+  db.teams.put(viewer.team_id, Team { ..access.team(db, viewer), invite_code: tx.new_id() })
+}

@@ -1,0 +1,82 @@
+import calls { Edit }
+import test_tabs { css, open_tab }
+import server/scenarios { TestClient, becomes_true }
+import ./account { join_by_form, joined }
+import ./main { play }
+import ./teams
+
+// A team for a scene. Ann is its facilitator, and is first among its `people`.
+pub data Crew { id: Text, people: List<TestClient> }
+
+pub fn crew_of(size: Int) -> Crew {
+  ann = joined("Ann")
+  var crew = Crew { id: ann.send(Server.teams.start("Payments")), people: [ann] }
+  for name in ["Bo", "Cy", "Di", "Ed", "Flo", "Gus"][..size - 1] { _ = crew.add(name) }
+  crew
+}
+
+pub fn Crew.ann(self) -> TestClient { @people[0] }
+pub fn Crew.bo(self) -> TestClient { @people[1] }
+
+pub fn Crew.code(self) -> Text {
+  @ann().send(Server.roster.list(@id)).invite_code else panic("Ann is a facilitator")
+}
+
+pub fn Crew.add(edit self, name: Str) -> TestClient {
+  newcomer = joined(name)
+  _ = newcomer.send(Server.roster.join(@code()))
+  @people.push(newcomer)
+  newcomer
+}
+
+test "a visitor follows the link, makes an account and joins" with scenarios, test_tabs {
+  play(() => {
+    crew = crew_of(2)
+    ann = crew.ann().open_tab("/teams/{crew.id}/people")
+    ann.click("Copy link")
+    expect ann.copied() == ann.value("Invitation link")
+    expect ann.value("Invitation link").ends_with("/join/{crew.code()}")
+
+    tab = open_tab("/join/{crew.code()}", browser: "abe")
+    join_by_form(tab, "Abe")
+    expect tab.is_visible("You're invited to Payments")
+    tab.click("Join the team")
+    tab.click("People")
+    expect tab.texts(css(".who")) == ["Ann", "Abe (you)", "Bo"]
+    expect not tab.is_visible("Invitation link") and not tab.is_visible("Rename")
+    expect becomes_true(2s, () => ann.is_visible("3 people"))
+  })
+}
+
+test "a link that has been replaced says so" with scenarios, test_tabs {
+  play(() => {
+    crew = crew_of(1)
+    late = joined("Bo").open_tab("/join/{crew.code()}")
+    ann = crew.ann().open_tab("/teams/{crew.id}/people")
+    late.set_network(:late_request(1s))
+    late.click("Join the team")
+    ann.click("Replace link")
+    ann.click("Replace")
+    expect becomes_true(5s, () => late.has_text(css("h1"), "That invitation link doesn't work."))
+    expect crew.ann().send(Server.teams.one(crew.id)).size == 1
+  })
+}
+
+test "a facilitator who follows their own link stays a facilitator" with scenarios {
+  play(() => {
+    crew = crew_of(1)
+    expect crew.ann().send(Server.roster.invitation(crew.code())).is_in_team
+    _ = crew.ann().send(Server.roster.join(crew.code()))
+    expect crew.ann().send(Server.teams.one(crew.id)).is_facilitator
+  })
+}
+
+test "a developer can't see the link, replace it or rename the team" with scenarios {
+  play(() => {
+    crew = crew_of(2)
+    expect crew.bo().send(Server.roster.list(crew.id)).invite_code is none
+    expect crew.bo().send(Server.roster.replace_link(crew.id)) fails e and e.kind is :forbidden
+    expect crew.bo().send(Server.teams.rename(crew.id, Edit.of("Payments", "Mine"))) fails e
+      and e.kind is :forbidden
+  })
+}
