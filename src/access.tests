@@ -3,7 +3,9 @@ import server/scenarios { anonymous }
 import server/two_worlds
 import ./account { joined, signed_in }
 import ./main { play }
-import ./people { invited }
+import ./people { id_of, invited }
+import ./teams
+import ./roster
 
 // This fails if a user can see or change what's another's, or use what's only for staff. It finds
 // each export by itself, so only what's meant to be shared is listed.
@@ -19,18 +21,20 @@ test "each route keeps users apart" with scenarios {
 }
 
 // The test above lets a `:shared` route send anything. This one plays a scene twice, changing only
-// a secret, and fails if any route then sends an outsider something different. Copy it for each
-// thing that your app hides, such as a private title or a bid.
+// a secret, and fails if any route then sends an outsider something different.
 test "only staff can tell what a member's email address is" with scenarios {
   set_time_limit(5m)
   two_worlds.run(play, worlds => {
-    (admin, (bo, _)) = (signed_in("admin"), invited("bo"))
+    (admin, (bo, bo_id)) = (signed_in("admin"), invited("bo"))
+    team_id = bo.send(Server.teams.start("Payments"))
+    bo.send(Server.roster.set_role(team_id, bo_id, :facilitator))
     _ = worlds.secretly_either(
       owner: admin,
       outsiders: [bo, anonymous()],
       () => admin.post_call(Server.people.invite("Ann", "ann@example.com", :member)),
       () => admin.post_call(Server.people.invite("Ann", "amy@example.com", :member)),
     )
+    _ = bo.post_call(Server.people.set_role(bo_id, :admin))
   })
 }
 
@@ -40,6 +44,10 @@ const only_for_admins = """
   /_calls/people/set_disabled
   """
 
+const only_for_facilitators = """
+  /_calls/teams/rename /_calls/roster/replace_link /_calls/roster/set_role /_calls/roster/remove
+  """
+
 // This is called for each of two users, on one server. If the test can't make an export work, it
 // prints a line to add here, and a release waits for that.
 fn set_up_users(name: Str) -> Customer {
@@ -47,11 +55,27 @@ fn set_up_users(name: Str) -> Customer {
   expect signed_out.post("/_calls/sign_out", "").status() == 204
   ((clerk, _), (leaver, leaver_id)) =
     (invited("clerk-{name}", :staff), invited("left-{name}", :staff))
+  team_id = user.send(Server.teams.start("{name}'s team"))
+  ((developer, _), (removed, removed_id)) = (invited("dev-{name}"), invited("gone-{name}"))
+  code = user.send(Server.roster.list(team_id)).invite_code else panic("not a facilitator")
+  for newcomer in [copy developer, copy removed, copy admin] {
+    _ = newcomer.send(Server.roster.join(code))
+  }
+
+  // The admin does the removing, since the test has staff end everyone else's session.
+  user.send(Server.roster.set_role(team_id, id_of(admin, "admin"), :facilitator))
   Customer {
-    people: [user],
-    staff: [copy admin, copy clerk],  // They may see every user's data.
+    people: [copy user, copy developer],
+    staff: [copy admin, copy clerk],  // They may see every account.
     staff_only: ["/_calls/people/*"],
-    refused: [(signed_out, "/_calls/account/my_name"), (clerk, only_for_admins)],
-    leavers: [(leaver, admin.new_call(Server.people.set_disabled(leaver_id, true)))],
+    refused: [
+      (signed_out, "/_calls/account/my_name"),
+      (clerk, only_for_admins),
+      (developer, only_for_facilitators),
+    ],
+    leavers: [
+      (leaver, admin.new_call(Server.people.set_disabled(leaver_id, true))),
+      (removed, admin.new_call(Server.roster.remove(team_id, removed_id))),
+    ],
   }
 }

@@ -1,4 +1,5 @@
 // Who is in a team, and how people come and go.
+import calls
 import server/backend { Tx, User }
 import ./access { Seat }
 import ./account
@@ -49,4 +50,37 @@ export mutation replace_link(user: User, edit db: State, edit tx: Tx, team_id: T
 
 fn replace_code(edit db: State, edit tx: Tx, viewer: Seat) {
   db.teams.put(viewer.team_id, Team { ..access.team(db, viewer), invite_code: tx.new_id() })
+}
+
+// ## Roles, and leaving
+// `State.rules` refuses any of these that would leave a team without a facilitator.
+
+export mutation set_role(
+  user: User,
+  edit db: State,
+  team_id: Text,
+  member_id: Text,
+  role: TeamRole,
+) {
+  viewer = access.seat(db, user, team_id)
+  viewer.check_facilitator()
+  if db.role_in(team_id, member_id) is none { fail calls.not_found("They've left the team.") }
+  db.team_members.put((team_id, member_id), role)
+}
+
+export mutation remove(user: User, edit db: State, edit tx: Tx, team_id: Text, member_id: Text) {
+  viewer = access.seat(db, user, team_id)
+  viewer.check_facilitator()
+  if db.role_in(team_id, member_id) is none { fail calls.not_found("They've left the team.") }
+  take_out(edit db, edit tx, viewer, member_id)
+}
+
+export mutation leave(user: User, edit db: State, edit tx: Tx, team_id: Text) {
+  take_out(edit db, edit tx, access.seat(db, user, team_id), user.id)
+}
+
+// They still know the link that they joined by, so it's replaced.
+fn take_out(edit db: State, edit tx: Tx, viewer: Seat, member_id: Str) {
+  db.team_members.remove((viewer.team_id, member_id))
+  replace_code(edit db, edit tx, viewer)
 }

@@ -1,4 +1,5 @@
 import calls { Edit }
+import tasks
 import test_tabs { css, open_tab }
 import server/scenarios { TestClient, becomes_true }
 import ./account { join_by_form, joined }
@@ -20,6 +21,11 @@ pub fn Crew.bo(self) -> TestClient { @people[1] }
 
 pub fn Crew.code(self) -> Text {
   @ann().send(Server.roster.list(@id)).invite_code else panic("Ann is a facilitator")
+}
+
+pub fn Crew.id_of(self, name: Str) -> Text {
+  everyone = @ann().send(Server.roster.list(@id)).people
+  (everyone.first_where(person => person.name == name) else panic("not in the team")).id
 }
 
 pub fn Crew.add(edit self, name: Str) -> TestClient {
@@ -78,5 +84,63 @@ test "a developer can't see the link, replace it or rename the team" with scenar
     expect crew.bo().send(Server.roster.replace_link(crew.id)) fails e and e.kind is :forbidden
     expect crew.bo().send(Server.teams.rename(crew.id, Edit.of("Payments", "Mine"))) fails e
       and e.kind is :forbidden
+  })
+}
+
+test "the only facilitator can leave once they've handed over" with scenarios, test_tabs {
+  play(() => {
+    crew = crew_of(2)
+    tab = crew.ann().open_tab("/teams/{crew.id}/people")
+    tab.click("Leave the team")
+    tab.click("Leave")
+    expect tab.has_text(css("body"), "The team needs a facilitator. Make someone else one first.")
+
+    tab.click("Manage Bo")
+    tab.click("Make a facilitator")
+    tab.click("Leave the team")
+    tab.click("Leave")
+    expect tab.address() == "/" and tab.has_text(css("main"), "You aren't in a team yet.")
+    expect crew.bo().send(Server.teams.one(crew.id)).is_facilitator
+  })
+}
+
+test "someone who is removed loses the team, and their link" with scenarios, test_tabs {
+  play(() => {
+    crew = crew_of(2)
+    (old_code, bo) = (crew.code(), crew.bo().open_tab("/teams/{crew.id}/people"))
+    expect not bo.is_visible("Manage Ann")
+    ann = crew.ann().open_tab("/teams/{crew.id}/people")
+    ann.click("Manage Bo")
+    ann.click("Remove from the team")
+    ann.click("Remove")
+    expect ann.texts(css(".who")) == ["Ann (you)"]
+    expect becomes_true(5s, () => bo.has_text(css("h1"), "a team that you aren't in"))
+    expect crew.bo().send(Server.roster.join(old_code)) fails e and e.kind is :not_found
+  })
+}
+
+test "a developer can leave, but can't give a role or remove anyone" with scenarios {
+  play(() => {
+    crew = crew_of(3)
+    expect crew.bo().send(Server.roster.set_role(crew.id, crew.id_of("Bo"), :facilitator)) fails e
+      and e.kind is :forbidden
+    expect crew.bo().send(Server.roster.remove(crew.id, crew.id_of("Cy"))) fails e
+      and e.kind is :forbidden
+
+    bo_id = crew.id_of("Bo")
+    crew.bo().send(Server.roster.leave(crew.id))
+    expect crew.ann().send(Server.roster.set_role(crew.id, bo_id, :facilitator)) fails e
+      and e.message == "They've left the team."
+  })
+}
+
+test "when both facilitators leave at once, one of them has to stay" with scenarios {
+  play(() => {
+    simulate(only: [], () => {
+      crew = crew_of(3)
+      crew.ann().send(Server.roster.set_role(crew.id, crew.id_of("Bo"), :facilitator))
+      replies = tasks.map_index(2, i => crew.people[i].post_call(Server.roster.leave(crew.id)))
+      expect replies.map(reply => reply.status()).sorted() == [200, 409]
+    })
   })
 }

@@ -59,6 +59,23 @@ pub State is saved_state.Stored {
       team_rules.people_add_themselves(before, after, tx.user_id),
     )
     proved require kept_joining
+
+    kept_people = tx.keeps_rule(
+      "only a facilitator can give a role, or remove someone else",
+      team_rules.only_facilitators_manage_people(before, after, tx.user_id),
+    )
+    proved require kept_people
+
+    tx.guard_rule(
+      "a team that has people has a facilitator",
+      team_rules.facilitator_remains(before, after),
+      message: "The team needs a facilitator. Make someone else one first.",
+    )
+
+    tx.guard_rule(
+      "nobody gets back in by an old link",
+      team_rules.leaving_replaces_link(before, after),
+    )
   }
 }
 

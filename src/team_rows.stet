@@ -18,8 +18,12 @@ pub type TeamRole = developer | facilitator
 // A team's id, and then a user's.
 pub type MemberKey = (Text, Text)
 
-pub data MemberIndexes { user: store.Index<Text> }
+pub data MemberIndexes { user: store.Index<Text>, facilitated_team: store.Index<Text> }
 
 pub MemberIndexes is store.Indexes<MemberKey, TeamRole> {
-  fn add_keys(edit self, key: MemberKey, _role: TeamRole) { @user.add(key.1) }
+  fn add_keys(edit self, key: MemberKey, role: TeamRole) {
+    (team_id, user_id) = key
+    @user.add(user_id)
+    if role is :facilitator { @facilitated_team.add(team_id) }
+  }
 }

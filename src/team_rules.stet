@@ -2,9 +2,12 @@
 // with the State after it.
 import ./state { State }
 
+// A developer who leaves has the team's link replaced, and can change nothing else.
 pub fn only_facilitators_edit(before: State, after: State, user_id: Str) -> Bool {
-  after.teams.all_changes(before.teams, (team_id, old_team, _) => {
-    old_team is none or before.role_in(team_id, user_id) == :facilitator
+  after.teams.all_changes(before.teams, (team_id, old_team, new_team) => {
+    role = before.role_in(team_id, user_id)
+    is_leaving = role is not none and after.role_in(team_id, user_id) is none
+    old_team is none or role == :facilitator or (is_leaving and new_team?.name == old_team?.name)
   })
 }
 
@@ -14,5 +17,27 @@ pub fn people_add_themselves(before: State, after: State, user_id: Str) -> Bool 
     old_role is not none
       or new_role is none
       or (member_id == user_id and (new_role == :developer or not before.teams.has(team_id)))
+  })
+}
+
+pub fn only_facilitators_manage_people(before: State, after: State, user_id: Str) -> Bool {
+  after.team_members.all_changes(before.team_members, (key, old_role, new_role) => {
+    (team_id, member_id) = key
+    is_leaving = member_id == user_id and new_role is none
+    old_role is none or is_leaving or before.role_in(team_id, user_id) == :facilitator
+  })
+}
+
+pub fn facilitator_remains(before: State, after: State) -> Bool {
+  after.team_members.all_changes(before.team_members, (key, _, _) => {
+    after.team_members.count_under(key.0) == 0
+      or after.team_members.count_by(it => it.facilitated_team, key.0) > 0
+  })
+}
+
+pub fn leaving_replaces_link(before: State, after: State) -> Bool {
+  after.team_members.all_changes(before.team_members, (key, _, new_role) => {
+    new_role is not none
+      or after.teams.get(key.0)?.invite_code != before.teams.get(key.0)?.invite_code
   })
 }

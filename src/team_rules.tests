@@ -25,3 +25,38 @@ test "people only add themselves, and as facilitator only to a new team" {
     db.team_members.put(("new", "flo"), :facilitator)
   })
 }
+
+fn take_out(edit db: State, user_id: Str) {
+  db.team_members.remove(("team", user_id))
+  db.teams.put("team", Team { name: "Payments", invite_code: "new code" })
+}
+
+test "only a facilitator can give a role, or remove someone else" {
+  expect allows(one_team(), "ann", db => db.team_members.put(("team", "bo"), :facilitator))
+  expect not allows(
+    one_team(),
+    each("bo", "cy"),
+    db => db.team_members.put(("team", "bo"), :facilitator),
+  )
+  expect allows(one_team(), each("ann", "bo"), db => take_out(edit db, "bo"))
+  expect not allows(one_team(), "cy", db => {
+    take_out(edit db, "cy")
+    take_out(edit db, "bo")
+  })
+}
+
+test "a developer can't rename the team on their way out" {
+  expect not allows(one_team(), "bo", db => {
+    take_out(edit db, "bo")
+    db.teams.put("team", Team { name: "Goodbye", invite_code: "new code" })
+  })
+}
+
+test "a team that has people has a facilitator" {
+  expect not allows(one_team(), "ann", db => take_out(edit db, "ann"))
+  expect not allows(one_team(), "ann", db => db.team_members.put(("team", "ann"), :developer))
+}
+
+test "nobody gets back in by an old link" {
+  expect not allows(one_team(), "ann", db => db.team_members.remove(("team", "bo")))
+}

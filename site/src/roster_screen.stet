@@ -2,22 +2,42 @@
 import avatar { Avatar }
 import browser
 import icons { Icon }
+import router
 import widgets/dialog
-import ../../src/roster { Teammate }
+import widgets/menus
+import ../../src/roster { Teammate, TeamRole }
 import ./copying
 import ./team_screen { TeamLayout }
 
 view RosterScreen(team_id: Text) at "/teams/{team_id}/people" in TeamLayout {
   live team = await Server.roster.list(team_id)
 
+  action leave() {
+    skip if running
+
+    detail = if @team.people.size == 1 {
+      "You're its last person, so nobody will be able to reach it or its rounds again."
+    } else {
+      "You'll need a new invitation to come back. If you've responded in an open round, that still counts."
+    }
+
+    if await dialog.confirm("Leave this team?", detail, accept: "Leave", is_destructive: true) {
+      await Server.roster.leave(team_id)
+      router.replace("/")
+    }
+  }
+
   if @team.invite_code is some(code) { <InviteCard team_id={team_id} code={code}/> }
   <h2>{@team.people.size.with_noun("person", "people")}</h2>
   <ul class="list roster">
-    for person in @team.people { <TeammateRow person={person}/> }
+    for person in @team.people {
+      <TeammateRow team_id={team_id} person={person} may_manage={@team.may_manage}/>
+    }
   </ul>
+  <div><button on.click={leave()}><Icon name={icons.log_out}/>"Leave the team"</button></div>
 }
 
-view TeammateRow(person: Teammate) {
+view TeammateRow(team_id: Text, person: Teammate, may_manage: Bool) {
   <li tabindex="-1">
     <Avatar name={person.name}/>
     <div class="who">
@@ -25,7 +45,36 @@ view TeammateRow(person: Teammate) {
       if person.is_me { " (you)" }
     </div>
     if person.role is :facilitator { <span class="badge primary">"Facilitator"</span> }
+    if may_manage { <TeammateMenu team_id={team_id} person={person}/> }
   </li>
+}
+
+view TeammateMenu(team_id: Text, person: Teammate) {
+  live other_role: TeamRole = if person.role is :developer { :facilitator } else { :developer }
+
+  action remove() {
+    skip if running
+
+    detail = "The invitation link will be replaced, so that they can't come back by it."
+    if await dialog.confirm(
+      "Remove {person.name}?",
+      detail,
+      accept: "Remove",
+      is_destructive: true,
+    ) {
+      await Server.roster.remove(team_id, person.id)
+    }
+  }
+
+  <menus.Menu class="ghost icon" aria-label="Manage {person.name}">
+    view label() { <Icon name={icons.ellipsis}/> }
+    <menus.MenuItem on.click={Server.roster.set_role(team_id, person.id, @other_role)}>
+      "Make a {@other_role.name}"
+    </menus.MenuItem>
+    if not person.is_me {
+      <menus.MenuItem on.click={remove()}>"Remove from the team"</menus.MenuItem>
+    }
+  </menus.Menu>
 }
 
 pub view InviteCard(team_id: Text, code: Text) {
