@@ -1,0 +1,96 @@
+// How a round's answers about one habit are counted, and what the count is taken to mean.
+
+// With fewer responses than this, a total would say too much about each person.
+pub const min_responses = 5
+
+pub type Choice = keep | drop
+
+// `guess` is how many of their teammates the person thinks would keep the habit.
+pub data Answer { choice: Choice, guess: Size }
+
+// All that's kept of the answers about a habit. The guesses are sorted, so their order says nothing
+// about who made them. Each is out of `teammate_count`, which is everyone else who was asked.
+pub data Tally { keep_count: Size, guesses: List<Size>, teammate_count: Size }
+  where guesses.size >= min_responses
+    and keep_count <= guesses.size
+    and teammate_count > 0
+    and guesses.is_sorted()
+
+// Returns none if there are too few answers to show.
+pub fn count(answers: [Answer], teammate_count: Size) -> Tally? {
+  require teammate_count > 0
+  claim (result is none) == (answers.size < 5)
+  claim if result is some(counted) {
+    counted.keep_count == answers.count(answer => answer.choice == :keep)
+      and is_permutation(counted.guesses, answers.map(answer => answer.guess))
+      and counted.teammate_count == teammate_count
+  }
+
+  if answers.size < min_responses { return none }
+  Tally {
+    keep_count: answers.count(answer => answer.choice == :keep),
+    guesses: answers.map(answer => answer.guess).sorted(),
+    teammate_count,
+  }
+}
+
+pub fn Tally.response_count(self) -> Size { @guesses.size }
+
+// The median may be halfway between two guesses. Doubling it keeps it whole, so that comparing it
+// with half the team needs no rounding.
+pub fn Tally.twice_middle_guess(self) -> Int {
+  @guesses[(@guesses.size - 1) / 2] + @guesses[@guesses.size / 2]
+}
+
+pub type Verdict = flagged | unwanted | split | underrated | wanted
+
+pub fn Tally.verdict(self) -> Verdict {
+  spec responses = @guesses.size
+  spec drop_count = responses - @keep_count
+  spec expect_most_to_keep = @guesses.count(guess => 2 * guess > @teammate_count)
+
+  // The brief's rule.
+  claim (result == :flagged)
+    == (2 * @keep_count < responses and @twice_middle_guess() > @teammate_count)
+
+  // A team is never told that it's only being polite if half of it wants the habit, or if most of
+  // it could tell that the others don't.
+  claim if result == :flagged {
+    drop_count > @keep_count and 2 * expect_most_to_keep >= responses
+  }
+
+  // Nor is a habit missed that most would drop while most believe that the others would keep it.
+  claim if drop_count > @keep_count and 2 * expect_most_to_keep > responses { result == :flagged }
+
+  proof sorted_guesses_split(@guesses, @teammate_count, (responses - 1) / 2)
+  proof sorted_guesses_split(@guesses, @teammate_count, responses / 2)
+  verdict_for(
+    real: against_half(2 * @keep_count, @response_count()),
+    imagined: against_half(@twice_middle_guess(), @teammate_count),
+  )
+}
+
+type Level = below_half | half | above_half
+
+fn against_half(twice_part: Int, whole: Int) -> Level {
+  if twice_part < whole { :below_half } else if twice_part > whole { :above_half } else { :half }
+}
+
+table verdict_for(real: Level, imagined: Level) -> Verdict {
+  :below_half | :above_half => :flagged
+  :below_half | _           => :unwanted
+  :half       | _           => :split
+  :above_half | :below_half => :underrated
+  :above_half | _           => :wanted
+}
+
+// In a sorted list, the guesses that are over half are the last ones.
+proof fn sorted_guesses_split(guesses: [Size], whole: Size, at: Int) {
+  require guesses.is_sorted() and 0 <= at < guesses.size
+  claim (2 * guesses[at] > whole)
+    == (guesses.count(guess => 2 * guess > whole) >= guesses.size - at)
+
+  prove guesses.count(guess => 2 * guess > whole)
+    == guesses[..at].count(guess => 2 * guess > whole)
+      + guesses[at..].count(guess => 2 * guess > whole)
+}
