@@ -17,6 +17,13 @@ main.flow { max-width: 68rem; overflow-wrap: anywhere }
 .account-link, .back { display: inline-flex; align-items: center; gap: .5rem; color: var(--muted-foreground); text-decoration: none }
 .account-link:hover, .back:hover { color: var(--foreground) }
 
+.eyebrow { color: var(--primary-text); font-size: .8rem; font-weight: 600; letter-spacing: .06em; text-transform: uppercase }
+
+/* A card with some words, and the button that they lead to. */
+.callout { display: flex; flex-wrap: wrap; align-items: center; justify-content: space-between; gap: 1rem 2rem }
+.callout > * { margin: 0 }
+.callout > :first-child { flex: 1 1 20rem }
+
 .short-form { max-width: 28rem }
 .centered { width: 100%; margin-inline: auto }
 .inline-form { display: flex; flex-wrap: wrap; align-items: start; gap: .75rem }

@@ -2,6 +2,7 @@
 // test the user themselves. A site's staff and admins have no special rights in a team.
 import calls
 import server/backend { User }
+import ./round_rows { Round }
 import ./state { State }
 import ./team_rows { Team, TeamName, TeamRole }
 
@@ -59,4 +60,22 @@ pub fn invited_team(db: State, code: Str) -> (Text, TeamName) {
 // The team's people, by user id.
 pub fn people(db: State, viewer: Seat) -> List<(Text, TeamRole)> {
   db.team_members.all().under(viewer.team_id).map(row => (row.key().1, row.value()))
+}
+
+// ## Rounds
+
+// Returns a round of one of the user's teams, with their seat in that team.
+pub fn round(db: State, user: User, round_id: Str) -> (Seat, Round) {
+  claim if succeeds { db.role_in(result.1.team_id, user.id) == result.0.role }
+
+  saved = db.rounds.get(round_id) else fail calls.not_found(not_in_team)
+  (seat(db, user, saved.team_id), saved)
+}
+
+// The team's rounds by id, with the newest first.
+pub fn rounds(db: State, viewer: Seat) -> List<(Text, Round)> {
+  db.rounds
+    .all_with_key(it => it.team, viewer.team_id)
+    .reversed()
+    .map(row => (row.key(), row.value()))
 }

@@ -4,6 +4,8 @@ import server/members
 import server/saved_state
 import server/store
 import ./roles { Role }
+import ./round_rows { Round, RoundIndexes }
+import ./round_rules
 import ./team_rows { MemberIndexes, MemberKey, Team, TeamIndexes, TeamRole }
 import ./team_rules
 
@@ -16,6 +18,7 @@ pub type State {
   pub names: store.Table<Text, UserName> = store.Table(),
   pub teams: store.Table<Text, Team, store.InMemory, TeamIndexes> = store.Table(),  // by id
   pub team_members: store.Table<MemberKey, TeamRole, store.InMemory, MemberIndexes> = store.Table(),
+  pub rounds: store.Table<Text, Round, store.InMemory, RoundIndexes> = store.Table(),  // by id
 }
 
 pub State is store.Tables
@@ -40,7 +43,7 @@ pub State is saved_state.Stored {
   // nothing is saved. `stet prove` shows that no mutation breaks one that has a `proved require`.
   fn rules(before: State, after: State, edit tx: saved_state.Tx) {
     // A new table won't compile until it's listed here, as a reminder to give it a rule.
-    State { names, teams: _, team_members: _ } = after
+    State { names, teams: _, team_members: _, rounds: _ } = after
 
     only_own_name = names.all_changes(before.names, (member_id, _, _) => member_id == tx.user_id)
     tx.guard_rule(
@@ -76,6 +79,12 @@ pub State is saved_state.Stored {
       "nobody gets back in by an old link",
       team_rules.leaving_replaces_link(before, after),
     )
+
+    kept_rounds = tx.keeps_rule(
+      "only a team's facilitators can run its rounds",
+      round_rules.only_facilitators_run(before, after, tx.user_id),
+    )
+    proved require kept_rounds
   }
 }
 

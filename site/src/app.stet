@@ -9,8 +9,9 @@ import ./join_screen
 import ./people_screen
 import ./reset_screens
 import ./roster_screen
+import ./round_screen
+import ./rounds_screen
 import ./sign_in { SignInForm }
-import ./team_screen
 
 // The page's settings, which an ordinary app leaves as they are.
 const config = site.Config {}

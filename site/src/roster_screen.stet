@@ -7,7 +7,7 @@ import widgets/dialog
 import widgets/menus
 import ../../src/roster { Teammate, TeamRole }
 import ./copying
-import ./team_screen { TeamLayout }
+import ./team_layout { TeamLayout }
 
 view RosterScreen(team_id: Text) at "/teams/{team_id}/people" in TeamLayout {
   live team = await Server.roster.list(team_id)

@@ -39,12 +39,6 @@ view NavLink(is_current: Bool, children: view(), ...a) {
   </a>
 }
 
-view TeamScreen(team_id: Text) at "/teams/{team_id}" in TeamLayout {
-  live team = await Server.teams.one(team_id)
-
-  <p>{@team.size.with_noun("person", "people")}</p>
-}
-
 view RenameDialog(team: TeamSummary, on.close) {
   var draft = Draft.of(team.name)
 
