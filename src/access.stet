@@ -2,7 +2,7 @@
 // test the user themselves. A site's staff and admins have no special rights in a team.
 import calls
 import server/backend { User }
-import ./round_rows { Round }
+import ./round_rows { Nomination, Round }
 import ./state { State }
 import ./team_rows { Team, TeamName, TeamRole }
 
@@ -78,4 +78,21 @@ pub fn rounds(db: State, viewer: Seat) -> List<(Text, Round)> {
     .all_with_key(it => it.team, viewer.team_id)
     .reversed()
     .map(row => (row.key(), row.value()))
+}
+
+// ## Nominations
+
+pub fn Seat.may_change(self, nomination: Nomination) -> Bool {
+  @is_facilitator() or nomination.nominator_id == @user_id
+}
+
+pub fn nomination_to_change(db: State, user: User, round_id: Str, id: Str) -> Nomination {
+  (viewer, _) = round(db, user, round_id)
+  saved =
+    db.nominations.get((round_id, id)) else fail calls.not_found("That habit has been withdrawn.")
+  if not viewer.may_change(saved) {
+    fail calls.forbidden("Only its nominator or a facilitator can change that.")
+  }
+
+  saved
 }

@@ -1,11 +1,14 @@
+import calls { Edit }
 import server/access_test { Customer }
-import server/scenarios { anonymous }
+import server/scenarios { TestClient, anonymous }
 import server/two_worlds
 import ./account { joined, signed_in }
 import ./main { play }
+import ./nominations { Habit, nominated_in }
 import ./people { id_of, invited }
 import ./teams
 import ./roster
+import ./rounds
 
 // This fails if a user can see or change what's another's, or use what's only for staff. It finds
 // each export by itself, so only what's meant to be shared is listed.
@@ -65,6 +68,7 @@ fn set_up_users(name: Str) -> Customer {
 
   // The admin does the removing, since the test has staff end everyone else's session.
   user.send(Server.roster.set_role(team_id, id_of(admin, "admin"), :facilitator))
+  _ = start_round(user, team_id, name)
   Customer {
     people: [copy user, copy developer],
     staff: [copy admin, copy clerk],  // They may see every account.
@@ -79,4 +83,14 @@ fn set_up_users(name: Str) -> Customer {
       (removed, admin.new_call(Server.roster.remove(team_id, removed_id))),
     ],
   }
+}
+
+// Returns the id of a new round that has one habit.
+fn start_round(facilitator: TestClient, team_id: Str, name: Str) -> Text {
+  round_id = facilitator.send(Server.rounds.start(team_id, "{name}'s round"))
+  facilitator.send(Server.nominations.add(round_id, Habit { title: "{name}'s habit" }))
+  first = nominated_in(facilitator, round_id)[0]
+  change = Edit.of(first.habit, Habit { title: "{name}'s standup" })
+  _ = facilitator.send(Server.nominations.update(round_id, first.id, change))
+  round_id
 }

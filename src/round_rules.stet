@@ -9,3 +9,13 @@ pub fn only_facilitators_run(before: State, after: State, user_id: Str) -> Bool 
     stays_in_team and before.role_in(round.team_id, user_id) == :facilitator
   })
 }
+
+pub fn nominations_are_respected(before: State, after: State, user_id: Str) -> Bool {
+  after.nominations.all_changes(before.nominations, (key, old_row, new_row) => {
+    round = before.rounds.get(key.0) else return false
+    role = before.role_in(round.team_id, user_id) else return false
+    nominator_id = old_row?.nominator_id else user_id
+    (new_row is none or new_row?.nominator_id == nominator_id)
+      and (nominator_id == user_id or role is :facilitator)
+  })
+}

@@ -1,4 +1,4 @@
-import ./round_rows { Round, Stage }
+import ./round_rows { Habit, Nomination, Round, Stage }
 import ./state { allows }
 import ./team_rules { one_team }
 
@@ -19,4 +19,20 @@ test "only a team's facilitators can run its rounds" {
   expect not allows(with_round(:nominating), "ann", db => {
     db.rounds.put("round", Round { team_id: "another team", title: "Spring" })
   })
+}
+
+fn nominate(edit db: State, nominator_id: Str, title: Str = "Standup") {
+  db.nominations.put(("round", "1"), Nomination { habit: Habit { title }, nominator_id })
+}
+
+test "a nomination is only changed by its nominator or a facilitator" {
+  var before = with_round(:nominating)
+  expect allows(before, "bo", db => nominate(edit db, "bo"))
+  expect not allows(before, "mal", db => nominate(edit db, "mal"))
+  expect not allows(before, each("ann", "cy"), db => nominate(edit db, "bo"))
+
+  nominate(edit before, "bo")
+  expect allows(before, each("ann", "bo"), db => nominate(edit db, "bo", title: "Demo"))
+  expect not allows(before, "cy", db => nominate(edit db, each("bo", "cy"), title: "Demo"))
+  expect not allows(before, "cy", db => db.nominations.remove(("round", "1")))
 }

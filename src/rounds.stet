@@ -2,6 +2,8 @@
 import calls
 import server/backend { Tx, User }
 import ./access
+import ./nominations
+import ./nominations { ListedNomination }
 import ./round_rows { Round }
 import ./state { State }
 
@@ -21,12 +23,15 @@ export query list(user: User, db: State, team_id: Text) -> List<RoundSummary> {
   access.rounds(db, access.seat(db, user, team_id)).map(((id, round)) => summary(id, round))
 }
 
+pub type ShownStage = | nominating(List<ListedNomination>)
+
 pub data ShownRound {
   key id: Text,
   title: Text,
   team_id: Text,
   team_name: Text,
   is_facilitator: Bool,
+  stage: ShownStage,
 }
 
 export query one(user: User, db: State, round_id: Text) -> ShownRound {
@@ -37,6 +42,7 @@ export query one(user: User, db: State, round_id: Text) -> ShownRound {
     team_id: round.team_id,
     team_name: access.team(db, viewer).name,
     is_facilitator: viewer.is_facilitator(),
+    stage: :nominating(nominations.listed(db, viewer, round_id)),
   }
 }
 
@@ -61,5 +67,6 @@ export mutation start(
 export mutation delete(user: User, edit db: State, round_id: Text) {
   (viewer, _) = access.round(db, user, round_id)
   viewer.check_facilitator()
+  nominations.remove_all(edit db, round_id)
   db.rounds.remove(round_id)
 }

@@ -4,7 +4,7 @@ import server/members
 import server/saved_state
 import server/store
 import ./roles { Role }
-import ./round_rows { Round, RoundIndexes }
+import ./round_rows { Nomination, Round, RoundIndexes }
 import ./round_rules
 import ./team_rows { MemberIndexes, MemberKey, Team, TeamIndexes, TeamRole }
 import ./team_rules
@@ -19,6 +19,7 @@ pub type State {
   pub teams: store.Table<Text, Team, store.InMemory, TeamIndexes> = store.Table(),  // by id
   pub team_members: store.Table<MemberKey, TeamRole, store.InMemory, MemberIndexes> = store.Table(),
   pub rounds: store.Table<Text, Round, store.InMemory, RoundIndexes> = store.Table(),  // by id
+  pub nominations: store.Table<(Text, Text), Nomination> = store.Table(),  // by round and id
 }
 
 pub State is store.Tables
@@ -43,7 +44,7 @@ pub State is saved_state.Stored {
   // nothing is saved. `stet prove` shows that no mutation breaks one that has a `proved require`.
   fn rules(before: State, after: State, edit tx: saved_state.Tx) {
     // A new table won't compile until it's listed here, as a reminder to give it a rule.
-    State { names, teams: _, team_members: _, rounds: _ } = after
+    State { names, teams: _, team_members: _, rounds: _, nominations: _ } = after
 
     only_own_name = names.all_changes(before.names, (member_id, _, _) => member_id == tx.user_id)
     tx.guard_rule(
@@ -85,6 +86,12 @@ pub State is saved_state.Stored {
       round_rules.only_facilitators_run(before, after, tx.user_id),
     )
     proved require kept_rounds
+
+    kept_nominations = tx.keeps_rule(
+      "a nomination is only changed by its nominator or a facilitator",
+      round_rules.nominations_are_respected(before, after, tx.user_id),
+    )
+    proved require kept_nominations
   }
 }
 

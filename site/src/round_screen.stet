@@ -4,6 +4,7 @@ import router
 import widgets/dialog
 import ../../src/rounds { ShownRound }
 import ./layout { Shell }
+import ./nominating { Nominating }
 
 view RoundScreen(round_id: Text) at "/rounds/{round_id}" in Shell {
   live round = await Server.rounds.one(round_id)
@@ -17,6 +18,9 @@ view RoundScreen(round_id: Text) at "/rounds/{round_id}" in Shell {
       <h1>{@round.title}</h1>
     </hgroup>
   </header>
+  match @round.stage {
+    :nominating(listed) => <Nominating round_id={round_id} listed={listed}/>
+  }
   if @round.is_facilitator { <DeleteButton round={@round}/> }
 }
 

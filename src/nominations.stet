@@ -1,0 +1,65 @@
+// Putting habits forward for a round. To nominate a habit is to hint that you'd drop it, so nobody
+// is told who did.
+import calls { Edit, Seen }
+import unicode
+import server/backend { Tx, User }
+import ./access { Seat }
+import ./round_rows { Nomination, max_habits }
+import ./state { State }
+
+pub type Habit = round_rows.Habit
+
+pub data Nominated { key id: Text, habit: Habit }
+pub data ListedNomination { nominated: Nominated, may_change: Bool }
+
+pub fn listed(db: State, viewer: Seat, round_id: Str) -> List<ListedNomination> {
+  db.nominations.all().under(round_id).map(row => ListedNomination {
+    nominated: Nominated { id: row.key().1, habit: row.value().habit },
+    may_change: viewer.may_change(row.value()),
+  })
+}
+
+export mutation add(user: User, edit db: State, edit tx: Tx, round_id: Text, habit: Habit) {
+  _ = access.round(db, user, round_id)
+  if db.nominations.count_under(round_id) >= max_habits {
+    fail calls.invalid("A round can review up to {max_habits} habits, and this one is full.")
+  }
+
+  id = tx.new_id()
+  check_is_new(db, round_id, id, habit)
+  db.nominations.insert((round_id, id), Nomination { habit, nominator_id: user.id })
+}
+
+export mutation update(
+  user: User,
+  edit db: State,
+  round_id: Text,
+  id: Text,
+  habit: Edit<Habit>,
+) -> Habit {
+  var saved = access.nomination_to_change(db, user, round_id, id)
+  saved.habit = habit.over(saved.habit)
+  check_is_new(db, round_id, id, saved.habit)
+  db.nominations.put((round_id, id), saved)
+  saved.habit
+}
+
+export mutation withdraw(user: User, edit db: State, round_id: Text, seen: Seen<Nominated>) {
+  id = seen.value.id
+  saved = access.nomination_to_change(db, user, round_id, id)
+  seen.check_unchanged(Nominated { id, habit: saved.habit })
+  db.nominations.remove((round_id, id))
+}
+
+fn check_is_new(db: State, round_id: Str, id: Str, habit: Habit) {
+  name = unicode.name_key(habit.title)
+  for other in db.nominations.all().under(round_id) {
+    if other.key().1 != id and unicode.name_key(other.value().habit.title) == name {
+      fail calls.invalid("That habit is already on the list.", field: "title")
+    }
+  }
+}
+
+pub fn remove_all(edit db: State, round_id: Str) {
+  _ = db.nominations.remove_range(:under(round_id))
+}

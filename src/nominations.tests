@@ -1,0 +1,79 @@
+import test_tabs { css }
+import server/scenarios { TestClient, becomes_true }
+import ./account { joined }
+import ./main { play }
+import ./roster { Crew, crew_of }
+import ./rounds
+
+// Starts a round for which Bo nominates these habits, and returns its id.
+pub fn round_with(crew: Crew, titles: [Str]) -> Text {
+  round_id = crew.ann().send(Server.rounds.start(crew.id, "Spring review"))
+  for title in titles {
+    crew.bo().send(Server.nominations.add(round_id, Habit { title }))
+  }
+
+  round_id
+}
+
+pub fn nominated_in(viewer: TestClient, round_id: Str) -> List<Nominated> {
+  :nominating(entries) =
+    viewer.send(Server.rounds.one(round_id)).stage else panic("it has moved on")
+  entries.map(entry => entry.nominated)
+}
+
+test "a developer nominates a habit, corrects it and withdraws it" with scenarios, test_tabs {
+  play(() => {
+    crew = crew_of(3)
+    round_id = round_with(crew, ["Friday demo"])
+    (bo, cy) =
+      (crew.bo().open_tab("/rounds/{round_id}"), crew.people[2].open_tab("/rounds/{round_id}"))
+    cy.type("Habit", " friday DEMO")
+    cy.click("Nominate")
+    expect cy.is_visible("That habit is already on the list.")
+    cy.type("Habit", "Standop")
+    cy.type("Details, if it needs any", "At 9:30")
+    cy.click("Nominate")
+    expect cy.value("Habit") == "" and not cy.is_visible("Edit Friday demo")
+
+    cy.click("Edit Standop")
+    cy.type(css("dialog input[placeholder='Daily standup']"), "Standup")
+    cy.click("Save")
+    expect becomes_true(2s, () => bo.texts(css(".habit")) == ["Friday demo", "Standup At 9:30"])
+    cy.click("Withdraw Standup")
+    cy.click("Withdraw")
+    expect cy.texts(css(".habit")) == ["Friday demo"]
+  })
+}
+
+test "a nomination can be changed by its nominator or a facilitator, and nobody else"
+    with scenarios {
+  play(() => {
+    (crew, mal) = (crew_of(3), joined("Mal"))
+    round_id = round_with(crew, ["Friday demo"])
+    demo = nominated_in(crew.ann(), round_id)[0]
+    renaming =
+      Server.nominations.update(round_id, demo.id, Edit.of(demo.habit, Habit { title: "Demo" }))
+    withdrawing = Server.nominations.withdraw(round_id, Seen.of(demo))
+    expect crew.people[2].send(renaming) fails e and e.kind is :forbidden
+    expect crew.people[2].send(withdrawing) fails e and e.kind is :forbidden
+    expect mal.send(Server.nominations.add(round_id, Habit { title: "Naps" })) fails e
+      and e.kind is :not_found
+
+    _ = crew.ann().send(renaming)
+    expect crew.bo().send(withdrawing) fails e and e.code == "changed_elsewhere"
+  })
+}
+
+test "a round holds thirty habits" with scenarios {
+  play(() => {
+    crew = crew_of(2)
+    round_id = round_with(crew, [])
+    for number in 1..=30 {
+      crew.bo().send(Server.nominations.add(round_id, Habit { title: "Meeting {number}" }))
+    }
+
+    expect crew.bo().send(Server.nominations.add(round_id, Habit { title: "One more" })) fails e
+      and e.message.contains("this one is full")
+    crew.ann().send(Server.rounds.delete(round_id))
+  })
+}
