@@ -24,6 +24,8 @@ main.flow { max-width: 68rem; overflow-wrap: anywhere }
 .callout > * { margin: 0 }
 .callout > :first-child { flex: 1 1 20rem }
 
+.stage-note { padding: .9rem 1.25rem; border-radius: var(--radius); background: var(--selected) }
+
 .short-form { max-width: 28rem }
 .centered { width: 100%; margin-inline: auto }
 .inline-form { display: flex; flex-wrap: wrap; align-items: start; gap: .75rem }

@@ -82,12 +82,22 @@ pub fn rounds(db: State, viewer: Seat) -> List<(Text, Round)> {
 
 // ## Nominations
 
+// Returns the user's seat, if the round's list of habits can still change.
+pub fn seat_while_nominating(db: State, user: User, round_id: Str) -> Seat {
+  (viewer, saved) = round(db, user, round_id)
+  if saved.stage is not :nominating {
+    fail calls.invalid("It's too late for that. This round has already been opened for answers.")
+  }
+
+  viewer
+}
+
 pub fn Seat.may_change(self, nomination: Nomination) -> Bool {
   @is_facilitator() or nomination.nominator_id == @user_id
 }
 
 pub fn nomination_to_change(db: State, user: User, round_id: Str, id: Str) -> Nomination {
-  (viewer, _) = round(db, user, round_id)
+  viewer = seat_while_nominating(db, user, round_id)
   saved =
     db.nominations.get((round_id, id)) else fail calls.not_found("That habit has been withdrawn.")
   if not viewer.may_change(saved) {

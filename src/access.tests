@@ -1,4 +1,4 @@
-import calls { Edit }
+import calls { Edit, Seen }
 import server/access_test { Customer }
 import server/scenarios { TestClient, anonymous }
 import server/two_worlds
@@ -59,16 +59,16 @@ fn set_up_users(name: Str) -> Customer {
   expect signed_out.post("/_calls/sign_out", "").status() == 204
   ((clerk, _), (leaver, leaver_id)) =
     (invited("clerk-{name}", :staff), invited("left-{name}", :staff))
-  team_id = user.send(Server.teams.start("{name}'s team"))
   ((developer, _), (removed, removed_id)) = (invited("dev-{name}"), invited("gone-{name}"))
-  code = user.send(Server.roster.list(team_id)).invite_code else panic("not a facilitator")
-  for newcomer in [copy developer, copy removed, copy admin] {
-    _ = newcomer.send(Server.roster.join(code))
-  }
+  team_id = start_team(user, name, [copy developer, copy removed, copy admin, copy clerk])
 
   // The admin does the removing, since the test has staff end everyone else's session.
   user.send(Server.roster.set_role(team_id, id_of(admin, "admin"), :facilitator))
-  _ = start_round(user, team_id, name)
+
+  // A team has one round under way, so it takes two teams to have one at each stage.
+  _ = start_round(user, start_team(user, name, [copy developer]), name)
+  round_id = start_round(user, team_id, name)
+  user.send(Server.rounds.open(round_id, Seen.of(nominated_in(user, round_id))))
   Customer {
     people: [copy user, copy developer],
     staff: [copy admin, copy clerk],  // They may see every account.
@@ -83,6 +83,13 @@ fn set_up_users(name: Str) -> Customer {
       (removed, admin.new_call(Server.roster.remove(team_id, removed_id))),
     ],
   }
+}
+
+fn start_team(facilitator: TestClient, name: Str, others: [TestClient]) -> Text {
+  team_id = facilitator.send(Server.teams.start("{name}'s team"))
+  code = facilitator.send(Server.roster.list(team_id)).invite_code else panic("not a facilitator")
+  for newcomer in others { _ = newcomer.send(Server.roster.join(code)) }
+  team_id
 }
 
 // Returns the id of a new round that has one habit.

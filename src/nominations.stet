@@ -20,7 +20,7 @@ pub fn listed(db: State, viewer: Seat, round_id: Str) -> List<ListedNomination> 
 }
 
 export mutation add(user: User, edit db: State, edit tx: Tx, round_id: Text, habit: Habit) {
-  _ = access.round(db, user, round_id)
+  _ = access.seat_while_nominating(db, user, round_id)
   if db.nominations.count_under(round_id) >= max_habits {
     fail calls.invalid("A round can review up to {max_habits} habits, and this one is full.")
   }

@@ -1,5 +1,6 @@
 // What's saved about a round.
 import server/store
+import ../share/tally { min_responses }
 
 pub type RoundTitle = Text
   where not it.is_blank() and it.char_count() <= 80, "Enter a title of up to 80 characters."
@@ -16,7 +17,14 @@ pub const max_habits = 30
 
 pub data Nomination { habit: Habit, nominator_id: Text }
 
-pub type Stage = | nominating
+// What's being asked, and of whom. From here on, a habit is known by its position in `habits`.
+pub data Survey { habits: List<Habit>, asked_ids: List<Text> }
+  where not habits.is_empty() and asked_ids.size >= min_responses
+
+// How many others each person guesses about.
+pub fn Survey.teammate_count(self) -> Size { @asked_ids.size - 1 }
+
+pub type Stage = nominating | answering(Survey)
 
 pub data Round { team_id: Text, title: RoundTitle, stage: Stage = :nominating }
 

@@ -10,12 +10,23 @@ pub fn only_facilitators_run(before: State, after: State, user_id: Str) -> Bool 
   })
 }
 
+pub fn stages_go_forward(before: State, after: State) -> Bool {
+  after.rounds.all_changes(before.rounds, (_, old_round, new_round) => {
+    match (old_round?.stage, new_round?.stage) {
+      (none, some(:nominating)) | (some(:nominating), none) => true
+      (some(:nominating), some(:answering(_))) => true
+      (old_stage, new_stage) => old_stage == new_stage
+    }
+  })
+}
+
 pub fn nominations_are_respected(before: State, after: State, user_id: Str) -> Bool {
   after.nominations.all_changes(before.nominations, (key, old_row, new_row) => {
     round = before.rounds.get(key.0) else return false
     role = before.role_in(round.team_id, user_id) else return false
     nominator_id = old_row?.nominator_id else user_id
-    (new_row is none or new_row?.nominator_id == nominator_id)
+    round.stage is :nominating
+      and (new_row is none or new_row?.nominator_id == nominator_id)
       and (nominator_id == user_id or role is :facilitator)
   })
 }

@@ -1,4 +1,4 @@
-import ./round_rows { Habit, Nomination, Round, Stage }
+import ./round_rows { Habit, Nomination, Round, Stage, Survey }
 import ./state { allows }
 import ./team_rules { one_team }
 
@@ -19,6 +19,23 @@ test "only a team's facilitators can run its rounds" {
   expect not allows(with_round(:nominating), "ann", db => {
     db.rounds.put("round", Round { team_id: "another team", title: "Spring" })
   })
+}
+
+fn survey_about(title: Str) -> Survey {
+  Survey { habits: [Habit { title }], asked_ids: ["ann", "bo", "cy", "di", "ed"] }
+}
+
+fn open_stage() -> Stage { :answering(survey_about("Standup")) }
+
+test "a round only moves forward, and what it asks is fixed once it's open" {
+  expect allows(with_round(:nominating), "ann", db => set_stage(edit db, open_stage()))
+  expect not allows(one_team(), "ann", db => set_stage(edit db, open_stage()))
+
+  before = with_round(open_stage())
+  expect not allows(before, "ann", db => set_stage(edit db, :nominating))
+  expect not allows(before, "ann", db => set_stage(edit db, :answering(survey_about("Demo"))))
+  expect not allows(before, "ann", db => db.rounds.remove("round"))
+  expect not allows(before, "bo", db => nominate(edit db, "bo"))
 }
 
 fn nominate(edit db: State, nominator_id: Str, title: Str = "Standup") {

@@ -1,21 +1,27 @@
 // Starting a round, and what its team sees of it at each stage.
-import calls
+import calls { Seen }
 import server/backend { Tx, User }
+import ../share/tally { min_responses }
 import ./access
 import ./nominations
-import ./nominations { ListedNomination }
-import ./round_rows { Round }
+import ./nominations { ListedNomination, Nominated }
+import ./round_rows { Round, Survey }
 import ./state { State }
 
 pub type RoundTitle = round_rows.RoundTitle
 
 // How far a round has got, as a list shows it.
-pub type Progress = | nominating
+pub type Progress = nominating | answering
 
 pub data RoundSummary { key id: Text, title: Text, progress: Progress }
 
 fn summary(id: Str, round: Round) -> RoundSummary {
-  RoundSummary { id, title: round.title, progress: :nominating }
+  progress: Progress = match round.stage {
+    :nominating => :nominating
+    :answering(_) => :answering
+  }
+
+  RoundSummary { id, title: round.title, progress }
 }
 
 // Gives the newest first.
@@ -23,13 +29,14 @@ export query list(user: User, db: State, team_id: Text) -> List<RoundSummary> {
   access.rounds(db, access.seat(db, user, team_id)).map(((id, round)) => summary(id, round))
 }
 
-pub type ShownStage = | nominating(List<ListedNomination>)
+pub type ShownStage = nominating(List<ListedNomination>) | answering
 
 pub data ShownRound {
   key id: Text,
   title: Text,
   team_id: Text,
   team_name: Text,
+  team_size: Int,
   is_facilitator: Bool,
   stage: ShownStage,
 }
@@ -41,8 +48,12 @@ export query one(user: User, db: State, round_id: Text) -> ShownRound {
     title: round.title,
     team_id: round.team_id,
     team_name: access.team(db, viewer).name,
+    team_size: access.people(db, viewer).size,
     is_facilitator: viewer.is_facilitator(),
-    stage: :nominating(nominations.listed(db, viewer, round_id)),
+    stage: match round.stage {
+      :nominating => :nominating(nominations.listed(db, viewer, round_id))
+      :answering(_) => :answering
+    },
   }
 }
 
@@ -65,8 +76,30 @@ export mutation start(
 }
 
 export mutation delete(user: User, edit db: State, round_id: Text) {
-  (viewer, _) = access.round(db, user, round_id)
-  viewer.check_facilitator()
+  access.seat_while_nominating(db, user, round_id).check_facilitator()
   nominations.remove_all(edit db, round_id)
   db.rounds.remove(round_id)
+}
+
+// Asks everyone who is in the team now about the habits that the facilitator has seen.
+export mutation open(user: User, edit db: State, round_id: Text, seen: Seen<List<Nominated>>) {
+  viewer = access.seat_while_nominating(db, user, round_id)
+  viewer.check_facilitator()
+  nominated = nominations.listed(db, viewer, round_id).map(entry => entry.nominated)
+  seen.check_unchanged(
+    nominated,
+    message: "The list has just changed. Have a look, and then open it.",
+  )
+  if nominated.is_empty() { fail calls.invalid("Nominate at least one habit first.") }
+
+  asked_ids = access.people(db, viewer).map(person => person.0)
+  if asked_ids.size < min_responses {
+    fail calls.invalid("Results take {min_responses} responses, so invite more people first.")
+  }
+
+  survey = Survey { habits: nominated.map(entry => entry.habit), asked_ids }
+  _ = db.rounds.update(round_id, round => { round.stage = :answering(survey) })
+
+  // The survey has all that's needed of the nominations, and doesn't say who made them.
+  nominations.remove_all(edit db, round_id)
 }

@@ -1,9 +1,17 @@
 import tasks
 import test_tabs { css }
-import server/scenarios { becomes_true }
+import server/scenarios { becomes_true, wait }
 import ./account { joined }
 import ./main { play }
-import ./roster { crew_of }
+import ./nominations { Habit, nominated_in, round_with }
+import ./roster { Crew, crew_of }
+
+// Returns the id of a round that's open for answers about these habits.
+pub fn open_round(crew: Crew, titles: [Str]) -> Text {
+  round_id = round_with(crew, titles)
+  crew.ann().send(Server.rounds.open(round_id, Seen.of(nominated_in(crew.ann(), round_id))))
+  round_id
+}
 
 test "a facilitator starts a round, which the team sees, and deletes it" with scenarios, test_tabs {
   play(() => {
@@ -41,5 +49,55 @@ test "when two facilitators start a round at once, the team gets one" with scena
       expect replies.count(reply => reply.contains("already has a round under way")) == 1
       expect crew.ann().send(Server.rounds.list(crew.id)).size == 1
     })
+  })
+}
+
+test "a round opens once it has a habit and five people" with scenarios, test_tabs {
+  play(() => {
+    var crew = crew_of(4)
+    round_id = round_with(crew, [])
+    expect crew.ann().send(Server.rounds.open(round_id, Seen.of([]))) fails e
+      and e.message == "Nominate at least one habit first."
+
+    crew.bo().send(Server.nominations.add(round_id, Habit { title: "Standup" }))
+    opening = Server.rounds.open(round_id, Seen.of(nominated_in(crew.ann(), round_id)))
+    tab = crew.ann().open_tab("/rounds/{round_id}")
+    expect tab.is_disabled("Open for answers") and tab.has_text(css("main"), "needs 1 more person")
+    expect crew.ann().send(opening) fails e and e.message.contains("invite more people")
+
+    _ = crew.add("Ed")
+    expect crew.bo().send(opening) fails e and e.kind is :forbidden
+    wait(2s)
+    tab.click("Open for answers")
+    expect tab.is_visible("Ask 5 people about 1 habit?")
+    tab.click("Ask the team")
+    expect tab.has_text(css("[aria-current=step]"), "Answer")
+  })
+}
+
+test "a habit that's nominated at the last moment isn't opened unseen" with scenarios, test_tabs {
+  play(() => {
+    crew = crew_of(5)
+    round_id = round_with(crew, ["Standup"])
+    tab = crew.ann().open_tab("/rounds/{round_id}")
+    tab.click("Open for answers")
+    crew.bo().send(Server.nominations.add(round_id, Habit { title: "Demo" }))
+    wait(2s)
+    tab.click("Ask the team")
+    expect tab.has_text(css("body"), "The list has just changed.")
+    expect tab.texts(css(".habit")) == ["Standup", "Demo"]
+  })
+}
+
+test "an open round can't be added to, opened again or deleted" with scenarios {
+  play(() => {
+    crew = crew_of(5)
+    round_id = open_round(crew, ["Standup"])
+    call = each(
+      Server.nominations.add(round_id, Habit { title: "Demo" }),
+      Server.rounds.open(round_id, Seen.of([])),
+      Server.rounds.delete(round_id),
+    )
+    expect crew.ann().send(call) fails e and e.message.starts_with("It's too late for that.")
   })
 }

@@ -92,6 +92,12 @@ pub State is saved_state.Stored {
       round_rules.nominations_are_respected(before, after, tx.user_id),
     )
     proved require kept_nominations
+
+    kept_stages = tx.keeps_rule(
+      "a round only moves forward, and what it asks is fixed once it's open",
+      round_rules.stages_go_forward(before, after),
+    )
+    proved require kept_stages
   }
 }
 

@@ -1,10 +1,10 @@
 // One round. What it shows depends on its stage, and changes by itself as the round moves on.
 import icons { Icon }
-import router
-import widgets/dialog
-import ../../src/rounds { ShownRound }
+import ../../src/rounds { ShownStage }
 import ./layout { Shell }
 import ./nominating { Nominating }
+import ./round_controls { OpeningControls }
+import ./stage_steps { StageSteps }
 
 view RoundScreen(round_id: Text) at "/rounds/{round_id}" in Shell {
   live round = await Server.rounds.one(round_id)
@@ -17,28 +17,24 @@ view RoundScreen(round_id: Text) at "/rounds/{round_id}" in Shell {
       </a>
       <h1>{@round.title}</h1>
     </hgroup>
+    <StageSteps current={step_of(@round.stage)}/>
   </header>
   match @round.stage {
-    :nominating(listed) => <Nominating round_id={round_id} listed={listed}/>
+    :nominating(listed) => {
+      if @round.is_facilitator {
+        <OpeningControls round={@round} nominated={listed.map(entry => entry.nominated)}/>
+      } else {
+        <p class="stage-note">
+          "Add any habit that's worth a second look, even one that you like. A facilitator will open the list for answers."
+        </p>
+      }
+      <Nominating round_id={round_id} listed={listed}/>
+    }
+    :answering => <p>"Answering is open."</p>
   }
-  if @round.is_facilitator { <DeleteButton round={@round}/> }
 }
 
-view DeleteButton(round: ShownRound) {
-  <button
-    class="ghost"
-    on.click={
-      if await dialog.confirm(
-        "Delete this round?",
-        "Its nominations will go too.",
-        accept: "Delete",
-        is_destructive: true,
-      ) {
-        await Server.rounds.delete(round.id)
-        router.replace("/teams/{round.team_id}")
-      }
-    }
-  >
-    "Delete round"
-  </button>
+table step_of(stage: ShownStage) -> Int {
+  :nominating(_) => 0
+  :answering     => 1
 }
