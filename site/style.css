@@ -26,6 +26,17 @@ main.flow { max-width: 68rem; overflow-wrap: anywhere }
 
 .stage-note { padding: .9rem 1.25rem; border-radius: var(--radius); background: var(--selected) }
 
+.with-aside { display: grid; gap: 2rem 2.5rem; align-items: start }
+@media (min-width: 52rem) { .with-aside { grid-template-columns: minmax(0, 1fr) 21rem } }
+
+/* Radio buttons that look like a row of keys. */
+.options { display: flex; flex-wrap: wrap; gap: .35rem }
+.options label { position: relative; display: grid; place-items: center; min-width: 2.6rem; min-height: 2.6rem; margin: 0; padding-inline: .8rem; border: 1px solid var(--input); border-radius: var(--radius); font-weight: 500; cursor: pointer }
+.options input { position: absolute; inset: 0; width: 100%; height: 100%; margin: 0; border: 0; background: none; box-shadow: none; color: transparent; border-radius: inherit; appearance: none; cursor: pointer }
+.options input::before, .options input::after { content: none }
+.options label:hover { background: var(--selected) }
+.options label:has(:checked) { border-color: var(--primary); background: var(--primary); color: var(--primary-foreground) }
+
 .short-form { max-width: 28rem }
 .centered { width: 100%; margin-inline: auto }
 .inline-form { display: flex; flex-wrap: wrap; align-items: start; gap: .75rem }

@@ -2,7 +2,8 @@
 // test the user themselves. A site's staff and admins have no special rights in a team.
 import calls
 import server/backend { User }
-import ./round_rows { Nomination, Round }
+import server/private_rows
+import ./round_rows { Ballot, Nomination, Round, Survey }
 import ./state { State }
 import ./team_rows { Team, TeamName, TeamRole }
 
@@ -17,7 +18,9 @@ pub check Seat {
 pub fn seat(db: State, user: User, team_id: Str) -> Seat {
   claim succeeds == (db.role_in(team_id, user.id) is not none)
   claim if succeeds {
-    result.team_id == team_id and db.role_in(team_id, user.id) == result.role
+    result.user_id == user.id
+      and result.team_id == team_id
+      and db.role_in(team_id, user.id) == result.role
   }
 
   role = db.role_in(team_id, user.id) else fail calls.not_found(not_in_team)
@@ -105,4 +108,28 @@ pub fn nomination_to_change(db: State, user: User, round_id: Str, id: Str) -> No
   }
 
   saved
+}
+
+// ## Answers
+
+pub fn Seat.is_asked(self, survey: Survey) -> Bool { survey.asked_ids.has(@user_id) }
+
+pub fn survey_to_answer(db: State, user: User, round_id: Str) -> (Seat, Survey) {
+  (viewer, saved) = round(db, user, round_id)
+  :answering(survey) = saved.stage
+    else fail calls.invalid("This round isn't open for answers, so yours weren't saved.")
+  if not viewer.is_asked(survey) {
+    fail calls.forbidden("You joined after this round opened, so you're sitting it out.")
+  }
+
+  (viewer, survey)
+}
+
+pub fn own_ballot(db: State, viewer: Seat, round_id: Str) -> Ballot? {
+  claim if result is not none {
+    db.ballots.row((round_id, viewer.user_id))?.owner == viewer.user_id
+  }
+
+  stored = try db.ballots.get((round_id, viewer.user_id))
+  stored.read(private_rows.read_as(viewer.user_id))
 }

@@ -3,6 +3,7 @@ import server/access_test { Customer }
 import server/scenarios { TestClient, anonymous }
 import server/two_worlds
 import ./account { joined, signed_in }
+import ./answers { first_response, keep }
 import ./main { play }
 import ./nominations { Habit, nominated_in }
 import ./people { id_of, invited }
@@ -69,6 +70,7 @@ fn set_up_users(name: Str) -> Customer {
   _ = start_round(user, start_team(user, name, [copy developer]), name)
   round_id = start_round(user, team_id, name)
   user.send(Server.rounds.open(round_id, Seen.of(nominated_in(user, round_id))))
+  _ = user.send(first_response(round_id, [keep(1)]))
   Customer {
     people: [copy user, copy developer],
     staff: [copy admin, copy clerk],  // They may see every account.

@@ -1,6 +1,6 @@
 // What's saved about a round.
 import server/store
-import ../share/tally { min_responses }
+import ../share/tally { Answer, min_responses }
 
 pub type RoundTitle = Text
   where not it.is_blank() and it.char_count() <= 80, "Enter a title of up to 80 characters."
@@ -23,6 +23,9 @@ pub data Survey { habits: List<Habit>, asked_ids: List<Text> }
 
 // How many others each person guesses about.
 pub fn Survey.teammate_count(self) -> Size { @asked_ids.size - 1 }
+
+// One person's response, with an answer for each of the survey's habits.
+pub data Ballot { answers: List<Answer> }
 
 pub type Stage = nominating | answering(Survey)
 

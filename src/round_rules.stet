@@ -30,3 +30,11 @@ pub fn nominations_are_respected(before: State, after: State, user_id: Str) -> B
       and (nominator_id == user_id or role is :facilitator)
   })
 }
+
+pub fn ballots_are_respected(before: State, after: State, user_id: Str) -> Bool {
+  after.ballots.all_changes(before.ballots, (key, _, new_ballot) => {
+    (round_id, voter_id) = key
+    some(:answering(survey)) = before.rounds.get(round_id)?.stage else return false
+    voter_id == user_id and new_ballot?.owner == user_id and survey.asked_ids.has(user_id)
+  })
+}

@@ -1,4 +1,5 @@
-import ./round_rows { Habit, Nomination, Round, Stage, Survey }
+import server/private_rows { Private }
+import ./round_rows { Ballot, Habit, Nomination, Round, Stage, Survey }
 import ./state { allows }
 import ./team_rules { one_team }
 
@@ -52,4 +53,19 @@ test "a nomination is only changed by its nominator or a facilitator" {
   expect allows(before, each("ann", "bo"), db => nominate(edit db, "bo", title: "Demo"))
   expect not allows(before, "cy", db => nominate(edit db, each("bo", "cy"), title: "Demo"))
   expect not allows(before, "cy", db => db.nominations.remove(("round", "1")))
+}
+
+fn respond(edit db: State, voter_id: Str) {
+  db.ballots.put(("round", voter_id), Private(voter_id, Ballot { answers: [] }))
+}
+
+test "only I can change my response, and only while the round is open" {
+  var before = with_round(open_stage())
+  expect allows(before, "bo", db => respond(edit db, "bo"))
+  expect not allows(before, "ann", db => respond(edit db, "bo"))
+  expect not allows(before, "flo", db => respond(edit db, "flo"))
+  expect not allows(with_round(:nominating), "bo", db => respond(edit db, "bo"))
+
+  respond(edit before, "bo")
+  expect not allows(before, "ann", db => db.ballots.remove(("round", "bo")))
 }

@@ -3,6 +3,8 @@ import calls { Seen }
 import server/backend { Tx, User }
 import ../share/tally { min_responses }
 import ./access
+import ./answers
+import ./answers { OpenSurvey }
 import ./nominations
 import ./nominations { ListedNomination, Nominated }
 import ./round_rows { Round, Survey }
@@ -29,7 +31,7 @@ export query list(user: User, db: State, team_id: Text) -> List<RoundSummary> {
   access.rounds(db, access.seat(db, user, team_id)).map(((id, round)) => summary(id, round))
 }
 
-pub type ShownStage = nominating(List<ListedNomination>) | answering
+pub type ShownStage = nominating(List<ListedNomination>) | answering(OpenSurvey)
 
 pub data ShownRound {
   key id: Text,
@@ -52,7 +54,7 @@ export query one(user: User, db: State, round_id: Text) -> ShownRound {
     is_facilitator: viewer.is_facilitator(),
     stage: match round.stage {
       :nominating => :nominating(nominations.listed(db, viewer, round_id))
-      :answering(_) => :answering
+      :answering(survey) => :answering(answers.shown(db, viewer, round_id, survey))
     },
   }
 }

@@ -1,10 +1,11 @@
 // What the server saves, and the rules that it follows. Rows are held in memory, and each change is
 // synced to a log on disk before the reply is sent.
 import server/members
+import server/private_rows { Private }
 import server/saved_state
 import server/store
 import ./roles { Role }
-import ./round_rows { Nomination, Round, RoundIndexes }
+import ./round_rows { Ballot, Nomination, Round, RoundIndexes }
 import ./round_rules
 import ./team_rows { MemberIndexes, MemberKey, Team, TeamIndexes, TeamRole }
 import ./team_rules
@@ -20,6 +21,9 @@ pub type State {
   pub team_members: store.Table<MemberKey, TeamRole, store.InMemory, MemberIndexes> = store.Table(),
   pub rounds: store.Table<Text, Round, store.InMemory, RoundIndexes> = store.Table(),  // by id
   pub nominations: store.Table<(Text, Text), Nomination> = store.Table(),  // by round and id
+
+  // By round and user. main.stet lists the only functions that can look inside one.
+  pub ballots: store.Table<(Text, Text), Private<Ballot>> = store.Table(),
 }
 
 pub State is store.Tables
@@ -44,7 +48,7 @@ pub State is saved_state.Stored {
   // nothing is saved. `stet prove` shows that no mutation breaks one that has a `proved require`.
   fn rules(before: State, after: State, edit tx: saved_state.Tx) {
     // A new table won't compile until it's listed here, as a reminder to give it a rule.
-    State { names, teams: _, team_members: _, rounds: _, nominations: _ } = after
+    State { names, teams: _, team_members: _, rounds: _, nominations: _, ballots: _ } = after
 
     only_own_name = names.all_changes(before.names, (member_id, _, _) => member_id == tx.user_id)
     tx.guard_rule(
@@ -98,6 +102,12 @@ pub State is saved_state.Stored {
       round_rules.stages_go_forward(before, after),
     )
     proved require kept_stages
+
+    kept_ballots = tx.keeps_rule(
+      "only I can change my response, and only while the round is open",
+      round_rules.ballots_are_respected(before, after, tx.user_id),
+    )
+    proved require kept_ballots
   }
 }
 

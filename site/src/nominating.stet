@@ -7,7 +7,7 @@ import ../../src/nominations { Habit, ListedNomination, Nominated }
 import ./layout { Field }
 
 pub view Nominating(round_id: Text, listed: List<ListedNomination>) {
-  <div class="nominating">
+  <div class="with-aside">
     <div class="stack">
       <h2>"Up for review"</h2>
       if listed.is_empty() {

@@ -1,6 +1,7 @@
 // One round. What it shows depends on its stage, and changes by itself as the round moves on.
 import icons { Icon }
 import ../../src/rounds { ShownStage }
+import ./answering { Answering }
 import ./layout { Shell }
 import ./nominating { Nominating }
 import ./round_controls { OpeningControls }
@@ -30,11 +31,11 @@ view RoundScreen(round_id: Text) at "/rounds/{round_id}" in Shell {
       }
       <Nominating round_id={round_id} listed={listed}/>
     }
-    :answering => <p>"Answering is open."</p>
+    :answering(survey) => <Answering round_id={round_id} survey={survey}/>
   }
 }
 
 table step_of(stage: ShownStage) -> Int {
   :nominating(_) => 0
-  :answering     => 1
+  :answering(_)  => 1
 }

@@ -1,0 +1,7 @@
+.thanks { align-items: center; justify-items: center; padding-block: 3rem; text-align: center }
+.thanks > :global(svg) { width: 2.5rem; height: 2.5rem }
+.thanks p { max-width: 28rem }
+#turnout { font-size: 1.15rem }
+progress { width: 100% }
+.privacy { --gap: .5rem; padding-inline: 1.25rem; font-size: .92rem }
+.privacy h3 { display: flex; align-items: center; gap: .4rem; color: var(--foreground); font-size: 1rem }

@@ -1,0 +1,77 @@
+// A round's second stage, in which each person answers in private.
+import icons { Icon }
+import locale
+import ../../share/tally { min_responses }
+import ../../src/answers { OpenSurvey }
+import ./ballot_form { BallotForm }
+
+// `children` goes under the count of responses, and is for the facilitator's controls.
+pub view Answering(round_id: Text, survey: OpenSurvey, children: view()) {
+  var is_changing = false
+
+  <div class="with-aside">
+    if survey.my_sheet is some(sheet) {
+      // Answers are put away once they're sent, since this screen may be shared in a meeting.
+      if survey.has_responded and not @is_changing {
+        <Thanks on.change={@is_changing = true}/>
+      } else {
+        <BallotForm
+          round_id={round_id}
+          survey={survey}
+          sheet={sheet}
+          on.close={@is_changing = false}
+        />
+      }
+    } else {
+      <p class="empty">
+        "You joined after this round opened, so you're sitting it out. You'll see its results with everyone else."
+      </p>
+    }
+    <aside class="stack">
+      <div class="card stack">
+        <Turnout survey={survey}/>
+        children()
+      </div>
+      <PrivacyNote survey={survey}/>
+    </aside>
+  </div>
+}
+
+view Thanks(on.change) {
+  <div class="card stack thanks">
+    <Icon name={icons.mail_check} class="success"/>
+    <h2 role="status">"Your answers are in"</h2>
+    <p class="muted">
+      "They're hidden, in case you share your screen. The results will appear here when a facilitator closes the round."
+    </p>
+    <button on.click={on.change()}>"Change my answers"</button>
+  </div>
+}
+
+view Turnout(survey: OpenSurvey) {
+  live needed = min_responses - survey.response_count
+
+  <h2 id="turnout">"{survey.response_count} of {survey.asked_names.size} have responded"</h2>
+  <progress
+    aria-labelledby="turnout"
+    value="{survey.response_count}"
+    max="{survey.asked_names.size}"
+  ></progress>
+  <p class="muted">
+    if @needed > 0 {
+      "There will be no results without {@needed.with_noun("more response", "more responses")}."
+    } else {
+      "That's enough for results."
+    }
+  </p>
+}
+
+view PrivacyNote(survey: OpenSurvey) {
+  <div class="stack privacy muted">
+    <h3><Icon name={icons.lock}/>"Who sees what"</h3>
+    <p>
+      "Nobody is shown your answers, or whether you've responded, not even a facilitator. The team only sees totals, though if everyone says the same, the total tells."
+    </p>
+    <p>"This round asks {locale.list(survey.asked_names)}."</p>
+  </div>
+}

@@ -1,0 +1,72 @@
+// Answering an open round. Nothing here reads anyone's answers but the caller's.
+import calls { Edit }
+import server/backend { User }
+import server/private_rows { Private }
+import ../share/tally { Answer }
+import ./access { Seat }
+import ./account
+import ./round_rows { Ballot, Habit, Survey }
+import ./state { State }
+
+pub type Choice = tally.Choice
+
+// A ballot as its form has it, with a line for each habit. Those start out blank.
+pub data Sheet { lines: List<Line> }
+pub data Line { choice: Choice? = none, guess: Size? = none }
+
+// What a teammate sees of an open round. It says how many have responded, and never who.
+// `my_sheet` is none for someone who joined too late to be asked.
+pub data OpenSurvey {
+  habits: List<Habit>,
+  asked_names: List<Text>,
+  response_count: Int,
+  my_sheet: Sheet?,
+  has_responded: Bool,
+}
+
+pub fn shown(db: State, viewer: Seat, round_id: Str, survey: Survey) -> OpenSurvey {
+  ballot = access.own_ballot(db, viewer, round_id)
+  OpenSurvey {
+    habits: survey.habits,
+    asked_names: survey.asked_ids.map(id => account.name_of(db, id)).sorted(),
+    response_count: db.ballots.count_under(round_id),
+    my_sheet: if viewer.is_asked(survey) { sheet_for(survey, ballot) } else { none },
+    has_responded: ballot is not none,
+  }
+}
+
+// Saves the caller's response, in place of any that they've sent before.
+export mutation submit(user: User, edit db: State, round_id: Text, sheet: Edit<Sheet>) -> Sheet {
+  (viewer, survey) = access.survey_to_answer(db, user, round_id)
+  filled_in = sheet.over(sheet_for(survey, access.own_ballot(db, viewer, round_id)))
+  db.ballots.put((round_id, user.id), Private(user.id, ballot_from(survey, filled_in)))
+  filled_in
+}
+
+fn sheet_for(survey: Survey, ballot: Ballot?) -> Sheet {
+  answers = ballot?.answers else return Sheet { lines: List.filled(survey.habits.size, Line {}) }
+  Sheet { lines: answers.map(answer => Line { choice: answer.choice, guess: answer.guess }) }
+}
+
+fn ballot_from(survey: Survey, sheet: Sheet) -> Ballot {
+  claim if succeeds {
+    result.answers.size == survey.habits.size and every i, answer in result.answers {
+      sheet.lines[i].choice == answer.choice
+        and sheet.lines[i].guess == answer.guess
+        and answer.guess < survey.asked_ids.size
+    }
+  }
+
+  if sheet.lines.size != survey.habits.size { fail calls.invalid("Answer about every habit.") }
+
+  var answers = List<Answer>()
+  for i, line in sheet.lines { answers.push(answer_from(line, i, survey.teammate_count())) }
+  Ballot { answers }
+}
+
+fn answer_from(line: Line, position: Int, teammate_count: Size) -> Answer {
+  choice = line.choice
+    else fail calls.invalid("Say whether you'd keep it.", field: "lines[{position}].choice")
+  if line.guess is some(guess) and guess <= teammate_count { return Answer { choice, guess } }
+  fail calls.invalid("Guess a number from 0 to {teammate_count}.", field: "lines[{position}].guess")
+}

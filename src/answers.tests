@@ -1,0 +1,102 @@
+import test_tabs { BrowserTab, css, in_row }
+import server/scenarios { TestClient, becomes_true }
+import ./account { joined }
+import ./main { play }
+import ./roster { crew_of }
+import ./rounds { open_round }
+
+pub fn keep(guess: Size) -> Line { Line { choice: :keep, guess } }
+pub fn drop(guess: Size) -> Line { Line { choice: :drop, guess } }
+
+// The call that sends someone's first response.
+pub fn first_response(round_id: Str, lines: List<Line>) -> calls.ExportCall<Sheet> {
+  blank = Sheet { lines: List.filled(lines.size, Line {}) }
+  Server.answers.submit(round_id, Edit.of(blank, Sheet { lines }))
+}
+
+pub fn survey_of(viewer: TestClient, round_id: Str) -> OpenSurvey {
+  :answering(survey) = viewer.send(Server.rounds.one(round_id)).stage else panic("it isn't open")
+  survey
+}
+
+pub fn pick(tab: BrowserTab, habit: Str, choice: Str, guess: Int) {
+  tab.click(in_row(habit, choice))
+  tab.click(in_row(habit, "{guess}"))
+}
+
+test "a developer answers, is told what they've missed, and changes their mind"
+    with scenarios, test_tabs {
+  play(() => {
+    crew = crew_of(5)
+    round_id = open_round(crew, ["Standup", "Demo"])
+    (ann, bo) =
+      (crew.ann().open_tab("/rounds/{round_id}"), crew.bo().open_tab("/rounds/{round_id}"))
+    expect bo.is_visible("This round asks Ann, Bo, Cy, Di, and Ed.")
+    expect bo.texts(css("article:first-of-type .options")) == ["Keep it Drop it", "0 1 2 3 4"]
+    pick(bo, "Standup", "Drop it", 4)
+    bo.click(in_row("Demo", "Keep it"))
+    expect bo.is_visible("1 of 2 answered")
+    bo.click("Send my answers")
+    expect bo.texts(in_row("Demo", css(".field-error"))) == ["Guess a number from 0 to 4."]
+
+    bo.click(in_row("Demo", "0"))
+    bo.click("Send my answers")
+    expect bo.is_visible("Your answers are in") and not bo.is_visible("Standup")
+    expect survey_of(crew.bo(), round_id).my_sheet?.lines == [drop(4), keep(0)]
+    expect becomes_true(2s, () => ann.is_visible("1 of 5 have responded"))
+    expect ann.is_visible("There will be no results without 4 more responses.")
+
+    bo.click("Change my answers")
+    expect bo.is_checked(in_row("Standup", "Drop it")) and bo.is_checked(in_row("Standup", "4"))
+    pick(bo, "Standup", "Keep it", 1)
+    bo.click("Send my answers")
+    expect survey_of(crew.bo(), round_id).my_sheet?.lines == [keep(1), keep(0)]
+    expect bo.is_visible("Your answers are in") and bo.is_visible("1 of 5 have responded")
+  })
+}
+
+test "a response that's incomplete or impossible is refused" with scenarios {
+  play(() => {
+    crew = crew_of(5)
+    round_id = open_round(crew, ["Standup"])
+    (lines, message): (List<Line>, Text) = each(
+      ([], "Answer about every habit."),
+      ([keep(1), keep(1)], "Answer about every habit."),
+      ([Line { guess: 1 }], "Say whether you'd keep it."),
+      ([keep(5)], "Guess a number from 0 to 4."),
+    )
+    change = Edit.of(Sheet { lines: [Line {}] }, Sheet { lines })
+    expect crew.bo().send(Server.answers.submit(round_id, change)) fails e and e.message == message
+    expect survey_of(crew.bo(), round_id).response_count == 0
+  })
+}
+
+test "only those who were asked, and are still in the team, can answer" with scenarios, test_tabs {
+  play(() => {
+    var crew = crew_of(5)
+    round_id = open_round(crew, ["Standup"])
+    (late, response) = (crew.add("Flo"), first_response(round_id, [keep(1)]))
+    expect late.open_tab("/rounds/{round_id}").has_text(css("main"), "you're sitting it out")
+    expect late.send(response) fails e and e.kind is :forbidden
+    expect joined("Mal").send(response) fails e and e.kind is :not_found
+
+    crew.ann().send(Server.roster.remove(crew.id, crew.id_of("Bo")))
+    expect crew.bo().send(response) fails e and e.kind is :not_found
+  })
+}
+
+test "in a large team, a guess is typed" with scenarios, test_tabs {
+  play(() => {
+    var crew = crew_of(7)
+    for number in 1..=7 { _ = crew.add("dev{number}") }
+    round_id = open_round(crew, ["Standup"])
+    tab = crew.bo().open_tab("/rounds/{round_id}")
+    tab.click("Drop it")
+    tab.type(css(".typed-guess"), "14")
+    tab.click("Send my answers")
+    expect tab.is_visible("Guess a number from 0 to 13.")
+    tab.type(css(".typed-guess"), "13")
+    tab.click("Send my answers")
+    expect survey_of(crew.bo(), round_id).my_sheet?.lines == [drop(13)]
+  })
+}
