@@ -13,12 +13,14 @@ import server/http
 import server/private_rows
 import server/saved_state
 import ./access
+import ./closing
 import ./people
 import ./routes
 import ./state { database }
 
-// No code can look inside a saved ballot, except to show it to its owner.
-claim never uses private_rows.read_as except [access.own_ballot]
+// No code can look inside a saved ballot, except to show it to its owner, or to count it as its
+// round closes.
+claim never uses private_rows.read_as except [access.own_ballot, closing.close]
 
 fn main() {
   system.private_file_modes()  // so that this machine's other users can't read what it saves

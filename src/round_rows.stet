@@ -1,6 +1,6 @@
 // What's saved about a round.
 import server/store
-import ../share/tally { Answer, min_responses }
+import ../share/tally { Answer, Tally, min_responses }
 
 pub type RoundTitle = Text
   where not it.is_blank() and it.char_count() <= 80, "Enter a title of up to 80 characters."
@@ -27,7 +27,12 @@ pub fn Survey.teammate_count(self) -> Size { @asked_ids.size - 1 }
 // One person's response, with an answer for each of the survey's habits.
 pub data Ballot { answers: List<Answer> }
 
-pub type Stage = nominating | answering(Survey)
+pub data Finding { habit: Habit, tally: Tally }
+
+// All that's left of a round once it has closed. Only this stage has a place for results.
+pub data Closing { at: Moment, asked_count: Size, response_count: Size, findings: List<Finding> }
+
+pub type Stage = nominating | answering(Survey) | closed(Closing)
 
 pub data Round { team_id: Text, title: RoundTitle, stage: Stage = :nominating }
 
@@ -36,6 +41,6 @@ pub data RoundIndexes { team: store.Index<Text>, under_way: store.Index<Text> }
 pub RoundIndexes is store.Indexes<Text, Round> {
   fn add_keys(edit self, _id: Text, round: Round) {
     @team.add(round.team_id)
-    @under_way.add_unique(round.team_id)
+    if round.stage is not :closed(_) { @under_way.add_unique(round.team_id) }
   }
 }

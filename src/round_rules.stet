@@ -15,6 +15,7 @@ pub fn stages_go_forward(before: State, after: State) -> Bool {
     match (old_round?.stage, new_round?.stage) {
       (none, some(:nominating)) | (some(:nominating), none) => true
       (some(:nominating), some(:answering(_))) => true
+      (some(:answering(_)), some(:closed(_))) => true
       (old_stage, new_stage) => old_stage == new_stage
     }
   })
@@ -35,6 +36,23 @@ pub fn ballots_are_respected(before: State, after: State, user_id: Str) -> Bool 
   after.ballots.all_changes(before.ballots, (key, _, new_ballot) => {
     (round_id, voter_id) = key
     some(:answering(survey)) = before.rounds.get(round_id)?.stage else return false
+    if after.rounds.get(round_id)?.stage is some(:closed(_)) { return new_ballot is none }
     voter_id == user_id and new_ballot?.owner == user_id and survey.asked_ids.has(user_id)
+  })
+}
+
+// Five is written out, so that a slip in `min_responses` would break this rule.
+pub fn results_take_five_responses(before: State, after: State) -> Bool {
+  after.rounds.all_changes(before.rounds, (round_id, old_round, new_round) => {
+    some(:closed(closing)) = new_round?.stage else return true
+    old_round?.stage == new_round?.stage
+      or closing.findings.is_empty()
+      or before.ballots.count_under(round_id) >= 5
+  })
+}
+
+pub fn closing_deletes_ballots(before: State, after: State) -> Bool {
+  after.rounds.all_changes(before.rounds, (round_id, _, new_round) => {
+    new_round?.stage is not some(:closed(_)) or after.ballots.count_under(round_id) == 0
   })
 }

@@ -1,5 +1,6 @@
 import server/private_rows { Private }
-import ./round_rows { Ballot, Habit, Nomination, Round, Stage, Survey }
+import ../share/tally { Tally }
+import ./round_rows { Ballot, Closing, Finding, Habit, Nomination, Round, Stage, Survey }
 import ./state { allows }
 import ./team_rules { one_team }
 
@@ -68,4 +69,46 @@ test "only I can change my response, and only while the round is open" {
 
   respond(edit before, "bo")
   expect not allows(before, "ann", db => db.ballots.remove(("round", "bo")))
+}
+
+fn closed_stage(has_results: Bool = true) -> Stage {
+  counted = Tally { keep_count: 1, guesses: [3, 3, 3, 3, 3], teammate_count: 4 }
+  findings: List<Finding> = if has_results {
+    [Finding { habit: Habit { title: "Standup" }, tally: counted }]
+  } else {
+    []
+  }
+
+  :closed(Closing { at: Moment.epoch(), asked_count: 5, response_count: 5, findings })
+}
+
+fn with_responses(count: Int) -> State {
+  var db = with_round(open_stage())
+  for id in ["ann", "bo", "cy", "di", "ed"][..count] { respond(edit db, id) }
+  db
+}
+
+fn close(edit db: State, has_results: Bool) {
+  set_stage(edit db, closed_stage(has_results))
+  _ = db.ballots.remove_range(:under("round"))
+}
+
+test "results take at least five responses" {
+  expect allows(with_responses(5), "ann", db => close(edit db, true))
+  expect not allows(with_responses(4), "ann", db => close(edit db, true))
+  expect allows(with_responses(4), "ann", db => close(edit db, false))
+}
+
+test "everyone's answers are deleted when a round closes" {
+  expect not allows(with_responses(5), "ann", db => set_stage(edit db, closed_stage()))
+}
+
+test "a closed round is never reopened, changed or answered" {
+  before = with_round(closed_stage())
+  expect not allows(
+    before,
+    "ann",
+    db => set_stage(edit db, each(open_stage(), closed_stage(false))),
+  )
+  expect not allows(before, "bo", db => respond(edit db, "bo"))
 }

@@ -7,13 +7,15 @@ import ./answers
 import ./answers { OpenSurvey }
 import ./nominations
 import ./nominations { ListedNomination, Nominated }
+import ./results
+import ./results { Results }
 import ./round_rows { Round, Survey }
 import ./state { State }
 
 pub type RoundTitle = round_rows.RoundTitle
 
 // How far a round has got, as a list shows it.
-pub type Progress = nominating | answering
+pub type Progress = nominating | answering | closed
 
 pub data RoundSummary { key id: Text, title: Text, progress: Progress }
 
@@ -21,6 +23,7 @@ fn summary(id: Str, round: Round) -> RoundSummary {
   progress: Progress = match round.stage {
     :nominating => :nominating
     :answering(_) => :answering
+    :closed(_) => :closed
   }
 
   RoundSummary { id, title: round.title, progress }
@@ -31,7 +34,7 @@ export query list(user: User, db: State, team_id: Text) -> List<RoundSummary> {
   access.rounds(db, access.seat(db, user, team_id)).map(((id, round)) => summary(id, round))
 }
 
-pub type ShownStage = nominating(List<ListedNomination>) | answering(OpenSurvey)
+pub type ShownStage = nominating(List<ListedNomination>) | answering(OpenSurvey) | closed(Results)
 
 pub data ShownRound {
   key id: Text,
@@ -55,6 +58,7 @@ export query one(user: User, db: State, round_id: Text) -> ShownRound {
     stage: match round.stage {
       :nominating => :nominating(nominations.listed(db, viewer, round_id))
       :answering(survey) => :answering(answers.shown(db, viewer, round_id, survey))
+      :closed(closing) => :closed(results.shown(closing))
     },
   }
 }

@@ -108,6 +108,18 @@ pub State is saved_state.Stored {
       round_rules.ballots_are_respected(before, after, tx.user_id),
     )
     proved require kept_ballots
+
+    kept_threshold = tx.keeps_rule(
+      "results take at least five responses",
+      round_rules.results_take_five_responses(before, after),
+    )
+    proved require kept_threshold
+
+    kept_deletion = tx.keeps_rule(
+      "everyone's answers are deleted when a round closes",
+      round_rules.closing_deletes_ballots(before, after),
+    )
+    proved require kept_deletion
   }
 }
 

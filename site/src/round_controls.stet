@@ -3,6 +3,8 @@ import calls { Seen }
 import router
 import widgets/dialog
 import ../../share/tally { min_responses }
+import ../../src/answers { OpenSurvey }
+import ../../src/closing
 import ../../src/nominations { Nominated }
 import ../../src/rounds { ShownRound }
 
@@ -51,4 +53,45 @@ pub view OpeningControls(round: ShownRound, nominated: List<Nominated>) {
       </button>
     </div>
   </div>
+}
+
+// A response is never taken back, so one that arrives meanwhile can only make closing safer.
+pub view CloseButton(round_id: Text, survey: OpenSurvey) {
+  live has_enough = survey.response_count >= min_responses
+
+  action close() {
+    skip if running
+
+    question = if @has_enough {
+      "Close the round and show the results?"
+    } else {
+      "Close without results?"
+    }
+
+    if await dialog.confirm(
+      question,
+      closing_warning(survey),
+      accept: "Close it",
+      is_destructive: not @has_enough,
+    ) {
+      await Server.closing.close(round_id)
+    }
+  }
+
+  <button class.primary={@has_enough and survey.has_responded} on.click={close()}>
+    "Close the round"
+  </button>
+}
+
+fn closing_warning(survey: OpenSurvey) -> Text {
+  waiting_for = survey.asked_names.size - survey.response_count
+  turnout: Text = if survey.response_count < min_responses {
+    "Fewer than {min_responses} have responded, so their answers will be deleted unseen."
+  } else if waiting_for > 0 {
+    "{waiting_for.with_noun("person hasn't", "people haven't")} responded yet."
+  } else {
+    "Everyone has responded."
+  }
+
+  "{turnout} A round can't be reopened."
 }

@@ -4,7 +4,8 @@ import ../../src/rounds { ShownStage }
 import ./answering { Answering }
 import ./layout { Shell }
 import ./nominating { Nominating }
-import ./round_controls { OpeningControls }
+import ./results_view { ResultsView }
+import ./round_controls { CloseButton, OpeningControls }
 import ./stage_steps { StageSteps }
 
 view RoundScreen(round_id: Text) at "/rounds/{round_id}" in Shell {
@@ -31,11 +32,17 @@ view RoundScreen(round_id: Text) at "/rounds/{round_id}" in Shell {
       }
       <Nominating round_id={round_id} listed={listed}/>
     }
-    :answering(survey) => <Answering round_id={round_id} survey={survey}/>
+    :answering(survey) => {
+      <Answering round_id={round_id} survey={survey}>
+        if @round.is_facilitator { <CloseButton round_id={round_id} survey={survey}/> }
+      </Answering>
+    }
+    :closed(results) => <ResultsView results={results}/>
   }
 }
 
 table step_of(stage: ShownStage) -> Int {
   :nominating(_) => 0
   :answering(_)  => 1
+  :closed(_)     => 2
 }

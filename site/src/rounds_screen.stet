@@ -13,7 +13,7 @@ import ./team_layout { TeamLayout }
 view RoundsScreen(team_id: Text) at "/teams/{team_id}" in TeamLayout {
   live team = await Server.roster.list(team_id)
   live all_rounds = await Server.rounds.list(team_id)
-  live under_way = @all_rounds.first()
+  live under_way = @all_rounds.first_where(round => round.progress is not :closed)
 
   if @under_way is some(round) {
     <CurrentRound round={round}/>

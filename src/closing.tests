@@ -1,0 +1,101 @@
+import tasks
+import test_tabs { css }
+import server/scenarios { TestClient, becomes_true, wait }
+import ./answers { drop, first_response, keep, pick }
+import ./main { play }
+import ./results { Results }
+import ./roster { Crew, crew_of }
+import ./rounds { open_round }
+
+pub fn results_of(viewer: TestClient, round_id: Str) -> Results {
+  :closed(shown) = viewer.send(Server.rounds.one(round_id)).stage else panic("it isn't closed")
+  shown
+}
+
+// Opens a round about one habit, which the first `count` people would drop.
+pub fn round_answered_by(crew: Crew, count: Int) -> Text {
+  round_id = open_round(crew, ["Standup"])
+  for person in crew.people[..count] { _ = person.send(first_response(round_id, [drop(4)])) }
+  round_id
+}
+
+test "a round that's closed with four responses never has results" with scenarios, test_tabs {
+  play(() => {
+    crew = crew_of(5)
+    round_id = round_answered_by(crew, 4)
+    tab = crew.ann().open_tab("/rounds/{round_id}")
+    tab.click("Close the round")
+    expect tab.is_visible("Close without results?")
+    tab.click("Close it")
+    expect tab.is_visible("This round has no results")
+    expect tab.has_text(css("main"), "It closed with 4 responses.")
+    expect crew.people[4].send(first_response(round_id, [drop(4)])) fails e
+      and e.message.contains("isn't open for answers")
+    expect results_of(crew.ann(), round_id).habits.is_empty()
+  })
+}
+
+test "five responses give results, which wait until a facilitator closes the round"
+    with scenarios, test_tabs {
+  play(() => {
+    crew = crew_of(6)
+    round_id = round_answered_by(crew, 5)
+    (ann, bo) =
+      (crew.ann().open_tab("/rounds/{round_id}"), crew.bo().open_tab("/rounds/{round_id}"))
+    expect bo.is_visible("That's enough for results.") and not bo.is_visible("Close the round")
+    expect crew.bo().send(Server.closing.close(round_id)) fails e and e.kind is :forbidden
+
+    ann.click("Close the round")
+    expect ann.has_text(css("dialog"), "1 person hasn't responded")
+    ann.click("Close it")
+    expect becomes_true(2s, () => bo.has_text(css("[aria-current=step]"), "Decide"))
+    expect results_of(crew.bo(), round_id).habits.map(it => it.verdict) == [:flagged]
+    expect crew.ann().send(Server.closing.close(round_id)) fails e and e.kind is :invalid
+  })
+}
+
+test "someone who is still answering when the round closes is told" with scenarios, test_tabs {
+  play(() => {
+    crew = crew_of(6)
+    round_id = round_answered_by(crew, 5)
+    tab = crew.people[5].open_tab("/rounds/{round_id}")
+    pick(tab, "Standup", "Keep it", 2)
+    tab.set_network(:late_request(1s))
+    tab.click("Send my answers")
+    crew.ann().send(Server.closing.close(round_id))
+    wait(5s)
+    expect tab.has_text(css("body"), "This round isn't open for answers, so yours weren't saved.")
+    expect results_of(crew.ann(), round_id).response_count == 5
+  })
+}
+
+test "when responses race with the close, just those that were accepted are counted"
+    with scenarios {
+  play(() => {
+    simulate(only: [], () => {
+      crew = crew_of(7)
+      round_id = round_answered_by(crew, 4)
+      replies = tasks.map_index(4, i => {
+        if i == 1 { return crew.ann().post_call(Server.closing.close(round_id)) }
+        crew.people[4 + max(0, i - 1)].post_call(first_response(round_id, [keep(0)]))
+      })
+
+      accepted = replies.count(reply => reply.status() == 200) - 1
+      shown = results_of(crew.ann(), round_id)
+      expect shown.response_count == 4 + accepted
+      expect shown.habits.map(it => it.tally.keep_count)
+        == if accepted > 0 { [accepted] } else { [] }
+    })
+  })
+}
+
+test "the response of someone who has left still counts" with scenarios {
+  play(() => {
+    crew = crew_of(5)
+    round_id = round_answered_by(crew, 5)
+    crew.bo().send(Server.roster.leave(crew.id))
+    crew.ann().send(Server.closing.close(round_id))
+    expect results_of(crew.ann(), round_id).habits[0].tally.guesses == [4, 4, 4, 4, 4]
+    expect crew.bo().send(Server.rounds.one(round_id)) fails e and e.kind is :not_found
+  })
+}

@@ -1,0 +1,34 @@
+// What a team sees of a closed round.
+import ../share/tally { Tally, Verdict }
+import ./round_rows { Closing, Habit }
+
+// `position` is the habit's place in the round's list.
+pub data HabitResult { key position: Int, habit: Habit, tally: Tally, verdict: Verdict }
+
+// `habits` is empty if too few people responded.
+pub data Results {
+  closed_at: Moment,
+  asked_count: Int,
+  response_count: Int,
+  habits: List<HabitResult>,
+}
+
+// The flagged habits come first, and then the others from the least wanted to the most.
+pub fn shown(closing: Closing) -> Results {
+  var habits = List<HabitResult>()
+  for position, finding in closing.findings {
+    habits.push(HabitResult {
+      position,
+      habit: finding.habit,
+      tally: finding.tally,
+      verdict: finding.tally.verdict(),
+    })
+  }
+
+  Results {
+    closed_at: closing.at,
+    asked_count: closing.asked_count,
+    response_count: closing.response_count,
+    habits: habits.sorted_by(it => (it.verdict is not :flagged, it.tally.keep_count)),
+  }
+}
