@@ -7,6 +7,11 @@
   --font-size: 15px;
   --font-heading: "Iowan Old Style", Charter, "Palatino Linotype", Georgia, serif;
   --radius: 10px;
+
+  /* This color is kept for flagged habits. */
+  --flag: light-dark(#b93d0b, #ff9a62);
+  --flag-soft: light-dark(#fdece1, #3b2316);
+  --on-flag: light-dark(#fff, #2a1206);
 }
 
 h1 { font-size: 2.1rem }
@@ -24,6 +29,7 @@ main.flow { max-width: 68rem; overflow-wrap: anywhere }
 .callout > * { margin: 0 }
 .callout > :first-child { flex: 1 1 20rem }
 
+.badge.flag { background: var(--flag-soft); color: var(--flag) }
 .stage-note { padding: .9rem 1.25rem; border-radius: var(--radius); background: var(--selected) }
 
 .with-aside { display: grid; gap: 2rem 2.5rem; align-items: start }

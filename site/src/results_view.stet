@@ -1,15 +1,25 @@
 // A round's last stage, in which the team sees what it really wants.
+import locale
 import ../../share/tally { min_responses }
 import ../../src/results { Results }
+import ./result_card { ResultCard }
+import ./wording
 
 pub view ResultsView(results: Results) {
   if results.habits.is_empty() {
     <NoResults response_count={results.response_count}/>
-  } else {
-    <ul>
-      for result in results.habits { <li>"{result.habit.title}: {result.verdict.name}"</li> }
-    </ul>
+    return
   }
+
+  <hgroup class="headline">
+    <h2>{wording.headline(results.habits.count(it => it.verdict is :flagged))}</h2>
+    <p>
+      "{results.response_count} of {results.asked_count} people responded. Closed on {locale.moment_date(results.closed_at)}."
+    </p>
+  </hgroup>
+  <div class="stack">
+    for i, result in results.habits { <ResultCard number={i + 1} result={result}/> }
+  </div>
 }
 
 view NoResults(response_count: Int) {

@@ -1,0 +1,53 @@
+// How a result is put into words, wherever it's shown.
+import ../../share/tally { Tally, Verdict }
+
+pub table verdict_label(verdict: Verdict) -> Str {
+  :flagged    => "Kept out of politeness"
+  :unwanted   => "Not wanted"
+  :split      => "Evenly split"
+  :underrated => "Quietly liked"
+  :wanted     => "Wanted"
+}
+
+pub table verdict_meaning(verdict: Verdict) -> Str {
+  :flagged    => "Most would drop it, while believing that most would keep it."
+  :unwanted   => "Most would drop it, and that's no great surprise."
+  :split      => "Half would keep it, and half would drop it."
+  :underrated => "Most would keep it, while believing that most would drop it."
+  :wanted     => "Most would keep it, and that's no great surprise."
+}
+
+pub view VerdictBadge(verdict: Verdict) {
+  <span
+    class="badge"
+    class.flag={verdict is :flagged}
+    class.success={verdict is :wanted | :underrated}
+  >
+    {verdict_label(verdict)}
+  </span>
+}
+
+// The share of the responses that would keep the habit, from 0 to 1.
+pub fn real_support(counted: Tally) -> F64 {
+  F64(counted.keep_count) / F64(counted.response_count())
+}
+
+// The middle guess as a share of a person's teammates, from 0 to 1.
+pub fn imagined_support(counted: Tally) -> F64 {
+  F64(counted.twice_middle_guess()) / F64(2 * counted.teammate_count)
+}
+
+pub fn real_figure(counted: Tally) -> Text { "{counted.keep_count} of {counted.response_count()}" }
+
+pub fn imagined_figure(counted: Tally) -> Text {
+  twice = counted.twice_middle_guess()
+  "{twice / 2}{if twice % 2 == 1 { ".5" } else { "" }} of {counted.teammate_count}"
+}
+
+pub fn headline(flagged_count: Int) -> Text {
+  match flagged_count {
+    0 => "No habit is being kept just out of politeness"
+    1 => "1 habit is being kept out of politeness"
+    else => "{flagged_count} habits are being kept out of politeness"
+  }
+}

@@ -1,0 +1,70 @@
+import test_tabs { css }
+import server/scenarios
+import ./answers { drop, first_response, keep }
+import ./closing { round_answered_by }
+import ./main { play }
+import ./roster { Crew, crew_of }
+import ./rounds { open_round }
+
+// Six of a team of seven respond, and the round is closed. Each column is one habit.
+pub fn closed_round(crew: Crew) -> Text {
+  round_id =
+    open_round(crew, ["Pairing", "Standup", "Retro", "Timesheets", "Friday demo", "Code review"])
+  responses = [
+    [keep(1), drop(6), keep(5), drop(0), drop(6), keep(6)],
+    [keep(2), keep(3), drop(4), drop(3), drop(5), keep(6)],
+    [drop(2), drop(4), keep(4), keep(3), drop(6), keep(5)],
+    [keep(3), drop(0), drop(6), drop(6), drop(2), keep(6)],
+    [keep(0), keep(5), keep(2), drop(1), keep(5), keep(4)],
+    [drop(5), drop(2), drop(5), drop(5), drop(4), keep(6)],
+  ]
+
+  for i, lines in responses { _ = crew.people[i].send(first_response(round_id, lines)) }
+  crew.ann().send(Server.closing.close(round_id))
+  round_id
+}
+
+test "each habit shows its real and imagined support, with the flagged ones first"
+    with scenarios, test_tabs {
+  play(() => {
+    crew = crew_of(7)
+    tab = crew.people[6].open_tab("/rounds/{closed_round(crew)}")
+    expect tab.is_visible("2 habits are being kept out of politeness")
+    expect tab.is_visible("6 of 7 people responded. Closed on Mar 1, 2027.")
+    expect tab.texts(css("article h3"))
+      == ["1 Friday demo", "2 Standup", "3 Timesheets", "4 Retro", "5 Pairing", "6 Code review"]
+    expect tab.texts(css("article .badge")) == [
+      "Kept out of politeness",
+      "Kept out of politeness",
+      "Not wanted",
+      "Evenly split",
+      "Quietly liked",
+      "Wanted",
+    ]
+    expect tab.texts(css("article.flagged h3")) == ["1 Friday demo", "2 Standup"]
+    expect tab.texts(css(".real strong"))
+      == ["1 of 6", "2 of 6", "1 of 6", "3 of 6", "4 of 6", "6 of 6"]
+    expect tab.texts(css(".imagined strong"))
+      == ["5", "3.5", "3", "4.5", "2", "6"].map(guess => "{guess} of 6 teammates")
+    expect tab.texts(css("#habit-2 .reading"))
+      == ["Would keep it 2 of 6 · 33%", "Middle guess 3.5 of 6 teammates · 58%"]
+    expect tab.texts(css("#habit-2 .guesses")) == ["All guesses: 0, 2, 3, 4, 5, 6"]
+    expect tab.attribute(css("#habit-2 .real .fill"), "style") == "width: 33.3%;"
+    expect tab.attribute(css("#habit-2 .imagined .fill"), "style") == "width: 58.3%;"
+  })
+}
+
+test "support is out of the responses, and a guess is out of the others who were asked"
+    with scenarios, test_tabs {
+  play(() => {
+    var crew = crew_of(7)
+    for name in ["Hal", "Ida"] { _ = crew.add(name) }
+    round_id = round_answered_by(crew, 5)
+    _ = crew.people[5].send(first_response(round_id, [keep(8)]))
+    crew.ann().send(Server.closing.close(round_id))
+    tab = crew.add("Jo").open_tab("/rounds/{round_id}")
+    expect tab.is_visible("No habit is being kept just out of politeness")
+    expect tab.texts(css(".reading"))
+      == ["Would keep it 1 of 6 · 17%", "Middle guess 4 of 8 teammates · 50%"]
+  })
+}
