@@ -1,4 +1,4 @@
-import test_tabs { css }
+import test_tabs { BrowserTab, css }
 import server/scenarios
 import ./answers { drop, first_response, keep }
 import ./closing { round_answered_by }
@@ -66,5 +66,46 @@ test "support is out of the responses, and a guess is out of the others who were
     expect tab.is_visible("No habit is being kept just out of politeness")
     expect tab.texts(css(".reading"))
       == ["Would keep it 1 of 6 · 17%", "Middle guess 4 of 8 teammates · 50%"]
+  })
+}
+
+// Where a habit's marker is, as percentages of the plot's width and height from its bottom left.
+fn position_of(tab: BrowserTab, number: Int) -> (Int, Int) {
+  (plot, marker) = (css(".plot"), css(".marker:nth-of-type({number}) circle"))
+  across = (measure(tab, marker, "cx") - measure(tab, plot, "x")) / measure(tab, plot, "width")
+  down = (measure(tab, marker, "cy") - measure(tab, plot, "y")) / measure(tab, plot, "height")
+  (percent(across), percent(1.0 - down))
+}
+
+fn measure(tab: BrowserTab, target: Str, name: Str) -> F64 {
+  tab.attribute(target, name)?.to_float() else panic("that isn't a number")
+}
+
+fn percent(share: F64) -> Int {
+  (share * 100.0).round().to_int() else panic("that isn't a share")
+}
+
+test "the chart puts real support across and imagined support up" with scenarios, test_tabs {
+  play(() => {
+    crew = crew_of(7)
+    tab = crew.bo().open_tab("/rounds/{closed_round(crew)}")
+    expect [1, 2, 3, 4, 5, 6].map(number => position_of(tab, number))
+      == [(17, 83), (33, 58), (17, 50), (50, 75), (67, 33), (100, 100)]
+    expect tab.texts(css(".marker.flagged text")) == ["1", "2"]
+    expect tab.texts(css(".legend li"))[..3] == [
+      "1 Friday demo Kept out of politeness",
+      "2 Standup Kept out of politeness",
+      "3 Timesheets Not wanted",
+    ]
+
+    // The shading is the top left quarter.
+    (plot, shaded) = (css(".plot"), css(".flag-quarter"))
+    for side in ["x", "y"] {
+      expect measure(tab, shaded, side) == measure(tab, plot, side)
+    }
+
+    for size in ["width", "height"] {
+      expect 2.0 * measure(tab, shaded, size) == measure(tab, plot, size)
+    }
   })
 }

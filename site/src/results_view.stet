@@ -1,9 +1,11 @@
 // A round's last stage, in which the team sees what it really wants.
 import locale
 import ../../share/tally { min_responses }
-import ../../src/results { Results }
-import ./result_card { ResultCard }
+import ../../src/results { HabitResult, Results }
+import ./result_card { HabitNumber, ResultCard }
+import ./support_chart { SupportChart }
 import ./wording
+import ./wording { VerdictBadge }
 
 pub view ResultsView(results: Results) {
   if results.habits.is_empty() {
@@ -17,8 +19,26 @@ pub view ResultsView(results: Results) {
       "{results.response_count} of {results.asked_count} people responded. Closed on {locale.moment_date(results.closed_at)}."
     </p>
   </hgroup>
+  <Overview habits={results.habits}/>
   <div class="stack">
     for i, result in results.habits { <ResultCard number={i + 1} result={result}/> }
+  </div>
+}
+
+pub view Overview(habits: List<HabitResult>) {
+  <div class="card overview">
+    <SupportChart habits={habits}/>
+    <ol class="legend">
+      for i, result in habits {
+        <li>
+          <a href="#habit-{i + 1}">
+            <HabitNumber number={i + 1} result={result}/>
+            <span class="name">{result.habit.title}</span>
+            <VerdictBadge verdict={result.verdict}/>
+          </a>
+        </li>
+      }
+    </ol>
   </div>
 }
 

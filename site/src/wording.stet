@@ -44,6 +44,10 @@ pub fn imagined_figure(counted: Tally) -> Text {
   "{twice / 2}{if twice % 2 == 1 { ".5" } else { "" }} of {counted.teammate_count}"
 }
 
+pub fn figures(counted: Tally) -> Text {
+  "{real_figure(counted)} would keep it, and the middle guess was {imagined_figure(counted)} teammates"
+}
+
 pub fn headline(flagged_count: Int) -> Text {
   match flagged_count {
     0 => "No habit is being kept just out of politeness"
