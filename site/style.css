@@ -37,7 +37,7 @@ main.flow { max-width: 68rem; overflow-wrap: anywhere }
 
 /* Radio buttons that look like a row of keys. */
 .options { display: flex; flex-wrap: wrap; gap: .35rem }
-.options label { position: relative; display: grid; place-items: center; min-width: 2.6rem; min-height: 2.6rem; margin: 0; padding-inline: .8rem; border: 1px solid var(--input); border-radius: var(--radius); font-weight: 500; cursor: pointer }
+.options label { position: relative; display: flex; align-items: center; justify-content: center; gap: 0; min-width: 2.55rem; min-height: 2.55rem; margin: 0; padding-inline: .8rem; border: 1px solid var(--input); border-radius: var(--radius); font-weight: 500; cursor: pointer }
 .options input { position: absolute; inset: 0; width: 100%; height: 100%; margin: 0; border: 0; background: none; box-shadow: none; color: transparent; border-radius: inherit; appearance: none; cursor: pointer }
 .options input::before, .options input::after { content: none }
 .options label:hover { background: var(--selected) }

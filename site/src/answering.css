@@ -3,5 +3,6 @@
 .thanks p { max-width: 28rem }
 #turnout { font-size: 1.15rem }
 progress { width: 100% }
-.privacy { --gap: .5rem; padding-inline: 1.25rem; font-size: .92rem }
-.privacy h3 { display: flex; align-items: center; gap: .4rem; color: var(--foreground); font-size: 1rem }
+.asked { padding-inline: 1.25rem; font-size: .92rem }
+.privacy { display: flex; align-items: center; gap: .9rem; max-width: none }
+.privacy > :global(svg) { flex: none; color: var(--primary-text) }

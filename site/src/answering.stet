@@ -9,6 +9,7 @@ import ./ballot_form { BallotForm }
 pub view Answering(round_id: Text, survey: OpenSurvey, children: view()) {
   var is_changing = false
 
+  <PrivacyNote/>
   <div class="with-aside">
     if survey.my_sheet is some(sheet) {
       // Answers are put away once they're sent, since this screen may be shared in a meeting.
@@ -32,7 +33,7 @@ pub view Answering(round_id: Text, survey: OpenSurvey, children: view()) {
         <Turnout survey={survey}/>
         children()
       </div>
-      <PrivacyNote survey={survey}/>
+      <p class="muted asked">"This round asks {locale.list(survey.asked_names)}."</p>
     </aside>
   </div>
 }
@@ -66,12 +67,12 @@ view Turnout(survey: OpenSurvey) {
   </p>
 }
 
-view PrivacyNote(survey: OpenSurvey) {
-  <div class="stack privacy muted">
-    <h3><Icon name={icons.lock}/>"Who sees what"</h3>
-    <p>
-      "Nobody is shown your answers, or whether you've responded, not even a facilitator. The team only sees totals, though if everyone says the same, the total tells."
-    </p>
-    <p>"This round asks {locale.list(survey.asked_names)}."</p>
-  </div>
+view PrivacyNote() {
+  <p class="stage-note privacy">
+    <Icon name={icons.lock}/>
+    <span>
+      <strong>"Say what you really think. "</strong>
+      "Nobody is shown your answers or whether you've responded, not even a facilitator. The team only sees totals, though if everyone says the same, the total tells."
+    </span>
+  </p>
 }

@@ -39,7 +39,7 @@ pub view BallotForm(round_id: Text, survey: OpenSurvey, sheet: Sheet, on.close) 
 }
 
 view Question(position: Int, habit: Habit, teammate_count: Int, edit line: Draft<Line>) {
-  live guess_question = "How many of your {teammate_count} teammates would?"
+  live guess_question = "How many of your {teammate_count} teammates would keep it?"
 
   <article class="card question">
     <hgroup>
