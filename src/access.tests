@@ -4,6 +4,8 @@ import server/scenarios { TestClient, anonymous }
 import server/two_worlds
 import ./account { joined, signed_in }
 import ./answers { first_response, keep }
+import ./closing
+import ./decisions { first_decision }
 import ./main { play }
 import ./nominations { Habit, nominated_in }
 import ./people { id_of, invited }
@@ -50,7 +52,7 @@ const only_for_admins = """
 
 const only_for_facilitators = """
   /_calls/teams/rename /_calls/roster/replace_link /_calls/roster/set_role /_calls/roster/remove
-  /_calls/closing/* /_calls/rounds/* except /_calls/rounds/list /_calls/rounds/one
+  /_calls/closing/* /_calls/decisions/record /_calls/rounds/* except /_calls/rounds/list /_calls/rounds/one
   """
 
 // This is called for each of two users, on one server. If the test can't make an export work, it
@@ -61,16 +63,18 @@ fn set_up_users(name: Str) -> Customer {
   ((clerk, _), (leaver, leaver_id)) =
     (invited("clerk-{name}", :staff), invited("left-{name}", :staff))
   ((developer, _), (removed, removed_id)) = (invited("dev-{name}"), invited("gone-{name}"))
-  team_id = start_team(user, name, [copy developer, copy removed, copy admin, copy clerk])
+  others = [copy developer, copy removed, copy admin, copy clerk]
+  team_id = start_team(user, name, others)
 
   // The admin does the removing, since the test has staff end everyone else's session.
   user.send(Server.roster.set_role(team_id, id_of(admin, "admin"), :facilitator))
 
   // A team has one round under way, so it takes two teams to have one at each stage.
   _ = start_round(user, start_team(user, name, [copy developer]), name)
-  round_id = start_round(user, team_id, name)
-  user.send(Server.rounds.open(round_id, Seen.of(nominated_in(user, round_id))))
-  _ = user.send(first_response(round_id, [keep(1)]))
+  closed_id = start_answered_round(user, team_id, name, others)
+  user.send(Server.closing.close(closed_id))
+  _ = user.send(first_decision(closed_id, 0, :dropped, "{name}'s plan"))
+  _ = start_answered_round(user, team_id, name, [])
   Customer {
     people: [copy user, copy developer],
     staff: [copy admin, copy clerk],  // They may see every account.
@@ -101,5 +105,18 @@ fn start_round(facilitator: TestClient, team_id: Str, name: Str) -> Text {
   first = nominated_in(facilitator, round_id)[0]
   change = Edit.of(first.habit, Habit { title: "{name}'s standup" })
   _ = facilitator.send(Server.nominations.update(round_id, first.id, change))
+  round_id
+}
+
+fn start_answered_round(
+  facilitator: TestClient,
+  team_id: Str,
+  name: Str,
+  others: [TestClient],
+) -> Text {
+  round_id = start_round(facilitator, team_id, name)
+  facilitator.send(Server.rounds.open(round_id, Seen.of(nominated_in(facilitator, round_id))))
+  _ = facilitator.send(first_response(round_id, [keep(1)]))
+  for person in others { _ = person.send(first_response(round_id, [keep(2)])) }
   round_id
 }

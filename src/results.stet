@@ -1,9 +1,16 @@
 // What a team sees of a closed round.
 import ../share/tally { Tally, Verdict }
-import ./round_rows { Closing, Habit }
+import ./round_rows { Closing, Decision, Habit }
+import ./state { State }
 
 // `position` is the habit's place in the round's list.
-pub data HabitResult { key position: Int, habit: Habit, tally: Tally, verdict: Verdict }
+pub data HabitResult {
+  key position: Int,
+  habit: Habit,
+  tally: Tally,
+  verdict: Verdict,
+  decision: Decision?,
+}
 
 // `habits` is empty if too few people responded.
 pub data Results {
@@ -14,7 +21,7 @@ pub data Results {
 }
 
 // The flagged habits come first, and then the others from the least wanted to the most.
-pub fn shown(closing: Closing) -> Results {
+pub fn shown(db: State, round_id: Str, closing: Closing) -> Results {
   var habits = List<HabitResult>()
   for position, finding in closing.findings {
     habits.push(HabitResult {
@@ -22,6 +29,7 @@ pub fn shown(closing: Closing) -> Results {
       habit: finding.habit,
       tally: finding.tally,
       verdict: finding.tally.verdict(),
+      decision: db.decisions.get((round_id, position))?.decision,
     })
   }
 

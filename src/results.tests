@@ -33,7 +33,7 @@ test "each habit shows its real and imagined support, with the flagged ones firs
     expect tab.is_visible("6 of 7 people responded. Closed on Mar 1, 2027.")
     expect tab.texts(css("article h3"))
       == ["1 Friday demo", "2 Standup", "3 Timesheets", "4 Retro", "5 Pairing", "6 Code review"]
-    expect tab.texts(css("article .badge")) == [
+    expect tab.texts(css(".about .badge")) == [
       "Kept out of politeness",
       "Kept out of politeness",
       "Not wanted",

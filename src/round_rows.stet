@@ -36,6 +36,10 @@ pub type Stage = nominating | answering(Survey) | closed(Closing)
 
 pub data Round { team_id: Text, title: RoundTitle, stage: Stage = :nominating }
 
+pub fn Round.has_result_at(self, position: Int) -> Bool {
+  @stage is :closed(closing) and 0 <= position < closing.findings.size
+}
+
 pub data RoundIndexes { team: store.Index<Text>, under_way: store.Index<Text> }
 
 pub RoundIndexes is store.Indexes<Text, Round> {
@@ -44,3 +48,10 @@ pub RoundIndexes is store.Indexes<Text, Round> {
     if round.stage is not :closed(_) { @under_way.add_unique(round.team_id) }
   }
 }
+
+pub type Outcome = kept | changed | paused | dropped
+
+pub type DecisionNote = Text where it.char_count() <= 1_000, "Keep the note to 1,000 characters."
+
+pub data Decision { outcome: Outcome, note: DecisionNote = "" }
+pub data RecordedDecision { decision: Decision, at: Moment }

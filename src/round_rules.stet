@@ -56,3 +56,11 @@ pub fn closing_deletes_ballots(before: State, after: State) -> Bool {
     new_round?.stage is not some(:closed(_)) or after.ballots.count_under(round_id) == 0
   })
 }
+
+pub fn only_facilitators_decide(before: State, after: State, user_id: Str) -> Bool {
+  after.decisions.all_changes(before.decisions, (key, _, _) => {
+    (round_id, position) = key
+    round = before.rounds.get(round_id) else return false
+    round.has_result_at(position) and before.role_in(round.team_id, user_id) == :facilitator
+  })
+}

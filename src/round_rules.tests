@@ -1,6 +1,8 @@
 import server/private_rows { Private }
 import ../share/tally { Tally }
-import ./round_rows { Ballot, Closing, Finding, Habit, Nomination, Round, Stage, Survey }
+import ./round_rows {
+  Ballot, Closing, Decision, Finding, Habit, Nomination, RecordedDecision, Round, Stage, Survey,
+}
 import ./state { allows }
 import ./team_rules { one_team }
 
@@ -111,4 +113,18 @@ test "a closed round is never reopened, changed or answered" {
     db => set_stage(edit db, each(open_stage(), closed_stage(false))),
   )
   expect not allows(before, "bo", db => respond(edit db, "bo"))
+}
+
+fn decide(edit db: State, position: Int) {
+  db.decisions.put(("round", position), RecordedDecision {
+    decision: Decision { outcome: :dropped },
+    at: Moment.epoch(),
+  })
+}
+
+test "only a facilitator records a decision, about a habit that has a result" {
+  expect allows(with_round(closed_stage()), "ann", db => decide(edit db, 0))
+  expect not allows(with_round(closed_stage()), "bo", db => decide(edit db, 0))
+  expect not allows(with_round(closed_stage()), "ann", db => decide(edit db, 1))
+  expect not allows(with_round(open_stage()), "ann", db => decide(edit db, 0))
 }

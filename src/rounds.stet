@@ -58,7 +58,7 @@ export query one(user: User, db: State, round_id: Text) -> ShownRound {
     stage: match round.stage {
       :nominating => :nominating(nominations.listed(db, viewer, round_id))
       :answering(survey) => :answering(answers.shown(db, viewer, round_id, survey))
-      :closed(closing) => :closed(results.shown(closing))
+      :closed(closing) => :closed(results.shown(db, round_id, closing))
     },
   }
 }

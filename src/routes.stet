@@ -5,6 +5,7 @@ import ./account
 import ./account_mail
 import ./answers
 import ./closing
+import ./decisions
 import ./nominations
 import ./people
 import ./reset
@@ -25,6 +26,7 @@ pub fn add(edit router: backend.Router) {
   account.add_routes(edit router)
   answers.add_routes(edit router)
   closing.add_routes(edit router)
+  decisions.add_routes(edit router)
   nominations.add_routes(edit router)
   people.add_routes(edit router)
   reset.add_routes(edit router)

@@ -5,7 +5,7 @@ import server/private_rows { Private }
 import server/saved_state
 import server/store
 import ./roles { Role }
-import ./round_rows { Ballot, Nomination, Round, RoundIndexes }
+import ./round_rows { Ballot, Nomination, RecordedDecision, Round, RoundIndexes }
 import ./round_rules
 import ./team_rows { MemberIndexes, MemberKey, Team, TeamIndexes, TeamRole }
 import ./team_rules
@@ -24,6 +24,9 @@ pub type State {
 
   // By round and user. main.stet lists the only functions that can look inside one.
   pub ballots: store.Table<(Text, Text), Private<Ballot>> = store.Table(),
+
+  // By round, and the habit's position in that.
+  pub decisions: store.Table<(Text, Int), RecordedDecision> = store.Table(),
 }
 
 pub State is store.Tables
@@ -48,7 +51,15 @@ pub State is saved_state.Stored {
   // nothing is saved. `stet prove` shows that no mutation breaks one that has a `proved require`.
   fn rules(before: State, after: State, edit tx: saved_state.Tx) {
     // A new table won't compile until it's listed here, as a reminder to give it a rule.
-    State { names, teams: _, team_members: _, rounds: _, nominations: _, ballots: _ } = after
+    State {
+      names,
+      teams: _,
+      team_members: _,
+      rounds: _,
+      nominations: _,
+      ballots: _,
+      decisions: _,
+    } = after
 
     only_own_name = names.all_changes(before.names, (member_id, _, _) => member_id == tx.user_id)
     tx.guard_rule(
@@ -120,6 +131,12 @@ pub State is saved_state.Stored {
       round_rules.closing_deletes_ballots(before, after),
     )
     proved require kept_deletion
+
+    kept_decisions = tx.keeps_rule(
+      "only a facilitator records a decision, about a habit that has a result",
+      round_rules.only_facilitators_decide(before, after, tx.user_id),
+    )
+    proved require kept_decisions
   }
 }
 

@@ -2,12 +2,13 @@
 import locale
 import ../../share/tally { min_responses }
 import ../../src/results { HabitResult, Results }
+import ./decision_panel { DecisionPanel }
 import ./result_card { HabitNumber, ResultCard }
 import ./support_chart { SupportChart }
 import ./wording
 import ./wording { VerdictBadge }
 
-pub view ResultsView(results: Results) {
+pub view ResultsView(round_id: Text, results: Results, may_decide: Bool) {
   if results.habits.is_empty() {
     <NoResults response_count={results.response_count}/>
     return
@@ -21,7 +22,11 @@ pub view ResultsView(results: Results) {
   </hgroup>
   <Overview habits={results.habits}/>
   <div class="stack">
-    for i, result in results.habits { <ResultCard number={i + 1} result={result}/> }
+    for i, result in results.habits {
+      <ResultCard number={i + 1} result={result}>
+        <DecisionPanel round_id={round_id} result={result} may_decide={may_decide}/>
+      </ResultCard>
+    }
   </div>
 }
 

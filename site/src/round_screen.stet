@@ -37,7 +37,11 @@ view RoundScreen(round_id: Text) at "/rounds/{round_id}" in Shell {
         if @round.is_facilitator { <CloseButton round_id={round_id} survey={survey}/> }
       </Answering>
     }
-    :closed(results) => <ResultsView results={results}/>
+    :closed(results) => <ResultsView
+      round_id={round_id}
+      results={results}
+      may_decide={@round.is_facilitator}
+    />
   }
 }
 

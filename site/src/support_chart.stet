@@ -9,16 +9,24 @@ const bottom = top + height
 const ticks: List<(F64, Text)> = [(0.0, "None"), (0.5, "Half"), (1.0, "All")]
 
 pub view SupportChart(habits: List<HabitResult>) {
-  live points = habits.map(it => chart_layout.point_for(wording.real_support(it.tally), wording.imagined_support(it.tally)))
+  live points = habits.map(
+    it => chart_layout.point_for(wording.real_support(it.tally), wording.imagined_support(it.tally))
+  )
   live markers = chart_layout.spread(@points)
 
-  <svg viewBox="-12 -16 496 416" role="img" aria-label="Real support against imagined support, for each habit">
+  <svg
+    viewBox="-12 -16 496 416"
+    role="img"
+    aria-label="Real support against imagined support, for each habit"
+  >
     <Quarters/>
     <Axes/>
     for i, point in @points key i {
       <line class="leader" x1="{point.x}" y1="{point.y}" x2="{@markers[i].x}" y2="{@markers[i].y}"/>
     }
-    for i, result in habits { <Marker number={i + 1} result={result} at={@markers[i]}/> }
+    for i, result in habits {
+      <Marker number={i + 1} result={result} at={@markers[i]}/>
+    }
   </svg>
 }
 
@@ -29,7 +37,9 @@ view Quarters() {
   <line class="half" x1="{left}" y1="{middle.y}" x2="{right}" y2="{middle.y}"/>
 
   // This is above the plot, where no marker can cover it.
-  <text class="flag-name" x="{left + width / 4.0}" y="{top - 18.0}">{wording.verdict_label(:flagged)}</text>
+  <text class="flag-name" x="{left + width / 4.0}" y="{top - 18.0}">
+    {wording.verdict_label(:flagged)}
+  </text>
 }
 
 view Axes() {
@@ -39,7 +49,9 @@ view Axes() {
     <text class="tick" x="{left - 16.0}" y="{at.y + 4.0}" text-anchor="end">{label}</text>
   }
   <text class="axis" x="{middle.x}" y="{bottom + 52.0}">"Real support: who would keep it"</text>
-  <text class="axis" transform="translate(4 {middle.y}) rotate(-90)">"Imagined support: the middle guess"</text>
+  <text class="axis" transform="translate(4 {middle.y}) rotate(-90)">
+    "Imagined support: the middle guess"
+  </text>
 }
 
 view Marker(number: Int, result: HabitResult, at: Point) {

@@ -1,5 +1,6 @@
 // How a result is put into words, wherever it's shown.
 import ../../share/tally { Tally, Verdict }
+import ../../src/decisions { Outcome }
 
 pub table verdict_label(verdict: Verdict) -> Str {
   :flagged    => "Kept out of politeness"
@@ -54,4 +55,22 @@ pub fn headline(flagged_count: Int) -> Text {
     1 => "1 habit is being kept out of politeness"
     else => "{flagged_count} habits are being kept out of politeness"
   }
+}
+
+pub table outcome_choice(outcome: Outcome) -> Str {
+  :kept    => "Keep it"
+  :changed => "Change it"
+  :paused  => "Pause it"
+  :dropped => "Drop it"
+}
+
+pub table outcome_label(outcome: Outcome) -> Str {
+  :kept    => "Kept"
+  :changed => "Changed"
+  :paused  => "Paused"
+  :dropped => "Dropped"
+}
+
+pub view OutcomeBadge(outcome: Outcome) {
+  <span class="badge primary">{outcome_label(outcome)}</span>
 }

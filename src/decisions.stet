@@ -1,0 +1,31 @@
+// What a team decides to do about each habit, once it has seen the results.
+import calls { Edit }
+import server/backend { Now, User }
+import ./access
+import ./state { State }
+import ./round_rows { RecordedDecision }
+
+pub type Decision = round_rows.Decision
+pub type Outcome = round_rows.Outcome
+
+// Records a decision, or revises one. It's an Edit so that two facilitators can't overwrite each
+// other unawares.
+export mutation record(
+  user: User,
+  edit db: State,
+  now: Now,
+  round_id: Text,
+  position: Int,
+  decision: Edit<Decision?>,
+) -> Decision? {
+  (viewer, round) = access.round(db, user, round_id)
+  viewer.check_facilitator()
+  if not round.has_result_at(position) {
+    fail calls.invalid("A decision can only be recorded for a habit that has a result.")
+  }
+
+  decided = decision.over(db.decisions.get((round_id, position))?.decision)
+    else fail calls.invalid("Choose what the team has decided.", field: "outcome")
+  db.decisions.put((round_id, position), RecordedDecision { decision: decided, at: now })
+  decided
+}

@@ -1,0 +1,78 @@
+import test_tabs { css }
+import server/scenarios { becomes_true, wait }
+import ./closing { results_of, round_answered_by }
+import ./main { play }
+import ./results { closed_round }
+import ./roster { crew_of }
+
+pub fn first_decision(
+  round_id: Str,
+  position: Int,
+  outcome: Outcome,
+  note: Str = "",
+) -> calls.ExportCall<Decision?> {
+  Server.decisions.record(round_id, position, Edit.of(none, some(Decision { outcome, note })))
+}
+
+test "a facilitator records a decision, which the team sees, and revises it"
+    with scenarios, test_tabs {
+  play(() => {
+    crew = crew_of(7)
+    address: Text = "/rounds/{closed_round(crew)}"
+    (ann, bo) = (crew.ann().open_tab(address), crew.bo().open_tab(address))
+    expect not bo.is_visible("Record a decision: Standup")
+    ann.click("Record a decision: Standup")
+    ann.click("Save decision")
+    expect ann.is_visible("Choose what the team has decided.")
+    ann.click("Pause it")
+    ann.type("What happens next, if anything", "Try a month without.")
+    ann.click("Save decision")
+    expect becomes_true(
+      2s,
+      () => bo.texts(css("#habit-2 .decided")) == ["Paused Try a month without."],
+    )
+    expect bo.count(css(".decided"), showing: "Nothing has been decided yet.") == 5
+
+    ann.click("Revise: Standup")
+    ann.click("Drop it")
+    ann.click("Save decision")
+    expect ann.texts(css("#habit-2 .decided")) == ["Dropped Try a month without."]
+  })
+}
+
+test "two facilitators can't overwrite each other's decision unawares" with scenarios, test_tabs {
+  play(() => {
+    crew = crew_of(5)
+    round_id = round_answered_by(crew, 5)
+    crew.ann().send(Server.closing.close(round_id))
+    crew.ann().send(Server.roster.set_role(crew.id, crew.id_of("Bo"), :facilitator))
+    tab = crew.ann().open_tab("/rounds/{round_id}")
+    tab.click("Record a decision: Standup")
+    tab.click("Keep it")
+    _ = crew.bo().send(first_decision(round_id, 0, :dropped))
+    wait(2s)
+    tab.click("Save decision")
+    expect tab.has_text(css("form"), "while you were editing")
+    expect crew.ann().send(first_decision(round_id, 0, :kept)) fails e
+      and e.code == "changed_elsewhere"
+    expect results_of(crew.ann(), round_id).habits[0].decision?.outcome == :dropped
+  })
+}
+
+test "only a facilitator can decide, and only about a habit that has a result" with scenarios {
+  play(() => {
+    crew = crew_of(5)
+    too_few = round_answered_by(crew, 4)
+    crew.ann().send(Server.closing.close(too_few))
+    expect crew.ann().send(first_decision(too_few, 0, :kept)) fails e and e.kind is :invalid
+
+    round_id = round_answered_by(crew, 5)
+    expect crew.ann().send(first_decision(round_id, 0, :kept)) fails e and e.kind is :invalid
+    crew.ann().send(Server.closing.close(round_id))
+    expect crew.bo().send(first_decision(round_id, 0, :kept)) fails e and e.kind is :forbidden
+    for position in [-1, 1] {
+      expect crew.ann().send(first_decision(round_id, position, :kept)) fails e
+        and e.kind is :invalid
+    }
+  })
+}
