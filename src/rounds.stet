@@ -14,26 +14,6 @@ import ./state { State }
 
 pub type RoundTitle = round_rows.RoundTitle
 
-// How far a round has got, as a list shows it.
-pub type Progress = nominating | answering | closed
-
-pub data RoundSummary { key id: Text, title: Text, progress: Progress }
-
-fn summary(id: Str, round: Round) -> RoundSummary {
-  progress: Progress = match round.stage {
-    :nominating => :nominating
-    :answering(_) => :answering
-    :closed(_) => :closed
-  }
-
-  RoundSummary { id, title: round.title, progress }
-}
-
-// Gives the newest first.
-export query list(user: User, db: State, team_id: Text) -> List<RoundSummary> {
-  access.rounds(db, access.seat(db, user, team_id)).map(((id, round)) => summary(id, round))
-}
-
 pub type ShownStage = nominating(List<ListedNomination>) | answering(OpenSurvey) | closed(Results)
 
 pub data ShownRound {

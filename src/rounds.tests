@@ -4,6 +4,7 @@ import server/scenarios { becomes_true, wait }
 import ./account { joined }
 import ./main { play }
 import ./nominations { Habit, nominated_in, round_with }
+import ./progress
 import ./roster { Crew, crew_of }
 
 // Returns the id of a round that's open for answers about these habits.
@@ -35,7 +36,7 @@ test "only a facilitator can start or delete a round, and a stranger can't see o
     round_id = crew.ann().send(Server.rounds.start(crew.id, "Spring"))
     expect crew.bo().send(Server.rounds.delete(round_id)) fails e and e.kind is :forbidden
     expect mal.send(Server.rounds.one(round_id)) fails e and e.kind is :not_found
-    expect mal.send(Server.rounds.list(crew.id)) fails e and e.kind is :not_found
+    expect mal.send(Server.progress.list(crew.id)) fails e and e.kind is :not_found
   })
 }
 
@@ -47,7 +48,7 @@ test "when two facilitators start a round at once, the team gets one" with scena
       replies =
         tasks.map_index(2, i => crew.people[i].post_call(Server.rounds.start(crew.id, "Spring")))
       expect replies.count(reply => reply.contains("already has a round under way")) == 1
-      expect crew.ann().send(Server.rounds.list(crew.id)).size == 1
+      expect crew.ann().send(Server.progress.list(crew.id)).size == 1
     })
   })
 }

@@ -8,6 +8,7 @@ import ./closing
 import ./decisions
 import ./nominations
 import ./people
+import ./progress
 import ./reset
 import ./roster
 import ./rounds
@@ -29,6 +30,7 @@ pub fn add(edit router: backend.Router) {
   decisions.add_routes(edit router)
   nominations.add_routes(edit router)
   people.add_routes(edit router)
+  progress.add_routes(edit router)
   reset.add_routes(edit router)
   roster.add_routes(edit router)
   rounds.add_routes(edit router)

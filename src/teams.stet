@@ -2,12 +2,19 @@
 import calls { Edit }
 import server/backend { Tx, User }
 import ./access { Seat }
+import ./progress { RoundSummary }
 import ./state { State }
 import ./team_rows { Team }
 
 pub type TeamName = team_rows.TeamName
 
-pub data TeamSummary { key id: Text, name: TeamName, size: Int, is_facilitator: Bool }
+pub data TeamSummary {
+  key id: Text,
+  name: TeamName,
+  size: Int,
+  is_facilitator: Bool,
+  latest_round: RoundSummary?,
+}
 
 fn summary(db: State, viewer: Seat) -> TeamSummary {
   TeamSummary {
@@ -15,6 +22,7 @@ fn summary(db: State, viewer: Seat) -> TeamSummary {
     name: access.team(db, viewer).name,
     size: db.team_members.count_under(viewer.team_id),
     is_facilitator: viewer.is_facilitator(),
+    latest_round: progress.latest(db, viewer),
   }
 }
 

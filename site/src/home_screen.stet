@@ -2,6 +2,7 @@
 import router
 import ../../src/teams { TeamSummary }
 import ./layout { Field, Shell }
+import ./progress_text { ProgressBadge }
 
 view HomeScreen() at "/" in Shell {
   live my_teams = await Server.teams.mine()
@@ -43,5 +44,13 @@ view TeamCard(team: TeamSummary) {
       {team.size.with_noun("person", "people")}
       if team.is_facilitator { " · You facilitate" }
     </small>
+    <div class="latest">
+      if team.latest_round is some(round) {
+        <span>{round.title}</span>
+        <ProgressBadge progress={round.progress}/>
+      } else {
+        <span class="muted">"No rounds yet"</span>
+      }
+    </div>
   </a>
 }

@@ -2,18 +2,20 @@
 import icons { Icon }
 import locale
 import router
-import ../../src/rounds { RoundSummary }
-import ../../src/roster
-import ../../src/teams
 import ../../share/tally { min_responses }
+import ../../src/progress { Progress, RoundSummary }
+import ../../src/roster
+import ../../src/rounds
 import ./layout { Field }
+import ./progress_text { ProgressBadge, progress_text }
 import ./roster_screen { InviteCard }
 import ./team_layout { TeamLayout }
 
 view RoundsScreen(team_id: Text) at "/teams/{team_id}" in TeamLayout {
   live team = await Server.roster.list(team_id)
-  live all_rounds = await Server.rounds.list(team_id)
-  live under_way = @all_rounds.first_where(round => round.progress is not :closed)
+  live all_rounds = await Server.progress.list(team_id)
+  live under_way = @all_rounds.first_where(round => round.is_under_way)
+  live earlier = @all_rounds.filter(round => not round.is_under_way)
 
   if @under_way is some(round) {
     <CurrentRound round={round}/>
@@ -25,6 +27,20 @@ view RoundsScreen(team_id: Text) at "/teams/{team_id}" in TeamLayout {
   if @team.people.size < min_responses and @team.invite_code is some(code) {
     <InviteCard team_id={team_id} code={code}/>
   }
+  if not @earlier.is_empty() {
+    <h2>"Earlier rounds"</h2>
+    <ul class="list earlier">
+      for round in @earlier {
+        <li>
+          <div>
+            <a href="/rounds/{round.id}">{round.title}</a>
+            <small>{progress_text(round.progress)}</small>
+          </div>
+          <ProgressBadge progress={round.progress}/>
+        </li>
+      }
+    </ul>
+  }
 }
 
 view CurrentRound(round: RoundSummary) {
@@ -32,11 +48,18 @@ view CurrentRound(round: RoundSummary) {
     <hgroup>
       <p class="eyebrow">"Under way"</p>
       <h2>{round.title}</h2>
+      <p>{progress_text(round.progress)}</p>
     </hgroup>
     <a class="button primary" href="/rounds/{round.id}">
-      "Nominate habits" <Icon name={icons.arrow_right}/>
+      {next_step(round.progress)} <Icon name={icons.arrow_right}/>
     </a>
   </div>
+}
+
+table next_step(progress: Progress) -> Str {
+  :nominating(_)         => "Nominate habits"
+  :answering(_, _, true) => "Answer now"
+  else                   => "See the round"
 }
 
 view StartRoundForm(team_id: Text) {

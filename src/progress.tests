@@ -1,0 +1,42 @@
+import test_tabs { css }
+import server/scenarios { wait }
+import ./closing { round_answered_by }
+import ./decisions { first_decision }
+import ./main { play }
+import ./nominations { round_with }
+import ./results { closed_round }
+import ./roster { crew_of }
+
+test "a team's page has the round under way, and then the earlier ones" with scenarios, test_tabs {
+  play(() => {
+    crew = crew_of(7)
+    _ = crew.ann().send(first_decision(closed_round(crew), 0, :kept))
+    wait(48h)
+    crew.ann().send(Server.closing.close(round_answered_by(crew, 4)))
+    _ = round_with(crew, ["Standup", "Demo"])
+
+    tab = crew.bo().open_tab("/teams/{crew.id}")
+    expect tab.is_visible("2 habits nominated so far") and tab.is_visible("Nominate habits")
+    expect tab.texts(css(".earlier li")) == [
+      "Spring review Closed on Mar 3, 2027, with too few responses No results",
+      "Spring review Closed on Mar 1, 2027 · 1 of 6 decided 2 kept out of politeness",
+    ]
+  })
+}
+
+test "the first screen says whether a round is waiting for me" with scenarios, test_tabs {
+  play(() => {
+    var crew = crew_of(5)
+    round_id = round_answered_by(crew, 2)
+    for done in [crew.bo(), crew.add("Flo")] {
+      expect done.open_tab("/").texts(css(".badge")) == ["Waiting for results"]
+    }
+
+    tab = crew.people[2].open_tab("/")
+    expect tab.texts(css(".badge")) == ["Waiting for your answers"]
+    tab.click("Payments")
+    expect tab.is_visible("2 of 5 have responded")
+    tab.click("Answer now")
+    expect tab.address() == "/rounds/{round_id}"
+  })
+}
