@@ -1,9 +1,10 @@
 // What a team decides to do about each habit, once it has seen the results.
 import calls { Edit }
 import server/backend { Now, User }
+import ../share/tally { Verdict }
 import ./access
 import ./state { State }
-import ./round_rows { RecordedDecision }
+import ./round_rows { Habit, RecordedDecision }
 
 pub type Decision = round_rows.Decision
 pub type Outcome = round_rows.Outcome
@@ -28,4 +29,36 @@ export mutation record(
     else fail calls.invalid("Choose what the team has decided.", field: "outcome")
   db.decisions.put((round_id, position), RecordedDecision { decision: decided, at: now })
   decided
+}
+
+pub data LogEntry {
+  round_id: Text,
+  round_title: Text,
+  position: Int,
+  habit: Habit,
+  verdict: Verdict,
+  decision: Decision,
+  at: Moment,
+}
+
+// Gives the newest round's decisions first.
+export query log(user: User, db: State, team_id: Text) -> List<LogEntry> {
+  var entries = List<LogEntry>()
+  for (round_id, round) in access.rounds(db, access.seat(db, user, team_id)) {
+    :closed(closing) = round.stage else continue
+    for position, finding in closing.findings {
+      recorded = db.decisions.get((round_id, position)) else continue
+      entries.push(LogEntry {
+        round_id,
+        round_title: round.title,
+        position,
+        habit: finding.habit,
+        verdict: finding.tally.verdict(),
+        decision: recorded.decision,
+        at: recorded.at,
+      })
+    }
+  }
+
+  entries
 }

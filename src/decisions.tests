@@ -76,3 +76,25 @@ test "only a facilitator can decide, and only about a habit that has a result" w
     }
   })
 }
+
+test "the team's log has every decision, with the newest first" with scenarios, test_tabs {
+  play(() => {
+    crew = crew_of(7)
+    round_id = closed_round(crew)
+    tab = crew.bo().open_tab("/teams/{crew.id}/decisions")
+    expect tab.has_text(css("main"), "will be collected here")
+    tab.close()
+
+    _ = crew.ann().send(first_decision(round_id, 0, :kept))
+    wait(24h)
+    _ = crew.ann().send(first_decision(round_id, 4, :dropped, "Post a video instead."))
+    log = crew.bo().open_tab("/teams/{crew.id}/decisions")
+    expect log.texts(css("tbody tr")) == [
+      "Friday demo Dropped Post a video instead. Kept out of politeness Spring review Mar 2, 2027",
+      "Pairing Kept Quietly liked Spring review Mar 1, 2027",
+    ]
+
+    log.type("Search", "video")
+    expect becomes_true(1s, () => log.texts(css("tbody strong")) == ["Friday demo"])
+  })
+}

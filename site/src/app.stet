@@ -4,6 +4,7 @@ import calls { CallError }
 import site
 import ./layout { Layout }
 import ./account_screen
+import ./decisions_screen
 import ./home_screen
 import ./join_screen
 import ./people_screen

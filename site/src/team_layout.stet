@@ -25,6 +25,9 @@ pub view TeamLayout(team_id: Text, children: view()) at "/teams/{team_id}" in Sh
   </header>
   <nav class="team-nav" aria-label="This team">
     <NavLink href="/teams/{team_id}" is_current={@section == ""}>"Rounds"</NavLink>
+    <NavLink href="/teams/{team_id}/decisions" is_current={@section == "decisions"}>
+      "Decisions"
+    </NavLink>
     <NavLink href="/teams/{team_id}/people" is_current={@section == "people"}>"People"</NavLink>
   </nav>
   if @is_renaming {
