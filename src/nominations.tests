@@ -1,9 +1,12 @@
 import test_tabs { css }
 import server/scenarios { TestClient, becomes_true }
 import ./account { joined }
+import ./answers { drop, first_response }
+import ./closing
+import ./decisions { Outcome, first_decision }
 import ./main { play }
 import ./roster { Crew, crew_of }
-import ./rounds
+import ./rounds { open_round }
 
 // Starts a round for which Bo nominates these habits, and returns its id.
 pub fn round_with(crew: Crew, titles: [Str]) -> Text {
@@ -75,5 +78,39 @@ test "a round holds thirty habits" with scenarios {
     expect crew.bo().send(Server.nominations.add(round_id, Habit { title: "One more" })) fails e
       and e.message.contains("this one is full")
     crew.ann().send(Server.rounds.delete(round_id))
+  })
+}
+
+fn review(crew: Crew, titles: [Str], outcomes: [Outcome]) {
+  round_id = open_round(crew, titles)
+  for person in crew.people {
+    _ = person.send(first_response(round_id, titles.map(_ => drop(0))))
+  }
+
+  crew.ann().send(Server.closing.close(round_id))
+  for position, outcome in outcomes {
+    _ = crew.ann().send(first_decision(round_id, position, outcome))
+  }
+}
+
+test "habits that are still on trial are suggested, and so are common ones that haven't been decided"
+    with scenarios, test_tabs {
+  play(() => {
+    crew = crew_of(5)
+    review(
+      crew,
+      ["Mobbing", "Timesheets", "friday demo", "Kanban"],
+      [:paused, :paused, :dropped, :changed],
+    )
+    review(crew, ["Timesheets"], [:dropped])
+    tab = crew.bo().open_tab("/rounds/{round_with(crew, ["Sprint retro"])}")
+    on_trial = css("[aria-label='Paused or changed earlier'] button")
+    expect tab.texts(on_trial) == ["Mobbing", "Kanban"]
+    expect tab.texts(css("[aria-label='Common ones'] button"))[..2]
+      == ["Daily standup", "Story point estimates"]
+
+    tab.click("Mobbing")
+    expect tab.texts(css(".habit")) == ["Sprint retro", "Mobbing"]
+      and tab.texts(on_trial) == ["Kanban"]
   })
 }

@@ -5,8 +5,9 @@ import icons { Icon }
 import widgets/dialog
 import ../../src/nominations { Habit, ListedNomination, Nominated }
 import ./layout { Field }
+import ./suggestions { Suggestions }
 
-pub view Nominating(round_id: Text, listed: List<ListedNomination>) {
+pub view Nominating(team_id: Text, round_id: Text, listed: List<ListedNomination>) {
   <div class="with-aside">
     <div class="stack">
       <h2>"Up for review"</h2>
@@ -29,6 +30,11 @@ pub view Nominating(round_id: Text, listed: List<ListedNomination>) {
         <p>"Nobody is told who nominated what."</p>
       </hgroup>
       <NominationForm round_id={round_id}/>
+      <Suggestions
+        team_id={team_id}
+        round_id={round_id}
+        nominated={listed.map(entry => entry.nominated.habit)}
+      />
     </div>
   </div>
 }

@@ -30,7 +30,7 @@ view RoundScreen(round_id: Text) at "/rounds/{round_id}" in Shell {
           "Add any habit that's worth a second look, even one that you like. A facilitator will open the list for answers."
         </p>
       }
-      <Nominating round_id={round_id} listed={listed}/>
+      <Nominating team_id={@round.team_id} round_id={round_id} listed={listed}/>
     }
     :answering(survey) => {
       <Answering round_id={round_id} survey={survey}>

@@ -1,0 +1,63 @@
+// Habits that can be nominated with one press.
+import icons { Icon }
+import ../../src/decisions { LogEntry }
+import ../../src/nominations { Habit }
+
+const common_titles: List<Text> = [
+  "Daily standup",
+  "Friday demo",
+  "Sprint retro",
+  "Story point estimates",
+  "Cameras on in calls",
+  "Two approvals per pull request",
+]
+
+pub view Suggestions(team_id: Text, round_id: Text, nominated: List<Habit>) {
+  live log = Server.decisions.log(team_id)
+
+  if @log is some(entries) {
+    decided = entries.map(entry => entry.habit)
+    common = common_titles.map(title => Habit { title })
+    <Chips
+      label="Paused or changed earlier"
+      round_id={round_id}
+      habits={without(on_trial(entries), nominated)}
+    />
+    <Chips label="Common ones" round_id={round_id} habits={without(common, nominated + decided)}/>
+  }
+}
+
+view Chips(label: Str, round_id: Text, habits: List<Habit>) {
+  if habits.is_empty() { return }
+
+  <div class="chips" role="group" aria-label={label}>
+    <small class="muted">{label}</small>
+    for habit in habits key habit.title {
+      <button class="small" on.click={await Server.nominations.add(round_id, habit)}>
+        <Icon name={icons.plus}/>{habit.title}
+      </button>
+    }
+  </div>
+}
+
+// The habits that were paused or changed when they were last decided on. The log has the newest
+// first.
+fn on_trial(log: [LogEntry]) -> List<Habit> {
+  var seen = List<Habit>(), habits = List<Habit>()
+  for entry in log {
+    if is_among(entry.habit, seen) { continue }
+    seen.push(entry.habit)
+    if entry.decision.outcome is :paused | :changed { habits.push(entry.habit) }
+  }
+
+  habits
+}
+
+fn without(habits: [Habit], others: [Habit]) -> List<Habit> {
+  habits.filter(habit => not is_among(habit, others))
+}
+
+// The server has the last word on which names are the same, and a near miss does no harm here.
+fn is_among(habit: Habit, others: [Habit]) -> Bool {
+  others.any(other => other.title.trim().equals_no_case_ascii(habit.title.trim()))
+}
