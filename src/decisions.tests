@@ -98,3 +98,24 @@ test "the team's log has every decision, with the newest first" with scenarios, 
     expect becomes_true(1s, () => log.texts(css("tbody strong")) == ["Friday demo"])
   })
 }
+
+test "a round's results and decisions can be copied as text" with scenarios, test_tabs {
+  play(() => {
+    crew = crew_of(7)
+    round_id = closed_round(crew)
+    _ = crew.ann().send(first_decision(round_id, 4, :dropped, "Post a video instead."))
+    tab = crew.bo().open_tab("/rounds/{round_id}")
+    tab.click("Copy summary")
+    expect (tab.copied() else "").lines()[..9] == [
+      "Spring review: 6 of 7 people responded.",
+      "",
+      "Friday demo: Kept out of politeness",
+      "1 of 6 would keep it, and the middle guess was 5 of 6 teammates.",
+      "Dropped. Post a video instead.",
+      "",
+      "Standup: Kept out of politeness",
+      "2 of 6 would keep it, and the middle guess was 3.5 of 6 teammates.",
+      "",
+    ]
+  })
+}

@@ -1,25 +1,33 @@
 // A round's last stage, in which the team sees what it really wants.
+import icons { Icon }
 import locale
 import ../../share/tally { min_responses }
 import ../../src/results { HabitResult, Results }
+import ./copying
 import ./decision_panel { DecisionPanel }
 import ./result_card { HabitNumber, ResultCard }
+import ./summary
 import ./support_chart { SupportChart }
 import ./wording
 import ./wording { VerdictBadge }
 
-pub view ResultsView(round_id: Text, results: Results, may_decide: Bool) {
+pub view ResultsView(round_id: Text, title: Text, results: Results, may_decide: Bool) {
   if results.habits.is_empty() {
     <NoResults response_count={results.response_count}/>
     return
   }
 
-  <hgroup class="headline">
-    <h2>{wording.headline(results.habits.count(it => it.verdict is :flagged))}</h2>
-    <p>
-      "{results.response_count} of {results.asked_count} people responded. Closed on {locale.moment_date(results.closed_at)}."
-    </p>
-  </hgroup>
+  <div class="callout">
+    <hgroup class="headline">
+      <h2>{wording.headline(results.habits.count(it => it.verdict is :flagged))}</h2>
+      <p>
+        "{results.response_count} of {results.asked_count} people responded. Closed on {locale.moment_date(results.closed_at)}."
+      </p>
+    </hgroup>
+    <button on.click={copying.copy_text(summary.summary_text(title, results))}>
+      <Icon name={icons.clipboard}/>"Copy summary"
+    </button>
+  </div>
   <Overview habits={results.habits}/>
   <div class="stack">
     for i, result in results.habits {

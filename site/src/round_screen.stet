@@ -39,6 +39,7 @@ view RoundScreen(round_id: Text) at "/rounds/{round_id}" in Shell {
     }
     :closed(results) => <ResultsView
       round_id={round_id}
+      title={@round.title}
       results={results}
       may_decide={@round.is_facilitator}
     />
