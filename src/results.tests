@@ -1,4 +1,4 @@
-import test_tabs { BrowserTab, css }
+import test_tabs { BrowserTab, css, open_tab }
 import server/scenarios
 import ./answers { drop, first_response, keep }
 import ./closing { round_answered_by }
@@ -107,5 +107,14 @@ test "the chart puts real support across and imagined support up" with scenarios
     for size in ["width", "height"] {
       expect 2.0 * measure(tab, shaded, size) == measure(tab, plot, size)
     }
+  })
+}
+
+test "a visitor can see the made-up example" with scenarios, test_tabs {
+  play(() => {
+    tab = open_tab("/")
+    tab.click("See the rest of this made-up round")
+    expect tab.texts(css("article.flagged h3")) == ["1 Friday demo", "2 Daily standup"]
+    expect tab.count(css(".marker")) == 5
   })
 }

@@ -44,6 +44,7 @@ test "a visitor follows the link, makes an account and joins" with scenarios, te
     expect ann.value("Invitation link").ends_with("/join/{crew.code()}")
 
     tab = open_tab("/join/{crew.code()}", browser: "abe")
+    expect tab.is_visible("To accept your invitation, sign in or create an account.")
     join_by_form(tab, "Abe")
     expect tab.is_visible("You're invited to Payments")
     tab.click("Join the team")

@@ -2,9 +2,10 @@
 // import that file here.
 import calls { CallError }
 import site
-import ./layout { Layout }
+import ./layout { Layout, VisitorFrame }
 import ./account_screen
 import ./decisions_screen
+import ./example
 import ./home_screen
 import ./join_screen
 import ./people_screen
@@ -12,7 +13,7 @@ import ./reset_screens
 import ./roster_screen
 import ./round_screen
 import ./rounds_screen
-import ./sign_in { SignInForm }
+import ./welcome { Welcome }
 
 // The page's settings, which an ordinary app leaves as they are.
 const config = site.Config {}
@@ -22,11 +23,11 @@ const config = site.Config {}
 view ErrorPage(error: CallError) at else in Layout {
   // If a session has just ended, the layout is already offering a sign-in.
   if error.kind is :signed_out and not Server.session_ended {
-    <main class="flow"><SignInForm/></main>
+    <Welcome/>
   } else {
-    <main class="flow narrow">
+    <VisitorFrame>
       <h1>{error.message}</h1>
-      <a href="/">"Go to your teams"</a>
-    </main>
+      <p><a class="button" href="/">"Go to your teams"</a></p>
+    </VisitorFrame>
   }
 }

@@ -34,6 +34,7 @@ view HomeScreen() at "/" in Shell {
       <Field label="Team name" name="name" placeholder="Payments" required autocomplete="off"/>
       <button class.primary={@my_teams.is_empty()}>"Start team"</button>
     </form>
+    <p><a href="/example">"See an example of what a team finds out"</a></p>
   </section>
 }
 

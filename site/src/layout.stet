@@ -42,7 +42,9 @@ pub view Shell(children: view()) in Layout {
 }
 
 // Goes around the screens that anyone may see.
-pub view VisitorShell(children: view()) in Layout {
+pub view VisitorShell(children: view()) in Layout { <VisitorFrame>children()</VisitorFrame> }
+
+pub view VisitorFrame(children: view()) {
   <div class="shell">
     <header><Brand/></header>
     <main class="flow">children()</main>
