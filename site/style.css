@@ -17,7 +17,9 @@
 h1 { font-size: 2.1rem }
 h2 { font-size: 1.4rem }
 h3 { font-size: 1.2rem }
-main.flow { max-width: 68rem; overflow-wrap: anywhere }
+main.flow { overflow-wrap: anywhere }
+.shell > header > .brand:only-child { margin-inline: 0 auto }
+.list small { white-space: normal }
 
 .account-link, .back { display: inline-flex; align-items: center; gap: .5rem; color: var(--muted-foreground); text-decoration: none }
 .account-link:hover, .back:hover { color: var(--foreground) }
@@ -30,8 +32,9 @@ main.flow { max-width: 68rem; overflow-wrap: anywhere }
 .callout > :first-child { flex: 1 1 20rem }
 
 .badge.flag { background: var(--flag-soft); color: var(--flag) }
-.stage-note { padding: .9rem 1.25rem; border-radius: var(--radius); background: var(--selected) }
+.stage-note { max-width: none; padding: .9rem 1.25rem; border-radius: var(--radius); background: var(--selected) }
 
+.stage-note + .with-aside { margin-top: 1.75rem }
 .with-aside { display: grid; gap: 2rem 2.5rem; align-items: start }
 @media (min-width: 52rem) { .with-aside { grid-template-columns: minmax(0, 1fr) 21rem } }
 

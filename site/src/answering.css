@@ -4,5 +4,5 @@
 #turnout { font-size: 1.15rem }
 progress { width: 100% }
 .asked { padding-inline: 1.25rem; font-size: .92rem }
-.privacy { display: flex; align-items: center; gap: .9rem; max-width: none }
+.privacy { display: flex; align-items: center; gap: .9rem }
 .privacy > :global(svg) { flex: none; color: var(--primary-text) }

@@ -10,7 +10,7 @@ pub view Answering(round_id: Text, survey: OpenSurvey, children: view()) {
   var is_changing = false
 
   <PrivacyNote/>
-  <div class="with-aside">
+  <div class="with-aside" tabindex="-1">
     if survey.my_sheet is some(sheet) {
       // Answers are put away once they're sent, since this screen may be shared in a meeting.
       if survey.has_responded and not @is_changing {

@@ -8,7 +8,7 @@ import ./wording { OutcomeBadge }
 pub view DecisionPanel(round_id: Text, result: HabitResult, may_decide: Bool) {
   var is_editing = false
 
-  <div class="decision">
+  <div class="decision" tabindex="-1">
     if @is_editing {
       <DecisionForm round_id={round_id} result={result} on.close={@is_editing = false}/>
     } else {

@@ -15,13 +15,15 @@ pub view TeamLayout(team_id: Text, children: view()) at "/teams/{team_id}" in Sh
   <header>
     <hgroup>
       <a class="back" href="/"><Icon name={icons.arrow_left}/>"Your teams"</a>
-      <h1>{@team.name}</h1>
+      <div class="team-name">
+        <h1>{@team.name}</h1>
+        if @team.is_facilitator {
+          <button class="ghost icon" aria-label="Rename" on.click={@is_renaming = true}>
+            <Icon name={icons.pencil}/>
+          </button>
+        }
+      </div>
     </hgroup>
-    if @team.is_facilitator {
-      <button class="ghost" on.click={@is_renaming = true}>
-        <Icon name={icons.pencil}/>"Rename"
-      </button>
-    }
   </header>
   <nav class="team-nav" aria-label="This team">
     <NavLink href="/teams/{team_id}" is_current={@section == ""}>"Rounds"</NavLink>
