@@ -1,6 +1,6 @@
 import tasks
 import test_tabs { css }
-import server/scenarios { TestClient, becomes_true, wait }
+import server/scenarios { TestClient, becomes_true, kill, start, wait }
 import ./answers { drop, first_response, keep, pick }
 import ./main { play }
 import ./results { Results }
@@ -97,5 +97,35 @@ test "the response of someone who has left still counts" with scenarios {
     crew.ann().send(Server.closing.close(round_id))
     expect results_of(crew.ann(), round_id).habits[0].tally.guesses == [4, 4, 4, 4, 4]
     expect crew.bo().send(Server.rounds.one(round_id)) fails e and e.kind is :not_found
+  })
+}
+
+test "a response is saved once, whatever the network does" with scenarios, test_tabs {
+  play(() => {
+    crew = crew_of(5)
+    round_id = round_answered_by(crew, 4)
+    tab = crew.people[4].open_tab("/rounds/{round_id}")
+    pick(tab, "Standup", "Keep it", 2)
+    tab.set_network(each(:lost_request(1), :lost_reply(1), :repeat(5s)))
+    tab.click("Send my answers")
+    wait(45s)
+    expect tab.is_visible("Your answers are in") and tab.is_visible("5 of 5 have responded")
+  })
+}
+
+test "responses and results outlast a restart, and a crash while closing loses neither"
+    with scenarios {
+  play(() => {
+    crew = crew_of(5)
+    round_id = round_answered_by(crew, 5)
+    kill()
+    start([])
+    same_call = crew.ann().with_header("idempotency-key", "closing")
+    _ = simulate(() => same_call.post_call(Server.closing.close(round_id)))
+    same_call.send(Server.closing.close(round_id))
+    kill()
+    start([])
+    counted = results_of(crew.bo(), round_id).habits[0].tally
+    expect counted.keep_count == 0 and counted.guesses == [4, 4, 4, 4, 4]
   })
 }

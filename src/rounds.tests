@@ -102,3 +102,14 @@ test "an open round can't be added to, opened again or deleted" with scenarios {
     expect crew.ann().send(call) fails e and e.message.starts_with("It's too late for that.")
   })
 }
+
+test "a facilitator who has been removed can't open the round" with scenarios {
+  play(() => {
+    crew = crew_of(6)
+    round_id = round_with(crew, ["Standup"])
+    crew.ann().send(Server.roster.set_role(crew.id, crew.id_of("Bo"), :facilitator))
+    opening = Server.rounds.open(round_id, Seen.of(nominated_in(crew.bo(), round_id)))
+    crew.ann().send(Server.roster.remove(crew.id, crew.id_of("Bo")))
+    expect crew.bo().send(opening) fails e and e.kind is :not_found
+  })
+}
