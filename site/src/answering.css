@@ -6,3 +6,4 @@ progress { width: 100% }
 .asked { padding-inline: 1.25rem; font-size: .92rem }
 .privacy { display: flex; align-items: center; gap: .9rem }
 .privacy > :global(svg) { flex: none; color: var(--primary-text) }
+.thanks button { align-self: center; justify-self: center }

@@ -1,5 +1,5 @@
 svg { display: block; width: 100%; height: auto; font-size: 13px }
-@media (max-width: 30rem) { svg { font-size: 17px } }
+@media (max-width: 30rem) { svg { font-size: 17px } .marker text { font-size: 14px } }
 .plot { fill: var(--muted); stroke: var(--border) }
 .flag-quarter { fill: var(--flag-soft) }
 .half { stroke: var(--input); stroke-dasharray: 4 4 }
@@ -11,3 +11,4 @@ svg { display: block; width: 100%; height: auto; font-size: 13px }
 .marker text { fill: var(--primary-foreground); font-weight: 600; text-anchor: middle; cursor: default }
 .marker.flagged circle { fill: var(--flag) }
 .marker.flagged text { fill: var(--on-flag) }
+figcaption { color: var(--muted-foreground); font-size: .85rem; text-align: center }

@@ -14,20 +14,33 @@ pub view SupportChart(habits: List<HabitResult>) {
   )
   live markers = chart_layout.spread(@points)
 
-  <svg
-    viewBox="-12 -16 496 416"
-    role="img"
-    aria-label="Real support against imagined support, for each habit"
-  >
-    <Quarters/>
-    <Axes/>
-    for i, point in @points key i {
-      <line class="leader" x1="{point.x}" y1="{point.y}" x2="{@markers[i].x}" y2="{@markers[i].y}"/>
+  <figure>
+    <svg
+      viewBox="-12 -16 496 416"
+      role="img"
+      aria-label="Real support against imagined support, for each habit"
+    >
+      <Quarters/>
+      <Axes/>
+      for i, point in @points key i {
+        <line
+          class="leader"
+          x1="{point.x}"
+          y1="{point.y}"
+          x2="{@markers[i].x}"
+          y2="{@markers[i].y}"
+        />
+      }
+      for i, result in habits {
+        <Marker number={i + 1} result={result} at={@markers[i]}/>
+      }
+    </svg>
+    if @markers != @points {
+      <figcaption>
+        "Markers that would overlap are moved apart. The exact figures are below."
+      </figcaption>
     }
-    for i, result in habits {
-      <Marker number={i + 1} result={result} at={@markers[i]}/>
-    }
-  </svg>
+  </figure>
 }
 
 view Quarters() {
