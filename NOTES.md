@@ -8,6 +8,7 @@ The brief leaves these open. Each has the answer that the app gives today.
 3. **What's the middle of an even number of guesses?** Halfway between the two in the middle.
 4. **What's a response?** One person's answers about every habit in the round. Nobody can skip a habit, so each result rests on all five or more.
 5. **Should a unanimous result be hidden?** It's shown, as the brief asks. But if everyone responds and all say the same, anyone can tell what each said. The form says so before you answer.
+6. **Who checks that five responses are five people?** The team. Someone with the invitation link and several email addresses could pad a round, and work out a real person's answers. So a round lists whom it asks, and nobody can be added once it's open.
 
 ## Rules that always hold
 
@@ -22,10 +23,11 @@ The brief leaves these open. Each has the answer that the app gives today.
 
 ### Answers
 - Nobody is shown my answers but me. That includes the facilitator and the site's admin.
-- Nobody is told whether I've responded, or which habits I nominated.
+- Nobody is told whether I've responded, or which habits I nominated. The team only sees how many have responded.
 - I have one response in a round. Only I can change it, and only while the round is open.
 - Everyone in a round is asked the same thing: its habits and its people are fixed once answering opens.
-- When a round closes, everyone's answers are deleted, and only the totals are kept.
+- When answering opens, the record of who nominated what is deleted.
+- When a round closes, everyone's answers are deleted. Only the totals and the guesses are kept, with no names.
 
 ### Results
 - Results appear only after a round has closed with at least five responses.
@@ -47,6 +49,8 @@ The brief leaves these open. Each has the answer that the app gives today.
 - Someone who joins after answering has opened sits that round out, and sees its results.
 - The response of someone who leaves during a round still counts.
 - A round that's closed with fewer than five responses never has results.
+- The habits that aren't flagged are labeled too: not wanted, evenly split, quietly liked (most want it, and the middle guess is under half) or wanted.
 - A decision is to keep, change, pause or drop a habit. It can be recorded for any habit that has a result, flagged or not, and revised later.
+- A habit that was last paused or changed is suggested for the next round.
 - The invitation link is replaced whenever someone leaves or is removed. Once the last person has left, nobody can reach the team.
 - Disabling an account doesn't take it out of its teams. A facilitator does that.

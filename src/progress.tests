@@ -5,7 +5,8 @@ import ./decisions { first_decision }
 import ./main { play }
 import ./nominations { round_with }
 import ./results { closed_round }
-import ./roster { crew_of }
+import ./roster { Crew, crew_of }
+import ./teams
 
 test "a team's page has the round under way, and then the earlier ones" with scenarios, test_tabs {
   play(() => {
@@ -38,5 +39,21 @@ test "the first screen says whether a round is waiting for me" with scenarios, t
     expect tab.is_visible("2 of 5 have responded")
     tab.click("Answer now")
     expect tab.address() == "/rounds/{round_id}"
+  })
+}
+
+test "one team's counts leave out another's" with scenarios, test_tabs {
+  play(() => {
+    crew = crew_of(6)
+    other = Crew { id: crew.ann().send(Server.teams.start("Search")), people: crew.people[..5] }
+    for person in other.people { _ = person.send(Server.roster.join(other.code())) }
+    (round_id, _) = (round_answered_by(crew, 2), round_answered_by(other, 3))
+
+    tab = crew.bo().open_tab("/")
+    expect tab.texts(css(".team-card small")) == ["6 people", "5 people"]
+    tab.click("Payments")
+    expect tab.is_visible("2 of 6 have responded")
+    tab.visit("/rounds/{round_id}")
+    expect tab.is_visible("2 of 6 have responded")
   })
 }

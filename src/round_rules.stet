@@ -32,6 +32,13 @@ pub fn nominations_are_respected(before: State, after: State, user_id: Str) -> B
   })
 }
 
+pub fn opening_deletes_nominations(before: State, after: State) -> Bool {
+  after.rounds.all_changes(before.rounds, (round_id, old_round, new_round) => {
+    has_moved_on = old_round?.stage == :nominating and new_round?.stage != :nominating
+    not has_moved_on or after.nominations.count_under(round_id) == 0
+  })
+}
+
 pub fn ballots_are_respected(before: State, after: State, user_id: Str) -> Bool {
   after.ballots.all_changes(before.ballots, (key, _, new_ballot) => {
     (round_id, voter_id) = key

@@ -58,6 +58,13 @@ test "a nomination is only changed by its nominator or a facilitator" {
   expect not allows(before, "cy", db => db.nominations.remove(("round", "1")))
 }
 
+test "who nominated what is deleted when answering opens" {
+  var before = with_round(:nominating)
+  nominate(edit before, "bo")
+  expect not allows(before, "ann", db => set_stage(edit db, open_stage()))
+  expect not allows(before, "ann", db => db.rounds.remove("round"))
+}
+
 fn respond(edit db: State, voter_id: Str) {
   db.ballots.put(("round", voter_id), Private(voter_id, Ballot { answers: [] }))
 }

@@ -108,6 +108,12 @@ pub State is saved_state.Stored {
     )
     proved require kept_nominations
 
+    kept_nominators = tx.keeps_rule(
+      "who nominated what is deleted when answering opens",
+      round_rules.opening_deletes_nominations(before, after),
+    )
+    proved require kept_nominators
+
     kept_stages = tx.keeps_rule(
       "a round only moves forward, and what it asks is fixed once it's open",
       round_rules.stages_go_forward(before, after),
