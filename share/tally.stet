@@ -39,7 +39,29 @@ pub fn Tally.response_count(self) -> Size { @guesses.size }
 // The median may be halfway between two guesses. Doubling it keeps it whole, so that comparing it
 // with half the team needs no rounding.
 pub fn Tally.twice_middle_guess(self) -> Int {
-  @guesses[(@guesses.size - 1) / 2] + @guesses[@guesses.size / 2]
+  claim any low in @guesses {
+    any high in @guesses {
+      is_lower_middle(low, @guesses) and is_upper_middle(high, @guesses) and result == low + high
+    }
+  }
+
+  (low, high) = (@guesses[(@guesses.size - 1) / 2], @guesses[@guesses.size / 2])
+  proof sorted_guess_ranks(@guesses, (@guesses.size - 1) / 2)
+  proof sorted_guess_ranks(@guesses, @guesses.size / 2)
+  prove is_lower_middle(low, @guesses) and is_upper_middle(high, @guesses)
+  low + high
+}
+
+// These two find the middle by counting, so they share no index and no sort with the code. With an
+// odd number of guesses, they're the same guess.
+spec fn is_lower_middle(middle: Int, guesses: [Size]) -> Bool {
+  2 * guesses.count(guess => guess < middle) < guesses.size
+    and 2 * guesses.count(guess => guess > middle) <= guesses.size
+}
+
+spec fn is_upper_middle(middle: Int, guesses: [Size]) -> Bool {
+  2 * guesses.count(guess => guess > middle) < guesses.size
+    and 2 * guesses.count(guess => guess < middle) <= guesses.size
 }
 
 pub type Verdict = flagged | unwanted | split | underrated | wanted
@@ -61,6 +83,12 @@ pub fn Tally.verdict(self) -> Verdict {
 
   // Nor is a habit missed that most would drop while most believe that the others would keep it.
   claim if drop_count > @keep_count and 2 * expect_most_to_keep > responses { result == :flagged }
+
+  // The other labels, which go by the same two halves.
+  claim (result == :split) == (@keep_count == drop_count)
+  claim (result is :underrated | :wanted) == (@keep_count > drop_count)
+  claim (result == :underrated)
+    == (@keep_count > drop_count and @twice_middle_guess() < @teammate_count)
 
   proof sorted_guesses_split(@guesses, @teammate_count, (responses - 1) / 2)
   proof sorted_guesses_split(@guesses, @teammate_count, responses / 2)
@@ -93,4 +121,18 @@ proof fn sorted_guesses_split(guesses: [Size], whole: Size, at: Int) {
   prove guesses.count(guess => 2 * guess > whole)
     == guesses[..at].count(guess => 2 * guess > whole)
       + guesses[at..].count(guess => 2 * guess > whole)
+}
+
+// In a sorted list, only earlier guesses can be lower than this one, and only later ones higher.
+proof fn sorted_guess_ranks(guesses: [Size], at: Int) {
+  require guesses.is_sorted() and 0 <= at < guesses.size
+  claim guesses.count(guess => guess < guesses[at]) <= at
+  claim guesses.count(guess => guess > guesses[at]) < guesses.size - at
+
+  prove guesses.count(guess => guess < guesses[at])
+    == guesses[..at].count(guess => guess < guesses[at])
+      + guesses[at..].count(guess => guess < guesses[at])
+  prove guesses.count(guess => guess > guesses[at])
+    == guesses[..at + 1].count(guess => guess > guesses[at])
+      + guesses[at + 1..].count(guess => guess > guesses[at])
 }
