@@ -19,8 +19,12 @@ import ./routes
 import ./state { database }
 
 // No code can look inside a saved ballot, except to show it to its owner, or to count it as its
-// round closes.
-claim never uses private_rows.read_as except [access.own_ballot, closing.close]
+// round closes. The State's own checks can too, but they send nothing.
+claim never uses private_rows.read_as except [
+  access.own_ballot,
+  closing.close,
+  state.State.invariants,
+]
 
 fn main() {
   system.private_file_modes()  // so that this machine's other users can't read what it saves

@@ -1,12 +1,12 @@
 import server/private_rows { Private }
-import ../share/tally { Tally }
+import ../share/tally { Answer, Tally }
 import ./round_rows {
   Ballot, Closing, Decision, Finding, Habit, Nomination, RecordedDecision, Round, Stage, Survey,
 }
-import ./state { allows }
+import ./state { allows, broken_rule }
 import ./team_rules { one_team }
 
-fn with_round(stage: Stage) -> State {
+pub fn with_round(stage: Stage) -> State {
   var db = one_team()
   set_stage(edit db, stage)
   db
@@ -66,15 +66,18 @@ test "who nominated what is deleted when answering opens" {
 }
 
 fn respond(edit db: State, voter_id: Str) {
-  db.ballots.put(("round", voter_id), Private(voter_id, Ballot { answers: [] }))
+  answer = Answer { choice: if voter_id == "ann" { :keep } else { :drop }, guess: 3 }
+  db.ballots.put(("round", voter_id), Private(voter_id, Ballot { answers: [answer] }))
 }
 
 test "only I can change my response, and only while the round is open" {
+  rule = "only I can change my response, and only while the round is open"
   var before = with_round(open_stage())
   expect allows(before, "bo", db => respond(edit db, "bo"))
   expect not allows(before, "ann", db => respond(edit db, "bo"))
-  expect not allows(before, "flo", db => respond(edit db, "flo"))
-  expect not allows(with_round(:nominating), "bo", db => respond(edit db, "bo"))
+  expect broken_rule(before, "flo", db => respond(edit db, "flo")) == rule
+  expect broken_rule(with_round(:nominating), "bo", db => respond(edit db, "bo")) == rule
+  expect broken_rule(with_round(closed_stage()), "bo", db => respond(edit db, "bo")) == rule
 
   respond(edit before, "bo")
   expect not allows(before, "ann", db => db.ballots.remove(("round", "bo")))

@@ -4,6 +4,8 @@ import server/members
 import server/private_rows { Private }
 import server/saved_state
 import server/store
+import ./ballot_rules
+import ./ballot_rules { has_full_ballots }
 import ./roles { Role }
 import ./round_rows { Ballot, Nomination, RecordedDecision, Round, RoundIndexes }
 import ./round_rules
@@ -143,6 +145,19 @@ pub State is saved_state.Stored {
       round_rules.only_facilitators_decide(before, after, tx.user_id),
     )
     proved require kept_decisions
+  }
+
+  // This runs after every change too. A new release also runs it on the rows that it starts with,
+  // as if they were all added to an empty State.
+  fn invariants(before: State, after: State, edit checks: saved_state.Checks) {
+    are_full = ballot_rules.new_ballots_are_full(before, after)
+    kept_full = checks.keeps_rule("a response answers all that its open round asks", are_full)
+    proved require kept_full
+
+    // So that's true of every saved response, whatever a change does to its round.
+    proved require if has_full_ballots(before) and are_full and checks.have_passed() {
+      has_full_ballots(after)
+    }
   }
 }
 

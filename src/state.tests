@@ -3,10 +3,15 @@
 
 // Returns whether the rules let `user_id` make this edit.
 pub fn allows(before: State, user_id: Str, role: Int = 0, make_edit: fn(edit State)) -> Bool {
+  broken_rule(before, user_id, role, make_edit) is none
+}
+
+// Names the first rule that the edit breaks, for when another might refuse it too.
+pub fn broken_rule(before: State, user_id: Str, role: Int = 0, make_edit: fn(edit State)) -> Text? {
   var after = copy before, tx = saved_state.fake_tx(user_id, Moment.epoch(), role)
   make_edit(edit after)
   saved_state.run_rules(before, after, edit tx)
-  tx.broken_rule is none
+  tx.broken_rule.map(broken => "{broken.text()}")
 }
 
 test "only staff can set someone else's name" {
