@@ -23,6 +23,7 @@ pub fn count(answers: [Answer], teammate_count: Size) -> Tally? {
   claim if result is some(counted) {
     counted.keep_count == answers.count(answer => answer.choice == :keep)
       and is_permutation(counted.guesses, answers.map(answer => answer.guess))
+      and counted.guesses == answers.map(answer => answer.guess).sorted()
       and counted.teammate_count == teammate_count
   }
 

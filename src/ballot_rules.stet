@@ -2,7 +2,7 @@
 // and `State.invariants` call those that do.
 import server/private_rows
 import server/private_rows { Private }
-import ./round_rows { Ballot }
+import ./round_rows { Ballot, Closing, Survey }
 import ./state { State }
 
 // What closing a round relies on.
@@ -29,4 +29,29 @@ pub fn new_ballots_are_full(before: State, after: State) -> Bool {
     stored = new_ballot else return true
     is_full(after, key, stored)
   })
+}
+
+// This counts for itself, and calls nothing that closing.stet does, so a slip there would break it.
+pub fn closing_saves_the_totals(before: State, after: State) -> Bool {
+  after.rounds.all_changes(before.rounds, (round_id, old_round, new_round) => {
+    some(:answering(survey)) = old_round?.stage else return true
+    some(:closed(closing)) = new_round?.stage else return true
+    ballots: List<Ballot> = before.ballots.all().under(round_id).values().map(stored => {
+      stored.read(private_rows.read_as(stored.owner)) else panic("that's its owner")
+    })
+
+    has_totals_of(closing, survey, ballots)
+  })
+}
+
+fn has_totals_of(closing: Closing, survey: Survey, ballots: [Ballot]) -> Bool {
+  closing.asked_count == survey.asked_ids.size
+    and closing.response_count == ballots.size
+    and closing.findings.size == (if ballots.size < 5 { 0 } else { survey.habits.size })
+    and every i, finding in closing.findings {
+      finding.habit == survey.habits[i]
+        and finding.tally.keep_count == ballots.count(ballot => ballot.answers[i].choice == :keep)
+        and finding.tally.guesses == ballots.map(ballot => ballot.answers[i].guess).sorted()
+        and finding.tally.teammate_count == survey.asked_ids.size - 1
+    }
 }

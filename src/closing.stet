@@ -4,11 +4,19 @@ import server/backend { Now, User }
 import server/private_rows
 import ../share/tally
 import ./access
+import ./ballot_rules
 import ./round_rows { Ballot, Closing, Finding, Survey }
 import ./state { State }
 
 // Replaces the round's ballots with their totals.
 export mutation close(user: User, edit db: State, now: Now, round_id: Text) {
+  // A facilitator is never refused, however few have responded.
+  claim succeeds
+    == (old db.rounds.row(round_id) is some(open)
+      and open.stage is :answering(_)
+      and old db.role_in(open.team_id, user.id) == :facilitator)
+  claim if succeeds { db.rounds.row(round_id)?.stage is some(:closed(_)) }
+
   (viewer, round) = access.round(db, user, round_id)
   viewer.check_facilitator()
   :answering(survey) =
@@ -17,6 +25,11 @@ export mutation close(user: User, edit db: State, now: Now, round_id: Text) {
   ballots: List<Ballot> = db.ballots.all().under(round_id).values().map(stored => {
     stored.read(private_rows.read_as(stored.owner)) else panic("that's its owner")
   })
+
+  // `State.invariants` keeps this condition true, so `findings_from` has what it requires.
+  prove if ballot_rules.has_full_ballots(db) {
+    every ballot in ballots { ballot.answers.size == survey.habits.size }
+  }
 
   closing = Closing {
     at: now,
@@ -38,6 +51,7 @@ fn findings_from(survey: Survey, ballots: [Ballot]) -> List<Finding> {
     finding.habit == survey.habits[i]
       and finding.tally.keep_count == ballots.count(ballot => ballot.answers[i].choice == :keep)
       and is_permutation(finding.tally.guesses, ballots.map(ballot => ballot.answers[i].guess))
+      and finding.tally.guesses == ballots.map(ballot => ballot.answers[i].guess).sorted()
       and finding.tally.teammate_count == survey.asked_ids.size - 1
   }
 

@@ -23,6 +23,7 @@ import ./state { database }
 claim never uses private_rows.read_as except [
   access.own_ballot,
   closing.close,
+  state.State.rules,
   state.State.invariants,
 ]
 

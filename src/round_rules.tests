@@ -83,7 +83,7 @@ test "only I can change my response, and only while the round is open" {
   expect not allows(before, "ann", db => db.ballots.remove(("round", "bo")))
 }
 
-fn closed_stage(has_results: Bool = true) -> Stage {
+fn closed_stage(has_results: Bool = true, response_count: Size = 5) -> Stage {
   counted = Tally { keep_count: 1, guesses: [3, 3, 3, 3, 3], teammate_count: 4 }
   findings: List<Finding> = if has_results {
     [Finding { habit: Habit { title: "Standup" }, tally: counted }]
@@ -91,7 +91,7 @@ fn closed_stage(has_results: Bool = true) -> Stage {
     []
   }
 
-  :closed(Closing { at: Moment.epoch(), asked_count: 5, response_count: 5, findings })
+  :closed(Closing { at: Moment.epoch(), asked_count: 5, response_count, findings })
 }
 
 fn with_responses(count: Int) -> State {
@@ -101,13 +101,14 @@ fn with_responses(count: Int) -> State {
 }
 
 fn close(edit db: State, has_results: Bool) {
-  set_stage(edit db, closed_stage(has_results))
+  set_stage(edit db, closed_stage(has_results, Size(db.ballots.count_under("round"))))
   _ = db.ballots.remove_range(:under("round"))
 }
 
 test "results take at least five responses" {
   expect allows(with_responses(5), "ann", db => close(edit db, true))
-  expect not allows(with_responses(4), "ann", db => close(edit db, true))
+  expect broken_rule(with_responses(4), "ann", db => close(edit db, true))
+    == "results take at least five responses"
   expect allows(with_responses(4), "ann", db => close(edit db, false))
 }
 

@@ -134,6 +134,12 @@ pub State is saved_state.Stored {
     )
     proved require kept_threshold
 
+    kept_totals = tx.keeps_rule(
+      "a round closes with the totals of its own responses",
+      ballot_rules.closing_saves_the_totals(before, after),
+    )
+    proved require kept_totals
+
     kept_deletion = tx.keeps_rule(
       "everyone's answers are deleted when a round closes",
       round_rules.closing_deletes_ballots(before, after),
