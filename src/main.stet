@@ -16,6 +16,7 @@ import ./access
 import ./closing
 import ./people
 import ./routes
+import ./secrets  // so that a release proves it
 import ./state { database }
 
 // No code can look inside a saved ballot, except to show it to its owner, or to count it as its

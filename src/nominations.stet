@@ -13,9 +13,20 @@ pub data Nominated { key id: Text, habit: Habit }
 pub data ListedNomination { nominated: Nominated, may_change: Bool }
 
 pub fn listed(db: State, viewer: Seat, round_id: Str) -> List<ListedNomination> {
-  db.nominations.all().under(round_id).map(row => ListedNomination {
-    nominated: Nominated { id: row.key().1, habit: row.value().habit },
-    may_change: viewer.may_change(row.value()),
+  spec keys = db.nominations.keys_in(:under(round_id))
+  claim db.nominations.keys_in(:under(round_id)) returns _
+  claim result.size == keys.size and every i, entry in result {
+    db.nominations.row(keys[i]) is some(saved)
+      and entry.nominated == Nominated { id: keys[i].1, habit: saved.habit }
+      and entry.may_change == (viewer.role is :facilitator or saved.nominator_id == viewer.user_id)
+  }
+
+  db.nominations.keys_in(:under(round_id)).map(key => {
+    saved = db.nominations.get(key) else panic("that's one of its keys")
+    ListedNomination {
+      nominated: Nominated { id: key.1, habit: saved.habit },
+      may_change: viewer.may_change(saved),
+    }
   })
 }
 

@@ -25,7 +25,7 @@ pub fn latest(db: State, viewer: Seat) -> RoundSummary? {
   summary(db, viewer, id, round)
 }
 
-fn summary(db: State, viewer: Seat, id: Str, round: Round) -> RoundSummary {
+pub fn summary(db: State, viewer: Seat, id: Str, round: Round) -> RoundSummary {
   RoundSummary {
     id,
     title: round.title,

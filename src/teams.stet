@@ -16,7 +16,7 @@ pub data TeamSummary {
   latest_round: RoundSummary?,
 }
 
-fn summary(db: State, viewer: Seat) -> TeamSummary {
+pub fn summary(db: State, viewer: Seat) -> TeamSummary {
   TeamSummary {
     id: viewer.team_id,
     name: access.team(db, viewer).name,
