@@ -2,6 +2,7 @@
 // and `State.invariants` call those that do.
 import server/private_rows
 import server/private_rows { Private }
+import ./closing { ballots_in }
 import ./round_rows { Ballot, Closing, Survey }
 import ./state { State }
 
@@ -31,20 +32,17 @@ pub fn new_ballots_are_full(before: State, after: State) -> Bool {
   })
 }
 
-// This counts for itself, and calls nothing that closing.stet does, so a slip there would break it.
 pub fn closing_saves_the_totals(before: State, after: State) -> Bool {
   after.rounds.all_changes(before.rounds, (round_id, old_round, new_round) => {
     some(:answering(survey)) = old_round?.stage else return true
     some(:closed(closing)) = new_round?.stage else return true
-    ballots: List<Ballot> = before.ballots.all().under(round_id).values().map(stored => {
-      stored.read(private_rows.read_as(stored.owner)) else panic("that's its owner")
-    })
-
-    has_totals_of(closing, survey, ballots)
+    has_totals_of(closing, before, round_id, survey)
   })
 }
 
-fn has_totals_of(closing: Closing, survey: Survey, ballots: [Ballot]) -> Bool {
+// This does its own counting, so that a slip in closing.stet or tally.stet would show.
+pub fn has_totals_of(closing: Closing, db: State, round_id: Str, survey: Survey) -> Bool {
+  ballots = ballots_in(db, round_id)
   closing.asked_count == survey.asked_ids.size
     and closing.response_count == ballots.size
     and closing.findings.size == (if ballots.size < 5 { 0 } else { survey.habits.size })

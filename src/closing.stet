@@ -5,7 +5,7 @@ import server/private_rows
 import ../share/tally
 import ./access
 import ./ballot_rules
-import ./round_rows { Ballot, Closing, Finding, Survey }
+import ./round_rows { Ballot, Closing, Finding, Round, Survey }
 import ./state { State }
 
 // Replaces the round's ballots with their totals.
@@ -15,30 +15,75 @@ export mutation close(user: User, edit db: State, now: Now, round_id: Text) {
     == (old db.rounds.row(round_id) is some(open)
       and open.stage is :answering(_)
       and old db.role_in(open.team_id, user.id) == :facilitator)
-  claim if succeeds { db.rounds.row(round_id)?.stage is some(:closed(_)) }
+
+  // `State.rules` has the totals. Nothing else in the round could hold a trace of a response.
+  claim if succeeds {
+    old db.rounds.row(round_id) is some(open)
+      and db.rounds.row(round_id) is some(closed)
+      and closed == Round { ..open, stage: closed.stage }
+      and closed.stage is :closed(totals)
+      and totals.at == now
+  }
 
   (viewer, round) = access.round(db, user, round_id)
   viewer.check_facilitator()
   :answering(survey) =
     round.stage else fail calls.invalid("This round isn't open, so it can't be closed.")
 
-  ballots: List<Ballot> = db.ballots.all().under(round_id).values().map(stored => {
-    stored.read(private_rows.read_as(stored.owner)) else panic("that's its owner")
-  })
+  closing = totals_of(db, round_id, survey, now)
+  _ = db.rounds.update(round_id, saved => { saved.stage = :closed(closing) })
+  remove_ballots(edit db, round_id)
+}
+
+fn totals_of(db: State, round_id: Str, survey: Survey, now: Moment) -> Closing {
+  proved require db.rounds.row(round_id)?.stage == :answering(survey)
+  claim if ballot_rules.has_totals_of(result, db, round_id, survey) returns is_right { is_right }
+
+  ballots = ballots_in(db, round_id)
 
   // `State.invariants` keeps this condition true, so `findings_from` has what it requires.
   prove if ballot_rules.has_full_ballots(db) {
     every ballot in ballots { ballot.answers.size == survey.habits.size }
   }
 
-  closing = Closing {
+  Closing {
     at: now,
     asked_count: survey.asked_ids.size,
     response_count: ballots.size,
     findings: findings_from(survey, ballots),
   }
+}
 
-  _ = db.rounds.update(round_id, saved => { saved.stage = :closed(closing) })
+// main.stet lets only `close` and the State's own checks call this.
+pub fn ballots_in(db: State, round_id: Str) -> List<Ballot> {
+  // `State.rules` calls this too, so only these claims would notice a mistake in it.
+  spec keys = db.ballots.keys_in(:under(round_id))
+  claim result.size == db.ballots.count_in(:under(round_id))
+  claim every i, ballot in result {
+    db.ballots.row(keys[i]) is some(stored)
+      and stored.read(private_rows.read_as(stored.owner)) == ballot
+  }
+
+  db.ballots.keys_in(:under(round_id)).map(key => {
+    stored = db.ballots.get(key) else panic("that's one of its keys")
+    stored.read(private_rows.read_as(stored.owner)) else panic("that's its owner")
+  })
+}
+
+fn remove_ballots(edit db: State, round_id: Str) {
+  claim every key: (Text, Text) {
+    if key.0 == round_id {
+      db.ballots.row(key) is none
+    } else {
+      identical(db.ballots.row(key), (old db).ballots.row(key))
+    }
+  }
+
+  claim every id: Text {
+    db.ballots.count_in(:under(id))
+      == if id == round_id { 0 } else { (old db).ballots.count_in(:under(id)) }
+  }
+
   _ = db.ballots.remove_range(:under(round_id))
 }
 
@@ -63,4 +108,32 @@ fn findings_from(survey: Survey, ballots: [Ballot]) -> List<Finding> {
   }
 
   findings
+}
+
+// The results are the same if people swap their answers about a habit, or just their guesses.
+pub proof fn totals_hide_who_answered(survey: Survey, a: [Ballot], b: [Ballot]) {
+  require every ballot in a { ballot.answers.size == survey.habits.size }
+  require every ballot in b { ballot.answers.size == survey.habits.size }
+  require every i in 0..survey.habits.size {
+    a.count(ballot => ballot.answers[i].choice == :keep)
+        == b.count(ballot => ballot.answers[i].choice == :keep)
+      and is_permutation(
+        a.map(ballot => ballot.answers[i].guess),
+        b.map(ballot => ballot.answers[i].guess),
+      )
+  }
+
+  claim findings_from(survey, a) == findings_from(survey, b)
+
+  prove is_permutation(
+    a.map(ballot => ballot.answers[0].guess),
+    b.map(ballot => ballot.answers[0].guess),
+  )
+  prove a.size == b.size
+  prove every i in 0..survey.habits.size {
+    a.map(ballot => ballot.answers[i].guess).sorted()
+      == b.map(ballot => ballot.answers[i].guess).sorted()
+  }
+
+  prove every i, finding in findings_from(survey, a) { finding == findings_from(survey, b)[i] }
 }

@@ -16,7 +16,8 @@ import ./access
 import ./closing
 import ./people
 import ./routes
-import ./secrets  // so that a release proves it
+import ./secret_changes  // so that a release proves these two
+import ./secrets
 import ./state { database }
 
 // No code can look inside a saved ballot, except to show it to its owner, or to count it as its

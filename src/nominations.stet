@@ -63,14 +63,36 @@ export mutation withdraw(user: User, edit db: State, round_id: Text, seen: Seen<
 }
 
 fn check_is_new(db: State, round_id: Str, id: Str, habit: Habit) {
-  name = unicode.name_key(habit.title)
-  for other in db.nominations.all().under(round_id) {
-    if other.key().1 != id and unicode.name_key(other.value().habit.title) == name {
-      fail calls.invalid("That habit is already on the list.", field: "title")
-    }
+  if is_listed(db, round_id, id, unicode.name_key(habit.title)) {
+    fail calls.invalid("That habit is already on the list.", field: "title")
   }
 }
 
+// Whether any nomination but `id` has this name.
+fn is_listed(db: State, round_id: Str, id: Str, name: Str) -> Bool {
+  claim result == any key: (Text, Text) {
+    key.0 == round_id
+      and key.1 != id
+      and db.nominations.row(key) is some(other)
+      and unicode.name_key(other.habit.title) == name
+  }
+
+  for other in db.nominations.all().under(round_id) {
+    if other.key().1 != id and unicode.name_key(other.value().habit.title) == name { return true }
+  }
+
+  false
+}
+
 pub fn remove_all(edit db: State, round_id: Str) {
+  claim every key: (Text, Text) {
+    db.nominations.row(key) == if key.0 == round_id { none } else { (old db).nominations.row(key) }
+  }
+
+  claim every id: Text {
+    db.nominations.count_in(:under(id))
+      == if id == round_id { 0 } else { (old db).nominations.count_in(:under(id)) }
+  }
+
   _ = db.nominations.remove_range(:under(round_id))
 }

@@ -1,0 +1,234 @@
+// Proves of the mutations what secrets.stet does of the queries.
+import calls { Edit, Seen }
+import server/backend { Now, Tx, User }
+import ./access
+import ./answers
+import ./answers { Sheet }
+import ./closing
+import ./decisions
+import ./decisions { Decision }
+import ./nominations
+import ./nominations { Habit, Nominated }
+import ./roster
+import ./roster { TeamRole }
+import ./rounds
+import ./rounds { RoundTitle }
+import ./secrets
+import ./secrets { Proof, look_alike, with_secrets_of }
+import ./state { State }
+import ./teams
+import ./teams { TeamName }
+
+// One call, to be made on `db`, and again with the secrets of `other`. The observer is anyone who
+// looks afterward, and may be the caller.
+pub type Trial { user: User, tx: Tx, db: State, other: State, observer_id: Text }
+
+type Outcome<T, E> = saved(reply: T, db: State, tx: Tx) | refused(E)
+
+inline fn outcome<T, E>(
+  db: State,
+  tx: Tx,
+  mutation: fn(edit State, edit Tx) -> T fails E,
+) -> Outcome<T, E> {
+  var new_db = copy db, new_tx = copy tx
+  reply = mutation(edit new_db, edit new_tx) catch refusal { return :refused(refusal) }
+  :saved(reply, new_db, new_tx)
+}
+
+// Whether both calls got the same reply or refusal, and saved States that the observer can't tell
+// apart.
+spec fn end_alike<T, E>(first: Outcome<T, E>, second: Outcome<T, E>, observer_id: Str) -> Bool {
+  (:saved(reply, a, tx), :saved(other_reply, b, other_tx)) =
+    (first, second) else return identical(first, second)
+  identical(reply, other_reply) and identical(tx, other_tx) and differ_secretly(a, b, observer_id)
+}
+
+// Nothing has been copied from a secret into another table, or into what the observer may know.
+spec fn differ_secretly(a: State, b: State, observer_id: Str) -> Bool {
+  identical(with_secrets_of(a, b), b) and look_alike(a, b, observer_id)
+}
+
+spec fn Trial.starts_alike(self) -> Bool {
+  mixed = with_secrets_of(@db, @other)
+  look_alike(@db, mixed, @user.id) and look_alike(@db, mixed, @observer_id)
+}
+
+inline fn Trial.agrees<T, E>(self, mutation: fn(edit State, edit Tx) -> T fails E) -> Proof {
+  first = outcome(@db, @tx, mutation)
+  second = outcome(with_secrets_of(@db, @other), @tx, mutation)
+  proof_only(if @starts_alike() { end_alike(first, second, @observer_id) })
+}
+
+// ## No mutation brings a secret out
+// There's a proof here for each mutation that changes a team or a round.
+
+pub fn start_team(trial: Trial, name: TeamName) -> Proof fails nothing {
+  claim result
+
+  trial.agrees((db, tx) => teams.start(trial.user, edit db, edit tx, name))
+}
+
+pub fn rename_team(trial: Trial, team_id: Text, name: Edit<TeamName>) -> Proof fails nothing {
+  claim result
+
+  trial.agrees((db, _) => teams.rename(trial.user, edit db, team_id, name))
+}
+
+pub fn join(trial: Trial, code: Text) -> Proof fails nothing {
+  claim result
+
+  trial.agrees((db, _) => roster.join(trial.user, edit db, code))
+}
+
+pub fn replace_link(trial: Trial, team_id: Text) -> Proof fails nothing {
+  claim result
+
+  trial.agrees((db, tx) => roster.replace_link(trial.user, edit db, edit tx, team_id))
+}
+
+pub fn set_role(trial: Trial, team_id: Text, member_id: Text, role: TeamRole) -> Proof
+    fails nothing {
+  claim result
+
+  trial.agrees((db, _) => roster.set_role(trial.user, edit db, team_id, member_id, role))
+}
+
+pub fn remove(trial: Trial, team_id: Text, member_id: Text) -> Proof fails nothing {
+  claim result
+
+  trial.agrees((db, tx) => roster.remove(trial.user, edit db, edit tx, team_id, member_id))
+}
+
+pub fn leave(trial: Trial, team_id: Text) -> Proof fails nothing {
+  claim result
+
+  trial.agrees((db, tx) => roster.leave(trial.user, edit db, edit tx, team_id))
+}
+
+pub fn start_round(trial: Trial, team_id: Text, title: RoundTitle) -> Proof fails nothing {
+  claim result
+
+  trial.agrees((db, tx) => rounds.start(trial.user, edit db, edit tx, team_id, title))
+}
+
+pub fn delete_round(trial: Trial, round_id: Text) -> Proof fails nothing {
+  claim result
+
+  trial.agrees((db, _) => rounds.delete(trial.user, edit db, round_id))
+}
+
+pub fn open_round(trial: Trial, round_id: Text, seen: Seen<List<Nominated>>) -> Proof
+    fails nothing {
+  claim result
+
+  proof if access.seat_while_nominating(trial.db, trial.user, round_id) returns viewer {
+    secrets.same_list(trial.db, with_secrets_of(trial.db, trial.other), viewer, round_id)
+  }
+
+  trial.agrees((db, _) => rounds.open(trial.user, edit db, round_id, seen))
+}
+
+pub fn nominate(trial: Trial, round_id: Text, habit: Habit) -> Proof fails nothing {
+  claim result
+
+  trial.agrees((db, tx) => nominations.add(trial.user, edit db, edit tx, round_id, habit))
+}
+
+pub fn edit_nomination(trial: Trial, round_id: Text, id: Text, habit: Edit<Habit>) -> Proof
+    fails nothing {
+  claim result
+
+  trial.agrees((db, _) => nominations.update(trial.user, edit db, round_id, id, habit))
+}
+
+pub fn withdraw(trial: Trial, round_id: Text, seen: Seen<Nominated>) -> Proof fails nothing {
+  claim result
+
+  trial.agrees((db, _) => nominations.withdraw(trial.user, edit db, round_id, seen))
+}
+
+pub fn respond(trial: Trial, round_id: Text, sheet: Edit<Sheet>) -> Proof fails nothing {
+  claim result
+
+  trial.agrees((db, _) => answers.submit(trial.user, edit db, round_id, sheet))
+}
+
+pub fn decide(
+  trial: Trial,
+  now: Now,
+  round_id: Text,
+  position: Int,
+  decision: Edit<Decision?>,
+) -> Proof fails nothing {
+  claim result
+
+  trial.agrees((db, _) => decisions.record(trial.user, edit db, now, round_id, position, decision))
+}
+
+// Closing is meant to reveal the totals, which it saves in the round. It reveals nothing else.
+pub fn close_round(trial: Trial, now: Now, round_id: Text) -> Proof fails nothing {
+  claim result
+
+  mixed = with_secrets_of(trial.db, trial.other)
+  first = outcome(trial.db, trial.tx, (db, _) => closing.close(trial.user, edit db, now, round_id))
+  second = outcome(mixed, trial.tx, (db, _) => closing.close(trial.user, edit db, now, round_id))
+  spec totals_differ = first is :saved(_, a, _)
+    and second is :saved(_, b, _)
+    and not identical(a.rounds.row(round_id), b.rounds.row(round_id))
+  proof_only(
+    if trial.starts_alike() and not totals_differ { end_alike(first, second, trial.observer_id) }
+  )
+}
+
+// ## Making a secret leaves no other trace
+
+// Either of two people acts, or one person acts in either of two ways. The observer is someone
+// else.
+pub type Either { one: User, another: User, tx: Tx, db: State, observer_id: Text }
+
+spec fn Either.is_hidden<T, E>(self, first: Outcome<T, E>, second: Outcome<T, E>) -> Bool {
+  if @observer_id != @one.id
+      and @observer_id != @another.id
+      and first is :saved(_, a, tx)
+      and second is :saved(_, b, other_tx) {
+    identical(tx, other_tx) and differ_secretly(a, b, @observer_id)
+  }
+}
+
+// The team does see that there's one more response, so this compares two first responses, or two
+// changes of mind.
+pub fn either_responds(
+  either: Either,
+  round_id: Text,
+  sheet: Edit<Sheet>,
+  other_sheet: Edit<Sheet>,
+) -> Proof fails nothing {
+  claim result
+
+  first =
+    outcome(either.db, either.tx, (db, _) => answers.submit(either.one, edit db, round_id, sheet))
+  second = outcome(
+    either.db,
+    either.tx,
+    (db, _) => answers.submit(either.another, edit db, round_id, other_sheet),
+  )
+  is_count_same = either.db.ballots.has((round_id, either.one.id))
+    == either.db.ballots.has((round_id, either.another.id))
+  proof_only(if is_count_same { either.is_hidden(first, second) })
+}
+
+pub fn either_nominates(either: Either, round_id: Text, habit: Habit) -> Proof fails nothing {
+  claim result
+
+  first = outcome(
+    either.db,
+    either.tx,
+    (db, tx) => nominations.add(either.one, edit db, edit tx, round_id, habit),
+  )
+  second = outcome(
+    either.db,
+    either.tx,
+    (db, tx) => nominations.add(either.another, edit db, edit tx, round_id, habit),
+  )
+  proof_only(either.is_hidden(first, second))
+}
