@@ -77,6 +77,16 @@ pub fn round(db: State, user: User, round_id: Str) -> (Seat, Round) {
 
 // The team's rounds by id, with the newest first.
 pub fn rounds(db: State, viewer: Seat) -> List<(Text, Round)> {
+  claim every (id, saved) in result {
+    db.rounds.row(id) == saved and saved.team_id == viewer.team_id
+  }
+
+  claim every id: Text {
+    if db.rounds.row(id)?.team_id == viewer.team_id {
+      any entry in result { entry.0 == id }
+    }
+  }
+
   db.rounds
     .all_with_key(it => it.team, viewer.team_id)
     .reversed()

@@ -41,8 +41,25 @@ pub data LogEntry {
   at: Moment,
 }
 
+// Whether this is what the team recorded, beside the verdict on that same habit.
+spec fn LogEntry.is_true(self, db: State, team_id: Str) -> Bool {
+  db.rounds.row(@round_id) is some(round)
+    and round.team_id == team_id
+    and round.stage is :closed(closing)
+    and closing.findings.get(@position) is some(finding)
+    and @habit == finding.habit
+    and @verdict == finding.tally.verdict()
+    and db.decisions.row((@round_id, @position))
+      == RecordedDecision { decision: @decision, at: @at }
+}
+
 // Gives the newest round's decisions first.
 export query log(user: User, db: State, team_id: Text) -> List<LogEntry> {
+  claim succeeds == (db.role_in(team_id, user.id) is not none)
+  claim if succeeds {
+    every entry in result { entry.is_true(db, team_id) }
+  }
+
   var entries = List<LogEntry>()
   for (round_id, round) in access.rounds(db, access.seat(db, user, team_id)) {
     :closed(closing) = round.stage else continue

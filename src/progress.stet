@@ -13,19 +13,54 @@ pub type Progress =
 
 pub data RoundSummary { key id: Text, title: Text, progress: Progress, is_under_way: Bool }
 
+// Whether this is one of the team's rounds, with the figures that are saved for it.
+pub spec fn RoundSummary.is_true(self, db: State, team_id: Str) -> Bool {
+  round = db.rounds.row(@id) else return false
+  round.team_id == team_id and match (round.stage, @progress) {
+    (:nominating, :nominating(habit_count)) => habit_count == db.nominations.count_in(:under(@id))
+    (:answering(survey), :answering(response_count, asked_count, _)) =>
+      response_count == db.ballots.count_in(:under(@id)) and asked_count == survey.asked_ids.size
+    (:closed(closing), :no_results(closed_at)) =>
+      closed_at == closing.at and closing.findings.is_empty()
+    (:closed(closing), :results(closed_at, habit_count, flagged_count, decided_count)) => closed_at
+        == closing.at
+      and habit_count == closing.findings.size
+      and habit_count > 0
+      and flagged_count == closing.findings.count(finding => finding.tally.verdict() == :flagged)
+      and decided_count == db.decisions.count_in(:under(@id))
+    else => false
+  }
+}
+
 // Gives the newest first.
 export query list(user: User, db: State, team_id: Text) -> List<RoundSummary> {
+  claim succeeds == (db.role_in(team_id, user.id) is not none)
+  claim if succeeds {
+    every it in result { it.is_true(db, team_id) }
+  }
+
+  // None is left out.
+  claim every id: Text {
+    if succeeds and db.rounds.row(id)?.team_id == team_id {
+      any it in result { it.id == id }
+    }
+  }
+
   viewer = access.seat(db, user, team_id)
   access.rounds(db, viewer).map(((id, round)) => summary(db, viewer, id, round))
 }
 
 pub fn latest(db: State, viewer: Seat) -> RoundSummary? {
+  claim if result is some(it) { it.is_true(db, viewer.team_id) }
+
   all_rounds = access.rounds(db, viewer)
   (id, round) = try all_rounds.first()
   summary(db, viewer, id, round)
 }
 
 pub fn summary(db: State, viewer: Seat, id: Str, round: Round) -> RoundSummary {
+  claim if db.rounds.row(id) == round { result.is_true(db, round.team_id) }
+
   RoundSummary {
     id,
     title: round.title,

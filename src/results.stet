@@ -20,8 +20,25 @@ pub data Results {
   habits: List<HabitResult>,
 }
 
+// Whether this lists each of the round's habits once, with what was saved about that habit.
+pub spec fn Results.shows(self, db: State, round_id: Str, closing: Closing) -> Bool {
+  @closed_at == closing.at
+    and @asked_count == closing.asked_count
+    and @response_count == closing.response_count
+    and is_permutation(@habits.map(it => it.position), range_list(0, closing.findings.size))
+    and every it in @habits {
+      closing.findings.get(it.position) is some(finding)
+        and it.habit == finding.habit
+        and it.tally == finding.tally
+        and it.verdict == finding.tally.verdict()
+        and it.decision == db.decisions.row((round_id, it.position))?.decision
+    }
+}
+
 // The flagged habits come first, and then the others from the least wanted to the most.
 pub fn shown(db: State, round_id: Str, closing: Closing) -> Results {
+  claim result.shows(db, round_id, closing)
+
   var habits = List<HabitResult>()
   for position, finding in closing.findings {
     habits.push(HabitResult {

@@ -27,6 +27,20 @@ pub data ShownRound {
 }
 
 export query one(user: User, db: State, round_id: Text) -> ShownRound {
+  spec saved = db.rounds.row(round_id)
+  claim succeeds == (saved is some(it) and db.role_in(it.team_id, user.id) is not none)
+
+  // Only a closed round is sent with results, and they're the ones that it saved.
+  claim if succeeds {
+    match (saved?.stage, result.stage) {
+      (some(:nominating), :nominating(_)) => true
+      (some(:answering(survey)), :answering(shown)) => shown.habits == survey.habits
+        and shown.response_count == db.ballots.count_in(:under(round_id))
+      (some(:closed(closing)), :closed(shown)) => shown.shows(db, round_id, closing)
+      else => false
+    }
+  }
+
   (viewer, round) = access.round(db, user, round_id)
   ShownRound {
     id: round_id,

@@ -16,6 +16,10 @@ pub data TeamSummary {
   latest_round: RoundSummary?,
 }
 
+spec fn TeamSummary.is_true(self, db: State) -> Bool {
+  db.teams.row(@id)?.name == @name and if @latest_round is some(latest) { latest.is_true(db, @id) }
+}
+
 pub fn summary(db: State, viewer: Seat) -> TeamSummary {
   TeamSummary {
     id: viewer.team_id,
@@ -27,10 +31,17 @@ pub fn summary(db: State, viewer: Seat) -> TeamSummary {
 }
 
 export query mine(user: User, db: State) -> List<TeamSummary> {
+  claim if succeeds {
+    every it in result { db.role_in(it.id, user.id) is not none and it.is_true(db) }
+  }
+
   access.all_seats(db, user).map(viewer => summary(db, viewer))
 }
 
 export query one(user: User, db: State, team_id: Text) -> TeamSummary {
+  claim succeeds == (db.role_in(team_id, user.id) is not none)
+  claim if succeeds { result.id == team_id and result.is_true(db) }
+
   summary(db, access.seat(db, user, team_id))
 }
 
