@@ -53,6 +53,11 @@ pub fn invite_code(db: State, viewer: Seat) -> Text? {
 
 // Returns the id and the name of the team that a link invites to, which is all that it reveals.
 pub fn invited_team(db: State, code: Str) -> (Text, TeamName) {
+  claim succeeds == any team_id: Text { db.teams.row(team_id)?.invite_code == code }
+  claim if succeeds {
+    db.teams.row(result.0) == Team { name: result.1, invite_code: code }
+  }
+
   (team_id, invited) = db.teams.find(it => it.invite_code, code) else fail calls.not_found(
     "That invitation link doesn't work. Ask your facilitator for a new one."
   )

@@ -12,13 +12,17 @@ import server/earlier_pages
 import server/http
 import server/private_rows
 import server/saved_state
+import server/store
 import ./access
 import ./closing
 import ./people
+import ./roster
 import ./routes
 import ./secret_changes  // so that a release proves these two
 import ./secrets
 import ./state { database }
+import ./team_rows { MemberIndexes, MemberKey, TeamRole }
+import ./teams
 
 // No code can look inside a saved ballot, except to show it to its owner, or to count it as its
 // round closes. The State's own checks can too, but they send nothing.
@@ -28,6 +32,12 @@ claim never uses private_rows.read_as except [
   state.State.rules,
   state.State.invariants,
 ]
+
+// Only these three can save a team's member, and each has a claim about whom it adds.
+claim before Members.insert(_, _, _) inside roster.join, teams.start { true }
+claim before Members.put(_, _, _) inside roster.join, teams.start, roster.set_role { true }
+
+type Members = store.Table<MemberKey, TeamRole, store.InMemory, MemberIndexes>
 
 fn main() {
   system.private_file_modes()  // so that this machine's other users can't read what it saves

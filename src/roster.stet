@@ -4,7 +4,7 @@ import server/backend { Tx, User }
 import ./access { Seat }
 import ./account
 import ./state { State }
-import ./team_rows { Team }
+import ./team_rows { MemberKey, Team }
 
 pub type TeamRole = team_rows.TeamRole
 
@@ -14,6 +14,16 @@ pub data Teammate { key id: Text, name: Text, role: TeamRole, is_me: Bool }
 pub data Roster { people: List<Teammate>, invite_code: Text?, may_manage: Bool }
 
 export query list(user: User, db: State, team_id: Text) -> Roster {
+  claim succeeds == (db.role_in(team_id, user.id) is not none)
+  claim if succeeds {
+    result.invite_code
+      == if db.role_in(team_id, user.id) == :facilitator {
+        db.teams.row(team_id)?.invite_code
+      } else {
+        none
+      }
+  }
+
   viewer = access.seat(db, user, team_id)
   people = access.people(db, viewer).map(((id, role)) => {
     Teammate { id, name: account.name_of(db, id), role, is_me: id == user.id }
@@ -37,6 +47,16 @@ export query invitation(user: User, db: State, code: Text) -> Invitation {
 
 // Returns the team's id. Someone who is in it already keeps their role.
 export mutation join(user: User, edit db: State, code: Text) -> Text {
+  // A team's current link always works, and nothing else does.
+  claim succeeds == any team_id: Text { old db.teams.row(team_id)?.invite_code == code }
+  claim if succeeds {
+    old db.teams.row(result)?.invite_code == code
+      and db.role_in(result, user.id) == (old db.role_in(result, user.id) else :developer)
+      and every key: MemberKey {
+        key == (result, user.id) or db.team_members.row(key) == (old db).team_members.row(key)
+      }
+  }
+
   (team_id, _) = access.invited_team(db, code)
   if db.role_in(team_id, user.id) is none { db.team_members.insert((team_id, user.id), :developer) }
   team_id
@@ -62,6 +82,11 @@ export mutation set_role(
   member_id: Text,
   role: TeamRole,
 ) {
+  // This adds nobody.
+  claim every key: MemberKey {
+    (db.team_members.row(key) is none) == ((old db).team_members.row(key) is none)
+  }
+
   viewer = access.seat(db, user, team_id)
   viewer.check_facilitator()
   if db.role_in(team_id, member_id) is none { fail calls.not_found("They've left the team.") }

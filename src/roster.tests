@@ -120,6 +120,24 @@ test "someone who is removed loses the team, and their link" with scenarios, tes
   })
 }
 
+test "no earlier link works again, and nor does anything else that a leaver knows" with scenarios {
+  play(() => {
+    crew = crew_of(3)
+    var known: List<Text> = ["", crew.id, crew.code()]
+    crew.bo().send(Server.roster.leave(crew.id))
+    known.push(crew.code())
+    crew.ann().send(Server.roster.replace_link(crew.id))
+    known.push(crew.code())
+    crew.ann().send(Server.roster.remove(crew.id, crew.id_of("Cy")))
+    for code in known {
+      expect crew.bo().send(Server.roster.invitation(code)) fails e and e.kind is :not_found
+      expect crew.bo().send(Server.roster.join(code)) fails e and e.kind is :not_found
+    }
+
+    expect crew.bo().send(Server.roster.join(crew.code())) == crew.id
+  })
+}
+
 test "a developer can leave, but can't give a role or remove anyone" with scenarios {
   play(() => {
     crew = crew_of(3)

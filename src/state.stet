@@ -75,6 +75,9 @@ pub State is saved_state.Stored {
     )
     proved require kept_teams
 
+    kept_team_ids = tx.keeps_rule("a team is never removed", team_rules.teams_stay(before, after))
+    proved require kept_team_ids
+
     kept_joining = tx.keeps_rule(
       "people only add themselves, and as facilitator only to a new team",
       team_rules.people_add_themselves(before, after, tx.user_id),

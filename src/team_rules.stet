@@ -11,6 +11,11 @@ pub fn only_facilitators_edit(before: State, after: State, user_id: Str) -> Bool
   })
 }
 
+// Otherwise whoever started a team with its id would get its rounds, with no link.
+pub fn teams_stay(before: State, after: State) -> Bool {
+  after.teams.all_changes(before.teams, (_, _, new_team) => new_team is not none)
+}
+
 pub fn people_add_themselves(before: State, after: State, user_id: Str) -> Bool {
   after.team_members.all_changes(before.team_members, (key, old_role, new_role) => {
     (team_id, member_id) = key

@@ -16,6 +16,10 @@ test "only its facilitators can change a team" {
   expect not allows(one_team(), each("bo", "mal"), db => db.teams.put("team", renamed))
 }
 
+test "a team is never removed" {
+  expect not allows(one_team(), "ann", db => db.teams.remove("team"))
+}
+
 test "people only add themselves, and as facilitator only to a new team" {
   expect allows(one_team(), "flo", db => db.team_members.put(("team", "flo"), :developer))
   expect not allows(one_team(), "flo", db => db.team_members.put(("team", "flo"), :facilitator))

@@ -4,7 +4,7 @@ import server/backend { Tx, User }
 import ./access { Seat }
 import ./progress { RoundSummary }
 import ./state { State }
-import ./team_rows { Team }
+import ./team_rows { MemberKey, Team }
 
 pub type TeamName = team_rows.TeamName
 
@@ -47,6 +47,15 @@ export query one(user: User, db: State, team_id: Text) -> TeamSummary {
 
 // Returns the new team's id.
 export mutation start(user: User, edit db: State, edit tx: Tx, name: TeamName) -> Text {
+  // This takes no link, so it only adds the caller, and to a team that didn't exist.
+  claim if succeeds {
+    (old db).teams.row(result) is none
+      and db.role_in(result, user.id) == :facilitator
+      and every key: MemberKey {
+        key == (result, user.id) or db.team_members.row(key) == (old db).team_members.row(key)
+      }
+  }
+
   team_id = tx.new_id()
   db.teams.insert(team_id, Team { name, invite_code: tx.new_id() })
   db.team_members.insert((team_id, user.id), :facilitator)
