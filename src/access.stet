@@ -67,7 +67,15 @@ pub fn invited_team(db: State, code: Str) -> (Text, TeamName) {
 
 // The team's people, by user id.
 pub fn people(db: State, viewer: Seat) -> List<(Text, TeamRole)> {
-  db.team_members.all().under(viewer.team_id).map(row => (row.key().1, row.value()))
+  claim result.size == db.team_members.count_in(:under(viewer.team_id))
+  claim every (id, role) in result { db.role_in(viewer.team_id, id) == role }
+  claim every id: Text {
+    if db.role_in(viewer.team_id, id) is not none {
+      any person in result { person.0 == id }
+    }
+  }
+
+  db.team_members.all().under(viewer.team_id).to_list().map(((key, role)) => (key.1, role))
 }
 
 // ## Rounds
@@ -130,6 +138,15 @@ pub fn nomination_to_change(db: State, user: User, round_id: Str, id: Str) -> No
 pub fn Seat.is_asked(self, survey: Survey) -> Bool { survey.asked_ids.has(@user_id) }
 
 pub fn survey_to_answer(db: State, user: User, round_id: Str) -> (Seat, Survey) {
+  claim succeeds
+    == (db.rounds.row(round_id) is some(it)
+      and db.role_in(it.team_id, user.id) is not none
+      and it.stage is :answering(open)
+      and open.asked_ids.has(user.id))
+  claim if succeeds {
+    result.0.user_id == user.id and db.rounds.row(round_id)?.stage == :answering(result.1)
+  }
+
   (viewer, saved) = round(db, user, round_id)
   :answering(survey) = saved.stage
     else fail calls.invalid("This round isn't open for answers, so yours weren't saved.")

@@ -1,6 +1,7 @@
 // Answering an open round. Nothing here reads anyone's answers but the caller's.
 import calls { Edit }
 import server/backend { User }
+import server/private_rows
 import server/private_rows { Private }
 import ../share/tally { Answer }
 import ./access { Seat }
@@ -37,10 +38,28 @@ pub fn shown(db: State, viewer: Seat, round_id: Str, survey: Survey) -> OpenSurv
 
 // Saves the caller's response, in place of any that they've sent before.
 export mutation submit(user: User, edit db: State, round_id: Text, sheet: Edit<Sheet>) -> Sheet {
+  // Someone who may answer is only refused if their form is stale or incomplete.
+  claim if access.survey_to_answer(old db, user, round_id) returns (seat, asked)
+      and sheet.over(sheet_for(asked, access.own_ballot(old db, seat, round_id))) returns typed {
+    succeeds == typed.is_complete(asked) and if succeeds { result == typed }
+  }
+
+  claim if succeeds {
+    db.ballots.row((round_id, user.id)) is some(stored)
+      and stored.read(private_rows.read_as(user.id)) is some(ballot)
+      and result.lines == ballot.answers.map(it => Line { choice: it.choice, guess: it.guess })
+  }
+
   (viewer, survey) = access.survey_to_answer(db, user, round_id)
   filled_in = sheet.over(sheet_for(survey, access.own_ballot(db, viewer, round_id)))
   db.ballots.put((round_id, user.id), Private(user.id, ballot_from(survey, filled_in)))
   filled_in
+}
+
+spec fn Sheet.is_complete(self, survey: Survey) -> Bool {
+  @lines.size == survey.habits.size and every line in @lines {
+    line.choice is not none and line.guess is some(guess) and guess < survey.asked_ids.size
+  }
 }
 
 fn sheet_for(survey: Survey, ballot: Ballot?) -> Sheet {
@@ -49,6 +68,7 @@ fn sheet_for(survey: Survey, ballot: Ballot?) -> Sheet {
 }
 
 fn ballot_from(survey: Survey, sheet: Sheet) -> Ballot {
+  claim succeeds == sheet.is_complete(survey)
   claim if succeeds {
     result.answers.size == survey.habits.size and every i, answer in result.answers {
       sheet.lines[i].choice == answer.choice

@@ -83,6 +83,18 @@ export mutation delete(user: User, edit db: State, round_id: Text) {
 
 // Asks everyone who is in the team now about the habits that the facilitator has seen.
 export mutation open(user: User, edit db: State, round_id: Text, seen: Seen<List<Nominated>>) {
+  // It asks about just what was nominated, and asks each of the team's people once.
+  claim if succeeds {
+    db.rounds.row(round_id) is some(opened)
+      and opened.stage is :answering(asked)
+      and asked.habits == (old db).nominations.keys_in(:under(round_id))
+        .filter_map(key => (old db).nominations.row(key)?.habit)
+      and asked.asked_ids.size == db.team_members.count_in(:under(opened.team_id))
+      and every id: Text {
+        asked.asked_ids.has(id) == (db.role_in(opened.team_id, id) is not none)
+      }
+  }
+
   viewer = access.seat_while_nominating(db, user, round_id)
   viewer.check_facilitator()
   nominated = nominations.listed(db, viewer, round_id).map(entry => entry.nominated)
