@@ -1,13 +1,15 @@
 // Each test plays a scene twice, changing only a secret, and fails if any route then sends an
 // outsider something different. Ann, the facilitator, is always one of the outsiders.
-import server/scenarios
+import calls { Edit }
+import server/scenarios { Reply, TestClient }
 import server/two_worlds
 import ./account { signed_in }
-import ./answers { drop, first_response, keep, survey_of }
+import ./answers { Line, drop, first_response, keep, survey_of }
 import ./closing
+import ./decisions { first_decision }
 import ./main { play }
-import ./nominations { Habit, round_with }
-import ./roster { crew_of }
+import ./nominations { Habit, nominated_in, round_with }
+import ./roster { Crew, crew_of }
 import ./rounds { open_round }
 
 // Five have responded besides Bo, so the only thing that holds the results back is that the round
@@ -77,5 +79,135 @@ test "the results don't tell who gave which answer" with scenarios {
     )
     _ = survey_of(crew.bo(), round_id)  // The test needs the secret's owner to see a difference.
     crew.ann().send(Server.closing.close(round_id))
+  })
+}
+
+// ## When a secret's owner moves on
+// In these scenes, the team has an earlier round, and each round has several habits. Four people
+// make secrets, and then Bo leaves, Cy is removed, Di becomes a facilitator and Ed stops being one.
+
+const titles: [Str] = ["Standup", "Demo", "Retro", "Pairing"]
+
+// Besides those four, it has Ann, four who stay as they are, and Jo, who only watches.
+fn crew_with_a_past() -> Crew {
+  var crew = crew_of(7)
+  for name in ["Hal", "Ida", "Jo"] { _ = crew.add(name) }
+  crew.ann().send(Server.roster.set_role(crew.id, crew.id_of("Ed"), :facilitator))
+
+  earlier_id = open_round(crew, titles[..2])
+  for person in crew.people[..6] {
+    _ = person.send(first_response(earlier_id, [drop(7), keep(2)]))
+  }
+
+  crew.ann().send(Server.closing.close(earlier_id))
+  _ = crew.ann().send(first_decision(earlier_id, 0, :paused))
+  crew
+}
+
+fn movers(crew: Crew) -> List<TestClient> { crew.people[1..5] }
+fn stayers(crew: Crew) -> List<TestClient> { crew.people[5..9] }
+fn watchers(crew: Crew) -> List<TestClient> { [crew.ann(), crew.people[9]] }
+
+fn move_on(crew: Crew, round_id: Str) {
+  _ = crew.bo().send(Server.rounds.one(round_id))  // The test needs the owner to see a difference.
+  crew.bo().send(Server.roster.leave(crew.id))
+  crew.ann().send(Server.roster.remove(crew.id, crew.id_of("Cy")))
+  crew.ann().send(Server.roster.set_role(crew.id, crew.id_of("Di"), :facilitator))
+  crew.ann().send(Server.roster.set_role(crew.id, crew.id_of("Ed"), :developer))
+}
+
+// Has each person send the call for their place in the list, and returns the first reply.
+fn each_sends<T: Owned>(people: [TestClient], call_for: fn(Size) -> calls.ExportCall<T>) -> Reply {
+  replies = List.filled_by(people.size, i => people[i].post_call(call_for(Size(i))))
+  expect replies.all(sent => sent.status() == 200)
+  replies[0]
+}
+
+test "nobody can tell what was answered by those who have moved on" with scenarios {
+  set_time_limit(5m)
+  two_worlds.run(play, except: ["POST /_calls/closing/close"], worlds => {
+    crew = crew_with_a_past()
+    round_id = open_round(crew, titles[..2])
+    _ = each_sends(stayers(crew), _ => first_response(round_id, [keep(2), drop(2)]))
+    _ = worlds.secretly_either(
+      owner: crew.bo(),
+      outsiders: watchers(crew),
+      () => each_sends(movers(crew), i => first_response(round_id, [keep(i), drop(i + 1)])),
+      () => each_sends(movers(crew), i => first_response(round_id, [drop(9 - i), keep(i + 5)])),
+    )
+    move_on(crew, round_id)
+    _ = each_sends(watchers(crew), _ => first_response(round_id, [keep(1), keep(1)]))
+  })
+}
+
+test "nobody can tell whether those who have moved on had responded" with scenarios {
+  set_time_limit(5m)
+  two_worlds.run(play, worlds => {
+    crew = crew_with_a_past()
+    round_id = open_round(crew, titles[..2])
+    _ = worlds.secretly_either(
+      owner: crew.bo(),
+      outsiders: watchers(crew),
+      () => each_sends(movers(crew), i => first_response(round_id, [keep(i), drop(4)])),
+      () => each_sends(stayers(crew), i => first_response(round_id, [keep(i), drop(4)])),
+    )
+    move_on(crew, round_id)
+    _ = each_sends(watchers(crew), _ => first_response(round_id, [keep(1), keep(1)]))
+  })
+}
+
+test "nobody can tell what was nominated by those who have moved on" with scenarios {
+  set_time_limit(5m)
+  two_worlds.run(play, worlds => {
+    crew = crew_with_a_past()
+    round_id = round_with(crew, [])
+    _ = worlds.secretly_either(
+      owner: crew.bo(),
+      outsiders: watchers(crew),
+      () => each_sends(movers(crew), i => Server.nominations.add(round_id, Habit {
+        title: titles[i],
+      })),
+      () => each_sends(stayers(crew), i => Server.nominations.add(round_id, Habit {
+        title: titles[i],
+      })),
+    )
+    move_on(crew, round_id)
+
+    // Ann may tidy each nomination, and Jo is refused. Neither reply may say whose it is.
+    for nominated in nominated_in(crew.ann(), round_id) {
+      change = Edit.of(nominated.habit, Habit { ..nominated.habit, note: "Weekly" })
+      statuses = watchers(crew).reversed().map(watcher => {
+        watcher.post_call(Server.nominations.update(round_id, nominated.id, change)).status()
+      })
+
+      expect statuses == [403, 200]
+    }
+  })
+}
+
+// Each habit has the same totals in both worlds. But its choices and its guesses are each dealt to
+// different people, so no two things that one person said stay together.
+fn dealt(place: Size, is_shuffled: Bool) -> List<Line> {
+  List.filled_by(2, habit => {
+    choice_from = if is_shuffled { (place + 4 + habit) % 8 } else { place }
+    guess_from = if is_shuffled { (place + 2 + habit) % 8 } else { place }
+    if choice_from < 3 + habit { keep(Size(guess_from)) } else { drop(Size(guess_from)) }
+  })
+}
+
+test "the results don't tell who gave which answer, or which answers go together" with scenarios {
+  set_time_limit(5m)
+  two_worlds.run(play, worlds => {
+    crew = crew_with_a_past()
+    (round_id, everyone) = (open_round(crew, titles[..2]), movers(crew) + stayers(crew))
+    _ = worlds.secretly_either(
+      owner: crew.bo(),
+      outsiders: watchers(crew),
+      () => each_sends(everyone, i => first_response(round_id, dealt(i, false))),
+      () => each_sends(everyone, i => first_response(round_id, dealt(i, true))),
+    )
+    move_on(crew, round_id)
+    crew.ann().send(Server.closing.close(round_id))
+    _ = crew.ann().send(first_decision(round_id, 1, :dropped))
   })
 }
