@@ -31,6 +31,7 @@ The brief leaves these open. Each has the answer that the app gives today.
 
 ### Results
 - Results appear only after a round has closed with at least five responses.
+- A round's results are the totals of its own responses, each of which answers about every habit.
 - A habit is flagged when fewer than half want it and the middle guess is more than half, and at no other time. Exactly half is neither.
 - A closed round is never reopened or changed, so nobody can compare its totals before and after my response.
 
@@ -39,6 +40,7 @@ The brief leaves these open. Each has the answer that the app gives today.
 - Only its facilitators start, open and close its rounds, and record its decisions.
 - Nobody is put in a team by someone else, and nobody makes themselves facilitator of a team that exists.
 - A team that has people has a facilitator.
+- Joining a team takes its current link.
 - Someone who has left or been removed can't get back in by an old link.
 
 ## Other rules
