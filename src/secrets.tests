@@ -1,7 +1,7 @@
 // Each test plays a scene twice, changing only a secret, and fails if any route then sends an
 // outsider something different. Ann, the facilitator, is always one of the outsiders.
 import calls { Edit }
-import server/scenarios { Reply, TestClient }
+import server/scenarios { Reply, TestClient, wait }
 import server/two_worlds
 import ./account { signed_in }
 import ./answers { Line, drop, first_response, keep, survey_of }
@@ -54,6 +54,23 @@ test "nobody can tell whether it was Bo or Cy who nominated a habit" with scenar
       () => crew.bo().post_call(nominating),
       () => crew.people[2].post_call(nominating),
     )
+  })
+}
+
+// The time could name its nominator, such as whoever had just joined, or the one who works nights.
+test "nobody can tell afterward when a habit was nominated" with scenarios {
+  play(() => {
+    crew = crew_of(2)
+    sent = [0s, 3h].map(delay => {
+      round_id = round_with(crew, [])
+      wait(delay)
+      crew.bo().send(Server.nominations.add(round_id, Habit { title: "Standup" }))
+      nominated = nominated_in(crew.ann(), round_id)
+      crew.ann().send(Server.rounds.delete(round_id))
+      nominated
+    })
+
+    expect sent[0] == sent[1]
   })
 }
 
