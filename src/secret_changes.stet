@@ -182,17 +182,30 @@ pub fn close_round(trial: Trial, now: Now, round_id: Text) -> Proof fails nothin
 
 // ## Making a secret leaves no other trace
 
-// Either of two people acts, or one person acts in either of two ways. The observer is someone
-// else.
-pub type Either { one: User, another: User, tx: Tx, db: State, observer_id: Text }
+// A Tx has a time and a caller's id of its own, and either could give its caller away.
+pub type Caller { user: User, tx: Tx }
+
+// Either of two people acts, or one person acts in either of two ways, at any two times. The
+// observer is someone else.
+pub type Either { one: Caller, another: Caller, db: State, observer_id: Text }
 
 spec fn Either.is_hidden<T, E>(self, first: Outcome<T, E>, second: Outcome<T, E>) -> Bool {
-  if @observer_id != @one.id
-      and @observer_id != @another.id
+  if @observer_id != @one.user.id
+      and @observer_id != @another.user.id
       and first is :saved(_, a, tx)
       and second is :saved(_, b, other_tx) {
-    identical(tx, other_tx) and differ_secretly(a, b, @observer_id)
+    differ_secretly(a, b, @observer_id)
+      and if identical(@one.tx, @another.tx) { identical(tx, other_tx) }
   }
+}
+
+inline fn Either.hides_who<T, E>(
+  self,
+  mutation: fn(User, edit State, edit Tx) -> T fails E,
+) -> Proof {
+  first = outcome(@db, @one.tx, (db, tx) => mutation(@one.user, edit db, edit tx))
+  second = outcome(@db, @another.tx, (db, tx) => mutation(@another.user, edit db, edit tx))
+  proof_only(@is_hidden(first, second))
 }
 
 // The team does see that there's one more response, so this compares two first responses, or two
@@ -205,30 +218,20 @@ pub fn either_responds(
 ) -> Proof fails nothing {
   claim result
 
-  first =
-    outcome(either.db, either.tx, (db, _) => answers.submit(either.one, edit db, round_id, sheet))
+  Either { one, another, db: before, observer_id: _ } = either
+  first = outcome(before, one.tx, (db, _) => answers.submit(one.user, edit db, round_id, sheet))
   second = outcome(
-    either.db,
-    either.tx,
-    (db, _) => answers.submit(either.another, edit db, round_id, other_sheet),
+    before,
+    another.tx,
+    (db, _) => answers.submit(another.user, edit db, round_id, other_sheet),
   )
-  is_count_same = either.db.ballots.has((round_id, either.one.id))
-    == either.db.ballots.has((round_id, either.another.id))
+  is_count_same =
+    before.ballots.has((round_id, one.user.id)) == before.ballots.has((round_id, another.user.id))
   proof_only(if is_count_same { either.is_hidden(first, second) })
 }
 
 pub fn either_nominates(either: Either, round_id: Text, habit: Habit) -> Proof fails nothing {
   claim result
 
-  first = outcome(
-    either.db,
-    either.tx,
-    (db, tx) => nominations.add(either.one, edit db, edit tx, round_id, habit),
-  )
-  second = outcome(
-    either.db,
-    either.tx,
-    (db, tx) => nominations.add(either.another, edit db, edit tx, round_id, habit),
-  )
-  proof_only(either.is_hidden(first, second))
+  either.hides_who((user, db, tx) => nominations.add(user, edit db, edit tx, round_id, habit))
 }
