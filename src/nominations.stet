@@ -2,7 +2,7 @@
 // is told who did.
 import calls { Edit, Seen }
 import unicode
-import server/backend { Tx, User }
+import server/backend { User }
 import ./access { Seat }
 import ./round_rows { Nomination, max_habits }
 import ./state { State }
@@ -30,16 +30,25 @@ pub fn listed(db: State, viewer: Seat, round_id: Str) -> List<ListedNomination> 
   })
 }
 
-export mutation add(user: User, edit db: State, edit tx: Tx, round_id: Text, habit: Habit) {
+export mutation add(user: User, edit db: State, round_id: Text, habit: Habit) {
   _ = access.seat_while_nominating(db, user, round_id)
   if db.nominations.count_under(round_id) >= max_habits {
     fail calls.invalid("A round can review up to {max_habits} habits, and this one is full.")
   }
 
-  id = tx.new_id()
+  id = id_after(db.nominations.keys_in(:under(round_id)))
   check_is_new(db, round_id, id, habit)
   db.nominations.insert((round_id, id), Nomination { habit, nominator_id: user.id })
 }
+
+// The whole team is sent these ids, so they only count up. One from `tx.new_id` would say when its
+// habit was nominated. An earlier release did save those, and the "n" sorts after them.
+fn id_after(keys: [(Text, Text)]) -> Text {
+  (_, last_id) = keys.last() else return id_of(1)
+  id_of((last_id.strip_prefix("n")?.to_int() else 0) + 1)
+}
+
+fn id_of(number: Int) -> Text { "n{number.zero_pad(12)}" }
 
 export mutation update(
   user: User,

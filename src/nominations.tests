@@ -81,6 +81,24 @@ test "a round holds thirty habits" with scenarios {
   })
 }
 
+test "nominations stay in the order that they were made, whichever are withdrawn" with scenarios {
+  play(() => {
+    (crew, titles) = (crew_of(2), List.filled_by(12, i => "Meeting {i}"))
+    (round_id, position) = (round_with(crew, titles), each(0, 5, 11))
+    withdrawn = nominated_in(crew.bo(), round_id)[position]
+    crew.bo().send(Server.nominations.withdraw(round_id, Seen.of(withdrawn)))
+    crew.ann().send(Server.nominations.add(round_id, Habit { title: "Demo" }))
+    expect crew.ann().send(Server.nominations.withdraw(round_id, Seen.of(withdrawn))) fails _
+    expect nominated_in(crew.bo(), round_id).map(it => it.habit.title)
+      == titles[..position] + titles[position + 1..] + ["Demo"]
+  })
+}
+
+test "a new nomination follows those that an earlier release saved" {
+  earlier_id = "0668a13e11b478321f4666e339d09df3"
+  expect id_after([("round", earlier_id)]) > earlier_id
+}
+
 fn review(crew: Crew, titles: [Str], outcomes: [Outcome]) {
   round_id = open_round(crew, titles)
   for person in crew.people {

@@ -131,7 +131,8 @@ pub fn open_round(trial: Trial, round_id: Text, seen: Seen<List<Nominated>>) -> 
 pub fn nominate(trial: Trial, round_id: Text, habit: Habit) -> Proof fails nothing {
   claim result
 
-  trial.agrees((db, tx) => nominations.add(trial.user, edit db, edit tx, round_id, habit))
+  proof secrets.same_keys(trial.db, with_secrets_of(trial.db, trial.other), trial.user.id, round_id)
+  trial.agrees((db, _) => nominations.add(trial.user, edit db, round_id, habit))
 }
 
 pub fn edit_nomination(trial: Trial, round_id: Text, id: Text, habit: Edit<Habit>) -> Proof
@@ -233,5 +234,5 @@ pub fn either_responds(
 pub fn either_nominates(either: Either, round_id: Text, habit: Habit) -> Proof fails nothing {
   claim result
 
-  either.hides_who((user, db, tx) => nominations.add(user, edit db, edit tx, round_id, habit))
+  either.hides_who((user, db, _) => nominations.add(user, edit db, round_id, habit))
 }

@@ -155,7 +155,7 @@ pub proof fn same_list(a: State, b: State, viewer: Seat, round_id: Str) {
   same_keys(a, b, viewer.user_id, round_id)
 }
 
-proof fn same_keys(a: State, b: State, user_id: Str, round_id: Str) {
+pub proof fn same_keys(a: State, b: State, user_id: Str, round_id: Str) {
   claim if have_same_habits(a, b, user_id)
       and a.nominations.keys_in(:under(round_id)) returns in_a
       and b.nominations.keys_in(:under(round_id)) returns in_b {
