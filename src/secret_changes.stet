@@ -48,15 +48,30 @@ spec fn differ_secretly(a: State, b: State, observer_id: Str) -> Bool {
   identical(with_secrets_of(a, b), b) and look_alike(a, b, observer_id)
 }
 
+// The caller's own secrets may differ too, unless they're the observer.
 spec fn Trial.starts_alike(self) -> Bool {
-  mixed = with_secrets_of(@db, @other)
-  look_alike(@db, mixed, @user.id) and look_alike(@db, mixed, @observer_id)
+  look_alike(@db, with_secrets_of(@db, @other), @observer_id)
 }
 
 inline fn Trial.agrees<T, E>(self, mutation: fn(edit State, edit Tx) -> T fails E) -> Proof {
   first = outcome(@db, @tx, mutation)
   second = outcome(with_secrets_of(@db, @other), @tx, mutation)
   proof_only(if @starts_alike() { end_alike(first, second, @observer_id) })
+}
+
+// For a mutation of the caller's own secret, which may rightly be refused if that differs. Each of
+// these also needs a proof with an Either, below, to show that it doesn't give its caller away.
+inline fn Trial.agrees_on_others<T, E>(
+  self,
+  mutation: fn(edit State, edit Tx) -> T fails E,
+) -> Proof {
+  first = outcome(@db, @tx, mutation)
+  second = outcome(with_secrets_of(@db, @other), @tx, mutation)
+  proof_only(
+    if @starts_alike() and look_alike(@db, with_secrets_of(@db, @other), @user.id) {
+      end_alike(first, second, @observer_id)
+    }
+  )
 }
 
 // ## No mutation brings a secret out
@@ -122,7 +137,13 @@ pub fn open_round(trial: Trial, round_id: Text, seen: Seen<List<Nominated>>) -> 
   claim result
 
   proof if access.seat_while_nominating(trial.db, trial.user, round_id) returns viewer {
-    secrets.same_list(trial.db, with_secrets_of(trial.db, trial.other), viewer, round_id)
+    secrets.same_habits(
+      trial.db,
+      with_secrets_of(trial.db, trial.other),
+      trial.observer_id,
+      viewer,
+      round_id,
+    )
   }
 
   trial.agrees((db, _) => rounds.open(trial.user, edit db, round_id, seen))
@@ -131,7 +152,12 @@ pub fn open_round(trial: Trial, round_id: Text, seen: Seen<List<Nominated>>) -> 
 pub fn nominate(trial: Trial, round_id: Text, habit: Habit) -> Proof fails nothing {
   claim result
 
-  proof secrets.same_keys(trial.db, with_secrets_of(trial.db, trial.other), trial.user.id, round_id)
+  proof secrets.same_keys(
+    trial.db,
+    with_secrets_of(trial.db, trial.other),
+    trial.observer_id,
+    round_id,
+  )
   trial.agrees((db, _) => nominations.add(trial.user, edit db, round_id, habit))
 }
 
@@ -139,19 +165,19 @@ pub fn edit_nomination(trial: Trial, round_id: Text, id: Text, habit: Edit<Habit
     fails nothing {
   claim result
 
-  trial.agrees((db, _) => nominations.update(trial.user, edit db, round_id, id, habit))
+  trial.agrees_on_others((db, _) => nominations.update(trial.user, edit db, round_id, id, habit))
 }
 
 pub fn withdraw(trial: Trial, round_id: Text, seen: Seen<Nominated>) -> Proof fails nothing {
   claim result
 
-  trial.agrees((db, _) => nominations.withdraw(trial.user, edit db, round_id, seen))
+  trial.agrees_on_others((db, _) => nominations.withdraw(trial.user, edit db, round_id, seen))
 }
 
 pub fn respond(trial: Trial, round_id: Text, sheet: Edit<Sheet>) -> Proof fails nothing {
   claim result
 
-  trial.agrees((db, _) => answers.submit(trial.user, edit db, round_id, sheet))
+  trial.agrees_on_others((db, _) => answers.submit(trial.user, edit db, round_id, sheet))
 }
 
 pub fn decide(
@@ -235,4 +261,19 @@ pub fn either_nominates(either: Either, round_id: Text, habit: Habit) -> Proof f
   claim result
 
   either.hides_who((user, db, _) => nominations.add(user, edit db, round_id, habit))
+}
+
+// Only its nominator or a facilitator can change a nomination, so who did that is a secret too.
+pub fn either_edits(either: Either, round_id: Text, id: Text, habit: Edit<Habit>) -> Proof
+    fails nothing {
+  claim result
+
+  either.hides_who((user, db, _) => nominations.update(user, edit db, round_id, id, habit))
+}
+
+pub fn either_withdraws(either: Either, round_id: Text, seen: Seen<Nominated>) -> Proof
+    fails nothing {
+  claim result
+
+  either.hides_who((user, db, _) => nominations.withdraw(user, edit db, round_id, seen))
 }
