@@ -42,7 +42,9 @@ pub fn opening_deletes_nominations(before: State, after: State) -> Bool {
 pub fn ballots_are_respected(before: State, after: State, user_id: Str) -> Bool {
   after.ballots.all_changes(before.ballots, (key, _, new_ballot) => {
     (round_id, voter_id) = key
-    some(:answering(survey)) = before.rounds.get(round_id)?.stage else return false
+    round = before.rounds.get(round_id) else return false
+    :answering(survey) = round.stage else return false
+    if before.role_in(round.team_id, user_id) is none { return false }
     if after.rounds.get(round_id)?.stage is some(:closed(_)) { return new_ballot is none }
     voter_id == user_id and new_ballot?.owner == user_id and survey.asked_ids.has(user_id)
   })

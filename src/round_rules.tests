@@ -83,6 +83,12 @@ test "only I can change my response, and only while the round is open" {
   expect not allows(before, "ann", db => db.ballots.remove(("round", "bo")))
 }
 
+test "someone who was asked can't respond once they're out of the team" {
+  var before = with_round(open_stage())
+  before.team_members.remove(("team", "bo"))
+  expect not allows(before, "bo", db => respond(edit db, "bo"))
+}
+
 fn closed_stage(has_results: Bool = true, response_count: Size = 5) -> Stage {
   counted = Tally { keep_count: 1, guesses: [3, 3, 3, 3, 3], teammate_count: 4 }
   findings: List<Finding> = if has_results {
