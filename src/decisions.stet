@@ -19,6 +19,15 @@ export mutation record(
   position: Int,
   decision: Edit<Decision?>,
 ) -> Decision? {
+  // It's saved as it was typed, for that habit and no other.
+  claim if succeeds {
+    decision.over((old db).decisions.row((round_id, position))?.decision) returns typed
+      and db.decisions.row((round_id, position))?.decision == typed
+      and every key: (Text, Int) {
+        key == (round_id, position) or db.decisions.row(key) == (old db).decisions.row(key)
+      }
+  }
+
   (viewer, round) = access.round(db, user, round_id)
   viewer.check_facilitator()
   if not round.has_result_at(position) {
