@@ -1,7 +1,7 @@
 import calls { Edit }
 import tasks
 import test_tabs { css, open_tab }
-import server/scenarios { TestClient, becomes_true }
+import server/scenarios { TestClient, becomes_true, wait }
 import ./account { join_by_form, joined }
 import ./main { play }
 import ./teams
@@ -102,6 +102,27 @@ test "the only facilitator can leave once they've handed over" with scenarios, t
     tab.click("Leave")
     expect tab.address() == "/" and tab.has_text(css("main"), "You aren't in a team yet.")
     expect crew.bo().send(Server.teams.one(crew.id)).is_facilitator
+  })
+}
+
+test "the last person doesn't leave without being told that the team will be lost"
+    with scenarios, test_tabs {
+  play(() => {
+    crew = crew_of(2)
+    crew.ann().send(Server.roster.set_role(crew.id, crew.id_of("Bo"), :facilitator))
+    tab = crew.ann().open_tab("/teams/{crew.id}/people")
+    tab.click("Leave the team")
+    expect tab.has_text(css("dialog"), "You'll need a new invitation to come back.")
+    crew.bo().send(Server.roster.leave(crew.id))
+    wait(2s)
+    tab.click("Leave")
+    expect tab.texts(css(".who")) == ["Ann (you)"]
+    expect tab.has_text(css("body"), "Someone has just joined or left the team.")
+
+    tab.click("Leave the team")
+    expect tab.has_text(css("dialog"), "nobody will be able to reach it")
+    tab.click("Leave")
+    expect tab.has_text(css("main"), "You aren't in a team yet.")
   })
 }
 

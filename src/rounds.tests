@@ -90,6 +90,45 @@ test "a habit that's nominated at the last moment isn't opened unseen" with scen
   })
 }
 
+test "a round doesn't ask other people than those the facilitator agreed to"
+    with scenarios, test_tabs {
+  play(() => {
+    var crew = crew_of(6)
+    round_id = round_with(crew, ["Standup"])
+    tab = crew.ann().open_tab("/rounds/{round_id}")
+    tab.click("Open for answers")
+    expect tab.is_visible("Ask 6 people about 1 habit?")
+    (joins, leaves) = each((true, false), (false, true), (true, true))
+    if joins { _ = crew.add("Mal") }
+    if leaves {
+      crew.ann().send(Server.roster.remove(crew.id, crew.id_of("Cy")))
+    }
+
+    wait(2s)
+    tab.click("Ask the team")
+    expect tab.has_text(css("[aria-current=step]"), "Nominate")
+    expect tab.has_text(css("body"), "Someone has just joined or left the team.")
+
+    tab.click("Open for answers")
+    tab.click("Ask the team")
+    expect tab.has_text(css("[aria-current=step]"), "Answer")
+  })
+}
+
+test "a habit that's nominated at the last moment isn't deleted unseen" with scenarios, test_tabs {
+  play(() => {
+    crew = crew_of(2)
+    round_id = round_with(crew, [])
+    tab = crew.ann().open_tab("/rounds/{round_id}")
+    tab.click("Delete round")
+    crew.bo().send(Server.nominations.add(round_id, Habit { title: "Demo" }))
+    wait(2s)
+    tab.click("Delete")
+    expect tab.texts(css(".habit")) == ["Demo"]
+    expect tab.has_text(css("body"), "The list has just changed.")
+  })
+}
+
 test "an open round can't be added to, opened again or deleted" with scenarios {
   play(() => {
     crew = crew_of(5)
