@@ -1,4 +1,4 @@
-import calls { Edit, Seen }
+import calls { Edit }
 import server/access_test { Customer }
 import server/scenarios { TestClient, anonymous }
 import server/two_worlds
@@ -11,7 +11,7 @@ import ./nominations { Habit, nominated_in }
 import ./people { id_of, invited }
 import ./teams
 import ./roster
-import ./rounds
+import ./rounds { opening_as_seen_by }
 
 // This fails if a user can see or change what's another's, or use what's only for staff. It finds
 // each export by itself, so only what's meant to be shared is listed.
@@ -115,7 +115,7 @@ fn start_answered_round(
   others: [TestClient],
 ) -> Text {
   round_id = start_round(facilitator, team_id, name)
-  facilitator.send(Server.rounds.open(round_id, Seen.of(nominated_in(facilitator, round_id))))
+  facilitator.send(opening_as_seen_by(facilitator, round_id))
   _ = facilitator.send(first_response(round_id, [keep(1)]))
   for person in others { _ = person.send(first_response(round_id, [keep(2)])) }
   round_id

@@ -4,7 +4,7 @@ import server/scenarios { TestClient, becomes_true, kill, start, wait }
 import ./answers { drop, first_response, keep, pick }
 import ./main { play }
 import ./results { Results }
-import ./roster { Crew, crew_of }
+import ./roster { Crew, crew_of, leaving }
 import ./rounds { open_round }
 
 pub fn results_of(viewer: TestClient, round_id: Str) -> Results {
@@ -93,7 +93,7 @@ test "the response of someone who has left still counts" with scenarios {
   play(() => {
     crew = crew_of(5)
     round_id = round_answered_by(crew, 5)
-    crew.bo().send(Server.roster.leave(crew.id))
+    crew.bo().send(leaving(crew.id))
     crew.ann().send(Server.closing.close(round_id))
     expect results_of(crew.ann(), round_id).habits[0].tally.guesses == [4, 4, 4, 4, 4]
     expect crew.bo().send(Server.rounds.one(round_id)) fails e and e.kind is :not_found

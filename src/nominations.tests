@@ -77,7 +77,7 @@ test "a round holds thirty habits" with scenarios {
 
     expect crew.bo().send(Server.nominations.add(round_id, Habit { title: "One more" })) fails e
       and e.message.contains("this one is full")
-    crew.ann().send(Server.rounds.delete(round_id))
+    crew.ann().send(Server.rounds.delete(round_id, Seen.of(nominated_in(crew.ann(), round_id))))
   })
 }
 

@@ -1,5 +1,5 @@
 // Who is in a team, and how people come and go.
-import calls
+import calls { Seen }
 import server/backend { Tx, User }
 import ./access { Seat }
 import ./account
@@ -100,7 +100,12 @@ export mutation remove(user: User, edit db: State, edit tx: Tx, team_id: Text, m
   take_out(edit db, edit tx, viewer, member_id)
 }
 
-export mutation leave(user: User, edit db: State, edit tx: Tx, team_id: Text) {
+export mutation leave(user: User, edit db: State, edit tx: Tx, team_id: Text, is_last: Seen<Bool>) {
+  // A team is only left empty, and so lost, by someone who knows that.
+  claim if succeeds {
+    is_last.value == (db.team_members.count_in(:under(team_id)) == 0)
+  }
+
   take_out(edit db, edit tx, access.seat(db, user, team_id), user.id)
 }
 

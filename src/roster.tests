@@ -35,6 +35,11 @@ pub fn Crew.add(edit self, name: Str) -> TestClient {
   newcomer
 }
 
+// The call that leaves a team which has other people.
+pub fn leaving(team_id: Str) -> calls.ExportCall<()> {
+  Server.roster.leave(team_id, Seen.of(false))
+}
+
 test "a visitor follows the link, makes an account and joins" with scenarios, test_tabs {
   play(() => {
     crew = crew_of(2)
@@ -113,7 +118,7 @@ test "the last person doesn't leave without being told that the team will be los
     tab = crew.ann().open_tab("/teams/{crew.id}/people")
     tab.click("Leave the team")
     expect tab.has_text(css("dialog"), "You'll need a new invitation to come back.")
-    crew.bo().send(Server.roster.leave(crew.id))
+    crew.bo().send(leaving(crew.id))
     wait(2s)
     tab.click("Leave")
     expect tab.texts(css(".who")) == ["Ann (you)"]
@@ -145,7 +150,7 @@ test "no earlier link works again, and nor does anything else that a leaver know
   play(() => {
     crew = crew_of(3)
     var known: List<Text> = ["", crew.id, crew.code()]
-    crew.bo().send(Server.roster.leave(crew.id))
+    crew.bo().send(leaving(crew.id))
     known.push(crew.code())
     crew.ann().send(Server.roster.replace_link(crew.id))
     known.push(crew.code())
@@ -168,7 +173,7 @@ test "a developer can leave, but can't give a role or remove anyone" with scenar
       and e.kind is :forbidden
 
     bo_id = crew.id_of("Bo")
-    crew.bo().send(Server.roster.leave(crew.id))
+    crew.bo().send(leaving(crew.id))
     expect crew.ann().send(Server.roster.set_role(crew.id, bo_id, :facilitator)) fails e
       and e.message == "They've left the team."
   })
@@ -179,7 +184,7 @@ test "when both facilitators leave at once, one of them has to stay" with scenar
     simulate(only: [], () => {
       crew = crew_of(3)
       crew.ann().send(Server.roster.set_role(crew.id, crew.id_of("Bo"), :facilitator))
-      replies = tasks.map_index(2, i => crew.people[i].post_call(Server.roster.leave(crew.id)))
+      replies = tasks.map_index(2, i => crew.people[i].post_call(leaving(crew.id)))
       expect replies.map(reply => reply.status()).sorted() == [200, 409]
     })
   })

@@ -9,7 +9,7 @@ import ./nominations
 import ./nominations { ListedNomination, Nominated }
 import ./results
 import ./results { Results }
-import ./round_rows { Round, Survey }
+import ./round_rows { Habit, Round, Survey }
 import ./state { State }
 
 pub type RoundTitle = round_rows.RoundTitle
@@ -21,7 +21,7 @@ pub data ShownRound {
   title: Text,
   team_id: Text,
   team_name: Text,
-  team_size: Int,
+  people_ids: List<Text>,
   is_facilitator: Bool,
   stage: ShownStage,
 }
@@ -47,7 +47,7 @@ export query one(user: User, db: State, round_id: Text) -> ShownRound {
     title: round.title,
     team_id: round.team_id,
     team_name: access.team(db, viewer).name,
-    team_size: access.people(db, viewer).size,
+    people_ids: access.people(db, viewer).map(person => person.0),
     is_facilitator: viewer.is_facilitator(),
     stage: match round.stage {
       :nominating => :nominating(nominations.listed(db, viewer, round_id))
@@ -75,20 +75,37 @@ export mutation start(
   round_id
 }
 
-export mutation delete(user: User, edit db: State, round_id: Text) {
+export mutation delete(user: User, edit db: State, round_id: Text, seen: Seen<List<Nominated>>) {
+  // No nomination goes that the facilitator hasn't seen.
+  claim if succeeds {
+    seen.value.map(it => it.habit) == habits_in(old db, round_id)
+  }
+
   access.seat_while_nominating(db, user, round_id).check_facilitator()
   nominations.remove_all(edit db, round_id)
   db.rounds.remove(round_id)
 }
 
-// Asks everyone who is in the team now about the habits that the facilitator has seen.
-export mutation open(user: User, edit db: State, round_id: Text, seen: Seen<List<Nominated>>) {
+spec fn habits_in(db: State, round_id: Str) -> List<Habit> {
+  db.nominations.keys_in(:under(round_id)).filter_map(key => db.nominations.row(key)?.habit)
+}
+
+// What a facilitator agrees to ask, and of whom.
+pub data Lineup { nominated: List<Nominated>, people_ids: List<Text> }
+
+export mutation open(user: User, edit db: State, round_id: Text, seen: Seen<Lineup>) {
+  // It asks just what the facilitator agreed to, of just the people whom they agreed to.
+  claim if succeeds {
+    db.rounds.row(round_id)?.stage is some(:answering(asked))
+      and asked.habits == seen.value.nominated.map(it => it.habit)
+      and asked.asked_ids == seen.value.people_ids
+  }
+
   // It asks about just what was nominated, and asks each of the team's people once.
   claim if succeeds {
     db.rounds.row(round_id) is some(opened)
       and opened.stage is :answering(asked)
-      and asked.habits == (old db).nominations.keys_in(:under(round_id))
-        .filter_map(key => (old db).nominations.row(key)?.habit)
+      and asked.habits == habits_in(old db, round_id)
       and asked.asked_ids.size == db.team_members.count_in(:under(opened.team_id))
       and every id: Text {
         asked.asked_ids.has(id) == (db.role_in(opened.team_id, id) is not none)
@@ -99,7 +116,7 @@ export mutation open(user: User, edit db: State, round_id: Text, seen: Seen<List
   viewer.check_facilitator()
   nominated = nominations.listed(db, viewer, round_id).map(entry => entry.nominated)
   seen.check_unchanged(
-    nominated,
+    Lineup { ..seen.value, nominated },
     message: "The list has just changed. Have a look, and then open it.",
   )
   if nominated.is_empty() { fail calls.invalid("Nominate at least one habit first.") }

@@ -1,16 +1,25 @@
 import tasks
 import test_tabs { css }
-import server/scenarios { becomes_true, wait }
+import server/scenarios { TestClient, becomes_true, wait }
 import ./account { joined }
 import ./main { play }
 import ./nominations { Habit, nominated_in, round_with }
 import ./progress
 import ./roster { Crew, crew_of }
 
+// The call that opens a round, with its habits and its people as this person sees them now.
+pub fn opening_as_seen_by(viewer: TestClient, round_id: Str) -> calls.ExportCall<()> {
+  people_ids = viewer.send(Server.rounds.one(round_id)).people_ids
+  Server.rounds.open(round_id, Seen.of(Lineup {
+    nominated: nominated_in(viewer, round_id),
+    people_ids,
+  }))
+}
+
 // Returns the id of a round that's open for answers about these habits.
 pub fn open_round(crew: Crew, titles: [Str]) -> Text {
   round_id = round_with(crew, titles)
-  crew.ann().send(Server.rounds.open(round_id, Seen.of(nominated_in(crew.ann(), round_id))))
+  crew.ann().send(opening_as_seen_by(crew.ann(), round_id))
   round_id
 }
 
@@ -34,7 +43,8 @@ test "only a facilitator can start or delete a round, and a stranger can't see o
     (crew, mal) = (crew_of(2), joined("Mal"))
     expect crew.bo().send(Server.rounds.start(crew.id, "Mine")) fails e and e.kind is :forbidden
     round_id = crew.ann().send(Server.rounds.start(crew.id, "Spring"))
-    expect crew.bo().send(Server.rounds.delete(round_id)) fails e and e.kind is :forbidden
+    expect crew.bo().send(Server.rounds.delete(round_id, Seen.of([]))) fails e
+      and e.kind is :forbidden
     expect mal.send(Server.rounds.one(round_id)) fails e and e.kind is :not_found
     expect mal.send(Server.progress.list(crew.id)) fails e and e.kind is :not_found
   })
@@ -57,11 +67,11 @@ test "a round opens once it has a habit and five people" with scenarios, test_ta
   play(() => {
     var crew = crew_of(4)
     round_id = round_with(crew, [])
-    expect crew.ann().send(Server.rounds.open(round_id, Seen.of([]))) fails e
+    expect crew.ann().send(opening_as_seen_by(crew.ann(), round_id)) fails e
       and e.message == "Nominate at least one habit first."
 
     crew.bo().send(Server.nominations.add(round_id, Habit { title: "Standup" }))
-    opening = Server.rounds.open(round_id, Seen.of(nominated_in(crew.ann(), round_id)))
+    opening = opening_as_seen_by(crew.ann(), round_id)
     tab = crew.ann().open_tab("/rounds/{round_id}")
     expect tab.is_disabled("Open for answers") and tab.has_text(css("main"), "needs 1 more person")
     expect crew.ann().send(opening) fails e and e.message.contains("invite more people")
@@ -135,8 +145,8 @@ test "an open round can't be added to, opened again or deleted" with scenarios {
     round_id = open_round(crew, ["Standup"])
     call = each(
       Server.nominations.add(round_id, Habit { title: "Demo" }),
-      Server.rounds.open(round_id, Seen.of([])),
-      Server.rounds.delete(round_id),
+      Server.rounds.open(round_id, Seen.of(Lineup { nominated: [], people_ids: [] })),
+      Server.rounds.delete(round_id, Seen.of([])),
     )
     expect crew.ann().send(call) fails e and e.message.starts_with("It's too late for that.")
   })
@@ -147,7 +157,7 @@ test "a facilitator who has been removed can't open the round" with scenarios {
     crew = crew_of(6)
     round_id = round_with(crew, ["Standup"])
     crew.ann().send(Server.roster.set_role(crew.id, crew.id_of("Bo"), :facilitator))
-    opening = Server.rounds.open(round_id, Seen.of(nominated_in(crew.bo(), round_id)))
+    opening = opening_as_seen_by(crew.bo(), round_id)
     crew.ann().send(Server.roster.remove(crew.id, crew.id_of("Bo")))
     expect crew.bo().send(opening) fails e and e.kind is :not_found
   })

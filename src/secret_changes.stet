@@ -12,7 +12,7 @@ import ./nominations { Habit, Nominated }
 import ./roster
 import ./roster { TeamRole }
 import ./rounds
-import ./rounds { RoundTitle }
+import ./rounds { Lineup, RoundTitle }
 import ./secrets
 import ./secrets { Proof, look_alike, with_secrets_of }
 import ./state { State }
@@ -114,10 +114,10 @@ pub fn remove(trial: Trial, team_id: Text, member_id: Text) -> Proof fails nothi
   trial.agrees((db, tx) => roster.remove(trial.user, edit db, edit tx, team_id, member_id))
 }
 
-pub fn leave(trial: Trial, team_id: Text) -> Proof fails nothing {
+pub fn leave(trial: Trial, team_id: Text, is_last: Seen<Bool>) -> Proof fails nothing {
   claim result
 
-  trial.agrees((db, tx) => roster.leave(trial.user, edit db, edit tx, team_id))
+  trial.agrees((db, tx) => roster.leave(trial.user, edit db, edit tx, team_id, is_last))
 }
 
 pub fn start_round(trial: Trial, team_id: Text, title: RoundTitle) -> Proof fails nothing {
@@ -126,14 +126,14 @@ pub fn start_round(trial: Trial, team_id: Text, title: RoundTitle) -> Proof fail
   trial.agrees((db, tx) => rounds.start(trial.user, edit db, edit tx, team_id, title))
 }
 
-pub fn delete_round(trial: Trial, round_id: Text) -> Proof fails nothing {
+pub fn delete_round(trial: Trial, round_id: Text, seen: Seen<List<Nominated>>) -> Proof
+    fails nothing {
   claim result
 
-  trial.agrees((db, _) => rounds.delete(trial.user, edit db, round_id))
+  trial.agrees((db, _) => rounds.delete(trial.user, edit db, round_id, seen))
 }
 
-pub fn open_round(trial: Trial, round_id: Text, seen: Seen<List<Nominated>>) -> Proof
-    fails nothing {
+pub fn open_round(trial: Trial, round_id: Text, seen: Seen<Lineup>) -> Proof fails nothing {
   claim result
 
   proof if access.seat_while_nominating(trial.db, trial.user, round_id) returns viewer {

@@ -1,6 +1,6 @@
 // Each test plays a scene twice, changing only a secret, and fails if any route then sends an
 // outsider something different. Ann, the facilitator, is always one of the outsiders.
-import calls { Edit }
+import calls { Edit, Seen }
 import server/scenarios { Reply, TestClient, wait }
 import server/two_worlds
 import ./account { signed_in }
@@ -9,7 +9,7 @@ import ./closing
 import ./decisions { first_decision }
 import ./main { play }
 import ./nominations { Habit, nominated_in, round_with }
-import ./roster { Crew, crew_of }
+import ./roster { Crew, crew_of, leaving }
 import ./rounds { open_round }
 
 // Five have responded besides Bo, so the only thing that holds the results back is that the round
@@ -66,7 +66,7 @@ test "nobody can tell afterward when a habit was nominated" with scenarios {
       wait(delay)
       crew.bo().send(Server.nominations.add(round_id, Habit { title: "Standup" }))
       nominated = nominated_in(crew.ann(), round_id)
-      crew.ann().send(Server.rounds.delete(round_id))
+      crew.ann().send(Server.rounds.delete(round_id, Seen.of(nominated)))
       nominated
     })
 
@@ -127,7 +127,7 @@ fn watchers(crew: Crew) -> List<TestClient> { [crew.ann(), crew.people[9]] }
 
 fn move_on(crew: Crew, round_id: Str) {
   _ = crew.bo().send(Server.rounds.one(round_id))  // The test needs the owner to see a difference.
-  crew.bo().send(Server.roster.leave(crew.id))
+  crew.bo().send(leaving(crew.id))
   crew.ann().send(Server.roster.remove(crew.id, crew.id_of("Cy")))
   crew.ann().send(Server.roster.set_role(crew.id, crew.id_of("Di"), :facilitator))
   crew.ann().send(Server.roster.set_role(crew.id, crew.id_of("Ed"), :developer))

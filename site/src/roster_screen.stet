@@ -1,6 +1,7 @@
 // A team's people, and the link that invites more.
 import avatar { Avatar }
 import browser
+import calls { Seen }
 import icons { Icon }
 import router
 import widgets/dialog
@@ -15,14 +16,16 @@ view RosterScreen(team_id: Text) at "/teams/{team_id}/people" in TeamLayout {
   action leave() {
     skip if running
 
-    detail = if @team.people.size == 1 {
+    // allow(unchecked-edit): the question that follows says which it is.
+    is_last = Seen.of(@team.people.size == 1)
+    detail = if is_last.value {
       "You're its last person, so nobody will be able to reach it or its rounds again."
     } else {
       "You'll need a new invitation to come back. If you've responded in an open round, that still counts."
     }
 
     if await dialog.confirm("Leave this team?", detail, accept: "Leave", is_destructive: true) {
-      await Server.roster.leave(team_id)
+      await Server.roster.leave(team_id, is_last)
       router.replace("/")
     }
   }

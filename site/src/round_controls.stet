@@ -6,17 +6,18 @@ import ../../share/tally { min_responses }
 import ../../src/answers { OpenSurvey }
 import ../../src/closing
 import ../../src/nominations { Nominated }
-import ../../src/rounds { ShownRound }
+import ../../src/rounds { Lineup, ShownRound }
 
 pub view OpeningControls(round: ShownRound, nominated: List<Nominated>) {
-  live missing_people = min_responses - round.team_size
+  live missing_people = min_responses - round.people_ids.size
 
   action open() {
     skip if running
 
-    // allow(unchecked-edit): the list is meant to keep growing as they watch.
-    seen = Seen.of(nominated)
-    question = "Ask {round.team_size} people about {nominated.size.with_noun("habit", "habits")}?"
+    // allow(unchecked-edit): the list and the team are meant to keep growing as they watch.
+    seen = Seen.of(Lineup { nominated, people_ids: round.people_ids })
+    question =
+      "Ask {round.people_ids.size} people about {nominated.size.with_noun("habit", "habits")}?"
     detail = "The list can't be changed after this, and anyone who joins later sits this round out."
     if await dialog.confirm(question, detail, accept: "Ask the team") {
       await Server.rounds.open(round.id, seen)
@@ -26,9 +27,11 @@ pub view OpeningControls(round: ShownRound, nominated: List<Nominated>) {
   action delete() {
     skip if running
 
+    // allow(unchecked-edit): the list is meant to keep growing as they watch.
+    seen = Seen.of(nominated)
     detail = "Its nominations will go too."
     if await dialog.confirm("Delete this round?", detail, accept: "Delete", is_destructive: true) {
-      await Server.rounds.delete(round.id)
+      await Server.rounds.delete(round.id, seen)
       router.replace("/teams/{round.team_id}")
     }
   }
