@@ -63,18 +63,23 @@ fn set_up_users(name: Str) -> Customer {
   ((clerk, _), (leaver, leaver_id)) =
     (invited("clerk-{name}", :staff), invited("left-{name}", :staff))
   ((developer, _), (removed, removed_id)) = (invited("dev-{name}"), invited("gone-{name}"))
+  (asked, asked_id) = invited("asked-{name}")
   others = [copy developer, copy removed, copy admin, copy clerk]
   team_id = start_team(user, name, others)
+  open_team_id = start_team(user, name, [copy developer, copy asked, copy admin, copy clerk])
 
   // The admin does the removing, since the test has staff end everyone else's session.
-  user.send(Server.roster.set_role(team_id, id_of(admin, "admin"), :facilitator))
+  for id in [team_id, open_team_id] {
+    user.send(Server.roster.set_role(id, id_of(admin, "admin"), :facilitator))
+  }
 
-  // A team has one round under way, so it takes two teams to have one at each stage.
+  // Each stage has a team of its own. A round's page names the developer, who doesn't try a call
+  // that works once if it was sent before such a page was read, so closing comes last.
   _ = start_round(user, start_team(user, name, [copy developer]), name)
+  _ = start_answered_round(user, open_team_id, name, [])
   closed_id = start_answered_round(user, team_id, name, others)
   user.send(Server.closing.close(closed_id))
   _ = user.send(first_decision(closed_id, 0, :dropped, "{name}'s plan"))
-  _ = start_answered_round(user, team_id, name, [])
   Customer {
     people: [copy user, copy developer],
     staff: [copy admin, copy clerk],  // They may see every account.
@@ -87,6 +92,7 @@ fn set_up_users(name: Str) -> Customer {
     leavers: [
       (leaver, admin.new_call(Server.people.set_disabled(leaver_id, true))),
       (removed, admin.new_call(Server.roster.remove(team_id, removed_id))),
+      (asked, admin.new_call(Server.roster.remove(open_team_id, asked_id))),
     ],
   }
 }

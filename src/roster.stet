@@ -106,7 +106,12 @@ export mutation leave(user: User, edit db: State, edit tx: Tx, team_id: Text, is
     is_last.value == (db.team_members.count_in(:under(team_id)) == 0)
   }
 
-  take_out(edit db, edit tx, access.seat(db, user, team_id), user.id)
+  viewer = access.seat(db, user, team_id)
+  is_last.check_unchanged(
+    db.team_members.count_under(team_id) == 1,
+    message: "Someone has just joined or left the team. Have a look before you leave.",
+  )
+  take_out(edit db, edit tx, viewer, user.id)
 }
 
 // They still know the link that they joined by, so it's replaced.

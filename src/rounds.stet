@@ -81,7 +81,12 @@ export mutation delete(user: User, edit db: State, round_id: Text, seen: Seen<Li
     seen.value.map(it => it.habit) == habits_in(old db, round_id)
   }
 
-  access.seat_while_nominating(db, user, round_id).check_facilitator()
+  viewer = access.seat_while_nominating(db, user, round_id)
+  viewer.check_facilitator()
+  seen.check_unchanged(
+    nominations.listed(db, viewer, round_id).map(entry => entry.nominated),
+    message: "The list has just changed. Have a look before you delete it.",
+  )
   nominations.remove_all(edit db, round_id)
   db.rounds.remove(round_id)
 }
@@ -115,13 +120,18 @@ export mutation open(user: User, edit db: State, round_id: Text, seen: Seen<Line
   viewer = access.seat_while_nominating(db, user, round_id)
   viewer.check_facilitator()
   nominated = nominations.listed(db, viewer, round_id).map(entry => entry.nominated)
+  asked_ids = access.people(db, viewer).map(person => person.0)
+  change: Str = if asked_ids == seen.value.people_ids {
+    "The list has just changed."
+  } else {
+    "Someone has just joined or left the team."
+  }
+
   seen.check_unchanged(
-    Lineup { ..seen.value, nominated },
-    message: "The list has just changed. Have a look, and then open it.",
+    Lineup { nominated, people_ids: asked_ids },
+    message: "{change} Have a look, and then open it.",
   )
   if nominated.is_empty() { fail calls.invalid("Nominate at least one habit first.") }
-
-  asked_ids = access.people(db, viewer).map(person => person.0)
   if asked_ids.size < min_responses {
     fail calls.invalid("Results take {min_responses} responses, so invite more people first.")
   }

@@ -130,22 +130,24 @@ pub fn delete_round(trial: Trial, round_id: Text, seen: Seen<List<Nominated>>) -
     fails nothing {
   claim result
 
+  proof secrets.same_habits(
+    trial.db,
+    with_secrets_of(trial.db, trial.other),
+    trial.observer_id,
+    round_id,
+  )
   trial.agrees((db, _) => rounds.delete(trial.user, edit db, round_id, seen))
 }
 
 pub fn open_round(trial: Trial, round_id: Text, seen: Seen<Lineup>) -> Proof fails nothing {
   claim result
 
-  proof if access.seat_while_nominating(trial.db, trial.user, round_id) returns viewer {
-    secrets.same_habits(
-      trial.db,
-      with_secrets_of(trial.db, trial.other),
-      trial.observer_id,
-      viewer,
-      round_id,
-    )
-  }
-
+  proof secrets.same_habits(
+    trial.db,
+    with_secrets_of(trial.db, trial.other),
+    trial.observer_id,
+    round_id,
+  )
   trial.agrees((db, _) => rounds.open(trial.user, edit db, round_id, seen))
 }
 

@@ -156,11 +156,13 @@ proof fn same_list(a: State, b: State, viewer: Seat, round_id: Str) {
 }
 
 // The viewer's own nominations may differ here, since it's someone else who can't tell a from b.
-pub proof fn same_habits(a: State, b: State, user_id: Str, viewer: Seat, round_id: Str) {
-  claim if look_alike(a, b, user_id)
-      and nominations.listed(a, viewer, round_id) returns in_a
-      and nominations.listed(b, viewer, round_id) returns in_b {
-    identical(in_a.map(entry => entry.nominated), in_b.map(entry => entry.nominated))
+pub proof fn same_habits(a: State, b: State, user_id: Str, round_id: Str) {
+  claim every viewer: Seat {
+    if look_alike(a, b, user_id)
+        and nominations.listed(a, viewer, round_id) returns in_a
+        and nominations.listed(b, viewer, round_id) returns in_b {
+      identical(in_a.map(entry => entry.nominated), in_b.map(entry => entry.nominated))
+    }
   }
 
   same_keys(a, b, user_id, round_id)
