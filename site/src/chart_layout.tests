@@ -11,3 +11,12 @@ test "thirty flagged habits with the same result can all be seen, in the flagged
     expect markers[..i].all(other => distance(marker, other) >= 2.0 * marker_radius)
   }
 }
+
+test "habits that are exactly half wanted, or guessed to be, don't hide each other" {
+  (count, point) =
+    each((2, point_for(0.5, 0.5)), (10, point_for(0.2, 0.5)), (10, point_for(0.5, 1.0)))
+  markers = spread(List.filled(count, point))
+  for i, marker in markers {
+    expect markers[..i].all(other => distance(marker, other) >= 2.0 * marker_radius)
+  }
+}
