@@ -55,6 +55,19 @@ test "a developer answers, is told what they've missed, and changes their mind"
   })
 }
 
+test "an arrow key only changes the answer that has the focus" with scenarios, test_tabs {
+  play(() => {
+    crew = crew_of(5)
+    round_id = open_round(crew, ["Standup", "Demo"])
+    tab = crew.bo().open_tab("/rounds/{round_id}")
+    pick(tab, "Demo", "Drop it", 1)
+    pick(tab, "Standup", "Keep it", 4)
+    tab.press_in(in_row("Standup", "4"), "arrowright")
+    tab.click("Send my answers")
+    expect survey_of(crew.bo(), round_id).my_sheet?.lines == [keep(0), drop(1)]
+  })
+}
+
 test "a response that's incomplete or impossible is refused" with scenarios {
   play(() => {
     crew = crew_of(5)
