@@ -24,6 +24,24 @@ pub fn pick(tab: BrowserTab, habit: Str, choice: Str, guess: Int) {
   tab.click(in_row(habit, "{guess}"))
 }
 
+// Tries both arrow keys on each radio button on the screen. They have to go round the buttons of
+// that question, and leave every other question as it was.
+pub fn expect_arrows_stay_in_question(tab: BrowserTab, questions: [List<Text>]) {
+  expect tab.count(css("input[type=radio]")) == questions.sum(buttons => buttons.size)
+  for buttons in questions { tab.click(buttons[0]) }
+  for asked, buttons in questions {
+    for (key, step) in [("arrowright", 1), ("arrowleft", buttons.size - 1)] {
+      for presses in 0..buttons.size {
+        tab.press_in(buttons[presses * step % buttons.size], key)
+        for i, others in questions {
+          chosen = if i == asked { (presses + 1) * step % buttons.size } else { 0 }
+          expect others.filter(button => tab.is_checked(button)) == [others[chosen]]
+        }
+      }
+    }
+  }
+}
+
 test "a developer answers, is told what they've missed, and changes their mind"
     with scenarios, test_tabs {
   play(() => {
@@ -65,6 +83,17 @@ test "an arrow key only changes the answer that has the focus" with scenarios, t
     tab.press_in(in_row("Standup", "4"), "arrowright")
     tab.click("Send my answers")
     expect survey_of(crew.bo(), round_id).my_sheet?.lines == [keep(0), drop(1)]
+  })
+}
+
+test "each of the form's questions can be answered by the arrow keys" with scenarios, test_tabs {
+  play(() => {
+    (crew, titles) = (crew_of(5), ["Standup", "Demo"])
+    tab = crew.bo().open_tab("/rounds/{open_round(crew, titles)}")
+    expect_arrows_stay_in_question(tab, titles.flat_map(title => [
+      ["Keep it", "Drop it"].map(choice => in_row(title, choice)),
+      List.filled_by(5, guess => in_row(title, "{guess}")),
+    ]))
   })
 }
 

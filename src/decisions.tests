@@ -1,5 +1,6 @@
-import test_tabs { css }
+import test_tabs { css, in_row }
 import server/scenarios { becomes_true, wait }
+import ./answers { expect_arrows_stay_in_question }
 import ./closing { results_of, round_answered_by }
 import ./main { play }
 import ./results { closed_round }
@@ -37,6 +38,19 @@ test "a facilitator records a decision, which the team sees, and revises it"
     ann.click("Drop it")
     ann.click("Save decision")
     expect ann.texts(css("#habit-2 .decided")) == ["Dropped Try a month without."]
+  })
+}
+
+test "a decision can be chosen by the arrow keys" with scenarios, test_tabs {
+  play(() => {
+    crew = crew_of(7)
+    (tab, titles) = (crew.ann().open_tab("/rounds/{closed_round(crew)}"), ["Standup", "Retro"])
+    for title in titles { tab.click("Record a decision: {title}") }
+    choices = ["Keep it", "Change it", "Pause it", "Drop it"]
+    expect_arrows_stay_in_question(
+      tab,
+      titles.map(title => choices.map(choice => in_row(title, choice))),
+    )
   })
 }
 
