@@ -41,24 +41,37 @@ pub view BallotForm(round_id: Text, survey: OpenSurvey, sheet: Sheet, on.close) 
 view Question(position: Int, habit: Habit, teammate_count: Int, edit line: Draft<Line>) {
   live guess_question = "How many of your {teammate_count} teammates would keep it?"
 
+  // The arrow keys move among the radio buttons that share a name.
+  live choice_name: HtmlName = "lines[{position}].choice"
+  live guess_name: HtmlName = "lines[{position}].guess"
+
   <article class="card question">
     <hgroup>
       <h2>{habit.title}</h2>
       if not habit.note.is_blank() { <p>{habit.note}</p> }
     </hgroup>
-    <fieldset name="lines[{position}].choice">
+    <fieldset name={@choice_name}>
       <legend>"Would you keep it?"</legend>
       <div class="options">
-        <label><input type="radio" value="keep" checked={edit @line.choice}/>"Keep it"</label>
-        <label><input type="radio" value="drop" checked={edit @line.choice}/>"Drop it"</label>
+        <label>
+          <input type="radio" name={@choice_name} value="keep" checked={edit @line.choice}/>
+          "Keep it"
+        </label>
+        <label>
+          <input type="radio" name={@choice_name} value="drop" checked={edit @line.choice}/>
+          "Drop it"
+        </label>
       </div>
     </fieldset>
-    <fieldset name="lines[{position}].guess">
+    <fieldset name={@guess_name}>
       <legend>{@guess_question}</legend>
       if teammate_count <= max_guess_buttons {
         <div class="options">
           for count in 0..=teammate_count {
-            <label><input type="radio" value="{count}" checked={edit @line.guess}/>"{count}"</label>
+            <label>
+              <input type="radio" name={@guess_name} value="{count}" checked={edit @line.guess}/>
+              "{count}"
+            </label>
           }
         </div>
       } else {

@@ -51,7 +51,7 @@ view DecisionForm(round_id: Text, result: HabitResult, on.close) {
       <div class="options">
         for outcome in Outcome.all {
           <label>
-            <input type="radio" value={outcome.name} checked={edit @draft.outcome}/>
+            <input type="radio" name="outcome" value={outcome.name} checked={edit @draft.outcome}/>
             {wording.outcome_choice(outcome)}
           </label>
         }
