@@ -97,6 +97,21 @@ test "each of the form's questions can be answered by the arrow keys" with scena
   })
 }
 
+test "the browser asks before a reload loses answers that haven't been sent"
+    with scenarios, test_tabs {
+  play(() => {
+    crew = crew_of(5)
+    tab = crew.bo().open_tab("/rounds/{open_round(crew, ["Standup"])}")
+    tab.reload()
+    expect tab.browser_messages().is_empty()
+    pick(tab, "Standup", "Drop it", 4)
+    is_sent = each(false, true)
+    if is_sent { tab.click("Send my answers") }
+    tab.reload()
+    expect tab.browser_messages().any(message => message.contains("Leave site?")) != is_sent
+  })
+}
+
 test "a response that's incomplete or impossible is refused" with scenarios {
   play(() => {
     crew = crew_of(5)
