@@ -1,5 +1,7 @@
 // The form on which one person answers about every habit.
 import editing { Draft }
+import form_state
+import router
 import ../../src/answers { Line, OpenSurvey, Sheet }
 import ../../src/nominations { Habit }
 
@@ -11,7 +13,15 @@ pub view BallotForm(round_id: Text, survey: OpenSurvey, sheet: Sheet, on.close) 
   live done =
     @draft.lines.count(line => line.choice.value() is not none and line.guess.value() is not none)
 
+  // Answers aren't stored on the device, so a reload would lose them.
+  task guard_unsent {
+    run while form_state.is_dirty("ballot")
+
+    await router.ask_before_leaving("Leave without sending your answers?")
+  }
+
   <form
+    id="ballot"
     edits={edit @draft}
     key={round_id}
     data-never-store=""
