@@ -132,3 +132,14 @@ test "habits that are still on trial are suggested, and so are common ones that 
       and tab.texts(on_trial) == ["Kanban"]
   })
 }
+
+test "a habit that has since been dropped isn't suggested, however it was typed"
+    with scenarios, test_tabs {
+  play(() => {
+    crew = crew_of(5)
+    review(crew, ["Übergabe", "Mobbing"], [:paused, :paused])
+    review(crew, [each("übergabe", "U\u{308}bergabe", "Übergabe\u{a0}")], [:dropped])
+    tab = crew.bo().open_tab("/rounds/{round_with(crew, [])}")
+    expect tab.texts(css("[aria-label='Paused or changed earlier'] button")) == ["Mobbing"]
+  })
+}
