@@ -1,5 +1,6 @@
 // Habits that can be nominated with one press.
 import icons { Icon }
+import unicode
 import ../../src/decisions { LogEntry }
 import ../../src/nominations { Habit }
 
@@ -43,10 +44,11 @@ view Chips(label: Str, round_id: Text, habits: List<Habit>) {
 // The habits that were paused or changed when they were last decided on. The log has the newest
 // first.
 fn on_trial(log: [LogEntry]) -> List<Habit> {
-  var seen = List<Habit>(), habits = List<Habit>()
+  var seen = Set<Text>(), habits = List<Habit>()
   for entry in log {
-    if is_among(entry.habit, seen) { continue }
-    seen.push(entry.habit)
+    name = name_of(entry.habit)
+    if seen.has(name) { continue }
+    seen.add(name)
     if entry.decision.outcome is :paused | :changed { habits.push(entry.habit) }
   }
 
@@ -54,10 +56,9 @@ fn on_trial(log: [LogEntry]) -> List<Habit> {
 }
 
 fn without(habits: [Habit], others: [Habit]) -> List<Habit> {
-  habits.filter(habit => not is_among(habit, others))
+  taken = Set.of(others.map(name_of))
+  habits.filter(habit => not taken.has(name_of(habit)))
 }
 
-// The server has the last word on which names are the same, and a near miss does no harm here.
-fn is_among(habit: Habit, others: [Habit]) -> Bool {
-  others.any(other => other.title.trim().equals_no_case_ascii(habit.title.trim()))
-}
+// Two habits are the same if these are, as they are to the server.
+fn name_of(habit: Habit) -> Text { unicode.name_key(habit.title) }
