@@ -1,0 +1,1 @@
+// How much one account may add in a day.
