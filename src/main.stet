@@ -14,14 +14,16 @@ import server/private_rows
 import server/saved_state
 import server/store
 import ./access
+import ./allowance
 import ./closing
 import ./people
 import ./roster
+import ./round_rows { Round, RoundIndexes }
 import ./routes
 import ./secret_changes  // so that a release proves these two
 import ./secrets
 import ./state { database }
-import ./team_rows { MemberIndexes, MemberKey, TeamRole }
+import ./team_rows { MemberIndexes, MemberKey, Team, TeamIndexes, TeamRole }
 import ./teams
 
 // No code can look inside a saved ballot, except to show it to its owner, or to count it as its
@@ -37,7 +39,13 @@ claim never uses private_rows.read_as except [
 claim before Members.insert(_, _, _) inside roster.join, teams.start { true }
 claim before Members.put(_, _, _) inside roster.join, teams.start, roster.set_role { true }
 
+// No team or round is inserted until it has been counted against an account's allowance.
+claim before Teams.insert(_, _, _) { allowance.count_start returned _ }
+claim before Rounds.insert(_, _, _) { allowance.count_start returned _ }
+
 type Members = store.Table<MemberKey, TeamRole, store.InMemory, MemberIndexes>
+type Teams = store.Table<Text, Team, store.InMemory, TeamIndexes>
+type Rounds = store.Table<Text, Round, store.InMemory, RoundIndexes>
 
 fn main() {
   system.private_file_modes()  // so that this machine's other users can't read what it saves

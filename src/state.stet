@@ -4,6 +4,7 @@ import server/members
 import server/private_rows { Private }
 import server/saved_state
 import server/store
+import ./allowance { Starts }
 import ./ballot_rules
 import ./ballot_rules { has_full_ballots }
 import ./roles { Role }
@@ -29,6 +30,8 @@ pub type State {
 
   // By round, and the habit's position in that.
   pub decisions: store.Table<(Text, Int), RecordedDecision> = store.Table(),
+
+  pub starts: store.Table<Text, Starts> = store.Table(),  // by user id
 }
 
 pub State is store.Tables
@@ -61,6 +64,7 @@ pub State is saved_state.Stored {
       nominations: _,
       ballots: _,
       decisions: _,
+      starts,
     } = after
 
     only_own_name = names.all_changes(before.names, (member_id, _, _) => member_id == tx.user_id)
@@ -68,6 +72,10 @@ pub State is saved_state.Stored {
       "only staff can set someone else's name",
       only_own_name or tx.role >= Role.staff.rank(),
     )
+
+    only_own_starts =
+      starts.all_changes(before.starts, (member_id, _, _) => member_id == tx.user_id)
+    tx.guard_rule("nobody uses up someone else's allowance", only_own_starts)
 
     kept_teams = tx.keeps_rule(
       "only its facilitators can change a team",

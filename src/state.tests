@@ -1,5 +1,6 @@
 // The tests of the rules break each one on purpose. The mutations never do, so nothing else would
 // notice if a rule were weakened or removed.
+import time
 
 // Returns whether the rules let `user_id` make this edit.
 pub fn allows(before: State, user_id: Str, role: Int = 0, make_edit: fn(edit State)) -> Bool {
@@ -12,6 +13,12 @@ pub fn broken_rule(before: State, user_id: Str, role: Int = 0, make_edit: fn(edi
   make_edit(edit after)
   saved_state.run_rules(before, after, edit tx)
   tx.broken_rule.map(broken => "{broken.text()}")
+}
+
+test "nobody uses up someone else's allowance" {
+  used = Starts { day: time.date(Moment.epoch()), count: 1 }
+  expect allows(State {}, "ann", db => db.starts.put("ann", used))
+  expect not allows(State {}, "bo", db => db.starts.put("ann", used))
 }
 
 test "only staff can set someone else's name" {
