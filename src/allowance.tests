@@ -1,7 +1,14 @@
-import calls { Edit }
-import server/scenarios
+import calls { Edit, Seen }
+import tasks
+import server/scenarios { kill, start, wait }
 import ./account { joined }
+import ./answers { first_response, keep }
+import ./closing
+import ./decisions { first_decision }
 import ./main { play }
+import ./nominations { Habit }
+import ./roster { Crew, crew_of }
+import ./rounds { opening_as_seen_by }
 import ./teams
 
 test "one account can't go on starting teams" with scenarios {
@@ -10,6 +17,55 @@ test "one account can't go on starting teams" with scenarios {
     statuses = List.filled_by(60, _ => mal.post_call(Server.teams.start("Spam")).status())
     expect statuses == List.filled(50, 200) + List.filled(10, 400)
     expect joined("Ann").post_call(Server.teams.start("Payments")).status() == 200
+  })
+}
+
+test "rounds count too, even at once or after a restart, until the next day" with scenarios {
+  play(() => {
+    crew = crew_of(1)
+    for _ in 0..48 {
+      round_id = crew.ann().send(Server.rounds.start(crew.id, "Spam"))
+      crew.ann().send(Server.rounds.delete(round_id, Seen.of([])))
+    }
+
+    replies = tasks.map_index(3, _ => crew.ann().post_call(Server.teams.start("Spam")))
+    expect replies.map(reply => reply.status()).sorted() == [200, 400, 400]
+    kill()
+    start([])
+    expect crew.ann().send(Server.rounds.start(crew.id, "Spring")) fails e
+      and e.message.ends_with("Try again tomorrow.")
+    wait(15h)
+    _ = crew.ann().send(Server.rounds.start(crew.id, "Spring"))
+  })
+}
+
+test "a coach can start 25 teams in a day, and run a full round with each" with scenarios {
+  set_time_limit(5m)
+  play(() => {
+    first = crew_of(5)
+    coach = first.ann()
+    for number in 1..=25 {
+      crew = Crew {
+        ..first,
+        id: if number == 1 { first.id } else { coach.send(Server.teams.start("Team {number}")) },
+      }
+
+      for person in crew.people { _ = person.send(Server.roster.join(crew.code())) }
+      round_id = coach.send(Server.rounds.start(crew.id, "Spring"))
+      for i in 0..30 {
+        coach.send(Server.nominations.add(round_id, Habit { title: "Meeting {i}" }))
+      }
+
+      coach.send(opening_as_seen_by(coach, round_id))
+      for person in crew.people {
+        _ = person.send(first_response(round_id, List.filled(30, keep(2))))
+      }
+
+      coach.send(Server.closing.close(round_id))
+      for i in 0..30 { _ = coach.send(first_decision(round_id, i, :kept)) }
+    }
+
+    expect coach.send(Server.teams.mine()).size == 25
   })
 }
 

@@ -3,6 +3,7 @@ import calls { Seen }
 import server/backend { Tx, User }
 import ../share/tally { min_responses }
 import ./access
+import ./allowance
 import ./answers
 import ./answers { OpenSurvey }
 import ./nominations
@@ -70,6 +71,7 @@ export mutation start(
     fail calls.invalid("This team already has a round under way.")
   }
 
+  allowance.count_start(edit db, user.id, tx.now)
   round_id = tx.new_id()
   db.rounds.insert(round_id, Round { team_id, title })
   round_id

@@ -40,6 +40,8 @@ pub const database = saved_state.Database<State>.new()
 
 // Users sign in with an email address that they've shown is theirs. Their session is in a cookie.
 pub const store_options: saved_state.Options = saved_state.Options {
+  // Each reply to a mutation is kept for a day, so this limits how much of those one account has.
+  max_idempotency_keys_per_caller: 5_000,
   members: members.Options {
     token_transport: :cookie,
     names: :confirmed_emails,

@@ -2,6 +2,7 @@
 import calls { Edit }
 import server/backend { Tx, User }
 import ./access { Seat }
+import ./allowance
 import ./progress { RoundSummary }
 import ./state { State }
 import ./team_rows { MemberKey, Team }
@@ -56,6 +57,7 @@ export mutation start(user: User, edit db: State, edit tx: Tx, name: TeamName) -
       }
   }
 
+  allowance.count_start(edit db, user.id, tx.now)
   team_id = tx.new_id()
   db.teams.insert(team_id, Team { name, invite_code: tx.new_id() })
   db.team_members.insert((team_id, user.id), :facilitator)
