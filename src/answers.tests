@@ -112,6 +112,21 @@ test "the browser asks before a reload loses answers that haven't been sent"
   })
 }
 
+test "the form says what the totals can give away, before anyone answers"
+    with scenarios, test_tabs {
+  play(() => {
+    crew = crew_of(5)
+    tab = crew.bo().open_tab("/rounds/{open_round(crew, ["Standup"])}")
+    for warning in [
+      "The team sees how many have responded",
+      "If everyone says the same",
+      "the only one to differ can tell what the rest said",
+    ] {
+      expect tab.has_text(css(".privacy"), warning)
+    }
+  })
+}
+
 test "a response that's incomplete or impossible is refused" with scenarios {
   play(() => {
     crew = crew_of(5)
