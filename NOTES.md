@@ -7,8 +7,14 @@ The brief leaves these open. Each has the answer that the app gives today.
 2. **Does a guess include yourself?** No. In a round of seven, you guess how many of the other six would keep the habit, so "more than half" is more than three.
 3. **What's the middle of an even number of guesses?** Halfway between the two in the middle.
 4. **What's a response?** One person's answers about every habit in the round. Nobody can skip a habit, so each result rests on all five or more.
-5. **Should a unanimous result be hidden?** It's shown, as the brief asks. But if everyone responds and all say the same, anyone can tell what each said. The form says so before you answer.
-6. **Who checks that five responses are five people?** The team. Someone with the invitation link and several email addresses could pad a round, and work out a real person's answers. So a round lists whom it asks, and nobody can be added once it's open.
+
+The rest can do harm as they stand, so they need the owner's answer before a release.
+
+5. **Should a lopsided result be blurred?** It's shown exactly, as the brief asks. But if everyone responds and all say the same, anyone can tell what each said. At "1 of 5 would keep it", that one person can tell what the other four said, and may be the one whose meeting it is. The form says so before you answer. The alternative is to show only the verdict, or "1 or fewer", at the extremes.
+6. **Who checks that five responses are five people?** Only the team, and it can be fooled. A facilitator with three spare email addresses can fill a team with accounts named after real colleagues, invite one real person, and read that person's answers off the totals. The round lists whom it asks, but people choose their own names. The alternatives are to show teammates each other's email addresses, or to let only invited people make an account (share/joining.stet).
+7. **Should the count of responses be live?** It is, so that a facilitator knows when to close. But "5 of 5" says that everyone has responded, and a facilitator who removes everyone else from an open round can see whether the last person responds. The alternative is to say only whether there are enough for results.
+8. **May a habit be asked about again, with one person fewer?** Yes, at once. If the others answer as before, the difference between the two totals is that person's answer. The alternative is a wait before a habit can come back.
+9. **What if a team's only facilitator is gone,** as when their account is disabled? Nobody can take over. The team has to start again, and an open round stays open, so its answers are never deleted. The alternative is to let an admin, or the team, choose a new facilitator.
 
 ## Rules that always hold
 
@@ -23,8 +29,8 @@ The brief leaves these open. Each has the answer that the app gives today.
 
 ### Answers
 - Nobody is shown my answers but me. That includes the facilitator and the site's admin.
-- Nobody is told whether I've responded, or which habits I nominated. The team only sees how many have responded.
-- I have one response in a round. Only I can change it, and only while the round is open.
+- Nobody is told whether I've responded, or which habits I nominated, and nothing that's sent afterward says when I did. The team only sees how many have responded.
+- I have one response in a round. Only I can change it, and only while the round is open and I'm in the team.
 - Everyone in a round is asked the same thing: its habits and its people are fixed once answering opens.
 - When answering opens, the record of who nominated what is deleted.
 - When a round closes, everyone's answers are deleted. Only the totals and the guesses are kept, with no names.
@@ -46,13 +52,18 @@ The brief leaves these open. Each has the answer that the app gives today.
 ## Other rules
 - Whoever starts a team is its first facilitator. A team may have several, and they answer like everyone else.
 - A team has one round under way at a time. A round can be deleted until answering opens.
+- Opening or deleting a round is refused if its habits have changed since the facilitator was asked to confirm, and opening also if its people have. Leaving is refused if you've meanwhile become the last person, or stopped being that.
+- A fifth response that arrives while a facilitator is confirming "Close without results?" still gives the round results.
+- An account can start 50 teams and rounds between them each day, by UTC, and make 5,000 changes in 24 hours.
 - A round holds up to 30 habits, and no two have the same name.
 - Answering opens only when the round has a habit and the team has five people.
+- Answers that haven't been sent aren't stored on the device, so the browser asks before they're left.
 - Someone who joins after answering has opened sits that round out, and sees its results.
 - The response of someone who leaves during a round still counts.
 - A round that's closed with fewer than five responses never has results.
 - The habits that aren't flagged are labeled too: not wanted, evenly split, quietly liked (most want it, and the middle guess is under half) or wanted.
+- Chart markers that would overlap are moved apart, but never across a halfway line, or into or out of the flagged quarter.
 - A decision is to keep, change, pause or drop a habit. It can be recorded for any habit that has a result, flagged or not, and revised later.
 - A habit that was last paused or changed is suggested for the next round.
 - The invitation link is replaced whenever someone leaves or is removed. Once the last person has left, nobody can reach the team.
-- Disabling an account doesn't take it out of its teams. A facilitator does that.
+- Disabling an account doesn't take it out of its teams, so it's still asked and counted as a teammate until a facilitator removes it.

@@ -9,39 +9,43 @@ A team reviews its habits by asking what each person wants and what they think t
 It needs Node 22.15 or later, and no settings. Create an account with the code that's printed, start a team, and share its invitation link. Whoever starts a team is its facilitator. Results take five people, so /example has a made-up round to look at meanwhile. NOTES.md says who may do what, and how the brief's open questions were settled.
 
 ## What's proved
-The proofs take the store's and the sign-in library's word for what they do, and say nothing of a call that panics.
+The proofs take the store's and the sign-in library's word for what they do, and say nothing of a call that panics, or that the server turns away because it's full or the account has made too many changes that day.
 
 **From a response to its result:**
 - A round asks about just the habits that were nominated, and asks everyone who is in the team as it opens.
+- A round only opens with the habits and the people that the facilitator's call names, and is only deleted with the habits that it names. A team is only left empty by someone whose call says that they're its last person. That the page names what it showed, and that these calls are otherwise accepted, are only tested.
 - If I was asked, am still in the team and the round is open, my complete response is accepted and saved as I sent it, unless my form is stale. Telling whether it's stale is only tested.
 - A facilitator can always close an open round.
 - A habit is flagged exactly when fewer than half of the responses would keep it and the middle guess is more than half. The middle guess is the median, which is halfway between two if there's an even number. So a habit is never flagged if most people guessed half or fewer, and always flagged if most would drop it and most guessed more than half. The other labels follow their rules too.
+- A decision is saved as it was typed, for its own habit and no other.
 - A closed round's page is sent each of its habits once, with that habit's saved totals, verdict and decision. No other round's page is sent results. Wherever a round is listed, its counts are the saved ones, and each entry in the decision log has its own habit's verdict and decision. That the log leaves nothing out, the order of each list, and which round is a team's latest are only tested.
 
 **For every mutation, including any that's added later:**
 - A round only gets results as it closes. It then saves the true counts and guesses of its own responses, for every habit if five or more have responded, and for none otherwise. It's never reopened, and its results never change.
-- Only I can save my response, only if I was asked, and only while the round is open. Its habits and its people can't change meanwhile.
+- Only I can save my response, only if I was asked and am still in the team, and only while the round is open. Its habits and its people can't change meanwhile.
 - Every saved response belongs to an open round, and has a possible answer for each of its habits. A new release checks that of the responses that it starts with.
 - Opening a round deletes its nominations, which say who made them, and closing it deletes its responses.
 - Only a team's facilitators run its rounds, record its decisions, rename it, give roles or remove others. A nomination is only changed by its nominator or a facilitator.
 - Nobody is put in a team by someone else, or joins one that exists as its facilitator. A team is never removed.
 - Joining a team takes its current link, which always works. Apart from starting a new team, no other code can insert or put a new member. That wouldn't stop code that replaced the whole table.
+- No team or round is inserted without a call to the daily allowance. That the allowance counts rightly is only tested, and this wouldn't stop code that added one with `put`.
 
 **Secrets,** for each query and mutation about teams and rounds that there is today:
 - No reply or refusal depends on what someone else answered, on which of the others have responded, or on which of them nominated a habit. That holds for any number of rounds and habits, whatever anyone's role, and whether or not the secret's owner is still in the team.
-- No mutation copies one of those secrets to where someone else could see it. The exception is the totals that closing saves, and those are the same whoever gave which answer.
-- A query about a team or a round is answered exactly when you're in that team. Its list of people only comes with the link for a facilitator.
+- No mutation copies one of those secrets to where someone else could see it, even if it's the caller's own. The exceptions are the count of responses, and the totals that closing saves, which are the same whoever gave which answer.
+- Responding, and making, editing or withdrawing a nomination, leave the others with the same view whoever did it, and whenever.
+- A query about a team or a round is answered exactly when you're in that team, apart from the one that shows its name to someone who has its link. Its list of people only comes with the link for a facilitator.
 
-The first two are in src/secrets.stet and src/secret_changes.stet, and stop at what each export returns and saves. They leave out timing, the notices that tell a page to refresh, the routes for accounts (apart from reading your own name), and any export that's added without a proof there. The compiler also checks that a saved response is only looked into to give it to its owner, to close its round, or by the State's own checks.
+The first three are in src/secrets.stet and src/secret_changes.stet, and stop at what each export returns and saves. They leave out what someone sees happen as they watch, how long a call takes, the notices that tell a page to refresh, the routes for accounts (apart from reading your own name), and any export that's added without a proof there. The compiler also checks that a saved response is only looked into to give it to its owner, to close its round, or by the State's own checks.
 
 ## What's checked or tested
 - **Checked on every change:** a team that has people has a facilitator, and its link is replaced when someone leaves. That a new link is never one that it had before is only tested.
 - **Secrets are also tested on the whole server,** which covers the routes for accounts and any new export. src/secrets.tests plays scenes twice, changing only what someone answered, who responded or who nominated, and compares what the others are sent. In half of them there's an earlier round and several habits, and the secrets' owners leave, are removed or change roles. src/access.tests tries the routes as a stranger, a developer and someone who has been removed.
-- **The page is only tested,** by scenes that read back its figures, lists and chart. They also cover stale screens, races, lost replies and crashes.
-- **Also only tested:** accounts and signing in, and the limits on a round, such as 30 habits with different names.
+- **The page is only tested,** by scenes that read back its figures, lists and chart. They also cover the arrow keys, stale screens, races, lost replies and crashes. The chart's layout is tested on drawn results.
+- **Also only tested:** accounts and signing in, the limits on a round, such as 30 habits with different names, and the daily limits on an account.
 
 ## What it can't hide
-Answers are private from the app's users, and not from whoever runs the server. Its files tie each answer to an account until about two days after the round closes, its backups do for as long as they're kept, and its log shows who sent a request. A unanimous result speaks for everyone, and people who pool their own answers can work out the rest. The team sees the number of responses as it goes up, so someone who knows that only one person could just have responded can tell that they did.
+Answers are private from the app's users, and not from whoever runs the server. Its files tie each answer to an account until about two days after the round closes, its backups do for as long as they're kept, and its log shows who sent a request. A unanimous result speaks for everyone, the only one to differ can tell what the rest said, and people who pool their own answers can work out the rest. The team sees responses and nominations as they arrive, so someone who knows that only one person could just have acted can tell that they did. NOTES.md puts these to the owner, with how a facilitator could pad a round.
 
 ## Finding your way
 - share/tally.stet counts the answers and flags a habit.
@@ -59,4 +63,4 @@ For a hosting service, run `stet release --verify --target x86_64-linux-gnu` and
 - DATA is the folder that it saves in, which has to be on a disk that lasts. After the first start, set DATA_THERE=1, so that it won't start empty if that disk is missing. Back it up with `out/backup --from FOLDER --to NEW_FOLDER`, and never with cp.
 - ADMIN_EMAIL and ADMIN_PASSWORD add an admin. Use an address that's yours, since its mail can reset the password. If no admin can sign in, a new address adds another.
 - SMTP is the mail relay's HOST:PORT, and SMTP_LOGIN is user:password@HOST if it needs a login. MAIL_FROM is the sender's address, and SITE_URL is where a mail's links lead. A built server starts without them, but nobody can make an account until SMTP is set. To print the mail instead, as `stet run` does, set it to `log`.
-- An admin manages accounts at /people, and has no rights in a team. Admins can demote or disable each other. To let only invited people make an account, edit share/joining.stet.
+- An admin manages accounts at /people, and has no rights in a team. Admins can demote or disable each other. Each account has daily limits, but anyone can make more accounts. To let only invited people make one, edit share/joining.stet.
