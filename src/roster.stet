@@ -108,7 +108,7 @@ export mutation leave(user: User, edit db: State, edit tx: Tx, team_id: Text, is
 
   viewer = access.seat(db, user, team_id)
   is_last.check_unchanged(
-    db.team_members.count_under(team_id) == 1,
+    access.people(db, viewer).size == 1,
     message: "Someone has just joined or left the team. Have a look before you leave.",
   )
   take_out(edit db, edit tx, viewer, user.id)
