@@ -1,20 +1,10 @@
 # Notes
 
 ## Open questions
-The brief leaves these open. Each has the answer that the app gives today.
+The ticket answers these two, and the app doesn't follow it yet.
 
-1. **Half of whom?** "Fewer than half want it" is measured among those who responded, since nothing is known about the rest.
-2. **Does a guess include yourself?** No. In a round of seven, you guess how many of the other six would keep the habit, so "more than half" is more than three.
-3. **What's the middle of an even number of guesses?** Halfway between the two in the middle.
-4. **What's a response?** One person's answers about every habit in the round. Nobody can skip a habit, so each result rests on all five or more.
-
-The rest can do harm as they stand, so they need the owner's answer before a release.
-
-5. **Should a lopsided result be blurred?** It's shown exactly, as the brief asks. But if everyone responds and all say the same, anyone can tell what each said. At "1 of 5 would keep it", that one person can tell what the other four said, and may be the one whose meeting it is. The form says so before you answer. The alternative is to show only the verdict, or "1 or fewer", at the extremes.
-6. **Who checks that five responses are five people?** Only the team, and it can be fooled. A facilitator with three spare email addresses can fill a team with accounts named after real colleagues, invite one real person, and read that person's answers off the totals. The round lists whom it asks, but people choose their own names. The alternatives are to show teammates each other's email addresses, or to let only invited people make an account (share/joining.stet).
-7. **Should the count of responses be live?** It is, so that a facilitator knows when to close. But "5 of 5" says that everyone has responded, and a facilitator who removes everyone else from an open round can see whether the last person responds. The alternative is to say only whether there are enough for results.
-8. **May a habit be asked about again, with one person fewer?** Yes, at once. If the others answer as before, the difference between the two totals is that person's answer. The alternative is a wait before a habit can come back.
-9. **What if a team's only facilitator is gone,** as when their account is disabled? Nobody can take over. The team has to start again, and an open round stays open, so its answers are never deleted. The alternative is to let an admin, or the team, choose a new facilitator.
+- **Who checks that five responses are five people?** Only the team, and it can be fooled. A facilitator with three spare email addresses can fill a team with accounts named after real colleagues, invite one real person, and read that person's answers off the totals. The round lists whom it asks, but people choose their own names. The alternatives are to show teammates each other's email addresses, or to let only invited people make an account (share/joining.stet).
+- **What if a team's only facilitator is gone,** as when their account is disabled? Nobody can take over. The team has to start again, and an open round stays open, so its answers are never deleted. The alternative is to let an admin, or the team, choose a new facilitator.
 
 ## Rules that always hold
 
@@ -30,6 +20,7 @@ The rest can do harm as they stand, so they need the owner's answer before a rel
 ### Answers
 - Nobody is shown my answers but me. That includes the facilitator and the site's admin.
 - Nobody is told whether I've responded, or which habits I nominated, and nothing that's sent afterward says when I did. The team only sees how many have responded.
+- A response is one person's answers about every habit in the round. Nobody can skip a habit, so each result rests on all five or more.
 - I have one response in a round. Only I can change it, and only while the round is open and I'm in the team.
 - Everyone in a round is asked the same thing: its habits and its people are fixed once answering opens.
 - When answering opens, the record of who nominated what is deleted.
@@ -39,6 +30,10 @@ The rest can do harm as they stand, so they need the owner's answer before a rel
 - Results appear only after a round has closed with at least five responses.
 - A round's results are the totals of its own responses, each of which answers about every habit.
 - A habit is flagged when fewer than half want it and the middle guess is more than half, and at no other time. Exactly half is neither.
+- "Fewer than half want it" is measured among those who responded, since nothing is known about the rest.
+- A guess leaves yourself out. In a round of seven, you guess how many of the other six would keep the habit, so "more than half" is more than three.
+- The middle of an even number of guesses is halfway between the two in the middle.
+- Results are exact, however lopsided they are. The form says what that can give away before you answer.
 - A closed round is never reopened or changed, so nobody can compare its totals before and after my response.
 
 ### Teams
@@ -60,6 +55,8 @@ The rest can do harm as they stand, so they need the owner's answer before a rel
 - Answers that haven't been sent aren't stored on the device, so the browser asks before they're left.
 - Someone who joins after answering has opened sits that round out, and sees its results.
 - The response of someone who leaves during a round still counts.
+- The count of responses is live, so that a facilitator knows when to close.
+- A habit may be asked about again at once, even of fewer people.
 - A round that's closed with fewer than five responses never has results.
 - The habits that aren't flagged are labeled too: not wanted, evenly split, quietly liked (most want it, and the middle guess is under half) or wanted.
 - Chart markers that would overlap are moved apart, but never across a halfway line, or into or out of the flagged quarter.

@@ -6,7 +6,7 @@ A team reviews its habits by asking what each person wants and what they think t
     stet test           # checks the code and runs its tests
     stet prove          # proves its claims
 
-It needs Node 22.15 or later, and no settings. Create an account with the code that's printed, start a team, and share its invitation link. Whoever starts a team is its facilitator. Results take five people, so /example has a made-up round to look at meanwhile. NOTES.md says who may do what, and how the brief's open questions were settled.
+It needs Node 22.15 or later, and no settings. Create an account with the code that's printed, start a team, and share its invitation link. Whoever starts a team is its facilitator. Results take five people, so /example has a made-up round to look at meanwhile. NOTES.md says who may do what, and has the rules that the brief leaves out.
 
 ## What's proved
 The proofs take the store's and the sign-in library's word for what they do, and say nothing of a call that panics, or that the server turns away because it's full or the account has made too many changes that day.
@@ -45,7 +45,11 @@ The first three are in src/secrets.stet and src/secret_changes.stet, and stop at
 - **Also only tested:** accounts and signing in, the limits on a round, such as 30 habits with different names, and the daily limits on an account.
 
 ## What it can't hide
-Answers are private from the app's users, and not from whoever runs the server. Its files tie each answer to an account until about two days after the round closes, its backups do for as long as they're kept, and its log shows who sent a request. A unanimous result speaks for everyone, the only one to differ can tell what the rest said, and people who pool their own answers can work out the rest. The team sees responses and nominations as they arrive, so someone who knows that only one person could just have acted can tell that they did. NOTES.md puts these to the owner, with how a facilitator could pad a round.
+Answers are private from the app's users, and not from whoever runs the server. Its files tie each answer to an account until about two days after the round closes, its backups do for as long as they're kept, and its log shows who sent a request.
+
+- **Results are exact.** If everyone responds and all say the same, anyone can tell what each said. At "1 of 5 would keep it", that one person can tell what the other four said. People who pool their own answers can work out the rest.
+- **The count of responses is live.** "5 of 5" says that everyone has responded. The team sees responses and nominations as they arrive, so someone who knows that only one person could just have acted can tell that they did. A facilitator can bring that about, by removing everyone else from the team during a round.
+- **A habit may be asked about again at once.** If that's with one person fewer, and the others answer as before, the difference between the two totals is that person's answer.
 
 ## Finding your way
 - share/tally.stet counts the answers and flags a habit.
