@@ -1,11 +1,12 @@
 // People choose their own names, so a team tells who is who by the addresses that they sign in
 // with.
 import test_tabs { css }
-import server/scenarios
-import ./account { joined, joined_as }
+import server/scenarios { TestClient }
+import ./account { joined, joined_as, signed_in }
 import ./answers { first_response, keep }
 import ./main { play }
-import ./roster { crew_of }
+import ./people { id_of }
+import ./roster { Crew, crew_of, leaving }
 import ./rounds { open_round }
 
 test "Ed can see that the round asks Ann's spare accounts, even one that she has removed"
@@ -55,5 +56,60 @@ test "Gus is told that teammates will see his address, and sees theirs once he h
     tab.click("People")
     expect tab.texts(css(".who .address"))
       == ["ann", "bo", "cy", "di", "ed", "flo", "gus"].map(name => "{name}@example.com")
+  })
+}
+
+// ## Whoever comes and goes
+
+// What someone does, or has done to them, while the round is open.
+type Fate = stays | leaves | is_removed | is_disabled
+data Part { is_asked: Bool, responds: Bool, fate: Fate }
+type Parts = List<Part> where it.size <= 4
+
+// Everyone after Ann and Bo is called Cy, so only an address tells them apart.
+fn namesake_joins(crew: Crew, login: Str) -> TestClient {
+  person = joined_as("Cy", "{login}@example.com")
+  _ = person.send(Server.roster.join(crew.code()))
+  person
+}
+
+test "a round lists the address of everyone whose response could count, and of nobody else" (
+  parts: Parts,
+) with scenarios, test_tabs {
+  set_time_limit(5m)
+  play(() => {
+    (crew, admin) = (crew_of(2), signed_in("admin"))
+    var in_team: List<Text> = ["ann", "bo", "cy1", "cy2", "cy3"]
+    for login in in_team[2..] { _ = namesake_joins(crew, login) }
+    var asked = copy in_team, people = Map<Int, TestClient>()
+    for i, part in parts {
+      if not part.is_asked { continue }
+      people[i] = namesake_joins(crew, "extra{i}")
+      asked.push("extra{i}")
+    }
+
+    round_id = open_round(crew, ["Standup"])
+    for i, part in parts {
+      person = copy people.get(i) else namesake_joins(crew, "extra{i}")
+      if part.responds {
+        reply = person.post_call(first_response(round_id, [keep(2)]))
+        expect (reply.status() == 200) == part.is_asked
+      }
+
+      id = id_of(admin, "extra{i}")
+      match part.fate {
+        :stays => {}
+        :leaves => person.send(leaving(crew.id))
+        :is_removed => crew.ann().send(Server.roster.remove(crew.id, id))
+        :is_disabled => admin.send(Server.people.set_disabled(id, true))
+      }
+
+      if part.fate is :stays | :is_disabled { in_team.push("extra{i}") }
+    }
+
+    tab = crew.bo().open_tab("/rounds/{round_id}")
+    expect tab.texts(css(".asked .address")) == asked.map(login => "{login}@example.com")
+    tab.visit("/teams/{crew.id}/people")
+    expect tab.texts(css(".who .address")) == in_team.map(login => "{login}@example.com")
   })
 }
