@@ -1,9 +1,8 @@
 # Notes
 
 ## Open questions
-The ticket answers these two, and the app doesn't follow it yet.
+The ticket answers this, and the app doesn't follow it yet.
 
-- **Who checks that five responses are five people?** Only the team, and it can be fooled. A facilitator with three spare email addresses can fill a team with accounts named after real colleagues, invite one real person, and read that person's answers off the totals. The round lists whom it asks, but people choose their own names. The alternatives are to show teammates each other's email addresses, or to let only invited people make an account (share/joining.stet).
 - **What if a team's only facilitator is gone,** as when their account is disabled? Nobody can take over. The team has to start again, and an open round stays open, so its answers are never deleted. The alternative is to let an admin, or the team, choose a new facilitator.
 
 ## Rules that always hold
@@ -13,7 +12,7 @@ The ticket answers these two, and the app doesn't follow it yet.
 |-|-|-|
 | A visitor | The welcome page and a made-up example | Create an account, or sign in |
 | Anyone with an account | The name of a team whose invitation link they have | Start a team, or join one by its link |
-| A developer in a team | Its people, rounds, results and decisions, and their own answers until the round closes | Nominate habits, edit or withdraw their own, answer, and leave |
+| A developer in a team | Its people and their addresses, its rounds, results and decisions, and their own answers until the round closes | Nominate habits, edit or withdraw their own, answer, and leave |
 | A facilitator of a team | The same, and its invitation link | The same, and run rounds, tidy any nomination, record decisions, and manage the team |
 | The site's staff and admins | Accounts, and nothing of a team that they aren't in | Invite and disable accounts |
 
@@ -23,6 +22,7 @@ The ticket answers these two, and the app doesn't follow it yet.
 - A response is one person's answers about every habit in the round. Nobody can skip a habit, so each result rests on all five or more.
 - I have one response in a round. Only I can change it, and only while the round is open and I'm in the team.
 - Everyone in a round is asked the same thing: its habits and its people are fixed once answering opens.
+- Before I answer, I can see the sign-in address of every account whose response could be counted with mine, even one that has since left or been removed. That tells me nothing of who has responded.
 - When answering opens, the record of who nominated what is deleted.
 - When a round closes, everyone's answers are deleted. Only the totals and the guesses are kept, with no names.
 
@@ -38,6 +38,8 @@ The ticket answers these two, and the app doesn't follow it yet.
 
 ### Teams
 - Only a team's people can see or change anything in it.
+- Only its people are shown the addresses of those who are in it or whom it asks. I'm told that they'll see mine before I join or start it.
+- Results, the copied summary and the decision log have no addresses.
 - Only its facilitators start, open and close its rounds, and record its decisions.
 - Nobody is put in a team by someone else, and nobody makes themselves facilitator of a team that exists.
 - A team that has people has a facilitator.
@@ -52,6 +54,7 @@ The ticket answers these two, and the app doesn't follow it yet.
 - An account can start 50 teams and rounds between them each day, by UTC, and make 5,000 changes in 24 hours.
 - A round holds up to 30 habits, and no two have the same name.
 - Answering opens only when the round has a habit and the team has five people.
+- The list of whom an open round asks comes before its form, and tells me to check that they're my teammates.
 - Answers that haven't been sent aren't stored on the device, so the browser asks before they're left.
 - Someone who joins after answering has opened sits that round out, and sees its results.
 - The response of someone who leaves during a round still counts.

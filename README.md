@@ -14,6 +14,7 @@ The proofs take the store's and the sign-in library's word for what they do, and
 **From a response to its result:**
 - A round asks about just the habits that were nominated, and asks everyone who is in the team as it opens.
 - A round only opens with the habits and the people that the facilitator's call names, and is only deleted with the habits that it names. A team is only left empty by someone whose call says that they're its last person. That the page names what it showed, and that these calls are otherwise accepted, are only tested.
+- An open round's page is sent everyone whom it asks and nobody else, each with their own sign-in address. So it has the address behind every response that's saved for that round. A team's list has just its people, each with theirs.
 - If I was asked, am still in the team and the round is open, my complete response is accepted and saved as I sent it, unless my form is stale. Telling whether it's stale is only tested.
 - A facilitator can always close an open round.
 - A habit is flagged exactly when fewer than half of the responses would keep it and the middle guess is more than half. The middle guess is the median, which is halfway between two if there's an even number. So a habit is never flagged if most people guessed half or fewer, and always flagged if most would drop it and most guessed more than half. The other labels follow their rules too.
@@ -36,17 +37,18 @@ The proofs take the store's and the sign-in library's word for what they do, and
 - Responding, and making, editing or withdrawing a nomination, leave the others with the same view whoever did it, and whenever.
 - A query about a team or a round is answered exactly when you're in that team, apart from the one that shows its name to someone who has its link. Its list of people only comes with the link for a facilitator.
 
-The first three are in src/secrets.stet and src/secret_changes.stet, and stop at what each export returns and saves. They leave out what someone sees happen as they watch, how long a call takes, the notices that tell a page to refresh, the routes for accounts (apart from reading your own name), and any export that's added without a proof there. The compiler also checks that a saved response is only looked into to give it to its owner, to close its round, or by the State's own checks.
+The first three are in src/secrets.stet and src/secret_changes.stet, and stop at what each export returns and saves. A query that also reads the accounts is proved for any State and any accounts, and to return that result for its caller. That it's handed the saved ones is only tested. They leave out what someone sees happen as they watch, how long a call takes, the notices that tell a page to refresh, the routes for accounts (apart from reading your own name), and any export that's added without a proof there. The compiler also checks that a saved response is only looked into to give it to its owner, to close its round, or by the State's own checks.
 
 ## What's checked or tested
 - **Checked on every change:** a team that has people has a facilitator, and its link is replaced when someone leaves. That a new link is never one that it had before is only tested.
 - **Secrets are also tested on the whole server,** which covers the routes for accounts and any new export. src/secrets.tests plays scenes twice, changing only what someone answered, who responded or who nominated, and compares what the others are sent. In half of them there's an earlier round and several habits, and the secrets' owners leave, are removed or change roles. src/access.tests tries the routes as a stranger, a developer and someone who has been removed.
 - **The page is only tested,** by scenes that read back its figures, lists and chart. They also cover the arrow keys, stale screens, races, lost replies and crashes. The chart's layout is tested on drawn results.
-- **Also only tested:** accounts and signing in, the limits on a round, such as 30 habits with different names, and the daily limits on an account.
+- **Also only tested:** that results and the copied summary have no addresses, accounts and signing in, the limits on a round, such as 30 habits with different names, and the daily limits on an account.
 
 ## What it can't hide
 Answers are private from the app's users, and not from whoever runs the server. Its files tie each answer to an account until about two days after the round closes, its backups do for as long as they're kept, and its log shows who sent a request.
 
+- **The app doesn't judge an address, so the team has to look.** Anyone can make several accounts and name them after colleagues. If all the other responses are theirs, they can read yours off the totals. The form lists the address of everyone who is asked, and only you can tell that one isn't your teammate's, or just looks like it.
 - **Results are exact.** If everyone responds and all say the same, anyone can tell what each said. At "1 of 5 would keep it", that one person can tell what the other four said. People who pool their own answers can work out the rest.
 - **The count of responses is live.** "5 of 5" says that everyone has responded. The team sees responses and nominations as they arrive, so someone who knows that only one person could just have acted can tell that they did. A facilitator can bring that about, by removing everyone else from the team during a round.
 - **A habit may be asked about again at once.** If that's with one person fewer, and the others answer as before, the difference between the two totals is that person's answer.

@@ -7,7 +7,7 @@ import ../share/tally { Answer }
 import ./access { Seat }
 import ./account
 import ./round_rows { Ballot, Habit, Survey }
-import ./state { State }
+import ./state { Accounts, State }
 
 pub type Choice = tally.Choice
 
@@ -15,25 +15,51 @@ pub type Choice = tally.Choice
 pub data Sheet { lines: List<Line> }
 pub data Line { choice: Choice? = none, guess: Size? = none }
 
+pub data AskedPerson { key id: Text, name: Text, address: Text }
+
 // What a teammate sees of an open round. It says how many have responded, and never who.
-// `my_sheet` is none for someone who joined too late to be asked.
+// `asked` includes anyone who has since left, and `my_sheet` is none for someone who joined too
+// late to be asked.
 pub data OpenSurvey {
   habits: List<Habit>,
-  asked_names: List<Text>,
+  asked: List<AskedPerson>,
   response_count: Int,
   my_sheet: Sheet?,
   has_responded: Bool,
 }
 
-pub fn shown(db: State, viewer: Seat, round_id: Str, survey: Survey) -> OpenSurvey {
+pub fn shown(
+  db: State,
+  accounts: Accounts,
+  viewer: Seat,
+  round_id: Str,
+  survey: Survey,
+) -> OpenSurvey {
   ballot = access.own_ballot(db, viewer, round_id)
   OpenSurvey {
     habits: survey.habits,
-    asked_names: survey.asked_ids.map(id => account.name_of(db, id)).sorted(),
+    asked: asked_in(db, accounts, survey),
     response_count: db.ballots.count_under(round_id),
     my_sheet: if viewer.is_asked(survey) { sheet_for(survey, ballot) } else { none },
     has_responded: ballot is not none,
   }
+}
+
+// Whether this lists everyone whom the round asks and nobody else, each with their own address.
+pub spec fn lists_asked(asked: [AskedPerson], accounts: Accounts, survey: Survey) -> Bool {
+  is_permutation(asked.map(it => it.id), survey.asked_ids)
+    and every it in asked { accounts.get(it.id)?.name == it.address }
+}
+
+fn asked_in(db: State, accounts: Accounts, survey: Survey) -> List<AskedPerson> {
+  claim lists_asked(result, accounts, survey)
+
+  asked = survey.asked_ids.map(id => {
+    AskedPerson { id, name: account.name_of(db, id), address: account.address_of(accounts, id) }
+  })
+
+  prove asked.map(it => it.id) == survey.asked_ids
+  asked.sorted_by(person => (person.name.lower_ascii(), person.address[..]))
 }
 
 // Saves the caller's response, in place of any that they've sent before.

@@ -49,7 +49,7 @@ test "a developer answers, is told what they've missed, and changes their mind"
     round_id = open_round(crew, ["Standup", "Demo"])
     (ann, bo) =
       (crew.ann().open_tab("/rounds/{round_id}"), crew.bo().open_tab("/rounds/{round_id}"))
-    expect bo.is_visible("This round asks Ann, Bo, Cy, Di, and Ed.")
+    expect bo.texts(css(".asked .name")) == ["Ann", "Bo", "Cy", "Di", "Ed"]
     expect bo.texts(css("article:first-of-type .options")) == ["Keep it Drop it", "0 1 2 3 4"]
     pick(bo, "Standup", "Drop it", 4)
     bo.click(in_row("Demo", "Keep it"))

@@ -1,19 +1,28 @@
 // Who is in a team, and how people come and go.
 import calls { Seen }
-import server/backend { Tx, User }
+import server/backend { Request, Tx, User }
 import ./access { Seat }
 import ./account
-import ./state { State }
+import ./state { Accounts, State, read_with_accounts }
 import ./team_rows { MemberKey, Team }
 
 pub type TeamRole = team_rows.TeamRole
 
-pub data Teammate { key id: Text, name: Text, role: TeamRole, is_me: Bool }
+pub data Teammate { key id: Text, name: Text, address: Text, role: TeamRole, is_me: Bool }
 
 // `invite_code` is none for anyone but a facilitator.
 pub data Roster { people: List<Teammate>, invite_code: Text?, may_manage: Bool }
 
-export query list(user: User, db: State, team_id: Text) -> Roster {
+export query list(user: User, request: Request, team_id: Text) -> Roster {
+  claim before listed(viewer, _, _, id) { viewer.id == user.id and id == team_id }
+  claim if succeeds {
+    any listed(_, _, _, _) returned it { identical(it, result) }
+  }
+
+  read_with_accounts(request, (db, accounts) => listed(user, db, accounts, team_id))
+}
+
+pub fn listed(user: User, db: State, accounts: Accounts, team_id: Str) -> Roster {
   claim succeeds == (db.role_in(team_id, user.id) is not none)
   claim if succeeds {
     result.invite_code
@@ -24,13 +33,34 @@ export query list(user: User, db: State, team_id: Text) -> Roster {
       }
   }
 
+  // It lists all of the team's people and nobody else, each with their own address.
+  claim if succeeds {
+    every it in result.people {
+      db.role_in(team_id, it.id) == it.role and accounts.get(it.id)?.name == it.address
+    }
+  }
+
+  claim every id: Text {
+    if succeeds and db.role_in(team_id, id) is not none {
+      any it in result.people { it.id == id }
+    }
+  }
+
   viewer = access.seat(db, user, team_id)
   people = access.people(db, viewer).map(((id, role)) => {
-    Teammate { id, name: account.name_of(db, id), role, is_me: id == user.id }
+    Teammate {
+      id,
+      name: account.name_of(db, id),
+      address: account.address_of(accounts, id),
+      role,
+      is_me: id == user.id,
+    }
   })
 
   Roster {
-    people: people.sorted_by(person => (person.role is :developer, person.name.lower_ascii())),
+    people: people.sorted_by(
+      person => (person.role is :developer, person.name.lower_ascii(), person.address[..])
+    ),
     invite_code: access.invite_code(db, viewer),
     may_manage: viewer.is_facilitator(),
   }

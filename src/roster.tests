@@ -54,7 +54,7 @@ test "a visitor follows the link, makes an account and joins" with scenarios, te
     expect tab.is_visible("You're invited to Payments")
     tab.click("Join the team")
     tab.click("People")
-    expect tab.texts(css(".who")) == ["Ann", "Abe (you)", "Bo"]
+    expect tab.texts(css(".who .name")) == ["Ann", "Abe (you)", "Bo"]
     expect not tab.is_visible("Invitation link") and not tab.is_visible("Rename")
     expect becomes_true(2s, () => ann.is_visible("3 people"))
   })
@@ -121,7 +121,7 @@ test "the last person doesn't leave without being told that the team will be los
     crew.bo().send(leaving(crew.id))
     wait(2s)
     tab.click("Leave")
-    expect tab.texts(css(".who")) == ["Ann (you)"]
+    expect tab.texts(css(".who .name")) == ["Ann (you)"]
     expect tab.has_text(css("body"), "Someone has just joined or left the team.")
 
     tab.click("Leave the team")
@@ -140,7 +140,7 @@ test "someone who is removed loses the team, and their link" with scenarios, tes
     ann.click("Manage Bo")
     ann.click("Remove from the team")
     ann.click("Remove")
-    expect ann.texts(css(".who")) == ["Ann (you)"]
+    expect ann.texts(css(".who .name")) == ["Ann (you)"]
     expect becomes_true(5s, () => bo.has_text(css("h1"), "a team that you aren't in"))
     expect crew.bo().send(Server.roster.join(old_code)) fails e and e.kind is :not_found
   })

@@ -1,17 +1,18 @@
 // Starting a round, and what its team sees of it at each stage.
 import calls { Seen }
-import server/backend { Tx, User }
+import server/backend { Request, Tx, User }
 import ../share/tally { min_responses }
 import ./access
 import ./allowance
 import ./answers
 import ./answers { OpenSurvey }
+import ./ballot_rules { has_full_ballots }
 import ./nominations
 import ./nominations { ListedNomination, Nominated }
 import ./results
 import ./results { Results }
 import ./round_rows { Habit, Round, Survey }
-import ./state { State }
+import ./state { Accounts, State, read_with_accounts }
 
 pub type RoundTitle = round_rows.RoundTitle
 
@@ -27,7 +28,16 @@ pub data ShownRound {
   stage: ShownStage,
 }
 
-export query one(user: User, db: State, round_id: Text) -> ShownRound {
+export query one(user: User, request: Request, round_id: Text) -> ShownRound {
+  claim before shown_to(viewer, _, _, id) { viewer.id == user.id and id == round_id }
+  claim if succeeds {
+    any shown_to(_, _, _, _) returned it { identical(it, result) }
+  }
+
+  read_with_accounts(request, (db, accounts) => shown_to(user, db, accounts, round_id))
+}
+
+pub fn shown_to(user: User, db: State, accounts: Accounts, round_id: Str) -> ShownRound {
   spec saved = db.rounds.row(round_id)
   claim succeeds == (saved is some(it) and db.role_in(it.team_id, user.id) is not none)
 
@@ -36,9 +46,18 @@ export query one(user: User, db: State, round_id: Text) -> ShownRound {
     match (saved?.stage, result.stage) {
       (some(:nominating), :nominating(_)) => true
       (some(:answering(survey)), :answering(shown)) => shown.habits == survey.habits
+        and answers.lists_asked(shown.asked, accounts, survey)
         and shown.response_count == db.ballots.count_in(:under(round_id))
       (some(:closed(closing)), :closed(shown)) => shown.shows(db, round_id, closing)
       else => false
+    }
+  }
+
+  // So nobody's response can be counted with mine unless I was shown their address.
+  claim every id: Text {
+    if succeeds and has_full_ballots(db) and db.ballots.row((round_id, id)) is not none {
+      result.stage is :answering(shown)
+        and any it in shown.asked { accounts.get(id)?.name == it.address }
     }
   }
 
@@ -52,7 +71,7 @@ export query one(user: User, db: State, round_id: Text) -> ShownRound {
     is_facilitator: viewer.is_facilitator(),
     stage: match round.stage {
       :nominating => :nominating(nominations.listed(db, viewer, round_id))
-      :answering(survey) => :answering(answers.shown(db, viewer, round_id, survey))
+      :answering(survey) => :answering(answers.shown(db, accounts, viewer, round_id, survey))
       :closed(closing) => :closed(results.shown(db, round_id, closing))
     },
   }

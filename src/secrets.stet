@@ -12,7 +12,7 @@ import ./progress
 import ./roster
 import ./round_rows { Round, Survey }
 import ./rounds
-import ./state { State }
+import ./state { Accounts, State }
 import ./teams
 
 pub type Proof = ProofOnly<Bool>
@@ -58,7 +58,8 @@ spec fn have_same_habits(a: State, b: State, user_id: Str) -> Bool {
 }
 
 // ## Queries
-// There's a proof here for each query that's given the State.
+// There's a proof here for each query that reads the State. If it reads the accounts too, the proof
+// is of the function whose result it returns.
 
 // If two States look alike to the user, the query gives the same reply in both, or the same
 // refusal.
@@ -107,10 +108,11 @@ pub fn one_team(user: User, db: State, other: State, team_id: Text) -> Proof fai
   same_reply(user, db, other, it => teams.one(user, it, team_id))
 }
 
-pub fn team_roster(user: User, db: State, other: State, team_id: Text) -> Proof fails nothing {
+pub fn team_roster(user: User, db: State, other: State, accounts: Accounts, team_id: Text) -> Proof
+    fails nothing {
   claim result
 
-  same_reply(user, db, other, it => roster.list(user, it, team_id))
+  same_reply(user, db, other, it => roster.listed(user, it, accounts, team_id))
 }
 
 pub fn invitation(user: User, db: State, other: State, code: Text) -> Proof fails nothing {
@@ -132,15 +134,16 @@ pub fn decision_log(user: User, db: State, other: State, team_id: Text) -> Proof
   same_reply(user, db, other, it => decisions.log(user, it, team_id))
 }
 
-pub fn one_round(user: User, db: State, other: State, round_id: Text) -> Proof fails nothing {
+pub fn one_round(user: User, db: State, other: State, accounts: Accounts, round_id: Text) -> Proof
+    fails nothing {
   claim result
 
   proof if access.round(db, user, round_id) returns (viewer, _) {
     same_list(db, with_secrets_of(db, other), viewer, round_id)
-    same_survey(db, other, viewer, round_id)
+    same_survey(db, other, accounts, viewer, round_id)
   }
 
-  same_reply(user, db, other, it => rounds.one(user, it, round_id))
+  same_reply(user, db, other, it => rounds.shown_to(user, it, accounts, round_id))
 }
 
 // ## Lemmas
@@ -196,11 +199,11 @@ proof fn same_progress(a: State, b: State, viewer: Seat) {
   }
 }
 
-proof fn same_survey(a: State, b: State, viewer: Seat, round_id: Str) {
+proof fn same_survey(a: State, b: State, accounts: Accounts, viewer: Seat, round_id: Str) {
   claim every survey: Survey {
     if look_alike(a, b, viewer.user_id)
-        and answers.shown(a, viewer, round_id, survey) returns in_a
-        and answers.shown(with_secrets_of(a, b), viewer, round_id, survey) returns in_b {
+        and answers.shown(a, accounts, viewer, round_id, survey) returns in_a
+        and answers.shown(with_secrets_of(a, b), accounts, viewer, round_id, survey) returns in_b {
       identical(in_a, in_b)
     }
   }

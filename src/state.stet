@@ -1,5 +1,6 @@
 // What the server saves, and the rules that it follows. Rows are held in memory, and each change is
 // synced to a log on disk before the reply is sent.
+import server/backend { Request }
 import server/members
 import server/private_rows { Private }
 import server/saved_state
@@ -18,7 +19,7 @@ pub type UserName = Text
   where not it.is_blank() and it.char_count() <= 100, "Enter a name of up to 100 characters."
 
 pub type State {
-  // By user id. Show these to others, and not email addresses.
+  // By user id. People choose their own, so two may be the same.
   pub names: store.Table<Text, UserName> = store.Table(),
   pub teams: store.Table<Text, Team, store.InMemory, TeamIndexes> = store.Table(),  // by id
   pub team_members: store.Table<MemberKey, TeamRole, store.InMemory, MemberIndexes> = store.Table(),
@@ -37,6 +38,20 @@ pub type State {
 pub State is store.Tables
 
 pub const database = saved_state.Database<State>.new()
+
+// The sign-in library's own table, which has each account's address and whether it's disabled.
+pub type Accounts = members.Members
+
+// A query that takes `db` isn't given the accounts, so one that needs both reads them by this.
+pub fn read_with_accounts<T: Copy + Owned, E: Copy>(
+  request: Request,
+  query: pure fn(State, Accounts) -> T fails E,
+) -> T {
+  // The accounts are read second, so that they have everyone whom the State names.
+  saved = database.state()
+  accounts = database.members()
+  saved_state.read(request, saved, db => query(db, accounts))
+}
 
 // Users sign in with an email address that they've shown is theirs. Their session is in a cookie.
 pub const store_options: saved_state.Options = saved_state.Options {

@@ -1,15 +1,16 @@
 // A round's second stage, in which each person answers in private.
 import icons { Icon }
-import locale
 import ../../share/tally { min_responses }
-import ../../src/answers { OpenSurvey }
+import ../../src/answers { AskedPerson, OpenSurvey }
 import ./ballot_form { BallotForm }
+import ./who { Who }
 
 // `children` goes under the count of responses, and is for the facilitator's controls.
 pub view Answering(round_id: Text, survey: OpenSurvey, children: view()) {
   var is_changing = false
 
   <PrivacyNote/>
+  <AskedList asked={survey.asked}/>
   <div class="with-aside" tabindex="-1">
     if survey.my_sheet is some(sheet) {
       // Answers are put away once they're sent, since this screen may be shared in a meeting.
@@ -28,13 +29,27 @@ pub view Answering(round_id: Text, survey: OpenSurvey, children: view()) {
         "You joined after this round opened, so you're sitting it out. You'll see its results with everyone else."
       </p>
     }
-    <aside class="stack">
-      <div class="card stack">
-        <Turnout survey={survey}/>
-        children()
-      </div>
-      <p class="muted asked">"This round asks {locale.list(survey.asked_names)}."</p>
+    <aside class="card stack">
+      <Turnout survey={survey}/>
+      children()
     </aside>
+  </div>
+}
+
+// This goes above the form, so that it's seen first on a phone too.
+view AskedList(asked: List<AskedPerson>) {
+  <div class="card stack asked">
+    <hgroup>
+      <h2>"This round asks {asked.size} people"</h2>
+      <p>
+        "Before you answer, check that these are your teammates. Go by the addresses, since anyone can choose any name, and someone who has several of these accounts could work out your answers. A response still counts if its sender has left the team."
+      </p>
+    </hgroup>
+    <ul>
+      for person in asked {
+        <li><Who name={person.name} address={person.address}/></li>
+      }
+    </ul>
   </div>
 }
 
@@ -52,11 +67,11 @@ view Thanks(on.change) {
 view Turnout(survey: OpenSurvey) {
   live needed = min_responses - survey.response_count
 
-  <h2 id="turnout">"{survey.response_count} of {survey.asked_names.size} have responded"</h2>
+  <h2 id="turnout">"{survey.response_count} of {survey.asked.size} have responded"</h2>
   <progress
     aria-labelledby="turnout"
     value="{survey.response_count}"
-    max="{survey.asked_names.size}"
+    max="{survey.asked.size}"
   ></progress>
   <p class="muted">
     if @needed > 0 {

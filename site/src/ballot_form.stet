@@ -34,7 +34,7 @@ pub view BallotForm(round_id: Text, survey: OpenSurvey, sheet: Sheet, on.close) 
       <Question
         position={i}
         habit={habit}
-        teammate_count={survey.asked_names.size - 1}
+        teammate_count={survey.asked.size - 1}
         line={edit @draft.lines[i]}
       />
     }

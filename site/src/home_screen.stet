@@ -21,7 +21,9 @@ view HomeScreen() at "/" in Shell {
   <section>
     <hgroup>
       <h2>"Start a team"</h2>
-      <p>"You'll be its facilitator, and get a link to invite the others."</p>
+      <p>
+        "You'll be its facilitator, and get a link to invite the others. Your teammates will see your name and your email address."
+      </p>
     </hgroup>
     <form
       class="inline-form"

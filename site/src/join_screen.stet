@@ -13,7 +13,7 @@ view JoinScreen(code: Text) at "/join/{code}" in Shell {
     } else {
       <h1>"You're invited to {@invitation.team_name}"</h1>
       <p class="muted">
-        "This team is asking which of its habits anyone really wants. They'll see your name on their list of people, and never beside your answers."
+        "This team is asking which of its habits anyone really wants. Your teammates will see your name and your email address, though never beside your answers."
       </p>
     }
     <button

@@ -9,6 +9,7 @@ import widgets/menus
 import ../../src/roster { Teammate, TeamRole }
 import ./copying
 import ./team_layout { TeamLayout }
+import ./who { Who }
 
 view RosterScreen(team_id: Text) at "/teams/{team_id}/people" in TeamLayout {
   live team = await Server.roster.list(team_id)
@@ -43,10 +44,7 @@ view RosterScreen(team_id: Text) at "/teams/{team_id}/people" in TeamLayout {
 view TeammateRow(team_id: Text, person: Teammate, may_manage: Bool) {
   <li tabindex="-1">
     <Avatar name={person.name}/>
-    <div class="who">
-      {person.name}
-      if person.is_me { " (you)" }
-    </div>
+    <Who name={person.name} address={person.address} is_me={person.is_me}/>
     if person.role is :facilitator { <span class="badge primary">"Facilitator"</span> }
     if may_manage { <TeammateMenu team_id={team_id} person={person}/> }
   </li>

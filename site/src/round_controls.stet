@@ -87,7 +87,7 @@ pub view CloseButton(round_id: Text, survey: OpenSurvey) {
 }
 
 fn closing_warning(survey: OpenSurvey) -> Text {
-  waiting_for = survey.asked_names.size - survey.response_count
+  waiting_for = survey.asked.size - survey.response_count
   turnout: Text = if survey.response_count < min_responses {
     "Fewer than {min_responses} have responded, so their answers will be deleted unseen."
   } else if waiting_for > 0 {

@@ -1,0 +1,2 @@
+.name { overflow: hidden }
+.address { color: var(--muted-foreground); font-size: .92rem; overflow-wrap: anywhere }
