@@ -1,0 +1,53 @@
+// A team outlives its facilitators, since one of its people can take over once they're all
+// disabled.
+import test_tabs { css }
+import server/scenarios { becomes_true }
+import ./account { signed_in }
+import ./answers { drop, first_response, keep }
+import ./decisions { first_decision }
+import ./main { play }
+import ./people { id_of }
+import ./roster { crew_of }
+import ./rounds { open_round }
+
+fn set_disabled(name: Str, is_disabled: Bool) {
+  admin = signed_in("admin")
+  admin.send(Server.people.set_disabled(id_of(admin, name), is_disabled))
+}
+
+test "when Ann is disabled during a round, Bo takes over and the team gets its results"
+    with scenarios, test_tabs {
+  play(() => {
+    crew = crew_of(6)
+    round_id = open_round(crew, ["Daily standup"])
+    _ = crew.bo().send(first_response(round_id, [keep(5)]))
+    for person in crew.people[2..] { _ = person.send(first_response(round_id, [drop(4)])) }
+    tab = crew.bo().open_tab("/teams/{crew.id}/people")
+    set_disabled("ann", true)
+    expect becomes_true(2s, () => tab.is_visible("Become facilitator"))
+    expect tab.texts(css(".roster li:first-child .who")) == ["Ann ann@example.com"]
+    expect tab.texts(css(".roster li:first-child .badge")) == ["Disabled", "Facilitator"]
+    expect tab.texts(css(".roster .badge")) == ["Disabled", "Facilitator"]
+
+    tab.visit("/rounds/{round_id}")
+    tab.click("Become facilitator")
+    tab.click("Take over")
+    expect tab.is_visible("5 of 6 have responded") and not tab.is_visible("Become facilitator")
+    tab.click("Close the round")
+    tab.click("Close it")
+    expect tab.has_text(css("main"), "5 of 6 people responded.")
+    expect tab.texts(css("article.flagged h3")) == ["1 Daily standup"]
+    expect tab.texts(css(".reading"))
+      == ["Would keep it 1 of 5 · 20%", "Middle guess 4 of 5 teammates · 80%"]
+    tab.click("Copy summary")
+    expect tab.copied() is some(summary) and summary.contains("1 of 5") and not summary.has('@')
+    expect not tab.screen().has('@')
+
+    // The team can go on, and its decisions have no addresses either.
+    _ = crew.bo().send(first_decision(round_id, 0, :dropped))
+    tab.visit("/teams/{crew.id}/decisions")
+    expect tab.has_text(css("main"), "Daily standup") and not tab.screen().has('@')
+    tab.click("Rounds")
+    expect tab.is_visible("Start round")
+  })
+}
