@@ -6,8 +6,9 @@ import ./account { signed_in }
 import ./answers { drop, first_response, keep }
 import ./decisions { first_decision }
 import ./main { play }
+import ./nominations { round_with }
 import ./people { id_of }
-import ./roster { crew_of }
+import ./roster { Crew, crew_of, leaving }
 import ./rounds { open_round }
 
 fn set_disabled(name: Str, is_disabled: Bool) {
@@ -49,5 +50,50 @@ test "when Ann is disabled during a round, Bo takes over and the team gets its r
     expect tab.has_text(css("main"), "Daily standup") and not tab.screen().has('@')
     tab.click("Rounds")
     expect tab.is_visible("Start round")
+  })
+}
+
+type Fate = stays | is_disabled | is_enabled_again | steps_down | leaves
+
+// Returns whether they're still a facilitator who can sign in, if they were one before.
+fn meet(crew: Crew, place: Int, fate: Fate) -> Bool {
+  (person, name) = (crew.people[place], ["ann", "bo"][place])
+  id = id_of(signed_in("admin"), name)
+  match fate {
+    :stays => {}
+    :is_disabled => set_disabled(name, true)
+    :is_enabled_again => for is_disabled in [true, false] { set_disabled(name, is_disabled) }
+    :steps_down => person.send(Server.roster.set_role(crew.id, id, :developer))
+    :leaves => person.send(leaving(crew.id))
+  }
+
+  fate is :stays | :is_enabled_again
+}
+
+test "whatever becomes of its facilitators, a team either has one or can choose one"
+    with scenarios, test_tabs {
+  set_time_limit(5m)
+  ann_fate = each(Fate.stays, Fate.is_disabled, Fate.is_enabled_again)
+  bo_fate = each(Fate.all)
+  play(() => {
+    crew = crew_of(3)
+    crew.ann().send(Server.roster.set_role(crew.id, crew.id_of("Bo"), :facilitator))
+    round_id = round_with(crew, ["Standup"])
+    (is_ann_there, is_bo_there) = (meet(crew, 0, ann_fate), meet(crew, 1, bo_fate))
+    is_stuck = not is_ann_there and not is_bo_there
+
+    tab = crew.people[2].open_tab("/")
+    for address in ["/teams/{crew.id}/people", "/teams/{crew.id}", "/rounds/{round_id}"] {
+      tab.visit(address)
+      expect tab.has_text(css("main"), "All of this team's facilitators are disabled") == is_stuck
+      expect tab.is_visible("Become facilitator") == is_stuck
+    }
+
+    if is_stuck {
+      tab.click("Become facilitator")
+      tab.click("Take over")
+    }
+
+    expect tab.is_visible("Delete round") == is_stuck
   })
 }
