@@ -8,7 +8,14 @@ import ./team_rows { MemberKey, Team }
 
 pub type TeamRole = team_rows.TeamRole
 
-pub data Teammate { key id: Text, name: Text, address: Text, role: TeamRole, is_me: Bool }
+pub data Teammate {
+  key id: Text,
+  name: Text,
+  address: Text,
+  role: TeamRole,
+  is_disabled: Bool,
+  is_me: Bool,
+}
 
 // `invite_code` is none for anyone but a facilitator.
 pub data Roster { people: List<Teammate>, invite_code: Text?, may_manage: Bool }
@@ -36,7 +43,10 @@ pub fn listed(user: User, db: State, accounts: Accounts, team_id: Str) -> Roster
   // It lists all of the team's people and nobody else, each with their own address.
   claim if succeeds {
     every it in result.people {
-      db.role_in(team_id, it.id) == it.role and accounts.get(it.id)?.name == it.address
+      db.role_in(team_id, it.id) == it.role
+        and accounts.get(it.id) is some(member)
+        and member.name == it.address
+        and member.disabled == it.is_disabled
     }
   }
 
@@ -53,6 +63,7 @@ pub fn listed(user: User, db: State, accounts: Accounts, team_id: Str) -> Roster
       name: account.name_of(db, id),
       address: account.address_of(accounts, id),
       role,
+      is_disabled: account.is_disabled(accounts, id),
       is_me: id == user.id,
     }
   })
@@ -68,17 +79,35 @@ pub fn listed(user: User, db: State, accounts: Accounts, team_id: Str) -> Roster
 
 // ## Invitations
 
-pub data Invitation { team_name: Text, is_in_team: Bool }
+pub data Invitation { team_name: Text, is_in_team: Bool, needs_facilitator: Bool }
 
-export query invitation(user: User, db: State, code: Text) -> Invitation {
+export query invitation(user: User, request: Request, code: Text) -> Invitation {
+  claim before invitation_for(viewer, _, _, given) { viewer.id == user.id and given == code }
+  claim if succeeds {
+    any invitation_for(_, _, _, _) returned it { identical(it, result) }
+  }
+
+  read_with_accounts(request, (db, accounts) => invitation_for(user, db, accounts, code))
+}
+
+pub fn invitation_for(user: User, db: State, accounts: Accounts, code: Str) -> Invitation {
   (team_id, team_name) = access.invited_team(db, code)
-  Invitation { team_name, is_in_team: db.role_in(team_id, user.id) is not none }
+  Invitation {
+    team_name,
+    is_in_team: db.role_in(team_id, user.id) is not none,
+    needs_facilitator: db.needs_facilitator(accounts, team_id),
+  }
 }
 
 // Returns the team's id. Someone who is in it already keeps their role.
-export mutation join(user: User, edit db: State, code: Text) -> Text {
-  // A team's current link always works, and nothing else does.
-  claim succeeds == any team_id: Text { old db.teams.row(team_id)?.invite_code == code }
+export mutation join(user: User, edit db: State, edit tx: Tx, code: Text) -> Text {
+  // A team's current link works, unless it needs a facilitator and you're new. Nothing else does.
+  claim succeeds == any team_id: Text {
+    old db.teams.row(team_id)?.invite_code == code
+      and (old db.role_in(team_id, user.id) is not none
+        or not (old db).needs_facilitator((old tx).members, team_id))
+  }
+
   claim if succeeds {
     old db.teams.row(result)?.invite_code == code
       and db.role_in(result, user.id) == (old db.role_in(result, user.id) else :developer)
@@ -88,7 +117,12 @@ export mutation join(user: User, edit db: State, code: Text) -> Text {
   }
 
   (team_id, _) = access.invited_team(db, code)
-  if db.role_in(team_id, user.id) is none { db.team_members.insert((team_id, user.id), :developer) }
+  if db.role_in(team_id, user.id) is not none { return team_id }
+  if db.needs_facilitator(tx.members, team_id) {
+    fail calls.forbidden("Nobody can join while all of this team's facilitators are disabled.")
+  }
+
+  db.team_members.insert((team_id, user.id), :developer)
   team_id
 }
 

@@ -92,7 +92,7 @@ pub fn rename_team(trial: Trial, team_id: Text, name: Edit<TeamName>) -> Proof f
 pub fn join(trial: Trial, code: Text) -> Proof fails nothing {
   claim result
 
-  trial.agrees((db, _) => roster.join(trial.user, edit db, code))
+  trial.agrees((db, tx) => roster.join(trial.user, edit db, edit tx, code))
 }
 
 pub fn replace_link(trial: Trial, team_id: Text) -> Proof fails nothing {

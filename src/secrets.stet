@@ -115,10 +115,10 @@ pub fn team_roster(user: User, db: State, other: State, accounts: Accounts, team
   same_reply(user, db, other, it => roster.listed(user, it, accounts, team_id))
 }
 
-pub fn invitation(user: User, db: State, other: State, code: Text) -> Proof fails nothing {
+pub fn invitation(user: User, db: State, other: State, accounts: Accounts, code: Text) -> Proof fails nothing {
   claim result
 
-  same_reply(user, db, other, it => roster.invitation(user, it, code))
+  same_reply(user, db, other, it => roster.invitation_for(user, it, accounts, code))
 }
 
 pub fn round_list(user: User, db: State, other: State, team_id: Text) -> Proof fails nothing {

@@ -5,6 +5,7 @@ import server/members
 import server/private_rows { Private }
 import server/saved_state
 import server/store
+import ./account
 import ./allowance { Starts }
 import ./ballot_rules
 import ./ballot_rules { has_full_ballots }
@@ -109,6 +110,12 @@ pub State is saved_state.Stored {
     )
     proved require kept_joining
 
+    kept_pause = tx.keeps_rule(
+      "nobody joins a team while all of its facilitators are disabled",
+      team_rules.joining_takes_a_facilitator(before, after, tx.members),
+    )
+    proved require kept_pause
+
     kept_people = tx.keeps_rule(
       "only a facilitator can give a role, or remove someone else",
       team_rules.only_facilitators_manage_people(before, after, tx.user_id),
@@ -200,4 +207,15 @@ pub fn State.role_in(self, team_id: Str, user_id: Str) -> TeamRole? {
   claim result == @team_members.row((team_id, user_id))
 
   @team_members.get((team_id, user_id))
+}
+
+// Whether all of the team's facilitators are disabled.
+pub fn State.needs_facilitator(self, accounts: Accounts, team_id: Str) -> Bool {
+  // The rules and the exports both call this too.
+  claim result == every id: Text {
+    if @team_members.row((team_id, id)) == :facilitator { accounts.get(id)?.disabled == true }
+  }
+
+  facilitators = @team_members.all_with_key(it => it.facilitated_team, team_id).keys()
+  facilitators.all(key => account.is_disabled(accounts, key.1))
 }

@@ -9,7 +9,13 @@ pub fn allows(before: State, user_id: Str, role: Int = 0, make_edit: fn(edit Sta
 
 // Names the first rule that the edit breaks, for when another might refuse it too.
 pub fn broken_rule(before: State, user_id: Str, role: Int = 0, make_edit: fn(edit State)) -> Text? {
-  var after = copy before, tx = saved_state.fake_tx(user_id, Moment.epoch(), role)
+  var tx = saved_state.fake_tx(user_id, Moment.epoch(), role)
+  broken_rule_in(before, edit tx, make_edit)
+}
+
+// The same, for a rule that reads the accounts in `tx`.
+pub fn broken_rule_in(before: State, edit tx: saved_state.Tx, make_edit: fn(edit State)) -> Text? {
+  var after = copy before
   make_edit(edit after)
   saved_state.run_rules(before, after, edit tx)
   tx.broken_rule.map(broken => "{broken.text()}")

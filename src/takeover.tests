@@ -2,7 +2,7 @@
 // disabled.
 import test_tabs { css }
 import server/scenarios { becomes_true }
-import ./account { signed_in }
+import ./account { joined, signed_in }
 import ./answers { drop, first_response, keep }
 import ./decisions { first_decision }
 import ./main { play }
@@ -50,6 +50,27 @@ test "when Ann is disabled during a round, Bo takes over and the team gets its r
     expect tab.has_text(css("main"), "Daily standup") and not tab.screen().has('@')
     tab.click("Rounds")
     expect tab.is_visible("Start round")
+  })
+}
+
+test "nobody new can join while Ann is disabled, and the invitation says why"
+    with scenarios, test_tabs {
+  play(() => {
+    crew = crew_of(6)
+    (gus, code) = (joined("Gus"), crew.code())
+    set_disabled("ann", true)
+    tab = gus.open_tab("/join/{code}")
+    expect tab.is_visible("You can't join Payments yet") and not tab.is_visible("Join the team")
+    expect tab.has_text(css("main"), "while all of this team's facilitators are disabled")
+    expect gus.send(Server.roster.join(code)) fails e and e.kind is :forbidden
+
+    bo = crew.bo().open_tab("/join/{code}")
+    bo.click("Go to the team")
+    expect bo.address() == "/teams/{crew.id}"
+
+    set_disabled("ann", false)
+    expect becomes_true(2s, () => tab.is_visible("Join the team"))
+    expect gus.send(Server.roster.join(code)) == crew.id
   })
 }
 

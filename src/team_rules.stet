@@ -1,6 +1,6 @@
 // The tests behind the rules about teams in `State.rules`. Each compares the State before a change
 // with the State after it.
-import ./state { State }
+import ./state { Accounts, State }
 
 // A developer who leaves has the team's link replaced, and can change nothing else.
 pub fn only_facilitators_edit(before: State, after: State, user_id: Str) -> Bool {
@@ -22,6 +22,16 @@ pub fn people_add_themselves(before: State, after: State, user_id: Str) -> Bool 
     old_role is not none
       or new_role is none
       or (member_id == user_id and (new_role == :developer or not before.teams.has(team_id)))
+  })
+}
+
+// Otherwise whoever has gone could join under another account, by the link that they know, and
+// take over.
+pub fn joining_takes_a_facilitator(before: State, after: State, accounts: Accounts) -> Bool {
+  after.team_members.all_changes(before.team_members, (key, old_role, _) => {
+    old_role is not none
+      or not before.teams.has(key.0)
+      or not before.needs_facilitator(accounts, key.0)
   })
 }
 

@@ -1,4 +1,6 @@
-import ./state { allows }
+import server/members
+import server/saved_state
+import ./state { allows, broken_rule_in, database }
 import ./team_rows { Team }
 
 // Ann facilitates the team, and the others are its developers.
@@ -63,4 +65,28 @@ test "a team that has people has a facilitator" {
 
 test "nobody gets back in by an old link" {
   expect not allows(one_team(), "ann", db => db.team_members.remove(("team", "bo")))
+}
+
+// ## When the facilitators are disabled
+
+// Like `broken_rule` on `one_team`, but its facilitators have accounts, and Ann isn't among them.
+fn broken_with(are_disabled: [Bool], user_id: Str, make_edit: fn(edit State)) -> Text? {
+  var db = one_team(), tx = saved_state.fake_tx(user_id, Moment.epoch())
+  db.team_members.remove(("team", "ann"))
+  for i, is_disabled in are_disabled {
+    id = members.add_account(edit tx, "lead{i}", members.no_password(), database).id
+    db.team_members.insert(("team", id), :facilitator)
+    if is_disabled {
+      members.disable(edit tx, id, members.allowed_by_app(), database)
+    }
+  }
+
+  broken_rule_in(db, edit tx, make_edit)
+}
+
+test "nobody joins a team while all of its facilitators are disabled" {
+  expect broken_with([true, false], "flo", db => db.team_members.put(("team", "flo"), :developer))
+    is none
+  expect broken_with([true, true], "flo", db => db.team_members.put(("team", "flo"), :developer))
+    == "nobody joins a team while all of its facilitators are disabled"
 }

@@ -45,6 +45,7 @@ view TeammateRow(team_id: Text, person: Teammate, may_manage: Bool) {
   <li tabindex="-1">
     <Avatar name={person.name}/>
     <Who name={person.name} address={person.address} is_me={person.is_me}/>
+    if person.is_disabled { <span class="badge warning">"Disabled"</span> }
     if person.role is :facilitator { <span class="badge primary">"Facilitator"</span> }
     if may_manage { <TeammateMenu team_id={team_id} person={person}/> }
   </li>
