@@ -1,9 +1,7 @@
 # Notes
 
 ## Open questions
-The ticket answers this, and the app doesn't follow it yet.
-
-- **What if a team's only facilitator is gone,** as when their account is disabled? Nobody can take over. The team has to start again, and an open round stays open, so its answers are never deleted. The alternative is to let an admin, or the team, choose a new facilitator.
+None.
 
 ## Rules that always hold
 
@@ -11,13 +9,13 @@ The ticket answers this, and the app doesn't follow it yet.
 | Person | May see | May do |
 |-|-|-|
 | A visitor | The welcome page and a made-up example | Create an account, or sign in |
-| Anyone with an account | The name of a team whose invitation link they have | Start a team, or join one by its link |
-| A developer in a team | Its people and their addresses, its rounds, results and decisions, and their own answers until the round closes | Nominate habits, edit or withdraw their own, answer, and leave |
+| Anyone with an account | The name of a team whose invitation link they have, and whether it can be joined | Start a team, or join one by its link |
+| A developer in a team | Its people and their addresses, its rounds, results and decisions, and their own answers until the round closes | Nominate habits, edit or withdraw their own, answer, and leave. Take over, while all of its facilitators are disabled |
 | A facilitator of a team | The same, and its invitation link | The same, and run rounds, tidy any nomination, record decisions, and manage the team |
 | The site's staff and admins | Accounts, and nothing of a team that they aren't in | Invite and disable accounts |
 
 ### Answers
-- Nobody is shown my answers but me. That includes the facilitator and the site's admin.
+- Nobody is shown my answers but me. That includes the facilitator and the site's admin, and whoever takes over the team.
 - Nobody is told whether I've responded, or which habits I nominated, and nothing that's sent afterward says when I did. The team only sees how many have responded.
 - A response is one person's answers about every habit in the round. Nobody can skip a habit, so each result rests on all five or more.
 - I have one response in a round. Only I can change it, and only while the round is open and I'm in the team.
@@ -41,9 +39,11 @@ The ticket answers this, and the app doesn't follow it yet.
 - Only its people are shown the addresses of those who are in it or whom it asks. I'm told that they'll see mine before I join or start it.
 - Results, the copied summary and the decision log have no addresses.
 - Only its facilitators start, open and close its rounds, and record its decisions.
-- Nobody is put in a team by someone else, and nobody makes themselves facilitator of a team that exists.
-- A team that has people has a facilitator.
-- Joining a team takes its current link.
+- Nobody is put in a team by someone else.
+- I can make myself facilitator of a team that exists only if I'm in it, and only while all of its facilitators are disabled, however that came about. The first to confirm gets the role.
+- Taking over replaces the invitation link, and changes nothing else. A disabled facilitator keeps their role, and has it again if they're enabled.
+- A team that has people has a facilitator, though they may be disabled.
+- Joining a team takes its current link. Nobody new can join while all of its facilitators are disabled.
 - Someone who has left or been removed can't get back in by an old link.
 
 ## Other rules
@@ -66,4 +66,6 @@ The ticket answers this, and the app doesn't follow it yet.
 - A decision is to keep, change, pause or drop a habit. It can be recorded for any habit that has a result, flagged or not, and revised later.
 - A habit that was last paused or changed is suggested for the next round.
 - The invitation link is replaced whenever someone leaves or is removed. Once the last person has left, nobody can reach the team.
-- Disabling an account doesn't take it out of its teams, so it's still asked and counted as a teammate until a facilitator removes it.
+- Disabling an account doesn't take it out of its teams, so it's still asked and counted as a teammate until a facilitator removes it. The team's list of people marks it.
+- While all of a team's facilitators are disabled, its Rounds and People screens and its round under way say so, and offer "Become facilitator". Its invitation page says why nobody can join.
+- The last facilitator who can sign in may leave or step down if a disabled one remains. Any of the team's people can then take over.

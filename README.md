@@ -21,26 +21,30 @@ The proofs take the store's and the sign-in library's word for what they do, and
 - A decision is saved as it was typed, for its own habit and no other.
 - A closed round's page is sent each of its habits once, with that habit's saved totals, verdict and decision. No other round's page is sent results. Wherever a round is listed, its counts are the saved ones, and each entry in the decision log has its own habit's verdict and decision. That the log leaves nothing out, the order of each list, and which round is a team's latest are only tested.
 
+**When a team's facilitators are gone:**
+- Taking over is accepted exactly when I'm in the team and all of its facilitators are disabled. It makes me a facilitator, and changes nothing else in the app's tables but that team's link.
+- The team's list and its rounds' pages are sent whether that's so, and the list is sent which accounts are disabled.
+
 **For every mutation, including any that's added later:**
 - A round only gets results as it closes. It then saves the true counts and guesses of its own responses, for every habit if five or more have responded, and for none otherwise. It's never reopened, and its results never change.
 - Only I can save my response, only if I was asked and am still in the team, and only while the round is open. Its habits and its people can't change meanwhile.
 - Every saved response belongs to an open round, and has a possible answer for each of its habits. A new release checks that of the responses that it starts with.
 - Opening a round deletes its nominations, which say who made them, and closing it deletes its responses.
-- Only a team's facilitators run its rounds, record its decisions, rename it, give roles or remove others. A nomination is only changed by its nominator or a facilitator.
+- Only a team's facilitators run its rounds, record its decisions, rename it, give roles or remove others. The one exception is that I can make myself facilitator of a team that I'm in, while all of its facilitators are disabled. A nomination is only changed by its nominator or a facilitator.
 - Nobody is put in a team by someone else, or joins one that exists as its facilitator. A team is never removed.
-- Joining a team takes its current link, which always works. Apart from starting a new team, no other code can insert or put a new member. That wouldn't stop code that replaced the whole table.
+- Nobody joins a team while all of its facilitators are disabled. At any other time, its current link always works, and nothing else does. Apart from starting a new team, no other code can insert or put a new member. That wouldn't stop code that replaced the whole table.
 - No team or round is inserted without a call to the daily allowance. That the allowance counts rightly is only tested, and this wouldn't stop code that added one with `put`.
 
 **Secrets,** for each query and mutation about teams and rounds that there is today:
 - No reply or refusal depends on what someone else answered, on which of the others have responded, or on which of them nominated a habit. That holds for any number of rounds and habits, whatever anyone's role, and whether or not the secret's owner is still in the team.
 - No mutation copies one of those secrets to where someone else could see it, even if it's the caller's own. The exceptions are the count of responses, and the totals that closing saves, which are the same whoever gave which answer.
 - Responding, and making, editing or withdrawing a nomination, leave the others with the same view whoever did it, and whenever.
-- A query about a team or a round is answered exactly when you're in that team, apart from the one that shows its name to someone who has its link. Its list of people only comes with the link for a facilitator.
+- A query about a team or a round is answered exactly when you're in that team, apart from the one that shows someone who has its link its name, and whether it can be joined. Its list of people only comes with the link for a facilitator.
 
 The first three are in src/secrets.stet and src/secret_changes.stet, and stop at what each export returns and saves. A query that also reads the accounts is proved for any State and any accounts, and to return that result for its caller. That it's handed the saved ones is only tested. They leave out what someone sees happen as they watch, how long a call takes, the notices that tell a page to refresh, the routes for accounts (apart from reading your own name), and any export that's added without a proof there. The compiler also checks that a saved response is only looked into to give it to its owner, to close its round, or by the State's own checks.
 
 ## What's checked or tested
-- **Checked on every change:** a team that has people has a facilitator, and its link is replaced when someone leaves. That a new link is never one that it had before is only tested.
+- **Checked on every change:** a team that has people has a facilitator, and its link is replaced when someone leaves or takes over. That a new link is never one that it had before is only tested.
 - **Secrets are also tested on the whole server,** which covers the routes for accounts and any new export. src/secrets.tests plays scenes twice, changing only what someone answered, who responded or who nominated, and compares what the others are sent. In half of them there's an earlier round and several habits, and the secrets' owners leave, are removed or change roles. src/access.tests tries the routes as a stranger, a developer and someone who has been removed.
 - **The page is only tested,** by scenes that read back its figures, lists and chart. They also cover the arrow keys, stale screens, races, lost replies and crashes. The chart's layout is tested on drawn results.
 - **Also only tested:** that results and the copied summary have no addresses, accounts and signing in, the limits on a round, such as 30 habits with different names, and the daily limits on an account.
@@ -52,6 +56,9 @@ Answers are private from the app's users, and not from whoever runs the server. 
 - **Results are exact.** If everyone responds and all say the same, anyone can tell what each said. At "1 of 5 would keep it", that one person can tell what the other four said. People who pool their own answers can work out the rest.
 - **The count of responses is live.** "5 of 5" says that everyone has responded. The team sees responses and nominations as they arrive, so someone who knows that only one person could just have acted can tell that they did. A facilitator can bring that about, by removing everyone else from the team during a round.
 - **A habit may be asked about again at once.** If that's with one person fewer, and the others answer as before, the difference between the two totals is that person's answer.
+
+## When a facilitator has gone
+Have an admin disable their account. Once all of a team's facilitators are disabled, any of its people can press "Become facilitator". **A facilitator who is only away can't be replaced until their account is disabled,** so give a team more than one. Staff and admins have no rights in a team that they aren't in. In one that they are in, they can take over like anyone else, even if it was they who disabled its facilitators.
 
 ## Finding your way
 - share/tally.stet counts the answers and flags a habit.

@@ -4,7 +4,7 @@ import calls
 import server/backend { User }
 import server/private_rows
 import ./round_rows { Ballot, Nomination, Round, Survey }
-import ./state { State }
+import ./state { Accounts, State }
 import ./team_rows { Team, TeamName, TeamRole }
 
 // A user's place in one team. Only this module can make one, so an export can't skip the check.
@@ -39,6 +39,12 @@ pub fn Seat.is_facilitator(self) -> Bool { @role is :facilitator }
 pub fn Seat.check_facilitator(self) {
   if not @is_facilitator() {
     fail calls.forbidden("Only a facilitator of this team can do that.")
+  }
+}
+
+pub fn Seat.check_may_take_over(self, db: State, accounts: Accounts) {
+  if not db.needs_facilitator(accounts, @team_id) {
+    fail calls.forbidden("This team has a facilitator, so you can't take over.")
   }
 }
 

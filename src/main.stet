@@ -35,9 +35,9 @@ claim never uses private_rows.read_as except [
   state.State.invariants,
 ]
 
-// Only these three can save a team's member, and each has a claim about whom it adds.
+// Only these four can save a team's member, and each has a claim about whom it adds.
 claim before Members.insert(_, _, _) inside roster.join, teams.start { true }
-claim before Members.put(_, _, _) inside roster.join, teams.start, roster.set_role { true }
+claim before Members.put(_, _, _) inside roster.join, teams.start, roster.set_role, roster.take_over { true }
 
 // No team or round is inserted until it has been counted against an account's allowance.
 claim before Teams.insert(_, _, _) { allowance.count_start returned _ }

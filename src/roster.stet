@@ -18,7 +18,7 @@ pub data Teammate {
 }
 
 // `invite_code` is none for anyone but a facilitator.
-pub data Roster { people: List<Teammate>, invite_code: Text?, may_manage: Bool }
+pub data Roster { people: List<Teammate>, invite_code: Text?, may_manage: Bool, needs_facilitator: Bool }
 
 export query list(user: User, request: Request, team_id: Text) -> Roster {
   claim before listed(viewer, _, _, id) { viewer.id == user.id and id == team_id }
@@ -39,6 +39,8 @@ pub fn listed(user: User, db: State, accounts: Accounts, team_id: Str) -> Roster
         none
       }
   }
+
+  claim if succeeds { result.needs_facilitator == db.needs_facilitator(accounts, team_id) }
 
   // It lists all of the team's people and nobody else, each with their own address.
   claim if succeeds {
@@ -74,6 +76,7 @@ pub fn listed(user: User, db: State, accounts: Accounts, team_id: Str) -> Roster
     ),
     invite_code: access.invite_code(db, viewer),
     may_manage: viewer.is_facilitator(),
+    needs_facilitator: db.needs_facilitator(accounts, team_id),
   }
 }
 
@@ -155,6 +158,25 @@ export mutation set_role(
   viewer.check_facilitator()
   if db.role_in(team_id, member_id) is none { fail calls.not_found("They've left the team.") }
   db.team_members.put((team_id, member_id), role)
+}
+
+// For when all of the team's facilitators are disabled. They keep their role.
+export mutation take_over(user: User, edit db: State, edit tx: Tx, team_id: Text) {
+  claim succeeds == (old db.role_in(team_id, user.id) is not none and (old db).needs_facilitator((old tx).members, team_id))
+
+  // Nothing changes but the caller's role and the team's link.
+  claim if succeeds {
+    db.role_in(team_id, user.id) == :facilitator
+      and db.team_members.differs_only_at(old db.team_members, (team_id, user.id))
+      and db.teams.differs_only_at(old db.teams, team_id)
+      and db.teams.row(team_id)?.name == old db.teams.row(team_id)?.name
+      and identical(db, State { ..old db, teams: db.teams, team_members: db.team_members })
+  }
+
+  viewer = access.seat(db, user, team_id)
+  viewer.check_may_take_over(db, tx.members)
+  db.team_members.put((team_id, user.id), :facilitator)
+  replace_code(edit db, edit tx, viewer)  // Whoever has gone still knows the old one.
 }
 
 export mutation remove(user: User, edit db: State, edit tx: Tx, team_id: Text, member_id: Text) {

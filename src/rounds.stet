@@ -25,6 +25,7 @@ pub data ShownRound {
   team_name: Text,
   people_ids: List<Text>,
   is_facilitator: Bool,
+  needs_facilitator: Bool,
   stage: ShownStage,
 }
 
@@ -40,6 +41,7 @@ export query one(user: User, request: Request, round_id: Text) -> ShownRound {
 pub fn shown_to(user: User, db: State, accounts: Accounts, round_id: Str) -> ShownRound {
   spec saved = db.rounds.row(round_id)
   claim succeeds == (saved is some(it) and db.role_in(it.team_id, user.id) is not none)
+  claim if succeeds and saved is some(it) { result.needs_facilitator == db.needs_facilitator(accounts, it.team_id) }
 
   // Only a closed round is sent with results, and they're the ones that it saved.
   claim if succeeds {
@@ -69,6 +71,7 @@ pub fn shown_to(user: User, db: State, accounts: Accounts, round_id: Str) -> Sho
     team_name: access.team(db, viewer).name,
     people_ids: access.people(db, viewer).map(person => person.0),
     is_facilitator: viewer.is_facilitator(),
+    needs_facilitator: db.needs_facilitator(accounts, round.team_id),
     stage: match round.stage {
       :nominating => :nominating(nominations.listed(db, viewer, round_id))
       :answering(survey) => :answering(answers.shown(db, accounts, viewer, round_id, survey))

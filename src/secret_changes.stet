@@ -108,6 +108,12 @@ pub fn set_role(trial: Trial, team_id: Text, member_id: Text, role: TeamRole) ->
   trial.agrees((db, _) => roster.set_role(trial.user, edit db, team_id, member_id, role))
 }
 
+pub fn take_over(trial: Trial, team_id: Text) -> Proof fails nothing {
+  claim result
+
+  trial.agrees((db, tx) => roster.take_over(trial.user, edit db, edit tx, team_id))
+}
+
 pub fn remove(trial: Trial, team_id: Text, member_id: Text) -> Proof fails nothing {
   claim result
 

@@ -97,7 +97,7 @@ pub State is saved_state.Stored {
 
     kept_teams = tx.keeps_rule(
       "only its facilitators can change a team",
-      team_rules.only_facilitators_edit(before, after, tx.user_id),
+      team_rules.only_facilitators_edit(before, after, tx.members, tx.user_id),
     )
     proved require kept_teams
 
@@ -117,8 +117,8 @@ pub State is saved_state.Stored {
     proved require kept_pause
 
     kept_people = tx.keeps_rule(
-      "only a facilitator can give a role, or remove someone else",
-      team_rules.only_facilitators_manage_people(before, after, tx.user_id),
+      "only a facilitator can give a role or remove someone else, apart from taking over",
+      team_rules.only_facilitators_manage_people(before, after, tx.members, tx.user_id),
     )
     proved require kept_people
 
@@ -131,6 +131,11 @@ pub State is saved_state.Stored {
     tx.guard_rule(
       "nobody gets back in by an old link",
       team_rules.leaving_replaces_link(before, after),
+    )
+
+    tx.guard_rule(
+      "taking over replaces the link",
+      team_rules.taking_over_replaces_link(before, after, tx.members, tx.user_id),
     )
 
     kept_rounds = tx.keeps_rule(

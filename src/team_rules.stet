@@ -1,13 +1,27 @@
 // The tests behind the rules about teams in `State.rules`. Each compares the State before a change
 // with the State after it.
 import ./state { Accounts, State }
+import ./team_rows { MemberKey }
 
-// A developer who leaves has the team's link replaced, and can change nothing else.
-pub fn only_facilitators_edit(before: State, after: State, user_id: Str) -> Bool {
+// The one way to make yourself facilitator of a team that exists.
+fn takes_over(before: State, after: State, accounts: Accounts, key: MemberKey) -> Bool {
+  before.team_members.get(key) == :developer
+    and after.team_members.get(key) == :facilitator
+    and before.needs_facilitator(accounts, key.0)
+}
+
+// A developer who leaves or takes over has the team's link replaced, and can change nothing else.
+pub fn only_facilitators_edit(
+  before: State,
+  after: State,
+  accounts: Accounts,
+  user_id: Str,
+) -> Bool {
   after.teams.all_changes(before.teams, (team_id, old_team, new_team) => {
     role = before.role_in(team_id, user_id)
     is_leaving = role is not none and after.role_in(team_id, user_id) is none
-    old_team is none or role == :facilitator or (is_leaving and new_team?.name == old_team?.name)
+    needs_link = is_leaving or takes_over(before, after, accounts, (team_id, user_id))
+    old_team is none or role == :facilitator or (needs_link and new_team?.name == old_team?.name)
   })
 }
 
@@ -35,11 +49,20 @@ pub fn joining_takes_a_facilitator(before: State, after: State, accounts: Accoun
   })
 }
 
-pub fn only_facilitators_manage_people(before: State, after: State, user_id: Str) -> Bool {
+pub fn only_facilitators_manage_people(
+  before: State,
+  after: State,
+  accounts: Accounts,
+  user_id: Str,
+) -> Bool {
   after.team_members.all_changes(before.team_members, (key, old_role, new_role) => {
     (team_id, member_id) = key
     is_leaving = member_id == user_id and new_role is none
-    old_role is none or is_leaving or before.role_in(team_id, user_id) == :facilitator
+    is_taking_over = member_id == user_id and takes_over(before, after, accounts, key)
+    old_role is none
+      or is_leaving
+      or is_taking_over
+      or before.role_in(team_id, user_id) == :facilitator
   })
 }
 
@@ -53,6 +76,20 @@ pub fn facilitator_remains(before: State, after: State) -> Bool {
 pub fn leaving_replaces_link(before: State, after: State) -> Bool {
   after.team_members.all_changes(before.team_members, (key, _, new_role) => {
     new_role is not none
+      or after.teams.get(key.0)?.invite_code != before.teams.get(key.0)?.invite_code
+  })
+}
+
+// Whoever has gone still knows the old one.
+pub fn taking_over_replaces_link(
+  before: State,
+  after: State,
+  accounts: Accounts,
+  user_id: Str,
+) -> Bool {
+  after.team_members.all_changes(before.team_members, (key, _, _) => {
+    key.1 != user_id
+      or not takes_over(before, after, accounts, key)
       or after.teams.get(key.0)?.invite_code != before.teams.get(key.0)?.invite_code
   })
 }

@@ -1,7 +1,7 @@
 import server/members
 import server/saved_state
 import ./state { allows, broken_rule_in, database }
-import ./team_rows { Team }
+import ./team_rows { Team, TeamName }
 
 // Ann facilitates the team, and the others are its developers.
 pub fn one_team() -> State {
@@ -89,4 +89,26 @@ test "nobody joins a team while all of its facilitators are disabled" {
     is none
   expect broken_with([true, true], "flo", db => db.team_members.put(("team", "flo"), :developer))
     == "nobody joins a team while all of its facilitators are disabled"
+}
+
+fn take_over(edit db: State, user_id: Str, name: TeamName = "Payments") {
+  db.team_members.put(("team", user_id), :facilitator)
+  db.teams.put("team", Team { name, invite_code: "new code" })
+}
+
+test "I can only take over a team that I'm in, while all of its facilitators are disabled" {
+  expect broken_with([true, true], "bo", db => take_over(edit db, "bo")) is none
+  expect broken_with([true, true], "flo", db => take_over(edit db, "flo")) is not none
+  expect broken_with([true, false], "bo", db => take_over(edit db, "bo")) is not none
+  expect broken_with([false, true], "bo", db => take_over(edit db, "bo")) is not none
+}
+
+test "taking over replaces the link, and changes nothing else" {
+  expect broken_with([true], "bo", db => db.team_members.put(("team", "bo"), :facilitator))
+    == "taking over replaces the link"
+  expect broken_with([true], "bo", db => take_over(edit db, "bo", name: "Mine")) is not none
+  expect broken_with([true], "bo", db => {
+    take_over(edit db, "bo")
+    if each(true, false) { take_over(edit db, "cy") } else { take_out(edit db, "cy") }
+  }) is not none
 }

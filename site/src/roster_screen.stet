@@ -8,6 +8,7 @@ import widgets/dialog
 import widgets/menus
 import ../../src/roster { Teammate, TeamRole }
 import ./copying
+import ./takeover_offer { TakeoverOffer }
 import ./team_layout { TeamLayout }
 import ./who { Who }
 
@@ -31,6 +32,7 @@ view RosterScreen(team_id: Text) at "/teams/{team_id}/people" in TeamLayout {
     }
   }
 
+  <TakeoverOffer team_id={team_id} is_needed={@team.needs_facilitator}/>
   if @team.invite_code is some(code) { <InviteCard team_id={team_id} code={code}/> }
   <h2>{@team.people.size.with_noun("person", "people")}</h2>
   <ul class="list roster">

@@ -7,6 +7,7 @@ import ./nominating { Nominating }
 import ./results_view { ResultsView }
 import ./round_controls { CloseButton, OpeningControls }
 import ./stage_steps { StageSteps }
+import ./takeover_offer { TakeoverOffer }
 
 view RoundScreen(round_id: Text) at "/rounds/{round_id}" in Shell {
   live round = await Server.rounds.one(round_id)
@@ -21,6 +22,7 @@ view RoundScreen(round_id: Text) at "/rounds/{round_id}" in Shell {
     </hgroup>
     <StageSteps current={step_of(@round.stage)}/>
   </header>
+  <TakeoverOffer team_id={@round.team_id} is_needed={@round.needs_facilitator and @round.stage is not :closed(_)}/>
   match @round.stage {
     :nominating(listed) => {
       if @round.is_facilitator {

@@ -9,6 +9,7 @@ import ../../src/rounds
 import ./layout { Field }
 import ./progress_text { ProgressBadge, progress_text }
 import ./roster_screen { InviteCard }
+import ./takeover_offer { TakeoverOffer }
 import ./team_layout { TeamLayout }
 
 view RoundsScreen(team_id: Text) at "/teams/{team_id}" in TeamLayout {
@@ -17,6 +18,7 @@ view RoundsScreen(team_id: Text) at "/teams/{team_id}" in TeamLayout {
   live under_way = @all_rounds.first_where(round => round.is_under_way)
   live earlier = @all_rounds.filter(round => not round.is_under_way)
 
+  <TakeoverOffer team_id={team_id} is_needed={@team.needs_facilitator}/>
   if @under_way is some(round) {
     <CurrentRound round={round}/>
   } else if @team.may_manage {
