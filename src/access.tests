@@ -73,6 +73,11 @@ fn set_up_users(name: Str) -> Customer {
     user.send(Server.roster.set_role(id, id_of(admin, "admin"), :facilitator))
   }
 
+  // Either of the customer's people can take this team over.
+  (founder, founder_id) = invited("founder-{name}")
+  _ = start_team(founder, name, [copy user, copy developer])
+  admin.send(Server.people.set_disabled(founder_id, true))
+
   // Each stage has a team of its own. A round's page names the developer, who doesn't try a call
   // that works once if it was sent before such a page was read, so closing comes last.
   _ = start_round(user, start_team(user, name, [copy developer]), name)

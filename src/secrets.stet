@@ -115,7 +115,8 @@ pub fn team_roster(user: User, db: State, other: State, accounts: Accounts, team
   same_reply(user, db, other, it => roster.listed(user, it, accounts, team_id))
 }
 
-pub fn invitation(user: User, db: State, other: State, accounts: Accounts, code: Text) -> Proof fails nothing {
+pub fn invitation(user: User, db: State, other: State, accounts: Accounts, code: Text) -> Proof
+    fails nothing {
   claim result
 
   same_reply(user, db, other, it => roster.invitation_for(user, it, accounts, code))

@@ -1,5 +1,5 @@
 // Each test plays a scene twice, changing only a secret, and fails if any route then sends an
-// outsider something different. Ann, the facilitator, is always one of the outsiders.
+// outsider something different. A facilitator is always one of the outsiders.
 import calls { Edit, Seen }
 import server/scenarios { Reply, TestClient, wait }
 import server/two_worlds
@@ -11,6 +11,7 @@ import ./main { play }
 import ./nominations { Habit, nominated_in, round_with }
 import ./roster { Crew, crew_of, leaving }
 import ./rounds { open_round }
+import ./takeover { set_disabled }
 
 // Five have responded besides Bo, so the only thing that holds the results back is that the round
 // is open. Closing it is meant to reveal the totals.
@@ -26,6 +27,23 @@ test "while a round is open, nobody can tell what Bo answered" with scenarios {
       () => crew.bo().post_call(first_response(round_id, [keep(0)])),
       () => crew.bo().post_call(first_response(round_id, [drop(5)])),
     )
+  })
+}
+
+test "whoever takes over can't tell what Bo answered" with scenarios {
+  set_time_limit(5m)
+  two_worlds.run(play, except: ["POST /_calls/closing/close"], worlds => {
+    crew = crew_of(5)
+    round_id = open_round(crew, ["Standup"])
+    for i in [0, 2, 3, 4] { _ = crew.people[i].send(first_response(round_id, [keep(2)])) }
+    _ = worlds.secretly_either(
+      owner: crew.bo(),
+      outsiders: [crew.people[2], crew.people[3]],
+      () => crew.bo().post_call(first_response(round_id, [keep(0)])),
+      () => crew.bo().post_call(first_response(round_id, [drop(4)])),
+    )
+    set_disabled("ann", true)
+    crew.people[2].send(Server.roster.take_over(crew.id))
   })
 }
 

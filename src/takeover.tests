@@ -1,19 +1,26 @@
 // A team outlives its facilitators, since one of its people can take over once they're all
 // disabled.
+import tasks
 import test_tabs { css }
-import server/scenarios { becomes_true }
+import server/scenarios { TestClient, becomes_true, kill, start, wait }
 import ./account { joined, signed_in }
 import ./answers { drop, first_response, keep }
 import ./decisions { first_decision }
 import ./main { play }
 import ./nominations { round_with }
-import ./people { id_of }
+import ./people { id_of, invited }
 import ./roster { Crew, crew_of, leaving }
 import ./rounds { open_round }
+import ./closing
 
-fn set_disabled(name: Str, is_disabled: Bool) {
+pub fn set_disabled(name: Str, is_disabled: Bool) {
   admin = signed_in("admin")
   admin.send(Server.people.set_disabled(id_of(admin, name), is_disabled))
+}
+
+fn facilitators_of(crew: Crew, viewer: TestClient) -> List<Text> {
+  everyone = viewer.send(Server.roster.list(crew.id)).people
+  everyone.filter(person => person.role is :facilitator).map(person => person.name)
 }
 
 test "when Ann is disabled during a round, Bo takes over and the team gets its results"
@@ -71,6 +78,96 @@ test "nobody new can join while Ann is disabled, and the invitation says why"
     set_disabled("ann", false)
     expect becomes_true(2s, () => tab.is_visible("Join the team"))
     expect gus.send(Server.roster.join(code)) == crew.id
+  })
+}
+
+test "the first to confirm gets the role, and Ann has hers again once she's enabled"
+    with scenarios, test_tabs {
+  play(() => {
+    crew = crew_of(6)
+    round_id = open_round(crew, ["Standup"])
+    set_disabled("ann", true)
+    address: Text = each("/teams/{crew.id}", "/teams/{crew.id}/people", "/rounds/{round_id}")
+    (bo, cy) = (crew.bo().open_tab(address), crew.people[2].open_tab(address))
+    for tab in [bo, cy] { tab.click("Become facilitator") }
+    bo.click("Take over")
+    wait(each(0s, 5s))  // Cy's page may or may not have heard by then.
+    cy.click("Take over")
+    expect cy.has_text(css("dialog"), "This team has a facilitator, so you can't take over.")
+    cy.click("Cancel")
+    expect not cy.is_visible("Become facilitator") and bo.count(css("dialog")) == 0
+
+    set_disabled("ann", false)
+    ann = signed_in("ann")
+    expect facilitators_of(crew, ann) == ["Ann", "Bo"]
+    expect ann.send(Server.roster.list(crew.id)).people.all(person => not person.is_disabled)
+    ann.send(Server.closing.close(round_id))
+  })
+}
+
+test "when everyone takes over at once, just one of them gets the role" with scenarios {
+  play(() => {
+    simulate(only: [], () => {
+      crew = crew_of(4)
+      set_disabled("ann", true)
+      replies =
+        tasks.map_index(3, i => crew.people[i + 1].post_call(Server.roster.take_over(crew.id)))
+      expect replies.map(reply => reply.status()).sorted() == [200, 403, 403]
+      winner = replies.find_where(reply => reply.status() == 200) else panic("one was accepted")
+      expect facilitators_of(crew, crew.bo()) == ["Ann", ["Bo", "Cy", "Di"][winner]]
+    })
+  })
+}
+
+test "Cy can't take over until the last facilitator who can sign in has left"
+    with scenarios, test_tabs {
+  play(() => {
+    crew = crew_of(6)
+    crew.ann().send(Server.roster.set_role(crew.id, crew.id_of("Bo"), :facilitator))
+    set_disabled("ann", true)
+    cy = crew.people[2]
+    tab = cy.open_tab("/teams/{crew.id}")
+    expect not tab.is_visible("Become facilitator")
+    expect cy.send(Server.roster.take_over(crew.id)) fails e and e.kind is :forbidden
+
+    crew.bo().send(leaving(crew.id))
+    expect becomes_true(2s, () => tab.is_visible("Become facilitator"))
+    expect crew.bo().send(Server.roster.take_over(crew.id)) fails e and e.kind is :not_found
+    cy.send(Server.roster.take_over(crew.id))
+    expect facilitators_of(crew, cy) == ["Ann", "Cy"]
+  })
+}
+
+test "no outsider can take over, and the link that Ann knows stops working when Bo does"
+    with scenarios {
+  play(() => {
+    crew = crew_of(6)
+    (gus, old_code) = (joined("Gus"), crew.code())
+    set_disabled("ann", true)
+    expect gus.send(Server.roster.join(old_code)) fails e and e.kind is :forbidden
+    for outsider in [copy gus, signed_in("admin"), invited("clerk", :staff).0] {
+      expect outsider.send(Server.roster.take_over(crew.id)) fails e and e.kind is :not_found
+    }
+
+    crew.bo().send(Server.roster.take_over(crew.id))
+    expect gus.send(Server.roster.invitation(old_code)) fails e and e.kind is :not_found
+    expect gus.send(Server.roster.join(old_code)) fails e and e.kind is :not_found
+    new_code = crew.bo().send(Server.roster.list(crew.id)).invite_code else panic("Bo took over")
+    expect gus.send(Server.roster.join(new_code)) == crew.id
+    expect facilitators_of(crew, gus) == ["Ann", "Bo"]
+  })
+}
+
+test "Bo can still take over after a restart" with scenarios, test_tabs {
+  play(() => {
+    crew = crew_of(6)
+    set_disabled("ann", true)
+    kill()
+    start([])
+    tab = crew.bo().open_tab("/teams/{crew.id}")
+    tab.click("Become facilitator")
+    tab.click("Take over")
+    expect facilitators_of(crew, crew.bo()) == ["Ann", "Bo"]
   })
 }
 
