@@ -18,7 +18,12 @@ pub data Teammate {
 }
 
 // `invite_code` is none for anyone but a facilitator.
-pub data Roster { people: List<Teammate>, invite_code: Text?, may_manage: Bool, needs_facilitator: Bool }
+pub data Roster {
+  people: List<Teammate>,
+  invite_code: Text?,
+  may_manage: Bool,
+  needs_facilitator: Bool,
+}
 
 export query list(user: User, request: Request, team_id: Text) -> Roster {
   claim before listed(viewer, _, _, id) { viewer.id == user.id and id == team_id }
@@ -40,7 +45,9 @@ pub fn listed(user: User, db: State, accounts: Accounts, team_id: Str) -> Roster
       }
   }
 
-  claim if succeeds { result.needs_facilitator == db.needs_facilitator(accounts, team_id) }
+  claim if succeeds {
+    result.needs_facilitator == db.needs_facilitator(accounts, team_id)
+  }
 
   // It lists all of the team's people and nobody else, each with their own address.
   claim if succeeds {
@@ -162,7 +169,9 @@ export mutation set_role(
 
 // For when all of the team's facilitators are disabled. They keep their role.
 export mutation take_over(user: User, edit db: State, edit tx: Tx, team_id: Text) {
-  claim succeeds == (old db.role_in(team_id, user.id) is not none and (old db).needs_facilitator((old tx).members, team_id))
+  claim succeeds
+    == (old db.role_in(team_id, user.id) is not none
+      and (old db).needs_facilitator((old tx).members, team_id))
 
   // Nothing changes but the caller's role and the team's link.
   claim if succeeds {

@@ -164,6 +164,22 @@ test "no earlier link works again, and nor does anything else that a leaver know
   })
 }
 
+test "once Bo is removed, his link doesn't work even with a 1 added" with scenarios, test_tabs {
+  play(() => {
+    crew = crew_of(6)
+    (old_code, tab) = (crew.code(), crew.bo().open_tab("/teams/{crew.id}/people"))
+    crew.ann().send(Server.roster.remove(crew.id, crew.id_of("Bo")))
+    for code in [old_code, "{old_code}1"] {
+      tab.visit("/join/{code}")
+      expect tab.has_text(css("h1"), "That invitation link doesn't work.")
+      expect not tab.screen().contains("Payments")
+      expect crew.bo().send(Server.roster.join(code)) fails e and e.kind is :not_found
+    }
+
+    expect not tab.received_text().contains(crew.code())
+  })
+}
+
 test "a developer can leave, but can't give a role or remove anyone" with scenarios {
   play(() => {
     crew = crew_of(3)
