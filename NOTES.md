@@ -44,7 +44,7 @@ None.
 - Taking over replaces the invitation link, and changes nothing else. A disabled facilitator keeps their role, and has it again if they're enabled.
 - A team that has people has a facilitator, though they may be disabled.
 - Joining a team takes its current link. Nobody new can join while all of its facilitators are disabled.
-- Someone who has left or been removed can't get back in by an old link.
+- Someone who has left or been removed can't get back in by what they know. An old link doesn't work, and a new one can't be worked out.
 
 ## Other rules
 - Whoever starts a team is its first facilitator. A team may have several, and they answer like everyone else.

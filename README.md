@@ -33,6 +33,7 @@ The proofs take the store's and the sign-in library's word for what they do, and
 - Only a team's facilitators run its rounds, record its decisions, rename it, give roles or remove others. The one exception is that I can make myself facilitator of a team that I'm in, while all of its facilitators are disabled. A nomination is only changed by its nominator or a facilitator.
 - Nobody is put in a team by someone else, or joins one that exists as its facilitator. A team is never removed.
 - Nobody joins a team while all of its facilitators are disabled. At any other time, its current link always works, and nothing else does. Apart from starting a new team, no other code can insert or put a new member. That wouldn't stop code that replaced the whole table.
+- Whenever a team is inserted or put, its link is either unchanged or an id that the store drew during that call. So it's never made from an earlier link, or anything else that a leaver knows. That the store's ids can't be guessed is taken on trust, and this wouldn't stop a new mutation that used `update`.
 - No team or round is inserted without a call to the daily allowance. That the allowance counts rightly is only tested, and this wouldn't stop code that added one with `put`.
 
 **Secrets,** for each query and mutation about teams and rounds that there is today:
@@ -44,10 +45,10 @@ The proofs take the store's and the sign-in library's word for what they do, and
 The first three are in src/secrets.stet and src/secret_changes.stet, and stop at what each export returns and saves. A query that also reads the accounts is proved for any State and any accounts, and to return that result for its caller. That it's handed the saved ones is only tested. They leave out what someone sees happen as they watch, how long a call takes, the notices that tell a page to refresh, the routes for accounts (apart from reading your own name), and any export that's added without a proof there. The compiler also checks that a saved response is only looked into to give it to its owner, to close its round, or by the State's own checks.
 
 ## What's checked or tested
-- **Checked on every change:** a team that has people has a facilitator, and its link is replaced when someone leaves or takes over. That a new link is never one that it had before is only tested.
+- **Checked on every change:** a team that has people has a facilitator, and its link is replaced when someone leaves or takes over.
 - **Secrets are also tested on the whole server,** which covers the routes for accounts and any new export. src/secrets.tests plays scenes twice, changing only what someone answered, who responded or who nominated, and compares what the others are sent. In half of them there's an earlier round and several habits, and the secrets' owners leave, are removed or change roles. src/access.tests tries the routes as a stranger, a developer and someone who has been removed.
 - **The page is only tested,** by scenes that read back its figures, lists and chart. They also cover the arrow keys, stale screens, races, lost replies and crashes. The chart's layout is tested on drawn results.
-- **Also only tested:** that results and the copied summary have no addresses, accounts and signing in, the limits on a round, such as 30 habits with different names, and the daily limits on an account.
+- **Also only tested:** that someone who is removed isn't sent the new link, that results and the copied summary have no addresses, accounts and signing in, the limits on a round, such as 30 habits with different names, and the daily limits on an account.
 
 ## What it can't hide
 Answers are private from the app's users, and not from whoever runs the server. Its files tie each answer to an account until about two days after the round closes, its backups do for as long as they're kept, and its log shows who sent a request.
@@ -65,7 +66,7 @@ Have an admin disable their account. Once all of a team's facilitators are disab
 - src/ is the server. state.stet has the tables and their rules, access.stet says who may do what, and secrets.stet says what each person may know. A round goes through rounds, nominations, answers, closing, results and decisions.stet.
 - site/src/ is the page, which starts in app.stet.
 
-The page uses Stet's look, data table, dialogs, menus, toasts, avatars and icons. It leaves out widgets/tabs, since a team's sections are links with addresses of their own, and widgets/tooltips, since the list beside the chart names every marker. Stet has no part for charts, so that's plain SVG.
+The page uses Stet's look, data table, dialogs, menus, toasts, avatars and icons. The question about taking over is a plain dialog, since `dialog.confirm` would be withdrawn if someone else took over first. The page leaves out widgets/tabs, since a team's sections are links with addresses of their own, and widgets/tooltips, since the list beside the chart names every marker. Stet has no part for charts, so that's plain SVG.
 
 ## Putting it online
 Stet's pages are experimental.

@@ -15,7 +15,9 @@ pub fn address_of(accounts: Accounts, user_id: Str) -> Text {
   (accounts.get(user_id) else panic("an account that has been used is never removed")).name
 }
 
-pub fn is_disabled(accounts: Accounts, user_id: Str) -> Bool { accounts.get(user_id)?.disabled == true }
+pub fn is_disabled(accounts: Accounts, user_id: Str) -> Bool {
+  accounts.get(user_id)?.disabled == true
+}
 
 export query my_name(user: User, db: State) -> Text { name_of(db, user.id) }
 

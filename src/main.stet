@@ -37,7 +37,21 @@ claim never uses private_rows.read_as except [
 
 // Only these four can save a team's member, and each has a claim about whom it adds.
 claim before Members.insert(_, _, _) inside roster.join, teams.start { true }
-claim before Members.put(_, _, _) inside roster.join, teams.start, roster.set_role, roster.take_over { true }
+
+claim before Members.put(_, _, _) inside roster.join,
+  teams.start,
+  roster.set_role,
+  roster.take_over { true }
+
+// A team's link is either left alone, or is an id that has just been drawn, which can't be guessed.
+// So none is made from an earlier link, or from anything else that a leaver knows.
+claim before Teams.insert(_, _, team) inside teams.start {
+  saved_state.Tx.new_id returned team.invite_code
+}
+
+claim before Teams.put(saved, id, team) inside roster.replace_code, teams.rename {
+  team.invite_code == saved.row(id)?.invite_code or saved_state.Tx.new_id returned team.invite_code
+}
 
 // No team or round is inserted until it has been counted against an account's allowance.
 claim before Teams.insert(_, _, _) { allowance.count_start returned _ }

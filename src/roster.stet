@@ -143,6 +143,9 @@ export mutation replace_link(user: User, edit db: State, edit tx: Tx, team_id: T
 }
 
 fn replace_code(edit db: State, edit tx: Tx, viewer: Seat) {
+  // The new code is all of an id that has just been drawn, and owes nothing to what anyone knows.
+  claim db.teams.row(viewer.team_id) is some(team) and Tx.new_id returned team.invite_code
+
   db.teams.put(viewer.team_id, Team { ..access.team(db, viewer), invite_code: tx.new_id() })
 }
 

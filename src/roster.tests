@@ -1,9 +1,13 @@
 import calls { Edit }
 import tasks
 import test_tabs { css, open_tab }
+import server/backend
+import server/members
+import server/saved_state
 import server/scenarios { TestClient, becomes_true, wait }
 import ./account { join_by_form, joined }
 import ./main { play }
+import ./state { database }
 import ./teams
 
 // A team for a scene. Ann is its facilitator, and is first among its `people`.
@@ -178,6 +182,38 @@ test "once Bo is removed, his link doesn't work even with a 1 added" with scenar
 
     expect not tab.received_text().contains(crew.code())
   })
+}
+
+type Occasion = leaving | removal | request | takeover
+
+// The same change is made again and again, to the same rows at the same time. If its link came from
+// those, or from a few thousand choices, some of the links would be the same.
+test "someone who knows all that's saved, and the time, still can't tell what a new link will be" {
+  occasion = each(Occasion.all)
+  var before = State {}, tx = saved_state.fake_tx("", Moment.epoch())
+  ann = backend.fake_user(members.add_account(edit tx, "ann", members.no_password(), database).id)
+  bo = backend.fake_user("bo")
+  before.teams.insert("team", Team { name: "Payments", invite_code: "code" })
+  before.team_members.insert(("team", ann.id), :facilitator)
+  before.team_members.insert(("team", bo.id), :developer)
+  if occasion is :takeover {
+    members.disable(edit tx, ann.id, members.allowed_by_app(), database)
+  }
+
+  var codes = Set<Text?>()
+  for _ in 0..1_000 {
+    var db = copy before
+    match occasion {
+      :leaving => leave(bo, edit db, edit tx, "team", Seen.of(false))
+      :removal => remove(ann, edit db, edit tx, "team", bo.id)
+      :request => replace_link(ann, edit db, edit tx, "team")
+      :takeover => take_over(bo, edit db, edit tx, "team")
+    }
+
+    codes.add(db.teams.get("team")?.invite_code)
+  }
+
+  expect codes.size == 1_000
 }
 
 test "a developer can leave, but can't give a role or remove anyone" with scenarios {

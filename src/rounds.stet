@@ -41,7 +41,9 @@ export query one(user: User, request: Request, round_id: Text) -> ShownRound {
 pub fn shown_to(user: User, db: State, accounts: Accounts, round_id: Str) -> ShownRound {
   spec saved = db.rounds.row(round_id)
   claim succeeds == (saved is some(it) and db.role_in(it.team_id, user.id) is not none)
-  claim if succeeds and saved is some(it) { result.needs_facilitator == db.needs_facilitator(accounts, it.team_id) }
+  claim if succeeds and saved is some(it) {
+    result.needs_facilitator == db.needs_facilitator(accounts, it.team_id)
+  }
 
   // Only a closed round is sent with results, and they're the ones that it saved.
   claim if succeeds {

@@ -22,7 +22,10 @@ view RoundScreen(round_id: Text) at "/rounds/{round_id}" in Shell {
     </hgroup>
     <StageSteps current={step_of(@round.stage)}/>
   </header>
-  <TakeoverOffer team_id={@round.team_id} is_needed={@round.needs_facilitator and @round.stage is not :closed(_)}/>
+  <TakeoverOffer
+    team_id={@round.team_id}
+    is_needed={@round.needs_facilitator and @round.stage is not :closed(_)}
+  />
   match @round.stage {
     :nominating(listed) => {
       if @round.is_facilitator {

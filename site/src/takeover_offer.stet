@@ -18,7 +18,9 @@ pub view TakeoverOffer(team_id: Text, is_needed: Bool) {
       <button on.click={@is_asking = true}>"Become facilitator"</button>
     </div>
   }
-  if @is_asking { <TakeoverDialog team_id={team_id} on.close={@is_asking = false}/> }
+  if @is_asking {
+    <TakeoverDialog team_id={team_id} on.close={@is_asking = false}/>
+  }
 }
 
 view TakeoverDialog(team_id: Text, on.close) {
@@ -30,7 +32,9 @@ view TakeoverDialog(team_id: Text, on.close) {
       }
     >
       <h2>"Become this team's facilitator?"</h2>
-      <p>"You'll run its rounds and manage its people. The invitation link will be replaced, and nothing else changes."</p>
+      <p>
+        "You'll run its rounds and manage its people. The invitation link will be replaced, and nothing else changes."
+      </p>
       <footer>
         <button type="button" on.click={on.close()}>"Cancel"</button>
         <button class="primary">"Take over"</button>
