@@ -42,12 +42,12 @@ The proofs take the store's and the sign-in library's word for what they do, and
 - Responding, and making, editing or withdrawing a nomination, leave the others with the same view whoever did it, and whenever.
 - A query about a team or a round is answered exactly when you're in that team, apart from the one that shows someone who has its link its name, and whether it can be joined. Its list of people only comes with the link for a facilitator.
 
-The first three are in src/secrets.stet and src/secret_changes.stet, and stop at what each export returns and saves. A query that also reads the accounts is proved for any State and any accounts, and to return that result for its caller. That it's handed the saved ones is only tested. They leave out what someone sees happen as they watch, how long a call takes, the notices that tell a page to refresh, the routes for accounts (apart from reading your own name), and any export that's added without a proof there. The compiler also checks that a saved response is only looked into to give it to its owner, to close its round, or by the State's own checks.
+The first three are in src/secrets.stet and src/secret_changes.stet, and stop at what each export returns and saves. A query that also reads the accounts is proved for any State and any accounts, and to return that result for its caller. That it's handed the saved ones, and isn't refused for some other reason, is only tested. They leave out what someone sees happen as they watch, how long a call takes, the notices that tell a page to refresh, the routes for accounts (apart from reading your own name), and any export that's added without a proof there. The compiler also checks that a saved response is only looked into to give it to its owner, to close its round, or by the State's own checks.
 
 ## What's checked or tested
 - **Checked on every change:** a team that has people has a facilitator, and its link is replaced when someone leaves or takes over.
-- **Secrets are also tested on the whole server,** which covers the routes for accounts and any new export. src/secrets.tests plays scenes twice, changing only what someone answered, who responded or who nominated, and compares what the others are sent. In half of them there's an earlier round and several habits, and the secrets' owners leave, are removed or change roles. src/access.tests tries the routes as a stranger, a developer and someone who has been removed.
-- **The page is only tested,** by scenes that read back its figures, lists and chart. They also cover the arrow keys, stale screens, races, lost replies and crashes. The chart's layout is tested on drawn results.
+- **Secrets are also tested on the whole server,** which covers the routes for accounts and any new export. src/secrets.tests plays scenes twice, changing only what someone answered, who responded or who nominated, and compares what the others are sent. In half of them there's an earlier round and several habits, and the secrets' owners leave, are removed or change roles. In one, a developer takes over. src/access.tests tries the routes as a stranger, a developer and someone who has been removed.
+- **The page is only tested,** by scenes that read back its figures, lists and chart, and check that the addresses come before the form. They also cover the arrow keys, stale screens, races, lost replies and crashes. The chart's layout is tested on drawn results.
 - **Also only tested:** that someone who is removed isn't sent the new link, that results and the copied summary have no addresses, accounts and signing in, the limits on a round, such as 30 habits with different names, and the daily limits on an account.
 
 ## What it can't hide
