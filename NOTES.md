@@ -1,7 +1,7 @@
 # Notes
 
 ## Open questions
-None.
+- **Does "no record once the round has closed" reach the server's own receipts, log and backups?** It's taken to mean the app's tables and its queue of mail. The store also keeps each reply under its caller's id for a day, so that a lost one isn't saved twice, and a response's reply is one of those. They can only be erased for a whole account, which could make one of that person's other changes happen twice, so they're left to expire. README.md gives the limit, under "What it can't hide".
 
 ## Rules that always hold
 
@@ -11,18 +11,30 @@ None.
 | A visitor | The welcome page and a made-up example | Create an account, or sign in |
 | Anyone with an account | The name of a team whose invitation link they have, and whether it can be joined | Start a team, or join one by its link |
 | A developer in a team | Its people and their addresses, its rounds, results and decisions, and their own answers until the round closes | Nominate habits, edit or withdraw their own, answer, and leave. Take over, while all of its facilitators are disabled |
-| A facilitator of a team | The same, and its invitation link | The same, and run rounds, tidy any nomination, record decisions, and manage the team |
+| A facilitator of a team | The same, and its invitation link | The same, and run rounds and set their deadlines, tidy any nomination, record decisions, and manage the team |
 | The site's staff and admins | Accounts, and nothing of a team that they aren't in | Invite and disable accounts |
 
 ### Answers
 - Nobody is shown my answers but me. That includes the facilitator and the site's admin, and whoever takes over the team.
-- Nobody is told whether I've responded, or which habits I nominated, and nothing that's sent afterward says when I did. The team only sees how many have responded.
+- Nobody is told whether I've responded or been reminded, or which habits I nominated, and nothing that's sent afterward says when I did. The team only sees how many have responded.
 - A response is one person's answers about every habit in the round. Nobody can skip a habit, so each result rests on all five or more.
 - I have one response in a round. Only I can change it, and only while the round is open and I'm in the team.
 - Everyone in a round is asked the same thing: its habits and its people are fixed once answering opens.
 - Before I answer, I can see the sign-in address of every account whose response could be counted with mine, even one that has since left or been removed. That tells me nothing of who has responded.
 - When answering opens, the record of who nominated what is deleted.
-- When a round closes, everyone's answers are deleted. Only the totals and the guesses are kept, with no names.
+- When a round closes, everyone's answers are deleted. Only the totals and the guesses are kept, with no names, and no record of who responded or was reminded.
+
+### Deadlines
+- Only a facilitator sets, moves or removes a deadline, as the round opens or while it's open. It's from one hour to 30 days ahead when it's set.
+- A round closes by itself only at a deadline that a facilitator set, and only with at least five responses. It counts none that arrived later.
+- With five or more at the deadline, it's closed as of then, even if the server was down or its facilitators are disabled.
+- With fewer, the deadline lapses. The round is overdue until a facilitator closes it or changes the deadline, and later responses don't close it.
+
+### Mail
+- Each mail has one recipient, who is in the team and not disabled as it's sent.
+- It names the team and the round, gives any coming deadline in UTC, and links to the round. It has no habits, counts or teammates' addresses.
+- A request to answer is only sent to someone who was asked and hasn't responded, while the round is open.
+- Rounds work without mail.
 
 ### Results
 - Results appear only after a round has closed with at least five responses.
@@ -31,6 +43,7 @@ None.
 - "Fewer than half want it" is measured among those who responded, since nothing is known about the rest.
 - A guess leaves yourself out. In a round of seven, you guess how many of the other six would keep the habit, so "more than half" is more than three.
 - The middle of an even number of guesses is halfway between the two in the middle.
+- A result is marked uncertain exactly when some answers and guesses from all who were asked but didn't respond would have given it another label. That never changes its flag or its label.
 - Results are exact, however lopsided they are. The form says what that can give away before you answer.
 - A closed round is never reopened or changed, so nobody can compare its totals before and after my response.
 
@@ -38,7 +51,7 @@ None.
 - Only a team's people can see or change anything in it.
 - Only its people are shown the addresses of those who are in it or whom it asks. I'm told that they'll see mine before I join or start it.
 - Results, the copied summary and the decision log have no addresses.
-- Only its facilitators start, open and close its rounds, and record its decisions.
+- Only its facilitators start, open and close its rounds, apart from a deadline that one of them set, and only they record its decisions.
 - Nobody is put in a team by someone else.
 - I can make myself facilitator of a team that exists only if I'm in it, and only while all of its facilitators are disabled, however that came about. The first to confirm gets the role.
 - Taking over replaces the invitation link, and changes nothing else. A disabled facilitator keeps their role, and has it again if they're enabled.
@@ -58,10 +71,16 @@ None.
 - Answers that haven't been sent aren't stored on the device, so the browser asks before they're left.
 - Someone who joins after answering has opened sits that round out, and sees its results.
 - The response of someone who leaves during a round still counts.
+- A deadline is shown in the reader's time zone, on the open round and wherever that's listed. A response at the very moment of the deadline is late.
+- Everyone whom a round asks is mailed when it opens, its facilitators when a deadline lapses, and the whole team when it closes with results. Someone who joins or is enabled afterward doesn't get that mail.
+- Those who haven't responded are reminded 24 hours before the deadline, unless it was set with 24 hours or less to go, or the round's last reminders were under 24 hours ago. If the server was down then, they're reminded when it's back, unless the deadline has passed.
+- Failed mail is retried until it's sent or no longer wanted, with no time limit. A new reminder replaces one that's still waiting. Mail about a lapsed deadline is sent even if the round has since moved on.
 - The count of responses is live, so that a facilitator knows when to close.
 - A habit may be asked about again at once, even of fewer people.
 - A round that's closed with fewer than five responses never has results.
 - The habits that aren't flagged are labeled too: not wanted, evenly split, quietly liked (most want it, and the middle guess is under half) or wanted.
+- "Uncertain" is beside the label in the results, the copied summary and the decision log. If responses are missing, each habit's card gives the possible support among all who were asked.
+- The headline counts uncertain flags apart from the others. With no flags and any uncertain result, it's "No habit was flagged". A list of rounds still counts all the flags together.
 - Chart markers that would overlap are moved apart, but never across a halfway line, or into or out of the flagged quarter.
 - A decision is to keep, change, pause or drop a habit. It can be recorded for any habit that has a result, flagged or not, and revised later.
 - A habit that was last paused or changed is suggested for the next round.
