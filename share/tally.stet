@@ -113,6 +113,103 @@ table verdict_for(real: Level, imagined: Level) -> Verdict {
   :above_half | _           => :wanted
 }
 
+// ## What the missing responses could have changed
+
+pub fn Tally.asked_count(self) -> Int { @teammate_count + 1 }
+
+// How many were asked and didn't respond.
+pub fn Tally.missing_count(self) -> Int { max(0, @asked_count() - @response_count()) }
+
+// Whether the missing responses could have given the habit another verdict. Each verdict covers
+// one stretch of real support and one of imagined, so it's enough to try the two extremes.
+pub fn Tally.is_uncertain(self) -> Bool {
+  // The ticket's rule.
+  claim result == any missing: List<Answer> {
+    @could_be_missing(missing) and @with_answers(missing).verdict() != @verdict()
+  }
+
+  // A team is never told for sure that it's only being polite if half of it may want the habit.
+  claim if @verdict() == :flagged and not result {
+    2 * (@guesses.size - @keep_count) > @teammate_count + 1
+  }
+
+  // Nor is doubt cast on a result that has everyone's response.
+  claim if @guesses.size > @teammate_count { not result }
+
+  least = List.filled(@missing_count(), Answer { choice: :drop, guess: 0 })
+  most = List.filled(@missing_count(), Answer { choice: :keep, guess: @teammate_count })
+  (lowest, highest) = (@with_answers(least), @with_answers(most))
+  prove @could_be_missing(least) and @could_be_missing(most)
+  prove every missing: List<Answer> {
+    if @could_be_missing(missing) and @with_answers(missing) returns full {
+      lowest.twice_middle_guess() <= full.twice_middle_guess() <= highest.twice_middle_guess()
+    }
+  } by {
+    higher_guesses_raise_middle(self, least, missing)
+    higher_guesses_raise_middle(self, missing, most)
+  }
+
+  lowest.verdict() != @verdict() or highest.verdict() != @verdict()
+}
+
+// Whether this has a possible answer from each person who was asked and didn't respond.
+spec fn Tally.could_be_missing(self, answers: [Answer]) -> Bool {
+  answers.size == max(0, @teammate_count + 1 - @guesses.size)
+    and every answer in answers { answer.guess <= @teammate_count }
+}
+
+// The tally that there would have been if these answers had come in too.
+fn Tally.with_answers(self, more: [Answer]) -> Tally {
+  claim result.keep_count == @keep_count + more.count(answer => answer.choice == :keep)
+  claim is_permutation(result.guesses, @guesses + more.map(answer => answer.guess))
+  claim result.teammate_count == @teammate_count
+
+  Tally {
+    keep_count: @keep_count + more.count(answer => answer.choice == :keep),
+    guesses: (@guesses + more.map(answer => answer.guess)).sorted(),
+    teammate_count: @teammate_count,
+  }
+}
+
+// ## Lemmas
+
+proof fn higher_guesses_raise_middle(counted: Tally, lower: [Answer], higher: [Answer]) {
+  require lower.size == higher.size
+  require every i, answer in lower { answer.guess <= higher[i].guess }
+  claim if counted.with_answers(lower) returns low and counted.with_answers(higher) returns high {
+    low.twice_middle_guess() <= high.twice_middle_guess()
+  }
+
+  if counted.with_answers(lower) returns low and counted.with_answers(higher) returns high {
+    prove every limit: Int {
+      low.guesses.count(guess => guess > limit) <= high.guesses.count(guess => guess > limit)
+    } by {
+      more_are_over(lower, higher, limit)
+    }
+
+    rank_is_no_higher(low.guesses, high.guesses, (low.guesses.size - 1) / 2)
+    rank_is_no_higher(low.guesses, high.guesses, low.guesses.size / 2)
+  }
+}
+
+proof fn more_are_over(lower: [Answer], higher: [Answer], limit: Int) {
+  require lower.size == higher.size
+  require every i, answer in lower { answer.guess <= higher[i].guess }
+  claim lower.count(answer => answer.guess > limit) <= higher.count(answer => answer.guess > limit)
+
+  if lower.size > 0 { more_are_over(lower[1..], higher[1..], limit) }
+}
+
+proof fn rank_is_no_higher(low: [Size], high: [Size], at: Int) {
+  require low.is_sorted() and high.is_sorted() and low.size == high.size and 0 <= at < low.size
+  require low.count(guess => guess > high[at]) <= high.count(guess => guess > high[at])
+  claim low[at] <= high[at]
+
+  sorted_guess_ranks(high, at)
+  prove low.count(guess => guess > high[at])
+    == low[..at].count(guess => guess > high[at]) + low[at..].count(guess => guess > high[at])
+}
+
 // In a sorted list, the guesses that are over half are the last ones.
 proof fn sorted_guesses_split(guesses: [Size], whole: Size, at: Int) {
   require guesses.is_sorted() and 0 <= at < guesses.size
