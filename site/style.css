@@ -32,6 +32,8 @@ main.flow { overflow-wrap: anywhere }
 .callout > :first-child { flex: 1 1 20rem }
 
 .badge.flag { background: var(--flag-soft); color: var(--flag) }
+.badge.uncertain { background: none; outline: 1px dashed currentColor; outline-offset: -1px; color: var(--muted-foreground) }
+.verdict { display: inline-flex; flex-wrap: wrap; gap: .25rem .35rem }
 .stage-note { max-width: none; padding: .9rem 1.25rem; border-radius: var(--radius); background: var(--selected) }
 
 .stage-note + .with-aside { margin-top: 1.75rem }

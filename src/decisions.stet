@@ -46,6 +46,7 @@ pub data LogEntry {
   position: Int,
   habit: Habit,
   verdict: Verdict,
+  is_uncertain: Bool,
   decision: Decision,
   at: Moment,
 }
@@ -58,6 +59,7 @@ spec fn LogEntry.is_true(self, db: State, team_id: Str) -> Bool {
     and closing.findings.get(@position) is some(finding)
     and @habit == finding.habit
     and @verdict == finding.tally.verdict()
+    and @is_uncertain == finding.tally.is_uncertain()
     and db.decisions.row((@round_id, @position))
       == RecordedDecision { decision: @decision, at: @at }
 }
@@ -80,6 +82,7 @@ export query log(user: User, db: State, team_id: Text) -> List<LogEntry> {
         position,
         habit: finding.habit,
         verdict: finding.tally.verdict(),
+        is_uncertain: finding.tally.is_uncertain(),
         decision: recorded.decision,
         at: recorded.at,
       })

@@ -127,7 +127,7 @@ test "a round's results and decisions can be copied as text" with scenarios, tes
       "1 of 6 would keep it, and the middle guess was 5 of 6 teammates.",
       "Dropped. Post a video instead.",
       "",
-      "Standup: Kept out of politeness",
+      "Standup: Kept out of politeness (Uncertain)",
       "2 of 6 would keep it, and the middle guess was 3.5 of 6 teammates.",
       "",
     ]

@@ -9,6 +9,7 @@ pub data HabitResult {
   habit: Habit,
   tally: Tally,
   verdict: Verdict,
+  is_uncertain: Bool,
   decision: Decision?,
 }
 
@@ -31,6 +32,7 @@ pub spec fn Results.shows(self, db: State, round_id: Str, closing: Closing) -> B
         and it.habit == finding.habit
         and it.tally == finding.tally
         and it.verdict == finding.tally.verdict()
+        and it.is_uncertain == finding.tally.is_uncertain()
         and it.decision == db.decisions.row((round_id, it.position))?.decision
     }
 }
@@ -46,6 +48,7 @@ pub fn shown(db: State, round_id: Str, closing: Closing) -> Results {
       habit: finding.habit,
       tally: finding.tally,
       verdict: finding.tally.verdict(),
+      is_uncertain: finding.tally.is_uncertain(),
       decision: db.decisions.get((round_id, position))?.decision,
     })
   }

@@ -29,15 +29,15 @@ test "each habit shows its real and imagined support, with the flagged ones firs
   play(() => {
     crew = crew_of(7)
     tab = crew.people[6].open_tab("/rounds/{closed_round(crew)}")
-    expect tab.is_visible("2 habits are being kept out of politeness")
+    expect tab.is_visible("1 habit is being kept out of politeness, and 1 more may be")
     expect tab.is_visible("6 of 7 people responded. Closed on Mar 1, 2027.")
     expect tab.texts(css("article h3"))
       == ["1 Friday demo", "2 Standup", "3 Timesheets", "4 Retro", "5 Pairing", "6 Code review"]
-    expect tab.texts(css(".about .badge")) == [
+    expect tab.texts(css(".about .verdict")) == [
       "Kept out of politeness",
-      "Kept out of politeness",
+      "Kept out of politeness Uncertain",
       "Not wanted",
-      "Evenly split",
+      "Evenly split Uncertain",
       "Quietly liked",
       "Wanted",
     ]
@@ -94,7 +94,7 @@ test "the chart puts real support across and imagined support up" with scenarios
     expect tab.texts(css(".marker.flagged text")) == ["1", "2"]
     expect tab.texts(css(".legend li"))[..3] == [
       "1 Friday demo Kept out of politeness",
-      "2 Standup Kept out of politeness",
+      "2 Standup Kept out of politeness Uncertain",
       "3 Timesheets Not wanted",
     ]
 

@@ -5,7 +5,7 @@ import extra/data_table { DataTable }
 import ../../src/decisions { LogEntry }
 import ./team_layout { TeamLayout }
 import ./wording
-import ./wording { OutcomeBadge, VerdictBadge }
+import ./wording { OutcomeBadge, VerdictBadges }
 
 // An entry, with the words that the table searches, filters and sorts by.
 data Row {
@@ -42,7 +42,10 @@ view DecisionsScreen(team_id: Text) at "/teams/{team_id}/decisions" in TeamLayou
         match field {
           "habit" => <strong>{row.habit}</strong>
           "outcome" => <OutcomeBadge outcome={row.entry.decision.outcome}/>
-          "result" => <VerdictBadge verdict={row.entry.verdict}/>
+          "result" => <VerdictBadges
+            verdict={row.entry.verdict}
+            is_uncertain={row.entry.is_uncertain}
+          />
           "round" => <a href="/rounds/{row.entry.round_id}">{row.round}</a>
           "at" => "{locale.moment_date(row.at)}"
           else => "{@table.cell_text(row, field)}"

@@ -39,6 +39,7 @@ fn made_up(
     habit: Habit { title },
     tally: counted,
     verdict: counted.verdict(),
+    is_uncertain: counted.is_uncertain(),
     decision,
   }
 }

@@ -2,7 +2,7 @@
 import locale
 import ../../src/results { HabitResult }
 import ./wording
-import ./wording { VerdictBadge }
+import ./wording { VerdictBadges }
 
 // `children` goes at the foot of the card.
 pub view ResultCard(number: Int, result: HabitResult, children: view()) {
@@ -12,8 +12,11 @@ pub view ResultCard(number: Int, result: HabitResult, children: view()) {
     <div class="about">
       <h3><HabitNumber number={number} result={result}/>{result.habit.title}</h3>
       if not result.habit.note.is_blank() { <p class="muted">{result.habit.note}</p> }
-      <VerdictBadge verdict={result.verdict}/>
+      <VerdictBadges verdict={result.verdict} is_uncertain={result.is_uncertain}/>
       <p>{wording.verdict_meaning(result.verdict)}</p>
+      if result.is_uncertain {
+        <p class="muted">"Those who didn't respond could have changed this label."</p>
+      }
     </div>
     <div class="bars">
       <Bar
@@ -22,6 +25,9 @@ pub view ResultCard(number: Int, result: HabitResult, children: view()) {
         figure={wording.real_figure(@counted)}
         share={wording.real_support(@counted)}
       />
+      if wording.possible_support(@counted) is some(range) {
+        <small class="muted possible">{range}</small>
+      }
       <Bar
         class="imagined"
         label="Middle guess"

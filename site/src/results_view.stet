@@ -9,7 +9,7 @@ import ./result_card { HabitNumber, ResultCard }
 import ./summary
 import ./support_chart { SupportChart }
 import ./wording
-import ./wording { VerdictBadge }
+import ./wording { VerdictBadges }
 
 pub view ResultsView(round_id: Text, title: Text, results: Results, may_decide: Bool) {
   if results.habits.is_empty() {
@@ -19,7 +19,7 @@ pub view ResultsView(round_id: Text, title: Text, results: Results, may_decide: 
 
   <div class="callout">
     <hgroup class="headline">
-      <h2>{wording.headline(results.habits.count(it => it.verdict is :flagged))}</h2>
+      <h2>{wording.headline(results.habits)}</h2>
       <p>
         "{results.response_count} of {results.asked_count} people responded. Closed on {locale.moment_date(results.closed_at)}."
       </p>
@@ -47,7 +47,7 @@ pub view Overview(habits: List<HabitResult>) {
           <a href="#habit-{i + 1}">
             <HabitNumber number={i + 1} result={result}/>
             <span class="name">{result.habit.title}</span>
-            <VerdictBadge verdict={result.verdict}/>
+            <VerdictBadges verdict={result.verdict} is_uncertain={result.is_uncertain}/>
           </a>
         </li>
       }

@@ -8,7 +8,8 @@ pub fn summary_text(title: Str, results: Results) -> Text {
 }
 
 fn paragraph_for(result: HabitResult) -> Text {
-  found = "{result.habit.title}: {wording.verdict_label(result.verdict)}\n{wording.figures(result.tally)}."
+  mark: Text = if result.is_uncertain { " ({wording.uncertain_label})" } else { "" }
+  found = "{result.habit.title}: {wording.verdict_label(result.verdict)}{mark}\n{wording.figures(result.tally)}."
   decision = result.decision else return found
   "{found}\n{wording.outcome_label(decision.outcome)}. {decision.note}".trim()
 }

@@ -1,6 +1,7 @@
 // How a result is put into words, wherever it's shown.
 import ../../share/tally { Tally, Verdict }
 import ../../src/decisions { Outcome }
+import ../../src/results { HabitResult }
 
 pub table verdict_label(verdict: Verdict) -> Str {
   :flagged    => "Kept out of politeness"
@@ -18,13 +19,18 @@ pub table verdict_meaning(verdict: Verdict) -> Str {
   :wanted     => "Most would keep it, and that's no great surprise."
 }
 
-pub view VerdictBadge(verdict: Verdict) {
-  <span
-    class="badge"
-    class.flag={verdict is :flagged}
-    class.success={verdict is :wanted | :underrated}
-  >
-    {verdict_label(verdict)}
+pub const uncertain_label = "Uncertain"
+
+pub view VerdictBadges(verdict: Verdict, is_uncertain: Bool) {
+  <span class="verdict">
+    <span
+      class="badge"
+      class.flag={verdict is :flagged}
+      class.success={verdict is :wanted | :underrated}
+    >
+      {verdict_label(verdict)}
+    </span>
+    if is_uncertain { " " <span class="badge uncertain">{uncertain_label}</span> }
   </span>
 }
 
@@ -49,11 +55,23 @@ pub fn figures(counted: Tally) -> Text {
   "{real_figure(counted)} would keep it, and the middle guess was {imagined_figure(counted)} teammates"
 }
 
-pub fn headline(flagged_count: Int) -> Text {
-  match flagged_count {
-    0 => "No habit is being kept just out of politeness"
-    1 => "1 habit is being kept out of politeness"
-    else => "{flagged_count} habits are being kept out of politeness"
+// Returns none if everyone responded.
+pub fn possible_support(counted: Tally) -> Text? {
+  if counted.missing_count() == 0 { return none }
+  most = counted.keep_count + counted.missing_count()
+  "Of all {counted.asked_count()} asked, {counted.keep_count} to {most} would keep it"
+}
+
+pub fn headline(habits: [HabitResult]) -> Text {
+  sure_count = habits.count(it => it.verdict is :flagged and not it.is_uncertain)
+  unsure_count = habits.count(it => it.verdict is :flagged and it.is_uncertain)
+  sure = "{sure_count.with_noun("habit is", "habits are")} being kept out of politeness"
+  match (sure_count, unsure_count) {
+    (0, 0) if habits.any(it => it.is_uncertain) => "No habit was flagged"
+    (0, 0) => "No habit is being kept just out of politeness"
+    (0, _) => "{unsure_count.with_noun("habit", "habits")} may be kept out of politeness"
+    (_, 0) => sure
+    else => "{sure}, and {unsure_count} more may be"
   }
 }
 

@@ -1,0 +1,103 @@
+// A result is marked if those who didn't respond could have changed its label.
+import test_tabs { BrowserTab, css }
+import server/scenarios
+import ./answers { Line, drop, first_response, keep }
+import ./closing
+import ./decisions { first_decision }
+import ./main { play }
+import ./roster { Crew, crew_of }
+import ./rounds { open_round }
+
+// The first `keep_count` people would keep the habit, and each guess is one person's.
+data Column { title: Text, keep_count: Int, guesses: List<Size> }
+
+// Returns the id of a round that has closed with these responses.
+fn closed_with(crew: Crew, columns: [Column]) -> Text {
+  round_id = open_round(crew, columns.map(it => it.title[..]))
+  for i, person in crew.people[..columns[0].guesses.size] {
+    lines =
+      columns.map(it => if i < it.keep_count { keep(it.guesses[i]) } else { drop(it.guesses[i]) })
+    _ = person.send(first_response(round_id, lines))
+  }
+
+  crew.ann().send(Server.closing.close(round_id))
+  round_id
+}
+
+fn headline(tab: BrowserTab) -> Text { tab.texts(css(".headline h2"))[0] }
+
+test "with six responses of seven, one flag is sure and another isn't" with scenarios, test_tabs {
+  play(() => {
+    crew = crew_of(7)
+    round_id = closed_with(crew, [
+      Column { title: "Friday demo", keep_count: 1, guesses: [2, 4, 5, 5, 6, 6] },
+      Column { title: "Standup", keep_count: 2, guesses: [0, 2, 3, 4, 5, 6] },
+      Column { title: "Timesheets", keep_count: 1, guesses: [0, 1, 3, 3, 5, 6] },
+      Column { title: "Retro", keep_count: 3, guesses: [2, 4, 4, 5, 5, 6] },
+    ])
+
+    tab = crew.bo().open_tab("/rounds/{round_id}")
+    expect headline(tab) == "1 habit is being kept out of politeness, and 1 more may be"
+    labels: List<Text> = [
+      "Kept out of politeness",
+      "Kept out of politeness Uncertain",
+      "Not wanted",
+      "Evenly split Uncertain",
+    ]
+    expect tab.texts(css("article .verdict")) == labels
+    expect tab.texts(css(".legend .verdict")) == labels
+    expect tab.texts(css(".possible"))
+      == ["1 to 2", "2 to 3", "1 to 2", "3 to 4"].map(it => "Of all 7 asked, {it} would keep it")
+  })
+}
+
+test "with five responses of six, exactly half is enough to be in doubt" with scenarios, test_tabs {
+  play(() => {
+    (keep_count, label, expected) = each(
+      (1, "Kept out of politeness", "1 habit is being kept out of politeness"),
+      (2, "Kept out of politeness Uncertain", "1 habit may be kept out of politeness"),
+      (3, "Wanted Uncertain", "No habit was flagged"),
+      (4, "Wanted", "No habit is being kept just out of politeness"),
+    )
+    crew = crew_of(6)
+    round_id =
+      closed_with(crew, [Column { title: "Standup", keep_count, guesses: [4, 4, 4, 4, 4] }])
+    tab = crew.bo().open_tab("/rounds/{round_id}")
+    expect tab.texts(css("article .verdict")) == [label] and headline(tab) == expected
+  })
+}
+
+test "if everyone responds, nothing is uncertain and no range is given" with scenarios, test_tabs {
+  play(() => {
+    (keep_count, expected) = each(
+      (2, "2 habits are being kept out of politeness"),
+      (3, "No habit is being kept just out of politeness"),
+    )
+    crew = crew_of(6)
+    columns =
+      ["Standup", "Demo"].map(title => Column { title, keep_count, guesses: List.filled(6, 4) })
+    tab = crew.bo().open_tab("/rounds/{closed_with(crew, columns)}")
+    expect headline(tab) == expected
+    expect not tab.screen().contains("Uncertain") and not tab.screen().contains("Of all")
+  })
+}
+
+test "a flag from five of twelve is uncertain in the results, the summary and the log"
+    with scenarios, test_tabs {
+  play(() => {
+    var crew = crew_of(7)
+    for name in ["Hal", "Ida", "Jo", "Kit", "Lu"] { _ = crew.add(name) }
+    round_id =
+      closed_with(crew, [Column { title: "Standup", keep_count: 2, guesses: [6, 6, 7, 7, 7] }])
+    tab = crew.bo().open_tab("/rounds/{round_id}")
+    expect headline(tab) == "1 habit may be kept out of politeness"
+    expect tab.texts(css("article.flagged .verdict")) == ["Kept out of politeness Uncertain"]
+    expect tab.is_visible("Of all 12 asked, 2 to 9 would keep it")
+    tab.click("Copy summary")
+    expect tab.copied()?.contains("\nStandup: Kept out of politeness (Uncertain)\n") == true
+
+    _ = crew.ann().send(first_decision(round_id, 0, :paused))
+    tab.visit("/teams/{crew.id}/decisions")
+    expect tab.texts(css("td .verdict")) == ["Kept out of politeness Uncertain"]
+  })
+}
