@@ -52,7 +52,8 @@ const only_for_admins = """
 
 const only_for_facilitators = """
   /_calls/teams/rename /_calls/roster/replace_link /_calls/roster/set_role /_calls/roster/remove
-  /_calls/closing/* /_calls/decisions/record /_calls/rounds/* except /_calls/rounds/one
+  /_calls/closing/* /_calls/deadlines/* /_calls/decisions/record
+  /_calls/rounds/* except /_calls/rounds/one
   """
 
 // This is called for each of two users, on one server. If the test can't make an export work, it

@@ -20,7 +20,7 @@ export mutation close(user: User, edit db: State, now: Now, round_id: Text) {
   claim if succeeds {
     old db.rounds.row(round_id) is some(open)
       and db.rounds.row(round_id) is some(closed)
-      and closed == Round { ..open, stage: closed.stage }
+      and closed == Round { ..open, stage: closed.stage, deadline: none }
       and closed.stage is :closed(totals)
       and totals.at == now
   }
@@ -31,7 +31,11 @@ export mutation close(user: User, edit db: State, now: Now, round_id: Text) {
     round.stage else fail calls.invalid("This round isn't open, so it can't be closed.")
 
   closing = totals_of(db, round_id, survey, now)
-  _ = db.rounds.update(round_id, saved => { saved.stage = :closed(closing) })
+  _ = db.rounds.update(round_id, saved => {
+    saved.stage = :closed(closing)
+    saved.deadline = none
+  })
+
   remove_ballots(edit db, round_id)
 }
 

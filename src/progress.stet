@@ -2,7 +2,7 @@
 import server/backend { User }
 import ./access
 import ./access { Seat }
-import ./round_rows { Round }
+import ./round_rows { Deadline, Round }
 import ./state { State }
 
 pub type Progress =
@@ -11,12 +11,18 @@ pub type Progress =
   | no_results(closed_at: Moment)
   | results(closed_at: Moment, habit_count: Int, flagged_count: Int, decided_count: Int)
 
-pub data RoundSummary { key id: Text, title: Text, progress: Progress, is_under_way: Bool }
+pub data RoundSummary {
+  key id: Text,
+  title: Text,
+  progress: Progress,
+  is_under_way: Bool,
+  deadline: Deadline?,
+}
 
 // Whether this is one of the team's rounds, with the figures that are saved for it.
 pub spec fn RoundSummary.is_true(self, db: State, team_id: Str) -> Bool {
   round = db.rounds.row(@id) else return false
-  round.team_id == team_id and match (round.stage, @progress) {
+  round.team_id == team_id and round.deadline == @deadline and match (round.stage, @progress) {
     (:nominating, :nominating(habit_count)) => habit_count == db.nominations.count_in(:under(@id))
     (:answering(survey), :answering(response_count, asked_count, _)) =>
       response_count == db.ballots.count_in(:under(@id)) and asked_count == survey.asked_ids.size
@@ -66,6 +72,7 @@ pub fn summary(db: State, viewer: Seat, id: Str, round: Round) -> RoundSummary {
     title: round.title,
     progress: progress_of(db, viewer, id, round),
     is_under_way: round.stage is not :closed(_),
+    deadline: round.deadline,
   }
 }
 

@@ -34,7 +34,15 @@ pub data Closing { at: Moment, asked_count: Size, response_count: Size, findings
 
 pub type Stage = nominating | answering(Survey) | closed(Closing)
 
-pub data Round { team_id: Text, title: RoundTitle, stage: Stage = :nominating }
+pub data Deadline { at: Moment }
+
+// Only an open round has a deadline.
+pub data Round {
+  team_id: Text,
+  title: RoundTitle,
+  stage: Stage = :nominating,
+  deadline: Deadline? = none,
+}
 
 pub fn Round.has_result_at(self, position: Int) -> Bool {
   @stage is :closed(closing) and 0 <= position < closing.findings.size

@@ -29,7 +29,7 @@ fn survey_about(title: Str) -> Survey {
   Survey { habits: [Habit { title }], asked_ids: ["ann", "bo", "cy", "di", "ed"] }
 }
 
-fn open_stage() -> Stage { :answering(survey_about("Standup")) }
+pub fn open_stage() -> Stage { :answering(survey_about("Standup")) }
 
 test "a round only moves forward, and what it asks is fixed once it's open" {
   expect allows(with_round(:nominating), "ann", db => set_stage(edit db, open_stage()))

@@ -7,11 +7,12 @@ import ./allowance
 import ./answers
 import ./answers { OpenSurvey }
 import ./ballot_rules { has_full_ballots }
+import ./deadlines
 import ./nominations
 import ./nominations { ListedNomination, Nominated }
 import ./results
 import ./results { Results }
-import ./round_rows { Habit, Round, Survey }
+import ./round_rows { Deadline, Habit, Round, Survey }
 import ./state { Accounts, State, read_with_accounts }
 
 pub type RoundTitle = round_rows.RoundTitle
@@ -26,6 +27,7 @@ pub data ShownRound {
   people_ids: List<Text>,
   is_facilitator: Bool,
   needs_facilitator: Bool,
+  deadline: Deadline?,
   stage: ShownStage,
 }
 
@@ -43,6 +45,7 @@ pub fn shown_to(user: User, db: State, accounts: Accounts, round_id: Str) -> Sho
   claim succeeds == (saved is some(it) and db.role_in(it.team_id, user.id) is not none)
   claim if succeeds and saved is some(it) {
     result.needs_facilitator == db.needs_facilitator(accounts, it.team_id)
+      and result.deadline == it.deadline
   }
 
   // Only a closed round is sent with results, and they're the ones that it saved.
@@ -74,6 +77,7 @@ pub fn shown_to(user: User, db: State, accounts: Accounts, round_id: Str) -> Sho
     people_ids: access.people(db, viewer).map(person => person.0),
     is_facilitator: viewer.is_facilitator(),
     needs_facilitator: db.needs_facilitator(accounts, round.team_id),
+    deadline: round.deadline,
     stage: match round.stage {
       :nominating => :nominating(nominations.listed(db, viewer, round_id))
       :answering(survey) => :answering(answers.shown(db, accounts, viewer, round_id, survey))
@@ -124,7 +128,16 @@ spec fn habits_in(db: State, round_id: Str) -> List<Habit> {
 // What a facilitator agrees to ask, and of whom.
 pub data Lineup { nominated: List<Nominated>, people_ids: List<Text> }
 
-export mutation open(user: User, edit db: State, round_id: Text, seen: Seen<Lineup>) {
+export mutation open(
+  user: User,
+  edit db: State,
+  edit tx: Tx,
+  round_id: Text,
+  seen: Seen<Lineup>,
+  deadline: Moment? = none,
+) {
+  claim if succeeds { db.rounds.row(round_id)?.deadline?.at == deadline }
+
   // It asks just what the facilitator agreed to, of just the people whom they agreed to.
   claim if succeeds {
     db.rounds.row(round_id)?.stage is some(:answering(asked))
@@ -164,6 +177,7 @@ export mutation open(user: User, edit db: State, round_id: Text, seen: Seen<Line
 
   survey = Survey { habits: nominated.map(entry => entry.habit), asked_ids }
   _ = db.rounds.update(round_id, round => { round.stage = :answering(survey) })
+  deadlines.save(edit db, round_id, deadline, tx.now)
 
   // The survey has all that's needed of the nominations, and doesn't say who made them.
   nominations.remove_all(edit db, round_id)

@@ -8,18 +8,20 @@ import ./progress
 import ./roster { Crew, crew_of }
 
 // The call that opens a round, with its habits and its people as this person sees them now.
-pub fn opening_as_seen_by(viewer: TestClient, round_id: Str) -> calls.ExportCall<()> {
+pub fn opening_as_seen_by(
+  viewer: TestClient,
+  round_id: Str,
+  deadline: Moment? = none,
+) -> calls.ExportCall<()> {
   people_ids = viewer.send(Server.rounds.one(round_id)).people_ids
-  Server.rounds.open(round_id, Seen.of(Lineup {
-    nominated: nominated_in(viewer, round_id),
-    people_ids,
-  }))
+  lineup = Lineup { nominated: nominated_in(viewer, round_id), people_ids }
+  Server.rounds.open(round_id, Seen.of(lineup), deadline)
 }
 
 // Returns the id of a round that's open for answers about these habits.
-pub fn open_round(crew: Crew, titles: [Str]) -> Text {
+pub fn open_round(crew: Crew, titles: [Str], deadline: Moment? = none) -> Text {
   round_id = round_with(crew, titles)
-  crew.ann().send(opening_as_seen_by(crew.ann(), round_id))
+  crew.ann().send(opening_as_seen_by(crew.ann(), round_id, deadline))
   round_id
 }
 

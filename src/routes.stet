@@ -5,6 +5,7 @@ import ./account
 import ./account_mail
 import ./answers
 import ./closing
+import ./deadlines
 import ./decisions
 import ./nominations
 import ./people
@@ -27,6 +28,7 @@ pub fn add(edit router: backend.Router) {
   account.add_routes(edit router)
   answers.add_routes(edit router)
   closing.add_routes(edit router)
+  deadlines.add_routes(edit router)
   decisions.add_routes(edit router)
   nominations.add_routes(edit router)
   people.add_routes(edit router)

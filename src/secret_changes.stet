@@ -5,6 +5,7 @@ import ./access
 import ./answers
 import ./answers { Sheet }
 import ./closing
+import ./deadlines
 import ./decisions
 import ./decisions { Decision }
 import ./nominations
@@ -145,7 +146,8 @@ pub fn delete_round(trial: Trial, round_id: Text, seen: Seen<List<Nominated>>) -
   trial.agrees((db, _) => rounds.delete(trial.user, edit db, round_id, seen))
 }
 
-pub fn open_round(trial: Trial, round_id: Text, seen: Seen<Lineup>) -> Proof fails nothing {
+pub fn open_round(trial: Trial, round_id: Text, seen: Seen<Lineup>, deadline: Moment?) -> Proof
+    fails nothing {
   claim result
 
   proof secrets.same_habits(
@@ -154,7 +156,13 @@ pub fn open_round(trial: Trial, round_id: Text, seen: Seen<Lineup>) -> Proof fai
     trial.observer_id,
     round_id,
   )
-  trial.agrees((db, _) => rounds.open(trial.user, edit db, round_id, seen))
+  trial.agrees((db, tx) => rounds.open(trial.user, edit db, edit tx, round_id, seen, deadline))
+}
+
+pub fn set_deadline(trial: Trial, round_id: Text, deadline: Edit<Moment?>) -> Proof fails nothing {
+  claim result
+
+  trial.agrees((db, tx) => deadlines.set(trial.user, edit db, edit tx, round_id, deadline))
 }
 
 pub fn nominate(trial: Trial, round_id: Text, habit: Habit) -> Proof fails nothing {

@@ -9,6 +9,7 @@ import ./account
 import ./allowance { Starts }
 import ./ballot_rules
 import ./ballot_rules { has_full_ballots }
+import ./deadline_rules
 import ./roles { Role }
 import ./round_rows { Ballot, Nomination, RecordedDecision, Round, RoundIndexes }
 import ./round_rules
@@ -161,6 +162,12 @@ pub State is saved_state.Stored {
       round_rules.stages_go_forward(before, after),
     )
     proved require kept_stages
+
+    kept_deadlines = tx.keeps_rule(
+      "a deadline is set from an hour to 30 days ahead, on an open round",
+      deadline_rules.deadlines_are_in_range(before, after, tx.now),
+    )
+    proved require kept_deadlines
 
     kept_ballots = tx.keeps_rule(
       "only I can change my response, and only while the round is open",

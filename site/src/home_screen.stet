@@ -1,6 +1,7 @@
 // The first screen has the user's teams, and a form to start another.
 import router
 import ../../src/teams { TeamSummary }
+import ./deadline_view { DeadlineLine }
 import ./layout { Field, Shell }
 import ./progress_text { ProgressBadge }
 
@@ -51,6 +52,7 @@ view TeamCard(team: TeamSummary) {
       if team.latest_round is some(round) {
         <span>{round.title}</span>
         <ProgressBadge progress={round.progress}/>
+        <DeadlineLine deadline={round.deadline}/>
       } else {
         <span class="muted">"No rounds yet"</span>
       }

@@ -7,20 +7,24 @@ import ../../src/answers { OpenSurvey }
 import ../../src/closing
 import ../../src/nominations { Nominated }
 import ../../src/rounds { Lineup, ShownRound }
+import ./deadline_view { deadline_time }
+import ./layout { Field }
 
 pub view OpeningControls(round: ShownRound, nominated: List<Nominated>) {
   live missing_people = min_responses - round.people_ids.size
 
-  action open() {
+  action open(deadline: Moment?) {
     skip if running
 
     // allow(unchecked-edit): the list and the team are meant to keep growing as they watch.
     seen = Seen.of(Lineup { nominated, people_ids: round.people_ids })
     question =
       "Ask {round.people_ids.size} people about {nominated.size.with_noun("habit", "habits")}?"
-    detail = "The list can't be changed after this, and anyone who joins later sits this round out."
+    var detail =
+      "The list can't be changed after this, and anyone who joins later sits this round out."
+    if deadline is some(at) { detail.add(" Its deadline will be {deadline_time(at)}.") }
     if await dialog.confirm(question, detail, accept: "Ask the team") {
-      await Server.rounds.open(round.id, seen)
+      await Server.rounds.open(round.id, seen, deadline)
     }
   }
 
@@ -45,16 +49,13 @@ pub view OpeningControls(round: ShownRound, nominated: List<Nominated>) {
         "When the list is complete and everyone has joined the team, open it for answers."
       }
     </p>
-    <div class="row">
-      <button class="ghost" on.click={delete()}>"Delete round"</button>
-      <button
-        class="primary"
-        disabled={@missing_people > 0 or nominated.is_empty()}
-        on.click={open()}
-      >
+    <form class="inline-form opening" on.submit={open(form)}>
+      <Field label="Deadline, if you want one" name="deadline" type="datetime-local"/>
+      <button class="primary" disabled={@missing_people > 0 or nominated.is_empty()}>
         "Open for answers"
       </button>
-    </div>
+      <button type="button" class="ghost" on.click={delete()}>"Delete round"</button>
+    </form>
   </div>
 }
 

@@ -2,6 +2,7 @@
 import icons { Icon }
 import ../../src/rounds { ShownStage }
 import ./answering { Answering }
+import ./deadline_view { DeadlineButton, DeadlineLine }
 import ./layout { Shell }
 import ./nominating { Nominating }
 import ./results_view { ResultsView }
@@ -19,6 +20,7 @@ view RoundScreen(round_id: Text) at "/rounds/{round_id}" in Shell {
         <Icon name={icons.arrow_left}/>{@round.team_name}
       </a>
       <h1>{@round.title}</h1>
+      <DeadlineLine deadline={@round.deadline}/>
     </hgroup>
     <StageSteps current={step_of(@round.stage)}/>
   </header>
@@ -39,7 +41,10 @@ view RoundScreen(round_id: Text) at "/rounds/{round_id}" in Shell {
     }
     :answering(survey) => {
       <Answering round_id={round_id} survey={survey}>
-        if @round.is_facilitator { <CloseButton round_id={round_id} survey={survey}/> }
+        if @round.is_facilitator {
+          <DeadlineButton round_id={round_id} at={@round.deadline?.at}/>
+          <CloseButton round_id={round_id} survey={survey}/>
+        }
       </Answering>
     }
     :closed(results) => <ResultsView

@@ -6,6 +6,7 @@ import ../../share/tally { min_responses }
 import ../../src/progress { Progress, RoundSummary }
 import ../../src/roster
 import ../../src/rounds
+import ./deadline_view { DeadlineLine }
 import ./layout { Field }
 import ./progress_text { ProgressBadge, progress_text }
 import ./roster_screen { InviteCard }
@@ -51,6 +52,7 @@ view CurrentRound(round: RoundSummary) {
       <p class="eyebrow">"Under way"</p>
       <h2>{round.title}</h2>
       <p>{progress_text(round.progress)}</p>
+      <DeadlineLine deadline={round.deadline}/>
     </hgroup>
     <a class="button primary" href="/rounds/{round.id}">
       {next_step(round.progress)} <Icon name={icons.arrow_right}/>

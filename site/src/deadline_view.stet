@@ -1,0 +1,66 @@
+// A round's deadline, and the facilitator's form for changing it.
+import editing { Draft }
+import locale
+import widgets/dialog
+import ../../share/tally { min_responses }
+import ../../src/deadlines { Deadline }
+import ./layout { Field }
+
+// This is in the reader's time zone.
+pub fn deadline_time(at: Moment) -> Text {
+  "{locale.moment_date(at, :short_weekday)}, {locale.date_time(at)}"
+}
+
+pub view DeadlineLine(deadline: Deadline?) {
+  due = deadline else return
+
+  <p class="deadline">"Deadline: {deadline_time(due.at)}"</p>
+}
+
+pub view DeadlineButton(round_id: Text, at: Moment?) {
+  var is_editing = false
+
+  <button on.click={@is_editing = true}>
+    if at is none { "Set a deadline" } else { "Change the deadline" }
+  </button>
+  if @is_editing {
+    <DeadlineDialog round_id={round_id} at={at} on.close={@is_editing = false}/>
+  }
+}
+
+view DeadlineDialog(round_id: Text, at: Moment?, on.close) {
+  var draft = Draft.of(at)
+
+  <dialog.Dialog aria-label="This round's deadline" on.close={on.close()}>
+    <form
+      edits={edit @draft}
+      key={round_id}
+      on.submit={
+        await Server.deadlines.set(round_id, form)
+        on.close()
+      }
+    >
+      <h2>"This round's deadline"</h2>
+      <p>
+        "Choose a time from one hour to 30 days ahead, in your own time zone. The round will close then, if {min_responses} or more have responded."
+      </p>
+      <Field label="Deadline" type="datetime-local" value={edit @draft} autofocus/>
+      <footer>
+        if at is not none {
+          <button
+            type="button"
+            class="ghost"
+            on.click={
+              @draft.set(none)
+              form.submit()
+            }
+          >
+            "Remove it"
+          </button>
+        }
+        <button type="button" on.click={on.close()}>"Cancel"</button>
+        <button class="primary">"Save"</button>
+      </footer>
+    </form>
+  </dialog.Dialog>
+}

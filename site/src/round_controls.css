@@ -1,0 +1,1 @@
+.opening > :global(div) { flex-basis: 14rem }
