@@ -3,6 +3,7 @@
 import calls
 import server/backend { User }
 import server/private_rows
+import ./deadlines
 import ./round_rows { Ballot, Nomination, Round, Survey }
 import ./state { Accounts, State }
 import ./team_rows { Team, TeamName, TeamRole }
@@ -143,25 +144,28 @@ pub fn nomination_to_change(db: State, user: User, round_id: Str, id: Str) -> No
 
 pub fn Seat.is_asked(self, survey: Survey) -> Bool { survey.asked_ids.has(@user_id) }
 
-pub fn survey_to_answer(db: State, user: User, round_id: Str) -> (Seat, Survey) {
+pub fn survey_to_answer(db: State, user: User, round_id: Str, now: Moment) -> (Seat, Survey) {
   claim succeeds
     == (db.rounds.row(round_id) is some(it)
       and db.role_in(it.team_id, user.id) is not none
       and it.stage is :answering(open)
+      and deadlines.closed_at(db, round_id, now) is none
       and open.asked_ids.has(user.id))
   claim if succeeds {
     result.0.user_id == user.id and db.rounds.row(round_id)?.stage == :answering(result.1)
   }
 
   (viewer, saved) = round(db, user, round_id)
-  :answering(survey) = saved.stage
-    else fail calls.invalid("This round isn't open for answers, so yours weren't saved.")
+  :answering(survey) = saved.stage else fail calls.invalid(not_open)
+  if deadlines.closed_at(db, round_id, now) is not none { fail calls.invalid(not_open) }
   if not viewer.is_asked(survey) {
     fail calls.forbidden("You joined after this round opened, so you're sitting it out.")
   }
 
   (viewer, survey)
 }
+
+const not_open = "This round isn't open for answers, so yours weren't saved."
 
 pub fn own_ballot(db: State, viewer: Seat, round_id: Str) -> Ballot? {
   claim if result is not none {

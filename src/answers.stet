@@ -1,11 +1,12 @@
 // Answering an open round. Nothing here reads anyone's answers but the caller's.
 import calls { Edit }
-import server/backend { User }
+import server/backend { Tx, User }
 import server/private_rows
 import server/private_rows { Private }
 import ../share/tally { Answer }
 import ./access { Seat }
 import ./account
+import ./deadlines
 import ./round_rows { Ballot, Habit, Survey }
 import ./state { Accounts, State }
 
@@ -63,9 +64,15 @@ fn asked_in(db: State, accounts: Accounts, survey: Survey) -> List<AskedPerson> 
 }
 
 // Saves the caller's response, in place of any that they've sent before.
-export mutation submit(user: User, edit db: State, round_id: Text, sheet: Edit<Sheet>) -> Sheet {
+export mutation submit(
+  user: User,
+  edit db: State,
+  edit tx: Tx,
+  round_id: Text,
+  sheet: Edit<Sheet>,
+) -> Sheet {
   // Someone who may answer is only refused if their form is stale or incomplete.
-  claim if access.survey_to_answer(old db, user, round_id) returns (seat, asked)
+  claim if access.survey_to_answer(old db, user, round_id, (old tx).now) returns (seat, asked)
       and sheet.over(sheet_for(asked, access.own_ballot(old db, seat, round_id))) returns typed {
     succeeds == typed.is_complete(asked) and if succeeds { result == typed }
   }
@@ -76,8 +83,11 @@ export mutation submit(user: User, edit db: State, round_id: Text, sheet: Edit<S
       and result.lines == ballot.answers.map(it => Line { choice: it.choice, guess: it.guess })
   }
 
-  (viewer, survey) = access.survey_to_answer(db, user, round_id)
+  (viewer, survey) = access.survey_to_answer(db, user, round_id, tx.now)
   filled_in = sheet.over(sheet_for(survey, access.own_ballot(db, viewer, round_id)))
+
+  // This comes first, so that a late response can't be the fifth at the deadline.
+  deadlines.lapse_if_due(edit db, edit tx, round_id)
   db.ballots.put((round_id, user.id), Private(user.id, ballot_from(survey, filled_in)))
   filled_in
 }

@@ -1,15 +1,15 @@
 // Closing a round, which is the one time that everyone's answers are read.
 import calls
-import server/backend { Now, User }
+import server/backend { Tx, User }
 import server/private_rows
 import ../share/tally
 import ./access
 import ./ballot_rules
-import ./round_rows { Ballot, Closing, Finding, Round, Survey }
+import ./deadlines
+import ./round_rows { Ballot, Closing, Deadline, Finding, Round, Survey }
 import ./state { State }
 
-// Replaces the round's ballots with their totals.
-export mutation close(user: User, edit db: State, now: Now, round_id: Text) {
+export mutation close(user: User, edit db: State, edit tx: Tx, round_id: Text) {
   // A facilitator is never refused, however few have responded.
   claim succeeds
     == (old db.rounds.row(round_id) is some(open)
@@ -22,7 +22,7 @@ export mutation close(user: User, edit db: State, now: Now, round_id: Text) {
       and db.rounds.row(round_id) is some(closed)
       and closed == Round { ..open, stage: closed.stage, deadline: none }
       and closed.stage is :closed(totals)
-      and totals.at == now
+      and totals.at == (deadlines.closed_at(old db, round_id, tx.now) else tx.now)
   }
 
   (viewer, round) = access.round(db, user, round_id)
@@ -30,7 +30,40 @@ export mutation close(user: User, edit db: State, now: Now, round_id: Text) {
   :answering(survey) =
     round.stage else fail calls.invalid("This round isn't open, so it can't be closed.")
 
-  closing = totals_of(db, round_id, survey, now)
+  at = deadlines.closed_at(db, round_id, tx.now) else tx.now
+  save_totals(edit db, round_id, survey, at)
+}
+
+// Runs when a round's deadline has come, or as soon after that as the server is up.
+pub fn meet_deadline(edit db: State, edit tx: Tx, round_id: Str) {
+  // With five responses it closes as of the deadline, and with fewer it's only marked overdue.
+  claim if old db.rounds.row(round_id) is some(open)
+      and open.stage is :answering(_)
+      and open.deadline is some(due)
+      and not due.has_lapsed
+      and due.at <= tx.now {
+    db.rounds.row(round_id) is some(round)
+      and if (old db).ballots.count_in(:under(round_id)) >= 5 {
+        round.stage is :closed(totals) and totals.at == due.at
+      } else {
+        round.stage == open.stage
+          and round.deadline == Deadline { at: due.at, has_lapsed: true }
+          and identical(db.ballots, (old db).ballots)
+      }
+  }
+
+  some(:answering(survey)) = db.rounds.get(round_id)?.stage else panic("only an open round has one")
+  match deadlines.closed_at(db, round_id, tx.now) {
+    some(at) => save_totals(edit db, round_id, survey, at)
+    none => deadlines.lapse_if_due(edit db, edit tx, round_id)
+  }
+}
+
+// Replaces the round's ballots with their totals.
+fn save_totals(edit db: State, round_id: Str, survey: Survey, at: Moment) {
+  proved require db.rounds.row(round_id)?.stage == :answering(survey)
+
+  closing = totals_of(db, round_id, survey, at)
   _ = db.rounds.update(round_id, saved => {
     saved.stage = :closed(closing)
     saved.deadline = none
@@ -58,7 +91,7 @@ fn totals_of(db: State, round_id: Str, survey: Survey, now: Moment) -> Closing {
   }
 }
 
-// main.stet lets only `close` and the State's own checks call this.
+// main.stet lets only `close`, `meet_deadline` and the State's own checks call this.
 pub fn ballots_in(db: State, round_id: Str) -> List<Ballot> {
   // `State.rules` calls this too, so only these claims would notice a mistake in it.
   spec keys = db.ballots.keys_in(:under(round_id))

@@ -1,7 +1,7 @@
 // Each change here is made at `Moment.epoch()`.
 import ./round_rows { Deadline }
-import ./round_rules { open_stage, with_round }
-import ./state { allows }
+import ./round_rules { close, open_stage, respond, with_responses, with_round }
+import ./state { allows, broken_rule }
 
 fn set_deadline(edit db: State, deadline: Deadline?) {
   _ = db.rounds.update("round", round => { round.deadline = deadline })
@@ -15,4 +15,48 @@ test "a deadline is set by a facilitator, from an hour to 30 days ahead, on an o
   expect not allows(open, "ann", db => set_deadline(edit db, in_time(each(1h - 1ms, 720h + 1ms))))
   expect not allows(open, each("bo", ""), db => set_deadline(edit db, in_time(2h)))
   expect not allows(with_round(:nominating), "ann", db => set_deadline(edit db, in_time(2h)))
+}
+
+fn with_deadline(deadline: Deadline?, response_count: Int) -> State {
+  var db = with_responses(response_count)
+  set_deadline(edit db, deadline)
+  db
+}
+
+// It's closed as of `Moment.epoch()`.
+fn close_round(edit db: State) {
+  close(edit db, db.ballots.count_under("round") >= 5)
+  set_deadline(edit db, none)
+}
+
+const lapsed = Deadline { at: Moment.epoch(), has_lapsed: true }
+
+test "a round closes by itself only at its deadline, and only with five responses" {
+  expect allows(with_deadline(in_time(0s), 5), "", db => close_round(edit db))
+  expect not allows(with_deadline(in_time(0s), 4), "", db => close_round(edit db))
+  deadline = each(none, some(in_time(1ms)), some(lapsed))
+  expect not allows(with_deadline(deadline, 5), each("", "bo"), db => close_round(edit db))
+}
+
+test "a deadline lapses only once it has come, and only with fewer than five responses" {
+  expect allows(with_deadline(in_time(0s), 4), "", db => set_deadline(edit db, lapsed))
+  user_id = each("", "ann")
+  expect not allows(with_deadline(in_time(0s), 5), user_id, db => set_deadline(edit db, lapsed))
+  early = Deadline { ..in_time(2h), has_lapsed: true }
+  expect not allows(with_deadline(in_time(2h), 4), user_id, db => set_deadline(edit db, early))
+  expect not allows(with_deadline(lapsed, 5), user_id, db => set_deadline(edit db, in_time(0s)))
+}
+
+test "a round that has five responses at its deadline can only be closed, as of then" {
+  rule = "a round that has five responses at its deadline can only be closed, as of then"
+  before = with_deadline(in_time(-1h), 5)
+  expect broken_rule(before, "ann", db => set_deadline(edit db, each(none, some(in_time(2h)))))
+    == rule
+  expect broken_rule(before, "ann", db => close_round(edit db)) == rule
+}
+
+test "no response is saved after a deadline, unless that has lapsed" {
+  expect allows(with_deadline(each(in_time(1ms), lapsed), 4), "ed", db => respond(edit db, "ed"))
+  expect broken_rule(with_deadline(in_time(0s), 4), "ed", db => respond(edit db, "ed"))
+    == "no response is saved after a deadline, unless that has lapsed"
 }

@@ -1,11 +1,17 @@
+import tasks
 import test_tabs { css, open_blank_tab }
 import time
-import server/scenarios { TestClient, becomes_true, checkpoint, wait }
-import ./closing
+import server/backend
+import server/saved_state
+import server/scenarios { TestClient, becomes_true, checkpoint, kill, move_clock, start, wait }
+import ./answers { Line, Sheet, drop, first_response, keep, survey_of }
+import ./closing { results_of }
 import ./main { play }
 import ./nominations { round_with }
-import ./roster { crew_of }
+import ./roster { Crew, crew_of }
+import ./round_rules { with_responses }
 import ./rounds { open_round, opening_as_seen_by }
+import ./takeover { set_disabled }
 
 // A time in UTC. A scene starts on Monday 1 March, just after 09:00.
 pub fn march(day: Int, hour: Int, minute: Int = 0) -> Moment {
@@ -14,6 +20,22 @@ pub fn march(day: Int, hour: Int, minute: Int = 0) -> Moment {
 }
 
 pub fn server_time() -> Moment { Moment.from_ms(checkpoint().at) }
+
+// The last minute passes without jumps, so that what's due at that time runs on time.
+pub fn wait_until(at: Moment) {
+  if at - server_time() > 1m { move_clock(at - 1m - server_time()) }
+  wait(at - server_time())
+}
+
+// Ann opens a round on Monday at 10:00, with a deadline of Friday at 17:00.
+pub fn round_due_on_friday(crew: Crew) -> Text {
+  wait_until(march(1, 10))
+  open_round(crew, ["Daily standup"], march(5, 17))
+}
+
+pub fn respond(people: [TestClient], round_id: Str) {
+  for person in people { _ = person.send(first_response(round_id, [drop(4)])) }
+}
 
 pub fn deadline_of(viewer: TestClient, round_id: Str) -> Deadline? {
   viewer.send(Server.rounds.one(round_id)).deadline
@@ -119,4 +141,121 @@ test "only a facilitator changes a deadline, from what they saw, while the round
     expect crew.ann().send(setting(crew.ann(), round_id, march(5, 17))) fails e
       and e.kind is :invalid
   })
+}
+
+test "with five responses, a round closes at its deadline and not before"
+    with scenarios, test_tabs {
+  play(() => {
+    crew = crew_of(6)
+    round_id = round_due_on_friday(crew)
+    respond(crew.people[..4], round_id)
+    wait_until(march(5, 17) - 2s)
+    respond(crew.people[4..5], round_id)
+    tab = crew.bo().open_tab("/rounds/{round_id}")
+    expect tab.is_visible("5 of 6 have responded")
+
+    wait(4s)
+    expect tab.is_visible("5 of 6 people responded. Closed on Mar 5, 2027.")
+    expect tab.count(css(".deadline")) == 0
+    expect results_of(crew.bo(), round_id).closed_at == march(5, 17)
+  })
+}
+
+test "with four, it's overdue until Ann sets another deadline" with scenarios, test_tabs {
+  play(() => {
+    crew = crew_of(6)
+    round_id = round_due_on_friday(crew)
+    respond(crew.people[..4], round_id)
+    wait_until(march(6, 12))
+    respond(crew.people[4..5], round_id)
+    wait_until(march(8, 10))
+    tab = crew.ann().open_tab("/")
+    for address in ["/", "/teams/{crew.id}", "/rounds/{round_id}"] {
+      tab.visit("{address}")
+      expect tab.texts(css(".deadline")) == ["Overdue The deadline was Fri, Mar 5, 2027, 5:00 PM"]
+    }
+
+    expect tab.is_visible("5 of 6 have responded")
+    tab.click("Change the deadline")
+    tab.type("Deadline", "2027-03-10T10:00")
+    tab.click("Save")
+    expect tab.texts(css(".deadline")) == ["Deadline: Wed, Mar 10, 2027, 10:00 AM"]
+    tab.close()
+
+    wait_until(march(10, 10) + 2s)
+    shown = results_of(crew.bo(), round_id)
+    expect shown.response_count == 5 and shown.closed_at == march(10, 10)
+  })
+}
+
+test "a round closes at its deadline while the server is down and Ann is disabled"
+    with scenarios, test_tabs {
+  play(() => {
+    crew = crew_of(6)
+    round_id = round_due_on_friday(crew)
+    respond(crew.people[..5], round_id)
+    set_disabled("ann", true)
+    wait_until(march(3, 12))
+    kill()
+    wait_until(march(7, 12))
+    start([])
+    expect crew.people[5].send(first_response(round_id, [keep(0)])) fails e
+      and e.message.contains("isn't open for answers")
+    tab = crew.bo().open_tab("/rounds/{round_id}")
+    expect tab.is_visible("5 of 6 people responded. Closed on Mar 5, 2027.")
+  })
+}
+
+test "late responses don't close a round, even if they race with its deadline" with scenarios {
+  play(() => {
+    crew = crew_of(7)
+    round_id = round_due_on_friday(crew)
+    respond(crew.people[..4], round_id)
+    simulate(only: [], () => {
+      move_clock(march(5, 17) - server_time())
+      _ = tasks.map_index(3, i => crew.people[4 + i].send(first_response(round_id, [keep(0)])))
+      wait(3s)
+      expect survey_of(crew.bo(), round_id).response_count == 7
+      expect deadline_of(crew.bo(), round_id)?.has_lapsed == true
+    })
+  })
+}
+
+// ## Calls that get there before `closing.meet_deadline` has run
+// A scene can't hold that back, so these call the mutations themselves.
+
+fn due_on_friday(response_count: Int) -> State {
+  var db = with_responses(response_count)
+  _ = db.rounds.update("round", round => { round.deadline = Deadline { at: march(5, 17) } })
+  db
+}
+
+fn submit_at(edit db: State, user_id: Str, now: Moment, sheet: Edit<Sheet>) {
+  var tx = saved_state.fake_tx(user_id, now)
+  _ = answers.submit(backend.fake_user(user_id), edit db, edit tx, "round", sheet)
+}
+
+test "a round that had five responses at its deadline is already closed to every call" {
+  var db = due_on_friday(5)
+  now = each(march(5, 17), march(7, 12))
+  change_of_mind = Edit.of(Sheet { lines: [drop(3)] }, Sheet { lines: [keep(0)] })
+  expect submit_at(edit db, "bo", now, change_of_mind) fails calls.CallError(e)
+    and e.message.contains("isn't open for answers")
+
+  var tx = saved_state.fake_tx("ann", now)
+  change = Edit.of(some(march(5, 17)), each(none, some(march(9, 12))))
+  expect set(backend.fake_user("ann"), edit db, edit tx, "round", change) fails calls.CallError(e)
+    and e.message.contains("isn't open")
+
+  closing.close(backend.fake_user("ann"), edit db, edit tx, "round")
+  expect db.rounds.get("round")?.stage is some(:closed(totals)) and totals.at == march(5, 17)
+}
+
+test "a fifth response is in time until the very moment of the deadline" {
+  var db = due_on_friday(4)
+  (now, is_in_time) = each((march(5, 17) - 1ms, true), (march(5, 17), false))
+  submit_at(edit db, "ed", now, Edit.of(Sheet { lines: [Line {}] }, Sheet { lines: [keep(0)] }))
+  var tx = saved_state.fake_tx("", march(7, 12))
+  closing.meet_deadline(edit db, edit tx, "round")
+  expect (db.rounds.get("round")?.stage is some(:closed(_))) == is_in_time
 }

@@ -31,6 +31,7 @@ import ./teams
 claim never uses private_rows.read_as except [
   access.own_ballot,
   closing.close,
+  closing.meet_deadline,
   state.State.rules,
   state.State.invariants,
 ]

@@ -34,7 +34,8 @@ pub data Closing { at: Moment, asked_count: Size, response_count: Size, findings
 
 pub type Stage = nominating | answering(Survey) | closed(Closing)
 
-pub data Deadline { at: Moment }
+// One that has lapsed came with too few responses, and will never close its round.
+pub data Deadline { at: Moment, has_lapsed: Bool = false }
 
 // Only an open round has a deadline.
 pub data Round {
@@ -48,12 +49,19 @@ pub fn Round.has_result_at(self, position: Int) -> Bool {
   @stage is :closed(closing) and 0 <= position < closing.findings.size
 }
 
-pub data RoundIndexes { team: store.Index<Text>, under_way: store.Index<Text> }
+// The deadline's time, if that has come and the round hasn't yet been closed or marked overdue.
+pub fn Round.due_deadline(self, now: Moment) -> Moment? {
+  deadline = try @deadline
+  if not deadline.has_lapsed and deadline.at <= now { deadline.at } else { none }
+}
+
+pub data RoundIndexes { team: store.Index<Text>, under_way: store.Index<Text>, deadline: store.Due }
 
 pub RoundIndexes is store.Indexes<Text, Round> {
   fn add_keys(edit self, _id: Text, round: Round) {
     @team.add(round.team_id)
     if round.stage is not :closed(_) { @under_way.add_unique(round.team_id) }
+    if round.deadline is some(due) and not due.has_lapsed { @deadline.add(due.at) }
   }
 }
 

@@ -1,12 +1,15 @@
 // The tests behind the rules about rounds in `State.rules`. Each compares the State before a change
 // with the State after it.
+import ./deadline_rules
 import ./state { State }
 
-pub fn only_facilitators_run(before: State, after: State, user_id: Str) -> Bool {
-  after.rounds.all_changes(before.rounds, (_, old_round, new_round) => {
+pub fn only_facilitators_run(before: State, after: State, user_id: Str, now: Moment) -> Bool {
+  after.rounds.all_changes(before.rounds, (round_id, old_round, new_round) => {
     round = old_round else new_round else return true
     stays_in_team = new_round is none or new_round?.team_id == round.team_id
-    stays_in_team and before.role_in(round.team_id, user_id) == :facilitator
+    is_facilitator = before.role_in(round.team_id, user_id) == :facilitator
+    stays_in_team
+      and (is_facilitator or deadline_rules.follows_deadline(before, round_id, new_round, now))
   })
 }
 
@@ -44,8 +47,10 @@ pub fn ballots_are_respected(before: State, after: State, user_id: Str) -> Bool 
     (round_id, voter_id) = key
     round = before.rounds.get(round_id) else return false
     :answering(survey) = round.stage else return false
-    if before.role_in(round.team_id, user_id) is none { return false }
+
+    // `only_facilitators_run` says who may close it.
     if after.rounds.get(round_id)?.stage is some(:closed(_)) { return new_ballot is none }
+    if before.role_in(round.team_id, user_id) is none { return false }
     voter_id == user_id and new_ballot?.owner == user_id and survey.asked_ids.has(user_id)
   })
 }

@@ -65,7 +65,7 @@ test "who nominated what is deleted when answering opens" {
   expect not allows(before, "ann", db => db.rounds.remove("round"))
 }
 
-fn respond(edit db: State, voter_id: Str) {
+pub fn respond(edit db: State, voter_id: Str) {
   answer = Answer { choice: if voter_id == "ann" { :keep } else { :drop }, guess: 3 }
   db.ballots.put(("round", voter_id), Private(voter_id, Ballot { answers: [answer] }))
 }
@@ -100,13 +100,13 @@ fn closed_stage(has_results: Bool = true, response_count: Size = 5) -> Stage {
   :closed(Closing { at: Moment.epoch(), asked_count: 5, response_count, findings })
 }
 
-fn with_responses(count: Int) -> State {
+pub fn with_responses(count: Int) -> State {
   var db = with_round(open_stage())
   for id in ["ann", "bo", "cy", "di", "ed"][..count] { respond(edit db, id) }
   db
 }
 
-fn close(edit db: State, has_results: Bool) {
+pub fn close(edit db: State, has_results: Bool) {
   set_stage(edit db, closed_stage(has_results, Size(db.ballots.count_under("round"))))
   _ = db.ballots.remove_range(:under("round"))
 }

@@ -75,6 +75,22 @@ inline fn Trial.agrees_on_others<T, E>(
   )
 }
 
+// Closing is meant to reveal the totals, which it saves in the round. It reveals nothing else.
+inline fn Trial.agrees_but_for_totals<T, E>(
+  self,
+  round_id: Str,
+  mutation: fn(edit State, edit Tx) -> T fails E,
+) -> Proof {
+  first = outcome(@db, @tx, mutation)
+  second = outcome(with_secrets_of(@db, @other), @tx, mutation)
+  spec totals_differ = first is :saved(_, a, _)
+    and second is :saved(_, b, _)
+    and a.rounds.row(round_id)?.stage is some(:closed(totals))
+    and b.rounds.row(round_id)?.stage is some(:closed(other_totals))
+    and not identical(totals, other_totals)
+  proof_only(if @starts_alike() and not totals_differ { end_alike(first, second, @observer_id) })
+}
+
 // ## No mutation brings a secret out
 // There's a proof here for each mutation that changes a team or a round.
 
@@ -193,7 +209,7 @@ pub fn withdraw(trial: Trial, round_id: Text, seen: Seen<Nominated>) -> Proof fa
 pub fn respond(trial: Trial, round_id: Text, sheet: Edit<Sheet>) -> Proof fails nothing {
   claim result
 
-  trial.agrees_on_others((db, _) => answers.submit(trial.user, edit db, round_id, sheet))
+  trial.agrees_on_others((db, tx) => answers.submit(trial.user, edit db, edit tx, round_id, sheet))
 }
 
 pub fn decide(
@@ -208,18 +224,21 @@ pub fn decide(
   trial.agrees((db, _) => decisions.record(trial.user, edit db, now, round_id, position, decision))
 }
 
-// Closing is meant to reveal the totals, which it saves in the round. It reveals nothing else.
-pub fn close_round(trial: Trial, now: Now, round_id: Text) -> Proof fails nothing {
+pub fn close_round(trial: Trial, round_id: Text) -> Proof fails nothing {
   claim result
 
-  mixed = with_secrets_of(trial.db, trial.other)
-  first = outcome(trial.db, trial.tx, (db, _) => closing.close(trial.user, edit db, now, round_id))
-  second = outcome(mixed, trial.tx, (db, _) => closing.close(trial.user, edit db, now, round_id))
-  spec totals_differ = first is :saved(_, a, _)
-    and second is :saved(_, b, _)
-    and not identical(a.rounds.row(round_id), b.rounds.row(round_id))
-  proof_only(
-    if trial.starts_alike() and not totals_differ { end_alike(first, second, trial.observer_id) }
+  trial.agrees_but_for_totals(
+    round_id,
+    (db, tx) => closing.close(trial.user, edit db, edit tx, round_id),
+  )
+}
+
+pub fn meet_deadline(trial: Trial, round_id: Text) -> Proof fails nothing {
+  claim result
+
+  trial.agrees_but_for_totals(
+    round_id,
+    (db, tx) => closing.meet_deadline(edit db, edit tx, round_id),
   )
 }
 
@@ -252,7 +271,7 @@ inline fn Either.hides_who<T, E>(
 }
 
 // The team does see that there's one more response, so this compares two first responses, or two
-// changes of mind.
+// changes of mind. It sees a deadline lapse too, so both are before that's due, or both after.
 pub fn either_responds(
   either: Either,
   round_id: Text,
@@ -262,15 +281,18 @@ pub fn either_responds(
   claim result
 
   Either { one, another, db: before, observer_id: _ } = either
-  first = outcome(before, one.tx, (db, _) => answers.submit(one.user, edit db, round_id, sheet))
+  first =
+    outcome(before, one.tx, (db, tx) => answers.submit(one.user, edit db, edit tx, round_id, sheet))
   second = outcome(
     before,
     another.tx,
-    (db, _) => answers.submit(another.user, edit db, round_id, other_sheet),
+    (db, tx) => answers.submit(another.user, edit db, edit tx, round_id, other_sheet),
   )
   is_count_same =
     before.ballots.has((round_id, one.user.id)) == before.ballots.has((round_id, another.user.id))
-  proof_only(if is_count_same { either.is_hidden(first, second) })
+  round = before.rounds.get(round_id)
+  is_due_same = round?.due_deadline(one.tx.now) == round?.due_deadline(another.tx.now)
+  proof_only(if is_count_same and is_due_same { either.is_hidden(first, second) })
 }
 
 pub fn either_nominates(either: Either, round_id: Text, habit: Habit) -> Proof fails nothing {

@@ -140,8 +140,8 @@ pub State is saved_state.Stored {
     )
 
     kept_rounds = tx.keeps_rule(
-      "only a team's facilitators can run its rounds",
-      round_rules.only_facilitators_run(before, after, tx.user_id),
+      "only a team's facilitators can run its rounds, apart from what a deadline does",
+      round_rules.only_facilitators_run(before, after, tx.user_id, tx.now),
     )
     proved require kept_rounds
 
@@ -168,6 +168,18 @@ pub State is saved_state.Stored {
       deadline_rules.deadlines_are_in_range(before, after, tx.now),
     )
     proved require kept_deadlines
+
+    kept_closing_time = tx.keeps_rule(
+      "a round that has five responses at its deadline can only be closed, as of then",
+      deadline_rules.deadlines_are_final(before, after, tx.now),
+    )
+    proved require kept_closing_time
+
+    kept_lateness = tx.keeps_rule(
+      "no response is saved after a deadline, unless that has lapsed",
+      deadline_rules.responses_are_in_time(before, after, tx.now),
+    )
+    proved require kept_lateness
 
     kept_ballots = tx.keeps_rule(
       "only I can change my response, and only while the round is open",

@@ -58,7 +58,7 @@ view Thanks(on.change) {
     <Icon name={icons.mail_check} class="success"/>
     <h2 role="status">"Your answers are in"</h2>
     <p class="muted">
-      "They're hidden, in case you share your screen. The results will appear here when a facilitator closes the round."
+      "They're hidden, in case you share your screen. The results will appear here when the round closes."
     </p>
     <button on.click={on.change()}>"Change my answers"</button>
   </div>

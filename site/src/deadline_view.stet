@@ -14,7 +14,26 @@ pub fn deadline_time(at: Moment) -> Text {
 pub view DeadlineLine(deadline: Deadline?) {
   due = deadline else return
 
-  <p class="deadline">"Deadline: {deadline_time(due.at)}"</p>
+  <p class="deadline">
+    if due.has_lapsed {
+      <span class="badge warning">"Overdue"</span>
+      " The deadline was {deadline_time(due.at)}"
+    } else {
+      "Deadline: {deadline_time(due.at)}"
+    }
+  </p>
+}
+
+pub view DeadlineMeaning(deadline: Deadline?) {
+  due = deadline else return
+
+  <p class="muted">
+    if due.has_lapsed {
+      "Too few had responded by the deadline, so the round stays open until a facilitator closes it or sets another."
+    } else {
+      "The round will close at its deadline, if {min_responses} or more have responded."
+    }
+  </p>
 }
 
 pub view DeadlineButton(round_id: Text, at: Moment?) {

@@ -2,7 +2,7 @@
 import icons { Icon }
 import ../../src/rounds { ShownStage }
 import ./answering { Answering }
-import ./deadline_view { DeadlineButton, DeadlineLine }
+import ./deadline_view { DeadlineButton, DeadlineLine, DeadlineMeaning }
 import ./layout { Shell }
 import ./nominating { Nominating }
 import ./results_view { ResultsView }
@@ -41,6 +41,7 @@ view RoundScreen(round_id: Text) at "/rounds/{round_id}" in Shell {
     }
     :answering(survey) => {
       <Answering round_id={round_id} survey={survey}>
+        <DeadlineMeaning deadline={@round.deadline}/>
         if @round.is_facilitator {
           <DeadlineButton round_id={round_id} at={@round.deadline?.at}/>
           <CloseButton round_id={round_id} survey={survey}/>
