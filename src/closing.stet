@@ -6,6 +6,7 @@ import ../share/tally
 import ./access
 import ./ballot_rules
 import ./deadlines
+import ./round_mail
 import ./round_rows { Ballot, Closing, Deadline, Finding, Round, Survey }
 import ./state { State }
 
@@ -31,7 +32,7 @@ export mutation close(user: User, edit db: State, edit tx: Tx, round_id: Text) {
     round.stage else fail calls.invalid("This round isn't open, so it can't be closed.")
 
   at = deadlines.closed_at(db, round_id, tx.now) else tx.now
-  save_totals(edit db, round_id, survey, at)
+  finish(edit db, edit tx, round_id, survey, at)
 }
 
 // Runs when a round's deadline has come, or as soon after that as the server is up.
@@ -54,13 +55,13 @@ pub fn meet_deadline(edit db: State, edit tx: Tx, round_id: Str) {
 
   some(:answering(survey)) = db.rounds.get(round_id)?.stage else panic("only an open round has one")
   match deadlines.closed_at(db, round_id, tx.now) {
-    some(at) => save_totals(edit db, round_id, survey, at)
+    some(at) => finish(edit db, edit tx, round_id, survey, at)
     none => deadlines.lapse_if_due(edit db, edit tx, round_id)
   }
 }
 
-// Replaces the round's ballots with their totals.
-fn save_totals(edit db: State, round_id: Str, survey: Survey, at: Moment) {
+// Replaces the round's ballots with their totals, and tells the team if there are results.
+fn finish(edit db: State, edit tx: Tx, round_id: Str, survey: Survey, at: Moment) {
   proved require db.rounds.row(round_id)?.stage == :answering(survey)
 
   closing = totals_of(db, round_id, survey, at)
@@ -70,6 +71,11 @@ fn save_totals(edit db: State, round_id: Str, survey: Survey, at: Moment) {
   })
 
   remove_ballots(edit db, round_id)
+  round_mail.withdraw(edit tx, :opened, round_id)
+  if closing.findings.is_empty() { return }
+  round = db.rounds.get(round_id) else panic("it has just been closed")
+  people = db.team_members.keys_in(:under(round.team_id))
+  round_mail.queue(edit tx, :results, round_id, people.map(key => key.1))
 }
 
 fn totals_of(db: State, round_id: Str, survey: Survey, now: Moment) -> Closing {

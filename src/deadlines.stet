@@ -4,6 +4,7 @@ import calls { Edit }
 import server/backend { Tx, User }
 import ../share/tally { min_responses }
 import ./access
+import ./round_mail
 import ./round_rows { Round }
 import ./state { State }
 
@@ -60,4 +61,6 @@ pub fn lapse_if_due(edit db: State, edit tx: Tx, round_id: Str) {
   at = round.due_deadline(tx.now) else return
   if db.ballots.count_under(round_id) >= min_responses { return }
   db.rounds.put(round_id, Round { ..round, deadline: Deadline { at, has_lapsed: true } })
+  facilitators = db.team_members.all_with_key(it => it.facilitated_team, round.team_id).keys()
+  round_mail.queue(edit tx, :lapsed, round_id, facilitators.map(key => key.1))
 }

@@ -12,6 +12,7 @@ import ./nominations
 import ./nominations { ListedNomination, Nominated }
 import ./results
 import ./results { Results }
+import ./round_mail
 import ./round_rows { Deadline, Habit, Round, Survey }
 import ./state { Accounts, State, read_with_accounts }
 
@@ -178,6 +179,7 @@ export mutation open(
   survey = Survey { habits: nominated.map(entry => entry.habit), asked_ids }
   _ = db.rounds.update(round_id, round => { round.stage = :answering(survey) })
   deadlines.save(edit db, round_id, deadline, tx.now)
+  round_mail.queue(edit tx, :opened, round_id, survey.asked_ids)
 
   // The survey has all that's needed of the nominations, and doesn't say who made them.
   nominations.remove_all(edit db, round_id)

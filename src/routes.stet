@@ -13,6 +13,7 @@ import ./people
 import ./progress
 import ./reset
 import ./roster
+import ./round_mail
 import ./rounds
 import ./state { database }
 import ./teams
@@ -41,6 +42,7 @@ pub fn add(edit router: backend.Router) {
   backend.add_sign_out(edit router, database)
   router.background(() => account_mail.send_codes(database))
   router.background(() => account_mail.send_links(database))
+  router.background(() => round_mail.send_all())
   router.background(
     () => jobs.when_due(database, db => db.rounds.times(it => it.deadline), closing.meet_deadline)
   )

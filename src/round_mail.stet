@@ -1,0 +1,151 @@
+// Mail about a round. A change only queues a letter for each person, which says nothing of whether
+// they've responded. Whether it's still wanted, and its words, are worked out as it's sent.
+import error
+import json { Json }
+import smtp
+import time
+import server/backend { Tx }
+import server/jobs
+import server/mail
+import ./account_mail
+import ./deadlines
+import ./mail_settings { Mailer }
+import ./state { Accounts, State, database }
+
+pub table Occasion | asks_to_answer: Bool {
+  opened           | true
+  lapsed           | false
+  results          | false
+}
+
+Occasion is Json
+
+pub data Letter { occasion: Occasion, round_id: Text, user_id: Text }
+Letter is Json { is_saved = true }
+
+data Letters {}
+
+Letters is jobs.Queue {
+  name = "round-mail"
+  Value = Letter
+}
+
+pub fn queue(edit tx: Tx, occasion: Occasion, round_id: Str, user_ids: [Text]) {
+  for user_id in user_ids {
+    Letters {}.add(edit tx, mailing(occasion, round_id), Letter { occasion, round_id, user_id })
+  }
+}
+
+// Removes these letters if they're still waiting. A request that's waiting would show that its
+// recipient hasn't responded.
+pub fn withdraw(edit tx: Tx, occasion: Occasion, round_id: Str) {
+  Letters {}.remove_for(edit tx, mailing(occasion, round_id))
+}
+
+fn mailing(occasion: Occasion, round_id: Str) -> Text { "{round_id}/{occasion.name}" }
+
+// ## What's sent, and to whom
+
+// All that a mail is made from, so it can't have a habit, a count or another address.
+pub data Notice {
+  address: Text,
+  occasion: Occasion,
+  team_name: Text,
+  round_id: Text,
+  round_title: Text,
+  coming_deadline: Moment?,
+}
+
+// Returns none if the letter is no longer wanted.
+pub fn notice_for(db: State, accounts: Accounts, letter: Letter, now: Moment) -> Notice? {
+  round = try db.rounds.get(letter.round_id)
+  member = try accounts.get(letter.user_id)
+  if member.disabled or db.role_in(round.team_id, letter.user_id) is none { return none }
+  if letter.occasion.asks_to_answer {
+    :answering(survey) = round.stage else return none
+    is_awaited =
+      survey.asked_ids.has(letter.user_id) and not db.ballots.has((letter.round_id, letter.user_id))
+    if not is_awaited or deadlines.closed_at(db, letter.round_id, now) is not none { return none }
+  }
+
+  Notice {
+    address: member.name,
+    occasion: letter.occasion,
+    team_name: (try db.teams.get(round.team_id)).name,
+    round_id: letter.round_id,
+    round_title: round.title,
+    coming_deadline: if round.deadline is some(due) and now < due.at { due.at } else { none },
+  }
+}
+
+// These stay true however late they're sent.
+table subject_for(occasion: Occasion, round: Str) -> Text {
+  :opened  | _ => "{round} is open for answers"
+  :lapsed  | _ => "{round} missed a deadline"
+  :results | _ => "{round} has results"
+}
+
+table words_for(occasion: Occasion) -> Str {
+  :opened  => "Please say, in private, which habits you'd keep."
+  :lapsed  => "Too few had responded, so it didn't close. A facilitator has to close it, or give it another deadline."
+  :results => "The round has closed, and the whole team can see what it found."
+}
+
+fn mail_for(notice: Notice, sender: smtp.Address, site_url: Href) -> smtp.Mail {
+  address = smtp.Address.parse_international(notice.address)
+    else fail jobs.give_up(error.other("an account's address can't be mailed"))
+  subject = subject_for(notice.occasion, one_line("“{notice.round_title}” in {notice.team_name}"))
+  var text = "{subject}. {words_for(notice.occasion)}\n\n"
+  if notice.coming_deadline is some(at) { text.add("The deadline is {in_utc(at)}.\n\n") }
+  link: Href = "{site_url}/rounds/{notice.round_id}"
+  smtp.Mail {
+    sender: smtp.Mailbox { name: "", address: sender },
+    to: [smtp.Mailbox { name: "", address }],
+    subject,
+    text: "{text}{link}\n",
+  }
+}
+
+// A name may have a control character, which would get the whole mail refused.
+fn one_line(text: Str) -> Text {
+  var line = ""
+  for char in text.chars {
+    line.push_char(if char < ' ' or char == '\u{7f}' { ' ' } else { char })
+  }
+
+  line
+}
+
+const weekdays: [Str] = [
+  "Monday", "Tuesday", "Wednesday", "Thursday", "Friday", "Saturday", "Sunday",
+]
+
+fn in_utc(at: Moment) -> Text {
+  (date, clock) = (time.date(at), time.time_of_day(at))
+  day = "{weekdays[date.weekday() - 1]} {date.day} {time.month_names[date.month - 1]} {date.year}"
+  "{day} at {clock.hour.zero_pad(2)}:{clock.minute.zero_pad(2)} UTC"
+}
+
+// ## Sending
+
+// Sends letters until the server stops. If mail isn't set up, they wait for a start when it is, and
+// `account_mail.send_links` logs what's wrong.
+pub fn send_all() {
+  (mailer, site_url) = account_mail.read_settings() catch _ { return }
+  options = jobs.Options { give_up: :not_ever }
+  Letters {}.run_calls(database, :one_peer, job => send(mailer, site_url, job.value), options)
+}
+
+// If this fails, it's called again later.
+fn send(mailer: Mailer, site_url: Href, letter: Letter) {
+  notice = notice_now(letter) else return
+  message = mail_for(notice, mailer.sender, site_url)
+
+  // A relay can be slow, so this looks again just before the mail's last line.
+  verdict = mail.try_send_smtp_if(mailer.relay, "", message, () => notice_now(letter) == notice)
+  jobs.require_sent(verdict)
+}
+
+fn notice_now(letter: Letter) -> Notice? {
+  notice_for(database.state(), database.members(), letter, Clock.now())
+}

@@ -1,0 +1,151 @@
+import calls
+import test_tabs { css, open_tab }
+import server/scenarios {
+  Checkpoint, OutgoingCall, checkpoint, kill, set_peer, start, stored_rows, wait,
+}
+import ./account { sign_in_by_form }
+import ./closing { results_of }
+import ./deadlines { march, respond, round_due_on_friday, setting, wait_until }
+import ./main { play }
+import ./roster { crew_of }
+import ./rounds { open_round, opening_as_seen_by }
+import ./takeover { set_disabled }
+import ./teams
+
+pub const everyone: List<Text> = ["ann", "bo", "cy", "di", "ed", "flo"]
+
+pub fn mail_to(name: Str, since: Checkpoint) -> List<OutgoingCall> {
+  since.outgoing_calls("MAIL {name}@example.com")
+}
+
+// Names the recipient of each mail whose subject has these words, once the queue has had a moment.
+pub fn mailed(since: Checkpoint, words: Str = "“") -> List<Text> {
+  wait(5s)
+  (everyone + ["gus"]).flat_map(name => {
+    mail_to(name, since).filter(sent => sent.header("subject").contains(words)).map(_ => name)
+  })
+}
+
+test "each person who is asked gets one mail, whose link leads to the round"
+    with scenarios, test_tabs {
+  play(() => {
+    crew = crew_of(6)
+    since = checkpoint()
+    round_id = round_due_on_friday(crew)
+    expect mailed(since) == everyone
+    sent = mail_to("bo", since)[0]
+    expect sent.header("subject") == "“Spring review” in Payments is open for answers"
+    expect sent.header("to") == "bo@example.com"
+    expect sent.body.lines() == [
+      "“Spring review” in Payments is open for answers. Please say, in private, which habits you'd keep.",
+      "",
+      "The deadline is Friday 5 March 2027 at 17:00 UTC.",
+      "",
+      "https://app.example/rounds/{round_id}",
+    ]
+
+    tab = open_tab("/rounds/{round_id}", browser: "phone")
+    sign_in_by_form(tab, "bo", "a-password")
+    expect tab.texts(css("h1")) == ["Spring review"] and tab.is_visible("Send my answers")
+  })
+}
+
+test "the whole team is mailed when Ann closes a round, but only if it has results" with scenarios {
+  play(() => {
+    var crew = crew_of(6)
+    round_id = round_due_on_friday(crew)
+    count = each(4, 5)
+    respond(crew.people[..count], round_id)
+    _ = crew.add("Gus")
+    since = checkpoint()
+    crew.ann().send(Server.closing.close(round_id))
+    expect mailed(since, "has results") == if count == 5 { everyone + ["gus"] } else { [] }
+    if count == 5 {
+      expect mail_to("gus", since)[0].body.lines() == [
+        "“Spring review” in Payments has results. The round has closed, and the whole team can see what it found.",
+        "",
+        "https://app.example/rounds/{round_id}",
+      ]
+    }
+  })
+}
+
+test "just the facilitators are mailed when a deadline lapses, and only once" with scenarios {
+  play(() => {
+    crew = crew_of(6)
+    crew.ann().send(Server.roster.set_role(crew.id, crew.id_of("Flo"), :facilitator))
+    round_id = round_due_on_friday(crew)
+    respond(crew.people[..4], round_id)
+    wait_until(march(5, 16))
+    since = checkpoint()
+    wait_until(march(5, 17))
+    expect mailed(since, "missed a deadline") == ["ann", "flo"]
+    expect not mail_to("ann", since)[0].body.contains("UTC")
+    respond(crew.people[4..], round_id)
+    wait_until(march(7, 12))
+    expect mailed(since) == ["ann", "flo"]
+  })
+}
+
+test "failed mail is sent days later and after a restart, to those who should still get it"
+    with scenarios {
+  play(() => {
+    crew = crew_of(6)
+    set_peer("smtp", :down)
+    since = checkpoint()
+    round_id = round_due_on_friday(crew)
+    respond([crew.bo()], round_id)
+    crew.ann().send(Server.roster.remove(crew.id, crew.id_of("Flo")))
+    set_disabled("ed", true)
+    _ = crew.ann().send(setting(crew.ann(), round_id, march(21, 8, 5)))
+    kill()
+    start([])
+    wait(5 * 24h)
+    set_peer("smtp", :ok)
+    wait(1h)
+    expect mailed(since) == ["ann", "cy", "di"]
+    expect mail_to("cy", since)[0].body.contains("Sunday 21 March 2027 at 08:05 UTC")
+  })
+}
+
+test "a request to answer isn't sent or kept once the round has closed" with scenarios {
+  play(() => {
+    crew = crew_of(6)
+    set_peer("smtp", :down)
+    since = checkpoint()
+    round_id = open_round(crew, ["Standup"])
+    respond(crew.people[..4], round_id)
+    wait(1h)
+    expect waiting_letters() == 2
+    crew.ann().send(Server.closing.close(round_id))
+    expect waiting_letters() == 0
+    set_peer("smtp", :ok)
+    wait(1h)
+    expect mailed(since).is_empty()
+  })
+}
+
+pub fn waiting_letters() -> Int { stored_rows().count(row => row.value.contains("occasion")) }
+
+test "a team's name can't stop its mail, or add a header to it" with scenarios {
+  play(() => {
+    crew = crew_of(5)
+    name = "Zoë\r\nBcc: x@example.net\t\u{7f}"
+    _ = crew.ann().send(Server.teams.rename(crew.id, calls.Edit.of("Payments", name)))
+    since = checkpoint()
+    _ = open_round(crew, ["Standup"])
+    expect mailed(since, "in Zoë  Bcc: x@example.net") == everyone[..5]
+    expect since.outgoing_calls("MAIL").size == 5
+  })
+}
+
+test "a round runs to its results on a server that can't send mail at all" with scenarios {
+  play(() => {
+    crew = crew_of(5)
+    start(["SMTP="])
+    round_id = round_due_on_friday(crew)
+    respond(crew.people, round_id)
+    wait_until(march(5, 17) + 2s)
+    expect results_of(crew.bo(), round_id).response_count == 5
+  })
+}
