@@ -71,7 +71,9 @@ fn finish(edit db: State, edit tx: Tx, round_id: Str, survey: Survey, at: Moment
   })
 
   remove_ballots(edit db, round_id)
+  db.reminders.remove(round_id)
   round_mail.withdraw(edit tx, :opened, round_id)
+  round_mail.withdraw(edit tx, :reminder, round_id)
   if closing.findings.is_empty() { return }
   round = db.rounds.get(round_id) else panic("it has just been closed")
   people = db.team_members.keys_in(:under(round.team_id))

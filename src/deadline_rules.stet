@@ -47,3 +47,21 @@ pub fn responses_are_in_time(before: State, after: State, now: Moment) -> Bool {
     new_ballot is none or unmet_deadline(after, key.0, now) is none
   })
 }
+
+pub fn reminders_follow_deadlines(before: State, after: State) -> Bool {
+  after.reminders.all_changes(
+    before.reminders,
+    (round_id, _, _) => has_fit_reminders(after, round_id),
+  )
+    and after.rounds.all_changes(
+      before.rounds,
+      (round_id, _, _) => has_fit_reminders(after, round_id),
+    )
+}
+
+fn has_fit_reminders(db: State, round_id: Str) -> Bool {
+  planned = db.reminders.get(round_id) else return true
+  round = db.rounds.get(round_id) else return false
+  round.stage is :answering(_)
+    and if planned.due_at is some(due_at) { round.deadline?.at == due_at + 24h } else { true }
+}

@@ -1,5 +1,5 @@
 // Each change here is made at `Moment.epoch()`.
-import ./round_rows { Deadline }
+import ./round_rows { Deadline, Reminders }
 import ./round_rules { close, open_stage, respond, with_responses, with_round }
 import ./state { allows, broken_rule }
 
@@ -59,4 +59,18 @@ test "no response is saved after a deadline, unless that has lapsed" {
   expect allows(with_deadline(each(in_time(1ms), lapsed), 4), "ed", db => respond(edit db, "ed"))
   expect broken_rule(with_deadline(in_time(0s), 4), "ed", db => respond(edit db, "ed"))
     == "no response is saved after a deadline, unless that has lapsed"
+}
+
+fn plan_reminders(edit db: State, ahead: Duration) {
+  db.reminders.put("round", Reminders { due_at: Moment.epoch() + ahead, last_at: none })
+}
+
+test "only an open round has reminders, which are due 24 hours before its deadline" {
+  var before = with_deadline(in_time(48h), 4)
+  expect allows(before, "ann", db => plan_reminders(edit db, 24h))
+  expect not allows(before, "ann", db => plan_reminders(edit db, each(23h, 25h)))
+
+  plan_reminders(edit before, 24h)
+  expect not allows(before, "ann", db => set_deadline(edit db, each(none, some(in_time(72h)))))
+  expect not allows(before, "ann", db => close_round(edit db))
 }

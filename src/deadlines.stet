@@ -4,6 +4,7 @@ import calls { Edit }
 import server/backend { Tx, User }
 import ../share/tally { min_responses }
 import ./access
+import ./reminders
 import ./round_mail
 import ./round_rows { Round }
 import ./state { State }
@@ -39,6 +40,7 @@ pub fn save(edit db: State, round_id: Str, chosen: Moment?, now: Moment) {
   }
 
   _ = db.rounds.update(round_id, round => { round.deadline = chosen.map(at => Deadline { at }) })
+  reminders.plan(edit db, round_id, chosen, now)
 }
 
 // Returns the deadline, if that has closed a round which is still saved as open.

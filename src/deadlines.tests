@@ -24,7 +24,7 @@ pub fn server_time() -> Moment { Moment.from_ms(checkpoint().at) }
 // The last minute passes without jumps, so that what's due at that time runs on time.
 pub fn wait_until(at: Moment) {
   if at - server_time() > 1m { move_clock(at - 1m - server_time()) }
-  wait(at - server_time())
+  if at > server_time() { wait(at - server_time()) }
 }
 
 // Ann opens a round on Monday at 10:00, with a deadline of Friday at 17:00.

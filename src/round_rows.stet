@@ -65,6 +65,15 @@ pub RoundIndexes is store.Indexes<Text, Round> {
   }
 }
 
+// When an open round's reminders are next due, and when they last went out. It doesn't say to whom.
+pub data Reminders { due_at: Moment?, last_at: Moment? }
+
+pub data ReminderIndexes { due: store.Due }
+
+pub ReminderIndexes is store.Indexes<Text, Reminders> {
+  fn add_keys(edit self, _round_id: Text, planned: Reminders) { @due.add(planned.due_at) }
+}
+
 pub type Outcome = kept | changed | paused | dropped
 
 pub type DecisionNote = Text where it.char_count() <= 1_000, "Keep the note to 1,000 characters."

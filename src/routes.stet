@@ -11,6 +11,7 @@ import ./decisions
 import ./nominations
 import ./people
 import ./progress
+import ./reminders
 import ./reset
 import ./roster
 import ./round_mail
@@ -43,6 +44,9 @@ pub fn add(edit router: backend.Router) {
   router.background(() => account_mail.send_codes(database))
   router.background(() => account_mail.send_links(database))
   router.background(() => round_mail.send_all())
+  router.background(
+    () => jobs.when_due(database, db => db.reminders.times(it => it.due), reminders.send)
+  )
   router.background(
     () => jobs.when_due(database, db => db.rounds.times(it => it.deadline), closing.meet_deadline)
   )

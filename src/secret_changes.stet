@@ -10,6 +10,7 @@ import ./decisions
 import ./decisions { Decision }
 import ./nominations
 import ./nominations { Habit, Nominated }
+import ./reminders
 import ./roster
 import ./roster { TeamRole }
 import ./rounds
@@ -179,6 +180,12 @@ pub fn set_deadline(trial: Trial, round_id: Text, deadline: Edit<Moment?>) -> Pr
   claim result
 
   trial.agrees((db, tx) => deadlines.set(trial.user, edit db, edit tx, round_id, deadline))
+}
+
+pub fn remind(trial: Trial, round_id: Text) -> Proof fails nothing {
+  claim result
+
+  trial.agrees((db, tx) => reminders.send(edit db, edit tx, round_id))
 }
 
 pub fn nominate(trial: Trial, round_id: Text, habit: Habit) -> Proof fails nothing {

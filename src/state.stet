@@ -11,7 +11,9 @@ import ./ballot_rules
 import ./ballot_rules { has_full_ballots }
 import ./deadline_rules
 import ./roles { Role }
-import ./round_rows { Ballot, Nomination, RecordedDecision, Round, RoundIndexes }
+import ./round_rows {
+  Ballot, Nomination, RecordedDecision, ReminderIndexes, Reminders, Round, RoundIndexes,
+}
 import ./round_rules
 import ./team_rows { MemberIndexes, MemberKey, Team, TeamIndexes, TeamRole }
 import ./team_rules
@@ -30,6 +32,9 @@ pub type State {
 
   // By round and user. main.stet lists the only functions that can look inside one.
   pub ballots: store.Table<(Text, Text), Private<Ballot>> = store.Table(),
+
+  // By round.
+  pub reminders: store.Table<Text, Reminders, store.InMemory, ReminderIndexes> = store.Table(),
 
   // By round, and the habit's position in that.
   pub decisions: store.Table<(Text, Int), RecordedDecision> = store.Table(),
@@ -82,6 +87,7 @@ pub State is saved_state.Stored {
       rounds: _,
       nominations: _,
       ballots: _,
+      reminders: _,
       decisions: _,
       starts,
     } = after
@@ -180,6 +186,11 @@ pub State is saved_state.Stored {
       deadline_rules.responses_are_in_time(before, after, tx.now),
     )
     proved require kept_lateness
+
+    tx.guard_rule(
+      "only an open round has reminders, which are due 24 hours before its deadline",
+      deadline_rules.reminders_follow_deadlines(before, after),
+    )
 
     kept_ballots = tx.keeps_rule(
       "only I can change my response, and only while the round is open",

@@ -87,7 +87,7 @@ view PrivacyNote() {
     <Icon name={icons.lock}/>
     <span>
       <strong>"Say what you really think. "</strong>
-      "Nobody is shown your answers or whether you've responded, not even a facilitator. The team sees how many have responded, how many would keep each habit, and the guesses without names. If everyone says the same, though, that will show, and someone who is the only one to differ can tell what the rest said."
+      "Nobody is shown your answers or whether you've responded, not even a facilitator. The team sees how many have responded, how many would keep each habit, and the guesses without names. If everyone says the same, though, that will show, and someone who is the only one to differ can tell what the rest said. Whoever handles your mail can see if you were reminded."
     </span>
   </p>
 }

@@ -1,0 +1,37 @@
+// Reminding people, a day before a round's deadline. Everyone who was asked is queued a letter, and
+// round_mail.stet drops those that aren't needed, so nothing here knows who has responded.
+import server/backend { Tx }
+import ./round_mail
+import ./round_rows { Reminders }
+import ./state { State }
+
+const lead_time = 24h
+const shortest_gap = 24h
+
+// A step always runs a little late. Without this, moving a deadline on by exactly a day would put
+// its reminders a moment under a day after the last ones, and skip them.
+const leeway = 1m
+
+// Call this whenever a round's deadline is set or removed.
+pub fn plan(edit db: State, round_id: Str, deadline: Moment?, now: Moment) {
+  due_at = if deadline is some(at) and now < at - lead_time { at - lead_time } else { none }
+  db.reminders.put(round_id, Reminders { due_at, last_at: db.reminders.get(round_id)?.last_at })
+}
+
+// Runs when a round's reminders are due, or as soon after that as the server is up.
+pub fn send(edit db: State, edit tx: Tx, round_id: Str) {
+  planned = db.reminders.get(round_id) else panic("a row that's due is there")
+  due_at = planned.due_at else panic("a row that's due has a time")
+  some(:answering(survey)) = db.rounds.get(round_id)?.stage else panic("closing removes this row")
+  sent_at = if tx.now < due_at + leeway { due_at } else { tx.now }
+  is_too_soon = planned.last_at is some(last_at) and sent_at < last_at + shortest_gap
+  is_too_late = tx.now >= due_at + lead_time
+  if is_too_soon or is_too_late {
+    db.reminders.put(round_id, Reminders { due_at: none, last_at: planned.last_at })
+    return
+  }
+
+  db.reminders.put(round_id, Reminders { due_at: none, last_at: sent_at })
+  round_mail.withdraw(edit tx, :reminder, round_id)  // Otherwise an outage could end with two.
+  round_mail.queue(edit tx, :reminder, round_id, survey.asked_ids)
+}

@@ -1,0 +1,242 @@
+// These follow a round through its week, and read all of its mail.
+import test_tabs { css }
+import server/scenarios { Checkpoint, checkpoint, kill, set_peer, start, stored_rows, wait }
+import ./account { joined }
+import ./closing { results_of }
+import ./deadlines { march, respond, round_due_on_friday, setting, wait_until }
+import ./main { play }
+import ./roster { Crew, crew_of }
+import ./round_mail { everyone, mail_to, mailed, waiting_letters }
+import ./rounds { open_round }
+import ./takeover { set_disabled }
+import ./teams
+
+const reminder = "is waiting for your answers"
+
+test "only Ed and Flo are reminded, and the round closes with Ed's response"
+    with scenarios, test_tabs {
+  play(() => {
+    crew = crew_of(6)
+    since = checkpoint()
+    round_id = round_due_on_friday(crew)
+    expect mailed(since) == everyone
+    wait_until(march(2, 12))
+    respond(crew.people[..4], round_id)
+    wait_until(march(4, 17) - 10s)
+    expect mailed(since, reminder).is_empty()
+    wait_until(march(4, 17))
+    expect mailed(since, reminder) == ["ed", "flo"]
+    expect mail_to("ed", since)[1].body.lines() == [
+      "“Spring review” in Payments is waiting for your answers. The app sent this by itself, and nobody in your team is told that it did.",
+      "",
+      "The deadline is Friday 5 March 2027 at 17:00 UTC.",
+      "",
+      "https://app.example/rounds/{round_id}",
+    ]
+    expect crew.people[4].open_tab("/rounds/{round_id}")
+      .has_text(css(".privacy"), "Whoever handles your mail can see if you were reminded.")
+
+    respond(crew.people[4..5], round_id)
+    wait_until(march(5, 17))
+    expect mailed(since, "has results") == everyone and mailed(since).size == 14
+    expect results_of(crew.ann(), round_id).response_count == 5
+  })
+}
+
+// All that Ann is shown and mailed about a team and its round, without their ids.
+fn seen_by_ann(crew: Crew, round_id: Str, since: Checkpoint) -> List<Text> {
+  addresses = ["/teams/{crew.id}", "/teams/{crew.id}/people", "/rounds/{round_id}"]
+  tab = crew.ann().open_tab("/")
+  var seen = tab.texts(css("[href='/teams/{crew.id}']"))
+  for address in addresses {
+    tab.visit("{address}")
+    seen.push(tab.screen())
+  }
+
+  tab.close()
+  seen.extend(mail_to("ann", since).map(sent => sent.body).filter(body => body.contains(round_id)))
+  seen.map(text => text.replace(crew.id, "").replace(crew.code(), "").replace(round_id, ""))
+}
+
+// The same people are in two teams. Di answers late in one, and Ed in the other.
+test "Ann's pages and mail are the same whether it's Di or Ed who is reminded"
+    with scenarios, test_tabs {
+  play(() => {
+    crew = crew_of(6)
+    twin = Crew { id: crew.ann().send(Server.teams.start("Payments")), people: crew.people }
+    for person in twin.people { _ = person.send(Server.roster.join(twin.code())) }
+    since = checkpoint()
+    (round_id, twin_round_id) = (round_due_on_friday(crew), round_due_on_friday(twin))
+    (di, ed) = (crew.people[3], crew.people[4])
+    for (day, hour) in [(2, 12), (4, 17), (4, 20), (5, 17)] {
+      wait_until(march(day, hour) + 5s)
+      if day == 2 {
+        respond(crew.people[..3] + [ed], round_id)
+        respond(crew.people[..3] + [di], twin_round_id)
+      } else if hour == 20 {
+        respond([di], round_id)
+        respond([ed], twin_round_id)
+      }
+
+      seen = seen_by_ann(crew, round_id, since)
+      expect seen.size == (if day == 5 { 6 } else { 5 })
+      expect seen == seen_by_ann(twin, twin_round_id, since)
+    }
+
+    expect mailed(since, reminder) == ["di", "ed", "flo", "flo"]
+  })
+}
+
+test "an overdue round's new deadline has reminders of its own" with scenarios {
+  play(() => {
+    crew = crew_of(6)
+    round_id = round_due_on_friday(crew)
+    respond(crew.people[..4], round_id)
+    wait_until(march(5, 16))
+    since = checkpoint()
+    wait_until(march(6, 12))
+    respond(crew.people[4..5], round_id)
+    expect mailed(since) == ["ann"]
+    wait_until(march(8, 10))
+    _ = crew.ann().send(setting(crew.ann(), round_id, march(10, 10)))
+    wait_until(march(9, 10) - 10s)
+    expect mailed(since) == ["ann"]
+    wait_until(march(9, 10))
+    expect mailed(since, reminder) == ["flo"]
+  })
+}
+
+test "nobody is reminded again within a day, and a deadline that's removed does nothing"
+    with scenarios {
+  play(() => {
+    crew = crew_of(6)
+    since = checkpoint()
+    round_id = round_due_on_friday(crew)
+    wait_until(march(4, 17))
+    expect mailed(since, reminder) == everyone
+    wait_until(march(4, 18))
+    if each(false, true) { _ = crew.ann().send(setting(crew.ann(), round_id, none)) }
+    _ = crew.ann().send(setting(crew.ann(), round_id, march(5, 20)))
+    wait_until(march(4, 20) + 5s)
+    wait_until(march(5, 9))
+    respond(crew.people[..5], round_id)
+    _ = crew.ann().send(setting(crew.ann(), round_id, none))
+    wait_until(march(6, 12))
+    expect mailed(since, reminder) == everyone and mailed(since).size == 12
+    shown = crew.bo().send(Server.rounds.one(round_id))
+    expect shown.stage is :answering(_) and shown.deadline is none
+  })
+}
+
+test "a deadline that's moved on by exactly a day has reminders, and by a minute less hasn't"
+    with scenarios {
+  play(() => {
+    crew = crew_of(6)
+    round_id = round_due_on_friday(crew)
+    wait_until(march(4, 17) + 1m)
+    since = checkpoint()
+    (deadline, expected) =
+      each<(Moment, List<Text>)>((march(6, 17), everyone), (march(6, 16, 59), []))
+    _ = crew.ann().send(setting(crew.ann(), round_id, deadline))
+    wait_until(march(5, 16, 59))
+    wait(2m)
+    expect mailed(since) == expected
+  })
+}
+
+test "a deadline that's set with a day or less to go has no reminders" with scenarios {
+  play(() => {
+    crew = crew_of(6)
+    wait_until(march(1, 10))
+    since = checkpoint()
+    (deadline, expected) =
+      each<(Moment, List<Text>)>((march(2, 10), []), (march(2, 10, 1), everyone))
+    _ = open_round(crew, ["Standup"], deadline)
+    wait(5m)
+    expect mailed(since, reminder) == expected
+  })
+}
+
+test "nobody is reminded of a deadline that passed while the server was down" with scenarios {
+  play(() => {
+    crew = crew_of(6)
+    round_id = round_due_on_friday(crew)
+    (count, expected) = each<(Int, List<Text>)>((5, everyone[1..]), (4, ["ann"]))
+    respond(crew.people[..count], round_id)
+    if count == 5 { set_disabled("ann", true) }
+    wait_until(march(3, 12))
+    kill()
+    wait_until(march(7, 12))
+    since = checkpoint()
+    start([])
+    expect mailed(since) == expected and mailed(since, reminder).is_empty()
+  })
+}
+
+test "reminders that the server was down for go out late, and the next day counts from then"
+    with scenarios {
+  play(() => {
+    crew = crew_of(6)
+    round_id = round_due_on_friday(crew)
+    wait_until(march(3, 12))
+    kill()
+    wait_until(march(5, 10))
+    since = checkpoint()
+    start([])
+    expect mailed(since, reminder) == everyone
+    _ = crew.ann().send(setting(crew.ann(), round_id, march(6, 17)))
+    wait_until(march(5, 17))
+    expect mailed(since) == everyone
+  })
+}
+
+test "after an outage, mail follows who has responded, left and joined" with scenarios {
+  play(() => {
+    crew = crew_of(6)
+    gus = joined("Gus")  // His code needs mail too.
+    set_peer("smtp", :down)
+    since = checkpoint()
+    round_id = round_due_on_friday(crew)
+    respond([crew.bo()], round_id)
+    crew.ann().send(Server.roster.remove(crew.id, crew.id_of("Flo")))
+    _ = gus.send(Server.roster.join(crew.code()))
+    kill()
+    start([])
+    wait(5h)
+    set_peer("smtp", :ok)
+    wait(1h)
+    awaited: List<Text> = ["ann", "cy", "di", "ed"]
+    expect mailed(since, "is open for answers") == awaited
+    wait_until(march(4, 17))
+    expect mailed(since, reminder) == awaited
+
+    respond([crew.ann()] + crew.people[2..5], round_id)
+    wait_until(march(5, 17))
+    expect mailed(since, "has results") == everyone[..5] + ["gus"]
+    expect mail_to("flo", since).is_empty()
+  })
+}
+
+test "reminders that can't be sent don't pile up, and leave no trace once the round closes"
+    with scenarios {
+  play(() => {
+    crew = crew_of(6)
+    round_id = round_due_on_friday(crew)
+    respond(crew.people[..4], round_id)
+    ed_id = crew.id_of("Ed")
+    wait(5s)
+    set_peer("smtp", each(:down, :status(550)))
+    since = checkpoint()
+    wait_until(march(4, 17) + 1m)
+    _ = crew.ann().send(setting(crew.ann(), round_id, march(7, 17)))
+    wait_until(march(6, 17))
+    wait(1h)
+    expect waiting_letters() == 2
+
+    crew.ann().send(Server.closing.close(round_id))
+    expect waiting_letters() == 0 and stored_rows("reminders").is_empty()
+    expect not since.was_logged("ed@example.com") and not since.was_logged(ed_id)
+    expect not stored_rows()
+      .any(row => [round_id, ed_id].all(id => (row.key + row.value).contains(id)))
+  })
+}
