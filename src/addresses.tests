@@ -4,6 +4,7 @@ import test_tabs { css }
 import server/scenarios { TestClient }
 import ./account { joined, joined_as, signed_in }
 import ./answers { first_response, keep }
+import ./deadlines { round_due_on_friday }
 import ./main { play }
 import ./people { id_of }
 import ./roster { Crew, crew_of, leaving }
@@ -111,5 +112,31 @@ test "a round lists the address of everyone whose response could count, and of n
     expect tab.texts(css(".asked .address")) == asked.map(login => "{login}@example.com")
     tab.visit("/teams/{crew.id}/people")
     expect tab.texts(css(".who .address")) == in_team.map(login => "{login}@example.com")
+  })
+}
+
+test "a phone's first screen has the warnings, every address and the first question"
+    with scenarios, test_tabs {
+  play(() => {
+    crew = crew_of(6)
+    tab = crew.bo().open_tab("/rounds/{round_due_on_friday(crew)}")
+    tab.resize(390, 750)
+    boxes =
+      tab.bounding_boxes(css(".privacy, .asked p, .address, .question fieldset:first-of-type"))
+    expect boxes.size == 9
+    expect boxes.all(box => box.height > 0.0 and box.y + box.height <= 750.0)
+  })
+}
+
+test "on a phone, no name hides an address, and no address is cut off" with scenarios, test_tabs {
+  play(() => {
+    crew = crew_of(5)
+    address = "{"a-very-long-address.".repeat(3)}x@example.net"
+    _ = joined_as("W".repeat(100), address).send(Server.roster.join(crew.code()))
+    tab = crew.bo().open_tab("/rounds/{open_round(crew, ["Standup"])}")
+    tab.resize(320, 600)
+    expect tab.is_visible(address) and not tab.overflows_horizontally(css(".asked"))
+    boxes = tab.bounding_boxes(css(".asked .name, .asked .address"))
+    for i, box in boxes { expect not boxes[..i].any(other => other.overlaps(box)) }
   })
 }

@@ -9,3 +9,17 @@ progress { width: 100% }
 .privacy { display: flex; align-items: center; gap: .9rem }
 .privacy > :global(svg) { flex: none; color: var(--primary-text) }
 .thanks button { align-self: center; justify-self: center }
+
+/* On a phone, all that's above the form has to leave room for its first question. */
+@media (max-width: 40rem) {
+  .privacy, .asked { margin-block: .6rem 0; padding: .6rem .75rem; font-size: .87rem; line-height: 1.3 }
+  .privacy > :global(svg) { display: none }
+  .asked { gap: .5rem }
+  .asked h2 { font-size: 1rem }
+  .asked p { margin-top: .15rem; font-size: inherit; line-height: inherit }
+  .asked ul { display: flex; flex-wrap: wrap; gap: .35rem .75rem }
+
+  /* Two share a row if they fit, and a long address takes a whole one so that it isn't broken. */
+  .asked li { flex: 1 1 auto; min-width: calc(50% - .375rem); max-width: 100%; line-height: 1.25 }
+  .asked + .with-aside { margin-top: .6rem }
+}

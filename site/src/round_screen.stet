@@ -14,7 +14,7 @@ view RoundScreen(round_id: Text) at "/rounds/{round_id}" in Shell {
   live round = await Server.rounds.one(round_id)
 
   <title>"{@round.title} · {@round.team_name}"</title>
-  <header>
+  <header class.answering={@round.stage is :answering(_)}>
     <hgroup>
       <a class="back" href="/teams/{@round.team_id}">
         <Icon name={icons.arrow_left}/>{@round.team_name}
