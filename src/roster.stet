@@ -1,9 +1,10 @@
 // Who is in a team, and how people come and go.
 import calls { Seen }
+import error
 import server/backend { Request, Tx, User }
 import ./access { Seat }
 import ./account
-import ./state { Accounts, State, read_with_accounts }
+import ./state { Accounts, State, are_saved, read_with_accounts, store_gave_up }
 import ./team_rows { MemberKey, Team }
 
 pub type TeamRole = team_rows.TeamRole
@@ -26,10 +27,20 @@ pub data Roster {
 }
 
 export query list(user: User, request: Request, team_id: Text) -> Roster {
-  claim before listed(viewer, _, _, id) { viewer.id == user.id and id == team_id }
+  // The reply or the refusal is `listed`'s, for the caller and the saved data.
+  claim before listed(viewer, db, accounts, id) {
+    identical(viewer, user) and id == team_id and are_saved(db, accounts)
+  }
+
   claim if succeeds {
     any listed(_, _, _, _) returned it { identical(it, result) }
   }
+
+  claim if fails calls.CallError(refusal) {
+    any listed(_, _, _, _) failed it { identical(it, refusal) }
+  }
+
+  claim if fails error.Error(_) { store_gave_up() }
 
   read_with_accounts(request, (db, accounts) => listed(user, db, accounts, team_id))
 }
@@ -92,15 +103,27 @@ pub fn listed(user: User, db: State, accounts: Accounts, team_id: Str) -> Roster
 pub data Invitation { team_name: Text, is_in_team: Bool, needs_facilitator: Bool }
 
 export query invitation(user: User, request: Request, code: Text) -> Invitation {
-  claim before invitation_for(viewer, _, _, given) { viewer.id == user.id and given == code }
+  // The reply or the refusal is `invitation_for`'s, for the caller and the saved data.
+  claim before invitation_for(viewer, db, accounts, given) {
+    identical(viewer, user) and given == code and are_saved(db, accounts)
+  }
+
   claim if succeeds {
     any invitation_for(_, _, _, _) returned it { identical(it, result) }
   }
+
+  claim if fails calls.CallError(refusal) {
+    any invitation_for(_, _, _, _) failed it { identical(it, refusal) }
+  }
+
+  claim if fails error.Error(_) { store_gave_up() }
 
   read_with_accounts(request, (db, accounts) => invitation_for(user, db, accounts, code))
 }
 
 pub fn invitation_for(user: User, db: State, accounts: Accounts, code: Str) -> Invitation {
+  claim succeeds == any team_id: Text { db.teams.row(team_id)?.invite_code == code }
+
   (team_id, team_name) = access.invited_team(db, code)
   Invitation {
     team_name,

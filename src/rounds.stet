@@ -1,5 +1,6 @@
 // Starting a round, and what its team sees of it at each stage.
 import calls { Seen }
+import error
 import server/backend { Request, Tx, User }
 import ../share/tally { min_responses }
 import ./access
@@ -14,7 +15,7 @@ import ./results
 import ./results { Results }
 import ./round_mail
 import ./round_rows { Deadline, Habit, Round, Survey }
-import ./state { Accounts, State, read_with_accounts }
+import ./state { Accounts, State, are_saved, read_with_accounts, store_gave_up }
 
 pub type RoundTitle = round_rows.RoundTitle
 
@@ -33,10 +34,20 @@ pub data ShownRound {
 }
 
 export query one(user: User, request: Request, round_id: Text) -> ShownRound {
-  claim before shown_to(viewer, _, _, id) { viewer.id == user.id and id == round_id }
+  // The reply or the refusal is `shown_to`'s, for the caller and the saved data.
+  claim before shown_to(viewer, db, accounts, id) {
+    identical(viewer, user) and id == round_id and are_saved(db, accounts)
+  }
+
   claim if succeeds {
     any shown_to(_, _, _, _) returned it { identical(it, result) }
   }
+
+  claim if fails calls.CallError(refusal) {
+    any shown_to(_, _, _, _) failed it { identical(it, refusal) }
+  }
+
+  claim if fails error.Error(_) { store_gave_up() }
 
   read_with_accounts(request, (db, accounts) => shown_to(user, db, accounts, round_id))
 }

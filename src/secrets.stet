@@ -58,8 +58,9 @@ spec fn have_same_habits(a: State, b: State, user_id: Str) -> Bool {
 }
 
 // ## Queries
-// There's a proof here for each query that reads the State. If it reads the accounts too, the proof
-// is of the function whose result it returns.
+// There's a proof here for each query that reads the State. One that reads the accounts too uses a
+// port, so it can't be run twice. Its proof is of the function that it calls, and its own claims
+// say that it hands that the saved data, and passes on just its result or its refusal.
 
 // If two States look alike to the user, the query gives the same reply in both, or the same
 // refusal.

@@ -1,5 +1,6 @@
 // What the server saves, and the rules that it follows. Rows are held in memory, and each change is
 // synced to a log on disk before the reply is sent.
+import calls
 import server/backend { Request }
 import server/members
 import server/private_rows { Private }
@@ -50,15 +51,24 @@ pub const database = saved_state.Database<State>.new()
 pub type Accounts = members.Members
 
 // A query that takes `db` isn't given the accounts, so one that needs both reads them by this.
-pub fn read_with_accounts<T: Copy + Owned, E: Copy>(
+pub fn read_with_accounts<T: Copy + Owned>(
   request: Request,
-  query: pure fn(State, Accounts) -> T fails E,
+  query: pure fn(State, Accounts) -> T fails calls.CallError,
 ) -> T {
   // The accounts are read second, so that they have everyone whom the State names.
   saved = database.state()
   accounts = database.members()
   saved_state.read(request, saved, db => query(db, accounts))
 }
+
+// Whether these are the State and the accounts that the store has just given out.
+pub spec fn are_saved(db: State, accounts: Accounts) -> Bool {
+  (any saved_state.Database<State>.state(_) returned it { identical(it.value, db) })
+    and any saved_state.Database<State>.members(_) returned it { identical(it.value, accounts) }
+}
+
+// It may do that to any query, as when the read runs out of time.
+pub spec fn store_gave_up() -> Bool { saved_state.read failed _ }
 
 // Users sign in with an email address that they've shown is theirs. Their session is in a cookie.
 pub const store_options: saved_state.Options = saved_state.Options {
