@@ -64,6 +64,22 @@ pub fn meet_deadline(edit db: State, edit tx: Tx, round_id: Str) {
 fn finish(edit db: State, edit tx: Tx, round_id: Str, survey: Survey, at: Moment) {
   proved require db.rounds.row(round_id)?.stage == :answering(survey)
 
+  // No request to answer is left waiting.
+  claim round_mail.withdraw(occasion: :opened, round_id: round_id) called
+  claim round_mail.withdraw(occasion: :reminder, round_id: round_id) called
+
+  // The whole team is mailed if there are results, and nobody else is.
+  claim round_mail.queue.calls.size
+    == if (old db).ballots.count_in(:under(round_id)) >= 5 { 1 } else { 0 }
+  claim before round_mail.queue(_, occasion, id, user_ids) {
+    occasion == :results
+      and id == round_id
+      and old db.rounds.row(id) is some(it)
+      and every user_id: Text {
+        user_ids.has(user_id) == (old db.role_in(it.team_id, user_id) is not none)
+      }
+  }
+
   closing = totals_of(db, round_id, survey, at)
   _ = db.rounds.update(round_id, saved => {
     saved.stage = :closed(closing)
@@ -76,8 +92,19 @@ fn finish(edit db: State, edit tx: Tx, round_id: Str, survey: Survey, at: Moment
   round_mail.withdraw(edit tx, :reminder, round_id)
   if closing.findings.is_empty() { return }
   round = db.rounds.get(round_id) else panic("it has just been closed")
-  people = db.team_members.keys_in(:under(round.team_id))
-  round_mail.queue(edit tx, :results, round_id, people.map(key => key.1))
+  round_mail.queue(edit tx, :results, round_id, people_in(db, round.team_id))
+}
+
+fn people_in(db: State, team_id: Str) -> List<Text> {
+  claim every id: Text { result.has(id) == (db.role_in(team_id, id) is not none) }
+
+  keys = db.team_members.keys_in(:under(team_id))
+  prove every key in keys { key == (team_id, key.1) }
+  prove every id: Text {
+    if db.role_in(team_id, id) is not none { keys.has((team_id, id)) }
+  }
+
+  keys.map(key => key.1)
 }
 
 fn totals_of(db: State, round_id: Str, survey: Survey, now: Moment) -> Closing {

@@ -36,6 +36,7 @@ pub fn follows_deadline(before: State, round_id: Str, new_round: Round?, now: Mo
 pub fn deadlines_are_final(before: State, after: State, now: Moment) -> Bool {
   after.rounds.all_changes(before.rounds, (round_id, old_round, new_round) => {
     old_round == new_round
+      or old_round?.stage is not some(:answering(_))
       or unmet_deadline(before, round_id, now) is none
       or before.ballots.count_under(round_id) < 5
       or follows_deadline(before, round_id, new_round, now)

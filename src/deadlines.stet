@@ -22,6 +22,20 @@ export mutation set(
   round_id: Text,
   deadline: Edit<Moment?>,
 ) -> Moment? {
+  // A facilitator of an open round is only refused if their form is stale, or the time is out of
+  // range.
+  claim if old db.rounds.row(round_id) is some(open)
+      and deadline.over(open.deadline?.at) returns typed {
+    succeeds
+        == (old db.role_in(open.team_id, user.id) == :facilitator
+          and open.stage is :answering(_)
+          and closed_at(old db, round_id, tx.now) is none
+          and if typed is some(at) { tx.now + 1h <= at <= tx.now + 30 * 24h })
+      and if succeeds {
+        db.rounds.row(round_id)?.deadline == typed.map(at => Deadline { at })
+      }
+  }
+
   (viewer, round) = access.round(db, user, round_id)
   viewer.check_facilitator()
   if round.stage is not :answering(_) or closed_at(db, round_id, tx.now) is not none {
@@ -59,6 +73,15 @@ pub fn closed_at(db: State, round_id: Str, now: Moment) -> Moment? {
 
 // Marks the round overdue, if its deadline has come with too few responses.
 pub fn lapse_if_due(edit db: State, edit tx: Tx, round_id: Str) {
+  // Its facilitators are mailed just when it does, and nobody else is.
+  spec was = old db.rounds.row(round_id)
+  claim round_mail.queue.calls.size == if db.rounds.row(round_id) == was { 0 } else { 1 }
+  claim before round_mail.queue(_, occasion, id, user_ids) {
+    occasion == :lapsed and id == round_id and was is some(it) and every user_id: Text {
+      user_ids.has(user_id) == (old db.role_in(it.team_id, user_id) == :facilitator)
+    }
+  }
+
   round = db.rounds.get(round_id) else return
   at = round.due_deadline(tx.now) else return
   if db.ballots.count_under(round_id) >= min_responses { return }

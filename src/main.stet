@@ -18,6 +18,10 @@ import ./allowance
 import ./closing
 import ./people
 import ./roster
+import ./deadlines
+import ./reminders
+import ./round_mail
+import ./rounds
 import ./round_rows { Round, RoundIndexes }
 import ./routes
 import ./secret_changes  // so that a release proves these two
@@ -57,6 +61,14 @@ claim before Teams.put(saved, id, team) inside roster.replace_code, teams.rename
 // No team or round is inserted until it has been counted against an account's allowance.
 claim before Teams.insert(_, _, _) { allowance.count_start returned _ }
 claim before Rounds.insert(_, _, _) { allowance.count_start returned _ }
+
+// Only these four can queue mail about a round, and each has claims about whom it's for.
+claim before round_mail.queue(_, _, _, _) inside rounds.open,
+    reminders.send,
+    deadlines.lapse_if_due,
+    closing.finish {
+  true
+}
 
 type Members = store.Table<MemberKey, TeamRole, store.InMemory, MemberIndexes>
 type Teams = store.Table<Text, Team, store.InMemory, TeamIndexes>

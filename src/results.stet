@@ -1,6 +1,6 @@
 // What a team sees of a closed round.
 import ../share/tally { Tally, Verdict }
-import ./round_rows { Closing, Decision, Habit }
+import ./round_rows { Closing, Decision, Finding, Habit }
 import ./state { State }
 
 // `position` is the habit's place in the round's list.
@@ -28,13 +28,16 @@ pub spec fn Results.shows(self, db: State, round_id: Str, closing: Closing) -> B
     and @response_count == closing.response_count
     and is_permutation(@habits.map(it => it.position), range_list(0, closing.findings.size))
     and every it in @habits {
-      closing.findings.get(it.position) is some(finding)
-        and it.habit == finding.habit
-        and it.tally == finding.tally
-        and it.verdict == finding.tally.verdict()
-        and it.is_uncertain == finding.tally.is_uncertain()
-        and it.decision == db.decisions.row((round_id, it.position))?.decision
+      closing.findings.get(it.position) is some(finding) and it.shows(db, round_id, finding)
     }
+}
+
+spec fn HabitResult.shows(self, db: State, round_id: Str, finding: Finding) -> Bool {
+  @habit == finding.habit
+    and @tally == finding.tally
+    and @verdict == finding.tally.verdict()
+    and @is_uncertain == finding.tally.is_uncertain()
+    and @decision == db.decisions.row((round_id, @position))?.decision
 }
 
 // The flagged habits come first, and then the others from the least wanted to the most.
@@ -43,6 +46,10 @@ pub fn shown(db: State, round_id: Str, closing: Closing) -> Results {
 
   var habits = List<HabitResult>()
   for position, finding in closing.findings {
+    invariant habits.size == position and every i, it in habits {
+      it.position == i and it.shows(db, round_id, closing.findings[i])
+    }
+
     habits.push(HabitResult {
       position,
       habit: finding.habit,

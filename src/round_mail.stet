@@ -10,7 +10,7 @@ import server/mail
 import ./account_mail
 import ./deadlines
 import ./mail_settings { Mailer }
-import ./state { Accounts, State, database }
+import ./state { Accounts, State, are_saved, database }
 
 pub table Occasion | asks_to_answer: Bool {
   opened           | true
@@ -59,6 +59,31 @@ pub data Notice {
 
 // Returns none if the letter is no longer wanted.
 pub fn notice_for(db: State, accounts: Accounts, letter: Letter, now: Moment) -> Notice? {
+  spec saved = db.rounds.row(letter.round_id)
+  spec is_request = letter.occasion is :opened | :reminder
+  claim (result is not none)
+    == (saved is some(it)
+      and db.teams.row(it.team_id) is not none
+      and db.role_in(it.team_id, letter.user_id) is not none
+      and accounts.get(letter.user_id)?.disabled == false
+      and if is_request {
+        it.stage is :answering(asked)
+          and asked.asked_ids.has(letter.user_id)
+          and db.ballots.row((letter.round_id, letter.user_id)) is none
+          and deadlines.closed_at(db, letter.round_id, now) is none
+      })
+
+  claim if result is some(notice) {
+    saved is some(it)
+      and accounts.get(letter.user_id)?.name == notice.address
+      and notice.occasion == letter.occasion
+      and db.teams.row(it.team_id)?.name == notice.team_name
+      and notice.round_id == letter.round_id
+      and notice.round_title == it.title
+      and notice.coming_deadline
+        == if it.deadline is some(due) and now < due.at { some(due.at) } else { none }
+  }
+
   round = try db.rounds.get(letter.round_id)
   member = try accounts.get(letter.user_id)
   if member.disabled or db.role_in(round.team_id, letter.user_id) is none { return none }
@@ -141,6 +166,17 @@ pub fn send_all() {
 
 // If this fails, it's called again later.
 fn send(mailer: Mailer, site_url: Href, letter: Letter) {
+  // A mail goes to the one address that its letter's notice has, by the data as it's saved now.
+  claim before notice_for(db, accounts, asked, _) { asked == letter and are_saved(db, accounts) }
+  claim before mail.try_send_smtp_if(_, _, sent) {
+    sent.to.size == 1
+      and sent.cc.is_empty()
+      and sent.bcc.is_empty()
+      and any notice_for(_, _, _, _) returned some(it) {
+        smtp.Address.parse_international(it.address) == sent.to[0].address
+      }
+  }
+
   notice = notice_now(letter) else return
   message = mail_for(notice, mailer.sender, site_url)
 

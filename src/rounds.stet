@@ -150,6 +150,12 @@ export mutation open(
 ) {
   claim if succeeds { db.rounds.row(round_id)?.deadline?.at == deadline }
 
+  // Everyone whom it asks is mailed, and nobody else.
+  claim if succeeds { round_mail.queue.calls.size == 1 }
+  claim before round_mail.queue(_, occasion, id, user_ids) {
+    occasion == :opened and id == round_id and user_ids == seen.value.people_ids
+  }
+
   // It asks just what the facilitator agreed to, of just the people whom they agreed to.
   claim if succeeds {
     db.rounds.row(round_id)?.stage is some(:answering(asked))
@@ -168,6 +174,17 @@ export mutation open(
       }
   }
 
+  survey = agreed_survey(db, user, round_id, seen)
+  _ = db.rounds.update(round_id, round => { round.stage = :answering(survey) })
+  deadlines.save(edit db, round_id, deadline, tx.now)
+  round_mail.queue(edit tx, :opened, round_id, survey.asked_ids)
+
+  // The survey has all that's needed of the nominations, and doesn't say who made them.
+  nominations.remove_all(edit db, round_id)
+}
+
+// Refuses unless this person may open the round, with the habits and the people that they saw.
+pub fn agreed_survey(db: State, user: User, round_id: Str, seen: Seen<Lineup>) -> Survey {
   viewer = access.seat_while_nominating(db, user, round_id)
   viewer.check_facilitator()
   nominated = nominations.listed(db, viewer, round_id).map(entry => entry.nominated)
@@ -187,11 +204,5 @@ export mutation open(
     fail calls.invalid("Results take {min_responses} responses, so invite more people first.")
   }
 
-  survey = Survey { habits: nominated.map(entry => entry.habit), asked_ids }
-  _ = db.rounds.update(round_id, round => { round.stage = :answering(survey) })
-  deadlines.save(edit db, round_id, deadline, tx.now)
-  round_mail.queue(edit tx, :opened, round_id, survey.asked_ids)
-
-  // The survey has all that's needed of the nominations, and doesn't say who made them.
-  nominations.remove_all(edit db, round_id)
+  Survey { habits: nominated.map(entry => entry.habit), asked_ids }
 }

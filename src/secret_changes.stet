@@ -37,6 +37,17 @@ inline fn outcome<T, E>(
   :saved(reply, new_db, new_tx)
 }
 
+// To the prover, the same edit of the job queue may end differently each time. So this keeps a
+// call's edits of the accounts and the files, and leaves out the mail that it queues. main.stet
+// lists the functions that can queue any, and their claims say exactly when and for whom.
+inline fn without_mail<T, E>(edit tx: Tx, call: fn(edit Tx) -> T fails E) -> T {
+  var scratch = copy tx
+  reply = call(edit scratch)
+  tx.members = copy scratch.members
+  tx.files = copy scratch.files
+  reply
+}
+
 // Whether both calls got the same reply or refusal, and saved States that the observer can't tell
 // apart.
 spec fn end_alike<T, E>(first: Outcome<T, E>, second: Outcome<T, E>, observer_id: Str) -> Bool {
@@ -167,25 +178,65 @@ pub fn open_round(trial: Trial, round_id: Text, seen: Seen<Lineup>, deadline: Mo
     fails nothing {
   claim result
 
-  proof secrets.same_habits(
+  mixed = with_secrets_of(trial.db, trial.other)
+  proof secrets.same_habits(trial.db, mixed, trial.observer_id, round_id)
+  survey = secrets.reply(() => rounds.agreed_survey(trial.db, trial.user, round_id, seen))
+  other_survey = secrets.reply(() => rounds.agreed_survey(mixed, trial.user, round_id, seen))
+  prove if trial.starts_alike() { identical(survey, other_survey) }
+
+  first = outcome(
     trial.db,
-    with_secrets_of(trial.db, trial.other),
-    trial.observer_id,
-    round_id,
+    trial.tx,
+    (db, tx) => without_mail(
+      edit tx,
+      it => rounds.open(trial.user, edit db, edit it, round_id, seen, deadline),
+    ),
   )
-  trial.agrees((db, tx) => rounds.open(trial.user, edit db, edit tx, round_id, seen, deadline))
+  second = outcome(
+    mixed,
+    trial.tx,
+    (db, tx) => without_mail(
+      edit tx,
+      it => rounds.open(trial.user, edit db, edit it, round_id, seen, deadline),
+    ),
+  )
+  prove if trial.starts_alike() { (first is :refused(_)) == (second is :refused(_)) }
+  prove if trial.starts_alike() and first is :refused(_) { identical(first, second) }
+  prove if trial.starts_alike() and first is :saved(_, _, a) and second is :saved(_, _, b) {
+    identical(a, b)
+  }
+
+  prove if trial.starts_alike() and first is :saved(_, a, _) and second is :saved(_, b, _) {
+    identical(a.rounds, b.rounds)
+  }
+
+  prove if trial.starts_alike() and first is :saved(_, a, _) and second is :saved(_, b, _) {
+    identical(a.reminders, b.reminders)
+  }
+
+  prove if trial.starts_alike() and first is :saved(_, a, _) and second is :saved(_, b, _) {
+    look_alike(a, b, trial.observer_id)
+  }
+
+  proof_only(if trial.starts_alike() { end_alike(first, second, trial.observer_id) })
 }
 
 pub fn set_deadline(trial: Trial, round_id: Text, deadline: Edit<Moment?>) -> Proof fails nothing {
   claim result
 
-  trial.agrees((db, tx) => deadlines.set(trial.user, edit db, edit tx, round_id, deadline))
+  proof same_count(trial, round_id)
+  trial.agrees(
+    (db, tx) => without_mail(
+      edit tx,
+      it => deadlines.set(trial.user, edit db, edit it, round_id, deadline),
+    )
+  )
 }
 
 pub fn remind(trial: Trial, round_id: Text) -> Proof fails nothing {
   claim result
 
-  trial.agrees((db, tx) => reminders.send(edit db, edit tx, round_id))
+  trial.agrees((db, tx) => without_mail(edit tx, it => reminders.send(edit db, edit it, round_id)))
 }
 
 pub fn nominate(trial: Trial, round_id: Text, habit: Habit) -> Proof fails nothing {
@@ -216,7 +267,13 @@ pub fn withdraw(trial: Trial, round_id: Text, seen: Seen<Nominated>) -> Proof fa
 pub fn respond(trial: Trial, round_id: Text, sheet: Edit<Sheet>) -> Proof fails nothing {
   claim result
 
-  trial.agrees_on_others((db, tx) => answers.submit(trial.user, edit db, edit tx, round_id, sheet))
+  proof same_count(trial, round_id)
+  trial.agrees_on_others(
+    (db, tx) => without_mail(
+      edit tx,
+      it => answers.submit(trial.user, edit db, edit it, round_id, sheet),
+    )
+  )
 }
 
 pub fn decide(
@@ -234,18 +291,20 @@ pub fn decide(
 pub fn close_round(trial: Trial, round_id: Text) -> Proof fails nothing {
   claim result
 
+  proof same_count(trial, round_id)
   trial.agrees_but_for_totals(
     round_id,
-    (db, tx) => closing.close(trial.user, edit db, edit tx, round_id),
+    (db, tx) => without_mail(edit tx, it => closing.close(trial.user, edit db, edit it, round_id)),
   )
 }
 
 pub fn meet_deadline(trial: Trial, round_id: Text) -> Proof fails nothing {
   claim result
 
+  proof same_count(trial, round_id)
   trial.agrees_but_for_totals(
     round_id,
-    (db, tx) => closing.meet_deadline(edit db, edit tx, round_id),
+    (db, tx) => without_mail(edit tx, it => closing.meet_deadline(edit db, edit it, round_id)),
   )
 }
 
@@ -288,12 +347,21 @@ pub fn either_responds(
   claim result
 
   Either { one, another, db: before, observer_id: _ } = either
-  first =
-    outcome(before, one.tx, (db, tx) => answers.submit(one.user, edit db, edit tx, round_id, sheet))
+  first = outcome(
+    before,
+    one.tx,
+    (db, tx) => without_mail(
+      edit tx,
+      it => answers.submit(one.user, edit db, edit it, round_id, sheet),
+    ),
+  )
   second = outcome(
     before,
     another.tx,
-    (db, tx) => answers.submit(another.user, edit db, edit tx, round_id, other_sheet),
+    (db, tx) => without_mail(
+      edit tx,
+      it => answers.submit(another.user, edit db, edit it, round_id, other_sheet),
+    ),
   )
   is_count_same =
     before.ballots.has((round_id, one.user.id)) == before.ballots.has((round_id, another.user.id))
@@ -321,4 +389,12 @@ pub fn either_withdraws(either: Either, round_id: Text, seen: Seen<Nominated>) -
   claim result
 
   either.hides_who((user, db, _) => nominations.withdraw(user, edit db, round_id, seen))
+}
+
+// ## Lemmas
+
+proof fn same_count(trial: Trial, round_id: Str) {
+  claim if trial.starts_alike() {
+    trial.db.ballots.count_in(:under(round_id)) == trial.other.ballots.count_in(:under(round_id))
+  }
 }

@@ -10,6 +10,8 @@ import ./decisions
 import ./nominations
 import ./progress
 import ./roster
+import ./round_mail
+import ./round_mail { Letter }
 import ./round_rows { Round, Survey }
 import ./rounds
 import ./state { Accounts, State }
@@ -75,9 +77,9 @@ inline fn same_reply<T, E>(
   proof_only(if look_alike(db, mixed, user.id) { identical(first, second) })
 }
 
-type Reply<T, E> = sent(T) | refused(E)
+pub type Reply<T, E> = sent(T) | refused(E)
 
-fn reply<T, E>(call: fn() -> T fails E) -> Reply<T, E> {
+pub fn reply<T, E>(call: fn() -> T fails E) -> Reply<T, E> {
   :sent(call() catch refusal { return :refused(refusal) })
 }
 
@@ -146,6 +148,23 @@ pub fn one_round(user: User, db: State, other: State, accounts: Accounts, round_
   }
 
   same_reply(user, db, other, it => rounds.shown_to(user, it, accounts, round_id))
+}
+
+// ## Mail
+
+// Whether I'm mailed, and what it says, doesn't depend on anyone else's secrets.
+pub fn my_mail(
+  user: User,
+  db: State,
+  other: State,
+  accounts: Accounts,
+  letter: Letter,
+  now: Moment,
+) -> Proof fails nothing {
+  claim result
+
+  mine = Letter { ..letter, user_id: user.id }
+  same_reply(user, db, other, it => round_mail.notice_for(it, accounts, mine, now))
 }
 
 // ## Lemmas
