@@ -149,3 +149,23 @@ test "a round runs to its results on a server that can't send mail at all" with 
     expect results_of(crew.bo(), round_id).response_count == 5
   })
 }
+
+test "a crash at the deadline loses neither the results nor anyone's mail about them"
+    with scenarios {
+  set_time_limit(5m)
+  play(() => {
+    crew = crew_of(5)
+    round_id = round_due_on_friday(crew)
+    respond(crew.people, round_id)
+    wait_until(march(5, 17) - 1s)
+    since = checkpoint()
+    simulate(() => wait(3s))
+    start([])
+    wait(1h, jumps: 10)
+    shown = results_of(crew.bo(), round_id)
+    expect shown.closed_at == march(5, 17) and shown.response_count == 5
+
+    // A mail may arrive twice, if the crash comes just as the relay takes it.
+    expect Set.of(mailed(since, "has results")) == Set.of(everyone[..5])
+  })
+}

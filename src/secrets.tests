@@ -6,6 +6,7 @@ import server/two_worlds
 import ./account { signed_in }
 import ./answers { Line, drop, first_response, keep, survey_of }
 import ./closing
+import ./deadlines { march, round_due_on_friday, wait_until }
 import ./decisions { first_decision }
 import ./main { play }
 import ./nominations { Habit, nominated_in, round_with }
@@ -58,6 +59,21 @@ test "nobody can tell whether it was Bo or Cy who responded" with scenarios {
       () => crew.bo().post_call(response),
       () => crew.people[2].post_call(response),
     )
+  })
+}
+
+test "nobody can tell whether it was Bo or Cy who was reminded" with scenarios {
+  set_time_limit(5m)
+  two_worlds.run(play, worlds => {
+    crew = crew_of(5)
+    response = first_response(round_due_on_friday(crew), [drop(4)])
+    _ = worlds.secretly_either(
+      owner: crew.bo(),
+      outsiders: [crew.ann(), crew.people[3], signed_in("admin")],
+      () => crew.bo().post_call(response),
+      () => crew.people[2].post_call(response),
+    )
+    wait_until(march(4, 17) + 1m)
   })
 }
 
