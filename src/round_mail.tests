@@ -1,7 +1,7 @@
 import calls
 import test_tabs { css, open_tab }
 import server/scenarios {
-  Checkpoint, OutgoingCall, checkpoint, kill, set_peer, start, stored_rows, wait,
+  Checkpoint, OutgoingCall, checkpoint, kill, listen_at, set_peer, start, stored_rows, wait, write,
 }
 import ./account { sign_in_by_form }
 import ./closing { results_of }
@@ -169,3 +169,26 @@ test "a crash at the deadline loses neither the results nor anyone's mail about 
     expect Set.of(mailed(since, "has results")) == Set.of(everyone[..5])
   })
 }
+
+// The scene plays the relay by hand, so that Ed can respond while his mail is on its way.
+test "a request to answer is called off if I respond while a slow relay is taking it"
+    with scenarios {
+  play(() => {
+    crew = crew_of(5)
+    start(["SMTP="])
+    round_id = open_round(crew, ["Standup"])
+    respond(crew.people[..4], round_id)
+    listen_at("relay", 2525)
+    start(["SMTP=127.0.0.1:2525"])
+    wait(1s)
+    said = ["220 relay", "250 relay", "250 ok", "250 ok"].map(line => relay_says(line))
+    expect said[2].contains("<ed@example.com>") and said[3] == "DATA\r\n"
+
+    has_responded = each(false, true)
+    if has_responded { respond(crew.people[4..], round_id) }
+    expect relay_says("354 go on").ends_with("\r\n.\r\n") == not has_responded
+  })
+}
+
+// Returns what the server says next.
+fn relay_says(line: Str) -> Text { write("relay", "{line}\r\n", 1s).map(it => it.body).join("") }
