@@ -67,14 +67,14 @@
 - An account can start 50 teams and rounds between them each day, by UTC, and make 5,000 changes in 24 hours.
 - A round holds up to 30 habits, and no two have the same name.
 - Answering opens only when the round has a habit and the team has five people.
-- The list of whom an open round asks comes before its form, and tells me to check that they're my teammates.
+- The list of whom an open round asks comes before its form, and tells me to check that they're my teammates. On a phone, the row of stages is left out to make room for the first question.
 - Answers that haven't been sent aren't stored on the device, so the browser asks before they're left.
 - Someone who joins after answering has opened sits that round out, and sees its results.
 - The response of someone who leaves during a round still counts.
 - A deadline is shown in the reader's time zone, on the open round and wherever that's listed. A response at the very moment of the deadline is late.
 - Everyone whom a round asks is mailed when it opens, its facilitators when a deadline lapses, and the whole team when it closes with results. Someone who joins or is enabled afterward doesn't get that mail.
 - Those who haven't responded are reminded 24 hours before the deadline, unless it was set with 24 hours or less to go, or the round's last reminders were under 24 hours ago. If the server was down then, they're reminded when it's back, unless the deadline has passed.
-- Failed mail is retried until it's sent or no longer wanted, with no time limit. A new reminder replaces one that's still waiting. Mail about a lapsed deadline is sent even if the round has since moved on.
+- Failed mail is retried until it's sent or no longer wanted, with no time limit, even if the relay refuses it. A new reminder replaces one that's still waiting. Mail about a lapsed deadline is sent even if the round has since moved on.
 - The count of responses is live, so that a facilitator knows when to close.
 - A habit may be asked about again at once, even of fewer people.
 - A round that's closed with fewer than five responses never has results.
