@@ -173,6 +173,7 @@ fn Tally.with_answers(self, more: [Answer]) -> Tally {
 
 // ## Lemmas
 
+// If each of the added guesses is raised or left alone, the middle guess can't fall.
 proof fn higher_guesses_raise_middle(counted: Tally, lower: [Answer], higher: [Answer]) {
   require lower.size == higher.size
   require every i, answer in lower { answer.guess <= higher[i].guess }
@@ -200,6 +201,8 @@ proof fn more_are_over(lower: [Answer], higher: [Answer], limit: Int) {
   if lower.size > 0 { more_are_over(lower[1..], higher[1..], limit) }
 }
 
+// The guess in one place is no higher than another list's, unless more of its guesses are over
+// that.
 proof fn rank_is_no_higher(low: [Size], high: [Size], at: Int) {
   require low.is_sorted() and high.is_sorted() and low.size == high.size and 0 <= at < low.size
   require low.count(guess => guess > high[at]) <= high.count(guess => guess > high[at])

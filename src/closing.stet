@@ -26,6 +26,8 @@ export mutation close(user: User, edit db: State, edit tx: Tx, round_id: Text) {
       and totals.at == (deadlines.closed_at(old db, round_id, tx.now) else tx.now)
   }
 
+  claim if succeeds { finish.calls.size == 1 }
+
   (viewer, round) = access.round(db, user, round_id)
   viewer.check_facilitator()
   :answering(survey) =
@@ -52,6 +54,8 @@ pub fn meet_deadline(edit db: State, edit tx: Tx, round_id: Str) {
           and identical(db.ballots, (old db).ballots)
       }
   }
+
+  claim if deadlines.closed_at(old db, round_id, tx.now) is not none { finish.calls.size == 1 }
 
   some(:answering(survey)) = db.rounds.get(round_id)?.stage else panic("only an open round has one")
   match deadlines.closed_at(db, round_id, tx.now) {
