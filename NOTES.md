@@ -1,7 +1,7 @@
 # Notes
 
 ## Open questions
-- **Does "no record once the round has closed" reach the server's own receipts, log and backups?** It's taken to mean the app's tables and its queue of mail. The store also keeps each reply under its caller's id for a day, so that a lost one isn't saved twice, and a response's reply is one of those. They can only be erased for a whole account, which could make one of that person's other changes happen twice, so they're left to expire. README.md gives the limit, under "What it can't hide".
+- **Is "Remind up to 2 people" acceptable where the exact number would give someone away?** The ticket has the button say how many it will mail, and hides it when that's nobody. But reminders skip anyone who has left or is disabled. So a facilitator could remove Flo, and see from whether the number dropped if she had responded, which nobody may be told. That rule is kept. Where the number depends on whether such a person responded, the button gives the most that it could be, and is offered even though it may mail nobody. Everywhere else it's exact.
 
 ## Rules that always hold
 
@@ -11,7 +11,7 @@
 | A visitor | The welcome page and a made-up example | Create an account, or sign in |
 | Anyone with an account | The name of a team whose invitation link they have, and whether it can be joined | Start a team, or join one by its link |
 | A developer in a team | Its people and their addresses, its rounds, results and decisions, and their own answers until the round closes | Nominate habits, edit or withdraw their own, answer, and leave. Take over, while all of its facilitators are disabled |
-| A facilitator of a team | The same, and its invitation link | The same, and run rounds and set their deadlines, tidy any nomination, record decisions, and manage the team |
+| A facilitator of a team | The same, and its invitation link | The same, and run rounds, set their deadlines and send reminders, tidy any nomination, record decisions, and manage the team |
 | The site's staff and admins | Accounts, and nothing of a team that they aren't in | Invite and disable accounts |
 
 ### Answers
@@ -22,7 +22,7 @@
 - Everyone in a round is asked the same thing: its habits and its people are fixed once answering opens.
 - Before I answer, I can see the sign-in address of every account whose response could be counted with mine, even one that has since left or been removed. That tells me nothing of who has responded.
 - When answering opens, the record of who nominated what is deleted.
-- When a round closes, everyone's answers are deleted. Only the totals and the guesses are kept, with no names, and no record of who responded or was reminded.
+- When a round closes, everyone's answers are deleted. Only the totals and the guesses are kept, with no names, and no record of who responded or was reminded. That covers the app's tables and its queue of mail, and not the server's own receipts, log and backups.
 
 ### Deadlines
 - Only a facilitator sets, moves or removes a deadline, as the round opens or while it's open. It's from one hour to 30 days ahead when it's set.
@@ -34,6 +34,8 @@
 - Each mail has one recipient, who is in the team and not disabled as it's sent.
 - It names the team and the round, gives any coming deadline in UTC, and links to the round. It has no habits, counts or teammates' addresses.
 - A request to answer is only sent to someone who was asked and hasn't responded, while the round is open.
+- Only a team's facilitators can send a reminder by hand, and only while the round is open. That never changes a deadline.
+- A round's reminders start at most once in 24 hours, whether by hand or by its deadline. The opening mail doesn't count.
 - Rounds work without mail.
 
 ### Results
@@ -74,13 +76,16 @@
 - A deadline is shown in the reader's time zone, on the open round and wherever that's listed. A response at the very moment of the deadline is late.
 - Everyone whom a round asks is mailed when it opens, its facilitators when a deadline lapses, and the whole team when it closes with results. Someone who joins or is enabled afterward doesn't get that mail.
 - Those who haven't responded are reminded 24 hours before the deadline, unless it was set with 24 hours or less to go, or the round's last reminders were under 24 hours ago. If the server was down then, they're reminded when it's back, unless the deadline has passed.
-- Failed mail is retried until it's sent or no longer wanted, with no time limit, even if the relay refuses it. A new reminder replaces one that's still waiting. Mail about a lapsed deadline is sent even if the round has since moved on.
+- A facilitator's "Remind 2 people" sends the same people the same reminder, which says that a facilitator asked for it, but not which. It works on an overdue round too, and counts the facilitator if they haven't responded.
+- For 24 hours after any reminders, facilitators see in place of that button when they can next send one, in their own time zone. A press that's refused as too soon gives that time in UTC as well. With nobody to mail, neither the button nor the time is shown.
+- A deadline's reminders that go within a minute of their time count as on time, and the 24 hours run from that time.
+- Failed mail is retried until it's sent or no longer wanted, with no time limit, even if the relay refuses it. A new reminder of either kind replaces one that's still waiting. Mail about a lapsed deadline is sent even if the round has since moved on.
 - The count of responses is live, so that a facilitator knows when to close.
 - A habit may be asked about again at once, even of fewer people.
 - A round that's closed with fewer than five responses never has results.
 - The habits that aren't flagged are labeled too: not wanted, evenly split, quietly liked (most want it, and the middle guess is under half) or wanted.
 - "Uncertain" is beside the label in the results, the copied summary and the decision log. If responses are missing, each habit's card gives the possible support among all who were asked.
-- The headline counts uncertain flags apart from the others. With no flags and any uncertain result, it's "No habit was flagged". A list of rounds still counts all the flags together.
+- The headline counts uncertain flags apart from the others. With no flags and any uncertain result, it's "No habit was flagged". A list of rounds counts them apart too: "1 kept out of politeness, 1 more may be", or "1 may be kept out of politeness".
 - Chart markers that would overlap are moved apart, but never across a halfway line, or into or out of the flagged quarter.
 - A decision is to keep, change, pause or drop a habit. It can be recorded for any habit that has a result, flagged or not, and revised later.
 - A habit that was last paused or changed is suggested for the next round.
