@@ -31,7 +31,7 @@ main.flow { overflow-wrap: anywhere }
 .callout > * { margin: 0 }
 .callout > :first-child { flex: 1 1 20rem }
 
-.badge.flag { background: var(--flag-soft); color: var(--flag) }
+.badge.flag { max-width: 100%; background: var(--flag-soft); color: var(--flag); white-space: normal }
 .badge.uncertain { background: none; outline: 1px dashed currentColor; outline-offset: -1px; color: var(--muted-foreground) }
 .verdict { display: inline-flex; flex-wrap: wrap; gap: .25rem .35rem }
 .stage-note { max-width: none; padding: .9rem 1.25rem; border-radius: var(--radius); background: var(--selected) }

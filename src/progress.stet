@@ -2,14 +2,17 @@
 import server/backend { User }
 import ./access
 import ./access { Seat }
-import ./round_rows { Deadline, Round }
+import ./round_rows { Deadline, Finding, Round }
 import ./state { State }
 
 pub type Progress =
   | nominating(habit_count: Int)
   | answering(response_count: Int, asked_count: Int, awaits_me: Bool)
   | no_results(closed_at: Moment)
-  | results(closed_at: Moment, habit_count: Int, flagged_count: Int, decided_count: Int)
+  | results(closed_at: Moment, habit_count: Int, flags: Flags, decided_count: Int)
+
+// How many habits were flagged, by whether the missing responses could have changed that.
+pub data Flags { sure_count: Int, unsure_count: Int }
 
 pub data RoundSummary {
   key id: Text,
@@ -28,11 +31,15 @@ pub spec fn RoundSummary.is_true(self, db: State, team_id: Str) -> Bool {
       response_count == db.ballots.count_in(:under(@id)) and asked_count == survey.asked_ids.size
     (:closed(closing), :no_results(closed_at)) =>
       closed_at == closing.at and closing.findings.is_empty()
-    (:closed(closing), :results(closed_at, habit_count, flagged_count, decided_count)) => closed_at
+    (:closed(closing), :results(closed_at, habit_count, flags, decided_count)) => closed_at
         == closing.at
       and habit_count == closing.findings.size
       and habit_count > 0
-      and flagged_count == closing.findings.count(finding => finding.tally.verdict() == :flagged)
+      and flags.sure_count == closing.findings.count(
+        it => it.tally.verdict() == :flagged and not it.tally.is_uncertain()
+      )
+      and flags.unsure_count
+        == closing.findings.count(it => it.tally.verdict() == :flagged and it.tally.is_uncertain())
       and decided_count == db.decisions.count_in(:under(@id))
     else => false
   }
@@ -85,8 +92,14 @@ fn progress_of(db: State, viewer: Seat, id: Str, round: Round) -> Progress {
     }
     :closed(closing) if closing.findings.is_empty() => :no_results(closing.at)
     :closed(closing) => {
-      flagged_count = closing.findings.count(finding => finding.tally.verdict() is :flagged)
-      :results(closing.at, closing.findings.size, flagged_count, db.decisions.count_under(id))
+      flags = flags_in(closing.findings)
+      :results(closing.at, closing.findings.size, flags, db.decisions.count_under(id))
     }
   }
+}
+
+fn flags_in(findings: [Finding]) -> Flags {
+  flagged_count = findings.count(it => it.tally.verdict() is :flagged)
+  unsure_count = findings.count(it => it.tally.verdict() is :flagged and it.tally.is_uncertain())
+  Flags { sure_count: flagged_count - unsure_count, unsure_count }
 }

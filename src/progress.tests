@@ -20,7 +20,7 @@ test "a team's page has the round under way, and then the earlier ones" with sce
     expect tab.is_visible("2 habits nominated so far") and tab.is_visible("Nominate habits")
     expect tab.texts(css(".earlier li")) == [
       "Spring review Closed on Mar 3, 2027, with too few responses No results",
-      "Spring review Closed on Mar 1, 2027 · 1 of 6 decided 2 kept out of politeness",
+      "Spring review Closed on Mar 1, 2027 · 1 of 6 decided 1 kept out of politeness, 1 more may be",
     ]
   })
 }
@@ -55,5 +55,16 @@ test "one team's counts leave out another's" with scenarios, test_tabs {
     expect tab.is_visible("2 of 6 have responded")
     tab.visit("/rounds/{round_id}")
     expect tab.is_visible("2 of 6 have responded")
+  })
+}
+
+test "on a phone, a long badge leaves room for its round's title" with scenarios, test_tabs {
+  play(() => {
+    crew = crew_of(7)
+    _ = closed_round(crew)
+    tab = crew.bo().open_tab("/teams/{crew.id}")
+    tab.resize(320, 600)
+    expect tab.bounding_boxes(css(".earlier a"))[0].height < 30.0
+    expect not tab.overflows_horizontally(css(".earlier"))
   })
 }

@@ -101,3 +101,24 @@ test "a flag from five of twelve is uncertain in the results, the summary and th
     expect tab.texts(css("td .verdict")) == ["Kept out of politeness Uncertain"]
   })
 }
+
+test "a list of rounds counts sure and unsure flags apart" with scenarios, test_tabs {
+  play(() => {
+    (keep_counts, expected) = each<(List<Int>, Text)>(
+      ([1, 2], "1 kept out of politeness, 1 more may be"),
+      ([2], "1 may be kept out of politeness"),
+      ([1], "1 kept out of politeness"),
+      ([2, 0, 3, 2, 1, 2], "2 kept out of politeness, 3 more may be"),
+      ([3], "Nothing flagged"),
+    )
+    crew = crew_of(6)
+    _ = closed_with(crew, List.filled_by(keep_counts.size, i => {
+      Column { title: "Habit {i}", keep_count: keep_counts[i], guesses: [4, 4, 4, 4, 4] }
+    }))
+
+    tab = crew.bo().open_tab("/")
+    expect tab.texts(css(".team-card .badge")) == [expected]
+    tab.click("Payments")
+    expect tab.texts(css(".earlier .badge")) == [expected]
+  })
+}

@@ -1,6 +1,6 @@
 // How far a round has got, in a line and a badge.
 import locale
-import ../../src/progress { Progress }
+import ../../src/progress { Flags, Progress }
 
 pub fn progress_text(progress: Progress) -> Text {
   match progress {
@@ -18,9 +18,15 @@ pub view ProgressBadge(progress: Progress) {
     :answering(_, _, true) => <span class="badge warning">"Waiting for your answers"</span>
     :answering(_, _, false) => <span class="badge">"Waiting for results"</span>
     :no_results(_) => <span class="badge">"No results"</span>
-    :results(_, _, 0, _) => <span class="badge success">"Nothing flagged"</span>
-    :results(_, _, flagged_count, _) => <span class="badge flag">
-      "{flagged_count} kept out of politeness"
-    </span>
+    :results(_, _, flags, _) => <FlagsBadge flags={flags}/>
+  }
+}
+
+view FlagsBadge(flags: Flags) {
+  match (flags.sure_count, flags.unsure_count) {
+    (0, 0) => <span class="badge success">"Nothing flagged"</span>
+    (0, unsure) => <span class="badge flag">"{unsure} may be kept out of politeness"</span>
+    (sure, 0) => <span class="badge flag">"{sure} kept out of politeness"</span>
+    (sure, unsure) => <span class="badge flag">"{sure} kept out of politeness, {unsure} more may be"</span>
   }
 }
