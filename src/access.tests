@@ -52,7 +52,7 @@ const only_for_admins = """
 
 const only_for_facilitators = """
   /_calls/teams/rename /_calls/roster/replace_link /_calls/roster/set_role /_calls/roster/remove
-  /_calls/closing/* /_calls/deadlines/* /_calls/decisions/record
+  /_calls/closing/* /_calls/deadlines/* /_calls/decisions/record /_calls/reminders/*
   /_calls/rounds/* except /_calls/rounds/one
   """
 

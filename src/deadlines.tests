@@ -224,7 +224,7 @@ test "late responses don't close a round, even if they race with its deadline" w
 // ## Calls that get there before `closing.meet_deadline` has run
 // A scene can't hold that back, so these call the mutations themselves.
 
-fn due_on_friday(response_count: Int) -> State {
+pub fn due_on_friday(response_count: Int) -> State {
   var db = with_responses(response_count)
   _ = db.rounds.update("round", round => { round.deadline = Deadline { at: march(5, 17) } })
   db

@@ -62,9 +62,10 @@ claim before Teams.put(saved, id, team) inside roster.replace_code, teams.rename
 claim before Teams.insert(_, _, _) { allowance.count_start returned _ }
 claim before Rounds.insert(_, _, _) { allowance.count_start returned _ }
 
-// Only these four can queue mail about a round, and each has claims about whom it's for.
+// Only these five can queue mail about a round, and each has claims about whom it's for.
 claim before round_mail.queue(_, _, _, _) inside rounds.open,
     reminders.send,
+    reminders.send_now,
     deadlines.lapse_if_due,
     closing.finish {
   true

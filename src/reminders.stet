@@ -1,6 +1,10 @@
-// Reminding people, a day before a round's deadline. Everyone who was asked is queued a letter, and
-// round_mail.stet drops those that aren't needed, so nothing here knows who has responded.
-import server/backend { Tx }
+// Reminding people, a day before a round's deadline or when a facilitator asks. Everyone who was
+// asked is queued a letter, and round_mail.stet drops those that aren't needed, so nothing here
+// knows who has responded.
+import calls
+import server/backend { Tx, User }
+import ./access
+import ./deadlines
 import ./round_mail
 import ./round_rows { Reminders }
 import ./state { State }
@@ -39,7 +43,7 @@ pub fn send(edit db: State, edit tx: Tx, round_id: Str) {
   due_at = planned.due_at else panic("a row that's due has a time")
   some(:answering(survey)) = db.rounds.get(round_id)?.stage else panic("closing removes this row")
   sent_at = if tx.now < due_at + leeway { due_at } else { tx.now }
-  is_too_soon = planned.last_at is some(last_at) and sent_at < last_at + shortest_gap
+  is_too_soon = held_until(db, round_id, sent_at) is not none
   is_too_late = sent_at >= due_at + lead_time
   if is_too_soon or is_too_late {
     db.reminders.put(round_id, Reminders { due_at: none, last_at: planned.last_at })
@@ -49,4 +53,54 @@ pub fn send(edit db: State, edit tx: Tx, round_id: Str) {
   db.reminders.put(round_id, Reminders { due_at: none, last_at: sent_at })
   round_mail.withdraw(edit tx, :reminder, round_id)  // Otherwise an outage could end with two.
   round_mail.queue(edit tx, :reminder, round_id, survey.asked_ids)
+}
+
+export mutation send_now(user: User, edit db: State, edit tx: Tx, round_id: Text) {
+  spec was = old db.reminders.row(round_id)
+
+  // A facilitator of an open round is only refused within 24 hours of its last reminders.
+  claim succeeds
+    == (old db.rounds.row(round_id) is some(open)
+      and old db.role_in(open.team_id, user.id) == :facilitator
+      and open.stage is :answering(_)
+      and deadlines.closed_at(old db, round_id, tx.now) is none
+      and if was?.last_at is some(last) { last + 24h <= tx.now })
+
+  // Everyone who was asked is queued, unless it's refused.
+  claim round_mail.queue.calls.size == if succeeds { 1 } else { 0 }
+  claim before round_mail.queue(_, occasion, id, user_ids) {
+    occasion == :reminder_by_hand
+      and id == round_id
+      and old db.rounds.row(id)?.stage is some(:answering(asked))
+      and user_ids == asked.asked_ids
+  }
+
+  // These are now the last reminders. The deadline and its own reminders stay as they were.
+  claim identical(db.rounds, (old db).rounds)
+  claim if succeeds {
+    db.reminders.row(round_id) == Reminders { due_at: was?.due_at, last_at: tx.now }
+  }
+
+  (viewer, round) = access.round(db, user, round_id)
+  viewer.check_facilitator()
+  :answering(survey) = round.stage else fail calls.invalid(not_open)
+  if deadlines.closed_at(db, round_id, tx.now) is not none { fail calls.invalid(not_open) }
+  if held_until(db, round_id, tx.now) is some(next_at) {
+    fail calls.invalid(
+      "Reminders went out less than 24 hours ago. The next can be sent on {round_mail.in_utc(next_at)}."
+    )
+  }
+
+  due_at = db.reminders.get(round_id)?.due_at
+  db.reminders.put(round_id, Reminders { due_at, last_at: tx.now })
+  round_mail.withdraw(edit tx, :reminder, round_id)
+  round_mail.queue(edit tx, :reminder_by_hand, round_id, survey.asked_ids)
+}
+
+const not_open = "This round isn't open, so nobody was reminded."
+
+// Returns when the round can next have reminders, if it can't yet.
+fn held_until(db: State, round_id: Str, now: Moment) -> Moment? {
+  next_at = (try db.reminders.get(round_id)?.last_at) + shortest_gap
+  if now < next_at { next_at } else { none }
 }

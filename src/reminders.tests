@@ -1,10 +1,16 @@
 // These follow a round through its week, and read all of its mail.
+import tasks
 import test_tabs { css }
+import server/backend
+import server/saved_state
 import server/scenarios { Checkpoint, checkpoint, kill, set_peer, start, stored_rows, wait }
 import ./account { joined }
 import ./closing { results_of }
-import ./deadlines { march, respond, round_due_on_friday, setting, wait_until }
+import ./deadlines {
+  deadline_of, due_on_friday, march, respond, round_due_on_friday, setting, wait_until,
+}
 import ./main { play }
+import ./nominations { round_with }
 import ./roster { Crew, crew_of }
 import ./round_mail { everyone, mail_to, mailed, waiting_letters }
 import ./rounds { open_round }
@@ -239,4 +245,170 @@ test "reminders that can't be sent don't pile up, and leave no trace once the ro
     expect not stored_rows()
       .any(row => [round_id, ed_id].all(id => (row.key + row.value).contains(id)))
   })
+}
+
+// ## Reminders by hand
+
+// Ann opens a round on Monday at 10:00, and all but Ed and Flo respond.
+pub fn round_awaiting_two(crew: Crew, deadline: Moment? = none) -> Text {
+  wait_until(march(1, 10))
+  round_id = open_round(crew, ["Daily standup"], deadline)
+  respond(crew.people[..4], round_id)
+  wait(5s)
+  round_id
+}
+
+fn remind(crew: Crew, round_id: Str) { crew.ann().send(Server.reminders.send_now(round_id)) }
+
+test "Ann reminds Ed and Flo, and can't again for a day, even after a restart" with scenarios {
+  play(() => {
+    crew = crew_of(6)
+    round_id = round_awaiting_two(crew)
+    wait_until(march(1, 15))
+    since = checkpoint()
+    remind(crew, round_id)
+    expect mailed(since) == ["ed", "flo"]
+    expect mail_to("ed", since)[0].body.lines() == [
+      "“Spring review” in Payments is waiting for your answers. A facilitator asked for this reminder, and nobody in your team is told who gets it.",
+      "",
+      "https://app.example/rounds/{round_id}",
+    ]
+
+    respond(crew.people[4..5], round_id)
+    kill()
+    start([])
+    wait_until(march(2, 14, 59))
+    expect remind(crew, round_id) fails e
+      and e.message.ends_with("The next can be sent on Tuesday 2 March 2027 at 15:00 UTC.")
+    wait_until(march(2, 15) + 1s)
+    remind(crew, round_id)
+    expect mailed(since) == ["ed", "flo", "flo"]
+  })
+}
+
+test "a reminder by hand gives the deadline, and stands in for its reminders within a day"
+    with scenarios {
+  play(() => {
+    crew = crew_of(6)
+    round_id = round_awaiting_two(crew, march(5, 17))
+    wait_until(march(4, 10))
+    since = checkpoint()
+    remind(crew, round_id)
+    expect mailed(since) == ["ed", "flo"]
+    expect mail_to("ed", since)[0].body
+      .contains("The deadline is Friday 5 March 2027 at 17:00 UTC.")
+    wait_until(march(4, 17))
+    expect mailed(since) == ["ed", "flo"]
+
+    // The skipped ones don't count.
+    wait_until(march(5, 10) + 1s)
+    remind(crew, round_id)
+    expect deadline_of(crew.bo(), round_id)?.at == march(5, 17)
+  })
+}
+
+test "the deadline's reminders follow one by hand after a day, and hold back the next"
+    with scenarios {
+  play(() => {
+    crew = crew_of(6)
+    round_id = round_awaiting_two(crew, march(5, 17))
+    wait_until(march(3, 16))
+    since = checkpoint()
+    remind(crew, round_id)
+    expect mailed(since) == ["ed", "flo"]
+    wait_until(march(4, 17))
+    expect mailed(since) == ["ed", "ed", "flo", "flo"]
+    expect mail_to("ed", since)[1].body.contains("The app sent this by itself")
+    wait_until(march(5, 10))
+    expect remind(crew, round_id) fails e and e.message.contains("Friday 5 March 2027 at 17:00")
+  })
+}
+
+test "an overdue round's reminder has no deadline, and leaves it overdue" with scenarios {
+  play(() => {
+    crew = crew_of(6)
+    round_id = round_awaiting_two(crew, march(5, 17))
+    wait_until(march(4, 17) + 1m)
+    wait_until(march(5, 17) + 1m)
+    wait_until(march(6, 10))
+    since = checkpoint()
+    remind(crew, round_id)
+    expect mailed(since) == ["ed", "flo"] and not mail_to("ed", since)[0].body.contains("deadline")
+    expect deadline_of(crew.bo(), round_id) is some(due)
+      and due.has_lapsed
+      and due.at == march(5, 17)
+  })
+}
+
+test "only a facilitator sends a reminder, and only while the round is open" with scenarios {
+  play(() => {
+    crew = crew_of(6)
+    since = checkpoint()
+    round_id = open_round(crew, ["Standup"])
+    expect crew.bo().send(Server.reminders.send_now(round_id)) fails e and e.kind is :forbidden
+    expect joined("Gus").send(Server.reminders.send_now(round_id)) fails e and e.kind is :not_found
+    crew.ann().send(Server.closing.close(round_id))
+    for id in [round_id, round_with(crew, ["Standup"])] {
+      expect remind(crew, id) fails e and e.message.contains("isn't open")
+    }
+
+    expect mailed(since, reminder).is_empty()
+  })
+}
+
+test "if two facilitators send a reminder at once, Ed and Flo get one mail each" with scenarios {
+  play(() => {
+    crew = crew_of(6)
+    crew.ann().send(Server.roster.set_role(crew.id, crew.id_of("Bo"), :facilitator))
+    round_id = round_awaiting_two(crew)
+    wait_until(march(1, 15))
+    since = checkpoint()
+    simulate(only: [], () => {
+      replies =
+        tasks.map_index(2, i => crew.people[i].post_call(Server.reminders.send_now(round_id)))
+      expect replies.count(sent => sent.status() == 200) == 1
+      expect replies.count(sent => sent.body.contains("Tuesday 2 March 2027 at 15:00")) == 1
+      expect mailed(since) == ["ed", "flo"]
+    })
+  })
+}
+
+test "either kind of waiting reminder replaces the other, and closing drops it" with scenarios {
+  play(() => {
+    crew = crew_of(6)
+    round_id = round_awaiting_two(crew, march(5, 17))
+    set_peer("smtp", :down)
+    remind(crew, round_id)
+    wait_until(march(4, 17))
+    wait(1h)
+    expect waiting_letters() == 2
+    _ = crew.ann().send(setting(crew.ann(), round_id, none))
+    wait_until(march(6, 10))
+    remind(crew, round_id)
+    wait(1h)
+    expect waiting_letters() == 2
+    crew.ann().send(Server.closing.close(round_id))
+    expect waiting_letters() == 0 and stored_rows("reminders").is_empty()
+  })
+}
+
+// A scene can't hold back `closing.meet_deadline`, or make a call at an exact moment.
+fn remind_at(edit db: State, now: Moment) {
+  var tx = saved_state.fake_tx("ann", now)
+  send_now(backend.fake_user("ann"), edit db, edit tx, "round")
+}
+
+test "no reminder is sent once a deadline has closed the round, even before that's saved" {
+  var db = due_on_friday(5)
+  expect remind_at(edit db, march(5, 17)) fails calls.CallError(e)
+    and e.message.contains("isn't open")
+  remind_at(edit db, march(5, 17) - 1ms)
+}
+
+// Like a round from before there were deadlines, this one starts with no row for its reminders.
+test "the next reminder can be sent after exactly 24 hours" {
+  var db = due_on_friday(4)
+  remind_at(edit db, march(1, 15))
+  expect remind_at(edit db, march(2, 15) - 1ms) fails calls.CallError(_)
+  remind_at(edit db, march(2, 15))
 }

@@ -15,6 +15,7 @@ import ./state { Accounts, State, are_saved, database }
 pub table Occasion | asks_to_answer: Bool {
   opened           | true
   reminder         | true
+  reminder_by_hand | true
   lapsed           | false
   results          | false
 }
@@ -43,7 +44,10 @@ pub fn withdraw(edit tx: Tx, occasion: Occasion, round_id: Str) {
   Letters {}.remove_for(edit tx, mailing(occasion, round_id))
 }
 
-fn mailing(occasion: Occasion, round_id: Str) -> Text { "{round_id}/{occasion.name}" }
+// Both kinds of reminder are one mailing, so withdrawing either withdraws both.
+fn mailing(occasion: Occasion, round_id: Str) -> Text {
+  "{round_id}/{(if occasion is :reminder_by_hand { Occasion.reminder } else { occasion }).name}"
+}
 
 // ## What's sent, and to whom
 
@@ -60,7 +64,7 @@ pub data Notice {
 // Returns none if the letter is no longer wanted.
 pub fn notice_for(db: State, accounts: Accounts, letter: Letter, now: Moment) -> Notice? {
   spec saved = db.rounds.row(letter.round_id)
-  spec is_request = letter.occasion is :opened | :reminder
+  spec is_request = letter.occasion is :opened | :reminder | :reminder_by_hand
   claim (result is not none)
     == (saved is some(it)
       and db.teams.row(it.team_id) is not none
@@ -107,7 +111,7 @@ pub fn notice_for(db: State, accounts: Accounts, letter: Letter, now: Moment) ->
 // These stay true however late they're sent.
 table subject_for(occasion: Occasion, round: Str) -> Text {
   :opened   | _ => "{round} is open for answers"
-  :reminder | _ => "{round} is waiting for your answers"
+  :reminder or :reminder_by_hand | _ => "{round} is waiting for your answers"
   :lapsed   | _ => "{round} missed a deadline"
   :results  | _ => "{round} has results"
 }
@@ -115,6 +119,7 @@ table subject_for(occasion: Occasion, round: Str) -> Text {
 table words_for(occasion: Occasion) -> Str {
   :opened   => "Please say, in private, which habits you'd keep."
   :reminder => "The app sent this by itself, and nobody in your team is told that it did."
+  :reminder_by_hand => "A facilitator asked for this reminder, and nobody in your team is told who gets it."
   :lapsed   => "Too few had responded, so it didn't close. A facilitator has to close it, or give it another deadline."
   :results  => "The round has closed, and the whole team can see what it found."
 }
@@ -148,7 +153,7 @@ const weekdays: [Str] = [
   "Monday", "Tuesday", "Wednesday", "Thursday", "Friday", "Saturday", "Sunday",
 ]
 
-fn in_utc(at: Moment) -> Text {
+pub fn in_utc(at: Moment) -> Text {
   (date, clock) = (time.date(at), time.time_of_day(at))
   day = "{weekdays[date.weekday() - 1]} {date.day} {time.month_names[date.month - 1]} {date.year}"
   "{day} at {clock.hour.zero_pad(2)}:{clock.minute.zero_pad(2)} UTC"

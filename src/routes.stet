@@ -36,6 +36,7 @@ pub fn add(edit router: backend.Router) {
   nominations.add_routes(edit router)
   people.add_routes(edit router)
   progress.add_routes(edit router)
+  reminders.add_routes(edit router)
   reset.add_routes(edit router)
   roster.add_routes(edit router)
   rounds.add_routes(edit router)

@@ -239,6 +239,15 @@ pub fn remind(trial: Trial, round_id: Text) -> Proof fails nothing {
   trial.agrees((db, tx) => without_mail(edit tx, it => reminders.send(edit db, edit it, round_id)))
 }
 
+pub fn remind_now(trial: Trial, round_id: Text) -> Proof fails nothing {
+  claim result
+
+  proof same_count(trial, round_id)
+  trial.agrees(
+    (db, tx) => without_mail(edit tx, it => reminders.send_now(trial.user, edit db, edit it, round_id))
+  )
+}
+
 pub fn nominate(trial: Trial, round_id: Text, habit: Habit) -> Proof fails nothing {
   claim result
 
