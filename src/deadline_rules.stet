@@ -1,5 +1,5 @@
-// The tests behind the rules about deadlines in `State.rules`. Their figures are written out, so
-// that a slip in a constant would break a rule.
+// The tests behind the rules about deadlines and reminders in `State.rules`. Their figures are
+// written out, so that a slip in a constant would break a rule.
 import ./round_rows { Deadline, Round }
 import ./state { State }
 
@@ -65,4 +65,31 @@ fn has_fit_reminders(db: State, round_id: Str) -> Bool {
   round = db.rounds.get(round_id) else return false
   round.stage is :answering(_)
     and if planned.due_at is some(due_at) { round.deadline?.at == due_at + 24h } else { true }
+}
+
+// The time of the last reminders is only forgotten as their round closes.
+pub fn reminders_are_a_day_apart(before: State, after: State) -> Bool {
+  after.reminders.all_changes(before.reminders, (round_id, old_row, new_row) => {
+    last_at = old_row?.last_at else return true
+    next_at = new_row?.last_at else return after.rounds.get(round_id)?.stage is some(:closed(_))
+    next_at == last_at or last_at + 24h <= next_at
+  })
+}
+
+pub fn only_facilitators_remind(before: State, after: State, user_id: Str, now: Moment) -> Bool {
+  after.reminders.all_changes(before.reminders, (round_id, old_row, new_row) => {
+    sent_at = new_row?.last_at else return true
+    if sent_at == old_row?.last_at { return true }
+    round = before.rounds.get(round_id) else return false
+    has_closed = unmet_deadline(before, round_id, now) is not none
+      and before.ballots.count_under(round_id) >= 5
+    is_by_hand =
+      before.role_in(round.team_id, user_id) == :facilitator and sent_at == now and not has_closed
+
+    // A deadline's reminders count as on time if they go within a minute of it.
+    is_due = old_row?.due_at is some(due)
+      and due <= now
+      and sent_at == if now < due + 1m { due } else { now }
+    round.stage is :answering(_) and (is_by_hand or is_due)
+  })
 }

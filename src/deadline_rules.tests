@@ -74,3 +74,38 @@ test "only an open round has reminders, which are due 24 hours before its deadli
   expect not allows(before, "ann", db => set_deadline(edit db, each(none, some(in_time(72h)))))
   expect not allows(before, "ann", db => close_round(edit db))
 }
+
+fn note_reminders(edit db: State, ago: Duration) {
+  db.reminders.put("round", Reminders { due_at: none, last_at: Moment.epoch() - ago })
+}
+
+test "only a facilitator of an open round starts its reminders, unless they're due" {
+  rule = "only a facilitator of an open round starts its reminders, unless they're due"
+  open = with_deadline(each(none, some(lapsed)), 5)
+  expect allows(open, "ann", db => note_reminders(edit db, 0s))
+  expect broken_rule(open, each("bo", ""), db => note_reminders(edit db, 0s)) == rule
+  expect broken_rule(open, "ann", db => note_reminders(edit db, 1ms)) == rule
+  expect broken_rule(with_deadline(in_time(0s), 5), "ann", db => note_reminders(edit db, 0s))
+    == rule
+}
+
+test "a deadline's reminders are never early, and are only dated back by under a minute" {
+  (late_by, dated_back, is_allowed) =
+    each((-1ms, 0s, false), (0s, 0s, true), (59s, 59s, true), (1m, 1m, false), (1m, 0s, true))
+  var before = with_deadline(in_time(24h - late_by), 4)
+  plan_reminders(edit before, 0s - late_by)
+  expect allows(before, "", db => note_reminders(edit db, dated_back)) == is_allowed
+}
+
+test "a round's reminders start at most once in 24 hours" {
+  rule = "a round's reminders start at most once in 24 hours"
+  var before = with_deadline(none, 4)
+  note_reminders(edit before, 24h)
+  expect allows(before, "ann", db => note_reminders(edit db, 0s))
+
+  note_reminders(edit before, 24h - 1ms)
+  expect broken_rule(before, "ann", db => note_reminders(edit db, 0s)) == rule
+  expect broken_rule(before, "ann", db => db.reminders.remove("round")) == rule
+  forgotten = Reminders { due_at: none, last_at: none }
+  expect broken_rule(before, "ann", db => db.reminders.put("round", forgotten)) == rule
+}

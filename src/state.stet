@@ -202,6 +202,18 @@ pub State is saved_state.Stored {
       deadline_rules.reminders_follow_deadlines(before, after),
     )
 
+    kept_reminding = tx.keeps_rule(
+      "only a facilitator of an open round starts its reminders, unless they're due",
+      deadline_rules.only_facilitators_remind(before, after, tx.user_id, tx.now),
+    )
+    proved require kept_reminding
+
+    kept_gap = tx.keeps_rule(
+      "a round's reminders start at most once in 24 hours",
+      deadline_rules.reminders_are_a_day_apart(before, after),
+    )
+    proved require kept_gap
+
     kept_ballots = tx.keeps_rule(
       "only I can change my response, and only while the round is open",
       round_rules.ballots_are_respected(before, after, tx.user_id),
