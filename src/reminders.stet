@@ -100,7 +100,7 @@ export mutation send_now(user: User, edit db: State, edit tx: Tx, round_id: Text
 const not_open = "This round isn't open, so nobody was reminded."
 
 // Returns when the round can next have reminders, if it can't yet.
-fn held_until(db: State, round_id: Str, now: Moment) -> Moment? {
+pub fn held_until(db: State, round_id: Str, now: Moment) -> Moment? {
   next_at = (try db.reminders.get(round_id)?.last_at) + shortest_gap
   if now < next_at { next_at } else { none }
 }

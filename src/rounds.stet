@@ -1,7 +1,7 @@
 // Starting a round, and what its team sees of it at each stage.
 import calls { Seen }
 import error
-import server/backend { Request, Tx, User }
+import server/backend { Now, Request, Tx, User }
 import ../share/tally { min_responses }
 import ./access
 import ./allowance
@@ -11,6 +11,7 @@ import ./ballot_rules { has_full_ballots }
 import ./deadlines
 import ./nominations
 import ./nominations { ListedNomination, Nominated }
+import ./reminder_offer { ReminderOffer, offer_to }
 import ./results
 import ./results { Results }
 import ./round_mail
@@ -30,29 +31,30 @@ pub data ShownRound {
   is_facilitator: Bool,
   needs_facilitator: Bool,
   deadline: Deadline?,
+  reminder: ReminderOffer?,
   stage: ShownStage,
 }
 
-export query one(user: User, request: Request, round_id: Text) -> ShownRound {
+export query one(user: User, request: Request, now: Now, round_id: Text) -> ShownRound {
   // The reply or the refusal is `shown_to`'s, for the caller and the saved data.
-  claim before shown_to(viewer, db, accounts, id) {
-    identical(viewer, user) and id == round_id and are_saved(db, accounts)
+  claim before shown_to(viewer, db, accounts, id, at) {
+    identical(viewer, user) and id == round_id and at == now and are_saved(db, accounts)
   }
 
   claim if succeeds {
-    any shown_to(_, _, _, _) returned it { identical(it, result) }
+    any shown_to(_, _, _, _, _) returned it { identical(it, result) }
   }
 
   claim if fails calls.CallError(refusal) {
-    any shown_to(_, _, _, _) failed it { identical(it, refusal) }
+    any shown_to(_, _, _, _, _) failed it { identical(it, refusal) }
   }
 
   claim if fails error.Error(_) { store_gave_up() }
 
-  read_with_accounts(request, (db, accounts) => shown_to(user, db, accounts, round_id))
+  read_with_accounts(request, (db, accounts) => shown_to(user, db, accounts, round_id, now))
 }
 
-pub fn shown_to(user: User, db: State, accounts: Accounts, round_id: Str) -> ShownRound {
+pub fn shown_to(user: User, db: State, accounts: Accounts, round_id: Str, now: Moment) -> ShownRound {
   spec saved = db.rounds.row(round_id)
   claim succeeds == (saved is some(it) and db.role_in(it.team_id, user.id) is not none)
   claim if succeeds and saved is some(it) {
@@ -90,6 +92,7 @@ pub fn shown_to(user: User, db: State, accounts: Accounts, round_id: Str) -> Sho
     is_facilitator: viewer.is_facilitator(),
     needs_facilitator: db.needs_facilitator(accounts, round.team_id),
     deadline: round.deadline,
+    reminder: offer_to(db, accounts, viewer, round_id, now),
     stage: match round.stage {
       :nominating => :nominating(nominations.listed(db, viewer, round_id))
       :answering(survey) => :answering(answers.shown(db, accounts, viewer, round_id, survey))

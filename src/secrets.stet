@@ -138,7 +138,7 @@ pub fn decision_log(user: User, db: State, other: State, team_id: Text) -> Proof
   same_reply(user, db, other, it => decisions.log(user, it, team_id))
 }
 
-pub fn one_round(user: User, db: State, other: State, accounts: Accounts, round_id: Text) -> Proof
+pub fn one_round(user: User, db: State, other: State, accounts: Accounts, round_id: Text, now: Moment) -> Proof
     fails nothing {
   claim result
 
@@ -147,7 +147,7 @@ pub fn one_round(user: User, db: State, other: State, accounts: Accounts, round_
     same_survey(db, other, accounts, viewer, round_id)
   }
 
-  same_reply(user, db, other, it => rounds.shown_to(user, it, accounts, round_id))
+  same_reply(user, db, other, it => rounds.shown_to(user, it, accounts, round_id, now))
 }
 
 // ## Mail

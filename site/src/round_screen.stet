@@ -5,6 +5,7 @@ import ./answering { Answering }
 import ./deadline_view { DeadlineButton, DeadlineLine, DeadlineMeaning }
 import ./layout { Shell }
 import ./nominating { Nominating }
+import ./reminder_button { ReminderButton }
 import ./results_view { ResultsView }
 import ./round_controls { CloseButton, OpeningControls }
 import ./stage_steps { StageSteps }
@@ -43,6 +44,7 @@ view RoundScreen(round_id: Text) at "/rounds/{round_id}" in Shell {
       <Answering round_id={round_id} survey={survey}>
         <DeadlineMeaning deadline={@round.deadline}/>
         if @round.is_facilitator {
+          <ReminderButton round_id={round_id} offer={@round.reminder}/>
           <DeadlineButton round_id={round_id} at={@round.deadline?.at}/>
           <CloseButton round_id={round_id} survey={survey}/>
         }

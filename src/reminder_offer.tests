@@ -1,0 +1,166 @@
+import test_tabs { BrowserTab, css, open_blank_tab }
+import server/scenarios { becomes_true, checkpoint, kill, set_peer, start, wait }
+import ./answers
+import ./deadlines { march, respond, wait_until }
+import ./main { play }
+import ./nominations { round_with }
+import ./reminders { round_awaiting_two }
+import ./roster { crew_of, leaving }
+import ./round_mail { mailed }
+import ./rounds { open_round }
+import ./takeover { set_disabled }
+import ./closing
+
+// The button, or what's in its place.
+fn offered(tab: BrowserTab) -> List<Text> {
+  tab.texts(css("button, .next-reminder")).filter(text => text.lower_ascii().contains("remind"))
+}
+
+test "Ann's button counts who is left, and comes back by itself after a day"
+    with scenarios, test_tabs {
+  play(() => {
+    crew = crew_of(6)
+    round_id = round_awaiting_two(crew)
+    wait_until(march(1, 15))
+    since = checkpoint()
+    tab = crew.ann().open_tab("/rounds/{round_id}")
+    tab.click("Remind 2 people")
+    expect offered(tab) == ["You can send another reminder on Tue, Mar 2, 2027, 3:00 PM."]
+    expect mailed(since) == ["ed", "flo"]
+
+    respond(crew.people[4..5], round_id)
+    wait_until(march(2, 14, 59) + 55s)
+    expect offered(tab) == ["You can send another reminder on Tue, Mar 2, 2027, 3:00 PM."]
+    wait(10s)
+    tab.click("Remind 1 person")
+    expect mailed(since) == ["ed", "flo", "flo"]
+
+    respond(crew.people[5..], round_id)
+    expect becomes_true(3s, () => offered(tab).is_empty())
+    wait_until(march(4, 12))
+    expect offered(tab).is_empty() and tab.is_visible("6 of 6 have responded")
+  })
+}
+
+test "the time of the next reminder is in the reader's zone, after a deadline's too"
+    with scenarios, test_tabs {
+  play(() => {
+    crew = crew_of(6)
+    round_id = round_awaiting_two(crew, march(5, 17))
+    open_blank_tab(browser: "Ann").set_time_zone("America/New_York")
+    wait_until(march(1, 15))
+    tab = crew.ann().open_tab("/rounds/{round_id}")
+    tab.click("Remind 2 people")
+    expect offered(tab) == ["You can send another reminder on Tue, Mar 2, 2027, 10:00 AM."]
+    wait_until(march(4, 17) + 5s)
+    expect offered(tab) == ["You can send another reminder on Fri, Mar 5, 2027, 12:00 PM."]
+    wait_until(march(5, 17) + 5s)
+    expect offered(tab) == ["Remind 2 people"] and tab.is_visible("Overdue")
+  })
+}
+
+test "only a facilitator has the button, and only while the round is open"
+    with scenarios, test_tabs {
+  play(() => {
+    crew = crew_of(6)
+    round_id = open_round(crew, ["Standup"])
+    (ann, bo) =
+      (crew.ann().open_tab("/rounds/{round_id}"), crew.bo().open_tab("/rounds/{round_id}"))
+    expect offered(bo).is_empty()
+    ann.click("Remind 6 people")
+    wait(3s)
+    expect offered(bo).is_empty()
+
+    crew.ann().send(Server.closing.close(round_id))
+    expect becomes_true(3s, () => offered(ann).is_empty())
+    ann.visit("/rounds/{round_with(crew, ["Standup"])}")
+    expect offered(ann).is_empty()
+  })
+}
+
+test "whoever is second to press is told when the next can be sent" with scenarios, test_tabs {
+  play(() => {
+    crew = crew_of(6)
+    crew.ann().send(Server.roster.set_role(crew.id, crew.id_of("Bo"), :facilitator))
+    round_id = round_awaiting_two(crew)
+    wait_until(march(1, 15))
+    since = checkpoint()
+    (ann, bo) =
+      (crew.ann().open_tab("/rounds/{round_id}"), crew.bo().open_tab("/rounds/{round_id}"))
+    bo.set_network(:late_request(5s))
+    bo.click("Remind 2 people")
+    ann.click("Remind 2 people")
+    bo.set_network(:ok)
+    expect becomes_true(
+      8s,
+      () => bo.screen().contains("Reminders went out less than 24 hours ago."),
+    )
+    expect offered(bo) == ["You can send another reminder on Tue, Mar 2, 2027, 3:00 PM."]
+    expect mailed(since) == ["ed", "flo"]
+  })
+}
+
+test "after an outage, only those who were asked and still haven't responded are reminded"
+    with scenarios, test_tabs {
+  play(() => {
+    var crew = crew_of(6)
+    round_id = round_awaiting_two(crew)
+    wait_until(march(1, 12))
+    _ = crew.add("Gus")
+    wait_until(march(1, 14))
+    set_peer("smtp", :down)
+    since = checkpoint()
+    wait_until(march(1, 15))
+    tab = crew.ann().open_tab("/rounds/{round_id}")
+    tab.click("Remind 2 people")
+    tab.close()
+    wait_until(march(1, 16))
+    respond(crew.people[4..5], round_id)
+    wait_until(march(1, 17))
+    kill()
+    start([])
+    wait_until(march(1, 18))
+    set_peer("smtp", :ok)
+    wait(1h)
+    expect mailed(since) == ["flo"]
+  })
+}
+
+test "the button doesn't show whether someone who has gone had responded"
+    with scenarios, test_tabs {
+  play(() => {
+    crew = crew_of(6)
+    round_id = open_round(crew, ["Standup"])
+    (responder, expected) = each<(Int, List<Text>)>((4, []), (5, ["ed"]))
+    respond(crew.people[..4] + [crew.people[responder]], round_id)
+    match each(0..3) {
+      0 => crew.ann().send(Server.roster.remove(crew.id, crew.id_of("Flo")))
+      1 => crew.people[5].send(leaving(crew.id))
+      else => set_disabled("flo", true)
+    }
+
+    wait(5s)
+    since = checkpoint()
+    tab = crew.ann().open_tab("/rounds/{round_id}")
+    tab.click("Remind up to 1 person")
+    expect offered(tab) == ["You can send another reminder on Tue, Mar 2, 2027, 9:00 AM."]
+    expect mailed(since) == expected
+  })
+}
+
+test "with someone gone, the number is still exact where that tells Ann nothing"
+    with scenarios, test_tabs {
+  play(() => {
+    crew = crew_of(6)
+    round_id = open_round(crew, ["Standup"])
+    (responders, expected) = each<(List<Int>, List<Text>)>(
+      ([], ["Remind 5 people"]),
+      ([0], ["Remind 4 people"]),
+      ([1, 2, 3, 4, 5], ["Remind 1 person"]),
+      ([0, 1, 2, 3, 4, 5], []),
+    )
+    respond(responders.map(i => crew.people[i]), round_id)
+    crew.people[5].send(leaving(crew.id))
+    expect offered(crew.ann().open_tab("/rounds/{round_id}")) == expected
+  })
+}
