@@ -1,4 +1,7 @@
 import test_tabs { BrowserTab, css, open_blank_tab }
+import server/backend
+import server/members
+import server/saved_state
 import server/scenarios { becomes_true, checkpoint, kill, set_peer, start, wait }
 import ./answers
 import ./deadlines { march, respond, wait_until }
@@ -6,8 +9,12 @@ import ./main { play }
 import ./nominations { round_with }
 import ./reminders { round_awaiting_two }
 import ./roster { crew_of, leaving }
-import ./round_mail { mailed }
+import ./round_mail
+import ./round_mail { Letter, mailed }
+import ./round_rows { Habit }
+import ./round_rules
 import ./rounds { open_round }
+import ./state { database }
 import ./takeover { set_disabled }
 import ./closing
 
@@ -164,3 +171,54 @@ test "with someone gone, the number is still exact where that tells Ann nothing"
     expect offered(crew.ann().open_tab("/rounds/{round_id}")) == expected
   })
 }
+
+// Each bit of `gone` and `responded` is one of six people, and the first is the viewer. Those who
+// have gone are disabled or removed, by turns.
+test "the range is just what the mail could come to, for all that the viewer knows" {
+  (gone, is_viewer_asked) = (2 * each(0..32), each(true, false))
+  var tx = saved_state.fake_tx("", Moment.epoch()), ids = List<Text>()
+  var unanswered = round_rules.with_round(:nominating)
+  for i in 0..6 {
+    id = members.add_account(edit tx, "person{i}", members.no_password(), database).id
+    ids.push(id)
+    if has_bit(gone, i) and i % 2 == 0 { continue }
+    unanswered.team_members.insert(("team", id), :facilitator)
+    if has_bit(gone, i) {
+      members.disable(edit tx, id, members.allowed_by_app(), database)
+    }
+  }
+
+  survey = Survey {
+    habits: [Habit { title: "Standup" }],
+    asked_ids: ids[Int(not is_viewer_asked)..],
+  }
+
+  _ = unanswered.rounds.update("round", round => { round.stage = :answering(survey) })
+  viewer = access.seat(unanswered, backend.fake_user(ids[0]), "team")
+
+  // By the count of responses, and whether one is the viewer's.
+  var outcomes = Map<(Int, Bool), List<(Headcount, Int)>>()
+  for responded in 0..64 {
+    if has_bit(responded, 0) and not is_viewer_asked { continue }
+    var db = copy unanswered
+    for i, id in ids {
+      if has_bit(responded, i) { round_rules.respond(edit db, id) }
+    }
+
+    mail_count = ids.count(user_id => {
+      letter = Letter { occasion: :reminder_by_hand, round_id: "round", user_id }
+      round_mail.notice_for(db, tx.members, letter, Moment.epoch()) is not none
+    })
+
+    known = (Int(db.ballots.count_under("round")), has_bit(responded, 0))
+    outcomes.get_or_insert(known, [])
+      .push((headcount(db, tx.members, viewer, "round", survey), mail_count))
+  }
+
+  for _, alike in outcomes {
+    counts = alike.map(it => it.1)
+    expect alike.all(it => it.0.least == counts.min() and it.0.most == counts.max())
+  }
+}
+
+fn has_bit(bits: Int, position: Int) -> Bool { (bits >> position) % 2 == 1 }

@@ -138,8 +138,14 @@ pub fn decision_log(user: User, db: State, other: State, team_id: Text) -> Proof
   same_reply(user, db, other, it => decisions.log(user, it, team_id))
 }
 
-pub fn one_round(user: User, db: State, other: State, accounts: Accounts, round_id: Text, now: Moment) -> Proof
-    fails nothing {
+pub fn one_round(
+  user: User,
+  db: State,
+  other: State,
+  accounts: Accounts,
+  round_id: Text,
+  now: Moment,
+) -> Proof fails nothing {
   claim result
 
   proof if access.round(db, user, round_id) returns (viewer, _) {

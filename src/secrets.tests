@@ -10,6 +10,7 @@ import ./deadlines { march, round_due_on_friday, wait_until }
 import ./decisions { first_decision }
 import ./main { play }
 import ./nominations { Habit, nominated_in, round_with }
+import ./reminders
 import ./roster { Crew, crew_of, leaving }
 import ./rounds { open_round }
 import ./takeover { set_disabled }
@@ -74,6 +75,27 @@ test "nobody can tell whether it was Bo or Cy who was reminded" with scenarios {
       () => crew.people[2].post_call(response),
     )
     wait_until(march(4, 17) + 1m)
+  })
+}
+
+// Cy is removed, so the reminder goes to one person fewer if it was Bo who responded.
+test "a facilitator who sends a reminder can't tell whether it was Bo or Cy who responded"
+    with scenarios {
+  set_time_limit(5m)
+  two_worlds.run(play, worlds => {
+    crew = crew_of(5)
+    round_id = open_round(crew, ["Standup"])
+    for i in [0, 3, 4] { _ = crew.people[i].send(first_response(round_id, [keep(2)])) }
+    response = first_response(round_id, [drop(4)])
+    _ = worlds.secretly_either(
+      owner: crew.bo(),
+      outsiders: [crew.ann(), crew.people[3]],
+      () => crew.bo().post_call(response),
+      () => crew.people[2].post_call(response),
+    )
+    crew.ann().send(Server.roster.remove(crew.id, crew.id_of("Cy")))
+    _ = survey_of(crew.ann(), round_id)
+    crew.ann().send(Server.reminders.send_now(round_id))
   })
 }
 
