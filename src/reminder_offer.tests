@@ -3,7 +3,6 @@ import server/backend
 import server/members
 import server/saved_state
 import server/scenarios { becomes_true, checkpoint, kill, set_peer, start, wait }
-import ./answers
 import ./deadlines { march, respond, wait_until }
 import ./main { play }
 import ./nominations { round_with }

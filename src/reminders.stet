@@ -41,6 +41,7 @@ pub fn send(edit db: State, edit tx: Tx, round_id: Str) {
 
   planned = db.reminders.get(round_id) else panic("a row that's due is there")
   due_at = planned.due_at else panic("a row that's due has a time")
+  if tx.now < due_at { panic("a step never runs early") }
   some(:answering(survey)) = db.rounds.get(round_id)?.stage else panic("closing removes this row")
   sent_at = if tx.now < due_at + leeway { due_at } else { tx.now }
   is_too_soon = held_until(db, round_id, sent_at) is not none

@@ -110,18 +110,18 @@ pub fn notice_for(db: State, accounts: Accounts, letter: Letter, now: Moment) ->
 
 // These stay true however late they're sent.
 table subject_for(occasion: Occasion, round: Str) -> Text {
-  :opened   | _ => "{round} is open for answers"
+  :opened                        | _ => "{round} is open for answers"
   :reminder or :reminder_by_hand | _ => "{round} is waiting for your answers"
-  :lapsed   | _ => "{round} missed a deadline"
-  :results  | _ => "{round} has results"
+  :lapsed                        | _ => "{round} missed a deadline"
+  :results                       | _ => "{round} has results"
 }
 
 table words_for(occasion: Occasion) -> Str {
-  :opened   => "Please say, in private, which habits you'd keep."
-  :reminder => "The app sent this by itself, and nobody in your team is told that it did."
+  :opened           => "Please say, in private, which habits you'd keep."
+  :reminder         => "The app sent this by itself, and nobody in your team is told that it did."
   :reminder_by_hand => "A facilitator asked for this reminder, and nobody in your team is told who gets it."
-  :lapsed   => "Too few had responded, so it didn't close. A facilitator has to close it, or give it another deadline."
-  :results  => "The round has closed, and the whole team can see what it found."
+  :lapsed           => "Too few had responded, so it didn't close. A facilitator has to close it, or give it another deadline."
+  :results          => "The round has closed, and the whole team can see what it found."
 }
 
 fn mail_for(notice: Notice, sender: smtp.Address, site_url: Href) -> smtp.Mail {

@@ -54,12 +54,22 @@ export query one(user: User, request: Request, now: Now, round_id: Text) -> Show
   read_with_accounts(request, (db, accounts) => shown_to(user, db, accounts, round_id, now))
 }
 
-pub fn shown_to(user: User, db: State, accounts: Accounts, round_id: Str, now: Moment) -> ShownRound {
+pub fn shown_to(
+  user: User,
+  db: State,
+  accounts: Accounts,
+  round_id: Str,
+  now: Moment,
+) -> ShownRound {
   spec saved = db.rounds.row(round_id)
   claim succeeds == (saved is some(it) and db.role_in(it.team_id, user.id) is not none)
   claim if succeeds and saved is some(it) {
     result.needs_facilitator == db.needs_facilitator(accounts, it.team_id)
       and result.deadline == it.deadline
+  }
+
+  claim if succeeds and access.round(db, user, round_id) returns (seat, _) {
+    result.reminder == offer_to(db, accounts, seat, round_id, now)
   }
 
   // Only a closed round is sent with results, and they're the ones that it saved.

@@ -244,7 +244,10 @@ pub fn remind_now(trial: Trial, round_id: Text) -> Proof fails nothing {
 
   proof same_count(trial, round_id)
   trial.agrees(
-    (db, tx) => without_mail(edit tx, it => reminders.send_now(trial.user, edit db, edit it, round_id))
+    (db, tx) => without_mail(
+      edit tx,
+      it => reminders.send_now(trial.user, edit db, edit it, round_id),
+    )
   )
 }
 

@@ -6,9 +6,11 @@ import ./access
 import ./access { Seat }
 import ./account
 import ./answers
+import ./deadlines
 import ./decisions
 import ./nominations
 import ./progress
+import ./reminder_offer { offer_to }
 import ./roster
 import ./round_mail
 import ./round_mail { Letter }
@@ -151,6 +153,7 @@ pub fn one_round(
   proof if access.round(db, user, round_id) returns (viewer, _) {
     same_list(db, with_secrets_of(db, other), viewer, round_id)
     same_survey(db, other, accounts, viewer, round_id)
+    same_offer(db, other, accounts, viewer, round_id, now)
   }
 
   same_reply(user, db, other, it => rounds.shown_to(user, it, accounts, round_id, now))
@@ -234,4 +237,25 @@ proof fn same_survey(a: State, b: State, accounts: Accounts, viewer: Seat, round
       identical(in_a, in_b)
     }
   }
+}
+
+proof fn same_offer(
+  a: State,
+  b: State,
+  accounts: Accounts,
+  viewer: Seat,
+  round_id: Str,
+  now: Moment,
+) {
+  claim if look_alike(a, b, viewer.user_id)
+      and offer_to(a, accounts, viewer, round_id, now) returns in_a
+      and offer_to(with_secrets_of(a, b), accounts, viewer, round_id, now) returns in_b {
+    identical(in_a, in_b)
+  }
+
+  mixed = with_secrets_of(a, b)
+  if not look_alike(a, b, viewer.user_id) { return }
+  prove a.ballots.count_in(:under(round_id)) == mixed.ballots.count_in(:under(round_id))
+  prove deadlines.closed_at(a, round_id, now) == deadlines.closed_at(mixed, round_id, now)
+  prove access.own_ballot(a, viewer, round_id) == access.own_ballot(mixed, viewer, round_id)
 }

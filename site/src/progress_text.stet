@@ -27,6 +27,8 @@ view FlagsBadge(flags: Flags) {
     (0, 0) => <span class="badge success">"Nothing flagged"</span>
     (0, unsure) => <span class="badge flag">"{unsure} may be kept out of politeness"</span>
     (sure, 0) => <span class="badge flag">"{sure} kept out of politeness"</span>
-    (sure, unsure) => <span class="badge flag">"{sure} kept out of politeness, {unsure} more may be"</span>
+    (sure, unsure) => <span class="badge flag">
+      "{sure} kept out of politeness, {unsure} more may be"
+    </span>
   }
 }
