@@ -1,6 +1,6 @@
 # Does Anyone Want This
 
-A team reviews its habits by asking what each person wants and what they think the others want. Developers nominate habits, and each says in private whether they'd keep them and guesses how many teammates would. The app mails them when a round opens, and reminds them a day before its deadline, if it has one. When the deadline or a facilitator closes the round, it charts real support against imagined support, flags the habits that are only kept out of politeness, marks the results that low turnout leaves uncertain, and keeps a log of what the team decides.
+A team reviews its habits by asking what each person wants and what they think the others want. Developers nominate habits, and each says in private whether they'd keep them and guesses how many teammates would. The app mails them when a round opens, and reminds them a day before its deadline, if it has one, or when a facilitator asks. When the deadline or a facilitator closes the round, it charts real support against imagined support, flags the habits that are only kept out of politeness, marks the results that low turnout leaves uncertain, and keeps a log of what the team decides.
 
     stet run --watch    # serves it at http://127.0.0.1:8081, and prints the mail that it would send
     stet test           # checks the code and runs its tests
@@ -20,17 +20,20 @@ The proofs take the store's and the sign-in library's word for what they do, and
 - A habit is flagged exactly when fewer than half of the responses would keep it and the middle guess is more than half. The middle guess is the median, which is halfway between two if there's an even number. So a habit is never flagged if most people guessed half or fewer, and always flagged if most would drop it and most guessed more than half. The other labels follow their rules too.
 - A result is uncertain exactly when some answers and guesses from all who didn't respond would have given it another label. So that's never said of a full turnout, and a flag is only sure if most of all who were asked have said that they'd drop the habit. The headline and the range of possible support are only tested.
 - A decision is saved as it was typed, for its own habit and no other.
-- A closed round's page is sent each of its habits once, with that habit's saved totals, verdict, uncertainty and decision. No other round's page is sent results. Wherever a round is listed, its counts and its deadline are the saved ones, and each entry in the decision log has its own habit's verdict, uncertainty and decision. That the log leaves nothing out, the order of each list, and which round is a team's latest are only tested.
+- A closed round's page is sent each of its habits once, with that habit's saved totals, verdict, uncertainty and decision. No other round's page is sent results. Wherever a round is listed, its counts and its deadline are the saved ones, with its sure and its uncertain flags counted apart, and each entry in the decision log has its own habit's verdict, uncertainty and decision. That the log leaves nothing out, the order of each list, and which round is a team's latest are only tested.
 
 **Deadlines,** going by the server's clock:
 - A facilitator can set, move or remove the deadline of a round that's still open, unless their form is stale or the time is out of range. It's saved as they gave it, and so is one that's given as the round opens.
 - When the server acts on a deadline that has come, the round closes as of that time if it has five responses. Otherwise it keeps them, and is marked overdue. That the server does act, on time or as soon as it's back, is only tested.
 
 **Mail about a round:**
-- Opening a round queues mail for just those whom it asks, a lapsed deadline for just the facilitators, and closing with results for just the team. When reminders fall due, they're queued for all who were asked, unless the deadline has passed or the last ones were under 24 hours ago. Reminders that go within a minute of their time count as on time. No other code queues any.
+- Opening a round queues mail for just those whom it asks, a lapsed deadline for just the facilitators, and closing with results for just the team. When reminders fall due, they're queued for all who were asked, unless the deadline has passed or the last ones were under 24 hours ago. Reminders that go within a minute of their time count as on time. A reminder by hand is queued for all who were asked too. No other code queues any.
+- A reminder by hand is accepted exactly when I'm a facilitator of the round's team, the round is open and hasn't been closed by its deadline, and it has had no reminders in the last 24 hours. It then counts as the last ones, and changes neither the deadline nor when its reminders are due.
+- A round's page is only sent the button, or the time of the next reminder, for a facilitator of an open round. It's sent the time just while a reminder would be too soon, and neither if the button's number would be 0.
+- That number is never less than how many a reminder would mail at that moment, and it's exact while all who were asked are in the team and enabled. That takes as given that the round asks nobody twice, and that the viewer isn't disabled. That it's otherwise as exact as it can be without giving someone away is only tested.
 - A queued mail is wanted exactly when its recipient is in the team and isn't disabled. If it asks them to answer, the round also has to be open, and they have to have been asked and not responded. A mail is only sent if it's wanted by the saved data, and only to that person's address.
 - Whether I'm mailed, and the facts that my mail is made from, don't depend on anyone else's secrets.
-- Only tested: the mail's words and its link, when reminders fall due, that the queue keeps and retries each mail, the second look just before the relay takes one, and that the requests which closing withdraws are really gone. A mail can arrive twice, if the server stops just as the relay takes it.
+- Only tested: the mail's words and its link, the button's words, when reminders fall due, that the queue keeps and retries each mail, the second look just before the relay takes one, and that the requests which closing or a newer reminder withdraws are really gone. A mail can arrive twice, if the server stops just as the relay takes it.
 
 **When a team's facilitators are gone:**
 - Taking over is accepted exactly when I'm in the team and all of its facilitators are disabled. It makes me a facilitator, and changes nothing else in the app's tables but that team's link.
@@ -39,6 +42,7 @@ The proofs take the store's and the sign-in library's word for what they do, and
 **For every mutation and timed step, including any that's added later:**
 - A round only gets results as it closes. It then saves the true counts and guesses of its own responses, for every habit if five or more have responded, and for none otherwise. It's never reopened, and its results never change.
 - A round only closes without a facilitator at a deadline that one of them set, from an hour to 30 days ahead, and only with five responses. From that moment no response is saved or changed, and nothing can happen to the round but closing as of then. With fewer, no response is saved until the deadline has been marked as lapsed, or replaced or removed by a facilitator, and a lapsed one never closes the round.
+- A round's reminders only start while it's open, and only when a facilitator of its team asks or they're due. They start at most once in 24 hours, where a deadline's count from their own time if they went within a minute of it. That goes by the time that's saved with them, which both ways of queuing them are proved to save.
 - Only I can save my response, only if I was asked and am still in the team, and only while the round is open. Its habits and its people can't change meanwhile.
 - Every saved response belongs to an open round, and has a possible answer for each of its habits. A new release checks that of the responses that it starts with.
 - Opening a round deletes its nominations, which say who made them, and closing it deletes its responses.
@@ -62,7 +66,7 @@ Two kinds of call take a second step, because the prover can't run them twice an
 
 ## What's checked or tested
 - **Checked on every change:** a team that has people has a facilitator, and its link is replaced when someone leaves or takes over. Only an open round has reminders, and they're due 24 hours before its deadline.
-- **Secrets are also tested on the whole server,** which covers the routes for accounts and any new export. src/secrets.tests plays scenes twice, changing only what someone answered, who responded or who nominated, and compares what the others are sent. In half of them there's an earlier round and several habits, and the secrets' owners leave, are removed or change roles. In one, a developer takes over, and in another, reminders go out. src/access.tests tries the routes as a stranger, a developer and someone who has been removed.
+- **Secrets are also tested on the whole server,** which covers the routes for accounts and any new export. src/secrets.tests plays scenes twice, changing only what someone answered, who responded or who nominated, and compares what the others are sent. In four of them there's an earlier round and several habits, and the secrets' owners leave, are removed or change roles. In one, a developer takes over, and in two, reminders go out, by a deadline and by hand. src/access.tests tries the routes as a stranger, a developer and someone who has been removed.
 - **The page is only tested,** by scenes that read back its figures, lists and chart, and check that the addresses come before the form. In Chromium, they check time zones, and that a team of six has its warnings, its addresses and the first question on a phone's first screen. A larger team's addresses push the question down, since none is hidden. They also cover the arrow keys, stale screens, races, lost replies and crashes. The chart's layout is tested on drawn results.
 - **Also only tested:** that someone who is removed isn't sent the new link, that results and the copied summary have no addresses, accounts and signing in, the limits on a round, such as 30 habits with different names, and the daily limits on an account.
 
@@ -70,7 +74,7 @@ Two kinds of call take a second step, because the prover can't run them twice an
 Answers are private from the app's users, and not from whoever runs the server. Closing a round removes every record of who responded or was reminded from the app's tables and its queue of mail. But the server's files tie each answer to an account until about two days after the round closes, its backups do for as long as they're kept, and its log shows who sent a request.
 
 - **The app doesn't judge an address, so the team has to look.** Anyone can make several accounts and name them after colleagues. If all the other responses are theirs, they can read yours off the totals. The form lists the address of everyone who is asked, and only you can tell that one isn't your teammate's, or just looks like it.
-- **Whoever handles your mail can see that you were reminded,** and so that you hadn't responded by then. That goes for the site's mail relay and your own provider or employer, and the form says so. They can also tell from a reminder that doesn't come, or from an opening mail that was dropped after a delay, that you had responded.
+- **Whoever handles your mail can see that you were reminded,** and so that you hadn't responded by then. That goes for the site's mail relay and your own provider or employer, and the form says so. They can also tell from a reminder that doesn't come, or from an opening mail that was dropped after a delay, that you had responded. A facilitator can choose when a reminder goes, and might watch whose phone lights up.
 - **Results are exact.** If everyone responds and all say the same, anyone can tell what each said. At "1 of 5 would keep it", that one person can tell what the other four said. People who pool their own answers can work out the rest.
 - **The count of responses is live.** "5 of 5" says that everyone has responded. The team sees responses and nominations as they arrive, so someone who knows that only one person could just have acted can tell that they did. A facilitator can bring that about, by removing everyone else from the team during a round.
 - **A habit may be asked about again at once.** If that's with one person fewer, and the others answer as before, the difference between the two totals is that person's answer.
@@ -80,7 +84,7 @@ Have an admin disable their account. Once all of a team's facilitators are disab
 
 ## Finding your way
 - share/tally.stet counts the answers and flags a habit.
-- src/ is the server. state.stet has the tables and their rules, access.stet says who may do what, and secrets.stet says what each person may know. A round goes through rounds, nominations, answers, closing, results and decisions.stet. Beside those are deadlines, reminders and round_mail.stet.
+- src/ is the server. state.stet has the tables and their rules, access.stet says who may do what, and secrets.stet says what each person may know. A round goes through rounds, nominations, answers, closing, results and decisions.stet. Beside those are deadlines, reminders, reminder_offer and round_mail.stet.
 - site/src/ is the page, which starts in app.stet.
 
 The page uses Stet's look, data table, dialogs, menus, toasts, avatars and icons. The form for a deadline is a plain dialog, and so is the question about taking over, since `dialog.confirm` would be withdrawn if someone else took over first. The page leaves out widgets/tabs, since a team's sections are links with addresses of their own, and widgets/tooltips, since the list beside the chart names every marker. Stet has no part for charts, so that's plain SVG.
