@@ -9,60 +9,70 @@ A team reviews its habits by asking what each person wants and what they think t
 It needs Node 22.15 or later, and no settings. Create an account with the code that's printed, start a team, and share its invitation link. Whoever starts a team is its facilitator. Results take five people, so /example has a made-up round to look at meanwhile. NOTES.md says who may do what, and has the rules that the brief leaves out.
 
 ## What's proved
-The proofs take the store's and the sign-in library's word for what they do, and say nothing of a call that panics, or that the server turns away because it's full or the account has made too many changes that day.
+These limits apply to every rule below:
+- **The proofs are about the server,** up to what it saves and what it sends to the page. What the page shows, and what its forms send, are only tested. The store and the sign-in library are taken on trust.
+- **"Can" and "is accepted" mean that the app's own code for that call doesn't refuse it.** The call could still panic, or be turned away because the server is full, the account has made too many changes that day, or it fails one of the checks under "Checked on every change". That those checks let every proper call through is only tested. Where a rule doesn't say that a call is accepted, that's only tested too.
+- **Times go by the server's clock.** A round that has five responses at its deadline stops being open at that moment, even if the server hasn't yet closed it.
 
 **From a response to its result:**
-- A round asks about just the habits that were nominated, and asks everyone who is in the team as it opens.
-- A round only opens with the habits and the people that the facilitator's call names, and is only deleted with the habits that it names. A team is only left empty by someone whose call says that they're its last person. That the page names what it showed, and that these calls are otherwise accepted, are only tested.
-- An open round's page is sent everyone whom it asks and nobody else, each with their own sign-in address. So it has the address behind every response that's saved for that round. A team's list has just its people, each with theirs.
-- If I was asked, am still in the team and the round is open and hasn't been closed by its deadline, my complete response is accepted and saved as I sent it, unless my form is stale. Telling whether it's stale is only tested.
-- A facilitator can always close an open round.
-- A habit is flagged exactly when fewer than half of the responses would keep it and the middle guess is more than half. The middle guess is the median, which is halfway between two if there's an even number. So a habit is never flagged if most people guessed half or fewer, and always flagged if most would drop it and most guessed more than half. The other labels follow their rules too.
-- A result is uncertain exactly when some answers and guesses from all who didn't respond would have given it another label. So that's never said of a full turnout, and a flag is only sure if most of all who were asked have said that they'd drop the habit. The headline and the range of possible support are only tested.
+- A round asks about just the habits on its list of nominations, and asks everyone who is in the team as it opens. That a nomination is saved as it was typed is only tested.
+- A round only opens with the habits and the people that the facilitator confirmed, and is only deleted with the habits that they confirmed. The last person only leaves a team after confirming that they're the last.
+- An open round's page is sent the sign-in address of everyone whom it asks, and of nobody else. That includes everyone whose response could be counted with mine. A team's list has just its people, each with their own address.
+- If I was asked and am still in the team, I can respond while the round is open. My complete response is saved as I sent it, unless my form is stale. Telling whether it's stale is only tested.
+- A facilitator can close an open round, however few have responded.
+- A habit is flagged exactly when fewer than half of the responses would keep it, and the middle guess is more than half of a person's teammates. With an even number of guesses, the middle is halfway between two. The other labels follow their rules too.
+- So a habit is never flagged if most people guessed half or fewer. It's always flagged if most would drop it and most guessed more than half.
+- A result is uncertain exactly when those who didn't respond could have given it another label. So a full turnout is never uncertain, and a flag is only sure if most of all who were asked have said that they'd drop the habit.
 - A decision is saved as it was typed, for its own habit and no other.
-- A closed round's page is sent each of its habits once, with that habit's saved totals, verdict, uncertainty and decision. No other round's page is sent results. Wherever a round is listed, its counts and its deadline are the saved ones, with its sure and its uncertain flags counted apart, and each entry in the decision log has its own habit's verdict, uncertainty and decision. That the log leaves nothing out, the order of each list, and which round is a team's latest are only tested.
+- Only a closed round's page is sent results. It's sent each habit once, with that habit's own totals, label, uncertainty and decision.
+- Wherever a round is listed, its counts and its deadline are the saved ones, with its sure and its uncertain flags counted apart. Each entry in the decision log has its own habit's label, uncertainty and decision.
+- Only tested: the headline, the range of possible support, the order of each list, which round is a team's latest, and that the log leaves nothing out.
 
-**Deadlines,** going by the server's clock:
-- A facilitator can set, move or remove the deadline of a round that's still open, unless their form is stale or the time is out of range. It's saved as they gave it, and so is one that's given as the round opens.
-- When the server acts on a deadline that has come, the round closes as of that time if it has five responses. Otherwise it keeps them, and is marked overdue. That the server does act, on time or as soon as it's back, is only tested.
+**Deadlines:**
+- A facilitator can set, move or remove an open round's deadline, unless their form is stale or the time is out of range. A deadline is saved as they gave it, then or as the round opens.
+- When the server acts on a deadline that has come, the round closes as of that time if it has five responses. Otherwise it keeps its responses, and is marked overdue. That the server does act, on time or as soon as it's back, is only tested.
 
-**Mail about a round:**
-- Opening a round queues mail for just those whom it asks, a lapsed deadline for just the facilitators, and closing with results for just the team. When reminders fall due, they're queued for all who were asked, unless the deadline has passed or the last ones were under 24 hours ago. Reminders that go within a minute of their time count as on time. A reminder by hand is queued for all who were asked too. No other code queues any.
-- A reminder by hand is accepted exactly when I'm a facilitator of the round's team, the round is open and hasn't been closed by its deadline, and it has had no reminders in the last 24 hours. It then counts as the last ones, and changes neither the deadline nor when its reminders are due.
-- A round's page is only sent the button, or the time of the next reminder, for a facilitator of an open round. It's sent the time just while a reminder would be too soon, and neither if the button's number would be 0.
-- That number is never less than how many a reminder would mail at that moment, and it's exact while all who were asked are in the team and enabled. That takes as given that the round asks nobody twice, and that the viewer isn't disabled. That it's otherwise as exact as it can be without giving someone away is only tested.
-- A queued mail is wanted exactly when its recipient is in the team and isn't disabled. If it asks them to answer, the round also has to be open, and they have to have been asked and not responded. A mail is only sent if it's wanted by the saved data, and only to that person's address.
-- Whether I'm mailed, and the facts that my mail is made from, don't depend on anyone else's secrets.
-- Only tested: the mail's words and its link, the button's words, when reminders fall due, that the queue keeps and retries each mail, the second look just before the relay takes one, and that the requests which closing or a newer reminder withdraws are really gone. A mail can arrive twice, if the server stops just as the relay takes it.
+**Mail about a round.** The proofs cover whom the app picks for each mail, and what it checks before it sends one. That each of those people's mail is then queued, kept, retried and delivered is only tested.
+- Opening a round picks just those whom it asks. A lapsed deadline picks just the facilitators, and closing with results just the team. A reminder picks all who were asked, and the check in the next rule drops those who have responded. Nothing else picks anyone.
+- A mail is only sent to its recipient's own address, and only if they're in the team and aren't disabled. If it asks them to answer, the round also has to be open, and they have to have been asked and not responded. This check drops no other mail.
+- When a deadline's reminders fall due, they start unless the deadline has passed or the last ones were under 24 hours ago.
+- A reminder by hand is accepted exactly when I'm a facilitator of the team, the round is open, and it has had no reminders in the last 24 hours. It then counts as the last ones, and changes neither the deadline nor when the deadline's reminders are due.
+- Only a facilitator of an open round is sent the button that reminds. While a reminder would be too soon, they're sent the time of the next in its place. They're sent neither if the button's number would be 0.
+- That number is never less than how many a reminder would mail at that moment, and it's exact while all who were asked are in the team and enabled. The proof assumes that the round asks nobody twice, and that the viewer isn't disabled.
+- Whether I'm mailed, and the facts in my mail, don't depend on anyone else's secrets.
+- Also only tested: the mail's words and its link, when reminders fall due, the second check just before the relay takes a mail, that closing or a newer reminder really removes the requests that are waiting, and that the button's number is otherwise as exact as secrecy allows. A mail can arrive twice, if the server stops just as the relay takes it.
 
 **When a team's facilitators are gone:**
-- Taking over is accepted exactly when I'm in the team and all of its facilitators are disabled. It makes me a facilitator, and changes nothing else in the app's tables but that team's link.
-- The team's list and its rounds' pages are sent whether that's so, and the list is sent which accounts are disabled.
+- I can take over exactly when I'm in the team and all of its facilitators are disabled. That makes me a facilitator, and changes nothing else but the team's link.
+- The team's list and its rounds' pages are told whether all of its facilitators are disabled. The list is also told which accounts are.
 
-**For every mutation and timed step, including any that's added later:**
-- A round only gets results as it closes. It then saves the true counts and guesses of its own responses, for every habit if five or more have responded, and for none otherwise. It's never reopened, and its results never change.
-- A round only closes without a facilitator at a deadline that one of them set, from an hour to 30 days ahead, and only with five responses. From that moment no response is saved or changed, and nothing can happen to the round but closing as of then. With fewer, no response is saved until the deadline has been marked as lapsed, or replaced or removed by a facilitator, and a lapsed one never closes the round.
-- A round's reminders only start while it's open, and only when a facilitator of its team asks or they're due. They start at most once in 24 hours, where a deadline's count from their own time if they went within a minute of it. That goes by the time that's saved with them, which both ways of queuing them are proved to save.
+**For every change to the saved data, even by code that's added later:**
+- A round only gets results as it closes, and only with five or more responses. They're the true counts and guesses of its own responses, for every habit. It's never reopened, and its results never change.
+- A round only closes by itself at a deadline that a facilitator set, from an hour to 30 days ahead, and only if it has five responses by then. From that moment no response is saved or changed, and nothing can happen to the round but closing as of then.
+- A deadline that comes with fewer than five responses never closes its round, however many arrive later.
+- A round's reminders only start while it's open, and only when one of its facilitators asks or they're due. They start at most once in 24 hours. A deadline's reminders count as on time if they're under a minute late, so the real gap can be that much shorter.
 - Only I can save my response, only if I was asked and am still in the team, and only while the round is open. Its habits and its people can't change meanwhile.
 - Every saved response belongs to an open round, and has a possible answer for each of its habits. A new release checks that of the responses that it starts with.
-- Opening a round deletes its nominations, which say who made them, and closing it deletes its responses.
-- Only a team's facilitators run its rounds, record its decisions, rename it, give roles or remove others. Apart from what a deadline does, the one exception is that I can make myself facilitator of a team that I'm in, while all of its facilitators are disabled. A nomination is only changed by its nominator or a facilitator.
-- Nobody is put in a team by someone else, or joins one that exists as its facilitator. A team is never removed.
-- Nobody joins a team while all of its facilitators are disabled. At any other time, its current link always works, and nothing else does. Apart from starting a new team, no other code can insert or put a new member. That wouldn't stop code that replaced the whole table.
-- Whenever a team is inserted or put, its link is either unchanged or an id that the store drew during that call. So it's never made from an earlier link, or anything else that a leaver knows. That the store's ids can't be guessed is taken on trust, and this wouldn't stop a new mutation that used `update`.
-- No team or round is inserted without a call to the daily allowance. That the allowance counts rightly is only tested, and this wouldn't stop code that added one with `put`.
+- Opening a round deletes the record of who nominated what, and closing it deletes its responses.
+- Only a team's facilitators run its rounds, record its decisions, rename it, give roles or remove others. The exceptions are what a deadline does, and taking over. A nomination is only changed by its nominator or a facilitator.
+- Nobody is put in a team by someone else, or joins an existing team as its facilitator. Nobody joins while all of its facilitators are disabled. A team is never removed.
 
-**Secrets,** for each query, mutation and timed step about teams and rounds that there is today:
-- No reply or refusal depends on what someone else answered, on which of the others have responded, or on which of them nominated a habit. That holds for any number of rounds and habits, whatever anyone's role, and whether or not the secret's owner is still in the team.
-- No mutation copies one of those secrets to where someone else could see it, even if it's the caller's own. The exceptions are the count of responses, which also decides what a deadline does, and the totals that closing saves, which are the same whoever gave which answer.
-- Responding, and making, editing or withdrawing a nomination, leave the others with the same view whoever did it, and whenever, apart from whether a deadline had passed.
-- A query about a team or a round is answered exactly when you're in that team, apart from the one that shows someone who has its link its name, and whether it can be joined. Its list of people only comes with the link for a facilitator.
+**For the code that there is today.** New code could get around these, by writing to a table in a way that the claims in src/main.stet don't watch.
+- Joining a team takes its current link, which works unless all of its facilitators are disabled.
+- A new link is always a fresh id from the store. So it's never made from an earlier link, or from anything else that a leaver knows. That the store's ids can't be guessed is taken on trust.
+- Each new team or round is counted against its starter's daily allowance. That the allowance counts rightly is only tested.
 
-The first three are in src/secrets.stet and src/secret_changes.stet, and stop at what each export returns and saves. They leave out what someone sees happen as they watch, how long a call takes, the notices that tell a page to refresh, the routes for accounts (apart from reading your own name), and any export that's added without a proof there. The compiler also checks that a saved response is only looked into to give it to its owner, to close its round, or by the State's own checks.
+**Secrets,** for each call and timed step about teams and rounds that there is today:
+- No reply or refusal depends on what someone else answered, on which of the others have responded, or on which of them nominated a habit. That holds whatever anyone's role, and even if the secret's owner has left the team.
+- No change copies one of those secrets to where someone else could see it. The exceptions are the count of responses, which also decides what a deadline does, and a closed round's totals, which are the same whoever gave which answer.
+- When someone responds, or makes, edits or withdraws a nomination, the others are left with the same view whoever it was, and whenever. They can tell a first response from a changed one, by the count, and whether a deadline had passed.
+- Only a team's people can read about it or its rounds, and all of them can. Its list of people only comes with the link for a facilitator. Anyone with an account and the link can see the team's name, and whether it can be joined.
 
-Two kinds of call take a second step, because the prover can't run them twice and compare:
-- **The list of people, a round's page and the invitation page** also read the accounts, which Stet doesn't hand to a query, so they ask the store themselves. What's said of them here is proved of a plain function, for any State and any accounts. Each query is then proved to call that for its own caller with the saved State and accounts, to send just its result or its refusal, and otherwise to fail only if the store's own read does, as any query's can when it runs out of time. What remains is that the State and the accounts are read a moment apart, since the store has no call that gives both, and that nothing is proved of when that read fails.
-- **A call that can queue mail** is compared on its reply and on what it does to the app's tables and the accounts, since two edits of the library's queue can't be proved to end alike. What it queues is fixed by the claims under "Mail about a round" instead.
+The first three are in src/secrets.stet and src/secret_changes.stet, and cover what each call returns and saves. They leave out what someone sees happen as they watch, how long a call takes, the notices that tell a page to refresh, and the routes for accounts. "What it can't hide", below, says what can still be worked out. The compiler also checks that a saved response is only read to give it to its owner, to close its round, or to check the saved data.
+
+Two kinds of call are proved in two steps:
+- **The list of people, a round's page and the invitation page** read the accounts as well as the app's tables. Their rules are proved of a function that's given both. Each query is then proved to call that function for its own caller with the saved data, and to pass on its answer. The tables and the accounts are read a moment apart, and nothing is proved about when the store's own read fails.
+- **A call that can queue mail** is proved to keep secrets out of its reply, the app's tables and the accounts. What it queues is covered by "Mail about a round" instead.
 
 ## What's checked or tested
 - **Checked on every change:** a team that has people has a facilitator, and its link is replaced when someone leaves or takes over. Only an open round has reminders, and they're due 24 hours before its deadline.
