@@ -1,4 +1,5 @@
 // Scenes get their users from `joined`, `signed_in` and `join_by_form`, and from people.tests.
+import smtp
 import test_tabs { BrowserTab, open_tab }
 import server/scenarios {
   Checkpoint, Reply, TestClient, anonymous, as_user, becomes_true, checkpoint, last_as_reply,
@@ -32,7 +33,8 @@ pub fn mailed_code(name: Str, since: Checkpoint) -> Text {
 }
 
 fn code_mailed_to(address: Str, since: Checkpoint) -> Text {
-  to_them: Text = "MAIL {address.lower_ascii()}"
+  parsed = smtp.Address.parse_international(address) else panic("that can't be mailed")
+  to_them: Text = "MAIL {parsed.with_ascii_domain().as_str().lower_ascii()}"
   expect becomes_true(20s, () => not since.outgoing_calls(to_them).is_empty())
   line = copy last_as_reply(since.outgoing_calls(to_them)).body.lines()[0]
   Text(line.cut('#').1 else line)

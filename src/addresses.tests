@@ -1,7 +1,7 @@
 // People choose their own names, so a team tells who is who by the addresses that they sign in
 // with.
 import test_tabs { css }
-import server/scenarios { TestClient }
+import server/scenarios { TestClient, anonymous, checkpoint, wait }
 import ./account { joined, joined_as, signed_in }
 import ./answers { first_response, keep }
 import ./deadlines { round_due_on_friday }
@@ -57,6 +57,53 @@ test "Gus is told that teammates will see his address, and sees theirs once he h
     tab.click("People")
     expect tab.texts(css(".who .address"))
       == ["ann", "bo", "cy", "di", "ed", "flo", "gus"].map(name => "{name}@example.com")
+  })
+}
+
+// ## Addresses that look like another
+
+// Each as it was signed up with, and as it's shown. The second has a capital i.
+const look_alikes: List<(Text, Text)> = [
+  ("bo@ex\u{430}mple.com", "bo@ex\u{430}mple.com Unusual characters: U+0430"),
+  ("bo@exampIe.com", "bo@exampie.com"),
+  ("josé@bücher.example", "josé@bücher.example Unusual characters: U+00E9 U+00FC"),
+  ("mi\u{212a}e@example.com", "mi\u{212a}e@example.com Unusual characters: U+212A"),
+]
+
+fn crew_with_look_alikes() -> Crew {
+  crew = crew_of(6)
+  for i, (address, _) in look_alikes {
+    _ = joined_as("Zed {i}", address).send(Server.roster.join(crew.code()))
+  }
+
+  crew
+}
+
+test "Ed can tell an address from one that's made to look like it" with scenarios, test_tabs {
+  play(() => {
+    crew = crew_with_look_alikes()
+    usual = ["ann", "bo", "cy", "di", "ed", "flo"].map(name => "{name}@example.com")
+    expected = usual + look_alikes.map(it => it.1)
+    tab = crew.people[4].open_tab("/rounds/{open_round(crew, ["Standup"])}")
+    expect tab.texts(css(".asked .address")) == expected
+    expect tab.has_text(css(".asked p"), "can imitate ordinary letters")
+    tab.visit("/teams/{crew.id}/people")
+    expect tab.texts(css(".roster .address")) == expected
+  })
+}
+
+test "someone with an unusual address signs in by it, and is mailed at it" with scenarios {
+  play(() => {
+    (crew, since) = (crew_with_look_alikes(), checkpoint())
+    _ = open_round(crew, ["Standup"])
+    wait(5s)
+    recipients = since.outgoing_calls("MAIL").map(sent => sent.header("to"))
+    expect recipients.size == 10
+    expect recipients.has("bo@xn--exmple-4nf.com")  // Mail spells the first one's domain that way.
+    for (address, _) in look_alikes[1..] { expect recipients.has(address) }
+    for (address, _) in look_alikes {
+      expect anonymous().post_call(Server.account.sign_in(address, "a-password")).status() == 200
+    }
   })
 }
 
