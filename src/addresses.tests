@@ -107,6 +107,67 @@ test "someone with an unusual address signs in by it, and is mailed at it" with 
   })
 }
 
+// Some of these become ASCII, or another character, if they're put in lower case or a normal form.
+table Glyph        | typed: Str  | shown: Str  | code: Str {
+  small_l          | "l"         | "l"         | ""
+  capital_a        | "A"         | "a"         | ""
+  capital_z        | "Z"         | "z"         | ""
+  tilde            | "~"         | "~"         | ""
+  capital_e_acute  | "\u{c9}"    | "\u{c9}"    | " U+00C9"
+  dotted_capital_i | "\u{130}"   | "\u{130}"   | " U+0130"
+  combining_acute  | "\u{301}"   | "\u{301}"   | " U+0301"
+  cyrillic_a       | "\u{430}"   | "\u{430}"   | " U+0430"
+  kelvin_sign      | "\u{212a}"  | "\u{212a}"  | " U+212A"
+  full_width_b     | "\u{ff42}"  | "\u{ff42}"  | " U+FF42"
+  sans_serif_o     | "\u{1d5c8}" | "\u{1d5c8}" | " U+1D5C8"
+}
+
+type Glyphs = List<Glyph> where it.size <= 8
+
+// The viewer is an admin too, so that no screen is closed to them.
+test "no screen shows a teammate's address in capitals, or without the mark that it needs" (
+  glyphs: Glyphs,
+) with scenarios, test_tabs {
+  set_time_limit(5m)
+  var codes = List<Str>()
+  for glyph in glyphs {
+    if glyph.code != "" and not codes.has(glyph.code) { codes.push(glyph.code) }
+  }
+
+  address = "x{glyphs.map(it => it.typed).join("")}@odd.example"
+  mark: Text = if codes.is_empty() { "" } else { " Unusual characters:{codes.join("")}" }
+  expected = "x{glyphs.map(it => it.shown).join("")}@odd.example{mark}"
+  play(() => {
+    (crew, viewer) = (crew_of(3), signed_in("admin"))
+    for person in [copy viewer, joined_as("Di", address)] {
+      _ = person.send(Server.roster.join(crew.code()))
+    }
+
+    (round_id, team) = (open_round(crew, ["Standup"]), "/teams/{crew.id}")
+    tab = viewer.open_tab("/")
+    screens: List<(Text, Int)> = [
+      ("/", 0),
+      ("/account", 0),
+      ("/people", 1),
+      ("/join/{crew.code()}", 0),
+      (team, 0),
+      ("{team}/decisions", 0),
+      ("{team}/people", 1),
+      ("/rounds/{round_id}", 1),
+    ]
+    for (path, times) in screens {
+      tab.visit(path)
+      text = tab.texts(css("body"))[0].replace(")", "")
+      expect (path, occurrences(text, "@odd.example")) == (path, times)
+      expect (path, occurrences(text, expected)) == (path, times)
+      expect occurrences(text, "Unusual characters:") == if codes.is_empty() { 0 } else { times }
+      expect occurrences(text, "U+") == codes.size * times
+    }
+  })
+}
+
+fn occurrences(text: Str, part: Str) -> Int { text.split_text(part).list().size - 1 }
+
 // ## Whoever comes and goes
 
 // What someone does, or has done to them, while the round is open.
