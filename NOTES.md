@@ -52,6 +52,7 @@
 ### Teams
 - Only a team's people can see or change anything in it.
 - Only its people are shown the addresses of those who are in it or whom it asks. I'm told that they'll see mine before I join or start it.
+- An address with a character outside ASCII is never shown to a teammate without its mark.
 - Results, the copied summary and the decision log have no addresses.
 - Only its facilitators start, open and close its rounds, apart from a deadline that one of them set, and only they record its decisions.
 - Nobody is put in a team by someone else.
@@ -70,6 +71,7 @@
 - A round holds up to 30 habits, and no two have the same name.
 - Answering opens only when the round has a habit and the team has five people.
 - The list of whom an open round asks comes before its form, and tells me to check that they're my teammates. On a phone, the row of stages is left out to make room for the first question.
+- An address is shown with A to Z in lower case. Its mark is "Unusual characters:" and the code of each that's outside ASCII, once, in order of first appearance. That goes for the staff's list of accounts too, since staff can be teammates. Signing in and mail use the address as it was given, and nobody is refused for theirs.
 - Answers that haven't been sent aren't stored on the device, so the browser asks before they're left.
 - Someone who joins after answering has opened sits that round out, and sees its results.
 - The response of someone who leaves during a round still counts.

@@ -10,7 +10,7 @@ It needs Node 22.15 or later, and no settings. Create an account with the code t
 
 ## What's proved
 These limits apply to every rule below:
-- **The proofs are about the server,** up to what it saves and what it sends to the page. What the page shows, and what its forms send, are only tested. The store and the sign-in library are taken on trust.
+- **The proofs are about the server,** up to what it saves and what it sends to the page. What the page shows, and what its forms send, are only tested, apart from which characters an address's mark has. The store and the sign-in library are taken on trust.
 - **"Can" and "is accepted" mean that the app's own code for that call doesn't refuse it.** The call could still panic, or be turned away because the server is full, the account has made too many changes that day, or it fails one of the checks under "Checked on every change". That those checks let every proper call through is only tested. Where a rule doesn't say that a call is accepted, that's only tested too.
 - **Times go by the server's clock.** A round that has five responses at its deadline stops being open at that moment, even if the server hasn't yet closed it.
 
@@ -26,6 +26,7 @@ These limits apply to every rule below:
 - A decision is saved as it was typed, for its own habit and no other.
 - Only a closed round's page is sent results. It's sent each habit once, with that habit's own totals, label, uncertainty and decision.
 - Wherever a round is listed, its counts and its deadline are the saved ones, with its sure and its uncertain flags counted apart. Each entry in the decision log has its own habit's label, uncertainty and decision.
+- An address's mark is made from each of its characters that's outside ASCII, once, and no others. That every screen shows the mark, and the order of its codes, are only tested.
 - Only tested: the headline, the range of possible support, the order of each list, which round is a team's latest, and that the log leaves nothing out.
 
 **Deadlines:**
@@ -83,7 +84,7 @@ Two kinds of call are proved in two steps:
 ## What it can't hide
 Answers are private from the app's users, and not from whoever runs the server. Closing a round removes every record of who responded or was reminded from the app's tables and its queue of mail. But the server's files tie each answer to an account until about two days after the round closes, its backups do for as long as they're kept, and its log shows who sent a request.
 
-- **The app doesn't judge an address, so the team has to look.** Anyone can make several accounts and name them after colleagues. If all the other responses are theirs, they can read yours off the totals. The form lists the address of everyone who is asked, and only you can tell that one isn't your teammate's, or just looks like it.
+- **The app doesn't judge an address, so the team has to look.** Anyone can make several accounts and name them after colleagues. If all the other responses are theirs, they can read yours off the totals. The form lists the address of everyone who is asked, in lower case, and marks any that has a character outside ASCII. Only you can tell that one isn't your teammate's, and "rn" for "m" or "1" for "l" is still for you to spot.
 - **Whoever handles your mail can see that you were reminded,** and so that you hadn't responded by then. That goes for the site's mail relay and your own provider or employer, and the form says so. They can also tell from a reminder that doesn't come, or from an opening mail that was dropped after a delay, that you had responded. A facilitator can choose when a reminder goes, and might watch whose phone lights up.
 - **Results are exact.** If everyone responds and all say the same, anyone can tell what each said. At "1 of 5 would keep it", that one person can tell what the other four said. People who pool their own answers can work out the rest.
 - **The count of responses is live.** "5 of 5" says that everyone has responded. The team sees responses and nominations as they arrive, so someone who knows that only one person could just have acted can tell that they did. A facilitator can bring that about, by removing everyone else from the team during a round.

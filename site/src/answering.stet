@@ -42,7 +42,7 @@ view AskedList(asked: List<AskedPerson>) {
     <hgroup>
       <h2>"This round asks {asked.size} people"</h2>
       <p>
-        "Before you answer, check that these are your teammates. Go by the addresses, since anyone can choose any name, and someone who has several of these accounts could work out your answers. A response still counts if its sender has left the team."
+        "Before you answer, check that these are your teammates. Go by the addresses, since anyone can choose any name, and someone who has several of these accounts could work out your answers. Unusual characters can imitate ordinary letters. A response still counts if its sender has left the team."
       </p>
     </hgroup>
     <ul>
