@@ -1,0 +1,81 @@
+// Someone who is disabled can make another account, so the links that they know stop working.
+import tasks
+import test_tabs { css }
+import server/scenarios { TestClient, becomes_true, kill, start, wait }
+import ./account { joined }
+import ./main { play }
+import ./roster { crew_of }
+import ./takeover { set_disabled }
+import ./teams
+
+fn code_of(facilitator: TestClient, team_id: Str) -> Text {
+  facilitator.send(Server.roster.list(team_id)).invite_code else panic("not a facilitator")
+}
+
+fn expect_refused(person: TestClient, code: Str) {
+  refusal = "That invitation link doesn't work. Ask your facilitator for a new one."
+  expect person.send(Server.roster.invitation(code)) fails e and e.message == refusal
+  expect person.send(Server.roster.join(code)) fails e and e.message == refusal
+}
+
+test "disabling Flo replaces the links of her two teams for good, and not a third team's"
+    with scenarios, test_tabs {
+  play(() => {
+    (crew, gus) = (crew_of(6), joined("Gus"))
+    (second, third) =
+      (crew.bo().send(Server.teams.start("Search")), crew.bo().send(Server.teams.start("Billing")))
+    (known, other) = ([crew.code(), code_of(crew.bo(), second)], code_of(crew.bo(), third))
+    _ = crew.people[5].send(Server.roster.join(known[1]))
+    tab = crew.ann().open_tab("/teams/{crew.id}/people")
+
+    set_disabled("flo", true)
+    for code in known { expect_refused(gus, code) }
+    expect becomes_true(2s, () => tab.value("Invitation link").ends_with("/join/{crew.code()}"))
+    expect tab.texts(css(".roster li:last-child")) == ["F Flo flo@example.com Disabled"]
+    shown = Text(tab.value("Invitation link").cut_last('/').1 else panic("it's a link"))
+
+    kill()
+    start([])
+    for code in known { expect_refused(gus, code) }
+    set_disabled("flo", false)
+    for code in known { expect_refused(gus, code) }
+    expect gus.send(Server.roster.join(other)) == third
+    expect gus.send(Server.roster.join(shown)) == crew.id
+  })
+}
+
+test "the link stops working even if Ann was the only facilitator" with scenarios, test_tabs {
+  play(() => {
+    crew = crew_of(6)
+    (gus, old_code) = (joined("Gus"), crew.code())
+    set_disabled("ann", true)
+    tab = gus.open_tab("/join/{old_code}")
+    expect tab.has_text(css("h1"), "That invitation link doesn't work.")
+    expect not tab.screen().contains("Payments")
+
+    crew.bo().send(Server.roster.take_over(crew.id))
+    tab.visit("/join/{code_of(crew.bo(), crew.id)}")
+    tab.click("Join the team")
+    expect tab.address() == "/teams/{crew.id}"
+  })
+}
+
+// A query finds out who is calling before it has read all of the request.
+test "a facilitator who is disabled during a slow request isn't sent a link that works"
+    with scenarios {
+  play(() => {
+    (crew, gus) = (crew_of(2), joined("Gus"))
+    crew.ann().send(Server.roster.set_role(crew.id, crew.id_of("Bo"), :facilitator))
+    codes = tasks.map_index(2, i => {
+      if i == 0 {
+        return crew.bo().with_slow_body(2s).send(Server.roster.list(crew.id)).invite_code
+      }
+
+      wait(100ms)
+      set_disabled("bo", true)
+      none
+    })
+
+    if codes[0] is some(code) { expect_refused(gus, code) }
+  })
+}
