@@ -10,6 +10,7 @@ import server/compression
 import server/config
 import server/earlier_pages
 import server/http
+import server/members
 import server/private_rows
 import server/saved_state
 import server/store
@@ -57,6 +58,9 @@ claim before Teams.insert(_, _, team) inside teams.start {
 claim before Teams.put(saved, id, team) inside roster.replace_code, teams.rename {
   team.invite_code == saved.row(id)?.invite_code or saved_state.Tx.new_id returned team.invite_code
 }
+
+// Only this can disable an account, and it has claims about the links that the account knows.
+claim before members.disable(_, _, _, _) inside people.set_disabled { true }
 
 // No team or round is inserted until it has been counted against an account's allowance.
 claim before Teams.insert(_, _, _) { allowance.count_start returned _ }

@@ -49,11 +49,12 @@ pub fn listed(user: User, db: State, accounts: Accounts, team_id: Str) -> Roster
   claim succeeds == (db.role_in(team_id, user.id) is not none)
   claim if succeeds {
     result.invite_code
-      == if db.role_in(team_id, user.id) == :facilitator {
-        db.teams.row(team_id)?.invite_code
-      } else {
-        none
-      }
+      == if db.role_in(team_id, user.id) == :facilitator
+          and accounts.get(user.id)?.disabled != true {
+            db.teams.row(team_id)?.invite_code
+          } else {
+            none
+          }
   }
 
   claim if succeeds {
