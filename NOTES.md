@@ -12,7 +12,7 @@
 | Anyone with an account | The name of a team whose invitation link they have, and whether it can be joined | Start a team, or join one by its link |
 | A developer in a team | Its people and their addresses, its rounds, results and decisions, and their own answers until the round closes | Nominate habits, edit or withdraw their own, answer, and leave. Take over, while all of its facilitators are disabled |
 | A facilitator of a team | The same, and its invitation link | The same, and run rounds, set their deadlines and send reminders, tidy any nomination, record decisions, and manage the team |
-| The site's staff and admins | Accounts, and nothing of a team that they aren't in | Invite and disable accounts |
+| The site's staff and admins | Accounts, and nothing of a team that they aren't in | Invite and disable accounts. Disabling one replaces its teams' links |
 
 ### Answers
 - Nobody is shown my answers but me. That includes the facilitator and the site's admin, and whoever takes over the team.
@@ -61,6 +61,7 @@
 - A team that has people has a facilitator, though they may be disabled.
 - Joining a team takes its current link. Nobody new can join while all of its facilitators are disabled.
 - Someone who has left or been removed can't get back in by what they know. An old link doesn't work, and a new one can't be worked out.
+- Once someone is disabled, no team link that they knew from being in that team works, even if they're enabled again. Whoever disables them is shown nothing of their teams.
 
 ## Other rules
 - Whoever starts a team is its first facilitator. A team may have several, and they answer like everyone else.
@@ -91,7 +92,7 @@
 - Chart markers that would overlap are moved apart, but never across a halfway line, or into or out of the flagged quarter.
 - A decision is to keep, change, pause or drop a habit. It can be recorded for any habit that has a result, flagged or not, and revised later.
 - A habit that was last paused or changed is suggested for the next round.
-- The invitation link is replaced whenever someone leaves or is removed. Once the last person has left, nobody can reach the team.
+- The invitation link is replaced whenever someone leaves, is removed or is disabled, even if they were disabled already or were its only facilitator. An account that was disabled before that rule came in kept its teams' links. Once the last person has left, nobody can reach the team.
 - Disabling an account doesn't take it out of its teams, so it's still asked and counted as a teammate until a facilitator removes it. The team's list of people marks it.
-- While all of a team's facilitators are disabled, its Rounds and People screens and its round under way say so, and offer "Become facilitator". Its invitation page says why nobody can join.
+- While all of a team's facilitators are disabled, its Rounds and People screens and its round under way say so, and offer "Become facilitator". The page for its current link says why nobody can join.
 - The last facilitator who can sign in may leave or step down if a disabled one remains. Any of the team's people can then take over.

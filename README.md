@@ -55,11 +55,12 @@ These limits apply to every rule below:
 - Only I can save my response, only if I was asked and am still in the team, and only while the round is open. Its habits and its people can't change meanwhile.
 - Every saved response belongs to an open round, and has a possible answer for each of its habits. A new release checks that of the responses that it starts with.
 - Opening a round deletes the record of who nominated what, and closing it deletes its responses.
-- Only a team's facilitators run its rounds, record its decisions, rename it, give roles or remove others. The exceptions are what a deadline does, and taking over. A nomination is only changed by its nominator or a facilitator.
+- Only a team's facilitators run its rounds, record its decisions, rename it, give roles or remove others. The exceptions are what a deadline does, and taking over. Anyone else can only replace its link as they leave or take over, or as staff while one of its people is disabled. A nomination is only changed by its nominator or a facilitator.
 - Nobody is put in a team by someone else, or joins an existing team as its facilitator. Nobody joins while all of its facilitators are disabled. A team is never removed.
 
 **For the code that there is today.** New code could get around these, by writing to a table in a way that the claims in src/main.stet don't watch.
 - Joining a team takes its current link, which works unless all of its facilitators are disabled.
+- Disabling an account gives each of its teams a new link, in the same change. Its place in them stays, and so does every other team's link. Enabling it changes no team. That the sign-in library then keeps the account out is only tested.
 - A new link is always a fresh id from the store. So it's never made from an earlier link, or from anything else that a leaver knows. That the store's ids can't be guessed is taken on trust.
 - Each new team or round is counted against its starter's daily allowance. That the allowance counts rightly is only tested.
 
@@ -67,9 +68,9 @@ These limits apply to every rule below:
 - No reply or refusal depends on what someone else answered, on which of the others have responded, or on which of them nominated a habit. That holds whatever anyone's role, and even if the secret's owner has left the team.
 - No change copies one of those secrets to where someone else could see it. The exceptions are the count of responses, which also decides what a deadline does, and a closed round's totals, which are the same whoever gave which answer.
 - When someone responds, or makes, edits or withdraws a nomination, the others are left with the same view whoever it was, and whenever. They can tell a first response from a changed one, by the count, and whether a deadline had passed.
-- Only a team's people can read about it or its rounds, and all of them can. Its list of people only comes with the link for a facilitator. Anyone with an account and the link can see the team's name, and whether it can be joined.
+- Only a team's people can read about it or its rounds, and all of them can. Its list of people only comes with the link for a facilitator who isn't disabled. Anyone with an account and the link can see the team's name, and whether it can be joined.
 
-The first three are in src/secrets.stet and src/secret_changes.stet, and cover what each call returns and saves. They leave out what someone sees happen as they watch, how long a call takes, the notices that tell a page to refresh, and the routes for accounts. "What it can't hide", below, says what can still be worked out. The compiler also checks that a saved response is only read to give it to its owner, to close its round, or to check the saved data.
+The first three are in src/secrets.stet and src/secret_changes.stet, and cover what each call returns and saves. They leave out what someone sees happen as they watch, how long a call takes, the notices that tell a page to refresh, and the routes for accounts, apart from disabling and enabling. "What it can't hide", below, says what can still be worked out. The compiler also checks that a saved response is only read to give it to its owner, to close its round, or to check the saved data.
 
 Two kinds of call are proved in two steps:
 - **The list of people, a round's page and the invitation page** read the accounts as well as the app's tables. Their rules are proved of a function that's given both. Each query is then proved to call that function for its own caller with the saved data, and to pass on its answer. The tables and the accounts are read a moment apart, and nothing is proved about when the store's own read fails.
@@ -91,7 +92,7 @@ Answers are private from the app's users, and not from whoever runs the server. 
 - **A habit may be asked about again at once.** If that's with one person fewer, and the others answer as before, the difference between the two totals is that person's answer.
 
 ## When a facilitator has gone
-Have an admin disable their account. Once all of a team's facilitators are disabled, any of its people can press "Become facilitator". **A facilitator who is only away can't be replaced until their account is disabled,** so give a team more than one. Staff and admins have no rights in a team that they aren't in. In one that they are in, they can take over like anyone else, even if it was they who disabled its facilitators.
+Have an admin disable their account, which replaces the links of all their teams. Once all of a team's facilitators are disabled, any of its people can press "Become facilitator". **A facilitator who is only away can't be replaced until their account is disabled,** so give a team more than one. Staff and admins have no other rights in a team that they aren't in. In one that they are in, they can take over like anyone else, even if it was they who disabled its facilitators.
 
 ## Finding your way
 - share/tally.stet counts the answers and flags a habit.

@@ -3,6 +3,7 @@
 import calls
 import server/backend { User }
 import server/private_rows
+import ./account
 import ./deadlines
 import ./round_rows { Ballot, Nomination, Round, Survey }
 import ./state { Accounts, State }
@@ -53,9 +54,11 @@ pub fn team(db: State, viewer: Seat) -> Team {
   db.teams.get(viewer.team_id) else panic("a team is never removed")
 }
 
-// Only facilitators are shown the code.
-pub fn invite_code(db: State, viewer: Seat) -> Text? {
-  if viewer.is_facilitator() { team(db, viewer).invite_code } else { none }
+// Only facilitators are shown the code. One who was disabled while their request was under way
+// mustn't get the code that replaced theirs.
+pub fn invite_code(db: State, accounts: Accounts, viewer: Seat) -> Text? {
+  if not viewer.is_facilitator() or account.is_disabled(accounts, viewer.user_id) { return none }
+  team(db, viewer).invite_code
 }
 
 // Returns the id and the name of the team that a link invites to, which is all that it reveals.

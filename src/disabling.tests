@@ -2,8 +2,9 @@
 import tasks
 import test_tabs { css }
 import server/scenarios { TestClient, becomes_true, kill, start, wait }
-import ./account { joined }
+import ./account { joined, signed_in }
 import ./main { play }
+import ./people { id_of, invited }
 import ./roster { crew_of }
 import ./takeover { set_disabled }
 import ./teams
@@ -77,5 +78,49 @@ test "a facilitator who is disabled during a slow request isn't sent a link that
     })
 
     if codes[0] is some(code) { expect_refused(gus, code) }
+  })
+}
+
+test "a disabling that's refused, or an enabling, leaves the link alone" with scenarios {
+  play(() => {
+    (crew, (clerk, _), admin) = (crew_of(2), invited("clerk", :staff), signed_in("admin"))
+    code = crew.code()
+    _ = admin.send(Server.roster.join(code))
+    expect clerk.send(Server.people.set_disabled(id_of(admin, "admin"), true)) fails e
+      and e.kind is :forbidden
+    expect crew.bo().send(Server.people.set_disabled(crew.id_of("Ann"), true)) fails e
+      and e.kind is :forbidden
+    set_disabled("bo", false)
+    expect crew.code() == code
+  })
+}
+
+test "whoever disables Bo is sent nothing of his team" with scenarios, test_tabs {
+  play(() => {
+    (crew, (clerk, _)) = (crew_of(2), invited("clerk", :staff))
+    (old_code, tab) = (crew.code(), clerk.open_tab("/people"))
+    tab.click("Disable bo@example.com")
+    expect tab.is_visible("Enable bo@example.com") and crew.code() != old_code
+    for secret in ["Payments", crew.id, old_code, crew.code()] {
+      expect not tab.received_text().contains(secret)
+    }
+  })
+}
+
+test "if Bo joins just as he's disabled, he's either kept out or his link is replaced"
+    with scenarios {
+  play(() => {
+    simulate(only: [], () => {
+      (crew, bo, admin) = (crew_of(1), joined("Bo"), signed_in("admin"))
+      (code, bo_id) = (crew.code(), id_of(admin, "bo"))
+      statuses = tasks.map_index(2, i => match i {
+        0 => bo.post_call(Server.roster.join(code)).status()
+        else => admin.post_call(Server.people.set_disabled(bo_id, true)).status()
+      })
+
+      is_in_team = crew.ann().send(Server.teams.one(crew.id)).size == 2
+      expect statuses[1] == 200 and (statuses[0] == 200) == is_in_team
+      expect (crew.code() != code) == is_in_team
+    })
   })
 }

@@ -28,7 +28,7 @@ import ./routes
 import ./secret_changes  // so that a release proves these two
 import ./secrets
 import ./state { database }
-import ./team_rows { MemberIndexes, MemberKey, Team, TeamIndexes, TeamRole }
+import ./team_rows { MemberIndexes, MemberKey, TeamRole, Teams }
 import ./teams
 
 // No code can look inside a saved ballot, except to show it to its owner, or to count it as its
@@ -76,7 +76,6 @@ claim before round_mail.queue(_, _, _, _) inside rounds.open,
 }
 
 type Members = store.Table<MemberKey, TeamRole, store.InMemory, MemberIndexes>
-type Teams = store.Table<Text, Team, store.InMemory, TeamIndexes>
 type Rounds = store.Table<Text, Round, store.InMemory, RoundIndexes>
 
 fn main() {

@@ -5,7 +5,7 @@ import server/backend { Request, Tx, User }
 import ./access { Seat }
 import ./account
 import ./state { Accounts, State, are_saved, read_with_accounts, store_gave_up }
-import ./team_rows { MemberKey, Team }
+import ./team_rows { MemberKey, Team, Teams }
 
 pub type TeamRole = team_rows.TeamRole
 
@@ -18,7 +18,7 @@ pub data Teammate {
   is_me: Bool,
 }
 
-// `invite_code` is none for anyone but a facilitator.
+// `invite_code` is none for anyone but a facilitator who isn't disabled.
 pub data Roster {
   people: List<Teammate>,
   invite_code: Text?,
@@ -93,7 +93,7 @@ pub fn listed(user: User, db: State, accounts: Accounts, team_id: Str) -> Roster
     people: people.sorted_by(
       person => (person.role is :developer, person.name.lower_ascii(), person.address[..])
     ),
-    invite_code: access.invite_code(db, viewer),
+    invite_code: access.invite_code(db, accounts, viewer),
     may_manage: viewer.is_facilitator(),
     needs_facilitator: db.needs_facilitator(accounts, team_id),
   }
@@ -163,14 +163,44 @@ export mutation join(user: User, edit db: State, edit tx: Tx, code: Text) -> Tex
 export mutation replace_link(user: User, edit db: State, edit tx: Tx, team_id: Text) {
   viewer = access.seat(db, user, team_id)
   viewer.check_facilitator()
-  replace_code(edit db, edit tx, viewer)
+  replace_code(edit db.teams, edit tx, viewer.team_id)
 }
 
-fn replace_code(edit db: State, edit tx: Tx, viewer: Seat) {
-  // The new code is all of an id that has just been drawn, and owes nothing to what anyone knows.
-  claim db.teams.row(viewer.team_id) is some(team) and Tx.new_id returned team.invite_code
+// Replaces the link of each team that a disabled person is in.
+pub fn replace_links_known_to(edit db: State, edit tx: Tx, user_id: Str) {
+  require account.is_disabled(tx.members, user_id)
 
-  db.teams.put(viewer.team_id, Team { ..access.team(db, viewer), invite_code: tx.new_id() })
+  team_ids = teams_of(db, user_id)
+  replace_codes(edit db.teams, edit tx, team_ids)
+}
+
+fn teams_of(db: State, user_id: Str) -> List<Text> {
+  claim every id: Text { result.has(id) == (db.role_in(id, user_id) is not none) }
+
+  db.team_members.all_with_key(it => it.user, user_id).keys().map(key => key.0)
+}
+
+// It's only given the teams, so what it does can't depend on anyone's secrets.
+fn replace_codes(edit teams: Teams, edit tx: Tx, team_ids: [Text]) {
+  claim every id: Text {
+    if team_ids.has(id) {
+      teams.row(id) is some(team)
+        and team.name == (old teams).row(id)?.name
+        and Tx.new_id returned team.invite_code
+    } else {
+      teams.row(id) == (old teams).row(id)
+    }
+  }
+
+  for team_id in team_ids { replace_code(edit teams, edit tx, team_id) }
+}
+
+fn replace_code(edit teams: Teams, edit tx: Tx, team_id: Str) {
+  // The new code is all of an id that has just been drawn, and owes nothing to what anyone knows.
+  claim teams.row(team_id) is some(team) and Tx.new_id returned team.invite_code
+
+  saved = teams.get(team_id) else panic("a team is never removed")
+  teams.put(team_id, Team { ..saved, invite_code: tx.new_id() })
 }
 
 // ## Roles, and leaving
@@ -212,7 +242,7 @@ export mutation take_over(user: User, edit db: State, edit tx: Tx, team_id: Text
   viewer = access.seat(db, user, team_id)
   viewer.check_may_take_over(db, tx.members)
   db.team_members.put((team_id, user.id), :facilitator)
-  replace_code(edit db, edit tx, viewer)  // Whoever has gone still knows the old one.
+  replace_code(edit db.teams, edit tx, viewer.team_id)  // Whoever has gone still knows the old one.
 }
 
 export mutation remove(user: User, edit db: State, edit tx: Tx, team_id: Text, member_id: Text) {
@@ -239,5 +269,5 @@ export mutation leave(user: User, edit db: State, edit tx: Tx, team_id: Text, is
 // They still know the link that they joined by, so it's replaced.
 fn take_out(edit db: State, edit tx: Tx, viewer: Seat, member_id: Str) {
   db.team_members.remove((viewer.team_id, member_id))
-  replace_code(edit db, edit tx, viewer)
+  replace_code(edit db.teams, edit tx, viewer.team_id)
 }

@@ -1,6 +1,6 @@
 // Proves of the mutations what secrets.stet does of the queries.
 import calls { Edit, Seen }
-import server/backend { Now, Tx, User }
+import server/backend { Now, Staff, Tx, User }
 import ./access
 import ./answers
 import ./answers { Sheet }
@@ -10,6 +10,7 @@ import ./decisions
 import ./decisions { Decision }
 import ./nominations
 import ./nominations { Habit, Nominated }
+import ./people
 import ./reminders
 import ./roster
 import ./roster { TeamRole }
@@ -153,6 +154,13 @@ pub fn leave(trial: Trial, team_id: Text, is_last: Seen<Bool>) -> Proof fails no
   claim result
 
   trial.agrees((db, tx) => roster.leave(trial.user, edit db, edit tx, team_id, is_last))
+}
+
+pub fn set_disabled(trial: Trial, staff: Staff, id: Text, is_disabled: Bool) -> Proof
+    fails nothing {
+  claim result
+
+  trial.agrees((db, tx) => people.set_disabled(staff, edit db, edit tx, id, is_disabled))
 }
 
 pub fn start_round(trial: Trial, team_id: Text, title: RoundTitle) -> Proof fails nothing {

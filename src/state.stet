@@ -114,7 +114,7 @@ pub State is saved_state.Stored {
 
     kept_teams = tx.keeps_rule(
       "only its facilitators can change a team",
-      team_rules.only_facilitators_edit(before, after, tx.members, tx.user_id),
+      team_rules.only_facilitators_edit(before, after, tx.members, tx.user_id, tx.role),
     )
     proved require kept_teams
 

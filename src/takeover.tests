@@ -23,6 +23,17 @@ fn facilitators_of(crew: Crew, viewer: TestClient) -> List<Text> {
   everyone.filter(person => person.role is :facilitator).map(person => person.name)
 }
 
+// Disables Ann, and returns the link that replaces hers. Bo is a facilitator for just long enough
+// to read it.
+fn code_without_ann(crew: Crew) -> Text {
+  bo_id = crew.id_of("Bo")
+  crew.ann().send(Server.roster.set_role(crew.id, bo_id, :facilitator))
+  set_disabled("ann", true)
+  code = crew.bo().send(Server.roster.list(crew.id)).invite_code else panic("Bo is a facilitator")
+  crew.bo().send(Server.roster.set_role(crew.id, bo_id, :developer))
+  code
+}
+
 test "when Ann is disabled during a round, Bo takes over and the team gets its results"
     with scenarios, test_tabs {
   play(() => {
@@ -64,8 +75,7 @@ test "nobody new can join while Ann is disabled, and the invitation says why"
     with scenarios, test_tabs {
   play(() => {
     crew = crew_of(6)
-    (gus, code) = (joined("Gus"), crew.code())
-    set_disabled("ann", true)
+    (gus, code) = (joined("Gus"), code_without_ann(crew))
     tab = gus.open_tab("/join/{code}")
     expect tab.is_visible("You can't join Payments yet") and not tab.is_visible("Join the team")
     expect tab.has_text(css("main"), "while all of this team's facilitators are disabled")
@@ -138,12 +148,10 @@ test "Cy can't take over until the last facilitator who can sign in has left"
   })
 }
 
-test "no outsider can take over, and the link that Ann knows stops working when Bo does"
-    with scenarios {
+test "no outsider can take over, and the team's link stops working when Bo does" with scenarios {
   play(() => {
     crew = crew_of(6)
-    (gus, old_code) = (joined("Gus"), crew.code())
-    set_disabled("ann", true)
+    (gus, old_code) = (joined("Gus"), code_without_ann(crew))
     expect gus.send(Server.roster.join(old_code)) fails e and e.kind is :forbidden
     for outsider in [copy gus, signed_in("admin"), invited("clerk", :staff).0] {
       expect outsider.send(Server.roster.take_over(crew.id)) fails e and e.kind is :not_found

@@ -7,6 +7,8 @@ pub type TeamName = Text
 // Anyone who knows `invite_code` may join.
 pub data Team { name: TeamName, invite_code: Text }
 
+pub type Teams = store.Table<Text, Team, store.InMemory, TeamIndexes>
+
 pub data TeamIndexes { invite_code: store.Index<Text> }
 
 pub TeamIndexes is store.Indexes<Text, Team> {

@@ -1,5 +1,7 @@
 // The tests behind the rules about teams in `State.rules`. Each compares the State before a change
 // with the State after it.
+import ./account
+import ./roles { Role }
 import ./state { Accounts, State }
 import ./team_rows { MemberKey }
 
@@ -10,17 +12,29 @@ fn takes_over(before: State, after: State, accounts: Accounts, key: MemberKey) -
     and before.needs_facilitator(accounts, key.0)
 }
 
+fn has_someone_disabled(db: State, accounts: Accounts, team_id: Str) -> Bool {
+  claim result == any id: Text {
+    db.team_members.row((team_id, id)) is not none and accounts.get(id)?.disabled == true
+  }
+
+  db.team_members.keys_in(:under(team_id)).any(key => account.is_disabled(accounts, key.1))
+}
+
 // A developer who leaves or takes over has the team's link replaced, and can change nothing else.
+// So do staff who disable one of its people. A rule only sees the accounts as they end up.
 pub fn only_facilitators_edit(
   before: State,
   after: State,
   accounts: Accounts,
   user_id: Str,
+  rank: Int,
 ) -> Bool {
   after.teams.all_changes(before.teams, (team_id, old_team, new_team) => {
     role = before.role_in(team_id, user_id)
     is_leaving = role is not none and after.role_in(team_id, user_id) is none
-    needs_link = is_leaving or takes_over(before, after, accounts, (team_id, user_id))
+    is_disabling = rank >= Role.staff.rank() and has_someone_disabled(before, accounts, team_id)
+    needs_link =
+      is_leaving or is_disabling or takes_over(before, after, accounts, (team_id, user_id))
     old_team is none or role == :facilitator or (needs_link and new_team?.name == old_team?.name)
   })
 }

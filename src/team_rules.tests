@@ -112,3 +112,19 @@ test "taking over replaces the link, and changes nothing else" {
     if each(true, false) { take_over(edit db, "cy") } else { take_out(edit db, "cy") }
   }) is not none
 }
+
+test "staff can only replace a team's link if one of its people is disabled, and can't rename it" {
+  (role, is_disabled, is_in_team) = (each(Role.all), each(true, false), each(true, false))
+  name: TeamName = each("Payments", "Mine")
+  var before = one_team(), tx = saved_state.fake_tx("mal", Moment.epoch(), role.rank())
+  id = members.add_account(edit tx, "flo", members.no_password(), database).id
+  if is_in_team { before.team_members.insert(("team", id), :developer) }
+  if is_disabled {
+    members.disable(edit tx, id, members.allowed_by_app(), database)
+  }
+
+  broken =
+    broken_rule_in(before, edit tx, db => db.teams.put("team", Team { name, invite_code: "new" }))
+  expect (broken is none)
+    == (role is not :member and is_disabled and is_in_team and name == "Payments")
+}
