@@ -89,6 +89,7 @@
 - The habits that aren't flagged are labeled too: not wanted, evenly split, quietly liked (most want it, and the middle guess is under half) or wanted.
 - "Uncertain" is beside the label in the results, the copied summary and the decision log. If responses are missing, each habit's card gives the possible support among all who were asked.
 - The headline counts uncertain flags apart from the others. With no flags and any uncertain result, it's "No habit was flagged". A list of rounds counts them apart too: "1 kept out of politeness, 1 more may be", or "1 may be kept out of politeness".
+- With a high-contrast theme, choices, bars and a team's current section are drawn in the theme's own colors.
 - Chart markers that would overlap are moved apart, but never across a halfway line, or into or out of the flagged quarter.
 - A decision is to keep, change, pause or drop a habit. It can be recorded for any habit that has a result, flagged or not, and revised later.
 - A habit that was last paused or changed is suggested for the next round.

@@ -79,7 +79,7 @@ Two kinds of call are proved in two steps:
 ## What's checked or tested
 - **Checked on every change:** a team that has people has a facilitator, and its link is replaced when someone leaves or takes over. Only an open round has reminders, and they're due 24 hours before its deadline.
 - **Secrets are also tested on the whole server,** which covers the routes for accounts and any new export. src/secrets.tests plays scenes twice, changing only what someone answered, who responded or who nominated, and compares what the others are sent. In four of them there's an earlier round and several habits, and the secrets' owners leave, are removed or change roles. In one, a developer takes over, and in two, reminders go out, by a deadline and by hand. src/access.tests tries the routes as a stranger, a developer and someone who has been removed.
-- **The page is only tested,** by scenes that read back its figures, lists and chart, and check that the addresses come before the form. In Chromium, they check time zones, and that a team of six has its warnings, its addresses and the first question on a phone's first screen. A larger team's addresses push the question down, since none is hidden. They also cover the arrow keys, stale screens, races, lost replies and crashes. The chart's layout is tested on drawn results.
+- **The page is only tested,** by scenes that read back its figures, lists and chart, and check that the addresses come before the form. In Chromium, they check time zones, and that a team of six has its warnings, its addresses and the first question on a phone's first screen. A larger team's addresses push the question down, since none is hidden. They also cover the arrow keys, stale screens, races, lost replies and crashes. The chart's layout is tested on drawn results. test/forced_colors.mjs reads the built page's pixels with forced colors emulated in Chromium, in a light theme and a dark one. No other browser is tested.
 - **Also only tested:** that someone who is removed isn't sent the new link, that results and the copied summary have no addresses, accounts and signing in, the limits on a round, such as 30 habits with different names, and the daily limits on an account.
 
 ## What it can't hide

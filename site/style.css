@@ -48,6 +48,12 @@ main.flow { overflow-wrap: anywhere }
 .options label:hover { background: var(--selected) }
 .options label:has(:checked) { border-color: var(--primary); background: var(--primary); color: var(--primary-foreground) }
 
+/* A high-contrast theme removes backgrounds, unless they're in its own colors. */
+@media (forced-colors: active) {
+  .options label:has(:checked) { forced-color-adjust: none; border-color: Highlight; background: Highlight; color: HighlightText }
+  .options input { outline-color: CanvasText }
+}
+
 .short-form { max-width: 28rem }
 .centered { width: 100%; margin-inline: auto }
 .inline-form { display: flex; flex-wrap: wrap; align-items: start; gap: .75rem }

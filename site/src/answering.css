@@ -23,3 +23,10 @@ progress { width: 100% }
   .asked li { flex: 1 1 auto; min-width: calc(50% - .375rem); max-width: 100%; line-height: 1.25 }
   .asked + .with-aside { margin-top: .6rem }
 }
+
+@media (forced-colors: active) {
+  progress { forced-color-adjust: none; outline: 1px solid CanvasText; background: Canvas }
+  progress::-webkit-progress-bar { background: Canvas }
+  progress::-webkit-progress-value { background: Highlight }
+  progress::-moz-progress-bar { background: Highlight }
+}

@@ -22,3 +22,8 @@ h3 { display: flex; align-items: center; gap: .6rem }
 
 /* The halfway mark. */
 .track::after { content: ""; position: absolute; inset-block: -.25rem; inset-inline-start: 50%; border-inline-start: 2px solid var(--foreground); translate: -1px }
+
+@media (forced-colors: active) {
+  .track { --bar: Highlight; outline: 1px solid CanvasText }
+  .fill { forced-color-adjust: none }
+}

@@ -4,3 +4,9 @@
 .team-nav a[aria-current] { border-color: var(--primary-text); color: var(--foreground) }
 .team-name { display: flex; align-items: center; gap: .5rem }
 .team-name button { flex: none; color: var(--muted-foreground) }
+
+/* Stet's look highlights the current one, and a transparent border would be drawn. */
+@media (forced-colors: active) {
+  .team-nav a { padding-inline: .5rem; border-bottom: 0 }
+  .team-nav a[aria-current] { color: HighlightText }
+}
