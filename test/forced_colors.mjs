@@ -1,6 +1,5 @@
 #!/usr/bin/env node
 // Looks at the page's pixels with forced colors on, as a high-contrast theme has them.
-import { setTimeout as sleep } from "node:timers/promises";
 import { openTab } from "./support/chromium.mjs";
 import { joined, respond, startServer, until } from "./support/server.mjs";
 
@@ -107,15 +106,6 @@ async function inEachTheme(name, look = () => {}) {
   }
 }
 
-// The server draws a screen first, and its buttons do nothing until the page's script has started.
-function open(button, selector) {
-  return until(selector, async () => {
-    if ((await tab.find(selector)).some(box => box.width > 0)) return true;
-    await tab.click("button", button);
-    await sleep(200);
-  });
-}
-
 await startServer();
 const people = await Promise.all(["Ann", "Bo", "Cy", "Di", "Ed", "Flo"].map(joined));
 const [ann, bo, ...others] = people;
@@ -145,7 +135,7 @@ await until("Bo's response", async () => (await tab.find(".thanks")).length > 0)
 for (const person of others.slice(1, 3)) await respond(person, round_id, [{ choice: "drop", guess: 4 }]);
 await ann.call("closing/close", { round_id });
 await tab.visit(ann, `/rounds/${round_id}`);
-await open("Record a decision", ".options");
+await tab.click("button", "Record a decision");
 await tab.click(".options label", "Pause it");
 await tab.click("h1", "");
 await inEachTheme("results", async where => {
@@ -163,7 +153,8 @@ for (const [name, path] of Object.entries({ home: "/", rounds: team, people: `${
 }
 
 await tab.visit(ann, `${team}/decisions`);
-await open("Result", "input[type=checkbox]");
+await tab.click("button", "Result");
+await until("the filter", async () => (await tab.find("input[type=checkbox]")).some(box => box.width > 0));
 await inEachTheme("decisions");
 
 for (const failure of failures) console.error(failure);

@@ -42,6 +42,16 @@ export async function openTab() {
   const command = (method, params) => send(method, params, sessionId);
   await command("Emulation.setDeviceMetricsOverride", { width: 1100, height: 1600, deviceScaleFactor: 1, mobile: false });
 
+  // The server draws a screen first. The page's script has taken over once it asks for changes.
+  await command("Page.enable");
+  await command("Page.addScriptToEvaluateOnNewDocument", { source: `{
+    const plainFetch = fetch;
+    window.fetch = (to, options) => {
+      if (String(to.url ?? to).includes("/_calls/live")) window.hasStarted = true;
+      return plainFetch(to, options);
+    };
+  }` });
+
   // Runs a function in the page.
   async function run(code, ...values) {
     const expression = `(${code})(...${JSON.stringify(values)})`;
@@ -75,9 +85,9 @@ export async function openTab() {
       for (const [name, value] of person.cookies.map(it => it.split("="))) {
         await command("Network.setCookie", { name, value, url: site });
       }
-      await run(() => { window.isOld = true; });
+      await run(() => { window.hasStarted = false; });
       await command("Page.navigate", { url: site + path });
-      await until(path, () => run(() => !window.isOld && document.readyState === "complete").catch(() => false));
+      await until(path, () => run(() => window.hasStarted).catch(() => false));
     },
 
     async click(selector, text) {
