@@ -1,6 +1,6 @@
 // A result is marked if those who didn't respond could have changed its label.
-import test_tabs { BrowserTab, css }
-import server/scenarios
+import test_tabs { BrowserTab, css, role }
+import server/scenarios { wait }
 import ./answers { Line, drop, first_response, keep }
 import ./closing
 import ./decisions { first_decision }
@@ -99,6 +99,36 @@ test "a flag from five of twelve is uncertain in the results, the summary and th
     _ = crew.ann().send(first_decision(round_id, 0, :paused))
     tab.visit("/teams/{crew.id}/decisions")
     expect tab.texts(css("td .verdict")) == ["Kept out of politeness Uncertain"]
+  })
+}
+
+fn found_by(log: BrowserTab, words: Str) -> List<Text> {
+  log.type("Search", words)
+  wait(1s)
+  log.texts(css("tbody strong")).sorted()
+}
+
+test "the log's search finds uncertain results, and its filter doesn't set them apart"
+    with scenarios, test_tabs {
+  play(() => {
+    crew = crew_of(6)
+    round_id = closed_with(crew, [
+      Column { title: "Demo", keep_count: 1, guesses: [4, 4, 4, 4, 4] },
+      Column { title: "Standup", keep_count: 2, guesses: [4, 4, 4, 4, 4] },
+      Column { title: "Pairing", keep_count: 5, guesses: [4, 4, 4, 4, 4] },
+    ])
+    for position in 0..3 {
+      _ = crew.ann().send(first_decision(round_id, position, :paused))
+    }
+
+    log = crew.bo().open_tab("/teams/{crew.id}/decisions")
+    expect found_by(log, each("Uncertain", "uncertain")) == ["Standup"]
+    expect found_by(log, "politeness") == ["Demo", "Standup"]
+    expect found_by(log, "") == ["Demo", "Pairing", "Standup"]
+
+    log.click(css("button[popovertarget]", text: "Result"))
+    log.click(role(:checkbox, "Kept out of politeness"))
+    expect log.texts(css("tbody strong")).sorted() == ["Demo", "Standup"]
   })
 }
 
