@@ -113,6 +113,32 @@ test "the team's log has every decision, with the newest first" with scenarios, 
   })
 }
 
+// The round has every label, both sure and uncertain results, and every outcome.
+test "any word that a row of the log shows will find that row" with scenarios, test_tabs {
+  play(() => {
+    crew = crew_of(7)
+    round_id = closed_round(crew)
+    for position in 0..6 {
+      _ = crew.ann()
+        .send(first_decision(round_id, position, Outcome.all[position % 4], "Plan{position}"))
+      wait(24h)
+    }
+
+    log = crew.bo().open_tab("/teams/{crew.id}/decisions")
+    rows = log.texts(css("tbody tr"))
+    var missed = List<Text>()
+    expect rows.size == 6
+    for word in Set.of(rows.flat_map(row => row.words().list().map(it => Text(it)))) {
+      log.type("Search", word)
+      wait(1s)
+      found = log.texts(css("tbody tr"))
+      if rows.any(row => row.words().list().has(word) and not found.has(row)) { missed.push(word) }
+    }
+
+    expect missed == []
+  })
+}
+
 test "a round's results and decisions can be copied as text" with scenarios, test_tabs {
   play(() => {
     crew = crew_of(7)
