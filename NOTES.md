@@ -87,7 +87,7 @@
 - A habit may be asked about again at once, even of fewer people.
 - A round that's closed with fewer than five responses never has results.
 - The habits that aren't flagged are labeled too: not wanted, evenly split, quietly liked (most want it, and the middle guess is under half) or wanted.
-- "Uncertain" is beside the label in the results, the copied summary and the decision log. If responses are missing, each habit's card gives the possible support among all who were asked.
+- "Uncertain" is beside the label in the results, the copied summary and the decision log. The log's search finds that word, and its filter by a label gives sure and uncertain rows together. If responses are missing, each habit's card gives the possible support among all who were asked.
 - The headline counts uncertain flags apart from the others. With no flags and any uncertain result, it's "No habit was flagged". A list of rounds counts them apart too: "1 kept out of politeness, 1 more may be", or "1 may be kept out of politeness".
 - With a high-contrast theme, choices, bars and a team's current section are drawn in the theme's own colors.
 - Chart markers that would overlap are moved apart, but never across a halfway line, or into or out of the flagged quarter.

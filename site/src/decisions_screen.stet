@@ -14,6 +14,7 @@ data Row {
   outcome: Text,
   note: Text,
   result: Text,
+  uncertainty: Text,
   round: Text,
   at: Moment,
   entry: LogEntry,
@@ -28,7 +29,7 @@ view DecisionsScreen(team_id: Text) at "/teams/{team_id}/decisions" in TeamLayou
     data_table.column("habit", "Habit", cell_class: "wrap"),
     data_table.column("outcome", "Decision", filter: true, cell_class: "card-top"),
     data_table.column("note", "What happens next", sortable: false, cell_class: "wrap"),
-    data_table.column("result", "Result", filter: true),
+    data_table.column("result", "Result", filter: true, also_shows: ["uncertainty"]),
     data_table.column("round", "Round"),
     data_table.column("at", "Decided"),
   ]
@@ -62,6 +63,7 @@ fn row_for(entry: LogEntry) -> Row {
     outcome: wording.outcome_label(entry.decision.outcome),
     note: entry.decision.note,
     result: wording.verdict_label(entry.verdict),
+    uncertainty: if entry.is_uncertain { wording.uncertain_label } else { "" },
     round: entry.round_title,
     at: entry.at,
     entry,
