@@ -11,6 +11,7 @@ import ./allowance { Starts }
 import ./ballot_rules
 import ./ballot_rules { has_full_ballots }
 import ./deadline_rules
+import ./name_rules
 import ./roles { Role }
 import ./round_rows {
   Ballot, Nomination, RecordedDecision, ReminderIndexes, Reminders, Round, RoundIndexes,
@@ -111,6 +112,23 @@ pub State is saved_state.Stored {
     only_own_starts =
       starts.all_changes(before.starts, (member_id, _, _) => member_id == tx.user_id)
     tx.guard_rule("nobody uses up someone else's allowance", only_own_starts)
+
+    tx.guard_rule(
+      "nobody is given a name that can't be seen",
+      name_rules.people_have_visible_names(before, after),
+    )
+
+    kept_visible = tx.keeps_rule(
+      "no team, round or habit is given a name that can't be seen",
+      name_rules.other_names_are_visible(before, after),
+    )
+    proved require kept_visible
+
+    kept_different = tx.keeps_rule(
+      "no two habits in a round are given the same name",
+      name_rules.habits_have_different_names(before, after),
+    )
+    proved require kept_different
 
     kept_teams = tx.keeps_rule(
       "only its facilitators can change a team",
