@@ -24,6 +24,11 @@
 - When answering opens, the record of who nominated what is deleted.
 - When a round closes, everyone's answers are deleted. Only the totals and the guesses are kept, with no names, and no record of who responded or was reminded. That covers the app's tables and its queue of mail, and not the server's own receipts, log and backups.
 
+### Names
+- No two habits in a round can be given the same name. Two are the same if they differ only in capitals, in characters that show nothing, or in the kind or amount of space between words.
+- No habit, round, team or person can be given a name with nothing visible. It's refused with the message for an empty one.
+- Whatever an earlier release saved goes on working, even if it has such a name.
+
 ### Deadlines
 - Only a facilitator sets, moves or removes a deadline, as the round opens or while it's open. It's from one hour to 30 days ahead when it's set.
 - A round closes by itself only at a deadline that a facilitator set, and only with at least five responses. It counts none that arrived later.
@@ -69,7 +74,9 @@
 - Opening or deleting a round is refused if its habits have changed since the facilitator was asked to confirm, and opening also if its people have. Leaving is refused if you've meanwhile become the last person, or stopped being that.
 - A fifth response that arrives while a facilitator is confirming "Close without results?" still gives the round results.
 - An account can start 50 teams and rounds between them each day, by UTC, and make 5,000 changes in 24 hours.
-- A round holds up to 30 habits, and no two have the same name.
+- A round holds up to 30 habits.
+- A name is saved as it's typed. The characters that show nothing are the control characters and those that Unicode says to ignore. They include what joins an emoji's parts, so two habits can't differ by that alone.
+- A habit that was saved as a double, or with a blank name, can have its details edited and keep that name. A blank one isn't suggested for the next round.
 - Answering opens only when the round has a habit and the team has five people.
 - The list of whom an open round asks comes before its form, and tells me to check that they're my teammates. On a phone, the row of stages is left out to make room for the first question.
 - An address is shown with A to Z in lower case. Its mark is "Unusual characters:" and the code of each that's outside ASCII, once, in order of first appearance. That goes for the staff's list of accounts too, since staff can be teammates. Signing in and mail use the address as it was given, and nobody is refused for theirs.

@@ -54,6 +54,7 @@ These limits apply to every rule below:
 - A round's reminders only start while it's open, and only when one of its facilitators asks or they're due. They start at most once in 24 hours. A deadline's reminders count as on time if they're under a minute late, so the real gap can be that much shorter.
 - Only I can save my response, only if I was asked and am still in the team, and only while the round is open. Its habits and its people can't change meanwhile.
 - Every saved response belongs to an open round, and has a possible answer for each of its habits. A new release checks that of the responses that it starts with.
+- No habit is given the same name as another in its round, and no habit, round or team is given a name with nothing visible. Telling which names are the same, and which are visible, is only tested.
 - Opening a round deletes the record of who nominated what, and closing it deletes its responses.
 - Only a team's facilitators run its rounds, record its decisions, rename it, give roles or remove others. The exceptions are what a deadline does, and taking over. Anyone else can only replace its link as they leave or take over, or as staff while one of its people is disabled. A nomination is only changed by its nominator or a facilitator.
 - Nobody is put in a team by someone else, or joins an existing team as its facilitator. Nobody joins while all of its facilitators are disabled. A team is never removed.
@@ -77,10 +78,10 @@ Two kinds of call are proved in two steps:
 - **A call that can queue mail** is proved to keep secrets out of its reply, the app's tables and the accounts. What it queues is covered by "Mail about a round" instead.
 
 ## What's checked or tested
-- **Checked on every change:** a team that has people has a facilitator, and its link is replaced when someone leaves or takes over. Only an open round has reminders, and they're due 24 hours before its deadline.
+- **Checked on every change:** a team that has people has a facilitator, and its link is replaced when someone leaves or takes over. Only an open round has reminders, and they're due 24 hours before its deadline. No person is given a name with nothing visible.
 - **Secrets are also tested on the whole server,** which covers the routes for accounts and any new export. src/secrets.tests plays scenes twice, changing only what someone answered, who responded or who nominated, and compares what the others are sent. In four of them there's an earlier round and several habits, and the secrets' owners leave, are removed or change roles. In one, a developer takes over, and in two, reminders go out, by a deadline and by hand. src/access.tests tries the routes as a stranger, a developer and someone who has been removed.
 - **The page is only tested,** by scenes that read back its figures, lists and chart, and check that the addresses come before the form. In Chromium, they check time zones, and that a team of six has its warnings, its addresses and the first question on a phone's first screen. A larger team's addresses push the question down, since none is hidden. They also cover the arrow keys, stale screens, races, lost replies and crashes. The chart's layout is tested on drawn results. test/forced_colors.mjs reads the built page's pixels with forced colors emulated in Chromium, in a light theme and a dark one. No other browser is tested.
-- **Also only tested:** that someone who is removed isn't sent the new link, that results and the copied summary have no addresses, accounts and signing in, the limits on a round, such as 30 habits with different names, and the daily limits on an account.
+- **Also only tested:** that someone who is removed isn't sent the new link, that results and the copied summary have no addresses, accounts and signing in, the limits on a round, such as 30 habits, that doubled and blank names from an earlier release still work, and the daily limits on an account.
 
 ## What it can't hide
 Answers are private from the app's users, and not from whoever runs the server. Closing a round removes every record of who responded or was reminded from the app's tables and its queue of mail. But the server's files tie each answer to an account until about two days after the round closes, its backups do for as long as they're kept, and its log shows who sent a request.
@@ -95,7 +96,7 @@ Answers are private from the app's users, and not from whoever runs the server. 
 Have an admin disable their account, which replaces the links of all their teams. Once all of a team's facilitators are disabled, any of its people can press "Become facilitator". **A facilitator who is only away can't be replaced until their account is disabled,** so give a team more than one. Staff and admins have no other rights in a team that they aren't in. In one that they are in, they can take over like anyone else, even if it was they who disabled its facilitators.
 
 ## Finding your way
-- share/tally.stet counts the answers and flags a habit.
+- share/tally.stet counts the answers and flags a habit, and share/naming.stet says when two names are the same.
 - src/ is the server. state.stet has the tables and their rules, access.stet says who may do what, and secrets.stet says what each person may know. A round goes through rounds, nominations, answers, closing, results and decisions.stet. Beside those are deadlines, reminders, reminder_offer and round_mail.stet.
 - site/src/ is the page, which starts in app.stet.
 

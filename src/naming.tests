@@ -1,14 +1,10 @@
 // A name has to show something, and a habit's has to look different from the others in its round.
-import calls { Edit }
 import test_tabs { css, open_tab }
 import server/scenarios
 import ./account { signed_in }
 import ./main { play }
 import ./nominations { nominated_in, round_with }
-import ./people
 import ./roster { crew_of }
-import ./rounds
-import ./teams
 
 const edited_title = css("dialog input[placeholder='Daily standup']")
 
@@ -80,6 +76,10 @@ test "a name of just a NUL is refused as a blank one is, on every form" with sce
 
     tab.type(field, name)
     tab.click(button)
+    expect tab.is_visible(message) and tab.value(field) == name
+
+    // The server can't name the one field of that form, so its refusal goes under the buttons.
+    if form is :team_edit and name != " " { return }
     expect tab.texts(css(".field-error")) == [message]
     expect tab.attribute(field, "aria-invalid") == "true"
   })

@@ -1,9 +1,10 @@
 // Putting habits forward for a round. To nominate a habit is to hint that you'd drop it, so nobody
 // is told who did.
 import calls { Edit, Seen }
-import unicode
 import server/backend { User }
+import ../share/naming
 import ./access { Seat }
+import ./name_rules
 import ./round_rows { Nomination, max_habits }
 import ./state { State }
 
@@ -37,7 +38,7 @@ export mutation add(user: User, edit db: State, round_id: Text, habit: Habit) {
   }
 
   id = id_after(db.nominations.keys_in(:under(round_id)))
-  check_is_new(db, round_id, id, habit)
+  check_title(db, round_id, id, habit.title)
   db.nominations.insert((round_id, id), Nomination { habit, nominator_id: user.id })
 }
 
@@ -58,8 +59,12 @@ export mutation update(
   habit: Edit<Habit>,
 ) -> Habit {
   var saved = access.nomination_to_change(db, user, round_id, id)
-  saved.habit = habit.over(saved.habit)
-  check_is_new(db, round_id, id, saved.habit)
+  edited = habit.over(saved.habit)
+
+  // An earlier release may have saved a title that would be refused, and its details can still
+  // change.
+  if edited.title != saved.habit.title { check_title(db, round_id, id, edited.title) }
+  saved.habit = edited
   db.nominations.put((round_id, id), saved)
   saved.habit
 }
@@ -71,26 +76,11 @@ export mutation withdraw(user: User, edit db: State, round_id: Text, seen: Seen<
   db.nominations.remove((round_id, id))
 }
 
-fn check_is_new(db: State, round_id: Str, id: Str, habit: Habit) {
-  if is_listed(db, round_id, id, unicode.name_key(habit.title)) {
+fn check_title(db: State, round_id: Str, id: Str, title: Str) {
+  naming.check_visible(title, "Name the habit, in up to 80 characters.", "title")
+  if name_rules.is_listed(db, round_id, id, title) {
     fail calls.invalid("That habit is already on the list.", field: "title")
   }
-}
-
-// Whether any nomination but `id` has this name.
-fn is_listed(db: State, round_id: Str, id: Str, name: Str) -> Bool {
-  claim result == any key: (Text, Text) {
-    key.0 == round_id
-      and key.1 != id
-      and db.nominations.row(key) is some(other)
-      and unicode.name_key(other.habit.title) == name
-  }
-
-  for other in db.nominations.all().under(round_id) {
-    if other.key().1 != id and unicode.name_key(other.value().habit.title) == name { return true }
-  }
-
-  false
 }
 
 pub fn remove_all(edit db: State, round_id: Str) {

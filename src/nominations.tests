@@ -138,7 +138,11 @@ test "a habit that has since been dropped isn't suggested, however it was typed"
   play(() => {
     crew = crew_of(5)
     review(crew, ["Übergabe", "Mobbing"], [:paused, :paused])
-    review(crew, [each("übergabe", "U\u{308}bergabe", "Übergabe\u{a0}")], [:dropped])
+    review(
+      crew,
+      [each("übergabe", "U\u{308}bergabe", "Übergabe\u{a0}", "Über\u{ad}gabe")],
+      [:dropped],
+    )
     tab = crew.bo().open_tab("/rounds/{round_with(crew, [])}")
     expect tab.texts(css("[aria-label='Paused or changed earlier'] button")) == ["Mobbing"]
   })

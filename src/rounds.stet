@@ -2,6 +2,7 @@
 import calls { Seen }
 import error
 import server/backend { Now, Request, Tx, User }
+import ../share/naming
 import ../share/tally { min_responses }
 import ./access
 import ./allowance
@@ -120,6 +121,7 @@ export mutation start(
   title: RoundTitle,
 ) -> Text {
   access.seat(db, user, team_id).check_facilitator()
+  naming.check_visible(title, "Enter a title of up to 80 characters.", "title")
   if db.rounds.find(it => it.under_way, team_id) is not none {
     fail calls.invalid("This team already has a round under way.")
   }

@@ -1,6 +1,6 @@
 // Habits that can be nominated with one press.
 import icons { Icon }
-import unicode
+import ../../share/naming
 import ../../src/decisions { LogEntry }
 import ../../src/nominations { Habit }
 
@@ -42,12 +42,12 @@ view Chips(label: Str, round_id: Text, habits: List<Habit>) {
 }
 
 // The habits that were paused or changed when they were last decided on. The log has the newest
-// first.
+// first. An earlier release may have saved a name that can't be seen, and so can't be nominated.
 fn on_trial(log: [LogEntry]) -> List<Habit> {
   var seen = Set<Text>(), habits = List<Habit>()
   for entry in log {
     name = name_of(entry.habit)
-    if seen.has(name) { continue }
+    if seen.has(name) or not naming.is_visible(entry.habit.title) { continue }
     seen.add(name)
     if entry.decision.outcome is :paused | :changed { habits.push(entry.habit) }
   }
@@ -61,4 +61,4 @@ fn without(habits: [Habit], others: [Habit]) -> List<Habit> {
 }
 
 // Two habits are the same if these are, as they are to the server.
-fn name_of(habit: Habit) -> Text { unicode.name_key(habit.title) }
+fn name_of(habit: Habit) -> Text { naming.key_of(habit.title) }
