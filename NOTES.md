@@ -1,7 +1,7 @@
 # Notes
 
 ## Open questions
-- **Is "Remind up to 2 people" acceptable where the exact number would give someone away?** The ticket has the button say how many it will mail, and hides it when that's nobody. But reminders skip anyone who has left or is disabled. So a facilitator could remove Flo, and see from whether the number dropped if she had responded, which nobody may be told. That rule is kept. Where the number depends on whether such a person responded, the button gives the most that it could be, and is offered even though it may mail nobody. Everywhere else it's exact.
+None.
 
 ## Rules that always hold
 
@@ -15,7 +15,7 @@
 | The site's staff and admins | Accounts, and nothing of a team that they aren't in | Invite and disable accounts. Disabling one replaces its teams' links |
 
 ### Answers
-- Nobody is shown my answers but me. That includes the facilitator and the site's admin, and whoever takes over the team.
+- Nobody is shown my answers but me. That includes the facilitator and the site's admin, and whoever takes over the team. But whoever can read my mail can reset my password, and so sign in as me and see my answers in an open round.
 - Nobody is told whether I've responded or been reminded, or which habits I nominated, and nothing that's sent afterward says when I did. The team only sees how many have responded.
 - A response is one person's answers about every habit in the round. Nobody can skip a habit, so each result rests on all five or more.
 - I have one response in a round. Only I can change it, and only while the round is open and I'm in the team.
@@ -62,7 +62,7 @@
 - Only its facilitators start, open and close its rounds, apart from a deadline that one of them set, and only they record its decisions.
 - Nobody is put in a team by someone else.
 - I can make myself facilitator of a team that exists only if I'm in it, and only while all of its facilitators are disabled, however that came about. The first to confirm gets the role.
-- Taking over replaces the invitation link, and changes nothing else. A disabled facilitator keeps their role, and has it again if they're enabled.
+- Taking over replaces the invitation link, and changes nothing else. A disabled facilitator keeps their role, and has it again if they're enabled, unless a facilitator has removed or demoted them meanwhile. Staff who take over can do that too.
 - A team that has people has a facilitator, though they may be disabled.
 - Joining a team takes its current link. Nobody new can join while all of its facilitators are disabled.
 - Someone who has left or been removed can't get back in by what they know. An old link doesn't work, and a new one can't be worked out.
@@ -84,14 +84,16 @@
 - Someone who joins after answering has opened sits that round out, and sees its results.
 - The response of someone who leaves during a round still counts.
 - A deadline is shown in the reader's time zone, on the open round and wherever that's listed. A response at the very moment of the deadline is late.
-- Everyone whom a round asks is mailed when it opens, its facilitators when a deadline lapses, and the whole team when it closes with results. Someone who joins or is enabled afterward doesn't get that mail.
+- Everyone whom a round asks is mailed when it opens, its facilitators when a deadline lapses, and the whole team when it closes with results. Someone who joins afterward doesn't get that mail. Whether a person is disabled is looked at as their mail is sent, so mail that's still waiting, such as a round's results, can reach someone who has been enabled since.
 - Those who haven't responded are reminded 24 hours before the deadline, unless it was set with 24 hours or less to go, or the round's last reminders were under 24 hours ago. If the server was down then, they're reminded when it's back, unless the deadline has passed.
 - A facilitator's "Remind 2 people" sends the same people the same reminder, which says that a facilitator asked for it, but not which. It works on an overdue round too, and counts the facilitator if they haven't responded.
+- Reminders skip anyone who has left or is disabled, so an exact number could tell whether such a person had responded. Where it would, the button gives the most that it could be, as in "Remind up to 2 people", and is offered even though it may mail nobody. Everywhere else it's exact.
 - For 24 hours after any reminders, facilitators see in place of that button when they can next send one, in their own time zone. A press that's refused as too soon gives that time in UTC as well. With nobody to mail, neither the button nor the time is shown.
 - A deadline's reminders that go within a minute of their time count as on time, and the 24 hours run from that time.
 - Failed mail is retried until it's sent or no longer wanted, with no time limit, even if the relay refuses it. A new reminder of either kind replaces one that's still waiting. Mail about a lapsed deadline is sent even if the round has since moved on.
 - The count of responses is live, so that a facilitator knows when to close.
 - A habit may be asked about again at once, even of fewer people.
+- A round that's never closed keeps its answers, even once everyone has left the team.
 - A round that's closed with fewer than five responses never has results.
 - The habits that aren't flagged are labeled too: not wanted, evenly split, quietly liked (most want it, and the middle guess is under half) or wanted.
 - "Uncertain" is beside the label in the results, the copied summary and the decision log. The log's search finds that word, and its filter by a label gives sure and uncertain rows together. If responses are missing, each habit's card gives the possible support among all who were asked.
@@ -102,5 +104,6 @@
 - A habit that was last paused or changed is suggested for the next round.
 - The invitation link is replaced whenever someone leaves, is removed or is disabled, even if they were disabled already or were its only facilitator. An account that was disabled before that rule came in kept its teams' links. Once the last person has left, nobody can reach the team.
 - Disabling an account doesn't take it out of its teams, so it's still asked and counted as a teammate until a facilitator removes it. The team's list of people marks it.
+- Disabling someone leaves their other accounts as they are, and any invitations to the site that they sent still work.
 - While all of a team's facilitators are disabled, its Rounds and People screens and its round under way say so, and offer "Become facilitator". The page for its current link says why nobody can join.
 - The last facilitator who can sign in may leave or step down if a disabled one remains. Any of the team's people can then take over.

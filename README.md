@@ -84,16 +84,19 @@ Two kinds of call are proved in two steps:
 - **Also only tested:** that someone who is removed isn't sent the new link, that results and the copied summary have no addresses, accounts and signing in, the limits on a round, such as 30 habits, that doubled and blank names from an earlier release still work, and the daily limits on an account.
 
 ## What it can't hide
-Answers are private from the app's users, and not from whoever runs the server. Closing a round removes every record of who responded or was reminded from the app's tables and its queue of mail. But the server's files tie each answer to an account until about two days after the round closes, its backups do for as long as they're kept, and its log shows who sent a request.
+Answers are private from the app's users, and not from whoever runs the server. Closing a round removes every record of who responded or was reminded from the app's tables and its queue of mail. But the server's files tie each answer to an account until about two days after the round closes, its backups do for as long as they're kept, and its log shows who sent a request. A round that's never closed keeps its answers, even once everyone has left the team.
 
 - **The app doesn't judge an address, so the team has to look.** Anyone can make several accounts and name them after colleagues. If all the other responses are theirs, they can read yours off the totals. The form lists the address of everyone who is asked, in lower case, and marks any that has a character outside ASCII. Only you can tell that one isn't your teammate's, and "rn" for "m" or "1" for "l" is still for you to spot.
+- **Whoever can read your mail can reset your password,** and so see your answers in an open round.
 - **Whoever handles your mail can see that you were reminded,** and so that you hadn't responded by then. That goes for the site's mail relay and your own provider or employer, and the form says so. They can also tell from a reminder that doesn't come, or from an opening mail that was dropped after a delay, that you had responded. A facilitator can choose when a reminder goes, and might watch whose phone lights up.
 - **Results are exact.** If everyone responds and all say the same, anyone can tell what each said. At "1 of 5 would keep it", that one person can tell what the other four said. People who pool their own answers can work out the rest.
 - **The count of responses is live.** "5 of 5" says that everyone has responded. The team sees responses and nominations as they arrive, so someone who knows that only one person could just have acted can tell that they did. A facilitator can bring that about, by removing everyone else from the team during a round.
 - **A habit may be asked about again at once.** If that's with one person fewer, and the others answer as before, the difference between the two totals is that person's answer.
 
 ## When a facilitator has gone
-Have an admin disable their account, which replaces the links of all their teams. Once all of a team's facilitators are disabled, any of its people can press "Become facilitator". **A facilitator who is only away can't be replaced until their account is disabled,** so give a team more than one. Staff and admins have no other rights in a team that they aren't in. In one that they are in, they can take over like anyone else, even if it was they who disabled its facilitators.
+Have an admin disable their account, which replaces the links of all their teams. Once all of a team's facilitators are disabled, any of its people can press "Become facilitator". **A facilitator who is only away can't be replaced until their account is disabled,** so give a team more than one. Staff and admins have no other rights in a team that they aren't in. In one that they are in, they can take over like anyone else, even if it was they who disabled its facilitators, and can then remove those from the team.
+
+Disabling someone leaves their other accounts, and any invitations to the site that they sent. Look for both at /people. Another account that's already in a team stays there until a facilitator removes it.
 
 ## Finding your way
 - share/tally.stet counts the answers and flags a habit, and share/naming.stet says when two names are the same.
