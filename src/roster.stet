@@ -47,14 +47,10 @@ export query list(user: User, request: Request, team_id: Text) -> Roster {
 
 pub fn listed(user: User, db: State, accounts: Accounts, team_id: Str) -> Roster {
   claim succeeds == (db.role_in(team_id, user.id) is not none)
+  spec may_invite =
+    db.role_in(team_id, user.id) == :facilitator and accounts.get(user.id)?.disabled != true
   claim if succeeds {
-    result.invite_code
-      == if db.role_in(team_id, user.id) == :facilitator
-          and accounts.get(user.id)?.disabled != true {
-            db.teams.row(team_id)?.invite_code
-          } else {
-            none
-          }
+    result.invite_code == if may_invite { db.teams.row(team_id)?.invite_code } else { none }
   }
 
   claim if succeeds {
@@ -168,6 +164,7 @@ export mutation replace_link(user: User, edit db: State, edit tx: Tx, team_id: T
 
 // Replaces the link of each team that a disabled person is in.
 pub fn replace_links_known_to(edit db: State, edit tx: Tx, user_id: Str) {
+  // `State.rules` needs this, and a proof isn't told what `members.disable` does.
   require account.is_disabled(tx.members, user_id)
 
   team_ids = teams_of(db, user_id)
