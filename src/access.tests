@@ -2,16 +2,17 @@ import calls { Edit }
 import server/access_test { Customer }
 import server/scenarios { TestClient, anonymous }
 import server/two_worlds
-import ./account { joined, signed_in }
 import ./answers { first_response, keep }
 import ./closing
 import ./decisions { first_decision }
+import ./helpers/accounts { id_of, invited, joined, signed_in }
+import ./helpers/crews { crew_from }
 import ./main { play }
 import ./nominations { Habit, nominated_in }
-import ./people { id_of, invited }
-import ./teams
+import ./people
 import ./roster
 import ./rounds { opening_as_seen_by }
+import ./teams
 
 // This fails if a user can see or change what's another's, or use what's only for staff. It finds
 // each export by itself, so only what's meant to be shared is listed.
@@ -31,7 +32,7 @@ test "each route keeps users apart" with scenarios {
 test "outside a member's teams, only staff can tell what their email address is" with scenarios {
   set_time_limit(5m)
   two_worlds.run(play, worlds => {
-    (admin, (bo, bo_id)) = (signed_in("admin"), invited("bo"))
+    (admin, (bo, bo_id)) = (signed_in("Admin"), invited("Bo"))
     team_id = bo.send(Server.teams.start("Payments"))
     bo.send(Server.roster.set_role(team_id, bo_id, :facilitator))
     _ = worlds.secretly_either(
@@ -59,7 +60,7 @@ const only_for_facilitators = """
 // This is called for each of two users, on one server. If the test can't make an export work, it
 // prints a line to add here, and a release waits for that.
 fn set_up_users(name: Str) -> Customer {
-  (user, signed_out, admin) = (joined(name), joined("old-{name}"), signed_in("admin"))
+  (user, signed_out, admin) = (joined(name), joined("old-{name}"), signed_in("Admin"))
   expect signed_out.post("/_calls/sign_out", "").status() == 204
   ((clerk, _), (leaver, leaver_id)) =
     (invited("clerk-{name}", :staff), invited("left-{name}", :staff))
@@ -71,7 +72,7 @@ fn set_up_users(name: Str) -> Customer {
 
   // The admin does the removing, since the test has staff end everyone else's session.
   for id in [team_id, open_team_id] {
-    user.send(Server.roster.set_role(id, id_of(admin, "admin"), :facilitator))
+    user.send(Server.roster.set_role(id, id_of("Admin"), :facilitator))
   }
 
   // Either of the customer's people can take this team over.
@@ -104,10 +105,7 @@ fn set_up_users(name: Str) -> Customer {
 }
 
 fn start_team(facilitator: TestClient, name: Str, others: [TestClient]) -> Text {
-  team_id = facilitator.send(Server.teams.start("{name}'s team"))
-  code = facilitator.send(Server.roster.list(team_id)).invite_code else panic("not a facilitator")
-  for newcomer in others { _ = newcomer.send(Server.roster.join(code)) }
-  team_id
+  crew_from([facilitator] + others, "{name}'s team").id
 }
 
 // Returns the id of a new round that has one habit.

@@ -1,79 +1,14 @@
-// Scenes get their users from `joined`, `signed_in` and `join_by_form`, and from people.tests.
-import smtp
-import test_tabs { BrowserTab, open_tab }
-import server/scenarios {
-  Checkpoint, Reply, TestClient, anonymous, as_user, becomes_true, checkpoint, last_as_reply,
-}
+import test_tabs { open_tab }
+import server/scenarios { anonymous, checkpoint }
+import ./helpers/accounts { joined, mailed_code, post_join, sign_in_by_form }
 import ./main { play }
-import ./people { invited }
-
-// `Server.FILE.NAME(…)` makes the call that the page would. A client's `send` sends it and returns
-// the result, or fails as it would on the page. `post_call` returns the whole reply.
-pub fn joined(name: Str) -> TestClient {
-  if not anyone_may_join { return invited(name).0 }
-  joined_as(name, "{name.lower_ascii()}@example.com", client_name: name)
-}
-
-// People choose their own names, so two may have the same one.
-pub fn joined_as(name: Str, address: Str, client_name: Str? = none) -> TestClient {
-  since = checkpoint()
-  _ = post_join(name, address, none)
-  reply = post_join(name, address, code_mailed_to(address, since))
-  as_user(client_name else address).with_login(reply)
-}
-
-fn post_join(name: Str, address: Str, code: Text?) -> Reply {
-  anonymous().post_call(Server.account.join(name, address, "a-password", code))
-}
-
-// Returns the code in the newest mail to them, which starts with that or with a link that ends in
-// it.
-pub fn mailed_code(name: Str, since: Checkpoint) -> Text {
-  code_mailed_to("{name}@example.com", since)
-}
-
-fn code_mailed_to(address: Str, since: Checkpoint) -> Text {
-  parsed = smtp.Address.parse_international(address) else panic("that can't be mailed")
-  to_them: Text = "MAIL {parsed.with_ascii_domain().as_str().lower_ascii()}"
-  expect becomes_true(20s, () => not since.outgoing_calls(to_them).is_empty())
-  line = copy last_as_reply(since.outgoing_calls(to_them)).body.lines()[0]
-  Text(line.cut('#').1 else line)
-}
-
-// The settings in `play` add an admin, who is `signed_in("admin")`.
-pub fn signed_in(name: Str) -> TestClient {
-  signing_in = Server.account.sign_in("{name}@example.com", "a-password")
-  as_user(name).with_login(anonymous().post_call(signing_in))
-}
-
-pub fn join_by_form(tab: BrowserTab, name: Str) {
-  if not anyone_may_join {
-    _ = invited(name)
-    return sign_in_by_form(tab, name, "a-password")
-  }
-
-  tab.click("Create an account")
-  tab.type("Email", "{name}@example.com")
-  tab.type("Name", name)
-  tab.type("Password", "a-password")
-  since = checkpoint()
-  tab.click("Join")
-  tab.type("Code", mailed_code(name, since))
-  tab.click("Join")
-}
-
-pub fn sign_in_by_form(tab: BrowserTab, name: Str, password: Str) {
-  tab.type("Email", "{name}@example.com")
-  tab.type("Password", password)
-  tab.click("Sign in")
-}
 
 test "signing in takes the right password, which its owner can change" with scenarios, test_tabs {
   play(() => {
-    (_, tab) = (joined("ann"), open_tab("/"))
-    sign_in_by_form(tab, "ann", "a-wrong-one")
+    (_, tab) = (joined("Ann"), open_tab("/"))
+    sign_in_by_form(tab, "Ann", "a-wrong-one")
     expect tab.is_visible("Those details don't match an account.")
-    sign_in_by_form(tab, "ann", "a-password")
+    sign_in_by_form(tab, "Ann", "a-password")
     tab.visit("/account")
     tab.type("Current password", "a-password")
     tab.type("New password", "another-password")
@@ -85,10 +20,10 @@ test "signing in takes the right password, which its owner can change" with scen
 test "nobody joins without the code that was mailed to their address" with scenarios {
   play(() => {
     since = checkpoint()
-    _ = post_join("ann", "ann@example.com", none)
-    code = if anyone_may_join { mailed_code("ann", since) } else { "" }
+    _ = post_join("Ann", "ann@example.com", none)
+    code = if anyone_may_join { mailed_code("Ann", since) } else { "" }
     refusal = if anyone_may_join { "That code is wrong" } else { "You need an invitation" }
-    expect post_join("bo", "bo@example.com", code).contains(refusal)
+    expect post_join("Bo", "bo@example.com", code).contains(refusal)
     expect anonymous().send(Server.account.sign_in("bo@example.com", "a-password")) fails _
   })
 }

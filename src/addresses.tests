@@ -2,12 +2,12 @@
 // with.
 import test_tabs { css }
 import server/scenarios { TestClient, anonymous, checkpoint, wait }
-import ./account { joined, joined_as, signed_in }
+import ./account
 import ./answers { first_response, keep }
 import ./deadlines { round_due_on_friday }
+import ./helpers/accounts { joined, joined_as, set_disabled, signed_in }
+import ./helpers/crews { Crew, crew_from, crew_of, leaving }
 import ./main { play }
-import ./people { id_of }
-import ./roster { Crew, crew_of, leaving }
 import ./rounds { open_round }
 
 test "Ed can see that the round asks Ann's spare accounts, even one that she has removed"
@@ -16,10 +16,10 @@ test "Ed can see that the round asks Ann's spare accounts, even one that she has
     var crew = crew_of(1)
     ed = crew.add("Ed")
     spares = List.filled_by(3, i => joined_as(["Bo", "Cy", "Di"][i], "spare{i + 1}@example.net"))
-    for spare in spares { _ = spare.send(Server.roster.join(crew.code())) }
+    for spare in spares { crew.admit(spare) }
     round_id = open_round(crew, ["Standup"])
     for spare in spares[..each(3, 1, 0)] { _ = spare.send(first_response(round_id, [keep(2)])) }
-    crew.ann().send(Server.roster.remove(crew.id, crew.id_of("Di")))
+    crew.remove("spare3@example.net")
 
     tab = ed.open_tab("/rounds/{round_id}")
     expect tab.texts(css(".asked li")) == [
@@ -71,11 +71,8 @@ const look_alikes: List<(Text, Text)> = [
 ]
 
 fn crew_with_look_alikes() -> Crew {
-  crew = crew_of(6)
-  for i, (address, _) in look_alikes {
-    _ = joined_as("Zed {i}", address).send(Server.roster.join(crew.code()))
-  }
-
+  var crew = crew_of(6)
+  for i, (address, _) in look_alikes { crew.admit(joined_as("Zed {i}", address)) }
   crew
 }
 
@@ -84,7 +81,7 @@ test "Ed can tell an address from one that's made to look like it" with scenario
     crew = crew_with_look_alikes()
     usual = ["ann", "bo", "cy", "di", "ed", "flo"].map(name => "{name}@example.com")
     expected = usual + look_alikes.map(it => it.1)
-    tab = crew.people[4].open_tab("/rounds/{open_round(crew, ["Standup"])}")
+    tab = crew.ed().open_tab("/rounds/{open_round(crew, ["Standup"])}")
     expect tab.texts(css(".asked .address")) == expected
     expect tab.has_text(css(".asked p"), "can imitate ordinary letters")
     tab.visit("/teams/{crew.id}/people")
@@ -138,11 +135,8 @@ test "no screen shows a teammate's address in capitals, or without the mark that
   mark: Text = if codes.is_empty() { "" } else { " Unusual characters:{codes.join("")}" }
   expected = "x{glyphs.map(it => it.shown).join("")}@odd.example{mark}"
   play(() => {
-    (crew, viewer) = (crew_of(3), signed_in("admin"))
-    for person in [copy viewer, joined_as("Di", address)] {
-      _ = person.send(Server.roster.join(crew.code()))
-    }
-
+    viewer = signed_in("Admin")
+    crew = crew_from([joined("Ann"), joined("Bo"), joined("Cy"), viewer, joined_as("Di", address)])
     (round_id, team) = (open_round(crew, ["Standup"]), "/teams/{crew.id}")
     tab = viewer.open_tab("/")
     screens: List<(Text, Int)> = [
@@ -176,9 +170,9 @@ data Part { is_asked: Bool, responds: Bool, fate: Fate }
 type Parts = List<Part> where it.size <= 4
 
 // Everyone after Ann and Bo is called Cy, so only an address tells them apart.
-fn namesake_joins(crew: Crew, login: Str) -> TestClient {
+fn namesake_joins(edit crew: Crew, login: Str) -> TestClient {
   person = joined_as("Cy", "{login}@example.com")
-  _ = person.send(Server.roster.join(crew.code()))
+  crew.admit(person)
   person
 }
 
@@ -187,30 +181,29 @@ test "a round lists the address of everyone whose response could count, and of n
 ) with scenarios, test_tabs {
   set_time_limit(5m)
   play(() => {
-    (crew, admin) = (crew_of(2), signed_in("admin"))
+    var crew = crew_of(2)
     var in_team: List<Text> = ["ann", "bo", "cy1", "cy2", "cy3"]
-    for login in in_team[2..] { _ = namesake_joins(crew, login) }
+    for login in in_team[2..] { _ = namesake_joins(edit crew, login) }
     var asked = copy in_team, people = Map<Int, TestClient>()
     for i, part in parts {
       if not part.is_asked { continue }
-      people[i] = namesake_joins(crew, "extra{i}")
+      people[i] = namesake_joins(edit crew, "extra{i}")
       asked.push("extra{i}")
     }
 
     round_id = open_round(crew, ["Standup"])
     for i, part in parts {
-      person = copy people.get(i) else namesake_joins(crew, "extra{i}")
+      person = copy people.get(i) else namesake_joins(edit crew, "extra{i}")
       if part.responds {
         reply = person.post_call(first_response(round_id, [keep(2)]))
         expect (reply.status() == 200) == part.is_asked
       }
 
-      id = id_of(admin, "extra{i}")
       match part.fate {
         :stays => {}
         :leaves => person.send(leaving(crew.id))
-        :is_removed => crew.ann().send(Server.roster.remove(crew.id, id))
-        :is_disabled => admin.send(Server.people.set_disabled(id, true))
+        :is_removed => crew.remove("extra{i}")
+        :is_disabled => set_disabled("extra{i}", true)
       }
 
       if part.fate is :stays | :is_disabled { in_team.push("extra{i}") }
@@ -238,9 +231,9 @@ test "a phone's first screen has the warnings, every address and the first quest
 
 test "on a phone, no name hides an address, and no address is cut off" with scenarios, test_tabs {
   play(() => {
-    crew = crew_of(5)
+    var crew = crew_of(5)
     address = "{"a-very-long-address.".repeat(3)}x@example.net"
-    _ = joined_as("W".repeat(100), address).send(Server.roster.join(crew.code()))
+    crew.admit(joined_as("W".repeat(100), address))
     tab = crew.bo().open_tab("/rounds/{open_round(crew, ["Standup"])}")
     tab.resize(320, 600)
     expect tab.is_visible(address) and not tab.overflows_horizontally(css(".asked"))

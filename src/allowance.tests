@@ -1,13 +1,13 @@
 import calls { Edit, Seen }
 import tasks
 import server/scenarios { kill, start, wait }
-import ./account { joined }
 import ./answers { first_response, keep }
 import ./closing
 import ./decisions { first_decision }
+import ./helpers/accounts { joined }
+import ./helpers/crews { crew_from, crew_of }
 import ./main { play }
 import ./nominations { Habit }
-import ./roster { Crew, crew_of }
 import ./rounds { opening_as_seen_by }
 import ./teams
 
@@ -45,12 +45,7 @@ test "a coach can start 25 teams in a day, and run a full round with each" with 
     first = crew_of(5)
     coach = first.ann()
     for number in 1..=25 {
-      crew = Crew {
-        ..first,
-        id: if number == 1 { first.id } else { coach.send(Server.teams.start("Team {number}")) },
-      }
-
-      for person in crew.people { _ = person.send(Server.roster.join(crew.code())) }
+      crew = if number == 1 { copy first } else { crew_from(first.people, "Team {number}") }
       round_id = coach.send(Server.rounds.start(crew.id, "Spring"))
       for i in 0..30 {
         coach.send(Server.nominations.add(round_id, Habit { title: "Meeting {i}" }))

@@ -1,8 +1,8 @@
 import test_tabs { BrowserTab, css, in_row }
 import server/scenarios { TestClient, becomes_true }
-import ./account { joined }
+import ./helpers/accounts { joined }
+import ./helpers/crews { crew_of }
 import ./main { play }
-import ./roster { crew_of }
 import ./rounds { open_round }
 
 pub fn keep(guess: Size) -> Line { Line { choice: :keep, guess } }
@@ -152,15 +152,14 @@ test "only those who were asked, and are still in the team, can answer" with sce
     expect late.send(response) fails e and e.kind is :forbidden
     expect joined("Mal").send(response) fails e and e.kind is :not_found
 
-    crew.ann().send(Server.roster.remove(crew.id, crew.id_of("Bo")))
+    crew.remove("Bo")
     expect crew.bo().send(response) fails e and e.kind is :not_found
   })
 }
 
 test "in a large team, a guess is typed" with scenarios, test_tabs {
   play(() => {
-    var crew = crew_of(7)
-    for number in 1..=7 { _ = crew.add("dev{number}") }
+    crew = crew_of(14)
     round_id = open_round(crew, ["Standup"])
     tab = crew.bo().open_tab("/rounds/{round_id}")
     tab.click("Drop it")

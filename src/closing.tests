@@ -2,9 +2,9 @@ import tasks
 import test_tabs { css }
 import server/scenarios { TestClient, becomes_true, kill, start, wait }
 import ./answers { drop, first_response, keep, pick }
+import ./helpers/crews { Crew, crew_of, leaving }
 import ./main { play }
 import ./results { Results }
-import ./roster { Crew, crew_of, leaving }
 import ./rounds { open_round }
 
 pub fn results_of(viewer: TestClient, round_id: Str) -> Results {
@@ -29,7 +29,7 @@ test "a round that's closed with four responses never has results" with scenario
     tab.click("Close it")
     expect tab.is_visible("This round has no results")
     expect tab.has_text(css("main"), "It closed with 4 responses.")
-    expect crew.people[4].send(first_response(round_id, [drop(4)])) fails e
+    expect crew.ed().send(first_response(round_id, [drop(4)])) fails e
       and e.message.contains("isn't open for answers")
     expect results_of(crew.ann(), round_id).habits.is_empty()
   })
@@ -58,7 +58,7 @@ test "someone who is still answering when the round closes is told" with scenari
   play(() => {
     crew = crew_of(6)
     round_id = round_answered_by(crew, 5)
-    tab = crew.people[5].open_tab("/rounds/{round_id}")
+    tab = crew.flo().open_tab("/rounds/{round_id}")
     pick(tab, "Standup", "Keep it", 2)
     tab.set_network(:late_request(1s))
     tab.click("Send my answers")
@@ -75,9 +75,10 @@ test "when responses race with the close, just those that were accepted are coun
     simulate(only: [], () => {
       crew = crew_of(7)
       round_id = round_answered_by(crew, 4)
-      replies = tasks.map_index(4, i => {
-        if i == 1 { return crew.ann().post_call(Server.closing.close(round_id)) }
-        crew.people[4 + max(0, i - 1)].post_call(first_response(round_id, [keep(0)]))
+      racers = crew.named(["Ed", "Ann", "Flo", "Gus"])
+      replies = tasks.map(racers, person => {
+        if person.name == "Ann" { return person.post_call(Server.closing.close(round_id)) }
+        person.post_call(first_response(round_id, [keep(0)]))
       })
 
       accepted = replies.count(reply => reply.status() == 200) - 1
@@ -104,7 +105,7 @@ test "a response is saved once, whatever the network does" with scenarios, test_
   play(() => {
     crew = crew_of(5)
     round_id = round_answered_by(crew, 4)
-    tab = crew.people[4].open_tab("/rounds/{round_id}")
+    tab = crew.ed().open_tab("/rounds/{round_id}")
     pick(tab, "Standup", "Keep it", 2)
     tab.set_network(each(:lost_request(1), :lost_reply(1), :repeat(5s)))
     tab.click("Send my answers")

@@ -6,12 +6,12 @@ import server/saved_state
 import server/scenarios { TestClient, becomes_true, checkpoint, kill, move_clock, start, wait }
 import ./answers { Line, Sheet, drop, first_response, keep, survey_of }
 import ./closing { results_of }
+import ./helpers/accounts { set_disabled }
+import ./helpers/crews { Crew, crew_of }
 import ./main { play }
 import ./nominations { round_with }
-import ./roster { Crew, crew_of }
 import ./round_rules { with_responses }
 import ./rounds { open_round, opening_as_seen_by }
-import ./takeover { set_disabled }
 
 // A time in UTC. A scene starts on Monday 1 March, just after 09:00.
 pub fn march(day: Int, hour: Int, minute: Int = 0) -> Moment {
@@ -150,7 +150,7 @@ test "with five responses, a round closes at its deadline and not before"
     round_id = round_due_on_friday(crew)
     respond(crew.people[..4], round_id)
     wait_until(march(5, 17) - 2s)
-    respond(crew.people[4..5], round_id)
+    respond([crew.ed()], round_id)
     tab = crew.bo().open_tab("/rounds/{round_id}")
     expect tab.is_visible("5 of 6 have responded")
 
@@ -167,7 +167,7 @@ test "with four, it's overdue until Ann sets another deadline" with scenarios, t
     round_id = round_due_on_friday(crew)
     respond(crew.people[..4], round_id)
     wait_until(march(6, 12))
-    respond(crew.people[4..5], round_id)
+    respond([crew.ed()], round_id)
     wait_until(march(8, 10))
     tab = crew.ann().open_tab("/")
     for address in ["/", "/teams/{crew.id}", "/rounds/{round_id}"] {
@@ -194,12 +194,12 @@ test "a round closes at its deadline while the server is down and Ann is disable
     crew = crew_of(6)
     round_id = round_due_on_friday(crew)
     respond(crew.people[..5], round_id)
-    set_disabled("ann", true)
+    set_disabled("Ann", true)
     wait_until(march(3, 12))
     kill()
     wait_until(march(7, 12))
     start([])
-    expect crew.people[5].send(first_response(round_id, [keep(0)])) fails e
+    expect crew.flo().send(first_response(round_id, [keep(0)])) fails e
       and e.message.contains("isn't open for answers")
     tab = crew.bo().open_tab("/rounds/{round_id}")
     expect tab.is_visible("5 of 6 people responded. Closed on Mar 5, 2027.")
@@ -213,7 +213,8 @@ test "late responses don't close a round, even if they race with its deadline" w
     respond(crew.people[..4], round_id)
     simulate(only: [], () => {
       move_clock(march(5, 17) - server_time())
-      _ = tasks.map_index(3, i => crew.people[4 + i].send(first_response(round_id, [keep(0)])))
+      late = crew.named(["Ed", "Flo", "Gus"])
+      _ = tasks.map(late, person => person.send(first_response(round_id, [keep(0)])))
       wait(3s)
       expect survey_of(crew.bo(), round_id).response_count == 7
       expect deadline_of(crew.bo(), round_id)?.has_lapsed == true

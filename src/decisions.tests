@@ -2,9 +2,9 @@ import test_tabs { css, in_row }
 import server/scenarios { becomes_true, wait }
 import ./answers { expect_arrows_stay_in_question }
 import ./closing { results_of, round_answered_by }
+import ./helpers/crews { crew_of }
 import ./main { play }
 import ./results { closed_round }
-import ./roster { crew_of }
 
 pub fn first_decision(
   round_id: Str,
@@ -59,7 +59,7 @@ test "two facilitators can't overwrite each other's decision unawares" with scen
     crew = crew_of(5)
     round_id = round_answered_by(crew, 5)
     crew.ann().send(Server.closing.close(round_id))
-    crew.ann().send(Server.roster.set_role(crew.id, crew.id_of("Bo"), :facilitator))
+    crew.promote("Bo")
     tab = crew.ann().open_tab("/rounds/{round_id}")
     tab.click("Record a decision: Standup")
     tab.click("Keep it")

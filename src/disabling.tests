@@ -2,16 +2,12 @@
 import tasks
 import test_tabs { css }
 import server/scenarios { TestClient, becomes_true, kill, start, wait }
-import ./account { joined, signed_in }
+import ./helpers/accounts { id_of, invited, joined, set_disabled, signed_in }
+import ./helpers/crews { crew_from, crew_of }
 import ./main { play }
-import ./people { id_of, invited }
-import ./roster { crew_of }
-import ./takeover { set_disabled }
+import ./people
+import ./roster
 import ./teams
-
-fn code_of(facilitator: TestClient, team_id: Str) -> Text {
-  facilitator.send(Server.roster.list(team_id)).invite_code else panic("not a facilitator")
-}
 
 fn expect_refused(person: TestClient, code: Str) {
   refusal = "That invitation link doesn't work. Ask your facilitator for a new one."
@@ -24,12 +20,11 @@ test "disabling Flo replaces the links of her two teams for good, and not a thir
   play(() => {
     (crew, gus) = (crew_of(6), joined("Gus"))
     (second, third) =
-      (crew.bo().send(Server.teams.start("Search")), crew.bo().send(Server.teams.start("Billing")))
-    (known, other) = ([crew.code(), code_of(crew.bo(), second)], code_of(crew.bo(), third))
-    _ = crew.people[5].send(Server.roster.join(known[1]))
+      (crew_from([crew.bo(), crew.flo()], "Search"), crew_from([crew.bo()], "Billing"))
+    (known, other) = ([crew.code(), second.code()], third.code())
     tab = crew.ann().open_tab("/teams/{crew.id}/people")
 
-    set_disabled("flo", true)
+    set_disabled("Flo", true)
     for code in known { expect_refused(gus, code) }
     expect becomes_true(2s, () => tab.value("Invitation link").ends_with("/join/{crew.code()}"))
     expect tab.texts(css(".roster li:last-child")) == ["F Flo flo@example.com Disabled"]
@@ -38,9 +33,9 @@ test "disabling Flo replaces the links of her two teams for good, and not a thir
     kill()
     start([])
     for code in known { expect_refused(gus, code) }
-    set_disabled("flo", false)
+    set_disabled("Flo", false)
     for code in known { expect_refused(gus, code) }
-    expect gus.send(Server.roster.join(other)) == third
+    expect gus.send(Server.roster.join(other)) == third.id
     expect gus.send(Server.roster.join(shown)) == crew.id
   })
 }
@@ -49,13 +44,13 @@ test "the link stops working even if Ann was the only facilitator" with scenario
   play(() => {
     crew = crew_of(6)
     (gus, old_code) = (joined("Gus"), crew.code())
-    set_disabled("ann", true)
+    set_disabled("Ann", true)
     tab = gus.open_tab("/join/{old_code}")
     expect tab.has_text(css("h1"), "That invitation link doesn't work.")
     expect not tab.screen().contains("Payments")
 
     crew.bo().send(Server.roster.take_over(crew.id))
-    tab.visit("/join/{code_of(crew.bo(), crew.id)}")
+    tab.visit("/join/{crew.code(seen_by: crew.bo())}")
     tab.click("Join the team")
     expect tab.address() == "/teams/{crew.id}"
   })
@@ -66,14 +61,14 @@ test "a facilitator who is disabled during a slow request isn't sent a link that
     with scenarios {
   play(() => {
     (crew, gus) = (crew_of(2), joined("Gus"))
-    crew.ann().send(Server.roster.set_role(crew.id, crew.id_of("Bo"), :facilitator))
+    crew.promote("Bo")
     codes = tasks.map_index(2, i => {
       if i == 0 {
         return crew.bo().with_slow_body(2s).send(Server.roster.list(crew.id)).invite_code
       }
 
       wait(100ms)
-      set_disabled("bo", true)
+      set_disabled("Bo", true)
       none
     })
 
@@ -83,21 +78,21 @@ test "a facilitator who is disabled during a slow request isn't sent a link that
 
 test "a disabling that's refused, or an enabling, leaves the link alone" with scenarios {
   play(() => {
-    (crew, (clerk, _), admin) = (crew_of(2), invited("clerk", :staff), signed_in("admin"))
+    (crew, (clerk, _), admin) = (crew_of(2), invited("Clerk", :staff), signed_in("Admin"))
     code = crew.code()
     _ = admin.send(Server.roster.join(code))
-    expect clerk.send(Server.people.set_disabled(id_of(admin, "admin"), true)) fails e
+    expect clerk.send(Server.people.set_disabled(id_of("Admin"), true)) fails e
       and e.kind is :forbidden
-    expect crew.bo().send(Server.people.set_disabled(crew.id_of("Ann"), true)) fails e
+    expect crew.bo().send(Server.people.set_disabled(id_of("Ann"), true)) fails e
       and e.kind is :forbidden
-    set_disabled("bo", false)
+    set_disabled("Bo", false)
     expect crew.code() == code
   })
 }
 
 test "whoever disables Bo is sent nothing of his team" with scenarios, test_tabs {
   play(() => {
-    (crew, (clerk, _)) = (crew_of(2), invited("clerk", :staff))
+    (crew, (clerk, _)) = (crew_of(2), invited("Clerk", :staff))
     (old_code, tab) = (crew.code(), clerk.open_tab("/people"))
     tab.click("Disable bo@example.com")
     expect tab.is_visible("Enable bo@example.com") and crew.code() != old_code
@@ -111,8 +106,8 @@ test "if Bo joins just as he's disabled, he's either kept out or his link is rep
     with scenarios {
   play(() => {
     simulate(only: [], () => {
-      (crew, bo, admin) = (crew_of(1), joined("Bo"), signed_in("admin"))
-      (code, bo_id) = (crew.code(), id_of(admin, "bo"))
+      (crew, bo, admin) = (crew_of(1), joined("Bo"), signed_in("Admin"))
+      (code, bo_id) = (crew.code(), id_of("Bo"))
       statuses = tasks.map_index(2, i => match i {
         0 => bo.post_call(Server.roster.join(code)).status()
         else => admin.post_call(Server.people.set_disabled(bo_id, true)).status()

@@ -6,13 +6,13 @@ import server/rules
 import server/saved_state
 import server/scenarios { main_host, start }
 import server/store
-import ./account { signed_in }
 import ./answers { drop, first_response }
 import ./closing { results_of }
 import ./decisions { first_decision }
+import ./helpers/accounts { address_of, signed_in }
+import ./helpers/crews { Crew, leaving }
 import ./main { play }
 import ./nominations { nominated_in, round_with }
-import ./roster { Crew }
 import ./round_rows { Habit, Nomination, Round, RoundIndexes, Survey }
 import ./rounds { opening_as_seen_by }
 import ./state { UserName, store_options }
@@ -34,7 +34,7 @@ EarlierState is saved_state.Stored {
   fn rules(_before: EarlierState, _after: EarlierState, edit _tx: saved_state.Tx) {}
 }
 
-const logins: List<Text> = ["ann", "bo", "cy", "di", "ed", "flo"]
+const people: List<Text> = ["Ann", "Bo", "Cy", "Di", "Ed", "Flo"]
 const titles: List<Text> = ["Daily standup", "Daily  standup", "\u{0}"]
 const round_id = "round"
 
@@ -45,17 +45,11 @@ fn save_earlier_data(is_open: Bool) {
     password = members.hash_password("a-password", database)
     database.change(rules.no_caller(), (db, tx) => {
       var ids = List<Text>()
-      for login in logins {
-        id = members.add_account(edit tx, "{login}@example.com", password, database).id
-        members.confirm_address(
-          edit tx,
-          id,
-          "{login}@example.com",
-          members.allowed_by_app(),
-          database,
-        )
+      for name in people {
+        id = members.add_account(edit tx, address_of(name), password, database).id
+        members.confirm_address(edit tx, id, address_of(name), members.allowed_by_app(), database)
         db.names.insert(id, "\u{0}")
-        db.team_members.insert(("team", id), if login == "ann" { :facilitator } else { :developer })
+        db.team_members.insert(("team", id), if name == "Ann" { :facilitator } else { :developer })
         ids.push(id)
       }
 
@@ -80,7 +74,7 @@ fn save_earlier_data(is_open: Bool) {
 fn start_on_earlier_data(is_open: Bool) -> Crew {
   main_host().run_function(() => save_earlier_data(is_open))
   start([])
-  Crew { id: "team", people: logins.map(login => signed_in(login)) }
+  Crew { id: "team", people: people.map(name => signed_in(name)) }
 }
 
 test "a round with a double and blank names closes with a result for each habit"
@@ -134,7 +128,7 @@ test "a team with a blank name can be joined, left and renamed" with scenarios, 
   play(autostart: false, () => {
     var crew = start_on_earlier_data(true)
     _ = crew.add("Gus")
-    crew.bo().send(roster.leaving(crew.id))
+    crew.bo().send(leaving(crew.id))
     tab = crew.ann().open_tab("/teams/{crew.id}")
     tab.click("Rename")
     tab.type("Team name", "Billing")

@@ -1,10 +1,10 @@
 // A name has to show something, and a habit's has to look different from the others in its round.
 import test_tabs { css, open_tab }
 import server/scenarios
-import ./account { signed_in }
+import ./helpers/accounts { signed_in }
+import ./helpers/crews { crew_of }
 import ./main { play }
 import ./nominations { nominated_in, round_with }
-import ./roster { crew_of }
 
 const edited_title = css("dialog input[placeholder='Daily standup']")
 
@@ -47,7 +47,7 @@ test "a name of just a NUL is refused as a blank one is, on every form" with sce
       :round | :team_edit => crew.ann().open_tab("/teams/{crew.id}")
       :team => crew.ann().open_tab("/")
       :account => open_tab("/")
-      :invitation => signed_in("admin").open_tab("/people")
+      :invitation => signed_in("Admin").open_tab("/people")
     }
 
     (field, button, message): (Str, Str, Str) = match form {

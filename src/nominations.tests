@@ -1,18 +1,19 @@
 import test_tabs { css }
 import server/scenarios { TestClient, becomes_true }
-import ./account { joined }
 import ./answers { drop, first_response }
 import ./closing
 import ./decisions { Outcome, first_decision }
+import ./helpers/accounts { joined }
+import ./helpers/crews { Crew, crew_of }
 import ./main { play }
-import ./roster { Crew, crew_of }
 import ./rounds { open_round }
 
-// Starts a round for which Bo nominates these habits, and returns its id.
+// Returns the id of a new round with these habits. The first developer nominates them, who is
+// usually Bo.
 pub fn round_with(crew: Crew, titles: [Str]) -> Text {
   round_id = crew.ann().send(Server.rounds.start(crew.id, "Spring review"))
   for title in titles {
-    crew.bo().send(Server.nominations.add(round_id, Habit { title }))
+    crew.people[1].send(Server.nominations.add(round_id, Habit { title }))
   }
 
   round_id
@@ -28,8 +29,7 @@ test "a developer nominates a habit, corrects it and withdraws it" with scenario
   play(() => {
     crew = crew_of(3)
     round_id = round_with(crew, ["Friday demo"])
-    (bo, cy) =
-      (crew.bo().open_tab("/rounds/{round_id}"), crew.people[2].open_tab("/rounds/{round_id}"))
+    (bo, cy) = (crew.bo().open_tab("/rounds/{round_id}"), crew.cy().open_tab("/rounds/{round_id}"))
     cy.type("Habit", " friday DEMO")
     cy.click("Nominate")
     expect cy.is_visible("That habit is already on the list.")
@@ -57,8 +57,8 @@ test "a nomination can be changed by its nominator or a facilitator, and nobody 
     renaming =
       Server.nominations.update(round_id, demo.id, Edit.of(demo.habit, Habit { title: "Demo" }))
     withdrawing = Server.nominations.withdraw(round_id, Seen.of(demo))
-    expect crew.people[2].send(renaming) fails e and e.kind is :forbidden
-    expect crew.people[2].send(withdrawing) fails e and e.kind is :forbidden
+    expect crew.cy().send(renaming) fails e and e.kind is :forbidden
+    expect crew.cy().send(withdrawing) fails e and e.kind is :forbidden
     expect mal.send(Server.nominations.add(round_id, Habit { title: "Naps" })) fails e
       and e.kind is :not_found
 

@@ -2,11 +2,10 @@ import test_tabs { css }
 import server/scenarios { wait }
 import ./closing { round_answered_by }
 import ./decisions { first_decision }
+import ./helpers/crews { crew_from, crew_of }
 import ./main { play }
 import ./nominations { round_with }
 import ./results { closed_round }
-import ./roster { Crew, crew_of }
-import ./teams
 
 test "a team's page has the round under way, and then the earlier ones" with scenarios, test_tabs {
   play(() => {
@@ -33,7 +32,7 @@ test "the first screen says whether a round is waiting for me" with scenarios, t
       expect done.open_tab("/").texts(css(".badge")) == ["Waiting for results"]
     }
 
-    tab = crew.people[2].open_tab("/")
+    tab = crew.cy().open_tab("/")
     expect tab.texts(css(".badge")) == ["Waiting for your answers"]
     tab.click("Payments")
     expect tab.is_visible("2 of 5 have responded")
@@ -45,8 +44,7 @@ test "the first screen says whether a round is waiting for me" with scenarios, t
 test "one team's counts leave out another's" with scenarios, test_tabs {
   play(() => {
     crew = crew_of(6)
-    other = Crew { id: crew.ann().send(Server.teams.start("Search")), people: crew.people[..5] }
-    for person in other.people { _ = person.send(Server.roster.join(other.code())) }
+    other = crew_from(crew.people[..5], "Search")
     (round_id, _) = (round_answered_by(crew, 2), round_answered_by(other, 3))
 
     tab = crew.bo().open_tab("/")

@@ -3,19 +3,18 @@ import server/backend
 import server/members
 import server/saved_state
 import server/scenarios { becomes_true, checkpoint, kill, set_peer, start, wait }
+import ./closing
 import ./deadlines { march, respond, wait_until }
+import ./helpers/accounts { set_disabled }
+import ./helpers/crews { crew_of, leaving }
 import ./main { play }
 import ./nominations { round_with }
 import ./reminders { round_awaiting_two }
-import ./roster { crew_of, leaving }
-import ./round_mail
 import ./round_mail { Letter, mailed }
 import ./round_rows { Habit }
 import ./round_rules
 import ./rounds { open_round }
 import ./state { database }
-import ./takeover { set_disabled }
-import ./closing
 
 // The button, or what's in its place.
 fn offered(tab: BrowserTab) -> List<Text> {
@@ -34,14 +33,14 @@ test "Ann's button counts who is left, and comes back by itself after a day"
     expect offered(tab) == ["You can send another reminder on Tue, Mar 2, 2027, 3:00 PM."]
     expect mailed(since) == ["ed", "flo"]
 
-    respond(crew.people[4..5], round_id)
+    respond([crew.ed()], round_id)
     wait_until(march(2, 14, 59) + 55s)
     expect offered(tab) == ["You can send another reminder on Tue, Mar 2, 2027, 3:00 PM."]
     wait(10s)
     tab.click("Remind 1 person")
     expect mailed(since) == ["ed", "flo", "flo"]
 
-    respond(crew.people[5..], round_id)
+    respond([crew.flo()], round_id)
     expect becomes_true(3s, () => offered(tab).is_empty())
     wait_until(march(4, 12))
     expect offered(tab).is_empty() and tab.is_visible("6 of 6 have responded")
@@ -87,7 +86,7 @@ test "only a facilitator has the button, and only while the round is open"
 test "whoever is second to press is told when the next can be sent" with scenarios, test_tabs {
   play(() => {
     crew = crew_of(6)
-    crew.ann().send(Server.roster.set_role(crew.id, crew.id_of("Bo"), :facilitator))
+    crew.promote("Bo")
     round_id = round_awaiting_two(crew)
     wait_until(march(1, 15))
     since = checkpoint()
@@ -121,7 +120,7 @@ test "after an outage, only those who were asked and still haven't responded are
     tab.click("Remind 2 people")
     tab.close()
     wait_until(march(1, 16))
-    respond(crew.people[4..5], round_id)
+    respond([crew.ed()], round_id)
     wait_until(march(1, 17))
     kill()
     start([])
@@ -137,12 +136,12 @@ test "the button doesn't show whether someone who has gone had responded"
   play(() => {
     crew = crew_of(6)
     round_id = open_round(crew, ["Standup"])
-    (responder, expected) = each<(Int, List<Text>)>((4, []), (5, ["ed"]))
-    respond(crew.people[..4] + [crew.people[responder]], round_id)
+    (responder, expected) = each<(Text, List<Text>)>(("Ed", []), ("Flo", ["ed"]))
+    respond(crew.people[..4] + [crew.person(responder)], round_id)
     match each(0..3) {
-      0 => crew.ann().send(Server.roster.remove(crew.id, crew.id_of("Flo")))
-      1 => crew.people[5].send(leaving(crew.id))
-      else => set_disabled("flo", true)
+      0 => crew.remove("Flo")
+      1 => crew.flo().send(leaving(crew.id))
+      else => set_disabled("Flo", true)
     }
 
     wait(5s)
@@ -159,14 +158,14 @@ test "with someone gone, the number is still exact where that tells Ann nothing"
   play(() => {
     crew = crew_of(6)
     round_id = open_round(crew, ["Standup"])
-    (responders, expected) = each<(List<Int>, List<Text>)>(
+    (responders, expected) = each<(List<Str>, List<Text>)>(
       ([], ["Remind 5 people"]),
-      ([0], ["Remind 4 people"]),
-      ([1, 2, 3, 4, 5], ["Remind 1 person"]),
-      ([0, 1, 2, 3, 4, 5], []),
+      (["Ann"], ["Remind 4 people"]),
+      (["Bo", "Cy", "Di", "Ed", "Flo"], ["Remind 1 person"]),
+      (["Ann", "Bo", "Cy", "Di", "Ed", "Flo"], []),
     )
-    respond(responders.map(i => crew.people[i]), round_id)
-    crew.people[5].send(leaving(crew.id))
+    respond(crew.named(responders), round_id)
+    crew.flo().send(leaving(crew.id))
     expect offered(crew.ann().open_tab("/rounds/{round_id}")) == expected
   })
 }

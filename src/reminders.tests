@@ -4,18 +4,16 @@ import test_tabs { css }
 import server/backend
 import server/saved_state
 import server/scenarios { Checkpoint, checkpoint, kill, set_peer, start, stored_rows, wait }
-import ./account { joined }
 import ./closing { results_of }
 import ./deadlines {
   deadline_of, due_on_friday, march, respond, round_due_on_friday, setting, wait_until,
 }
+import ./helpers/accounts { id_of, joined, set_disabled }
+import ./helpers/crews { Crew, crew_from, crew_of }
 import ./main { play }
 import ./nominations { round_with }
-import ./roster { Crew, crew_of }
 import ./round_mail { everyone, mail_to, mailed, waiting_letters }
 import ./rounds { open_round }
-import ./takeover { set_disabled }
-import ./teams
 
 const reminder = "is waiting for your answers"
 
@@ -39,10 +37,11 @@ test "only Ed and Flo are reminded, and the round closes with Ed's response"
       "",
       "https://app.example/rounds/{round_id}",
     ]
-    expect crew.people[4].open_tab("/rounds/{round_id}")
+    expect crew.ed()
+      .open_tab("/rounds/{round_id}")
       .has_text(css(".privacy"), "Whoever handles your mail can see if you were reminded.")
 
-    respond(crew.people[4..5], round_id)
+    respond([crew.ed()], round_id)
     wait_until(march(5, 17))
     expect mailed(since, "has results") == everyone and mailed(since).size == 14
     expect results_of(crew.ann(), round_id).response_count == 5
@@ -69,11 +68,10 @@ test "Ann's pages and mail are the same whether it's Di or Ed who is reminded"
     with scenarios, test_tabs {
   play(() => {
     crew = crew_of(6)
-    twin = Crew { id: crew.ann().send(Server.teams.start("Payments")), people: crew.people }
-    for person in twin.people { _ = person.send(Server.roster.join(twin.code())) }
+    twin = crew_from(crew.people)
     since = checkpoint()
     (round_id, twin_round_id) = (round_due_on_friday(crew), round_due_on_friday(twin))
-    (di, ed) = (crew.people[3], crew.people[4])
+    (di, ed) = (crew.di(), crew.ed())
     for (day, hour) in [(2, 12), (4, 17), (4, 20), (5, 17)] {
       wait_until(march(day, hour) + 5s)
       if day == 2 {
@@ -101,7 +99,7 @@ test "an overdue round's new deadline has reminders of its own" with scenarios {
     wait_until(march(5, 16))
     since = checkpoint()
     wait_until(march(6, 12))
-    respond(crew.people[4..5], round_id)
+    respond([crew.ed()], round_id)
     expect mailed(since) == ["ann"]
     wait_until(march(8, 10))
     _ = crew.ann().send(setting(crew.ann(), round_id, march(10, 10)))
@@ -169,7 +167,7 @@ test "nobody is reminded of a deadline that passed while the server was down" wi
     round_id = round_due_on_friday(crew)
     (count, expected) = each<(Int, List<Text>)>((5, everyone[1..]), (4, ["ann"]))
     respond(crew.people[..count], round_id)
-    if count == 5 { set_disabled("ann", true) }
+    if count == 5 { set_disabled("Ann", true) }
     wait_until(march(3, 12))
     kill()
     wait_until(march(7, 12))
@@ -198,14 +196,14 @@ test "reminders that the server was down for go out late, and the next day count
 
 test "after an outage, mail follows who has responded, left and joined" with scenarios {
   play(() => {
-    crew = crew_of(6)
+    var crew = crew_of(6)
     gus = joined("Gus")  // His code needs mail too.
     set_peer("smtp", :down)
     since = checkpoint()
     round_id = round_due_on_friday(crew)
     respond([crew.bo()], round_id)
-    crew.ann().send(Server.roster.remove(crew.id, crew.id_of("Flo")))
-    _ = gus.send(Server.roster.join(crew.code()))
+    crew.remove("Flo")
+    crew.admit(gus)
     kill()
     start([])
     wait(5h)
@@ -216,7 +214,7 @@ test "after an outage, mail follows who has responded, left and joined" with sce
     wait_until(march(4, 17))
     expect mailed(since, reminder) == awaited
 
-    respond([crew.ann()] + crew.people[2..5], round_id)
+    respond(crew.named(["Ann", "Cy", "Di", "Ed"]), round_id)
     wait_until(march(5, 17))
     expect mailed(since, "has results") == everyone[..5] + ["gus"]
     expect mail_to("flo", since).is_empty()
@@ -229,7 +227,7 @@ test "reminders that can't be sent don't pile up, and leave no trace once the ro
     crew = crew_of(6)
     round_id = round_due_on_friday(crew)
     respond(crew.people[..4], round_id)
-    ed_id = crew.id_of("Ed")
+    ed_id = id_of("Ed")
     wait(5s)
     set_peer("smtp", each(:down, :status(550)))
     since = checkpoint()
@@ -274,7 +272,7 @@ test "Ann reminds Ed and Flo, and can't again for a day, even after a restart" w
       "https://app.example/rounds/{round_id}",
     ]
 
-    respond(crew.people[4..5], round_id)
+    respond([crew.ed()], round_id)
     kill()
     start([])
     wait_until(march(2, 14, 59))
@@ -359,13 +357,15 @@ test "only a facilitator sends a reminder, and only while the round is open" wit
 test "if two facilitators send a reminder at once, Ed and Flo get one mail each" with scenarios {
   play(() => {
     crew = crew_of(6)
-    crew.ann().send(Server.roster.set_role(crew.id, crew.id_of("Bo"), :facilitator))
+    crew.promote("Bo")
     round_id = round_awaiting_two(crew)
     wait_until(march(1, 15))
     since = checkpoint()
     simulate(only: [], () => {
-      replies =
-        tasks.map_index(2, i => crew.people[i].post_call(Server.reminders.send_now(round_id)))
+      replies = tasks.map(
+        [crew.ann(), crew.bo()],
+        person => person.post_call(Server.reminders.send_now(round_id)),
+      )
       expect replies.count(sent => sent.status() == 200) == 1
       expect replies.count(sent => sent.body.contains("Tuesday 2 March 2027 at 15:00")) == 1
       expect mailed(since) == ["ed", "flo"]

@@ -2,8 +2,8 @@ import test_tabs { BrowserTab, css, open_tab }
 import server/scenarios
 import ./answers { drop, first_response, keep }
 import ./closing { round_answered_by }
+import ./helpers/crews { Crew, crew_of }
 import ./main { play }
-import ./roster { Crew, crew_of }
 import ./rounds { open_round }
 
 // Six of a team of seven respond, and the round is closed. Each column is one habit.
@@ -28,7 +28,7 @@ test "each habit shows its real and imagined support, with the flagged ones firs
     with scenarios, test_tabs {
   play(() => {
     crew = crew_of(7)
-    tab = crew.people[6].open_tab("/rounds/{closed_round(crew)}")
+    tab = crew.person("Gus").open_tab("/rounds/{closed_round(crew)}")
     expect tab.is_visible("1 habit is being kept out of politeness, and 1 more may be")
     expect tab.is_visible("6 of 7 people responded. Closed on Mar 1, 2027.")
     expect tab.texts(css("article h3"))
@@ -57,10 +57,9 @@ test "each habit shows its real and imagined support, with the flagged ones firs
 test "support is out of the responses, and a guess is out of the others who were asked"
     with scenarios, test_tabs {
   play(() => {
-    var crew = crew_of(7)
-    for name in ["Hal", "Ida"] { _ = crew.add(name) }
+    var crew = crew_of(9)
     round_id = round_answered_by(crew, 5)
-    _ = crew.people[5].send(first_response(round_id, [keep(8)]))
+    _ = crew.flo().send(first_response(round_id, [keep(8)]))
     crew.ann().send(Server.closing.close(round_id))
     tab = crew.add("Jo").open_tab("/rounds/{round_id}")
     expect tab.is_visible("No habit is being kept just out of politeness")

@@ -4,45 +4,12 @@ import test_tabs { css, open_tab }
 import server/backend
 import server/members
 import server/saved_state
-import server/scenarios { TestClient, becomes_true, wait }
-import ./account { join_by_form, joined }
+import server/scenarios { becomes_true, wait }
+import ./helpers/accounts { id_of, join_by_form, joined }
+import ./helpers/crews { crew_of, leaving }
 import ./main { play }
 import ./state { database }
 import ./teams
-
-// A team for a scene. Ann is its facilitator, and is first among its `people`.
-pub data Crew { id: Text, people: List<TestClient> }
-
-pub fn crew_of(size: Int) -> Crew {
-  ann = joined("Ann")
-  var crew = Crew { id: ann.send(Server.teams.start("Payments")), people: [ann] }
-  for name in ["Bo", "Cy", "Di", "Ed", "Flo", "Gus"][..size - 1] { _ = crew.add(name) }
-  crew
-}
-
-pub fn Crew.ann(self) -> TestClient { @people[0] }
-pub fn Crew.bo(self) -> TestClient { @people[1] }
-
-pub fn Crew.code(self) -> Text {
-  @ann().send(Server.roster.list(@id)).invite_code else panic("Ann is a facilitator")
-}
-
-pub fn Crew.id_of(self, name: Str) -> Text {
-  everyone = @ann().send(Server.roster.list(@id)).people
-  (everyone.first_where(person => person.name == name) else panic("not in the team")).id
-}
-
-pub fn Crew.add(edit self, name: Str) -> TestClient {
-  newcomer = joined(name)
-  _ = newcomer.send(Server.roster.join(@code()))
-  @people.push(newcomer)
-  newcomer
-}
-
-// The call that leaves a team which has other people.
-pub fn leaving(team_id: Str) -> calls.ExportCall<()> {
-  Server.roster.leave(team_id, Seen.of(false))
-}
 
 test "a visitor follows the link, makes an account and joins" with scenarios, test_tabs {
   play(() => {
@@ -118,7 +85,7 @@ test "the last person doesn't leave without being told that the team will be los
     with scenarios, test_tabs {
   play(() => {
     crew = crew_of(2)
-    crew.ann().send(Server.roster.set_role(crew.id, crew.id_of("Bo"), :facilitator))
+    crew.promote("Bo")
     tab = crew.ann().open_tab("/teams/{crew.id}/people")
     tab.click("Leave the team")
     expect tab.has_text(css("dialog"), "You'll need a new invitation to come back.")
@@ -158,7 +125,7 @@ test "no earlier link works again, and nor does anything else that a leaver know
     known.push(crew.code())
     crew.ann().send(Server.roster.replace_link(crew.id))
     known.push(crew.code())
-    crew.ann().send(Server.roster.remove(crew.id, crew.id_of("Cy")))
+    crew.remove("Cy")
     for code in known {
       expect crew.bo().send(Server.roster.invitation(code)) fails e and e.kind is :not_found
       expect crew.bo().send(Server.roster.join(code)) fails e and e.kind is :not_found
@@ -172,7 +139,7 @@ test "once Bo is removed, his link doesn't work even with a 1 added" with scenar
   play(() => {
     crew = crew_of(6)
     (old_code, tab) = (crew.code(), crew.bo().open_tab("/teams/{crew.id}/people"))
-    crew.ann().send(Server.roster.remove(crew.id, crew.id_of("Bo")))
+    crew.remove("Bo")
     for code in [old_code, "{old_code}1"] {
       tab.visit("/join/{code}")
       expect tab.has_text(css("h1"), "That invitation link doesn't work.")
@@ -219,12 +186,12 @@ test "someone who knows all that's saved, and the time, still can't tell what a 
 test "a developer can leave, but can't give a role or remove anyone" with scenarios {
   play(() => {
     crew = crew_of(3)
-    expect crew.bo().send(Server.roster.set_role(crew.id, crew.id_of("Bo"), :facilitator)) fails e
+    expect crew.bo().send(Server.roster.set_role(crew.id, id_of("Bo"), :facilitator)) fails e
       and e.kind is :forbidden
-    expect crew.bo().send(Server.roster.remove(crew.id, crew.id_of("Cy"))) fails e
+    expect crew.bo().send(Server.roster.remove(crew.id, id_of("Cy"))) fails e
       and e.kind is :forbidden
 
-    bo_id = crew.id_of("Bo")
+    bo_id = id_of("Bo")
     crew.bo().send(leaving(crew.id))
     expect crew.ann().send(Server.roster.set_role(crew.id, bo_id, :facilitator)) fails e
       and e.message == "They've left the team."
@@ -235,8 +202,8 @@ test "when both facilitators leave at once, one of them has to stay" with scenar
   play(() => {
     simulate(only: [], () => {
       crew = crew_of(3)
-      crew.ann().send(Server.roster.set_role(crew.id, crew.id_of("Bo"), :facilitator))
-      replies = tasks.map_index(2, i => crew.people[i].post_call(leaving(crew.id)))
+      crew.promote("Bo")
+      replies = tasks.map([crew.ann(), crew.bo()], person => person.post_call(leaving(crew.id)))
       expect replies.map(reply => reply.status()).sorted() == [200, 409]
     })
   })

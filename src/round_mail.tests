@@ -3,13 +3,12 @@ import test_tabs { css, open_tab }
 import server/scenarios {
   Checkpoint, OutgoingCall, checkpoint, kill, listen_at, set_peer, start, stored_rows, wait, write,
 }
-import ./account { sign_in_by_form }
 import ./closing { results_of }
 import ./deadlines { march, respond, round_due_on_friday, setting, wait_until }
+import ./helpers/accounts { set_disabled, sign_in_by_form }
+import ./helpers/crews { crew_of }
 import ./main { play }
-import ./roster { crew_of }
-import ./rounds { open_round, opening_as_seen_by }
-import ./takeover { set_disabled }
+import ./rounds { open_round }
 import ./teams
 
 pub const everyone: List<Text> = ["ann", "bo", "cy", "di", "ed", "flo"]
@@ -45,7 +44,7 @@ test "each person who is asked gets one mail, whose link leads to the round"
     ]
 
     tab = open_tab("/rounds/{round_id}", browser: "phone")
-    sign_in_by_form(tab, "bo", "a-password")
+    sign_in_by_form(tab, "Bo", "a-password")
     expect tab.texts(css("h1")) == ["Spring review"] and tab.is_visible("Send my answers")
   })
 }
@@ -73,7 +72,7 @@ test "the whole team is mailed when Ann closes a round, but only if it has resul
 test "just the facilitators are mailed when a deadline lapses, and only once" with scenarios {
   play(() => {
     crew = crew_of(6)
-    crew.ann().send(Server.roster.set_role(crew.id, crew.id_of("Flo"), :facilitator))
+    crew.promote("Flo")
     round_id = round_due_on_friday(crew)
     respond(crew.people[..4], round_id)
     wait_until(march(5, 16))
@@ -81,7 +80,7 @@ test "just the facilitators are mailed when a deadline lapses, and only once" wi
     wait_until(march(5, 17))
     expect mailed(since, "missed a deadline") == ["ann", "flo"]
     expect not mail_to("ann", since)[0].body.contains("UTC")
-    respond(crew.people[4..], round_id)
+    respond([crew.ed(), crew.flo()], round_id)
     wait_until(march(7, 12))
     expect mailed(since) == ["ann", "flo"]
   })
@@ -95,8 +94,8 @@ test "failed mail is sent days later and after a restart, to those who should st
     since = checkpoint()
     round_id = round_due_on_friday(crew)
     respond([crew.bo()], round_id)
-    crew.ann().send(Server.roster.remove(crew.id, crew.id_of("Flo")))
-    set_disabled("ed", true)
+    crew.remove("Flo")
+    set_disabled("Ed", true)
     _ = crew.ann().send(setting(crew.ann(), round_id, march(21, 8, 5)))
     kill()
     start([])
@@ -185,7 +184,7 @@ test "a request to answer is called off if I respond while a slow relay is takin
     expect said[2].contains("<ed@example.com>") and said[3] == "DATA\r\n"
 
     has_responded = each(false, true)
-    if has_responded { respond(crew.people[4..], round_id) }
+    if has_responded { respond([crew.ed()], round_id) }
     expect relay_says("354 go on").ends_with("\r\n.\r\n") == not has_responded
   })
 }

@@ -1,11 +1,11 @@
 import tasks
 import test_tabs { css }
 import server/scenarios { TestClient, becomes_true, wait }
-import ./account { joined }
+import ./helpers/accounts { joined }
+import ./helpers/crews { Crew, crew_of }
 import ./main { play }
 import ./nominations { Habit, nominated_in, round_with }
 import ./progress
-import ./roster { Crew, crew_of }
 
 // The call that opens a round, with its habits and its people as this person sees them now.
 pub fn opening_as_seen_by(
@@ -56,9 +56,11 @@ test "when two facilitators start a round at once, the team gets one" with scena
   play(() => {
     simulate(only: [], () => {
       crew = crew_of(2)
-      crew.ann().send(Server.roster.set_role(crew.id, crew.id_of("Bo"), :facilitator))
-      replies =
-        tasks.map_index(2, i => crew.people[i].post_call(Server.rounds.start(crew.id, "Spring")))
+      crew.promote("Bo")
+      replies = tasks.map(
+        [crew.ann(), crew.bo()],
+        person => person.post_call(Server.rounds.start(crew.id, "Spring")),
+      )
       expect replies.count(reply => reply.contains("already has a round under way")) == 1
       expect crew.ann().send(Server.progress.list(crew.id)).size == 1
     })
@@ -112,10 +114,7 @@ test "a round doesn't ask other people than those the facilitator agreed to"
     expect tab.is_visible("Ask 6 people about 1 habit?")
     (joins, leaves) = each((true, false), (false, true), (true, true))
     if joins { _ = crew.add("Mal") }
-    if leaves {
-      crew.ann().send(Server.roster.remove(crew.id, crew.id_of("Cy")))
-    }
-
+    if leaves { crew.remove("Cy") }
     wait(2s)
     tab.click("Ask the team")
     expect tab.has_text(css("[aria-current=step]"), "Nominate")
@@ -158,9 +157,9 @@ test "a facilitator who has been removed can't open the round" with scenarios {
   play(() => {
     crew = crew_of(6)
     round_id = round_with(crew, ["Standup"])
-    crew.ann().send(Server.roster.set_role(crew.id, crew.id_of("Bo"), :facilitator))
+    crew.promote("Bo")
     opening = opening_as_seen_by(crew.bo(), round_id)
-    crew.ann().send(Server.roster.remove(crew.id, crew.id_of("Bo")))
+    crew.remove("Bo")
     expect crew.bo().send(opening) fails e and e.kind is :not_found
   })
 }

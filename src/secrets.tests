@@ -3,17 +3,16 @@
 import calls { Edit, Seen }
 import server/scenarios { Reply, TestClient, wait }
 import server/two_worlds
-import ./account { signed_in }
 import ./answers { Line, drop, first_response, keep, survey_of }
 import ./closing
 import ./deadlines { march, round_due_on_friday, wait_until }
 import ./decisions { first_decision }
+import ./helpers/accounts { set_disabled, signed_in }
+import ./helpers/crews { Crew, crew_of, leaving }
 import ./main { play }
 import ./nominations { Habit, nominated_in, round_with }
 import ./reminders
-import ./roster { Crew, crew_of, leaving }
 import ./rounds { open_round }
-import ./takeover { set_disabled }
 
 // Five have responded besides Bo, so the only thing that holds the results back is that the round
 // is open. Closing it is meant to reveal the totals.
@@ -22,10 +21,13 @@ test "while a round is open, nobody can tell what Bo answered" with scenarios {
   two_worlds.run(play, except: ["POST /_calls/closing/close"], worlds => {
     crew = crew_of(6)
     round_id = open_round(crew, ["Standup"])
-    for i in [0, 2, 3, 4, 5] { _ = crew.people[i].send(first_response(round_id, [keep(2)])) }
+    for person in crew.named(["Ann", "Cy", "Di", "Ed", "Flo"]) {
+      _ = person.send(first_response(round_id, [keep(2)]))
+    }
+
     _ = worlds.secretly_either(
       owner: crew.bo(),
-      outsiders: [crew.ann(), crew.people[2], signed_in("admin")],
+      outsiders: [crew.ann(), crew.cy(), signed_in("Admin")],
       () => crew.bo().post_call(first_response(round_id, [keep(0)])),
       () => crew.bo().post_call(first_response(round_id, [drop(5)])),
     )
@@ -37,15 +39,18 @@ test "whoever takes over can't tell what Bo answered" with scenarios {
   two_worlds.run(play, except: ["POST /_calls/closing/close"], worlds => {
     crew = crew_of(5)
     round_id = open_round(crew, ["Standup"])
-    for i in [0, 2, 3, 4] { _ = crew.people[i].send(first_response(round_id, [keep(2)])) }
+    for person in crew.named(["Ann", "Cy", "Di", "Ed"]) {
+      _ = person.send(first_response(round_id, [keep(2)]))
+    }
+
     _ = worlds.secretly_either(
       owner: crew.bo(),
-      outsiders: [crew.people[2], crew.people[3]],
+      outsiders: [crew.cy(), crew.di()],
       () => crew.bo().post_call(first_response(round_id, [keep(0)])),
       () => crew.bo().post_call(first_response(round_id, [drop(4)])),
     )
-    set_disabled("ann", true)
-    crew.people[2].send(Server.roster.take_over(crew.id))
+    set_disabled("Ann", true)
+    crew.cy().send(Server.roster.take_over(crew.id))
   })
 }
 
@@ -56,9 +61,9 @@ test "nobody can tell whether it was Bo or Cy who responded" with scenarios {
     response = first_response(open_round(crew, ["Standup"]), [drop(4)])
     _ = worlds.secretly_either(
       owner: crew.bo(),
-      outsiders: [crew.ann(), crew.people[3]],
+      outsiders: [crew.ann(), crew.di()],
       () => crew.bo().post_call(response),
-      () => crew.people[2].post_call(response),
+      () => crew.cy().post_call(response),
     )
   })
 }
@@ -70,9 +75,9 @@ test "nobody can tell whether it was Bo or Cy who was reminded" with scenarios {
     response = first_response(round_due_on_friday(crew), [drop(4)])
     _ = worlds.secretly_either(
       owner: crew.bo(),
-      outsiders: [crew.ann(), crew.people[3], signed_in("admin")],
+      outsiders: [crew.ann(), crew.di(), signed_in("Admin")],
       () => crew.bo().post_call(response),
-      () => crew.people[2].post_call(response),
+      () => crew.cy().post_call(response),
     )
     wait_until(march(4, 17) + 1m)
   })
@@ -85,15 +90,18 @@ test "a facilitator who sends a reminder can't tell whether it was Bo or Cy who 
   two_worlds.run(play, worlds => {
     crew = crew_of(5)
     round_id = open_round(crew, ["Standup"])
-    for i in [0, 3, 4] { _ = crew.people[i].send(first_response(round_id, [keep(2)])) }
+    for person in crew.named(["Ann", "Di", "Ed"]) {
+      _ = person.send(first_response(round_id, [keep(2)]))
+    }
+
     response = first_response(round_id, [drop(4)])
     _ = worlds.secretly_either(
       owner: crew.bo(),
-      outsiders: [crew.ann(), crew.people[3]],
+      outsiders: [crew.ann(), crew.di()],
       () => crew.bo().post_call(response),
-      () => crew.people[2].post_call(response),
+      () => crew.cy().post_call(response),
     )
-    crew.ann().send(Server.roster.remove(crew.id, crew.id_of("Cy")))
+    crew.remove("Cy")
     _ = survey_of(crew.ann(), round_id)
     crew.ann().send(Server.reminders.send_now(round_id))
   })
@@ -106,9 +114,9 @@ test "nobody can tell whether it was Bo or Cy who nominated a habit" with scenar
     nominating = Server.nominations.add(round_with(crew, []), Habit { title: "Standup" })
     _ = worlds.secretly_either(
       owner: crew.bo(),
-      outsiders: [crew.ann(), crew.people[3]],
+      outsiders: [crew.ann(), crew.di()],
       () => crew.bo().post_call(nominating),
-      () => crew.people[2].post_call(nominating),
+      () => crew.cy().post_call(nominating),
     )
   })
 }
@@ -136,17 +144,20 @@ test "the results don't tell who gave which answer" with scenarios {
   two_worlds.run(play, worlds => {
     crew = crew_of(5)
     round_id = open_round(crew, ["Standup"])
-    for i in [0, 3, 4] { _ = crew.people[i].send(first_response(round_id, [keep(2)])) }
+    for person in crew.named(["Ann", "Di", "Ed"]) {
+      _ = person.send(first_response(round_id, [keep(2)]))
+    }
+
     (kept, dropped) = (first_response(round_id, [keep(0)]), first_response(round_id, [drop(4)]))
     _ = worlds.secretly_either(
       owner: crew.bo(),
-      outsiders: [crew.ann(), crew.people[3]],
+      outsiders: [crew.ann(), crew.di()],
       () => {
-        _ = crew.people[2].send(dropped)
+        _ = crew.cy().send(dropped)
         crew.bo().post_call(kept)
       },
       () => {
-        _ = crew.people[2].send(kept)
+        _ = crew.cy().send(kept)
         crew.bo().post_call(dropped)
       },
     )
@@ -163,9 +174,8 @@ const titles: [Str] = ["Standup", "Demo", "Retro", "Pairing"]
 
 // Besides those four, it has Ann, four who stay as they are, and Jo, who only watches.
 fn crew_with_a_past() -> Crew {
-  var crew = crew_of(7)
-  for name in ["Hal", "Ida", "Jo"] { _ = crew.add(name) }
-  crew.ann().send(Server.roster.set_role(crew.id, crew.id_of("Ed"), :facilitator))
+  crew = crew_of(10)
+  crew.promote("Ed")
 
   earlier_id = open_round(crew, titles[..2])
   for person in crew.people[..6] {
@@ -177,16 +187,16 @@ fn crew_with_a_past() -> Crew {
   crew
 }
 
-fn movers(crew: Crew) -> List<TestClient> { crew.people[1..5] }
-fn stayers(crew: Crew) -> List<TestClient> { crew.people[5..9] }
-fn watchers(crew: Crew) -> List<TestClient> { [crew.ann(), crew.people[9]] }
+fn movers(crew: Crew) -> List<TestClient> { crew.named(["Bo", "Cy", "Di", "Ed"]) }
+fn stayers(crew: Crew) -> List<TestClient> { crew.named(["Flo", "Gus", "Hal", "Ida"]) }
+fn watchers(crew: Crew) -> List<TestClient> { [crew.ann(), crew.person("Jo")] }
 
 fn move_on(crew: Crew, round_id: Str) {
   _ = crew.bo().send(Server.rounds.one(round_id))  // The test needs the owner to see a difference.
   crew.bo().send(leaving(crew.id))
-  crew.ann().send(Server.roster.remove(crew.id, crew.id_of("Cy")))
-  crew.ann().send(Server.roster.set_role(crew.id, crew.id_of("Di"), :facilitator))
-  crew.ann().send(Server.roster.set_role(crew.id, crew.id_of("Ed"), :developer))
+  crew.remove("Cy")
+  crew.promote("Di")
+  crew.demote("Ed")
 }
 
 // Has each person send the call for their place in the list, and returns the first reply.

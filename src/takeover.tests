@@ -3,20 +3,15 @@
 import tasks
 import test_tabs { css }
 import server/scenarios { TestClient, becomes_true, kill, start, wait }
-import ./account { joined, signed_in }
 import ./answers { drop, first_response, keep }
+import ./closing
 import ./decisions { first_decision }
+import ./helpers/accounts { id_of, invited, joined, set_disabled, signed_in }
+import ./helpers/crews { Crew, crew_of, leaving }
 import ./main { play }
 import ./nominations { round_with }
-import ./people { id_of, invited }
-import ./roster { Crew, crew_of, leaving }
+import ./roster
 import ./rounds { open_round }
-import ./closing
-
-pub fn set_disabled(name: Str, is_disabled: Bool) {
-  admin = signed_in("admin")
-  admin.send(Server.people.set_disabled(id_of(admin, name), is_disabled))
-}
 
 fn facilitators_of(crew: Crew, viewer: TestClient) -> List<Text> {
   everyone = viewer.send(Server.roster.list(crew.id)).people
@@ -26,11 +21,10 @@ fn facilitators_of(crew: Crew, viewer: TestClient) -> List<Text> {
 // Disables Ann, and returns the link that replaces hers. Bo is a facilitator for just long enough
 // to read it.
 fn code_without_ann(crew: Crew) -> Text {
-  bo_id = crew.id_of("Bo")
-  crew.ann().send(Server.roster.set_role(crew.id, bo_id, :facilitator))
-  set_disabled("ann", true)
-  code = crew.bo().send(Server.roster.list(crew.id)).invite_code else panic("Bo is a facilitator")
-  crew.bo().send(Server.roster.set_role(crew.id, bo_id, :developer))
+  crew.promote("Bo")
+  set_disabled("Ann", true)
+  code = crew.code(seen_by: crew.bo())
+  crew.bo().send(Server.roster.set_role(crew.id, id_of("Bo"), :developer))
   code
 }
 
@@ -40,9 +34,12 @@ test "when Ann is disabled during a round, Bo takes over and the team gets its r
     crew = crew_of(6)
     round_id = open_round(crew, ["Daily standup"])
     _ = crew.bo().send(first_response(round_id, [keep(5)]))
-    for person in crew.people[2..] { _ = person.send(first_response(round_id, [drop(4)])) }
+    for person in crew.named(["Cy", "Di", "Ed", "Flo"]) {
+      _ = person.send(first_response(round_id, [drop(4)]))
+    }
+
     tab = crew.bo().open_tab("/teams/{crew.id}/people")
-    set_disabled("ann", true)
+    set_disabled("Ann", true)
     expect becomes_true(2s, () => tab.is_visible("Become facilitator"))
     expect tab.texts(css(".roster li:first-child .who")) == ["Ann ann@example.com"]
     expect tab.texts(css(".roster li:first-child .badge")) == ["Disabled", "Facilitator"]
@@ -85,7 +82,7 @@ test "nobody new can join while Ann is disabled, and the invitation says why"
     bo.click("Go to the team")
     expect bo.address() == "/teams/{crew.id}"
 
-    set_disabled("ann", false)
+    set_disabled("Ann", false)
     expect becomes_true(2s, () => tab.is_visible("Join the team"))
     expect gus.send(Server.roster.join(code)) == crew.id
   })
@@ -96,9 +93,9 @@ test "the first to confirm gets the role, and Ann has hers again once she's enab
   play(() => {
     crew = crew_of(6)
     round_id = open_round(crew, ["Standup"])
-    set_disabled("ann", true)
+    set_disabled("Ann", true)
     address: Text = each("/teams/{crew.id}", "/teams/{crew.id}/people", "/rounds/{round_id}")
-    (bo, cy) = (crew.bo().open_tab(address), crew.people[2].open_tab(address))
+    (bo, cy) = (crew.bo().open_tab(address), crew.cy().open_tab(address))
     for tab in [bo, cy] { tab.click("Become facilitator") }
     bo.click("Take over")
     wait(each(0s, 5s))  // Cy's page may or may not have heard by then.
@@ -107,8 +104,8 @@ test "the first to confirm gets the role, and Ann has hers again once she's enab
     cy.click("Cancel")
     expect not cy.is_visible("Become facilitator") and bo.count(css("dialog")) == 0
 
-    set_disabled("ann", false)
-    ann = signed_in("ann")
+    set_disabled("Ann", false)
+    ann = signed_in("Ann")
     expect facilitators_of(crew, ann) == ["Ann", "Bo"]
     expect ann.send(Server.roster.list(crew.id)).people.all(person => not person.is_disabled)
     ann.send(Server.closing.close(round_id))
@@ -119,12 +116,12 @@ test "when everyone takes over at once, just one of them gets the role" with sce
   play(() => {
     simulate(only: [], () => {
       crew = crew_of(4)
-      set_disabled("ann", true)
-      replies =
-        tasks.map_index(3, i => crew.people[i + 1].post_call(Server.roster.take_over(crew.id)))
+      set_disabled("Ann", true)
+      rivals = crew.named(["Bo", "Cy", "Di"])
+      replies = tasks.map(rivals, person => person.post_call(Server.roster.take_over(crew.id)))
       expect replies.map(reply => reply.status()).sorted() == [200, 403, 403]
       winner = replies.find_where(reply => reply.status() == 200) else panic("one was accepted")
-      expect facilitators_of(crew, crew.bo()) == ["Ann", ["Bo", "Cy", "Di"][winner]]
+      expect facilitators_of(crew, crew.bo()) == ["Ann", rivals[winner].name]
     })
   })
 }
@@ -133,9 +130,9 @@ test "Cy can't take over until the last facilitator who can sign in has left"
     with scenarios, test_tabs {
   play(() => {
     crew = crew_of(6)
-    crew.ann().send(Server.roster.set_role(crew.id, crew.id_of("Bo"), :facilitator))
-    set_disabled("ann", true)
-    cy = crew.people[2]
+    crew.promote("Bo")
+    set_disabled("Ann", true)
+    cy = crew.cy()
     tab = cy.open_tab("/teams/{crew.id}")
     expect not tab.is_visible("Become facilitator")
     expect cy.send(Server.roster.take_over(crew.id)) fails e and e.kind is :forbidden
@@ -153,15 +150,14 @@ test "no outsider can take over, and the team's link stops working when Bo does"
     crew = crew_of(6)
     (gus, old_code) = (joined("Gus"), code_without_ann(crew))
     expect gus.send(Server.roster.join(old_code)) fails e and e.kind is :forbidden
-    for outsider in [copy gus, signed_in("admin"), invited("clerk", :staff).0] {
+    for outsider in [copy gus, signed_in("Admin"), invited("Clerk", :staff).0] {
       expect outsider.send(Server.roster.take_over(crew.id)) fails e and e.kind is :not_found
     }
 
     crew.bo().send(Server.roster.take_over(crew.id))
     expect gus.send(Server.roster.invitation(old_code)) fails e and e.kind is :not_found
     expect gus.send(Server.roster.join(old_code)) fails e and e.kind is :not_found
-    new_code = crew.bo().send(Server.roster.list(crew.id)).invite_code else panic("Bo took over")
-    expect gus.send(Server.roster.join(new_code)) == crew.id
+    expect gus.send(Server.roster.join(crew.code(seen_by: crew.bo()))) == crew.id
     expect facilitators_of(crew, gus) == ["Ann", "Bo"]
   })
 }
@@ -169,7 +165,7 @@ test "no outsider can take over, and the team's link stops working when Bo does"
 test "Bo can still take over after a restart" with scenarios, test_tabs {
   play(() => {
     crew = crew_of(6)
-    set_disabled("ann", true)
+    set_disabled("Ann", true)
     kill()
     start([])
     tab = crew.bo().open_tab("/teams/{crew.id}")
@@ -182,14 +178,13 @@ test "Bo can still take over after a restart" with scenarios, test_tabs {
 type Fate = stays | is_disabled | is_enabled_again | steps_down | leaves
 
 // Returns whether they're still a facilitator who can sign in, if they were one before.
-fn meet(crew: Crew, place: Int, fate: Fate) -> Bool {
-  (person, name) = (crew.people[place], ["ann", "bo"][place])
-  id = id_of(signed_in("admin"), name)
+fn meet(crew: Crew, name: Str, fate: Fate) -> Bool {
+  person = crew.person(name)
   match fate {
     :stays => {}
     :is_disabled => set_disabled(name, true)
     :is_enabled_again => for is_disabled in [true, false] { set_disabled(name, is_disabled) }
-    :steps_down => person.send(Server.roster.set_role(crew.id, id, :developer))
+    :steps_down => person.send(Server.roster.set_role(crew.id, id_of(name), :developer))
     :leaves => person.send(leaving(crew.id))
   }
 
@@ -203,12 +198,12 @@ test "whatever becomes of its facilitators, a team either has one or can choose 
   bo_fate = each(Fate.all)
   play(() => {
     crew = crew_of(3)
-    crew.ann().send(Server.roster.set_role(crew.id, crew.id_of("Bo"), :facilitator))
+    crew.promote("Bo")
     round_id = round_with(crew, ["Standup"])
-    (is_ann_there, is_bo_there) = (meet(crew, 0, ann_fate), meet(crew, 1, bo_fate))
+    (is_ann_there, is_bo_there) = (meet(crew, "Ann", ann_fate), meet(crew, "Bo", bo_fate))
     is_stuck = not is_ann_there and not is_bo_there
 
-    tab = crew.people[2].open_tab("/")
+    tab = crew.cy().open_tab("/")
     for address in ["/teams/{crew.id}/people", "/teams/{crew.id}", "/rounds/{round_id}"] {
       tab.visit(address)
       expect tab.has_text(css("main"), "All of this team's facilitators are disabled") == is_stuck

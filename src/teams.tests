@@ -1,6 +1,6 @@
 import test_tabs { css, open_tab }
 import server/scenarios { anonymous }
-import ./account { join_by_form, joined, signed_in }
+import ./helpers/accounts { join_by_form, joined, signed_in }
 import ./main { play }
 
 test "a newcomer starts a team, and renames it" with scenarios, test_tabs {
@@ -27,7 +27,7 @@ test "a newcomer starts a team, and renames it" with scenarios, test_tabs {
 test "a stranger can't see or rename a team, even as the site's admin" with scenarios {
   play(() => {
     team_id = joined("Ann").send(Server.teams.start("Payments"))
-    for stranger in [joined("Mal"), signed_in("admin")] {
+    for stranger in [joined("Mal"), signed_in("Admin")] {
       expect stranger.send(Server.teams.mine()).is_empty()
       expect stranger.send(Server.teams.one(team_id)) fails e and e.kind is :not_found
       expect stranger.send(Server.teams.rename(team_id, Edit.of("Payments", "Mine"))) fails e

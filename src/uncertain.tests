@@ -1,11 +1,11 @@
 // A result is marked if those who didn't respond could have changed its label.
 import test_tabs { BrowserTab, css, role }
 import server/scenarios { wait }
-import ./answers { Line, drop, first_response, keep }
+import ./answers { drop, first_response, keep }
 import ./closing
 import ./decisions { first_decision }
+import ./helpers/crews { Crew, crew_of }
 import ./main { play }
-import ./roster { Crew, crew_of }
 import ./rounds { open_round }
 
 // The first `keep_count` people would keep the habit, and each guess is one person's.
@@ -85,8 +85,7 @@ test "if everyone responds, nothing is uncertain and no range is given" with sce
 test "a flag from five of twelve is uncertain in the results, the summary and the log"
     with scenarios, test_tabs {
   play(() => {
-    var crew = crew_of(7)
-    for name in ["Hal", "Ida", "Jo", "Kit", "Lu"] { _ = crew.add(name) }
+    crew = crew_of(12)
     round_id =
       closed_with(crew, [Column { title: "Standup", keep_count: 2, guesses: [6, 6, 7, 7, 7] }])
     tab = crew.bo().open_tab("/rounds/{round_id}")
