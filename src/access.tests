@@ -2,16 +2,15 @@ import calls { Edit }
 import server/access_test { Customer }
 import server/scenarios { TestClient, anonymous }
 import server/two_worlds
-import ./answers { first_response, keep }
 import ./closing
-import ./decisions { first_decision }
 import ./helpers/accounts { id_of, invited, joined, signed_in }
 import ./helpers/crews { crew_from }
+import ./helpers/stages { first_decision, keep, nominated_in, opening_as_seen_by, respond }
 import ./main { play }
-import ./nominations { Habit, nominated_in }
+import ./nominations { Habit }
 import ./people
 import ./roster
-import ./rounds { opening_as_seen_by }
+import ./rounds
 import ./teams
 
 // This fails if a user can see or change what's another's, or use what's only for staff. It finds
@@ -126,7 +125,7 @@ fn start_answered_round(
 ) -> Text {
   round_id = start_round(facilitator, team_id, name)
   facilitator.send(opening_as_seen_by(facilitator, round_id))
-  _ = facilitator.send(first_response(round_id, [keep(1)]))
-  for person in others { _ = person.send(first_response(round_id, [keep(2)])) }
+  respond([facilitator], round_id, [keep(1)])
+  respond(others, round_id, [keep(2)])
   round_id
 }

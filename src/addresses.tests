@@ -3,12 +3,10 @@
 import test_tabs { css }
 import server/scenarios { TestClient, anonymous, checkpoint, wait }
 import ./account
-import ./answers { first_response, keep }
-import ./deadlines { round_due_on_friday }
 import ./helpers/accounts { joined, joined_as, set_disabled, signed_in }
 import ./helpers/crews { Crew, crew_from, crew_of, leaving }
+import ./helpers/stages { first_response, keep, open_round, respond, round_due_on_friday }
 import ./main { play }
-import ./rounds { open_round }
 
 test "Ed can see that the round asks Ann's spare accounts, even one that she has removed"
     with scenarios, test_tabs {
@@ -18,7 +16,7 @@ test "Ed can see that the round asks Ann's spare accounts, even one that she has
     spares = List.filled_by(3, i => joined_as(["Bo", "Cy", "Di"][i], "spare{i + 1}@example.net"))
     for spare in spares { crew.admit(spare) }
     round_id = open_round(crew, ["Standup"])
-    for spare in spares[..each(3, 1, 0)] { _ = spare.send(first_response(round_id, [keep(2)])) }
+    respond(spares[..each(3, 1, 0)], round_id, [keep(2)])
     crew.remove("spare3@example.net")
 
     tab = ed.open_tab("/rounds/{round_id}")

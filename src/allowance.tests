@@ -1,14 +1,13 @@
 import calls { Edit, Seen }
 import tasks
 import server/scenarios { kill, start, wait }
-import ./answers { first_response, keep }
 import ./closing
-import ./decisions { first_decision }
 import ./helpers/accounts { joined }
 import ./helpers/crews { crew_from, crew_of }
+import ./helpers/stages { decide, keep, opening_as_seen_by, respond }
 import ./main { play }
 import ./nominations { Habit }
-import ./rounds { opening_as_seen_by }
+import ./rounds
 import ./teams
 
 test "one account can't go on starting teams" with scenarios {
@@ -52,12 +51,9 @@ test "a coach can start 25 teams in a day, and run a full round with each" with 
       }
 
       coach.send(opening_as_seen_by(coach, round_id))
-      for person in crew.people {
-        _ = person.send(first_response(round_id, List.filled(30, keep(2))))
-      }
-
+      respond(crew.people, round_id, List.filled(30, keep(2)))
       coach.send(Server.closing.close(round_id))
-      for i in 0..30 { _ = coach.send(first_decision(round_id, i, :kept)) }
+      decide(crew, round_id, List.filled(30, :kept))
     }
 
     expect coach.send(Server.teams.mine()).size == 25

@@ -1,46 +1,10 @@
-import test_tabs { BrowserTab, css, in_row }
-import server/scenarios { TestClient, becomes_true }
+import test_tabs { css, in_row }
+import server/scenarios { becomes_true }
 import ./helpers/accounts { joined }
 import ./helpers/crews { crew_of }
+import ./helpers/forms { expect_arrows_stay_in_question, pick }
+import ./helpers/stages { drop, first_response, keep, open_round, survey_of }
 import ./main { play }
-import ./rounds { open_round }
-
-pub fn keep(guess: Size) -> Line { Line { choice: :keep, guess } }
-pub fn drop(guess: Size) -> Line { Line { choice: :drop, guess } }
-
-// The call that sends someone's first response.
-pub fn first_response(round_id: Str, lines: List<Line>) -> calls.ExportCall<Sheet> {
-  blank = Sheet { lines: List.filled(lines.size, Line {}) }
-  Server.answers.submit(round_id, Edit.of(blank, Sheet { lines }))
-}
-
-pub fn survey_of(viewer: TestClient, round_id: Str) -> OpenSurvey {
-  :answering(survey) = viewer.send(Server.rounds.one(round_id)).stage else panic("it isn't open")
-  survey
-}
-
-pub fn pick(tab: BrowserTab, habit: Str, choice: Str, guess: Int) {
-  tab.click(in_row(habit, choice))
-  tab.click(in_row(habit, "{guess}"))
-}
-
-// Tries both arrow keys on each radio button on the screen. They have to go round the buttons of
-// that question, and leave every other question as it was.
-pub fn expect_arrows_stay_in_question(tab: BrowserTab, questions: [List<Text>]) {
-  expect tab.count(css("input[type=radio]")) == questions.sum(buttons => buttons.size)
-  for buttons in questions { tab.click(buttons[0]) }
-  for asked, buttons in questions {
-    for (key, step) in [("arrowright", 1), ("arrowleft", buttons.size - 1)] {
-      for presses in 0..buttons.size {
-        tab.press_in(buttons[presses * step % buttons.size], key)
-        for i, others in questions {
-          chosen = if i == asked { (presses + 1) * step % buttons.size } else { 0 }
-          expect others.filter(button => tab.is_checked(button)) == [others[chosen]]
-        }
-      }
-    }
-  }
-}
 
 test "a developer answers, is told what they've missed, and changes their mind"
     with scenarios, test_tabs {

@@ -1,23 +1,11 @@
 import tasks
 import test_tabs { css }
-import server/scenarios { TestClient, becomes_true, kill, start, wait }
-import ./answers { drop, first_response, keep, pick }
-import ./helpers/crews { Crew, crew_of, leaving }
+import server/scenarios { becomes_true, kill, start, wait }
+import ./helpers/crews { crew_of, leaving }
+import ./helpers/forms { pick }
+import ./helpers/stages { drop, first_response, keep, results_of, round_answered_by }
 import ./main { play }
-import ./results { Results }
-import ./rounds { open_round }
-
-pub fn results_of(viewer: TestClient, round_id: Str) -> Results {
-  :closed(shown) = viewer.send(Server.rounds.one(round_id)).stage else panic("it isn't closed")
-  shown
-}
-
-// Opens a round about one habit, which the first `count` people would drop.
-pub fn round_answered_by(crew: Crew, count: Int) -> Text {
-  round_id = open_round(crew, ["Standup"])
-  for person in crew.people[..count] { _ = person.send(first_response(round_id, [drop(4)])) }
-  round_id
-}
+import ./rounds
 
 test "a round that's closed with four responses never has results" with scenarios, test_tabs {
   play(() => {

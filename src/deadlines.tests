@@ -1,50 +1,19 @@
 import tasks
 import test_tabs { css, open_blank_tab }
-import time
 import server/backend
 import server/saved_state
-import server/scenarios { TestClient, becomes_true, checkpoint, kill, move_clock, start, wait }
-import ./answers { Line, Sheet, drop, first_response, keep, survey_of }
-import ./closing { results_of }
+import server/scenarios { becomes_true, kill, move_clock, start, wait }
+import ./answers { Line, Sheet }
+import ./closing
 import ./helpers/accounts { set_disabled }
-import ./helpers/crews { Crew, crew_of }
+import ./helpers/calendar { march, server_time, wait_until }
+import ./helpers/crews { crew_of }
+import ./helpers/stages {
+  deadline_of, drop, first_response, keep, open_round, opening_as_seen_by, respond, results_of,
+  round_due_on_friday, round_with, setting, survey_of,
+}
 import ./main { play }
-import ./nominations { round_with }
 import ./round_rules { with_responses }
-import ./rounds { open_round, opening_as_seen_by }
-
-// A time in UTC. A scene starts on Monday 1 March, just after 09:00.
-pub fn march(day: Int, hour: Int, minute: Int = 0) -> Moment {
-  date = time.Date.of(2027, 3, day) else panic("that isn't a day")
-  date.start_of_day() + 1h * hour + 1m * minute
-}
-
-pub fn server_time() -> Moment { Moment.from_ms(checkpoint().at) }
-
-// The last minute passes without jumps, so that what's due at that time runs on time.
-pub fn wait_until(at: Moment) {
-  if at - server_time() > 1m { move_clock(at - 1m - server_time()) }
-  if at > server_time() { wait(at - server_time()) }
-}
-
-// Ann opens a round on Monday at 10:00, with a deadline of Friday at 17:00.
-pub fn round_due_on_friday(crew: Crew) -> Text {
-  wait_until(march(1, 10))
-  open_round(crew, ["Daily standup"], march(5, 17))
-}
-
-pub fn respond(people: [TestClient], round_id: Str) {
-  for person in people { _ = person.send(first_response(round_id, [drop(4)])) }
-}
-
-pub fn deadline_of(viewer: TestClient, round_id: Str) -> Deadline? {
-  viewer.send(Server.rounds.one(round_id)).deadline
-}
-
-// The call that changes the deadline from what this person sees now.
-pub fn setting(viewer: TestClient, round_id: Str, to: Moment?) -> calls.ExportCall<Moment?> {
-  Server.deadlines.set(round_id, Edit.of(deadline_of(viewer, round_id)?.at, to))
-}
 
 test "Ann gives a deadline in her time zone, and Bo sees it in his" with scenarios, test_tabs {
   play(() => {

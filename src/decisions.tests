@@ -1,25 +1,18 @@
 import test_tabs { css, in_row }
 import server/scenarios { becomes_true, wait }
-import ./answers { expect_arrows_stay_in_question }
-import ./closing { results_of, round_answered_by }
+import ./closing
 import ./helpers/crews { crew_of }
-import ./main { play }
-import ./results { closed_round }
-
-pub fn first_decision(
-  round_id: Str,
-  position: Int,
-  outcome: Outcome,
-  note: Str = "",
-) -> calls.ExportCall<Decision?> {
-  Server.decisions.record(round_id, position, Edit.of(none, some(Decision { outcome, note })))
+import ./helpers/forms { expect_arrows_stay_in_question }
+import ./helpers/stages {
+  closed_round, first_decision, mixed_habits, results_of, round_answered_by,
 }
+import ./main { play }
 
 test "a facilitator records a decision, which the team sees, and revises it"
     with scenarios, test_tabs {
   play(() => {
     crew = crew_of(7)
-    address: Text = "/rounds/{closed_round(crew)}"
+    address: Text = "/rounds/{closed_round(crew, mixed_habits)}"
     (ann, bo) = (crew.ann().open_tab(address), crew.bo().open_tab(address))
     expect not bo.is_visible("Record a decision: Standup")
     ann.click("Record a decision: Standup")
@@ -44,7 +37,8 @@ test "a facilitator records a decision, which the team sees, and revises it"
 test "a decision can be chosen by the arrow keys" with scenarios, test_tabs {
   play(() => {
     crew = crew_of(7)
-    (tab, titles) = (crew.ann().open_tab("/rounds/{closed_round(crew)}"), ["Standup", "Retro"])
+    (tab, titles) =
+      (crew.ann().open_tab("/rounds/{closed_round(crew, mixed_habits)}"), ["Standup", "Retro"])
     for title in titles { tab.click("Record a decision: {title}") }
     choices = ["Keep it", "Change it", "Pause it", "Drop it"]
     expect_arrows_stay_in_question(
@@ -94,7 +88,7 @@ test "only a facilitator can decide, and only about a habit that has a result" w
 test "the team's log has every decision, with the newest first" with scenarios, test_tabs {
   play(() => {
     crew = crew_of(7)
-    round_id = closed_round(crew)
+    round_id = closed_round(crew, mixed_habits)
     tab = crew.bo().open_tab("/teams/{crew.id}/decisions")
     expect tab.has_text(css("main"), "will be collected here")
     tab.close()
@@ -117,7 +111,7 @@ test "the team's log has every decision, with the newest first" with scenarios, 
 test "any word that a row of the log shows will find that row" with scenarios, test_tabs {
   play(() => {
     crew = crew_of(7)
-    round_id = closed_round(crew)
+    round_id = closed_round(crew, mixed_habits)
     for position in 0..6 {
       _ = crew.ann()
         .send(first_decision(round_id, position, Outcome.all[position % 4], "Plan{position}"))
@@ -142,7 +136,7 @@ test "any word that a row of the log shows will find that row" with scenarios, t
 test "a round's results and decisions can be copied as text" with scenarios, test_tabs {
   play(() => {
     crew = crew_of(7)
-    round_id = closed_round(crew)
+    round_id = closed_round(crew, mixed_habits)
     _ = crew.ann().send(first_decision(round_id, 4, :dropped, "Post a video instead."))
     tab = crew.bo().open_tab("/rounds/{round_id}")
     tab.click("Copy summary")

@@ -6,15 +6,14 @@ import server/rules
 import server/saved_state
 import server/scenarios { main_host, start }
 import server/store
-import ./answers { drop, first_response }
-import ./closing { results_of }
-import ./decisions { first_decision }
 import ./helpers/accounts { address_of, signed_in }
 import ./helpers/crews { Crew, leaving }
+import ./helpers/stages {
+  decide, drop, nominated_in, opening_as_seen_by, respond, results_of, round_with,
+}
 import ./main { play }
-import ./nominations { nominated_in, round_with }
+import ./nominations
 import ./round_rows { Habit, Nomination, Round, RoundIndexes, Survey }
-import ./rounds { opening_as_seen_by }
 import ./state { UserName, store_options }
 import ./team_rows { MemberIndexes, MemberKey, Team, TeamRole, Teams }
 
@@ -83,10 +82,7 @@ test "a round with a double and blank names closes with a result for each habit"
     is_open = each(true, false)
     crew = start_on_earlier_data(is_open)
     if not is_open { crew.ann().send(opening_as_seen_by(crew.ann(), round_id)) }
-    for person in crew.people[..5] {
-      _ = person.send(first_response(round_id, [drop(4), drop(4), drop(4)]))
-    }
-
+    respond(crew.people[..5], round_id, [drop(4), drop(4), drop(4)])
     tab = crew.ann().open_tab("/rounds/{round_id}")
     tab.click("Close the round")
     tab.click("Close it")
@@ -94,10 +90,7 @@ test "a round with a double and blank names closes with a result for each habit"
     expect results_of(crew.bo(), round_id).habits.map(it => it.habit.title) == titles
 
     // Only what can be nominated is suggested.
-    for position in 0..3 {
-      _ = crew.ann().send(first_decision(round_id, position, :paused))
-    }
-
+    decide(crew, round_id, [:paused, :paused, :paused])
     tab.visit("/rounds/{round_with(crew, [])}")
     expect tab.texts(css("[aria-label='Paused or changed earlier'] button")) == ["Daily standup"]
   })

@@ -3,8 +3,8 @@ import test_tabs { css, open_tab }
 import server/scenarios
 import ./helpers/accounts { signed_in }
 import ./helpers/crews { crew_of }
+import ./helpers/stages { nominated_in, round_with }
 import ./main { play }
-import ./nominations { nominated_in, round_with }
 
 const edited_title = css("dialog input[placeholder='Daily standup']")
 

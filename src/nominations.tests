@@ -1,29 +1,10 @@
 import test_tabs { css }
-import server/scenarios { TestClient, becomes_true }
-import ./answers { drop, first_response }
-import ./closing
-import ./decisions { Outcome, first_decision }
+import server/scenarios { becomes_true }
 import ./helpers/accounts { joined }
-import ./helpers/crews { Crew, crew_of }
+import ./helpers/crews { crew_of }
+import ./helpers/stages { Column, closed_round, column, decide, nominated_in, round_with }
 import ./main { play }
-import ./rounds { open_round }
-
-// Returns the id of a new round with these habits. The first developer nominates them, who is
-// usually Bo.
-pub fn round_with(crew: Crew, titles: [Str]) -> Text {
-  round_id = crew.ann().send(Server.rounds.start(crew.id, "Spring review"))
-  for title in titles {
-    crew.people[1].send(Server.nominations.add(round_id, Habit { title }))
-  }
-
-  round_id
-}
-
-pub fn nominated_in(viewer: TestClient, round_id: Str) -> List<Nominated> {
-  :nominating(entries) =
-    viewer.send(Server.rounds.one(round_id)).stage else panic("it has moved on")
-  entries.map(entry => entry.nominated)
-}
+import ./rounds
 
 test "a developer nominates a habit, corrects it and withdraws it" with scenarios, test_tabs {
   play(() => {
@@ -99,28 +80,17 @@ test "a new nomination follows those that an earlier release saved" {
   expect id_after([("round", earlier_id)]) > earlier_id
 }
 
-fn review(crew: Crew, titles: [Str], outcomes: [Outcome]) {
-  round_id = open_round(crew, titles)
-  for person in crew.people {
-    _ = person.send(first_response(round_id, titles.map(_ => drop(0))))
-  }
-
-  crew.ann().send(Server.closing.close(round_id))
-  for position, outcome in outcomes {
-    _ = crew.ann().send(first_decision(round_id, position, outcome))
-  }
+fn unwanted(titles: [Str]) -> List<Column> {
+  titles.map(title => column(title, keep_count: 0, guesses: [0, 0, 0, 0, 0]))
 }
 
 test "habits that are still on trial are suggested, and so are common ones that haven't been decided"
     with scenarios, test_tabs {
   play(() => {
     crew = crew_of(5)
-    review(
-      crew,
-      ["Mobbing", "Timesheets", "friday demo", "Kanban"],
-      [:paused, :paused, :dropped, :changed],
-    )
-    review(crew, ["Timesheets"], [:dropped])
+    earlier_id = closed_round(crew, unwanted(["Mobbing", "Timesheets", "friday demo", "Kanban"]))
+    decide(crew, earlier_id, [:paused, :paused, :dropped, :changed])
+    decide(crew, closed_round(crew, unwanted(["Timesheets"])), [:dropped])
     tab = crew.bo().open_tab("/rounds/{round_with(crew, ["Sprint retro"])}")
     on_trial = css("[aria-label='Paused or changed earlier'] button")
     expect tab.texts(on_trial) == ["Mobbing", "Kanban"]
@@ -137,12 +107,9 @@ test "a habit that has since been dropped isn't suggested, however it was typed"
     with scenarios, test_tabs {
   play(() => {
     crew = crew_of(5)
-    review(crew, ["Übergabe", "Mobbing"], [:paused, :paused])
-    review(
-      crew,
-      [each("übergabe", "U\u{308}bergabe", "Übergabe\u{a0}", "Über\u{ad}gabe")],
-      [:dropped],
-    )
+    decide(crew, closed_round(crew, unwanted(["Übergabe", "Mobbing"])), [:paused, :paused])
+    retyped = each("übergabe", "U\u{308}bergabe", "Übergabe\u{a0}", "Über\u{ad}gabe")
+    decide(crew, closed_round(crew, unwanted([retyped])), [:dropped])
     tab = crew.bo().open_tab("/rounds/{round_with(crew, [])}")
     expect tab.texts(css("[aria-label='Paused or changed earlier'] button")) == ["Mobbing"]
   })

@@ -1,16 +1,14 @@
 import test_tabs { css }
 import server/scenarios { wait }
-import ./closing { round_answered_by }
-import ./decisions { first_decision }
+import ./closing
 import ./helpers/crews { crew_from, crew_of }
+import ./helpers/stages { closed_round, decide, mixed_habits, round_answered_by, round_with }
 import ./main { play }
-import ./nominations { round_with }
-import ./results { closed_round }
 
 test "a team's page has the round under way, and then the earlier ones" with scenarios, test_tabs {
   play(() => {
     crew = crew_of(7)
-    _ = crew.ann().send(first_decision(closed_round(crew), 0, :kept))
+    decide(crew, closed_round(crew, mixed_habits), [:kept])
     wait(48h)
     crew.ann().send(Server.closing.close(round_answered_by(crew, 4)))
     _ = round_with(crew, ["Standup", "Demo"])
@@ -59,7 +57,7 @@ test "one team's counts leave out another's" with scenarios, test_tabs {
 test "on a phone, a long badge leaves room for its round's title" with scenarios, test_tabs {
   play(() => {
     crew = crew_of(7)
-    _ = closed_round(crew)
+    _ = closed_round(crew, mixed_habits)
     tab = crew.bo().open_tab("/teams/{crew.id}")
     tab.resize(320, 600)
     expect tab.bounding_boxes(css(".earlier a"))[0].height < 30.0

@@ -4,16 +4,15 @@ import server/members
 import server/saved_state
 import server/scenarios { becomes_true, checkpoint, kill, set_peer, start, wait }
 import ./closing
-import ./deadlines { march, respond, wait_until }
 import ./helpers/accounts { set_disabled }
+import ./helpers/calendar { march, wait_until }
 import ./helpers/crews { crew_of, leaving }
+import ./helpers/mailbox { mailed }
+import ./helpers/stages { open_round, respond, round_awaiting_two, round_with }
 import ./main { play }
-import ./nominations { round_with }
-import ./reminders { round_awaiting_two }
-import ./round_mail { Letter, mailed }
+import ./round_mail { Letter }
 import ./round_rows { Habit }
 import ./round_rules
-import ./rounds { open_round }
 import ./state { database }
 
 // The button, or what's in its place.
@@ -31,14 +30,14 @@ test "Ann's button counts who is left, and comes back by itself after a day"
     tab = crew.ann().open_tab("/rounds/{round_id}")
     tab.click("Remind 2 people")
     expect offered(tab) == ["You can send another reminder on Tue, Mar 2, 2027, 3:00 PM."]
-    expect mailed(since) == ["ed", "flo"]
+    expect mailed(since) == ["Ed", "Flo"]
 
     respond([crew.ed()], round_id)
     wait_until(march(2, 14, 59) + 55s)
     expect offered(tab) == ["You can send another reminder on Tue, Mar 2, 2027, 3:00 PM."]
     wait(10s)
     tab.click("Remind 1 person")
-    expect mailed(since) == ["ed", "flo", "flo"]
+    expect mailed(since) == ["Ed", "Flo", "Flo"]
 
     respond([crew.flo()], round_id)
     expect becomes_true(3s, () => offered(tab).is_empty())
@@ -101,7 +100,7 @@ test "whoever is second to press is told when the next can be sent" with scenari
       () => bo.screen().contains("Reminders went out less than 24 hours ago."),
     )
     expect offered(bo) == ["You can send another reminder on Tue, Mar 2, 2027, 3:00 PM."]
-    expect mailed(since) == ["ed", "flo"]
+    expect mailed(since) == ["Ed", "Flo"]
   })
 }
 
@@ -127,7 +126,7 @@ test "after an outage, only those who were asked and still haven't responded are
     wait_until(march(1, 18))
     set_peer("smtp", :ok)
     wait(1h)
-    expect mailed(since) == ["flo"]
+    expect mailed(since) == ["Flo"]
   })
 }
 
@@ -136,7 +135,7 @@ test "the button doesn't show whether someone who has gone had responded"
   play(() => {
     crew = crew_of(6)
     round_id = open_round(crew, ["Standup"])
-    (responder, expected) = each<(Text, List<Text>)>(("Ed", []), ("Flo", ["ed"]))
+    (responder, expected) = each<(Text, List<Text>)>(("Ed", []), ("Flo", ["Ed"]))
     respond(crew.people[..4] + [crew.person(responder)], round_id)
     match each(0..3) {
       0 => crew.remove("Flo")

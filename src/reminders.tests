@@ -4,16 +4,18 @@ import test_tabs { css }
 import server/backend
 import server/saved_state
 import server/scenarios { Checkpoint, checkpoint, kill, set_peer, start, stored_rows, wait }
-import ./closing { results_of }
-import ./deadlines {
-  deadline_of, due_on_friday, march, respond, round_due_on_friday, setting, wait_until,
-}
+import ./closing
+import ./deadlines { due_on_friday }
 import ./helpers/accounts { id_of, joined, set_disabled }
+import ./helpers/calendar { march, wait_until }
 import ./helpers/crews { Crew, crew_from, crew_of }
+import ./helpers/mailbox { everyone, mail_to, mailed, waiting_letters }
+import ./helpers/stages {
+  deadline_of, open_round, respond, results_of, round_awaiting_two, round_due_on_friday, round_with,
+  setting,
+}
 import ./main { play }
-import ./nominations { round_with }
-import ./round_mail { everyone, mail_to, mailed, waiting_letters }
-import ./rounds { open_round }
+import ./rounds
 
 const reminder = "is waiting for your answers"
 
@@ -29,8 +31,8 @@ test "only Ed and Flo are reminded, and the round closes with Ed's response"
     wait_until(march(4, 17) - 10s)
     expect mailed(since, reminder).is_empty()
     wait_until(march(4, 17))
-    expect mailed(since, reminder) == ["ed", "flo"]
-    expect mail_to("ed", since)[1].body.lines() == [
+    expect mailed(since, reminder) == ["Ed", "Flo"]
+    expect mail_to("Ed", since)[1].body.lines() == [
       "“Spring review” in Payments is waiting for your answers. The app sent this by itself, and nobody in your team is told that it did.",
       "",
       "The deadline is Friday 5 March 2027 at 17:00 UTC.",
@@ -59,7 +61,7 @@ fn seen_by_ann(crew: Crew, round_id: Str, since: Checkpoint) -> List<Text> {
   }
 
   tab.close()
-  seen.extend(mail_to("ann", since).map(sent => sent.body).filter(body => body.contains(round_id)))
+  seen.extend(mail_to("Ann", since).map(sent => sent.body).filter(body => body.contains(round_id)))
   seen.map(text => text.replace(crew.id, "").replace(crew.code(), "").replace(round_id, ""))
 }
 
@@ -87,7 +89,7 @@ test "Ann's pages and mail are the same whether it's Di or Ed who is reminded"
       expect seen == seen_by_ann(twin, twin_round_id, since)
     }
 
-    expect mailed(since, reminder) == ["di", "ed", "flo", "flo"]
+    expect mailed(since, reminder) == ["Di", "Ed", "Flo", "Flo"]
   })
 }
 
@@ -100,13 +102,13 @@ test "an overdue round's new deadline has reminders of its own" with scenarios {
     since = checkpoint()
     wait_until(march(6, 12))
     respond([crew.ed()], round_id)
-    expect mailed(since) == ["ann"]
+    expect mailed(since) == ["Ann"]
     wait_until(march(8, 10))
     _ = crew.ann().send(setting(crew.ann(), round_id, march(10, 10)))
     wait_until(march(9, 10) - 10s)
-    expect mailed(since) == ["ann"]
+    expect mailed(since) == ["Ann"]
     wait_until(march(9, 10))
-    expect mailed(since, reminder) == ["flo"]
+    expect mailed(since, reminder) == ["Flo"]
   })
 }
 
@@ -165,7 +167,7 @@ test "nobody is reminded of a deadline that passed while the server was down" wi
   play(() => {
     crew = crew_of(6)
     round_id = round_due_on_friday(crew)
-    (count, expected) = each<(Int, List<Text>)>((5, everyone[1..]), (4, ["ann"]))
+    (count, expected) = each<(Int, List<Text>)>((5, everyone[1..]), (4, ["Ann"]))
     respond(crew.people[..count], round_id)
     if count == 5 { set_disabled("Ann", true) }
     wait_until(march(3, 12))
@@ -209,15 +211,15 @@ test "after an outage, mail follows who has responded, left and joined" with sce
     wait(5h)
     set_peer("smtp", :ok)
     wait(1h)
-    awaited: List<Text> = ["ann", "cy", "di", "ed"]
+    awaited: List<Text> = ["Ann", "Cy", "Di", "Ed"]
     expect mailed(since, "is open for answers") == awaited
     wait_until(march(4, 17))
     expect mailed(since, reminder) == awaited
 
     respond(crew.named(["Ann", "Cy", "Di", "Ed"]), round_id)
     wait_until(march(5, 17))
-    expect mailed(since, "has results") == everyone[..5] + ["gus"]
-    expect mail_to("flo", since).is_empty()
+    expect mailed(since, "has results") == everyone[..5] + ["Gus"]
+    expect mail_to("Flo", since).is_empty()
   })
 }
 
@@ -247,15 +249,6 @@ test "reminders that can't be sent don't pile up, and leave no trace once the ro
 
 // ## Reminders by hand
 
-// Ann opens a round on Monday at 10:00, and all but Ed and Flo respond.
-pub fn round_awaiting_two(crew: Crew, deadline: Moment? = none) -> Text {
-  wait_until(march(1, 10))
-  round_id = open_round(crew, ["Daily standup"], deadline)
-  respond(crew.people[..4], round_id)
-  wait(5s)
-  round_id
-}
-
 fn remind(crew: Crew, round_id: Str) { crew.ann().send(Server.reminders.send_now(round_id)) }
 
 test "Ann reminds Ed and Flo, and can't again for a day, even after a restart" with scenarios {
@@ -265,8 +258,8 @@ test "Ann reminds Ed and Flo, and can't again for a day, even after a restart" w
     wait_until(march(1, 15))
     since = checkpoint()
     remind(crew, round_id)
-    expect mailed(since) == ["ed", "flo"]
-    expect mail_to("ed", since)[0].body.lines() == [
+    expect mailed(since) == ["Ed", "Flo"]
+    expect mail_to("Ed", since)[0].body.lines() == [
       "“Spring review” in Payments is waiting for your answers. A facilitator asked for this reminder, and nobody in your team is told who gets it.",
       "",
       "https://app.example/rounds/{round_id}",
@@ -280,7 +273,7 @@ test "Ann reminds Ed and Flo, and can't again for a day, even after a restart" w
       and e.message.ends_with("The next can be sent on Tuesday 2 March 2027 at 15:00 UTC.")
     wait_until(march(2, 15) + 1s)
     remind(crew, round_id)
-    expect mailed(since) == ["ed", "flo", "flo"]
+    expect mailed(since) == ["Ed", "Flo", "Flo"]
   })
 }
 
@@ -292,11 +285,11 @@ test "a reminder by hand gives the deadline, and stands in for its reminders wit
     wait_until(march(4, 10))
     since = checkpoint()
     remind(crew, round_id)
-    expect mailed(since) == ["ed", "flo"]
-    expect mail_to("ed", since)[0].body
+    expect mailed(since) == ["Ed", "Flo"]
+    expect mail_to("Ed", since)[0].body
       .contains("The deadline is Friday 5 March 2027 at 17:00 UTC.")
     wait_until(march(4, 17))
-    expect mailed(since) == ["ed", "flo"]
+    expect mailed(since) == ["Ed", "Flo"]
 
     // The skipped ones don't count.
     wait_until(march(5, 10) + 1s)
@@ -313,10 +306,10 @@ test "the deadline's reminders follow one by hand after a day, and hold back the
     wait_until(march(3, 16))
     since = checkpoint()
     remind(crew, round_id)
-    expect mailed(since) == ["ed", "flo"]
+    expect mailed(since) == ["Ed", "Flo"]
     wait_until(march(4, 17))
-    expect mailed(since) == ["ed", "ed", "flo", "flo"]
-    expect mail_to("ed", since)[1].body.contains("The app sent this by itself")
+    expect mailed(since) == ["Ed", "Ed", "Flo", "Flo"]
+    expect mail_to("Ed", since)[1].body.contains("The app sent this by itself")
     wait_until(march(5, 10))
     expect remind(crew, round_id) fails e and e.message.contains("Friday 5 March 2027 at 17:00")
   })
@@ -331,7 +324,7 @@ test "an overdue round's reminder has no deadline, and leaves it overdue" with s
     wait_until(march(6, 10))
     since = checkpoint()
     remind(crew, round_id)
-    expect mailed(since) == ["ed", "flo"] and not mail_to("ed", since)[0].body.contains("deadline")
+    expect mailed(since) == ["Ed", "Flo"] and not mail_to("Ed", since)[0].body.contains("deadline")
     expect deadline_of(crew.bo(), round_id) is some(due)
       and due.has_lapsed
       and due.at == march(5, 17)
@@ -368,7 +361,7 @@ test "if two facilitators send a reminder at once, Ed and Flo get one mail each"
       )
       expect replies.count(sent => sent.status() == 200) == 1
       expect replies.count(sent => sent.body.contains("Tuesday 2 March 2027 at 15:00")) == 1
-      expect mailed(since) == ["ed", "flo"]
+      expect mailed(since) == ["Ed", "Flo"]
     })
   })
 }

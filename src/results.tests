@@ -1,34 +1,15 @@
 import test_tabs { BrowserTab, css, open_tab }
 import server/scenarios
-import ./answers { drop, first_response, keep }
-import ./closing { round_answered_by }
-import ./helpers/crews { Crew, crew_of }
+import ./closing
+import ./helpers/crews { crew_of }
+import ./helpers/stages { closed_round, keep, mixed_habits, respond, round_answered_by }
 import ./main { play }
-import ./rounds { open_round }
-
-// Six of a team of seven respond, and the round is closed. Each column is one habit.
-pub fn closed_round(crew: Crew) -> Text {
-  round_id =
-    open_round(crew, ["Pairing", "Standup", "Retro", "Timesheets", "Friday demo", "Code review"])
-  responses = [
-    [keep(1), drop(6), keep(5), drop(0), drop(6), keep(6)],
-    [keep(2), keep(3), drop(4), drop(3), drop(5), keep(6)],
-    [drop(2), drop(4), keep(4), keep(3), drop(6), keep(5)],
-    [keep(3), drop(0), drop(6), drop(6), drop(2), keep(6)],
-    [keep(0), keep(5), keep(2), drop(1), keep(5), keep(4)],
-    [drop(5), drop(2), drop(5), drop(5), drop(4), keep(6)],
-  ]
-
-  for i, lines in responses { _ = crew.people[i].send(first_response(round_id, lines)) }
-  crew.ann().send(Server.closing.close(round_id))
-  round_id
-}
 
 test "each habit shows its real and imagined support, with the flagged ones first"
     with scenarios, test_tabs {
   play(() => {
     crew = crew_of(7)
-    tab = crew.person("Gus").open_tab("/rounds/{closed_round(crew)}")
+    tab = crew.person("Gus").open_tab("/rounds/{closed_round(crew, mixed_habits)}")
     expect tab.is_visible("1 habit is being kept out of politeness, and 1 more may be")
     expect tab.is_visible("6 of 7 people responded. Closed on Mar 1, 2027.")
     expect tab.texts(css("article h3"))
@@ -59,7 +40,7 @@ test "support is out of the responses, and a guess is out of the others who were
   play(() => {
     var crew = crew_of(9)
     round_id = round_answered_by(crew, 5)
-    _ = crew.flo().send(first_response(round_id, [keep(8)]))
+    respond([crew.flo()], round_id, [keep(8)])
     crew.ann().send(Server.closing.close(round_id))
     tab = crew.add("Jo").open_tab("/rounds/{round_id}")
     expect tab.is_visible("No habit is being kept just out of politeness")
@@ -87,7 +68,7 @@ fn percent(share: F64) -> Int {
 test "the chart puts real support across and imagined support up" with scenarios, test_tabs {
   play(() => {
     crew = crew_of(7)
-    tab = crew.bo().open_tab("/rounds/{closed_round(crew)}")
+    tab = crew.bo().open_tab("/rounds/{closed_round(crew, mixed_habits)}")
     expect [1, 2, 3, 4, 5, 6].map(number => position_of(tab, number))
       == [(17, 83), (33, 58), (17, 50), (50, 75), (67, 33), (100, 100)]
     expect tab.texts(css(".marker.flagged text")) == ["1", "2"]

@@ -1,29 +1,14 @@
 import calls
 import test_tabs { css, open_tab }
-import server/scenarios {
-  Checkpoint, OutgoingCall, checkpoint, kill, listen_at, set_peer, start, stored_rows, wait, write,
-}
-import ./closing { results_of }
-import ./deadlines { march, respond, round_due_on_friday, setting, wait_until }
+import server/scenarios { checkpoint, kill, listen_at, set_peer, start, wait, write }
+import ./closing
 import ./helpers/accounts { set_disabled, sign_in_by_form }
+import ./helpers/calendar { march, wait_until }
 import ./helpers/crews { crew_of }
+import ./helpers/mailbox { everyone, mail_to, mailed, waiting_letters }
+import ./helpers/stages { open_round, respond, results_of, round_due_on_friday, setting }
 import ./main { play }
-import ./rounds { open_round }
 import ./teams
-
-pub const everyone: List<Text> = ["ann", "bo", "cy", "di", "ed", "flo"]
-
-pub fn mail_to(name: Str, since: Checkpoint) -> List<OutgoingCall> {
-  since.outgoing_calls("MAIL {name}@example.com")
-}
-
-// Names the recipient of each mail whose subject has these words, once the queue has had a moment.
-pub fn mailed(since: Checkpoint, words: Str = "“") -> List<Text> {
-  wait(5s)
-  (everyone + ["gus"]).flat_map(name => {
-    mail_to(name, since).filter(sent => sent.header("subject").contains(words)).map(_ => name)
-  })
-}
 
 test "each person who is asked gets one mail, whose link leads to the round"
     with scenarios, test_tabs {
@@ -32,7 +17,7 @@ test "each person who is asked gets one mail, whose link leads to the round"
     since = checkpoint()
     round_id = round_due_on_friday(crew)
     expect mailed(since) == everyone
-    sent = mail_to("bo", since)[0]
+    sent = mail_to("Bo", since)[0]
     expect sent.header("subject") == "“Spring review” in Payments is open for answers"
     expect sent.header("to") == "bo@example.com"
     expect sent.body.lines() == [
@@ -58,9 +43,9 @@ test "the whole team is mailed when Ann closes a round, but only if it has resul
     _ = crew.add("Gus")
     since = checkpoint()
     crew.ann().send(Server.closing.close(round_id))
-    expect mailed(since, "has results") == if count == 5 { everyone + ["gus"] } else { [] }
+    expect mailed(since, "has results") == if count == 5 { everyone + ["Gus"] } else { [] }
     if count == 5 {
-      expect mail_to("gus", since)[0].body.lines() == [
+      expect mail_to("Gus", since)[0].body.lines() == [
         "“Spring review” in Payments has results. The round has closed, and the whole team can see what it found.",
         "",
         "https://app.example/rounds/{round_id}",
@@ -78,11 +63,11 @@ test "just the facilitators are mailed when a deadline lapses, and only once" wi
     wait_until(march(5, 16))
     since = checkpoint()
     wait_until(march(5, 17))
-    expect mailed(since, "missed a deadline") == ["ann", "flo"]
-    expect not mail_to("ann", since)[0].body.contains("UTC")
+    expect mailed(since, "missed a deadline") == ["Ann", "Flo"]
+    expect not mail_to("Ann", since)[0].body.contains("UTC")
     respond([crew.ed(), crew.flo()], round_id)
     wait_until(march(7, 12))
-    expect mailed(since) == ["ann", "flo"]
+    expect mailed(since) == ["Ann", "Flo"]
   })
 }
 
@@ -102,8 +87,8 @@ test "failed mail is sent days later and after a restart, to those who should st
     wait(5 * 24h)
     set_peer("smtp", :ok)
     wait(1h)
-    expect mailed(since) == ["ann", "cy", "di"]
-    expect mail_to("cy", since)[0].body.contains("Sunday 21 March 2027 at 08:05 UTC")
+    expect mailed(since) == ["Ann", "Cy", "Di"]
+    expect mail_to("Cy", since)[0].body.contains("Sunday 21 March 2027 at 08:05 UTC")
   })
 }
 
@@ -123,8 +108,6 @@ test "a request to answer isn't sent or kept once the round has closed" with sce
     expect mailed(since).is_empty()
   })
 }
-
-pub fn waiting_letters() -> Int { stored_rows().count(row => row.value.contains("occasion")) }
 
 test "a team's name can't stop its mail, or add a header to it" with scenarios {
   play(() => {

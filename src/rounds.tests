@@ -1,29 +1,12 @@
 import tasks
 import test_tabs { css }
-import server/scenarios { TestClient, becomes_true, wait }
+import server/scenarios { becomes_true, wait }
 import ./helpers/accounts { joined }
-import ./helpers/crews { Crew, crew_of }
+import ./helpers/crews { crew_of }
+import ./helpers/stages { open_round, opening_as_seen_by, round_with }
 import ./main { play }
-import ./nominations { Habit, nominated_in, round_with }
+import ./nominations { Habit }
 import ./progress
-
-// The call that opens a round, with its habits and its people as this person sees them now.
-pub fn opening_as_seen_by(
-  viewer: TestClient,
-  round_id: Str,
-  deadline: Moment? = none,
-) -> calls.ExportCall<()> {
-  people_ids = viewer.send(Server.rounds.one(round_id)).people_ids
-  lineup = Lineup { nominated: nominated_in(viewer, round_id), people_ids }
-  Server.rounds.open(round_id, Seen.of(lineup), deadline)
-}
-
-// Returns the id of a round that's open for answers about these habits.
-pub fn open_round(crew: Crew, titles: [Str], deadline: Moment? = none) -> Text {
-  round_id = round_with(crew, titles)
-  crew.ann().send(opening_as_seen_by(crew.ann(), round_id, deadline))
-  round_id
-}
 
 test "a facilitator starts a round, which the team sees, and deletes it" with scenarios, test_tabs {
   play(() => {

@@ -3,16 +3,18 @@
 import calls { Edit, Seen }
 import server/scenarios { Reply, TestClient, wait }
 import server/two_worlds
-import ./answers { Line, drop, first_response, keep, survey_of }
+import ./answers { Line }
 import ./closing
-import ./deadlines { march, round_due_on_friday, wait_until }
-import ./decisions { first_decision }
 import ./helpers/accounts { set_disabled, signed_in }
+import ./helpers/calendar { march, wait_until }
 import ./helpers/crews { Crew, crew_of, leaving }
+import ./helpers/stages {
+  closed_round, column, decide, drop, first_decision, first_response, keep, nominated_in,
+  open_round, respond, round_due_on_friday, round_with, survey_of,
+}
 import ./main { play }
-import ./nominations { Habit, nominated_in, round_with }
+import ./nominations { Habit }
 import ./reminders
-import ./rounds { open_round }
 
 // Five have responded besides Bo, so the only thing that holds the results back is that the round
 // is open. Closing it is meant to reveal the totals.
@@ -21,10 +23,7 @@ test "while a round is open, nobody can tell what Bo answered" with scenarios {
   two_worlds.run(play, except: ["POST /_calls/closing/close"], worlds => {
     crew = crew_of(6)
     round_id = open_round(crew, ["Standup"])
-    for person in crew.named(["Ann", "Cy", "Di", "Ed", "Flo"]) {
-      _ = person.send(first_response(round_id, [keep(2)]))
-    }
-
+    respond(crew.named(["Ann", "Cy", "Di", "Ed", "Flo"]), round_id, [keep(2)])
     _ = worlds.secretly_either(
       owner: crew.bo(),
       outsiders: [crew.ann(), crew.cy(), signed_in("Admin")],
@@ -39,10 +38,7 @@ test "whoever takes over can't tell what Bo answered" with scenarios {
   two_worlds.run(play, except: ["POST /_calls/closing/close"], worlds => {
     crew = crew_of(5)
     round_id = open_round(crew, ["Standup"])
-    for person in crew.named(["Ann", "Cy", "Di", "Ed"]) {
-      _ = person.send(first_response(round_id, [keep(2)]))
-    }
-
+    respond(crew.named(["Ann", "Cy", "Di", "Ed"]), round_id, [keep(2)])
     _ = worlds.secretly_either(
       owner: crew.bo(),
       outsiders: [crew.cy(), crew.di()],
@@ -90,9 +86,7 @@ test "a facilitator who sends a reminder can't tell whether it was Bo or Cy who 
   two_worlds.run(play, worlds => {
     crew = crew_of(5)
     round_id = open_round(crew, ["Standup"])
-    for person in crew.named(["Ann", "Di", "Ed"]) {
-      _ = person.send(first_response(round_id, [keep(2)]))
-    }
+    respond(crew.named(["Ann", "Di", "Ed"]), round_id, [keep(2)])
 
     response = first_response(round_id, [drop(4)])
     _ = worlds.secretly_either(
@@ -144,9 +138,7 @@ test "the results don't tell who gave which answer" with scenarios {
   two_worlds.run(play, worlds => {
     crew = crew_of(5)
     round_id = open_round(crew, ["Standup"])
-    for person in crew.named(["Ann", "Di", "Ed"]) {
-      _ = person.send(first_response(round_id, [keep(2)]))
-    }
+    respond(crew.named(["Ann", "Di", "Ed"]), round_id, [keep(2)])
 
     (kept, dropped) = (first_response(round_id, [keep(0)]), first_response(round_id, [drop(4)]))
     _ = worlds.secretly_either(
@@ -177,13 +169,11 @@ fn crew_with_a_past() -> Crew {
   crew = crew_of(10)
   crew.promote("Ed")
 
-  earlier_id = open_round(crew, titles[..2])
-  for person in crew.people[..6] {
-    _ = person.send(first_response(earlier_id, [drop(7), keep(2)]))
-  }
-
-  crew.ann().send(Server.closing.close(earlier_id))
-  _ = crew.ann().send(first_decision(earlier_id, 0, :paused))
+  earlier_id = closed_round(crew, [
+    column(titles[0], keep_count: 0, guesses: List.filled(6, 7)),
+    column(titles[1], keep_count: 6, guesses: List.filled(6, 2)),
+  ])
+  decide(crew, earlier_id, [:paused])
   crew
 }
 

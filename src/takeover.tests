@@ -3,15 +3,12 @@
 import tasks
 import test_tabs { css }
 import server/scenarios { TestClient, becomes_true, kill, start, wait }
-import ./answers { drop, first_response, keep }
 import ./closing
-import ./decisions { first_decision }
 import ./helpers/accounts { id_of, invited, joined, set_disabled, signed_in }
 import ./helpers/crews { Crew, crew_of, leaving }
+import ./helpers/stages { first_decision, keep, open_round, respond, round_with }
 import ./main { play }
-import ./nominations { round_with }
 import ./roster
-import ./rounds { open_round }
 
 fn facilitators_of(crew: Crew, viewer: TestClient) -> List<Text> {
   everyone = viewer.send(Server.roster.list(crew.id)).people
@@ -33,10 +30,8 @@ test "when Ann is disabled during a round, Bo takes over and the team gets its r
   play(() => {
     crew = crew_of(6)
     round_id = open_round(crew, ["Daily standup"])
-    _ = crew.bo().send(first_response(round_id, [keep(5)]))
-    for person in crew.named(["Cy", "Di", "Ed", "Flo"]) {
-      _ = person.send(first_response(round_id, [drop(4)]))
-    }
+    respond([crew.bo()], round_id, [keep(5)])
+    respond(crew.named(["Cy", "Di", "Ed", "Flo"]), round_id)
 
     tab = crew.bo().open_tab("/teams/{crew.id}/people")
     set_disabled("Ann", true)

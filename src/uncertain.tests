@@ -1,39 +1,20 @@
 // A result is marked if those who didn't respond could have changed its label.
 import test_tabs { BrowserTab, css, role }
 import server/scenarios { wait }
-import ./answers { drop, first_response, keep }
-import ./closing
-import ./decisions { first_decision }
-import ./helpers/crews { Crew, crew_of }
+import ./helpers/crews { crew_of }
+import ./helpers/stages { closed_round, column, decide }
 import ./main { play }
-import ./rounds { open_round }
-
-// The first `keep_count` people would keep the habit, and each guess is one person's.
-data Column { title: Text, keep_count: Int, guesses: List<Size> }
-
-// Returns the id of a round that has closed with these responses.
-fn closed_with(crew: Crew, columns: [Column]) -> Text {
-  round_id = open_round(crew, columns.map(it => it.title[..]))
-  for i, person in crew.people[..columns[0].guesses.size] {
-    lines =
-      columns.map(it => if i < it.keep_count { keep(it.guesses[i]) } else { drop(it.guesses[i]) })
-    _ = person.send(first_response(round_id, lines))
-  }
-
-  crew.ann().send(Server.closing.close(round_id))
-  round_id
-}
 
 fn headline(tab: BrowserTab) -> Text { tab.texts(css(".headline h2"))[0] }
 
 test "with six responses of seven, one flag is sure and another isn't" with scenarios, test_tabs {
   play(() => {
     crew = crew_of(7)
-    round_id = closed_with(crew, [
-      Column { title: "Friday demo", keep_count: 1, guesses: [2, 4, 5, 5, 6, 6] },
-      Column { title: "Standup", keep_count: 2, guesses: [0, 2, 3, 4, 5, 6] },
-      Column { title: "Timesheets", keep_count: 1, guesses: [0, 1, 3, 3, 5, 6] },
-      Column { title: "Retro", keep_count: 3, guesses: [2, 4, 4, 5, 5, 6] },
+    round_id = closed_round(crew, [
+      column("Friday demo", keep_count: 1, guesses: [2, 4, 5, 5, 6, 6]),
+      column("Standup", keep_count: 2, guesses: [0, 2, 3, 4, 5, 6]),
+      column("Timesheets", keep_count: 1, guesses: [0, 1, 3, 3, 5, 6]),
+      column("Retro", keep_count: 3, guesses: [2, 4, 4, 5, 5, 6]),
     ])
 
     tab = crew.bo().open_tab("/rounds/{round_id}")
@@ -60,8 +41,7 @@ test "with five responses of six, exactly half is enough to be in doubt" with sc
       (4, "Wanted", "No habit is being kept just out of politeness"),
     )
     crew = crew_of(6)
-    round_id =
-      closed_with(crew, [Column { title: "Standup", keep_count, guesses: [4, 4, 4, 4, 4] }])
+    round_id = closed_round(crew, [column("Standup", keep_count, guesses: [4, 4, 4, 4, 4])])
     tab = crew.bo().open_tab("/rounds/{round_id}")
     expect tab.texts(css("article .verdict")) == [label] and headline(tab) == expected
   })
@@ -75,8 +55,8 @@ test "if everyone responds, nothing is uncertain and no range is given" with sce
     )
     crew = crew_of(6)
     columns =
-      ["Standup", "Demo"].map(title => Column { title, keep_count, guesses: List.filled(6, 4) })
-    tab = crew.bo().open_tab("/rounds/{closed_with(crew, columns)}")
+      ["Standup", "Demo"].map(title => column(title, keep_count, guesses: List.filled(6, 4)))
+    tab = crew.bo().open_tab("/rounds/{closed_round(crew, columns)}")
     expect headline(tab) == expected
     expect not tab.screen().contains("Uncertain") and not tab.screen().contains("Of all")
   })
@@ -86,8 +66,7 @@ test "a flag from five of twelve is uncertain in the results, the summary and th
     with scenarios, test_tabs {
   play(() => {
     crew = crew_of(12)
-    round_id =
-      closed_with(crew, [Column { title: "Standup", keep_count: 2, guesses: [6, 6, 7, 7, 7] }])
+    round_id = closed_round(crew, [column("Standup", keep_count: 2, guesses: [6, 6, 7, 7, 7])])
     tab = crew.bo().open_tab("/rounds/{round_id}")
     expect headline(tab) == "1 habit may be kept out of politeness"
     expect tab.texts(css("article.flagged .verdict")) == ["Kept out of politeness Uncertain"]
@@ -95,7 +74,7 @@ test "a flag from five of twelve is uncertain in the results, the summary and th
     tab.click("Copy summary")
     expect tab.copied()?.contains("\nStandup: Kept out of politeness (Uncertain)\n") == true
 
-    _ = crew.ann().send(first_decision(round_id, 0, :paused))
+    decide(crew, round_id, [:paused])
     tab.visit("/teams/{crew.id}/decisions")
     expect tab.texts(css("td .verdict")) == ["Kept out of politeness Uncertain"]
   })
@@ -111,14 +90,12 @@ test "the log's search finds uncertain results, and its filter doesn't set them 
     with scenarios, test_tabs {
   play(() => {
     crew = crew_of(6)
-    round_id = closed_with(crew, [
-      Column { title: "Demo", keep_count: 1, guesses: [4, 4, 4, 4, 4] },
-      Column { title: "Standup", keep_count: 2, guesses: [4, 4, 4, 4, 4] },
-      Column { title: "Pairing", keep_count: 5, guesses: [4, 4, 4, 4, 4] },
+    round_id = closed_round(crew, [
+      column("Demo", keep_count: 1, guesses: [4, 4, 4, 4, 4]),
+      column("Standup", keep_count: 2, guesses: [4, 4, 4, 4, 4]),
+      column("Pairing", keep_count: 5, guesses: [4, 4, 4, 4, 4]),
     ])
-    for position in 0..3 {
-      _ = crew.ann().send(first_decision(round_id, position, :paused))
-    }
+    decide(crew, round_id, [:paused, :paused, :paused])
 
     log = crew.bo().open_tab("/teams/{crew.id}/decisions")
     expect found_by(log, each("Uncertain", "uncertain")) == ["Standup"]
@@ -141,8 +118,8 @@ test "a list of rounds counts sure and unsure flags apart" with scenarios, test_
       ([3], "Nothing flagged"),
     )
     crew = crew_of(6)
-    _ = closed_with(crew, List.filled_by(keep_counts.size, i => {
-      Column { title: "Habit {i}", keep_count: keep_counts[i], guesses: [4, 4, 4, 4, 4] }
+    _ = closed_round(crew, List.filled_by(keep_counts.size, i => {
+      column("Habit {i}", keep_count: keep_counts[i], guesses: [4, 4, 4, 4, 4])
     }))
 
     tab = crew.bo().open_tab("/")
