@@ -1,32 +1,27 @@
 import ../share/tally { Answer, Tally }
+import ./helpers/states { allows, broken_rule, put_ballot, with_round }
 import ./round_rows { Finding, Habit, Round }
-import ./round_rules { with_round }
-import ./state { allows, broken_rule }
 
 const habits: List<Habit> = [Habit { title: "Standup" }, Habit { title: "Demo" }]
 const asked_ids: List<Text> = ["ann", "bo", "cy", "di", "ed", "flo"]
 
 fn with_open_round() -> State { with_round(:answering(Survey { habits, asked_ids })) }
 
-fn keep(guess: Size) -> Answer { Answer { choice: :keep, guess } }
-fn drop(guess: Size) -> Answer { Answer { choice: :drop, guess } }
-
-fn respond(edit db: State, round_id: Str, voter_id: Str, answers: List<Answer>) {
-  db.ballots.put((round_id, voter_id), Private(voter_id, Ballot { answers }))
-}
+fn keeps(guess: Size) -> Answer { Answer { choice: :keep, guess } }
+fn drops(guess: Size) -> Answer { Answer { choice: :drop, guess } }
 
 test "a response has a possible answer for every habit, and no more" {
-  expect allows(with_open_round(), "bo", db => respond(edit db, "round", "bo", [keep(0), drop(5)]))
+  expect allows(with_open_round(), "bo", db => put_ballot(edit db, "bo", [keeps(0), drops(5)]))
 
-  answers: List<Answer> = each([], [keep(0)], [keep(0), drop(5), drop(5)], [keep(0), drop(6)])
-  expect broken_rule(with_open_round(), "bo", db => respond(edit db, "round", "bo", answers))
+  answers: List<Answer> = each([], [keeps(0)], [keeps(0), drops(5), drops(5)], [keeps(0), drops(6)])
+  expect broken_rule(with_open_round(), "bo", db => put_ballot(edit db, "bo", answers))
     == "a response answers all that its open round asks"
 }
 
 // `State.rules` stops a change from saving these, but never sees the rows that a release starts
 // with.
 test "a saved response has to belong to someone whom an open round asked" {
-  ballot = Ballot { answers: [keep(0), drop(5)] }
+  ballot = Ballot { answers: [keeps(0), drops(5)] }
   expect is_full(with_open_round(), ("round", "bo"), Private("bo", ballot))
   expect not is_full(with_open_round(), ("round", "bo"), Private("cy", ballot))
   expect not is_full(with_open_round(), ("round", "mal"), Private("mal", ballot))
@@ -35,17 +30,17 @@ test "a saved response has to belong to someone whom an open round asked" {
 }
 
 // Five of the six respond. Flo has only responded in another round, whose id begins the same way.
-fn with_responses() -> State {
+fn with_two_rounds() -> State {
   var db = with_open_round()
-  respond(edit db, "round", "ann", [keep(4), keep(1)])
-  respond(edit db, "round", "bo", [drop(5), keep(0)])
-  respond(edit db, "round", "cy", [drop(2), keep(3)])
-  respond(edit db, "round", "di", [drop(4), drop(1)])
-  respond(edit db, "round", "ed", [keep(3), keep(2)])
+  put_ballot(edit db, "ann", [keeps(4), keeps(1)])
+  put_ballot(edit db, "bo", [drops(5), keeps(0)])
+  put_ballot(edit db, "cy", [drops(2), keeps(3)])
+  put_ballot(edit db, "di", [drops(4), drops(1)])
+  put_ballot(edit db, "ed", [keeps(3), keeps(2)])
 
   stage: round_rows.Stage = :answering(Survey { habits, asked_ids })
   db.rounds.put("round 2", Round { team_id: "another team", title: "Spring", stage })
-  respond(edit db, "round 2", "flo", [keep(5), keep(5)])
+  put_ballot(edit db, "flo", [keeps(5), keeps(5)], round_id: "round 2")
   db
 }
 
@@ -64,7 +59,7 @@ fn true_totals() -> Closing {
 }
 
 fn rule_broken_by(closing: Closing) -> Text? {
-  broken_rule(with_responses(), "ann", db => {
+  broken_rule(with_two_rounds(), "ann", db => {
     _ = db.rounds.update("round", round => { round.stage = :closed(closing) })
     _ = db.ballots.remove_range(:under("round"))
   })

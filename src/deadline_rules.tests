@@ -1,33 +1,21 @@
 // Each change here is made at `Moment.epoch()`.
-import ./round_rows { Deadline, Reminders }
-import ./round_rules { close, open_stage, respond, with_responses, with_round }
-import ./state { allows, broken_rule }
-
-fn set_deadline(edit db: State, deadline: Deadline?) {
-  _ = db.rounds.update("round", round => { round.deadline = deadline })
+import ./helpers/states {
+  allows, broken_rule, open_stage, put_ballot, put_closing, put_deadline, with_deadline, with_round,
 }
+import ./round_rows { Deadline, Reminders }
 
 fn in_time(ahead: Duration) -> Deadline { Deadline { at: Moment.epoch() + ahead } }
 
 test "a deadline is set by a facilitator, from an hour to 30 days ahead, on an open round" {
   open = with_round(open_stage())
-  expect allows(open, "ann", db => set_deadline(edit db, in_time(each(1h, 720h))))
-  expect not allows(open, "ann", db => set_deadline(edit db, in_time(each(1h - 1ms, 720h + 1ms))))
-  expect not allows(open, each("bo", ""), db => set_deadline(edit db, in_time(2h)))
-  expect not allows(with_round(:nominating), "ann", db => set_deadline(edit db, in_time(2h)))
-}
-
-fn with_deadline(deadline: Deadline?, response_count: Int) -> State {
-  var db = with_responses(response_count)
-  set_deadline(edit db, deadline)
-  db
+  expect allows(open, "ann", db => put_deadline(edit db, in_time(each(1h, 720h))))
+  expect not allows(open, "ann", db => put_deadline(edit db, in_time(each(1h - 1ms, 720h + 1ms))))
+  expect not allows(open, each("bo", ""), db => put_deadline(edit db, in_time(2h)))
+  expect not allows(with_round(:nominating), "ann", db => put_deadline(edit db, in_time(2h)))
 }
 
 // It's closed as of `Moment.epoch()`.
-fn close_round(edit db: State) {
-  close(edit db, db.ballots.count_under("round") >= 5)
-  set_deadline(edit db, none)
-}
+fn close_round(edit db: State) { put_closing(edit db, db.ballots.count_under("round") >= 5) }
 
 const lapsed = Deadline { at: Moment.epoch(), has_lapsed: true }
 
@@ -39,25 +27,25 @@ test "a round closes by itself only at its deadline, and only with five response
 }
 
 test "a deadline lapses only once it has come, and only with fewer than five responses" {
-  expect allows(with_deadline(in_time(0s), 4), "", db => set_deadline(edit db, lapsed))
+  expect allows(with_deadline(in_time(0s), 4), "", db => put_deadline(edit db, lapsed))
   user_id = each("", "ann")
-  expect not allows(with_deadline(in_time(0s), 5), user_id, db => set_deadline(edit db, lapsed))
+  expect not allows(with_deadline(in_time(0s), 5), user_id, db => put_deadline(edit db, lapsed))
   early = Deadline { ..in_time(2h), has_lapsed: true }
-  expect not allows(with_deadline(in_time(2h), 4), user_id, db => set_deadline(edit db, early))
-  expect not allows(with_deadline(lapsed, 5), user_id, db => set_deadline(edit db, in_time(0s)))
+  expect not allows(with_deadline(in_time(2h), 4), user_id, db => put_deadline(edit db, early))
+  expect not allows(with_deadline(lapsed, 5), user_id, db => put_deadline(edit db, in_time(0s)))
 }
 
 test "a round that has five responses at its deadline can only be closed, as of then" {
   rule = "a round that has five responses at its deadline can only be closed, as of then"
   before = with_deadline(in_time(-1h), 5)
-  expect broken_rule(before, "ann", db => set_deadline(edit db, each(none, some(in_time(2h)))))
+  expect broken_rule(before, "ann", db => put_deadline(edit db, each(none, some(in_time(2h)))))
     == rule
   expect broken_rule(before, "ann", db => close_round(edit db)) == rule
 }
 
 test "no response is saved after a deadline, unless that has lapsed" {
-  expect allows(with_deadline(each(in_time(1ms), lapsed), 4), "ed", db => respond(edit db, "ed"))
-  expect broken_rule(with_deadline(in_time(0s), 4), "ed", db => respond(edit db, "ed"))
+  expect allows(with_deadline(each(in_time(1ms), lapsed), 4), "ed", db => put_ballot(edit db, "ed"))
+  expect broken_rule(with_deadline(in_time(0s), 4), "ed", db => put_ballot(edit db, "ed"))
     == "no response is saved after a deadline, unless that has lapsed"
 }
 
@@ -71,7 +59,7 @@ test "only an open round has reminders, which are due 24 hours before its deadli
   expect not allows(before, "ann", db => plan_reminders(edit db, each(23h, 25h)))
 
   plan_reminders(edit before, 24h)
-  expect not allows(before, "ann", db => set_deadline(edit db, each(none, some(in_time(72h)))))
+  expect not allows(before, "ann", db => put_deadline(edit db, each(none, some(in_time(72h)))))
   expect not allows(before, "ann", db => close_round(edit db))
 }
 

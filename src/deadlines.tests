@@ -12,8 +12,8 @@ import ./helpers/stages {
   deadline_of, drop, first_response, keep, open_round, opening_as_seen_by, respond, results_of,
   round_due_on_friday, round_with, setting, survey_of,
 }
+import ./helpers/states { due_on_friday }
 import ./main { play }
-import ./round_rules { with_responses }
 
 test "Ann gives a deadline in her time zone, and Bo sees it in his" with scenarios, test_tabs {
   play(() => {
@@ -193,12 +193,6 @@ test "late responses don't close a round, even if they race with its deadline" w
 
 // ## Calls that get there before `closing.meet_deadline` has run
 // A scene can't hold that back, so these call the mutations themselves.
-
-pub fn due_on_friday(response_count: Int) -> State {
-  var db = with_responses(response_count)
-  _ = db.rounds.update("round", round => { round.deadline = Deadline { at: march(5, 17) } })
-  db
-}
 
 fn submit_at(edit db: State, user_id: Str, now: Moment, sheet: Edit<Sheet>) {
   var tx = saved_state.fake_tx(user_id, now)

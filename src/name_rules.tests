@@ -1,14 +1,6 @@
-import ./round_rows { Habit, Nomination, Round }
-import ./round_rules { with_round }
-import ./state { allows }
+import ./helpers/states { allows, put_nomination, with_round }
+import ./round_rows { Round }
 import ./team_rows { Team }
-
-fn nominate(edit db: State, id: Str, title: Str, note: Str = "") {
-  db.nominations.put(("round", id), Nomination {
-    habit: Habit { title, note },
-    nominator_id: "ann",
-  })
-}
 
 type Named = person | team | round | habit
 
@@ -17,7 +9,7 @@ fn give_name(edit db: State, named: Named, name: Str) {
     :person => db.names.put("ann", name)
     :team => db.teams.put("team", Team { name, invite_code: "code" })
     :round => db.rounds.put("round", Round { team_id: "team", title: name })
-    :habit => nominate(edit db, "1", name)
+    :habit => put_nomination(edit db, "ann", name, id: "1")
   }
 }
 
@@ -29,10 +21,10 @@ test "nothing is given a name that can't be seen" {
 
 test "no two habits in a round are given the same name" {
   var before = with_round(:nominating)
-  nominate(edit before, "1", "Daily standup")
-  nominate(edit before, "2", "Demo")
+  put_nomination(edit before, "ann", "Daily standup", id: "1")
+  put_nomination(edit before, "ann", "Demo", id: "2")
   id = each("2", "3")
-  expect allows(before, "ann", db => nominate(edit db, id, "Daily stand up"))
-  expect not allows(before, "ann", db => nominate(edit db, id, "daily  standup"))
-  expect allows(before, "ann", db => nominate(edit db, "1", "daily  standup"))
+  expect allows(before, "ann", db => put_nomination(edit db, "ann", "Daily stand up", id))
+  expect not allows(before, "ann", db => put_nomination(edit db, "ann", "daily  standup", id))
+  expect allows(before, "ann", db => put_nomination(edit db, "ann", "daily  standup", id: "1"))
 }

@@ -9,10 +9,10 @@ import ./helpers/calendar { march, wait_until }
 import ./helpers/crews { crew_of, leaving }
 import ./helpers/mailbox { mailed }
 import ./helpers/stages { open_round, respond, round_awaiting_two, round_with }
+import ./helpers/states { put_ballot, with_round }
 import ./main { play }
 import ./round_mail { Letter }
 import ./round_rows { Habit }
-import ./round_rules
 import ./state { database }
 
 // The button, or what's in its place.
@@ -174,7 +174,7 @@ test "with someone gone, the number is still exact where that tells Ann nothing"
 test "the range is just what the mail could come to, for all that the viewer knows" {
   (gone, is_viewer_asked) = (2 * each(0..32), each(true, false))
   var tx = saved_state.fake_tx("", Moment.epoch()), ids = List<Text>()
-  var unanswered = round_rules.with_round(:nominating)
+  var unanswered = with_round(:nominating)
   for i in 0..6 {
     id = members.add_account(edit tx, "person{i}", members.no_password(), database).id
     ids.push(id)
@@ -199,7 +199,7 @@ test "the range is just what the mail could come to, for all that the viewer kno
     if has_bit(responded, 0) and not is_viewer_asked { continue }
     var db = copy unanswered
     for i, id in ids {
-      if has_bit(responded, i) { round_rules.respond(edit db, id) }
+      if has_bit(responded, i) { put_ballot(edit db, id) }
     }
 
     mail_count = ids.count(user_id => {

@@ -5,7 +5,6 @@ import server/backend
 import server/saved_state
 import server/scenarios { Checkpoint, checkpoint, kill, set_peer, start, stored_rows, wait }
 import ./closing
-import ./deadlines { due_on_friday }
 import ./helpers/accounts { id_of, joined, set_disabled }
 import ./helpers/calendar { march, wait_until }
 import ./helpers/crews { Crew, crew_from, crew_of }
@@ -14,6 +13,7 @@ import ./helpers/stages {
   deadline_of, open_round, respond, results_of, round_awaiting_two, round_due_on_friday, round_with,
   setting,
 }
+import ./helpers/states { due_on_friday }
 import ./main { play }
 import ./rounds
 

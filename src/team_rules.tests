@@ -1,16 +1,8 @@
 import server/members
 import server/saved_state
-import ./state { allows, broken_rule_in, database }
+import ./helpers/states { allows, broken_rule_in, one_team }
+import ./state { database }
 import ./team_rows { Team, TeamName }
-
-// Ann facilitates the team, and the others are its developers.
-pub fn one_team() -> State {
-  var db = State {}
-  db.teams.insert("team", Team { name: "Payments", invite_code: "code" })
-  db.team_members.insert(("team", "ann"), :facilitator)
-  for id in ["bo", "cy", "di", "ed"] { db.team_members.insert(("team", id), :developer) }
-  db
-}
 
 test "only its facilitators can change a team" {
   renamed = Team { name: "Billing", invite_code: "code" }
