@@ -121,6 +121,17 @@ test "only those who were asked, and are still in the team, can answer" with sce
   })
 }
 
+test "in a team of 13, a guess is still picked from buttons" with scenarios, test_tabs {
+  play(() => {
+    crew = crew_of(13)
+    tab = crew.bo().open_tab("/rounds/{open_round(crew, ["Standup"])}")
+    expect tab.texts(css("legend"))
+      == ["Would you keep it?", "How many of your 12 teammates would keep it?"]
+    expect tab.texts(css(".options")) == ["Keep it Drop it", "0 1 2 3 4 5 6 7 8 9 10 11 12"]
+    expect tab.count(css("#ballot input")) == 15 and tab.count(css("#ballot [type=radio]")) == 15
+  })
+}
+
 test "in a large team, a guess is typed" with scenarios, test_tabs {
   play(() => {
     crew = crew_of(14)

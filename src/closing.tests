@@ -42,6 +42,19 @@ test "five responses give results, which wait until a facilitator closes the rou
   })
 }
 
+test "the question about closing says how many haven't responded" with scenarios, test_tabs {
+  play(() => {
+    (count, warning) = each(
+      (5, "2 people haven't responded yet. A round can't be reopened."),
+      (7, "Everyone has responded. A round can't be reopened."),
+    )
+    crew = crew_of(7)
+    tab = crew.ann().open_tab("/rounds/{round_answered_by(crew, count)}")
+    tab.click("Close the round")
+    expect tab.texts(css("dialog p")) == [warning]
+  })
+}
+
 test "someone who is still answering when the round closes is told" with scenarios, test_tabs {
   play(() => {
     crew = crew_of(6)

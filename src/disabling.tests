@@ -15,6 +15,8 @@ fn expect_refused(person: TestClient, code: Str) {
   expect person.send(Server.roster.join(code)) fails e and e.message == refusal
 }
 
+fn code_in(link: Str) -> Text { link.cut_last('/').1 else panic("it's a link") }
+
 test "disabling Flo replaces the links of her two teams for good, and not a third team's"
     with scenarios, test_tabs {
   play(() => {
@@ -28,7 +30,7 @@ test "disabling Flo replaces the links of her two teams for good, and not a thir
     for code in known { expect_refused(gus, code) }
     expect becomes_true(2s, () => tab.value("Invitation link").ends_with("/join/{crew.code()}"))
     expect tab.texts(css(".roster li:last-child")) == ["F Flo flo@example.com Disabled"]
-    shown = Text(tab.value("Invitation link").cut_last('/').1 else panic("it's a link"))
+    shown = code_in(tab.value("Invitation link"))
 
     kill()
     start([])
@@ -37,6 +39,22 @@ test "disabling Flo replaces the links of her two teams for good, and not a thir
     for code in known { expect_refused(gus, code) }
     expect gus.send(Server.roster.join(other)) == third.id
     expect gus.send(Server.roster.join(shown)) == crew.id
+  })
+}
+
+test "disabling Flo a second time replaces the link again" with scenarios, test_tabs {
+  play(() => {
+    (crew, gus) = (crew_of(6), joined("Gus"))
+    set_disabled("Flo", true)
+    tab = crew.ann().open_tab("/teams/{crew.id}/people")
+    tab.click("Copy link")
+    copied = tab.copied() else panic("nothing was copied")
+    expect gus.send(Server.roster.invitation(code_in(copied))).team_name == "Payments"
+
+    set_disabled("Flo", true)
+    expect_refused(gus, code_in(copied))
+    expect becomes_true(2s, () => tab.value("Invitation link") != copied)
+    expect gus.send(Server.roster.join(code_in(tab.value("Invitation link")))) == crew.id
   })
 }
 

@@ -2,7 +2,7 @@ import test_tabs { BrowserTab, css, open_tab }
 import server/scenarios
 import ./closing
 import ./helpers/crews { crew_of }
-import ./helpers/stages { closed_round, keep, mixed_habits, respond, round_answered_by }
+import ./helpers/stages { closed_round, column, keep, mixed_habits, respond, round_answered_by }
 import ./main { play }
 
 test "each habit shows its real and imagined support, with the flagged ones first"
@@ -87,6 +87,20 @@ test "the chart puts real support across and imagined support up" with scenarios
     for size in ["width", "height"] {
       expect 2.0 * measure(tab, shaded, size) == measure(tab, plot, size)
     }
+  })
+}
+
+test "habits with the same result stay in their order, and the chart says that it moved one"
+    with scenarios, test_tabs {
+  play(() => {
+    crew = crew_of(6)
+    columns =
+      ["Standup", "Demo"].map(title => column(title, keep_count: 2, guesses: [4, 4, 4, 4, 4]))
+    tab = crew.bo().open_tab("/rounds/{closed_round(crew, columns)}")
+    expect tab.texts(css(".headline h2")) == ["2 habits may be kept out of politeness"]
+    expect tab.texts(css("article h3")) == ["1 Standup", "2 Demo"]
+    expect tab.texts(css("figcaption"))
+      == ["Markers that would overlap are moved apart. The exact figures are below."]
   })
 }
 

@@ -198,6 +198,16 @@ test "a developer can leave, but can't give a role or remove anyone" with scenar
   })
 }
 
+test "removing Bo once he has left is refused, and leaves the link alone" with scenarios {
+  play(() => {
+    crew = crew_of(6)
+    crew.bo().send(leaving(crew.id))
+    code = crew.code()
+    expect crew.remove("Bo") fails e and e.message == "They've left the team."
+    expect crew.code() == code
+  })
+}
+
 test "when both facilitators leave at once, one of them has to stay" with scenarios {
   play(() => {
     simulate(only: [], () => {

@@ -109,6 +109,27 @@ test "a request to answer isn't sent or kept once the round has closed" with sce
   })
 }
 
+test "if Ann closes an overdue round during an outage, only the mail about its deadline is left"
+    with scenarios {
+  play(() => {
+    crew = crew_of(6)
+    round_id = round_due_on_friday(crew)
+    respond(crew.people[..4], round_id)
+    wait_until(march(4, 12))
+    set_peer("smtp", :down)
+    since = checkpoint()
+    wait_until(march(4, 17) + 1m)
+    wait_until(march(5, 17) + 1m)
+    wait_until(march(6, 12))
+    expect waiting_letters() == 3  // Two of them are reminders.
+
+    crew.ann().send(Server.closing.close(round_id))
+    set_peer("smtp", :ok)
+    wait(2h)
+    expect mailed(since, "missed a deadline") == ["Ann"] and since.outgoing_calls("MAIL").size == 1
+  })
+}
+
 test "a team's name can't stop its mail, or add a header to it" with scenarios {
   play(() => {
     crew = crew_of(5)
