@@ -4,7 +4,6 @@ import calls
 import server/backend { User }
 import server/private_rows
 import ./account
-import ./deadlines
 import ./round_rows { Ballot, Nomination, Round, Survey }
 import ./state { Accounts, State }
 import ./team_rows { Team, TeamName, TeamRole }
@@ -151,24 +150,22 @@ pub fn survey_to_answer(db: State, user: User, round_id: Str, now: Moment) -> (S
   claim succeeds
     == (db.rounds.row(round_id) is some(it)
       and db.role_in(it.team_id, user.id) is not none
+      and db.is_open(round_id, now)
       and it.stage is :answering(open)
-      and deadlines.closed_at(db, round_id, now) is none
       and open.asked_ids.has(user.id))
   claim if succeeds {
     result.0.user_id == user.id and db.rounds.row(round_id)?.stage == :answering(result.1)
   }
 
-  (viewer, saved) = round(db, user, round_id)
-  :answering(survey) = saved.stage else fail calls.invalid(not_open)
-  if deadlines.closed_at(db, round_id, now) is not none { fail calls.invalid(not_open) }
+  (viewer, _) = round(db, user, round_id)
+  survey = db.open_survey(round_id, now)
+    else fail calls.invalid("This round isn't open for answers, so yours weren't saved.")
   if not viewer.is_asked(survey) {
     fail calls.forbidden("You joined after this round opened, so you're sitting it out.")
   }
 
   (viewer, survey)
 }
-
-const not_open = "This round isn't open for answers, so yours weren't saved."
 
 pub fn own_ballot(db: State, viewer: Seat, round_id: Str) -> Ballot? {
   claim if result is not none {

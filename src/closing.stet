@@ -23,17 +23,19 @@ export mutation close(user: User, edit db: State, edit tx: Tx, round_id: Text) {
       and db.rounds.row(round_id) is some(closed)
       and closed == Round { ..open, stage: closed.stage, deadline: none }
       and closed.stage is :closed(totals)
-      and totals.at == (deadlines.closed_at(old db, round_id, tx.now) else tx.now)
+      and totals.at == ((old db).unsaved_closing_time(round_id, tx.now) else tx.now)
   }
 
   claim if succeeds { finish.calls.size == 1 }
 
   (viewer, round) = access.round(db, user, round_id)
   viewer.check_facilitator()
+
+  // This goes by the saved stage, since it may be the call that saves a deadline's closing.
   :answering(survey) =
     round.stage else fail calls.invalid("This round isn't open, so it can't be closed.")
 
-  at = deadlines.closed_at(db, round_id, tx.now) else tx.now
+  at = db.unsaved_closing_time(round_id, tx.now) else tx.now
   finish(edit db, edit tx, round_id, survey, at)
 }
 
@@ -55,10 +57,10 @@ pub fn meet_deadline(edit db: State, edit tx: Tx, round_id: Str) {
       }
   }
 
-  claim if deadlines.closed_at(old db, round_id, tx.now) is not none { finish.calls.size == 1 }
+  claim if (old db).unsaved_closing_time(round_id, tx.now) is not none { finish.calls.size == 1 }
 
   some(:answering(survey)) = db.rounds.get(round_id)?.stage else panic("only an open round has one")
-  match deadlines.closed_at(db, round_id, tx.now) {
+  match db.unsaved_closing_time(round_id, tx.now) {
     some(at) => finish(edit db, edit tx, round_id, survey, at)
     none => deadlines.lapse_if_due(edit db, edit tx, round_id)
   }

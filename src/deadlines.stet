@@ -1,5 +1,4 @@
-// The time at which a round closes by itself. `closing.meet_deadline` may run after other calls, as
-// when the server has been down, so whatever needs an open round asks `closed_at` too.
+// The time at which a round closes by itself, which `closing.meet_deadline` acts on.
 import calls { Edit }
 import server/backend { Tx, User }
 import ../share/tally { min_responses }
@@ -28,8 +27,7 @@ export mutation set(
       and deadline.over(open.deadline?.at) returns typed {
     succeeds
         == (old db.role_in(open.team_id, user.id) == :facilitator
-          and open.stage is :answering(_)
-          and closed_at(old db, round_id, tx.now) is none
+          and (old db).is_open(round_id, tx.now)
           and if typed is some(at) { tx.now + 1h <= at <= tx.now + 30 * 24h })
       and if succeeds {
         db.rounds.row(round_id)?.deadline == typed.map(at => Deadline { at })
@@ -38,7 +36,7 @@ export mutation set(
 
   (viewer, round) = access.round(db, user, round_id)
   viewer.check_facilitator()
-  if round.stage is not :answering(_) or closed_at(db, round_id, tx.now) is not none {
+  if db.open_survey(round_id, tx.now) is none {
     fail calls.invalid("This round isn't open, so its deadline can't be changed.")
   }
 
@@ -55,20 +53,6 @@ pub fn save(edit db: State, round_id: Str, chosen: Moment?, now: Moment) {
 
   _ = db.rounds.update(round_id, round => { round.deadline = chosen.map(at => Deadline { at }) })
   reminders.plan(edit db, round_id, chosen, now)
-}
-
-// Returns the deadline, if that has closed a round which is still saved as open.
-pub fn closed_at(db: State, round_id: Str, now: Moment) -> Moment? {
-  spec due = db.rounds.row(round_id)?.deadline
-  claim (result is not none)
-    == (due is some(it)
-      and not it.has_lapsed
-      and it.at <= now
-      and db.ballots.count_in(:under(round_id)) >= 5)
-  claim if result is not none { result == due?.at }
-
-  if db.ballots.count_under(round_id) < min_responses { return none }
-  (try db.rounds.get(round_id)).due_deadline(now)
 }
 
 // Marks the round overdue, if its deadline has come with too few responses.

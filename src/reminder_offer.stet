@@ -3,7 +3,6 @@ import ./access
 import ./access { Seat }
 import ./account
 import ./ballot_rules { has_full_ballots }
-import ./deadlines
 import ./reminders
 import ./round_rows { Survey }
 import ./state { Accounts, State }
@@ -28,7 +27,7 @@ pub fn offer_to(
   // accept or refuse them.
   claim if db.rounds.row(round_id)?.stage is some(:answering(asked))
       and viewer.role == :facilitator
-      and deadlines.closed_at(db, round_id, now) is none {
+      and db.is_open(round_id, now) {
     spec counted = headcount(db, accounts, viewer, round_id, asked)
     match result {
       none => counted.most <= 0
@@ -39,11 +38,8 @@ pub fn offer_to(
     result is none
   }
 
-  some(:answering(survey)) = db.rounds.get(round_id)?.stage else return none
-  if not viewer.is_facilitator() or deadlines.closed_at(db, round_id, now) is not none {
-    return none
-  }
-
+  if not viewer.is_facilitator() { return none }
+  survey = try db.open_survey(round_id, now)
   people = headcount(db, accounts, viewer, round_id, survey)
   if people.most <= 0 { return none }
   if reminders.held_until(db, round_id, now) is some(until) { :held(until) } else { :ready(people) }

@@ -4,7 +4,6 @@
 import calls
 import server/backend { Tx, User }
 import ./access
-import ./deadlines
 import ./round_mail
 import ./round_rows { Reminders }
 import ./state { State }
@@ -63,8 +62,7 @@ export mutation send_now(user: User, edit db: State, edit tx: Tx, round_id: Text
   claim succeeds
     == (old db.rounds.row(round_id) is some(open)
       and old db.role_in(open.team_id, user.id) == :facilitator
-      and open.stage is :answering(_)
-      and deadlines.closed_at(old db, round_id, tx.now) is none
+      and (old db).is_open(round_id, tx.now)
       and if was?.last_at is some(last) { last + 24h <= tx.now })
 
   // Everyone who was asked is queued, unless it's refused.
@@ -82,10 +80,10 @@ export mutation send_now(user: User, edit db: State, edit tx: Tx, round_id: Text
     db.reminders.row(round_id) == Reminders { due_at: was?.due_at, last_at: tx.now }
   }
 
-  (viewer, round) = access.round(db, user, round_id)
+  (viewer, _) = access.round(db, user, round_id)
   viewer.check_facilitator()
-  :answering(survey) = round.stage else fail calls.invalid(not_open)
-  if deadlines.closed_at(db, round_id, tx.now) is not none { fail calls.invalid(not_open) }
+  survey = db.open_survey(round_id, tx.now)
+    else fail calls.invalid("This round isn't open, so nobody was reminded.")
   if held_until(db, round_id, tx.now) is some(next_at) {
     fail calls.invalid(
       "Reminders went out less than 24 hours ago. The next can be sent on {round_mail.in_utc(next_at)}."
@@ -97,8 +95,6 @@ export mutation send_now(user: User, edit db: State, edit tx: Tx, round_id: Text
   round_mail.withdraw(edit tx, :reminder, round_id)
   round_mail.queue(edit tx, :reminder_by_hand, round_id, survey.asked_ids)
 }
-
-const not_open = "This round isn't open, so nobody was reminded."
 
 // Returns when the round can next have reminders, if it can't yet.
 pub fn held_until(db: State, round_id: Str, now: Moment) -> Moment? {

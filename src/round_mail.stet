@@ -8,7 +8,6 @@ import server/backend { Tx }
 import server/jobs
 import server/mail
 import ./account_mail
-import ./deadlines
 import ./mail_settings { Mailer }
 import ./state { Accounts, State, are_saved, database }
 
@@ -74,7 +73,7 @@ pub fn notice_for(db: State, accounts: Accounts, letter: Letter, now: Moment) ->
         it.stage is :answering(asked)
           and asked.asked_ids.has(letter.user_id)
           and db.ballots.row((letter.round_id, letter.user_id)) is none
-          and deadlines.closed_at(db, letter.round_id, now) is none
+          and db.is_open(letter.round_id, now)
       })
 
   claim if result is some(notice) {
@@ -92,10 +91,9 @@ pub fn notice_for(db: State, accounts: Accounts, letter: Letter, now: Moment) ->
   member = try accounts.get(letter.user_id)
   if member.disabled or db.role_in(round.team_id, letter.user_id) is none { return none }
   if letter.occasion.asks_to_answer {
-    :answering(survey) = round.stage else return none
-    is_awaited =
-      survey.asked_ids.has(letter.user_id) and not db.ballots.has((letter.round_id, letter.user_id))
-    if not is_awaited or deadlines.closed_at(db, letter.round_id, now) is not none { return none }
+    if db.ballots.has((letter.round_id, letter.user_id)) { return none }
+    survey = try db.open_survey(letter.round_id, now)
+    if not survey.asked_ids.has(letter.user_id) { return none }
   }
 
   Notice {

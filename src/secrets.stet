@@ -6,7 +6,6 @@ import ./access
 import ./access { Seat }
 import ./account
 import ./answers
-import ./deadlines
 import ./decisions
 import ./nominations
 import ./progress
@@ -256,6 +255,6 @@ proof fn same_offer(
   mixed = with_secrets_of(a, b)
   if not look_alike(a, b, viewer.user_id) { return }
   prove a.ballots.count_in(:under(round_id)) == mixed.ballots.count_in(:under(round_id))
-  prove deadlines.closed_at(a, round_id, now) == deadlines.closed_at(mixed, round_id, now)
+  prove a.open_survey(round_id, now) == mixed.open_survey(round_id, now)
   prove access.own_ballot(a, viewer, round_id) == access.own_ballot(mixed, viewer, round_id)
 }

@@ -6,6 +6,7 @@ import server/members
 import server/private_rows { Private }
 import server/saved_state
 import server/store
+import ../share/tally { min_responses }
 import ./account
 import ./allowance { Starts }
 import ./ballot_rules
@@ -14,7 +15,7 @@ import ./deadline_rules
 import ./name_rules
 import ./roles { Role }
 import ./round_rows {
-  Ballot, Nomination, RecordedDecision, ReminderIndexes, Reminders, Round, RoundIndexes,
+  Ballot, Nomination, RecordedDecision, ReminderIndexes, Reminders, Round, RoundIndexes, Survey,
 }
 import ./round_rules
 import ./team_rows { MemberIndexes, MemberKey, Team, TeamIndexes, TeamRole }
@@ -277,6 +278,8 @@ pub State is saved_state.Stored {
   }
 }
 
+// ## Teams and their people
+
 pub fn State.role_in(self, team_id: Str, user_id: Str) -> TeamRole? {
   // The rules and the exports both call this, so only this claim would notice a mistake in it.
   claim result == @team_members.row((team_id, user_id))
@@ -293,4 +296,38 @@ pub fn State.needs_facilitator(self, accounts: Accounts, team_id: Str) -> Bool {
 
   facilitators = @team_members.all_with_key(it => it.facilitated_team, team_id).keys()
   facilitators.all(key => account.is_disabled(accounts, key.1))
+}
+
+// ## Whether a round is open
+// Its saved stage doesn't settle that. A deadline closes it at once, but `closing.meet_deadline`
+// may only save that after other calls, as when the server has been down.
+
+// Returns what the round asks, if it's open for answers.
+pub fn State.open_survey(self, round_id: Str, now: Moment) -> Survey? {
+  claim (result is not none) == @is_open(round_id, now)
+  claim if result is some(survey) { @rounds.row(round_id)?.stage == :answering(survey) }
+
+  if @unsaved_closing_time(round_id, now) is not none { return none }
+  :answering(survey) = take (try @rounds.get(round_id)).stage else return none
+  survey
+}
+
+pub spec fn State.is_open(self, round_id: Str, now: Moment) -> Bool {
+  @rounds.row(round_id)?.stage is some(:answering(_)) and not @has_met_deadline(round_id, now)
+}
+
+// Returns the round's deadline, if that has closed it and the closing hasn't been saved yet.
+pub fn State.unsaved_closing_time(self, round_id: Str, now: Moment) -> Moment? {
+  claim (result is not none) == @has_met_deadline(round_id, now)
+  claim if result is not none { result == @rounds.row(round_id)?.deadline?.at }
+
+  at = try try @rounds.read(round_id, round => round.due_deadline(now))
+  if @ballots.count_under(round_id) >= min_responses { at } else { none }
+}
+
+spec fn State.has_met_deadline(self, round_id: Str, now: Moment) -> Bool {
+  @rounds.row(round_id)?.deadline is some(due)
+    and not due.has_lapsed
+    and due.at <= now
+    and @ballots.count_in(:under(round_id)) >= 5
 }
