@@ -71,8 +71,8 @@ fn finish(edit db: State, edit tx: Tx, round_id: Str, survey: Survey, at: Moment
   proved require db.rounds.row(round_id)?.stage == :answering(survey)
 
   // No request to answer is left waiting.
-  claim round_mail.withdraw(occasion: :opened, round_id: round_id) called
-  claim round_mail.withdraw(occasion: :reminder, round_id: round_id) called
+  claim round_mail.withdraw(mailing: :opening, round_id: round_id) called
+  claim round_mail.withdraw(mailing: :reminders, round_id: round_id) called
 
   // The whole team is mailed if there are results, and nobody else is.
   claim round_mail.queue.calls.size
@@ -94,8 +94,8 @@ fn finish(edit db: State, edit tx: Tx, round_id: Str, survey: Survey, at: Moment
 
   remove_ballots(edit db, round_id)
   db.reminders.remove(round_id)
-  round_mail.withdraw(edit tx, :opened, round_id)
-  round_mail.withdraw(edit tx, :reminder, round_id)
+  round_mail.withdraw(edit tx, :opening, round_id)
+  round_mail.withdraw(edit tx, :reminders, round_id)
   if closing.findings.is_empty() { return }
   round = db.rounds.get(round_id) else panic("it has just been closed")
   round_mail.queue(edit tx, :results, round_id, people_in(db, round.team_id))

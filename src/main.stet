@@ -68,7 +68,7 @@ claim before Rounds.insert(_, _, _) { allowance.count_start returned _ }
 
 // Only these five can queue mail about a round, and each has claims about whom it's for.
 claim before round_mail.queue(_, _, _, _) inside rounds.open,
-    reminders.send,
+    reminders.send_for_deadline,
     reminders.send_now,
     deadlines.lapse_if_due,
     closing.finish {

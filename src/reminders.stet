@@ -5,7 +5,8 @@ import calls
 import server/backend { Tx, User }
 import ./access
 import ./round_mail
-import ./round_rows { Reminders }
+import ./round_mail { Occasion }
+import ./round_rows { Reminders, Survey }
 import ./state { State }
 
 const lead_time = 24h
@@ -21,11 +22,11 @@ pub fn plan(edit db: State, round_id: Str, deadline: Moment?, now: Moment) {
   db.reminders.put(round_id, Reminders { due_at, last_at: db.reminders.get(round_id)?.last_at })
 }
 
-// Runs when a round's reminders are due, or as soon after that as the server is up.
-pub fn send(edit db: State, edit tx: Tx, round_id: Str) {
+// Runs when a deadline's reminders are due, or as soon after that as the server is up.
+pub fn send_for_deadline(edit db: State, edit tx: Tx, round_id: Str) {
   // If anyone is queued, it's everyone who was asked. That only goes by the round's own times.
   claim before round_mail.queue(_, occasion, id, user_ids) {
-    occasion == :reminder
+    occasion == :reminder_for_deadline
       and id == round_id
       and old db.rounds.row(id)?.stage is some(:answering(asked))
       and user_ids == asked.asked_ids
@@ -50,11 +51,11 @@ pub fn send(edit db: State, edit tx: Tx, round_id: Str) {
     return
   }
 
-  db.reminders.put(round_id, Reminders { due_at: none, last_at: sent_at })
-  round_mail.withdraw(edit tx, :reminder, round_id)  // Otherwise an outage could end with two.
-  round_mail.queue(edit tx, :reminder, round_id, survey.asked_ids)
+  times = Reminders { due_at: none, last_at: sent_at }
+  start_reminders(edit db, edit tx, :reminder_for_deadline, round_id, survey, times)
 }
 
+// A facilitator's reminder by hand.
 export mutation send_now(user: User, edit db: State, edit tx: Tx, round_id: Text) {
   spec was = old db.reminders.row(round_id)
 
@@ -90,10 +91,22 @@ export mutation send_now(user: User, edit db: State, edit tx: Tx, round_id: Text
     )
   }
 
-  due_at = db.reminders.get(round_id)?.due_at
-  db.reminders.put(round_id, Reminders { due_at, last_at: tx.now })
-  round_mail.withdraw(edit tx, :reminder, round_id)
-  round_mail.queue(edit tx, :reminder_by_hand, round_id, survey.asked_ids)
+  times = Reminders { due_at: db.reminders.get(round_id)?.due_at, last_at: tx.now }
+  start_reminders(edit db, edit tx, :reminder_by_hand, round_id, survey, times)
+}
+
+// Saves the round's new times, and queues a reminder for everyone who was asked.
+fn start_reminders(
+  edit db: State,
+  edit tx: Tx,
+  occasion: Occasion,
+  round_id: Str,
+  survey: Survey,
+  times: Reminders,
+) {
+  db.reminders.put(round_id, times)
+  round_mail.withdraw(edit tx, :reminders, round_id)  // Otherwise an outage could end with two.
+  round_mail.queue(edit tx, occasion, round_id, survey.asked_ids)
 }
 
 // Returns when the round can next have reminders, if it can't yet.

@@ -11,15 +11,26 @@ import ./account_mail
 import ./mail_settings { Mailer }
 import ./state { Accounts, State, are_saved, database }
 
-pub table Occasion | asks_to_answer: Bool {
-  opened           | true
-  reminder         | true
-  reminder_by_hand | true
-  lapsed           | false
-  results          | false
+pub table Occasion      | mailing: Mailing | asks_to_answer: Bool {
+  opened                | :opening         | true
+  reminder_for_deadline | :reminders       | true
+  reminder_by_hand      | :reminders       | true
+  lapsed                | :lapse           | false
+  results               | :results         | false
 }
 
-Occasion is Json
+Occasion is Json { reminder_for_deadline as "reminder" }
+
+// A round's letters that are withdrawn together. Waiting letters are saved under `key`, so that
+// can't change.
+pub table Mailing | key: Str {
+  opening         | "opened"
+  reminders       | "reminder"
+  lapse           | "lapsed"
+  results         | "results"
+}
+
+fn Mailing.of_round(self, round_id: Str) -> Text { "{round_id}/{@key}" }
 
 pub data Letter { occasion: Occasion, round_id: Text, user_id: Text }
 Letter is Json { is_saved = true }
@@ -32,20 +43,16 @@ Letters is jobs.Queue {
 }
 
 pub fn queue(edit tx: Tx, occasion: Occasion, round_id: Str, user_ids: [Text]) {
+  mailing = occasion.mailing.of_round(round_id)
   for user_id in user_ids {
-    Letters {}.add(edit tx, mailing(occasion, round_id), Letter { occasion, round_id, user_id })
+    Letters {}.add(edit tx, mailing, Letter { occasion, round_id, user_id })
   }
 }
 
 // Removes these letters if they're still waiting. A request that's waiting would show that its
 // recipient hasn't responded.
-pub fn withdraw(edit tx: Tx, occasion: Occasion, round_id: Str) {
-  Letters {}.remove_for(edit tx, mailing(occasion, round_id))
-}
-
-// Both kinds of reminder are one mailing, so withdrawing either withdraws both.
-fn mailing(occasion: Occasion, round_id: Str) -> Text {
-  "{round_id}/{(if occasion is :reminder_by_hand { Occasion.reminder } else { occasion }).name}"
+pub fn withdraw(edit tx: Tx, mailing: Mailing, round_id: Str) {
+  Letters {}.remove_for(edit tx, mailing.of_round(round_id))
 }
 
 // ## What's sent, and to whom
@@ -63,7 +70,7 @@ pub data Notice {
 // Returns none if the letter is no longer wanted.
 pub fn notice_for(db: State, accounts: Accounts, letter: Letter, now: Moment) -> Notice? {
   spec saved = db.rounds.row(letter.round_id)
-  spec is_request = letter.occasion is :opened | :reminder | :reminder_by_hand
+  spec is_request = letter.occasion is :opened | :reminder_for_deadline | :reminder_by_hand
   claim (result is not none)
     == (saved is some(it)
       and db.teams.row(it.team_id) is not none
@@ -108,18 +115,18 @@ pub fn notice_for(db: State, accounts: Accounts, letter: Letter, now: Moment) ->
 
 // These stay true however late they're sent.
 table subject_for(occasion: Occasion, round: Str) -> Text {
-  :opened                        | _ => "{round} is open for answers"
-  :reminder or :reminder_by_hand | _ => "{round} is waiting for your answers"
-  :lapsed                        | _ => "{round} missed a deadline"
-  :results                       | _ => "{round} has results"
+  :opened                                     | _ => "{round} is open for answers"
+  :reminder_for_deadline or :reminder_by_hand | _ => "{round} is waiting for your answers"
+  :lapsed                                     | _ => "{round} missed a deadline"
+  :results                                    | _ => "{round} has results"
 }
 
 table words_for(occasion: Occasion) -> Str {
-  :opened           => "Please say, in private, which habits you'd keep."
-  :reminder         => "The app sent this by itself, and nobody in your team is told that it did."
-  :reminder_by_hand => "A facilitator asked for this reminder, and nobody in your team is told who gets it."
-  :lapsed           => "Too few had responded, so it didn't close. A facilitator has to close it, or give it another deadline."
-  :results          => "The round has closed, and the whole team can see what it found."
+  :opened                => "Please say, in private, which habits you'd keep."
+  :reminder_for_deadline => "The app sent this by itself, and nobody in your team is told that it did."
+  :reminder_by_hand      => "A facilitator asked for this reminder, and nobody in your team is told who gets it."
+  :lapsed                => "Too few had responded, so it didn't close. A facilitator has to close it, or give it another deadline."
+  :results               => "The round has closed, and the whole team can see what it found."
 }
 
 fn mail_for(notice: Notice, sender: smtp.Address, site_url: Href) -> smtp.Mail {

@@ -130,6 +130,14 @@ test "if Ann closes an overdue round during an outage, only the mail about its d
   })
 }
 
+// A release may start with letters that an earlier one left waiting.
+test "letters are saved, and found to be withdrawn, by the same words as ever" {
+  expect Occasion.all.map(it => json.encode(it))
+    == [`"opened"`, `"reminder"`, `"reminder_by_hand"`, `"lapsed"`, `"results"`]
+  expect Occasion.all.map(it => it.mailing.of_round("id"))
+    == ["id/opened", "id/reminder", "id/reminder", "id/lapsed", "id/results"]
+}
+
 test "a team's name can't stop its mail, or add a header to it" with scenarios {
   play(() => {
     crew = crew_of(5)

@@ -46,7 +46,11 @@ pub fn add(edit router: backend.Router) {
   router.background(() => account_mail.send_links(database))
   router.background(() => round_mail.send_all())
   router.background(
-    () => jobs.when_due(database, db => db.reminders.times(it => it.due), reminders.send)
+    () => jobs.when_due(
+      database,
+      db => db.reminders.times(it => it.due),
+      reminders.send_for_deadline,
+    )
   )
   router.background(
     () => jobs.when_due(database, db => db.rounds.times(it => it.deadline), closing.meet_deadline)

@@ -241,10 +241,12 @@ pub fn set_deadline(trial: Trial, round_id: Text, deadline: Edit<Moment?>) -> Pr
   )
 }
 
-pub fn remind(trial: Trial, round_id: Text) -> Proof fails nothing {
+pub fn remind_for_deadline(trial: Trial, round_id: Text) -> Proof fails nothing {
   claim result
 
-  trial.agrees((db, tx) => without_mail(edit tx, it => reminders.send(edit db, edit it, round_id)))
+  trial.agrees(
+    (db, tx) => without_mail(edit tx, it => reminders.send_for_deadline(edit db, edit it, round_id))
+  )
 }
 
 pub fn remind_now(trial: Trial, round_id: Text) -> Proof fails nothing {

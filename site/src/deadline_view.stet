@@ -1,15 +1,10 @@
 // A round's deadline, and the facilitator's form for changing it.
 import editing { Draft }
-import locale
 import widgets/dialog
 import ../../share/tally { min_responses }
 import ../../src/deadlines { Deadline }
 import ./layout { Field }
-
-// This is in the reader's time zone.
-pub fn deadline_time(at: Moment) -> Text {
-  "{locale.moment_date(at, :short_weekday)}, {locale.date_time(at)}"
-}
+import ./times { day_and_time }
 
 pub view DeadlineLine(deadline: Deadline?) {
   due = deadline else return
@@ -17,9 +12,9 @@ pub view DeadlineLine(deadline: Deadline?) {
   <p class="deadline">
     if due.has_lapsed {
       <span class="badge warning">"Overdue"</span>
-      " The deadline was {deadline_time(due.at)}"
+      " The deadline was {day_and_time(due.at)}"
     } else {
-      "Deadline: {deadline_time(due.at)}"
+      "Deadline: {day_and_time(due.at)}"
     }
   </p>
 }

@@ -1,7 +1,7 @@
 // A facilitator's button for reminding those who haven't responded.
 import ../../src/reminder_offer { ReminderOffer }
 import ../../src/reminders
-import ./deadline_view { deadline_time }
+import ./times { day_and_time }
 
 pub view ReminderButton(round_id: Text, offer: ReminderOffer?) {
   match offer {
@@ -17,7 +17,7 @@ pub view ReminderButton(round_id: Text, offer: ReminderOffer?) {
       }
     }
     some(:held(until)) => <p class="muted next-reminder" role="status">
-      "You can send another reminder on {deadline_time(until)}."
+      "You can send another reminder on {day_and_time(until)}."
     </p>
     none => {}
   }

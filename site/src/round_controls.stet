@@ -7,8 +7,8 @@ import ../../src/answers { OpenSurvey }
 import ../../src/closing
 import ../../src/nominations { Nominated }
 import ../../src/rounds { Lineup, ShownRound }
-import ./deadline_view { deadline_time }
 import ./layout { Field }
+import ./times { day_and_time }
 
 pub view OpeningControls(round: ShownRound, nominated: List<Nominated>) {
   live missing_people = min_responses - round.people_ids.size
@@ -22,7 +22,7 @@ pub view OpeningControls(round: ShownRound, nominated: List<Nominated>) {
       "Ask {round.people_ids.size} people about {nominated.size.with_noun("habit", "habits")}?"
     var detail =
       "The list can't be changed after this, and anyone who joins later sits this round out."
-    if deadline is some(at) { detail.add(" Its deadline will be {deadline_time(at)}.") }
+    if deadline is some(at) { detail.add(" Its deadline will be {day_and_time(at)}.") }
     if await dialog.confirm(question, detail, accept: "Ask the team") {
       await Server.rounds.open(round.id, seen, deadline)
     }
