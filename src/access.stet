@@ -3,10 +3,11 @@
 import calls
 import server/backend { User }
 import server/private_rows
+import ../share/naming { TeamName }
 import ./account
 import ./round_rows { Ballot, Nomination, Round, Survey }
 import ./state { Accounts, State }
-import ./team_rows { Team, TeamName, TeamRole }
+import ./team_rows { Team, TeamRole }
 
 // A user's place in one team. Only this module can make one, so an export can't skip the check.
 pub check Seat {

@@ -2,18 +2,12 @@
 import calls
 import server/backend { Password, Session, User }
 import ../share/joining { anyone_may_join }
-import ../share/naming
+import ../share/naming { UserName }
 import ./account_mail
 import ./roles { Role }
 import ./state { Accounts, database, State }
 
-pub type UserName = state.UserName
-
 pub fn name_of(db: State, user_id: Str) -> Text { db.names.get(user_id) else "" }
-
-pub fn check_name(name: Str) {
-  naming.check_visible(name, "Enter a name of up to 100 characters.", "name")
-}
 
 // The address that someone signs in with. Only their teammates and the site's staff may see it.
 pub fn address_of(accounts: Accounts, user_id: Str) -> Text {
@@ -43,7 +37,7 @@ export mutation join(
   safe to repeat
 
   if not anyone_may_join { fail calls.forbidden("You need an invitation to join.") }
-  check_name(name)
+  naming.check_visible(:user, name)
   account_mail.check_can_send()
   backend.sign_up_with_code(edit session, email, password, code, database, (draft, user) => {
     draft.state.names.insert(user.id, name)

@@ -6,6 +6,7 @@ import server/rules
 import server/saved_state
 import server/scenarios { main_host, start }
 import server/store
+import ../share/naming { UserName }
 import ./helpers/accounts { address_of, signed_in }
 import ./helpers/crews { Crew, leaving }
 import ./helpers/stages {
@@ -14,7 +15,7 @@ import ./helpers/stages {
 import ./main { play }
 import ./nominations
 import ./round_rows { Habit, Nomination, Round, RoundIndexes, Survey }
-import ./state { UserName, store_options }
+import ./state { store_options }
 import ./team_rows { MemberIndexes, MemberKey, Team, TeamRole, Teams }
 
 // The server's tables that these scenes start with, but with none of its rules.

@@ -77,7 +77,7 @@ export mutation withdraw(user: User, edit db: State, round_id: Text, seen: Seen<
 }
 
 fn check_title(db: State, round_id: Str, id: Str, title: Str) {
-  naming.check_visible(title, "Name the habit, in up to 80 characters.", "title")
+  naming.check_visible(:habit, title)
   if name_rules.is_listed(db, round_id, id, title) {
     fail calls.invalid("That habit is already on the list.", field: "title")
   }

@@ -7,8 +7,8 @@
 import server/backend { After, Staff, Tx }
 import server/members
 import server/password_reset
+import ../share/naming { UserName }
 import ./account
-import ./account { UserName }
 import ./account_mail
 import ./roles
 import ./roles { Role }
@@ -54,7 +54,7 @@ export query list(staff: Staff) -> List<Person> {
 // Checking the mail settings needs a port, which a transaction can't use. So this returns `After`,
 // and Invitation's `save` is the transaction.
 export mutation invite(_: Staff, name: UserName, email: Text, role: Role) -> After<Invitation, ()> {
-  account.check_name(name)
+  naming.check_visible(:user, name)
   account_mail.check_can_send()
   After(Invitation { name, email, role })
 }

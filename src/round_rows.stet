@@ -1,12 +1,7 @@
 // What's saved about a round.
 import server/store
+import ../share/naming { HabitTitle, RoundTitle }
 import ../share/tally { Answer, Tally, min_responses }
-
-pub type RoundTitle = Text
-  where not it.is_blank() and it.char_count() <= 80, "Enter a title of up to 80 characters."
-
-pub type HabitTitle = Text
-  where not it.is_blank() and it.char_count() <= 80, "Name the habit, in up to 80 characters."
 
 pub type HabitNote = Text where it.char_count() <= 200, "Keep the details to 200 characters."
 

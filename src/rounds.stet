@@ -2,7 +2,7 @@
 import calls { Seen }
 import error
 import server/backend { Now, Request, Tx, User }
-import ../share/naming
+import ../share/naming { RoundTitle }
 import ../share/tally { min_responses }
 import ./access
 import ./allowance
@@ -18,8 +18,6 @@ import ./results { Results }
 import ./round_mail
 import ./round_rows { Deadline, Habit, Round, Survey }
 import ./state { Accounts, State, are_saved, read_with_accounts, store_gave_up }
-
-pub type RoundTitle = round_rows.RoundTitle
 
 pub type ShownStage = nominating(List<ListedNomination>) | answering(OpenSurvey) | closed(Results)
 
@@ -121,7 +119,7 @@ export mutation start(
   title: RoundTitle,
 ) -> Text {
   access.seat(db, user, team_id).check_facilitator()
-  naming.check_visible(title, "Enter a title of up to 80 characters.", "title")
+  naming.check_visible(:round, title)
   if db.rounds.find(it => it.under_way, team_id) is not none {
     fail calls.invalid("This team already has a round under way.")
   }

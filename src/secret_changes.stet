@@ -1,6 +1,7 @@
 // Proves of the mutations what secrets.stet does of the queries.
 import calls { Edit, Seen }
 import server/backend { Now, Staff, Tx, User }
+import ../share/naming { RoundTitle, TeamName }
 import ./access
 import ./answers
 import ./answers { Sheet }
@@ -15,12 +16,11 @@ import ./reminders
 import ./roster
 import ./roster { TeamRole }
 import ./rounds
-import ./rounds { Lineup, RoundTitle }
+import ./rounds { Lineup }
 import ./secrets
 import ./secrets { Proof, look_alike, with_secrets_of }
 import ./state { State }
 import ./teams
-import ./teams { TeamName }
 
 // One call, to be made on `db`, and again with the secrets of `other`. The observer is anyone who
 // looks afterward, and may be the caller.

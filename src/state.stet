@@ -6,6 +6,7 @@ import server/members
 import server/private_rows { Private }
 import server/saved_state
 import server/store
+import ../share/naming { UserName }
 import ../share/tally { min_responses }
 import ./account
 import ./allowance { Starts }
@@ -20,10 +21,6 @@ import ./round_rows {
 import ./round_rules
 import ./team_rows { MemberIndexes, MemberKey, Team, TeamIndexes, TeamRole }
 import ./team_rules
-
-// A form shows the message that follows each `where`.
-pub type UserName = Text
-  where not it.is_blank() and it.char_count() <= 100, "Enter a name of up to 100 characters."
 
 pub type State {
   // By user id. People choose their own, so two may be the same.

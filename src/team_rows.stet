@@ -1,8 +1,6 @@
 // What's saved about a team and its people.
 import server/store
-
-pub type TeamName = Text
-  where not it.is_blank() and it.char_count() <= 60, "Enter a name of up to 60 characters."
+import ../share/naming { TeamName }
 
 // Anyone who knows `invite_code` may join.
 pub data Team { name: TeamName, invite_code: Text }

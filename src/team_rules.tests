@@ -1,8 +1,9 @@
 import server/members
 import server/saved_state
+import ../share/naming { TeamName }
 import ./helpers/states { allows, broken_rule_in, one_team }
 import ./state { database }
-import ./team_rows { Team, TeamName }
+import ./team_rows { Team }
 
 test "only its facilitators can change a team" {
   renamed = Team { name: "Billing", invite_code: "code" }

@@ -1,14 +1,12 @@
 // Starting a team, and what its people see of it as a whole.
 import calls { Edit }
 import server/backend { Tx, User }
-import ../share/naming
+import ../share/naming { TeamName }
 import ./access { Seat }
 import ./allowance
 import ./progress { RoundSummary }
 import ./state { State }
 import ./team_rows { MemberKey, Team }
-
-pub type TeamName = team_rows.TeamName
 
 pub data TeamSummary {
   key id: Text,
@@ -58,7 +56,7 @@ export mutation start(user: User, edit db: State, edit tx: Tx, name: TeamName) -
       }
   }
 
-  check_name(name)
+  naming.check_visible(:team, name)
   allowance.count_start(edit db, user.id, tx.now)
   team_id = tx.new_id()
   db.teams.insert(team_id, Team { name, invite_code: tx.new_id() })
@@ -76,11 +74,7 @@ export mutation rename(
   viewer.check_facilitator()
   var team = access.team(db, viewer)
   team.name = name.over(team.name)
-  check_name(team.name)
+  naming.check_visible(:team, team.name)
   db.teams.put(team_id, team)
   team.name
-}
-
-fn check_name(name: Str) {
-  naming.check_visible(name, "Enter a name of up to 60 characters.", "name")
 }
