@@ -32,8 +32,7 @@ pub fn seat(db: State, user: User, team_id: Str) -> Seat {
 const not_in_team = "There's nothing here, or it belongs to a team that you aren't in."
 
 pub fn all_seats(db: State, user: User) -> List<Seat> {
-  keys = db.team_members.all_with_key(it => it.user, user.id).keys()
-  keys.map(key => seat(db, user, key.0))
+  db.teams_of(user.id).map(team_id => seat(db, user, team_id))
 }
 
 pub fn Seat.is_facilitator(self) -> Bool { @role is :facilitator }

@@ -98,19 +98,7 @@ fn finish(edit db: State, edit tx: Tx, round_id: Str, survey: Survey, at: Moment
   round_mail.withdraw(edit tx, :reminders, round_id)
   if closing.findings.is_empty() { return }
   round = db.rounds.get(round_id) else panic("it has just been closed")
-  round_mail.queue(edit tx, :results, round_id, people_in(db, round.team_id))
-}
-
-fn people_in(db: State, team_id: Str) -> List<Text> {
-  claim every id: Text { result.has(id) == (db.role_in(team_id, id) is not none) }
-
-  keys = db.team_members.keys_in(:under(team_id))
-  prove every key in keys { key == (team_id, key.1) }
-  prove every id: Text {
-    if db.role_in(team_id, id) is not none { keys.has((team_id, id)) }
-  }
-
-  keys.map(key => key.1)
+  round_mail.queue(edit tx, :results, round_id, db.people_in(round.team_id))
 }
 
 fn totals_of(db: State, round_id: Str, survey: Survey, now: Moment) -> Closing {

@@ -70,6 +70,5 @@ pub fn lapse_if_due(edit db: State, edit tx: Tx, round_id: Str) {
   at = round.due_deadline(tx.now) else return
   if db.ballots.count_under(round_id) >= min_responses { return }
   db.rounds.put(round_id, Round { ..round, deadline: Deadline { at, has_lapsed: true } })
-  facilitators = db.team_members.all_with_key(it => it.facilitated_team, round.team_id).keys()
-  round_mail.queue(edit tx, :lapsed, round_id, facilitators.map(key => key.1))
+  round_mail.queue(edit tx, :lapsed, round_id, db.facilitators_of(round.team_id))
 }

@@ -17,6 +17,7 @@ import server/store
 import ./access
 import ./allowance
 import ./closing
+import ./links
 import ./people
 import ./roster
 import ./deadlines
@@ -55,7 +56,7 @@ claim before Teams.insert(_, _, team) inside teams.start {
   saved_state.Tx.new_id returned team.invite_code
 }
 
-claim before Teams.put(saved, id, team) inside roster.replace_code, teams.rename {
+claim before Teams.put(saved, id, team) inside links.replace, teams.rename {
   team.invite_code == saved.row(id)?.invite_code or saved_state.Tx.new_id returned team.invite_code
 }
 

@@ -1,6 +1,6 @@
 // What staff and admins do to other people's accounts. Each can change those of a lower rank, and
 // admins can also demote or disable each other. Nobody can change their own, so an admin is always
-// left.
+// left. A team's own people are in roster.stet.
 //
 // Nothing here sets a password or an address, since whoever can do that can sign in as anyone, and
 // read what's private to them. People choose their own passwords, by a link that's mailed to them.
@@ -10,9 +10,9 @@ import server/password_reset
 import ../share/naming { UserName }
 import ./account
 import ./account_mail
+import ./links
 import ./roles
 import ./roles { Role }
-import ./roster
 import ./state { database, State }
 
 // If the role went to whoever joined first, a stranger could take over a new server. If no admin
@@ -104,7 +104,10 @@ export mutation set_disabled(
 
   if is_disabled {
     members.disable(edit tx, id, members.as_staff(staff), database)
-    roster.replace_links_known_to(edit db, edit tx, id)
+
+    // `State.rules` needs this, and a proof isn't told what `members.disable` does.
+    if not account.is_disabled(tx.members, id) { panic("they've just been disabled") }
+    links.replace(edit db.teams, edit tx, db.teams_of(id))
   } else {
     members.enable(edit tx, id, members.as_staff(staff), database)
   }

@@ -4,8 +4,9 @@ import error
 import server/backend { Request, Tx, User }
 import ./access { Seat }
 import ./account
+import ./links
 import ./state { Accounts, State, are_saved, read_with_accounts, store_gave_up }
-import ./team_rows { MemberKey, Team, Teams }
+import ./team_rows { MemberKey }
 
 pub type TeamRole = team_rows.TeamRole
 
@@ -159,45 +160,7 @@ export mutation join(user: User, edit db: State, edit tx: Tx, code: Text) -> Tex
 export mutation replace_link(user: User, edit db: State, edit tx: Tx, team_id: Text) {
   viewer = access.seat(db, user, team_id)
   viewer.check_facilitator()
-  replace_code(edit db.teams, edit tx, viewer.team_id)
-}
-
-// Replaces the link of each team that a disabled person is in.
-pub fn replace_links_known_to(edit db: State, edit tx: Tx, user_id: Str) {
-  // `State.rules` needs this, and a proof isn't told what `members.disable` does.
-  require account.is_disabled(tx.members, user_id)
-
-  team_ids = teams_of(db, user_id)
-  replace_codes(edit db.teams, edit tx, team_ids)
-}
-
-fn teams_of(db: State, user_id: Str) -> List<Text> {
-  claim every id: Text { result.has(id) == (db.role_in(id, user_id) is not none) }
-
-  db.team_members.all_with_key(it => it.user, user_id).keys().map(key => key.0)
-}
-
-// It's only given the teams, so what it does can't depend on anyone's secrets.
-fn replace_codes(edit teams: Teams, edit tx: Tx, team_ids: [Text]) {
-  claim every id: Text {
-    if team_ids.has(id) {
-      teams.row(id) is some(team)
-        and team.name == (old teams).row(id)?.name
-        and Tx.new_id returned team.invite_code
-    } else {
-      teams.row(id) == (old teams).row(id)
-    }
-  }
-
-  for team_id in team_ids { replace_code(edit teams, edit tx, team_id) }
-}
-
-fn replace_code(edit teams: Teams, edit tx: Tx, team_id: Str) {
-  // The new code is all of an id that has just been drawn, and owes nothing to what anyone knows.
-  claim teams.row(team_id) is some(team) and Tx.new_id returned team.invite_code
-
-  saved = teams.get(team_id) else panic("a team is never removed")
-  teams.put(team_id, Team { ..saved, invite_code: tx.new_id() })
+  links.replace(edit db.teams, edit tx, [viewer.team_id])
 }
 
 // ## Roles, and leaving
@@ -239,7 +202,7 @@ export mutation take_over(user: User, edit db: State, edit tx: Tx, team_id: Text
   viewer = access.seat(db, user, team_id)
   viewer.check_may_take_over(db, tx.members)
   db.team_members.put((team_id, user.id), :facilitator)
-  replace_code(edit db.teams, edit tx, viewer.team_id)  // Whoever has gone still knows the old one.
+  links.replace(edit db.teams, edit tx, [team_id])  // Whoever has gone still knows the old one.
 }
 
 export mutation remove(user: User, edit db: State, edit tx: Tx, team_id: Text, member_id: Text) {
@@ -266,5 +229,5 @@ export mutation leave(user: User, edit db: State, edit tx: Tx, team_id: Text, is
 // They still know the link that they joined by, so it's replaced.
 fn take_out(edit db: State, edit tx: Tx, viewer: Seat, member_id: Str) {
   db.team_members.remove((viewer.team_id, member_id))
-  replace_code(edit db.teams, edit tx, viewer.team_id)
+  links.replace(edit db.teams, edit tx, [viewer.team_id])
 }

@@ -160,7 +160,7 @@ test "someone who knows all that's saved, and the time, still can't tell what a 
   var before = State {}, tx = saved_state.fake_tx("", Moment.epoch())
   ann = backend.fake_user(members.add_account(edit tx, "ann", members.no_password(), database).id)
   bo = backend.fake_user("bo")
-  before.teams.insert("team", Team { name: "Payments", invite_code: "code" })
+  before.teams.insert("team", team_rows.Team { name: "Payments", invite_code: "code" })
   before.team_members.insert(("team", ann.id), :facilitator)
   before.team_members.insert(("team", bo.id), :developer)
   if occasion is :takeover {

@@ -276,12 +276,37 @@ pub State is saved_state.Stored {
 }
 
 // ## Teams and their people
+// These give ids, and don't ask who wants to know. access.stet does that.
 
 pub fn State.role_in(self, team_id: Str, user_id: Str) -> TeamRole? {
   // The rules and the exports both call this, so only this claim would notice a mistake in it.
   claim result == @team_members.row((team_id, user_id))
 
   @team_members.get((team_id, user_id))
+}
+
+pub fn State.teams_of(self, user_id: Str) -> List<Text> {
+  claim every id: Text { result.has(id) == (@role_in(id, user_id) is not none) }
+
+  @team_members.all_with_key(it => it.user, user_id).keys().map(key => key.0)
+}
+
+pub fn State.people_in(self, team_id: Str) -> List<Text> {
+  claim every id: Text { result.has(id) == (@role_in(team_id, id) is not none) }
+
+  keys = @team_members.keys_in(:under(team_id))
+  prove every key in keys { key == (team_id, key.1) }
+  prove every id: Text {
+    if @role_in(team_id, id) is not none { keys.has((team_id, id)) }
+  }
+
+  keys.map(key => key.1)
+}
+
+pub fn State.facilitators_of(self, team_id: Str) -> List<Text> {
+  claim every id: Text { result.has(id) == (@role_in(team_id, id) == :facilitator) }
+
+  @team_members.all_with_key(it => it.facilitated_team, team_id).keys().map(key => key.1)
 }
 
 // Whether all of the team's facilitators are disabled.
@@ -291,8 +316,7 @@ pub fn State.needs_facilitator(self, accounts: Accounts, team_id: Str) -> Bool {
     if @team_members.row((team_id, id)) == :facilitator { accounts.get(id)?.disabled == true }
   }
 
-  facilitators = @team_members.all_with_key(it => it.facilitated_team, team_id).keys()
-  facilitators.all(key => account.is_disabled(accounts, key.1))
+  @facilitators_of(team_id).all(id => account.is_disabled(accounts, id))
 }
 
 // ## Whether a round is open

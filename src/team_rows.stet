@@ -2,7 +2,7 @@
 import server/store
 import ../share/naming { TeamName }
 
-// Anyone who knows `invite_code` may join.
+// `invite_code` is the secret part of its link, so anyone who knows that may join.
 pub data Team { name: TeamName, invite_code: Text }
 
 pub type Teams = store.Table<Text, Team, store.InMemory, TeamIndexes>
