@@ -4,15 +4,15 @@ import calls { CallError }
 import site
 import ./layout { Layout, VisitorFrame }
 import ./account_screen
+import ./all_accounts_screen
 import ./decisions_screen
 import ./example
 import ./home_screen
 import ./join_screen
-import ./people_screen
 import ./reset_screens
-import ./roster_screen
 import ./round_screen
 import ./rounds_screen
+import ./team_people_screen
 import ./welcome { Welcome }
 
 // The page's settings, which an ordinary app leaves as they are.

@@ -9,9 +9,9 @@ import ../../src/rounds
 import ./deadline_view { DeadlineLine }
 import ./layout { Field }
 import ./progress_text { ProgressBadge, progress_text }
-import ./roster_screen { InviteCard }
 import ./takeover_offer { TakeoverOffer }
 import ./team_layout { TeamLayout }
+import ./team_people_screen { InviteCard }
 
 view RoundsScreen(team_id: Text) at "/teams/{team_id}" in TeamLayout {
   live team = await Server.roster.list(team_id)

@@ -12,7 +12,7 @@ import ./takeover_offer { TakeoverOffer }
 import ./team_layout { TeamLayout }
 import ./who { Who }
 
-view RosterScreen(team_id: Text) at "/teams/{team_id}/people" in TeamLayout {
+view TeamPeopleScreen(team_id: Text) at "/teams/{team_id}/people" in TeamLayout {
   live team = await Server.roster.list(team_id)
 
   action leave() {

@@ -5,14 +5,14 @@ import ../../src/roles { Role }
 import ./layout { Field, Shell }
 import ./who { AddressMark, shown_address }
 
-view PeopleScreen() at "/people" in Shell {
+view AllAccountsScreen() at "/people" in Shell {
   live everyone = await Server.people.list()
   live is_admin = await Server.account.is_admin()
 
   <title>"All accounts"</title>
   <h1>"All accounts"</h1>
   <ul class="list">
-    for person in @everyone { <PersonRow person={person} is_admin={@is_admin}/> }
+    for person in @everyone { <AccountRow person={person} is_admin={@is_admin}/> }
   </ul>
   <h2>"Invite someone"</h2>
   <form
@@ -39,7 +39,7 @@ view PeopleScreen() at "/people" in Shell {
   </form>
 }
 
-view PersonRow(person: Person, is_admin: Bool) {
+view AccountRow(person: Person, is_admin: Bool) {
   <li tabindex="-1">
     <div>
       "{person.name} ({shown_address(person.email)})"
