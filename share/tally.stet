@@ -123,7 +123,7 @@ pub fn Tally.missing_count(self) -> Int { max(0, @asked_count() - @response_coun
 // Whether the missing responses could have given the habit another verdict. Each verdict covers
 // one stretch of real support and one of imagined, so it's enough to try the two extremes.
 pub fn Tally.is_uncertain(self) -> Bool {
-  // The ticket's rule.
+  // It's uncertain exactly when some answers from those who are missing would change the verdict.
   claim result == any missing: List<Answer> {
     @could_be_missing(missing) and @with_answers(missing).verdict() != @verdict()
   }

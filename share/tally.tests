@@ -53,7 +53,7 @@ test "a result is uncertain if the missing response could make it exactly half" 
   expect not is_uncertain_with(each(0, 1, 2, 3, 4, 5, 6), [4, 4, 4, 4, 4, 4], 6)
 }
 
-// The ticket's words, done the slow way: each who is missing tries every answer and every guess.
+// A slow model of `is_uncertain`: each who is missing tries every answer and every guess.
 fn could_end_otherwise(answers: List<Answer>, teammate_count: Size, label: Verdict) -> Bool {
   if answers.size > teammate_count { return count(answers, teammate_count)?.verdict() != label }
   for choice in Choice.all {
