@@ -197,7 +197,7 @@ export mutation open(
 }
 
 // Refuses unless this person may open the round, with the habits and the people that they saw.
-pub fn agreed_survey(db: State, user: User, round_id: Str, seen: Seen<Lineup>) -> Survey {
+fn agreed_survey(db: State, user: User, round_id: Str, seen: Seen<Lineup>) -> Survey {
   viewer = access.seat_while_nominating(db, user, round_id)
   viewer.check_facilitator()
   nominated = nominations.listed(db, viewer, round_id).map(entry => entry.nominated)

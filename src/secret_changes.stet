@@ -28,25 +28,28 @@ pub type Trial { user: User, tx: Tx, db: State, other: State, observer_id: Text 
 
 type Outcome<T, E> = saved(reply: T, db: State, tx: Tx) | refused(E)
 
+// To the prover, the same edit of the job queue may end differently each time. So the proof of a
+// call that can queue mail leaves that out. main.stet lists the functions that can queue any, and
+// their claims say exactly when and for whom.
+type Mail = compared | left_out
+
 inline fn outcome<T, E>(
   db: State,
   tx: Tx,
+  mail: Mail,
   mutation: fn(edit State, edit Tx) -> T fails E,
 ) -> Outcome<T, E> {
   var new_db = copy db, new_tx = copy tx
   reply = mutation(edit new_db, edit new_tx) catch refusal { return :refused(refusal) }
-  :saved(reply, new_db, new_tx)
+  :saved(reply, new_db, if mail is :left_out { without_mail(tx, new_tx) } else { new_tx })
 }
 
-// To the prover, the same edit of the job queue may end differently each time. So this keeps a
-// call's edits of the accounts and the files, and leaves out the mail that it queues. main.stet
-// lists the functions that can queue any, and their claims say exactly when and for whom.
-inline fn without_mail<T, E>(edit tx: Tx, call: fn(edit Tx) -> T fails E) -> T {
-  var scratch = copy tx
-  reply = call(edit scratch)
-  tx.members = copy scratch.members
-  tx.files = copy scratch.files
-  reply
+// Keeps just a call's edits of the accounts and the files.
+inline fn without_mail(before: Tx, after: Tx) -> Tx {
+  var kept = copy before
+  kept.members = copy after.members
+  kept.files = copy after.files
+  kept
 }
 
 // Whether both calls got the same reply or refusal, and saved States that the observer can't tell
@@ -62,40 +65,56 @@ spec fn differ_secretly(a: State, b: State, observer_id: Str) -> Bool {
   identical(with_secrets_of(a, b), b) and look_alike(a, b, observer_id)
 }
 
+fn Trial.mixed(self) -> State { with_secrets_of(@db, @other) }
+
 // The caller's own secrets may differ too, unless they're the observer.
-spec fn Trial.starts_alike(self) -> Bool {
-  look_alike(@db, with_secrets_of(@db, @other), @observer_id)
+spec fn Trial.starts_alike(self) -> Bool { look_alike(@db, @mixed(), @observer_id) }
+
+inline fn Trial.run<T: Owned, E>(
+  self,
+  mail: Mail,
+  mutation: fn(edit State, edit Tx) -> T fails E,
+) -> (Outcome<T, E>, Outcome<T, E>) {
+  (outcome(@db, @tx, mail, mutation), outcome(@mixed(), @tx, mail, mutation))
 }
 
-inline fn Trial.agrees<T, E>(self, mutation: fn(edit State, edit Tx) -> T fails E) -> Proof {
-  first = outcome(@db, @tx, mutation)
-  second = outcome(with_secrets_of(@db, @other), @tx, mutation)
+// If the observer couldn't tell the States apart before, they still can't.
+inline fn Trial.shows_nothing<T, E>(self, first: Outcome<T, E>, second: Outcome<T, E>) -> Proof {
   proof_only(if @starts_alike() { end_alike(first, second, @observer_id) })
+}
+
+inline fn Trial.agrees<T: Owned, E>(
+  self,
+  mail: Mail = :compared,
+  mutation: fn(edit State, edit Tx) -> T fails E,
+) -> Proof {
+  (first, second) = @run(mail, mutation)
+  @shows_nothing(first, second)
 }
 
 // For a mutation of the caller's own secret, which may rightly be refused if that differs. Each of
 // these also needs a proof with an Either, below, to show that it doesn't give its caller away.
-inline fn Trial.agrees_on_others<T, E>(
+inline fn Trial.agrees_on_others<T: Owned, E>(
   self,
+  mail: Mail = :compared,
   mutation: fn(edit State, edit Tx) -> T fails E,
 ) -> Proof {
-  first = outcome(@db, @tx, mutation)
-  second = outcome(with_secrets_of(@db, @other), @tx, mutation)
+  (first, second) = @run(mail, mutation)
   proof_only(
-    if @starts_alike() and look_alike(@db, with_secrets_of(@db, @other), @user.id) {
+    if @starts_alike() and look_alike(@db, @mixed(), @user.id) {
       end_alike(first, second, @observer_id)
     }
   )
 }
 
 // Closing is meant to reveal the totals, which it saves in the round. It reveals nothing else.
-inline fn Trial.agrees_but_for_totals<T, E>(
+inline fn Trial.agrees_but_for_totals<T: Owned, E>(
   self,
   round_id: Str,
+  mail: Mail,
   mutation: fn(edit State, edit Tx) -> T fails E,
 ) -> Proof {
-  first = outcome(@db, @tx, mutation)
-  second = outcome(with_secrets_of(@db, @other), @tx, mutation)
+  (first, second) = @run(mail, mutation)
   spec totals_differ = first is :saved(_, a, _)
     and second is :saved(_, b, _)
     and a.rounds.row(round_id)?.stage is some(:closed(totals))
@@ -173,12 +192,7 @@ pub fn delete_round(trial: Trial, round_id: Text, seen: Seen<List<Nominated>>) -
     fails nothing {
   claim result
 
-  proof secrets.same_habits(
-    trial.db,
-    with_secrets_of(trial.db, trial.other),
-    trial.observer_id,
-    round_id,
-  )
+  proof secrets.same_habits(trial.db, trial.mixed(), trial.observer_id, round_id)
   trial.agrees((db, _) => rounds.delete(trial.user, edit db, round_id, seen))
 }
 
@@ -186,47 +200,16 @@ pub fn open_round(trial: Trial, round_id: Text, seen: Seen<Lineup>, deadline: Mo
     fails nothing {
   claim result
 
-  mixed = with_secrets_of(trial.db, trial.other)
-  proof secrets.same_habits(trial.db, mixed, trial.observer_id, round_id)
-  survey = secrets.reply(() => rounds.agreed_survey(trial.db, trial.user, round_id, seen))
-  other_survey = secrets.reply(() => rounds.agreed_survey(mixed, trial.user, round_id, seen))
-  prove if trial.starts_alike() { identical(survey, other_survey) }
+  proof secrets.same_habits(trial.db, trial.mixed(), trial.observer_id, round_id)
+  (first, second) = trial.run(
+    mail: :left_out,
+    (db, tx) => rounds.open(trial.user, edit db, edit tx, round_id, seen, deadline),
+  )
 
-  first = outcome(
-    trial.db,
-    trial.tx,
-    (db, tx) => without_mail(
-      edit tx,
-      it => rounds.open(trial.user, edit db, edit it, round_id, seen, deadline),
-    ),
-  )
-  second = outcome(
-    mixed,
-    trial.tx,
-    (db, tx) => without_mail(
-      edit tx,
-      it => rounds.open(trial.user, edit db, edit it, round_id, seen, deadline),
-    ),
-  )
+  // This is `trial.agrees`, with one step. The prover only gets through all of opening once it
+  // knows that both calls are refused, or neither is.
   prove if trial.starts_alike() { (first is :refused(_)) == (second is :refused(_)) }
-  prove if trial.starts_alike() and first is :refused(_) { identical(first, second) }
-  prove if trial.starts_alike() and first is :saved(_, _, a) and second is :saved(_, _, b) {
-    identical(a, b)
-  }
-
-  prove if trial.starts_alike() and first is :saved(_, a, _) and second is :saved(_, b, _) {
-    identical(a.rounds, b.rounds)
-  }
-
-  prove if trial.starts_alike() and first is :saved(_, a, _) and second is :saved(_, b, _) {
-    identical(a.reminders, b.reminders)
-  }
-
-  prove if trial.starts_alike() and first is :saved(_, a, _) and second is :saved(_, b, _) {
-    look_alike(a, b, trial.observer_id)
-  }
-
-  proof_only(if trial.starts_alike() { end_alike(first, second, trial.observer_id) })
+  trial.shows_nothing(first, second)
 }
 
 pub fn set_deadline(trial: Trial, round_id: Text, deadline: Edit<Moment?>) -> Proof fails nothing {
@@ -234,19 +217,15 @@ pub fn set_deadline(trial: Trial, round_id: Text, deadline: Edit<Moment?>) -> Pr
 
   proof same_count(trial, round_id)
   trial.agrees(
-    (db, tx) => without_mail(
-      edit tx,
-      it => deadlines.set(trial.user, edit db, edit it, round_id, deadline),
-    )
+    mail: :left_out,
+    (db, tx) => deadlines.set(trial.user, edit db, edit tx, round_id, deadline),
   )
 }
 
 pub fn remind_for_deadline(trial: Trial, round_id: Text) -> Proof fails nothing {
   claim result
 
-  trial.agrees(
-    (db, tx) => without_mail(edit tx, it => reminders.send_for_deadline(edit db, edit it, round_id))
-  )
+  trial.agrees(mail: :left_out, (db, tx) => reminders.send_for_deadline(edit db, edit tx, round_id))
 }
 
 pub fn remind_now(trial: Trial, round_id: Text) -> Proof fails nothing {
@@ -254,22 +233,15 @@ pub fn remind_now(trial: Trial, round_id: Text) -> Proof fails nothing {
 
   proof same_count(trial, round_id)
   trial.agrees(
-    (db, tx) => without_mail(
-      edit tx,
-      it => reminders.send_now(trial.user, edit db, edit it, round_id),
-    )
+    mail: :left_out,
+    (db, tx) => reminders.send_now(trial.user, edit db, edit tx, round_id),
   )
 }
 
 pub fn nominate(trial: Trial, round_id: Text, habit: Habit) -> Proof fails nothing {
   claim result
 
-  proof secrets.same_keys(
-    trial.db,
-    with_secrets_of(trial.db, trial.other),
-    trial.observer_id,
-    round_id,
-  )
+  proof secrets.same_keys(trial.db, trial.mixed(), trial.observer_id, round_id)
   trial.agrees((db, _) => nominations.add(trial.user, edit db, round_id, habit))
 }
 
@@ -291,10 +263,8 @@ pub fn respond(trial: Trial, round_id: Text, sheet: Edit<Sheet>) -> Proof fails 
 
   proof same_count(trial, round_id)
   trial.agrees_on_others(
-    (db, tx) => without_mail(
-      edit tx,
-      it => answers.submit(trial.user, edit db, edit it, round_id, sheet),
-    )
+    mail: :left_out,
+    (db, tx) => answers.submit(trial.user, edit db, edit tx, round_id, sheet),
   )
 }
 
@@ -316,7 +286,8 @@ pub fn close_round(trial: Trial, round_id: Text) -> Proof fails nothing {
   proof same_count(trial, round_id)
   trial.agrees_but_for_totals(
     round_id,
-    (db, tx) => without_mail(edit tx, it => closing.close(trial.user, edit db, edit it, round_id)),
+    mail: :left_out,
+    (db, tx) => closing.close(trial.user, edit db, edit tx, round_id),
   )
 }
 
@@ -326,7 +297,8 @@ pub fn meet_deadline(trial: Trial, round_id: Text) -> Proof fails nothing {
   proof same_count(trial, round_id)
   trial.agrees_but_for_totals(
     round_id,
-    (db, tx) => without_mail(edit tx, it => closing.meet_deadline(edit db, edit it, round_id)),
+    mail: :left_out,
+    (db, tx) => closing.meet_deadline(edit db, edit tx, round_id),
   )
 }
 
@@ -353,8 +325,9 @@ inline fn Either.hides_who<T, E>(
   self,
   mutation: fn(User, edit State, edit Tx) -> T fails E,
 ) -> Proof {
-  first = outcome(@db, @one.tx, (db, tx) => mutation(@one.user, edit db, edit tx))
-  second = outcome(@db, @another.tx, (db, tx) => mutation(@another.user, edit db, edit tx))
+  first = outcome(@db, @one.tx, :compared, (db, tx) => mutation(@one.user, edit db, edit tx))
+  second =
+    outcome(@db, @another.tx, :compared, (db, tx) => mutation(@another.user, edit db, edit tx))
   proof_only(@is_hidden(first, second))
 }
 
@@ -372,18 +345,14 @@ pub fn either_responds(
   first = outcome(
     before,
     one.tx,
-    (db, tx) => without_mail(
-      edit tx,
-      it => answers.submit(one.user, edit db, edit it, round_id, sheet),
-    ),
+    mail: :left_out,
+    (db, tx) => answers.submit(one.user, edit db, edit tx, round_id, sheet),
   )
   second = outcome(
     before,
     another.tx,
-    (db, tx) => without_mail(
-      edit tx,
-      it => answers.submit(another.user, edit db, edit it, round_id, other_sheet),
-    ),
+    mail: :left_out,
+    (db, tx) => answers.submit(another.user, edit db, edit tx, round_id, other_sheet),
   )
   is_count_same =
     before.ballots.has((round_id, one.user.id)) == before.ballots.has((round_id, another.user.id))

@@ -78,9 +78,9 @@ inline fn same_reply<T, E>(
   proof_only(if look_alike(db, mixed, user.id) { identical(first, second) })
 }
 
-pub type Reply<T, E> = sent(T) | refused(E)
+type Reply<T, E> = sent(T) | refused(E)
 
-pub fn reply<T, E>(call: fn() -> T fails E) -> Reply<T, E> {
+fn reply<T, E>(call: fn() -> T fails E) -> Reply<T, E> {
   :sent(call() catch refusal { return :refused(refusal) })
 }
 
